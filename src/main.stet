@@ -1,0 +1,78 @@
+// rejects FILE
+//
+// Browses the inspection records in FILE, to find where the rejects cluster.
+import cli
+import io
+import screen_io { ScreenIo }
+import terminal
+import extra/term_ui as ui
+import ./records { Dataset, Layout }
+import ./view
+
+// Finds where the rejects cluster in a CSV file of inspection records.
+data Options {
+  file: cli.File,
+  result: Text = "result",  // the column that has each record's result
+  pass: List<Text>,         // one more result that means a pass
+  reject: List<Text>,       // one more result that means a reject
+  missing: List<Text>,      // a word that means the same as a blank cell
+  ignore: List<Text>,       // a column that isn't a factor
+}
+
+Options is cli.Cli {
+  file as "FILE",
+  result as "--result COLUMN",
+  pass as "--pass WORD",
+  reject as "--reject WORD",
+  missing as "--missing WORD",
+  ignore as "--ignore COLUMN"
+}
+
+// How long the program has to finish after a signal such as SIGTERM.
+const time_to_stop = 5s
+
+type Failure { message: LogLine }
+
+fn Options.layout(self) -> Layout {
+  if @pass.any(word => @reject.any(other => records.same_name(word, other))) {
+    fail cli.invalid("rejects", "--pass and --reject were given the same word")
+  }
+
+  Layout {
+    result_column: @result,
+    ignored_columns: @ignore,
+    pass_words: @pass,
+    reject_words: @reject,
+    missing_words: @missing,
+  }
+}
+
+fn load(file: cli.File, layout: Layout) -> Dataset {
+  bytes = io.read(file.path()) catch e { fail Failure { message: "{e}" } }
+  records.parse(bytes, layout) catch e { fail Failure { message: "{file}: {e}" } }
+}
+
+// Takes over the terminal, runs the view until it ends, and then puts the terminal back.
+fn browse(take dataset: Dataset) -> u8 {
+  var state = Frozen.of(dataset)
+  (ending, received) = terminal.full_screen(time_to_stop, screen => with ScreenIo = screen.io() {
+    ui.run(edit state, (edit draft, edit provider) => with ui.View = edit provider {
+      view.show(draft.value)
+    })
+  }) catch e {
+    fail Failure { message: "can't use the terminal: {e}" }
+  }
+
+  // If a signal stopped the program, it exits by that signal once main has returned.
+  if received is some(signal) { Signals.exit_with_signal(signal) }
+  match ending {
+    :quit => 0
+    :interrupted => 130  // as a shell reports Ctrl-C
+  }
+}
+
+fn main() -> u8 {
+  options = cli.read<Options>("rejects") catch e { return cli.report(e) }
+  layout = options.layout() catch e { return cli.report(e) }
+  browse(load(options.file, layout)) catch failure { io.report(1, "rejects: {failure.message}") }
+}

@@ -1,0 +1,55 @@
+// These tests run the real main on a simulated machine.
+import extra/tui
+import server/scenarios { CommandResult, HostProcess, becomes_true, run_command, start_command }
+
+const parts = "lot,shift,result\nA,day,pass\nA,night,fail\nB,day,pass\n"
+
+fn with_files(scene: fn()) {
+  files = [("parts.csv", parts), ("odd.csv", "serial,lot,verdict\n1,A,0\n2,?,1\n")]
+  scenarios.run(main, autostart: false, files: files.map(x => (x.0, x.1.bytes)), scene)
+}
+
+fn screen(process: HostProcess) -> Text {
+  var pane = tui.Pane.new(80, 24, 0)
+  _ = pane.push(process.terminal_output().bytes)
+  pane.frame(0).text()
+}
+
+// Types the keys, and waits for the screen to show the text.
+fn press(process: HostProcess, keys: Str, expected: Str) {
+  process.type_text(keys)
+  expect becomes_true(5s, () => screen(process).contains(expected))
+}
+
+fn start(arguments: Str) -> HostProcess {
+  process = start_command(arguments, has_terminal: true)
+  expect becomes_true(5s, () => screen(process).contains("quit"))
+  process
+}
+
+test "q quits, and Ctrl-C isn't a success" with scenarios {
+  (key, code) = each(("q", 0), ("\x03", 130))
+  with_files(() => {
+    process = start("parts.csv")
+    process.type_text(key)
+    expect process.wait_for_exit(5s) == code
+  })
+}
+
+test "options say how to read the file" with scenarios {
+  with_files(() => {
+    process = start("odd.csv --result verdict --pass 0 --reject 1 --missing ? --ignore serial")
+    press(process, "", "Factors: lot")
+  })
+}
+
+test "it says why it can't start" with scenarios {
+  with_files(() => {
+    expect run_command("gone.csv")
+      == CommandResult { exit_code: 1, stderr: "rejects: \"gone.csv\": no such file or folder\n" }
+    expect run_command("odd.csv --result verdict").stderr
+      == "rejects: odd.csv: line 2: say what the result 0 means, with --pass, --reject or --missing\n"
+    expect run_command("parts.csv").stderr.starts_with("rejects: can't use the terminal")
+    expect run_command("parts.csv --pass x --reject X").exit_code == 2
+  })
+}

@@ -1,0 +1,66 @@
+fn outcomes(text: Str, layout: Layout = Layout {}) -> List<Outcome> {
+  parse(text, layout).records.map(record => record.outcome)
+}
+
+fn values(text: Str, layout: Layout = Layout {}) -> List<Text> {
+  parse(text, layout).records.map(record => record.values.join("|"))
+}
+
+test "every column but the result is a factor" {
+  text = "cavity, Result ,shift\n1,pass,day\n2,fail,night\n"
+  expect parse(text).factors == ["cavity", "shift"]
+  expect values(text) == ["1|day", "2|night"]
+  expect outcomes(text) == [:pass, :reject]
+}
+
+test "a spreadsheet's export is read as it is" {
+  text = "\u{feff}lot;;result\r\n\"A;1\";x;OK\r\n B\u{a0};y;NOK\r\n;;\r\n"
+  expect parse(text).factors == ["lot", "column 2"]
+  expect values(text) == ["A;1|x", "B|y"]
+  expect outcomes(text) == [:pass, :reject]
+}
+
+test "a record with a blank cell is kept" {
+  text = "lot,result\n ,fail\nA,\n"
+  expect values(text) == ["", "A"]
+  expect outcomes(text) == [:reject, :no_result]
+}
+
+test "the user's words come before the usual ones" {
+  layout = Layout {
+    result_column: "verdict",
+    pass_words: ["0"],
+    reject_words: ["1", "OK"],
+    missing_words: ["n/a"],
+  }
+
+  text = "lot,verdict\nN/A,0\nA,1\nA,ok\nA,n/a\nA,good\n"
+  expect outcomes(text, layout) == [:pass, :reject, :reject, :no_result, :pass]
+  expect values(text, layout)[0] == missing
+}
+
+test "an ignored column is no factor" {
+  layout = Layout { ignored_columns: ["Serial"] }
+  expect values("serial,lot,result\n1,A,pass\n", layout) == ["A"]
+  expect parse("lot,result\nA,pass\n", layout) fails Problem.no_column_to_ignore("Serial")
+}
+
+test "a file that can't be counted exactly is refused" {
+  expect parse("lot,result\nA,pass\nA,rework\n") fails Problem.unknown_result(3, "rework")
+  expect parse("lot,result\nA,pass\nA\n") fails csv.ParseError { line: 3, kind: :wrong_cell_count }
+  expect parse("lot,Lot ,result\nA,B,pass\n") fails Problem.repeated_column("Lot")
+  expect parse("lot,verdict\nA,pass\n") fails Problem.no_result_column("result")
+  expect parse(each("", "lot,result\n")) fails Problem.no_records
+  expect parse([0xff, 0xfe]) fails Problem.not_utf8
+}
+
+test "a damaged file is refused, or gives each record a value for each factor" (
+  position: u8,
+  new_byte: u8?,
+) {
+  var input = copy "lot,shift,result\r\n\"A,1\",day,pass\nB,,fail\n".bytes
+  index = Int(position) % input.size
+  if new_byte is some(byte) { input[index] = byte } else { input.truncate(index) }
+  dataset = parse(input) catch _ { return }
+  expect dataset.records.all(record => record.values.size == dataset.factors.size)
+}
