@@ -1,0 +1,17 @@
+import ./samples { repeated }
+
+test "each record is in the group of its value, and the missing value has a group" {
+  dataset = samples.dataset("lot", [repeated("A", 1, 2), repeated("", 3, 0), "A,\n", "B,pass\n"])
+  expect split(dataset.records, 0).map(group => (group.value, group.tally)) == [
+    ("A", Tally { rejects: 1, passes: 2, no_result: 1 }),
+    ("", Tally { rejects: 3 }),
+    ("B", Tally { passes: 1 }),
+  ]
+}
+
+test "a small group is listed after the large ones, however bad its rate" {
+  lines = [repeated("tiny", 2, 0), repeated("good", 0, 9), "unread,\n", repeated("bad", 2, 3)]
+  var groups = split(samples.dataset("lot", lines).records, 0)
+  sort_worst_first(edit groups, 5)
+  expect groups.map(group => group.value) == ["bad", "good", "tiny", "unread"]
+}
