@@ -1,5 +1,6 @@
 // Records for the tests of several modules.
-import ./records { Dataset }
+import ./records { Dataset, Record, Records }
+import ./tally { Tally }
 
 // Lines of CSV for this many rejects and passes, which all have the same values.
 pub fn repeated(values: Str, rejects: Size, passes: Size) -> Text {
@@ -8,4 +9,53 @@ pub fn repeated(values: Str, rejects: Size, passes: Size) -> Text {
 
 pub fn dataset(factors: Str, lines: [Text]) -> Dataset {
   records.parse("{factors},result\n{lines.join("")}") catch e { panic("a bad sample: {e}") }
+}
+
+// Cavity 3 is bad, above all with lot B. Cavity 1 is only bad at night.
+pub fn handles() -> Dataset {
+  dataset("shift,cavity,lot", [
+    repeated("day,1,A", 0, 100),
+    repeated("day,1,B", 0, 100),
+    repeated("night,1,A", 8, 92),
+    repeated("night,1,B", 8, 92),
+    repeated("day,3,A", 10, 90),
+    repeated("day,3,B", 40, 60),
+    repeated("night,3,A", 10, 90),
+    repeated("night,3,B", 40, 60),
+  ])
+}
+
+// Generated records use few values, so that their groups overlap.
+pub table Value | text: Str {
+  a             | "a"
+  b             | "b"
+  blank         | ""
+}
+
+pub type Few = Int where 0 <= it <= 6
+
+// Some records that have the same three values.
+pub data Part { values: [Value; 3], rejects: Few, passes: Few, has_no_result: Bool }
+
+pub fn Part.value(self, factor: Size) -> Str { @values[factor].text }
+pub fn Part.size(self) -> Int { @rejects + @passes + Int(@has_no_result) }
+
+pub fn count(parts: [Part]) -> Tally {
+  Tally {
+    rejects: parts.sum(part => Int(part.rejects)),
+    passes: parts.sum(part => Int(part.passes)),
+    no_result: parts.count(part => part.has_no_result),
+  }
+}
+
+pub fn of_parts(parts: [Part]) -> Dataset {
+  var all = Records()
+  for part in parts {
+    values: List<Text> = part.values.map(value => copy value.text)
+    all.grow_by(part.rejects, Frozen.of(Record { values, outcome: :reject }))
+    all.grow_by(part.passes, Frozen.of(Record { values, outcome: :pass }))
+    if part.has_no_result { all.push(Frozen.of(Record { values, outcome: :no_result })) }
+  }
+
+  Dataset { factors: ["lot", "shift", "cavity"], records: all }
 }

@@ -1,0 +1,80 @@
+// Measures how sharply a factor's groups divide passes from rejects.
+//
+// The measure is the G statistic, which is the information gain that decision trees use, less what
+// chance alone would reach one time in twenty. Without that allowance, a factor with many values
+// would win just by having many.
+import ./groups { is_large }
+import ./tally { Tally }
+
+// One normal draw in twenty is above this.
+const chance_z_score = 1.6448536269514722
+
+pub type Separation =
+  | measured(gain: F64)  // It's above 0 if the groups differ by more than chance would explain.
+  | all_alike            // The large groups have only passes, or only rejects.
+  | too_few_groups       // Fewer than two groups are large.
+
+pub fn measure(tallies: [Tally], min_size: Int) -> Separation {
+  measure_all(tallies.filter(tally => is_large(tally, min_size)))
+}
+
+fn measure_all(tallies: [Tally]) -> Separation {
+  if tallies.size < 2 { return :too_few_groups }
+
+  total = Tally {
+    rejects: tallies.sum(tally => tally.rejects),
+    passes: tallies.sum(tally => tally.passes),
+  }
+
+  if total.rejects == 0 or total.passes == 0 { return :all_alike }
+
+  gain = deviance(total) - tallies.sum(tally => deviance(tally))
+  :measured(gain - chance_gain(tallies, total))
+}
+
+// How mixed the results are, as -2 times their log likelihood. It's 0 if they're all the same.
+fn deviance(tally: Tally) -> F64 {
+  surprise(tally.rejects, tally.inspected()) + surprise(tally.passes, tally.inspected())
+}
+
+fn surprise(count: Int, size: Int) -> F64 {
+  if count == 0 { 0.0 } else { 2.0 * F64(count) * (F64(size) / F64(count)).ln() }
+}
+
+// The gain that groups of these sizes exceed one time in twenty when the factor makes no
+// difference.
+fn chance_gain(tallies: [Tally], total: Tally) -> F64 {
+  // Wilson and Hilferty's approximation to a percentile of the chi-squared distribution.
+  degrees = F64(tallies.size - 1)
+  variance = 2.0 / (9.0 * degrees)
+  percentile = degrees * (1.0 - variance + chance_z_score * variance.sqrt()).powi(3)
+
+  // Williams's correction, since G runs high when each group expects only a reject or two.
+  size = F64(total.inspected())
+  by_group = size * tallies.sum(tally => 1.0 / F64(tally.inspected())) - 1.0
+  by_result = size / F64(total.rejects) + size / F64(total.passes) - 1.0
+  percentile * (1.0 + by_group * by_result / (6.0 * size * degrees))
+}
+
+// Sorting by this puts the sharpest first.
+pub fn Separation.rank_key(self) -> (Int, F64) {
+  match self {
+    :measured(gain) => (0, -gain)
+    :all_alike => (1, 0.0)
+    :too_few_groups => (2, 0.0)
+  }
+}
+
+// The gain on a scale where 100 would tell every pass in the slice from every reject. The scale is
+// the same for all of a slice's factors, so it has no effect on their order.
+pub fn Separation.describe(self, slice: Tally) -> Text {
+  match self {
+    :measured(gain) if gain > 0.0 => {
+      score = 100.0 * gain / deviance(slice)
+      if score < 0.05 { "separation <0.1" } else { "separation {score.to_fixed(1)}" }
+    }
+    :measured(_) => "could be chance"
+    :all_alike => "no difference"
+    :too_few_groups => "not ranked"
+  }
+}

@@ -1,0 +1,52 @@
+import ./samples { repeated }
+
+fn ranked_names(dataset: Dataset, choices: [Choice], min_size: MinSize) -> List<Text> {
+  analyze(dataset, choices, min_size).ranking.map(breakdown => dataset.factors[breakdown.factor])
+}
+
+test "the remaining factors are ranked again within a slice" {
+  dataset = samples.handles()
+  expect ranked_names(dataset, [], 30) == ["cavity", "lot", "shift"]
+
+  bad_cavity = [Choice { factor: 1, value: "3" }]
+  expect ranked_names(dataset, bad_cavity, 30) == ["lot", "shift"]
+  expect analyze(dataset, bad_cavity, 30).total == Tally { rejects: 100, passes: 300 }
+
+  good_cavity = [Choice { factor: 1, value: "1" }]
+  expect ranked_names(dataset, good_cavity, 30) == ["shift", "lot"]
+}
+
+test "a small group of nothing but rejects doesn't lift its factor" {
+  lines = [
+    repeated("rare,day", 29, 0),
+    repeated("A,day", 0, 200),
+    repeated("B,day", 0, 200),
+    repeated("A,night", 30, 170),
+    repeated("B,night", 30, 170),
+  ]
+  dataset = samples.dataset("lot,shift", lines)
+  expect ranked_names(dataset, [], 30) == ["shift", "lot"]
+  expect ranked_names(dataset, [], 29) == ["lot", "shift"]
+}
+
+test "a serial number, which predicts every result, is ranked last" {
+  lines = List.filled_by(100, n => "{n},{n % 2},{if n % 5 == 0 { "fail" } else { "pass" }}\n")
+  expect ranked_names(samples.dataset("serial,shift", lines), [], 30) == ["shift", "serial"]
+}
+
+test "every factor's rows count each record of the slice once" (parts: List<samples.Part>) {
+  dataset = samples.of_parts(parts)
+  chosen = each("a", "")
+  analysis = analyze(dataset, [Choice { factor: 0, value: chosen }], 2)
+  expect analysis.ranking.map(breakdown => breakdown.factor).sorted() == [1, 2]
+
+  inside = parts.filter(part => part.value(0) == chosen)
+  expect analysis.total == samples.count(inside)
+  for breakdown in analysis.ranking {
+    expect breakdown.groups.sum(group => group.records.size) == inside.sum(part => part.size())
+    for group in breakdown.groups {
+      matching = inside.filter(part => part.value(breakdown.factor) == group.value)
+      expect group.tally == samples.count(matching)
+    }
+  }
+}
