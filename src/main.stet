@@ -6,12 +6,15 @@ import io
 import screen_io { ScreenIo }
 import terminal
 import extra/term_ui as ui
+import ./app { App }
 import ./records { Dataset, Layout }
+import ./slices { MinSize }
 import ./view
 
 // Finds where the rejects cluster in a CSV file of inspection records.
 data Options {
   file: cli.File,
+  min_size: MinSize = 30,   // smaller groups don't count in the ranking
   result: Text = "result",  // the column that has each record's result
   pass: List<Text>,         // one more result that means a pass
   reject: List<Text>,       // one more result that means a reject
@@ -21,6 +24,7 @@ data Options {
 
 Options is cli.Cli {
   file as "FILE",
+  min_size as "--min-size N",
   result as "--result COLUMN",
   pass as "--pass WORD",
   reject as "--reject WORD",
@@ -53,11 +57,10 @@ fn load(file: cli.File, layout: Layout) -> Dataset {
 }
 
 // Takes over the terminal, runs the view until it ends, and then puts the terminal back.
-fn browse(take dataset: Dataset) -> u8 {
-  var state = Frozen.of(dataset)
+fn browse(edit app: App) -> u8 {
   (ending, received) = terminal.full_screen(time_to_stop, screen => with ScreenIo = screen.io() {
-    ui.run(edit state, (edit draft, edit provider) => with ui.View = edit provider {
-      view.show(draft.value)
+    ui.run(edit app, (edit draft, edit provider) => with ui.View = edit provider {
+      view.show(edit draft)
     })
   }) catch e {
     fail Failure { message: "can't use the terminal: {e}" }
@@ -71,8 +74,13 @@ fn browse(take dataset: Dataset) -> u8 {
   }
 }
 
+fn run(options: Options, layout: Layout) -> u8 {
+  var app = App.new(options.file.text(), load(options.file, layout), options.min_size)
+  browse(edit app)
+}
+
 fn main() -> u8 {
   options = cli.read<Options>("rejects") catch e { return cli.report(e) }
   layout = options.layout() catch e { return cli.report(e) }
-  browse(load(options.file, layout)) catch failure { io.report(1, "rejects: {failure.message}") }
+  run(options, layout) catch failure { io.report(1, "rejects: {failure.message}") }
 }

@@ -39,7 +39,7 @@ test "q quits, and Ctrl-C isn't a success" with scenarios {
 test "options say how to read the file" with scenarios {
   with_files(() => {
     process = start("odd.csv --result verdict --pass 0 --reject 1 --missing ? --ignore serial")
-    press(process, "", "Factors: lot")
+    press(process, "", "- lot (2 values): not ranked")
   })
 }
 

@@ -1,0 +1,100 @@
+// The rows of a table of reject rates, and how they're laid out as text.
+import printf
+import unicode
+import ./groups { Group }
+import ./records { Dataset }
+import ./slices { Breakdown, Choice }
+import ./tally { Tally }
+
+const missing_name = "(missing)"
+const no_result_title = "No result"
+const rate_width = "100.0%".size
+const range_width = "99.9-100.0%".size
+
+pub data Row { name: Text, tally: Tally, is_small: Bool = false }
+
+pub fn Row.title(self) -> Text {
+  if @is_small { "{@name} (small)" } else { @name }
+}
+
+// A value that's really spelled like the missing one is put in quotes, to tell the two apart.
+pub fn value_name(value: Str) -> Text {
+  if value == records.missing { return missing_name }
+  if value == missing_name { "\"{value}\"" } else { printf.replace_control_chars(value) }
+}
+
+pub fn factor_name(dataset: Dataset, factor: Size) -> Text {
+  printf.replace_control_chars(dataset.factors[factor])
+}
+
+pub fn of_group(group: Group, min_size: Int) -> Row {
+  is_small = not groups.is_large(group.tally, min_size)
+  Row { name: value_name(group.value), tally: group.tally, is_small }
+}
+
+// The rows that stand for a factor in the ranking: its worst and best large groups, or its largest
+// group if it doesn't have two of those.
+pub fn extremes(breakdown: Breakdown, min_size: Int) -> List<Row> {
+  large_count = breakdown.groups.count(group => groups.is_large(group.tally, min_size))
+  picks: List<(Text, Size)> = if large_count >= 2 {
+    [("worst", 0), ("best", large_count - 1)]
+  } else {
+    largest = breakdown.groups.find_max_by(group => group.tally.inspected()) else return []
+    [("largest", largest)]
+  }
+
+  picks.map(((label, position)) => {
+    row = of_group(breakdown.groups[position], min_size)
+    Row { ..row, name: "  {label}: {row.name}" }
+  })
+}
+
+// A factor's line in the ranking, such as "1. cavity (8 values): separation 12.3".
+pub fn heading(dataset: Dataset, analysis: slices.Analysis, rank: Size) -> Text {
+  breakdown = analysis.ranking[rank]
+  place = if breakdown.separation is :too_few_groups { "-" } else { "{rank + 1}." }
+  value_count = breakdown.groups.size.with_noun("value", "values")
+  verdict = breakdown.separation.describe(analysis.total)
+  "{place} {factor_name(dataset, breakdown.factor)} ({value_count}): {verdict}"
+}
+
+pub data Columns { name_width: Int, counts_width: Int, shows_no_result: Bool }
+
+// Lays out these rows in at most `max_width` columns, if their figures fit in that.
+pub fn Columns.fitting(rows: [Row], max_width: Int) -> Columns {
+  most = rows.map(row => row.tally.inspected()).max() else 0
+  figures_only = Columns {
+    name_width: 0,
+    counts_width: max("{most}/{most}".size, tally.figure_titles[0].size),
+    shows_no_result: rows.any(row => row.tally.no_result > 0),
+  }
+
+  longest = rows.map(row => unicode.display_width(row.title())).max() else 0
+  Columns { ..figures_only, name_width: min(longest, max(max_width - figures_only.width(), 0)) }
+}
+
+pub fn Columns.width(self) -> Int { @titles().size }
+
+pub fn Columns.titles(self) -> Text { @line("", tally.figure_titles, no_result_title) }
+
+// The row's figures are on the last line. A name that's too long for its column gets a line of its
+// own above them, since two lots may differ only in their last digit.
+pub fn Columns.lines(self, row: Row) -> List<Text> {
+  no_result = if row.tally.no_result > 0 { "{row.tally.no_result}" } else { "" }
+  if unicode.display_width(row.title()) > @name_width {
+    return [row.title(), @line("", row.tally.figures(), no_result)]
+  }
+
+  [@line(row.title(), row.tally.figures(), no_result)]
+}
+
+fn Columns.line(self, name: Str, figures: [Text], no_result: Str) -> Text {
+  var cells: List<Text> = [
+    unicode.pad_end(name, @name_width),
+    figures[0].pad_start(@counts_width),
+    figures[1].pad_start(rate_width),
+    figures[2].pad_start(range_width),
+  ]
+  if @shows_no_result { cells.push(no_result.pad_start(no_result_title.size)) }
+  cells.join("  ")
+}
