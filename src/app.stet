@@ -1,16 +1,35 @@
 // The state of the browser, and what the user can do to it. It knows nothing about the terminal.
 import ./records { Dataset }
-import ./slices { Analysis, MinSize }
+import ./slices { MinSize }
+import ./trail { Trail }
 
+// `factor_row` is the selected factor. `value_row` is its selected value, or none if it isn't open.
 pub type App {
   pub readonly file_name: Text,
-  pub readonly dataset: Frozen<Dataset>,
-  pub readonly min_size: MinSize,
-  pub readonly analysis: Frozen<Analysis>,
+  pub readonly trail: Trail,
   pub factor_row: Size = 0,
+  pub value_row: Size? = none,
 }
 
 pub fn App.new(file_name: Str, take dataset: Dataset, min_size: MinSize) -> App {
-  analysis = Frozen.of(slices.analyze(dataset, [], min_size))
-  App { file_name, dataset: Frozen.of(dataset), min_size, analysis }
+  App { file_name, trail: Trail.new(Frozen.of(dataset), min_size) }
+}
+
+// Opens the selected factor, or goes into the slice of the selected value.
+pub fn App.go_in(edit self) {
+  if @value_row is some(row) {
+    @trail.descend(@factor_row, row)
+    (@factor_row, @value_row) = (0, none)
+  } else if not @trail.current.ranking.is_empty() {
+    @value_row = 0
+  }
+}
+
+// Undoes one `go_in`.
+pub fn App.go_back(edit self) {
+  if @value_row is not none {
+    @value_row = none
+  } else if @trail.ascend() is some(step) {
+    (@factor_row, @value_row) = (step.factor_row, step.value_row)
+  }
 }

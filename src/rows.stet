@@ -5,6 +5,7 @@ import ./groups { Group }
 import ./records { Dataset }
 import ./slices { Breakdown, Choice }
 import ./tally { Tally }
+import ./trail { Trail }
 
 const missing_name = "(missing)"
 const no_result_title = "No result"
@@ -30,6 +31,25 @@ pub fn factor_name(dataset: Dataset, factor: Size) -> Text {
 pub fn of_group(group: Group, min_size: Int) -> Row {
   is_small = not groups.is_large(group.tally, min_size)
   Row { name: value_name(group.value), tally: group.tally, is_small }
+}
+
+pub fn choice_name(dataset: Dataset, choice: Choice) -> Text {
+  "{factor_name(dataset, choice.factor)} = {value_name(choice.value)}"
+}
+
+// A row for all the records, and one for each step down to the current slice.
+pub fn of_trail(way: Trail) -> List<Row> {
+  top = way.steps.first()?.parent else way.current
+  var found: List<Row> = [Row { name: "All records", tally: top.total }]
+  for depth, step in way.steps {
+    name = choice_name(way.dataset.value, way.current.choices[depth])
+    found.push(Row {
+      ..of_group(step.group(), way.min_size),
+      name: if depth > 0 { "and {name}" } else { name },
+    })
+  }
+
+  found
 }
 
 // The rows that stand for a factor in the ranking: its worst and best large groups, or its largest
