@@ -59,3 +59,13 @@ pub fn of_parts(parts: [Part]) -> Dataset {
 
   Dataset { factors: ["lot", "shift", "cavity"], records: all }
 }
+
+// Charig's kidney stones, as presses. The new one is better on each finish, and worse overall.
+pub fn paradox() -> List<Text> {
+  [
+    repeated("old,satin", 36, 234),
+    repeated("old,chrome", 25, 55),
+    repeated("new,satin", 6, 81),
+    repeated("new,chrome", 71, 192),
+  ]
+}

@@ -1,6 +1,7 @@
 // A slice of the records, with its remaining factors ranked.
 import ./groups { Group }
 import ./records { Dataset, Record }
+import ./reversals { Reversal }
 import ./separation { Separation }
 import ./tally { Tally }
 
@@ -9,8 +10,14 @@ pub type MinSize = Int where it >= 1
 // One value of one factor, which is given by its position in the dataset.
 pub data Choice { factor: Size, value: Text }
 
-// How one factor divides a slice. The groups are in the order of `groups.sort_worst_first`.
-pub data Breakdown { factor: Size, groups: List<Group>, separation: Separation }
+// How one factor divides a slice. The groups are in the order of `groups.sort_worst_first`, and
+// `reversals` has a list for each of them.
+pub data Breakdown {
+  factor: Size,
+  groups: List<Group>,
+  separation: Separation,
+  reversals: List<List<Reversal>>,
+}
 
 // `ranking` has each factor that `choices` leaves free, the sharpest first.
 pub data Analysis { choices: List<Choice>, total: Tally, ranking: List<Breakdown> }
@@ -19,20 +26,28 @@ fn is_chosen(record: Record, choices: [Choice]) -> Bool {
   choices.all(choice => record.values[choice.factor] == choice.value)
 }
 
-fn break_down(members: [Frozen<Record>], factor: Size, min_size: MinSize) -> Breakdown {
+fn break_down(
+  members: [Frozen<Record>],
+  factor: Size,
+  free_factors: [Size],
+  min_size: MinSize,
+) -> Breakdown {
   var parts = groups.split(members, factor)
   groups.sort_worst_first(edit parts, min_size)
   sharpness = separation.measure(parts.map(group => group.tally), min_size)
-  Breakdown { factor, groups: parts, separation: sharpness }
+
+  // A factor that has been chosen has one value here, so nothing can reverse within it.
+  found = reversals.find(members, parts, free_factors.filter(other => other != factor), min_size)
+  Breakdown { factor, groups: parts, separation: sharpness, reversals: found }
 }
 
 pub fn analyze(dataset: Dataset, choices: [Choice], min_size: MinSize) -> Analysis {
   members = dataset.records.filter(record => is_chosen(record.value, choices))
   free_factors = List
-    .filled_by(dataset.factors.size, factor => factor)
+    .filled_by(dataset.factors.size, factor => Size(factor))
     .filter(factor => not choices.any(choice => choice.factor == factor))
 
-  var ranking = free_factors.map(factor => break_down(members, factor, min_size))
+  var ranking = free_factors.map(factor => break_down(members, factor, free_factors, min_size))
   ranking.sort_by(breakdown => breakdown.separation.rank_key())
   Analysis { choices, total: Tally.of(members), ranking }
 }

@@ -14,6 +14,23 @@ pub fn Tally.of(records: [Frozen<Record>]) -> Tally {
   }
 }
 
+pub fn Tally.add(edit self, outcome: Outcome) {
+  match outcome {
+    :reject => @rejects += 1
+    :pass => @passes += 1
+    :no_result => @no_result += 1
+  }
+}
+
+// `part` has to count some of the same records.
+pub fn Tally.without(self, part: Tally) -> Tally {
+  Tally {
+    rejects: @rejects - part.rejects,
+    passes: @passes - part.passes,
+    no_result: @no_result - part.no_result,
+  }
+}
+
 // The number of records that have a result. Rates and the minimum size go by this.
 pub fn Tally.inspected(self) -> Int { @rejects + @passes }
 

@@ -1,0 +1,132 @@
+import random
+import ./slices
+import ./samples { Part, Value, paradox, repeated }
+
+// The reversals of the first factor within the second, as (value, rival, extent).
+fn found_in(lines: [Text]) -> List<(Text, Text, Extent)> {
+  dataset = samples.dataset("press,finish", lines)
+  presses = groups.split(dataset.records, 0)
+  var found = List<(Text, Text, Extent)>()
+  for row, listed in find(dataset.records, presses, [1], 30) {
+    for reversal in listed {
+      found.push((presses[row].value, rival_name(presses, reversal.rival), reversal.extent))
+    }
+  }
+
+  found
+}
+
+fn rival_name(all: [Group], rival: Rival) -> Text {
+  if rival is :group(row) { all[row].value } else { "rest" }
+}
+
+test "both sides of a reversal get it" {
+  expect found_in(paradox()) == [("old", "new", :everywhere), ("new", "old", :everywhere)]
+}
+
+test "a comparison that holds in one large subgroup doesn't reverse" {
+  expect found_in(paradox() + [repeated("old,matte", 0, 30), repeated("new,matte", 9, 21)]) == []
+}
+
+test "neither stray records nor a tie hides a reversal" {
+  strays =
+    each("old,,pass\nnew,,fail\n", repeated("old,matte", 0, 30) + repeated("new,matte", 0, 30))
+  expect found_in(paradox() + [strays]).has(("new", "old", :where_large))
+}
+
+test "a subgroup with results for only one side is passed over" {
+  one_sided = repeated("new,matte", 20, 20) + "old,matte,\n"
+  expect found_in(paradox() + [one_sided]).has(("new", "old", :everywhere))
+  expect found_in([repeated("old,satin", 5, 95), repeated("new,chrome", 50, 50)]) == []
+}
+
+test "small groups are warned about too" {
+  lines = [
+    repeated("A,x", 0, 1),
+    repeated("A,y", 3, 1),
+    repeated("B,x", 1, 3),
+    repeated("B,y", 1, 0),
+  ]
+  expect found_in(lines) == [("A", "B", :everywhere_thin), ("B", "A", :everywhere_thin)]
+}
+
+test "a value can reverse against the rest, though against no one of them" {
+  lines = [
+    repeated("A,x", 10, 90),
+    repeated("A,y", 40, 60),
+    repeated("B,x", 150, 850),
+    repeated("B,y", 0, 1),
+    repeated("C,x", 0, 1),
+    repeated("C,y", 20, 20),
+  ]
+  expect found_in(lines).filter(found => found.0 == "A").has(("A", "rest", :everywhere))
+}
+
+// Which way a comparison points, or none if a side has no results.
+fn direction(first: [Part], second: [Part]) -> Int? {
+  (a, b) = (samples.count(first), samples.count(second))
+  (a_size, b_size) = (a.rejects + a.passes, b.rejects + b.passes)
+  if a_size == 0 or b_size == 0 { none } else { (a.rejects * b_size - b.rejects * a_size).sign() }
+}
+
+// The spec's words, worked out slowly.
+fn reverses_by_model(first: [Part], second: [Part], within: Size) -> Bool {
+  overall = direction(first, second) else return false
+  inside = Value.all.filter_map(
+    value => direction(
+      first.filter(part => part.value(within) == value.text),
+      second.filter(part => part.value(within) == value.text),
+    )
+  )
+  overall != 0 and not inside.is_empty() and inside.all(way => way == -overall)
+}
+
+// Returns how many reversals there were.
+fn check_against_model(parts: [Part]) -> Int {
+  var count = 0
+  for breakdown in slices.analyze(samples.of_parts(parts), [], 3).ranking {
+    for row, group in breakdown.groups {
+      var rivals = List.filled_by(breakdown.groups.size, other => Rival.group(other))
+      if rivals.size > 2 { rivals.push(:rest) }
+      own = parts.filter(part => part.value(breakdown.factor) == group.value)
+      for rival in rivals {
+        theirs = parts.filter(part => match rival {
+          :group(other) => part.value(breakdown.factor) == breakdown.groups[other].value
+          :rest => part.value(breakdown.factor) != group.value
+        })
+
+        for within in 0..3 {
+          is_found = breakdown.reversals[row].any(found => {
+            found.rival == rival and found.within == within and found.extent != :where_large
+          })
+
+          expect is_found == reverses_by_model(own, theirs, within)
+          count += Int(is_found)
+        }
+      }
+    }
+  }
+
+  count
+}
+
+test "exactly the reversals of a slow model are found" (parts: List<Part>) {
+  _ = check_against_model(parts)
+}
+
+// Generated inputs seldom reverse, so this makes sure that the model has some to disagree about.
+test "the model agrees on hundreds of reversals" {
+  var rng = random.new(1), count = 0
+  for _ in 0..400 {
+    var parts = List<Part>()
+    for _ in 0..8 {
+      values = [Value.all[rng.below(3)], Value.all[rng.below(3)], Value.all[rng.below(2)]]
+      has_no_result = rng.below(4) == 0
+      parts.push(Part { values, rejects: rng.below(7), passes: rng.below(7), has_no_result })
+    }
+
+    count += check_against_model(parts)
+  }
+
+  expect count > 200
+}
