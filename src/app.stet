@@ -2,6 +2,10 @@
 import ./records { Dataset }
 import ./slices { MinSize }
 import ./trail { Trail }
+import ./warnings { Warning }
+
+// What fills the screen. The warnings are about the selected factor.
+pub type Page = browser | warnings(Frozen<List<Warning>>)
 
 // `factor_row` is the selected factor. `value_row` is its selected value, or none if it isn't open.
 pub type App {
@@ -9,6 +13,7 @@ pub type App {
   pub readonly trail: Trail,
   pub factor_row: Size = 0,
   pub value_row: Size? = none,
+  pub page: Page = :browser,
 }
 
 pub fn App.new(file_name: Str, take dataset: Dataset, min_size: MinSize) -> App {
@@ -32,4 +37,19 @@ pub fn App.go_back(edit self) {
   } else if @trail.ascend() is some(step) {
     (@factor_row, @value_row) = (step.factor_row, step.value_row)
   }
+}
+
+pub fn App.has_warnings(self) -> Bool {
+  breakdown = @trail.current.ranking.get(@factor_row) else return false
+  if @value_row is some(row) { return not breakdown.reversals[row].is_empty() }
+  breakdown.reversals.any(listed => not listed.is_empty())
+}
+
+// Explains the warnings of the selected value or factor.
+pub fn App.open_warnings(edit self) {
+  breakdown = @trail.current.ranking[@factor_row]
+  @page = :warnings(Frozen.of(match @value_row {
+    some(row) => warnings.of_group(breakdown, row)
+    none => warnings.of_factor(breakdown)
+  }))
 }

@@ -28,9 +28,12 @@ pub fn factor_name(dataset: Dataset, factor: Size) -> Text {
   printf.replace_control_chars(dataset.factors[factor])
 }
 
+pub fn of_tally(name: Str, counts: Tally, min_size: Int) -> Row {
+  Row { name, tally: counts, is_small: not groups.is_large(counts, min_size) }
+}
+
 pub fn of_group(group: Group, min_size: Int) -> Row {
-  is_small = not groups.is_large(group.tally, min_size)
-  Row { name: value_name(group.value), tally: group.tally, is_small }
+  of_tally(value_name(group.value), group.tally, min_size)
 }
 
 pub fn choice_name(dataset: Dataset, choice: Choice) -> Text {

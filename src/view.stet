@@ -4,6 +4,8 @@ import extra/tui { Style }
 import ./app { App }
 import ./chart { Chart }
 import ./rows { Row }
+import ./slices { Breakdown }
+import ./warnings { Warning }
 
 // A list that scrolls takes this many columns for its scrollbar.
 const scrollbar_width = 1
@@ -11,22 +13,41 @@ const scrollbar_width = 1
 // The title names every step, so a deep slice needn't fill the screen with their figures.
 const max_trail_rows = 3
 
+const warning_style = Style { color: :yellow, bold: true }
+
 // This runs again after every key, so it changes the state only inside a handler.
 pub fn show(edit app: App) {
   ui.column(padding: (1, 0), () => {
     title(app)
-    ui.with_size((width, _) => if app.value_row is some(row) {
-      value_list(edit app, row, width - scrollbar_width)
-    } else {
-      factor_list(edit app, width - scrollbar_width)
+    ui.with_size((width, _) => match app.page {
+      :browser => browser(edit app, width - scrollbar_width)
+      :warnings(listed) => warning_list(app, listed.value, width - scrollbar_width)
     })
 
     ui.key_help()
   })
 
+  if app.page is :browser {
+    browser_keys(edit app)
+  } else if is_back_pressed() {
+    app.page = :browser
+  }
+
+  if ui.is_pressed(:char('q'), help: "quit") { ui.quit() }
+}
+
+fn browser(edit app: App, width: Int) {
+  if app.value_row is some(row) {
+    value_list(edit app, row, width)
+  } else {
+    factor_list(edit app, width)
+  }
+}
+
+fn browser_keys(edit app: App) {
   if ui.is_pressed(:enter, help: "open") or ui.is_pressed(:right) { app.go_in() }
   if is_back_pressed() { app.go_back() }
-  if ui.is_pressed(:char('q'), help: "quit") { ui.quit() }
+  if app.has_warnings() and ui.is_pressed(:char('w'), help: "why") { app.open_warnings() }
 }
 
 fn is_back_pressed() -> Bool {
@@ -46,11 +67,25 @@ fn section_title(text: Str) {
 // Shows the slice's own figures, and returns a chart in which `below` lines up with them.
 fn slice_figures(app: App, below: [Row], width: Int) -> Chart {
   steps = rows.of_trail(app.trail)
-  above = steps.last_items(max_trail_rows)
-  chart = Chart.fitting(above + below, app.trail.current.total, width)
+  first_shown = max(steps.size - max_trail_rows, 0)
+  chart = Chart.fitting(steps[first_shown..] + below, app.trail.current.total, width)
   chart.show_titles()
-  for row in above { chart.show(row) }
+  for depth in first_shown..steps.size {
+    chart.show(steps[depth])
+    if depth > 0 {
+      step = app.trail.steps[depth - 1]
+      group_warning(app, step.breakdown(), step.value_row)
+    }
+  }
+
   chart
+}
+
+fn group_warning(app: App, breakdown: Breakdown, row: Size) {
+  listed = warnings.of_group(breakdown, row)
+  first = listed.first() else return
+  more = if listed.size > 1 { " And {listed.size - 1} more." } else { "" }
+  ui.text("  {first.sentence(app.trail.dataset.value, breakdown)}{more}", style: warning_style)
 }
 
 fn factor_list(edit app: App, width: Int) {
@@ -66,6 +101,10 @@ fn factor_list(edit app: App, width: Int) {
   app.factor_row = ui.list("factors", extremes.size, app.factor_row, rank => {
     heading = rows.heading(app.trail.dataset.value, analysis.value, rank)
     ui.text(heading, style: Style { bold: true })
+    if warnings.summary(app.trail.dataset.value, analysis.ranking[rank]) is some(summary) {
+      ui.text("  {summary}", style: warning_style)
+    }
+
     for row in extremes[rank] { chart.show(row) }
   })
 }
@@ -78,5 +117,23 @@ fn value_list(edit app: App, selected: Size, width: Int) {
 
   name = rows.factor_name(app.trail.dataset.value, breakdown.factor)
   section_title("By {name}, worst first. Groups of fewer than {app.trail.min_size} are small.")
-  app.value_row = ui.list("values", values.size, selected, row => chart.show(values[row]))
+  app.value_row = ui.list("values", values.size, selected, row => {
+    chart.show(values[row])
+    group_warning(app, breakdown, row)
+  })
+}
+
+fn warning_list(app: App, listed: [Warning], width: Int) {
+  breakdown = app.trail.current.ranking[app.factor_row]
+  name = rows.factor_name(app.trail.dataset.value, breakdown.factor)
+  section_title("{listed.size.with_noun("warning", "warnings")} about {name}")
+  ui.scroll_list("warnings", listed.size, position => {
+    warning = listed[position]
+    table_rows = warning.table(breakdown, app.trail.min_size)
+    chart = Chart.fitting(table_rows, app.trail.current.total, width)
+    ui.label("")
+    ui.text(warning.sentence(app.trail.dataset.value, breakdown), style: warning_style)
+    chart.show_titles()
+    for row in table_rows { chart.show(row) }
+  })
 }

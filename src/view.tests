@@ -81,6 +81,46 @@ test "missing values have a row that opens like any other" {
   expect browser.press("{down}\r")[3] == "lot = (missing) (small) 2/5 40.0% 11.7-77.0%"
 }
 
+test "a reversal is warned about wherever its comparison is shown" {
+  var browser = Browser.new(samples.dataset("press,finish", samples.paradox()))
+  new_warning = "! new looks worse than old, but is better within every finish they share."
+  old_warning = "! old looks better than new, but is worse within every finish they share."
+
+  ranking = browser.press("")
+  expect ranking[7].starts_with("2. press")
+  expect ranking[8] == "! A comparison reverses within finish."
+  expect ranking.count(line => line.starts_with("!")) == 1
+
+  values = browser.press("{down}\r")
+  expect values[4].starts_with("new 77/350") and values[5] == new_warning
+  expect values[6].starts_with("old 61/350") and values[7] == old_warning
+
+  inside = browser.press("\r")
+  expect inside[3].starts_with("press = new 77/350") and inside[4] == new_warning
+}
+
+test "w shows the counts behind a warning" {
+  var browser = Browser.new(samples.dataset("press,finish", samples.paradox()))
+  expect not browser.press("w").has("1 warning about finish")
+
+  lines = browser.press("{down}w")
+  expect lines[1] == "1 warning about press"
+  expect lines.has("Within satin: new 6/87 6.9% 3.1-14.3%")
+  expect browser.press(escape).has("! A comparison reverses within finish.")
+}
+
+test "a reversal that's only inside a slice is found there" {
+  outside = [repeated("B,old,satin", 0, 900), repeated("B,new,satin", 500, 400)]
+  lines = samples.paradox().map(text => text.lines().map(line => "A,{line}\n").join("")) + outside
+  var browser = Browser.new(samples.dataset("plant,press,finish", lines))
+  expect not browser.press("").has("! A comparison reverses within finish.")
+
+  plant_row = browser.app.trail.current.ranking.find_where(breakdown => breakdown.factor == 0)
+  inside = browser.press("{down.repeat(plant_row else panic("no plant"))}\r{down}\r")
+  expect inside[0] == "parts.csv > plant = A"
+    and inside.has("! A comparison reverses within finish.")
+}
+
 test "whatever is pressed, on a screen of any size, each rate follows its counts" (
   parts: List<samples.Part>,
   choices: List<u8>,
