@@ -1,6 +1,7 @@
 // The state of the browser, and what the user can do to it. It knows nothing about the terminal.
+import ./bookmarks { Bookmark }
 import ./records { Dataset }
-import ./slices { MinSize }
+import ./slices { Choice, MinSize }
 import ./trail { Trail }
 import ./warnings { Warning }
 
@@ -14,6 +15,9 @@ pub type App {
   pub factor_row: Size = 0,
   pub value_row: Size? = none,
   pub page: Page = :browser,
+  pub bookmarks: List<Bookmark> = [],
+  // What the last key did, or why it couldn't.
+  pub notice: Text = "",
 }
 
 pub fn App.new(file_name: Str, take dataset: Dataset, min_size: MinSize) -> App {
@@ -52,4 +56,18 @@ pub fn App.open_warnings(edit self) {
     some(row) => warnings.of_group(breakdown, row)
     none => warnings.of_factor(breakdown)
   }))
+}
+
+// The slice of the selected value, or the current slice if no factor is open.
+pub fn App.selected_slice(self) -> Bookmark {
+  choices = match @value_row {
+    some(row) => @trail.choices_with(@factor_row, row)
+    none => @trail.current.choices
+  }
+
+  Bookmark.of(@trail.dataset.value, choices)
+}
+
+pub fn App.is_bookmarked(self, choices: [Choice]) -> Bool {
+  bookmarks.has(@bookmarks, Bookmark.of(@trail.dataset.value, choices))
 }

@@ -9,6 +9,7 @@ import extra/term_ui as ui
 import ./app { App }
 import ./records { Dataset, Layout }
 import ./slices { MinSize }
+import ./storage
 import ./view
 
 // Finds where the rejects cluster in a CSV file of inspection records.
@@ -59,9 +60,11 @@ fn load(file: cli.File, layout: Layout) -> Dataset {
 // Takes over the terminal, runs the view until it ends, and then puts the terminal back.
 fn browse(edit app: App) -> u8 {
   (ending, received) = terminal.full_screen(time_to_stop, screen => with ScreenIo = screen.io() {
-    ui.run(edit app, (edit draft, edit provider) => with ui.View = edit provider {
-      view.show(edit draft)
-    })
+    ui.run(
+      edit app,
+      ui.Options { uses_alt: false },
+      (edit draft, edit provider) => with ui.View = edit provider { view.show(edit draft) },
+    )
   }) catch e {
     fail Failure { message: "can't use the terminal: {e}" }
   }
@@ -75,7 +78,9 @@ fn browse(edit app: App) -> u8 {
 }
 
 fn run(options: Options, layout: Layout) -> u8 {
-  var app = App.new(options.file.text(), load(options.file, layout), options.min_size)
+  file_name = options.file.text().split('/').last() else panic("a split has a part")
+  var app = App.new(file_name, load(options.file, layout), options.min_size)
+  app.bookmarks = storage.load_bookmarks(file_name) catch e { fail Failure { message: "{e}" } }
   browse(edit app)
 }
 

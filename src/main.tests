@@ -1,6 +1,9 @@
 // These tests run the real main on a simulated machine.
 import extra/tui
-import server/scenarios { CommandResult, HostProcess, becomes_true, run_command, start_command }
+import server/scenarios {
+  CommandResult, HostProcess, becomes_true, read_file, run_command, start_command, write_file,
+}
+import ./bookmarks
 
 const parts = "lot,shift,result\nA,day,pass\nA,night,fail\nB,day,pass\n"
 
@@ -51,5 +54,35 @@ test "it says why it can't start" with scenarios {
       == "rejects: odd.csv: line 2: say what the result 0 means, with --pass, --reject or --missing\n"
     expect run_command("parts.csv").stderr.starts_with("rejects: can't use the terminal")
     expect run_command("parts.csv --pass x --reject X").exit_code == 2
+  })
+}
+
+test "a bookmark is still there after the program is killed" with scenarios {
+  with_files(() => {
+    first = start("parts.csv")
+    press(first, "\rb", "Bookmarked lot = A.")
+    first.signal(:kill)
+    press(start("./parts.csv"), "\r", "A *")
+  })
+}
+
+test "two windows that bookmark at once keep both bookmarks" with scenarios {
+  with_files(() => {
+    (first, second) = (start("parts.csv"), start("parts.csv"))
+    first.type_text("\rb")
+    press(second, "b", "Bookmarked All records.")
+    press(first, "", "Bookmarked lot = A.")
+    saved = read_file("parts.csv.bookmarks.json") else panic("nothing was saved")
+    expect bookmarks.decode(saved).size == 2
+  })
+}
+
+test "damaged bookmarks are reported, and left for the user to mend" with scenarios {
+  with_files(() => {
+    process = start("parts.csv")
+    write_file("parts.csv.bookmarks.json", "oops")
+    press(process, "b", "Couldn't save the bookmarks")
+    expect read_file("parts.csv.bookmarks.json") == "oops"
+    expect run_command("parts.csv").stderr.contains(`"parts.csv.bookmarks.json" is damaged`)
   })
 }

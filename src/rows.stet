@@ -1,12 +1,14 @@
 // The rows of a table of reject rates, and how they're laid out as text.
 import printf
 import unicode
+import ./bookmarks { Bookmark }
 import ./groups { Group }
 import ./records { Dataset }
 import ./slices { Breakdown, Choice }
 import ./tally { Tally }
 import ./trail { Trail }
 
+const all_name = "All records"
 const missing_name = "(missing)"
 const no_result_title = "No result"
 const rate_width = "100.0%".size
@@ -40,10 +42,19 @@ pub fn choice_name(dataset: Dataset, choice: Choice) -> Text {
   "{factor_name(dataset, choice.factor)} = {value_name(choice.value)}"
 }
 
+pub fn bookmark_name(bookmark: Bookmark) -> Text {
+  if bookmark.conditions.is_empty() { return all_name }
+  bookmark.conditions
+    .map(
+      condition => "{printf.replace_control_chars(condition.column)} = {value_name(condition.value)}"
+    )
+    .join(" and ")
+}
+
 // A row for all the records, and one for each step down to the current slice.
 pub fn of_trail(way: Trail) -> List<Row> {
   top = way.steps.first()?.parent else way.current
-  var found: List<Row> = [Row { name: "All records", tally: top.total }]
+  var found: List<Row> = [Row { name: all_name, tally: top.total }]
   for depth, step in way.steps {
     name = choice_name(way.dataset.value, way.current.choices[depth])
     found.push(Row {

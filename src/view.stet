@@ -2,9 +2,11 @@
 import extra/term_ui as ui
 import extra/tui { Style }
 import ./app { App }
+import ./bookmarks { Bookmark }
 import ./chart { Chart }
 import ./rows { Row }
 import ./slices { Breakdown }
+import ./storage
 import ./warnings { Warning }
 
 // A list that scrolls takes this many columns for its scrollbar.
@@ -13,10 +15,16 @@ const scrollbar_width = 1
 // The title names every step, so a deep slice needn't fill the screen with their figures.
 const max_trail_rows = 3
 
+const bookmark_sign = " *"
 const warning_style = Style { color: :yellow, bold: true }
 
 // This runs again after every key, so it changes the state only inside a handler.
 pub fn show(edit app: App) {
+  ui.intercept_keys(_ => {
+    app.notice.clear()
+    false
+  })
+
   ui.column(padding: (1, 0), () => {
     title(app)
     ui.with_size((width, _) => match app.page {
@@ -24,6 +32,7 @@ pub fn show(edit app: App) {
       :warnings(listed) => warning_list(app, listed.value, width - scrollbar_width)
     })
 
+    if not app.notice.is_empty() { ui.text(app.notice, style: Style { bold: true }) }
     ui.key_help()
   })
 
@@ -48,6 +57,21 @@ fn browser_keys(edit app: App) {
   if ui.is_pressed(:enter, help: "open") or ui.is_pressed(:right) { app.go_in() }
   if is_back_pressed() { app.go_back() }
   if app.has_warnings() and ui.is_pressed(:char('w'), help: "why") { app.open_warnings() }
+  if ui.is_pressed(:char('b'), help: "bookmark") {
+    slice = app.selected_slice()
+    set_bookmark(edit app, slice, not bookmarks.has(app.bookmarks, slice))
+  }
+}
+
+// A bookmark only appears once it has been saved.
+fn set_bookmark(edit app: App, slice: Bookmark, is_wanted: Bool) {
+  app.bookmarks = storage.set_bookmark(app.file_name, slice, is_wanted) catch e {
+    app.notice = "Couldn't save the bookmarks: {e}"
+    return
+  }
+
+  action = if is_wanted { "Bookmarked" } else { "Removed the bookmark for" }
+  app.notice = "{action} {rows.bookmark_name(slice)}."
 }
 
 fn is_back_pressed() -> Bool {
@@ -56,7 +80,8 @@ fn is_back_pressed() -> Bool {
 
 fn title(app: App) {
   names = app.trail.current.choices.map(choice => rows.choice_name(app.trail.dataset.value, choice))
-  ui.text(([app.file_name][..] + names).join(" > "), style: Style { bold: true })
+  sign = if app.is_bookmarked(app.trail.current.choices) { bookmark_sign } else { "" }
+  ui.text(([app.file_name][..] + names).join(" > ") + sign, style: Style { bold: true })
 }
 
 fn section_title(text: Str) {
@@ -112,7 +137,13 @@ fn factor_list(edit app: App, width: Int) {
 fn value_list(edit app: App, selected: Size, width: Int) {
   analysis = app.trail.current
   breakdown = analysis.ranking[app.factor_row]
-  values = breakdown.groups.map(group => rows.of_group(group, app.trail.min_size))
+  var values = breakdown.groups.map(group => rows.of_group(group, app.trail.min_size))
+  for position, edit row in values {
+    if app.is_bookmarked(app.trail.choices_with(app.factor_row, position)) {
+      row.name += bookmark_sign
+    }
+  }
+
   chart = slice_figures(app, values, width)
 
   name = rows.factor_name(app.trail.dataset.value, breakdown.factor)

@@ -1,6 +1,9 @@
 // A Session runs the view with no terminal.
+import system { FakeDisk }
 import ./records { Dataset }
 import ./samples { repeated }
+
+with Fs, Disk, FileInfo, FileControl = FakeDisk.new()
 
 const down = "\x1b[B"
 const escape = "\x1b"
@@ -119,6 +122,26 @@ test "a reversal that's only inside a slice is found there" {
   inside = browser.press("{down.repeat(plant_row else panic("no plant"))}\r{down}\r")
   expect inside[0] == "parts.csv > plant = A"
     and inside.has("! A comparison reverses within finish.")
+}
+
+test "b bookmarks the selected value or the current slice, and b again removes it" {
+  var browser = Browser.new(samples.handles())
+  lines = browser.press("\rb")
+  expect lines.has("Bookmarked cavity = 3.") and lines[4].starts_with("3 * 100/400")
+
+  inside = browser.press("\r")
+  expect inside[0] == "parts.csv > cavity = 3 *" and not inside.has("Bookmarked cavity = 3.")
+  expect storage.load_bookmarks("parts.csv").size == 1
+
+  expect browser.press("b").has("Removed the bookmark for cavity = 3.")
+  expect storage.load_bookmarks("parts.csv").is_empty()
+}
+
+test "a bookmark that can't be saved isn't shown as one" {
+  var browser = Browser.new(samples.handles())
+  Fs.free_bytes = 0
+  lines = browser.press("b")
+  expect lines[0] == "parts.csv" and lines.any(line => line.starts_with("Couldn't save"))
 }
 
 test "whatever is pressed, on a screen of any size, each rate follows its counts" (
