@@ -5,8 +5,11 @@ import ./slices { Choice, MinSize }
 import ./trail { Trail }
 import ./warnings { Warning }
 
+// A bookmark, and the trail to its slice if the records still have it.
+pub data Entry { bookmark: Bookmark, trail: Trail? }
+
 // What fills the screen. The warnings are about the selected factor.
-pub type Page = browser | warnings(Frozen<List<Warning>>)
+pub type Page = browser | warnings(Frozen<List<Warning>>) | bookmarks(List<Entry>)
 
 // `factor_row` is the selected factor. `value_row` is its selected value, or none if it isn't open.
 pub type App {
@@ -16,6 +19,7 @@ pub type App {
   pub value_row: Size? = none,
   pub page: Page = :browser,
   pub bookmarks: List<Bookmark> = [],
+  pub bookmark_row: Size = 0,
   // What the last key did, or why it couldn't.
   pub notice: Text = "",
 }
@@ -70,4 +74,16 @@ pub fn App.selected_slice(self) -> Bookmark {
 
 pub fn App.is_bookmarked(self, choices: [Choice]) -> Bool {
   bookmarks.has(@bookmarks, Bookmark.of(@trail.dataset.value, choices))
+}
+
+pub fn App.entries(self) -> List<Entry> {
+  @bookmarks.map(bookmark => Entry { bookmark, trail: @trail.follow(bookmark) })
+}
+
+pub fn App.open_bookmarks(edit self) { @page = :bookmarks(@entries()) }
+
+pub fn App.jump_to(edit self, take way: Trail) {
+  @trail = way
+  (@factor_row, @value_row) = (0, none)
+  @page = :browser
 }

@@ -53,8 +53,7 @@ pub fn bookmark_name(bookmark: Bookmark) -> Text {
 
 // A row for all the records, and one for each step down to the current slice.
 pub fn of_trail(way: Trail) -> List<Row> {
-  top = way.steps.first()?.parent else way.current
-  var found: List<Row> = [Row { name: all_name, tally: top.total }]
+  var found: List<Row> = [Row { name: all_name, tally: way.top().total }]
   for depth, step in way.steps {
     name = choice_name(way.dataset.value, way.current.choices[depth])
     found.push(Row {

@@ -1,4 +1,5 @@
 // The way from all the records down to a slice, with the analysis at each level.
+import ./bookmarks { Bookmark }
 import ./groups { Group }
 import ./records { Dataset }
 import ./slices { Analysis, Breakdown, Choice, MinSize }
@@ -39,3 +40,23 @@ pub fn Trail.ascend(edit self) -> Step? {
   @current = step.parent
   step
 }
+
+// The trail to a bookmark's slice. It's none if the records have changed since the bookmark was
+// made, so that one of its columns isn't a factor, or no record has all of its values.
+pub fn Trail.follow(self, bookmark: Bookmark) -> Trail? {
+  var way = Trail { ..self, steps: [], current: @top() }
+  for condition in bookmark.conditions {
+    factor_row = try way.current.ranking.find_where(breakdown => {
+      records.same_name(@dataset.factors[breakdown.factor], condition.column)
+    })
+
+    value_row =
+      try way.current.ranking[factor_row].groups.find_where(group => group.value == condition.value)
+    way.descend(factor_row, value_row)
+  }
+
+  way
+}
+
+// The analysis of all the records.
+pub fn Trail.top(self) -> Frozen<Analysis> { @steps.first()?.parent else @current }

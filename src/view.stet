@@ -1,7 +1,7 @@
 // What the screen shows, and what each key does.
 import extra/term_ui as ui
 import extra/tui { Style }
-import ./app { App }
+import ./app { App, Entry }
 import ./bookmarks { Bookmark }
 import ./chart { Chart }
 import ./rows { Row }
@@ -30,6 +30,7 @@ pub fn show(edit app: App) {
     ui.with_size((width, _) => match app.page {
       :browser => browser(edit app, width - scrollbar_width)
       :warnings(listed) => warning_list(app, listed.value, width - scrollbar_width)
+      :bookmarks(entries) => bookmark_list(edit app, entries, width - scrollbar_width)
     })
 
     if not app.notice.is_empty() { ui.text(app.notice, style: Style { bold: true }) }
@@ -61,6 +62,8 @@ fn browser_keys(edit app: App) {
     slice = app.selected_slice()
     set_bookmark(edit app, slice, not bookmarks.has(app.bookmarks, slice))
   }
+
+  if ui.is_pressed(:char('l'), help: "list") { app.open_bookmarks() }
 }
 
 // A bookmark only appears once it has been saved.
@@ -167,4 +170,39 @@ fn warning_list(app: App, listed: [Warning], width: Int) {
     chart.show_titles()
     for row in table_rows { chart.show(row) }
   })
+}
+
+fn bookmark_list(edit app: App, entries: [Entry], width: Int) {
+  section_title("Bookmarks")
+  if entries.is_empty() {
+    return ui.text("There are none yet. Press b on a slice to bookmark it.")
+  }
+
+  slice_rows = entries.map(entry => entry.trail.map(way => {
+    rows.of_tally(rows.bookmark_name(entry.bookmark), way.current.total, way.min_size)
+  }))
+
+  chart = Chart.fitting(slice_rows.filter_map(row => row), app.trail.top().total, width)
+  chart.show_titles()
+  app.bookmark_row = ui.list("bookmarks", entries.size, app.bookmark_row, position => {
+    entry = entries[position]
+    if slice_rows[position] is some(row) {
+      chart.show(row)
+    } else {
+      ui.text("{rows.bookmark_name(entry.bookmark)}: not in these records", style: Style {
+        dim: true,
+      })
+    }
+
+    if entry.trail is some(way) {
+      for step in way.steps { group_warning(app, step.breakdown(), step.value_row) }
+    }
+  })
+
+  selected = entries[app.bookmark_row]
+  if selected.trail is some(way) and ui.is_pressed(:enter, help: "open") { app.jump_to(way) }
+  if ui.is_pressed(:char('d'), help: "delete") {
+    set_bookmark(edit app, selected.bookmark, false)
+    app.open_bookmarks()
+  }
 }

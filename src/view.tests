@@ -144,6 +144,33 @@ test "a bookmark that can't be saved isn't shown as one" {
   expect lines[0] == "parts.csv" and lines.any(line => line.starts_with("Couldn't save"))
 }
 
+test "l lists the bookmarks, to open or delete" {
+  var browser = Browser.new(samples.handles())
+  expect browser.press("l").has("There are none yet. Press b on a slice to bookmark it.")
+  _ = browser.press(escape)
+  expect browser.press("\rb\r\rbl")[3..5]
+    == ["cavity = 3 100/400 25.0% 21.0-29.5%", "cavity = 3 and lot = B 80/200 40.0% 33.4-47.0%"]
+  expect browser.press("{down}\r")[0] == "parts.csv > cavity = 3 > lot = B *"
+  expect browser.press(escape)[5].starts_with("B * 80/200")
+
+  _ = browser.press("ld")
+  expect storage.load_bookmarks("parts.csv").map(mark => rows.bookmark_name(mark)) == ["cavity = 3"]
+}
+
+test "a bookmark is kept when the records no longer have its slice" {
+  var before = Browser.new(samples.handles())
+  _ = before.press("\rb")
+
+  var later = Browser.new(samples.dataset(each("cavity", "mold"), [repeated("1", 1, 1)]))
+  later.app.bookmarks = before.app.bookmarks
+  expect later.press("l\r").has("cavity = 3: not in these records")
+}
+
+test "a bookmark's warning is listed with it" {
+  var browser = Browser.new(samples.dataset("press,finish", samples.paradox()))
+  expect browser.press("{down}\rbl")[4].starts_with("! new looks worse than old")
+}
+
 test "whatever is pressed, on a screen of any size, each rate follows its counts" (
   parts: List<samples.Part>,
   choices: List<u8>,
