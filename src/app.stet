@@ -1,9 +1,12 @@
 // The state of the browser, and what the user can do to it. It knows nothing about the terminal.
 import ./bookmarks { Bookmark }
-import ./records { Dataset }
+import ./records { Dataset, Layout }
 import ./slices { Choice, MinSize }
 import ./trail { Trail }
 import ./warnings { Warning }
+
+// Where the records came from, and how they were read. The name has no folder.
+pub data Source { file_name: Text, sha256: Text, layout: Layout }
 
 // A bookmark, and the trail to its slice if the records still have it.
 pub data Entry { bookmark: Bookmark, trail: Trail? }
@@ -13,7 +16,7 @@ pub type Page = browser | warnings(Frozen<List<Warning>>) | bookmarks(List<Entry
 
 // `factor_row` is the selected factor. `value_row` is its selected value, or none if it isn't open.
 pub type App {
-  pub readonly file_name: Text,
+  pub readonly source: Source,
   pub readonly trail: Trail,
   pub factor_row: Size = 0,
   pub value_row: Size? = none,
@@ -24,8 +27,8 @@ pub type App {
   pub notice: Text = "",
 }
 
-pub fn App.new(file_name: Str, take dataset: Dataset, min_size: MinSize) -> App {
-  App { file_name, trail: Trail.new(Frozen.of(dataset), min_size) }
+pub fn App.new(take source: Source, take dataset: Dataset, min_size: MinSize) -> App {
+  App { source, trail: Trail.new(Frozen.of(dataset), min_size) }
 }
 
 // Opens the selected factor, or goes into the slice of the selected value.

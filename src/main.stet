@@ -2,12 +2,15 @@
 //
 // Browses the inspection records in FILE, to find where the rejects cluster.
 import cli
+import codec
 import io
 import screen_io { ScreenIo }
+import sha256
 import terminal
 import extra/term_ui as ui
-import ./app { App }
-import ./records { Dataset, Layout }
+import ./app { App, Source }
+import ./evidence
+import ./records { Layout }
 import ./slices { MinSize }
 import ./storage
 import ./view
@@ -21,6 +24,7 @@ data Options {
   reject: List<Text>,       // one more result that means a reject
   missing: List<Text>,      // a word that means the same as a blank cell
   ignore: List<Text>,       // a column that isn't a factor
+  print: Bool,              // print the evidence for the bookmarks, and don't open the browser
 }
 
 Options is cli.Cli {
@@ -52,9 +56,15 @@ fn Options.layout(self) -> Layout {
   }
 }
 
-fn load(file: cli.File, layout: Layout) -> Dataset {
+fn load(file: cli.File, layout: Layout, min_size: MinSize) -> App {
   bytes = io.read(file.path()) catch e { fail Failure { message: "{e}" } }
-  records.parse(bytes, layout) catch e { fail Failure { message: "{file}: {e}" } }
+  dataset = records.parse(bytes, layout) catch e { fail Failure { message: "{file}: {e}" } }
+  file_name = file.text().split('/').last() else panic("a split has a part")
+  source = Source { file_name, sha256: codec.hex(sha256.sha256(bytes)), layout }
+
+  var app = App.new(source, dataset, min_size)
+  app.bookmarks = storage.load_bookmarks(file_name) catch e { fail Failure { message: "{e}" } }
+  app
 }
 
 // Takes over the terminal, runs the view until it ends, and then puts the terminal back.
@@ -78,10 +88,14 @@ fn browse(edit app: App) -> u8 {
 }
 
 fn run(options: Options, layout: Layout) -> u8 {
-  file_name = options.file.text().split('/').last() else panic("a split has a part")
-  var app = App.new(file_name, load(options.file, layout), options.min_size)
-  app.bookmarks = storage.load_bookmarks(file_name) catch e { fail Failure { message: "{e}" } }
-  browse(edit app)
+  var app = load(options.file, layout, options.min_size)
+  if not options.print { return browse(edit app) }
+  if app.bookmarks.is_empty() {
+    fail Failure { message: "no slices are bookmarked in this folder" }
+  }
+
+  io.write_stdout(evidence.report(app)) catch e { fail Failure { message: "output was lost: {e}" } }
+  0
 }
 
 fn main() -> u8 {

@@ -86,3 +86,21 @@ test "damaged bookmarks are reported, and left for the user to mend" with scenar
     expect run_command("parts.csv").stderr.contains(`"parts.csv.bookmarks.json" is damaged`)
   })
 }
+
+test "evidence is printed to a new file each time, or to standard output" with scenarios {
+  with_files(() => {
+    expect run_command("parts.csv --print") == CommandResult {
+      exit_code: 1,
+      stderr: "rejects: no slices are bookmarked in this folder\n",
+    }
+
+    process = start("parts.csv")
+    press(process, "\rbp", "Printed 1 slice to parts.csv.evidence-1.txt.")
+    first = read_file("parts.csv.evidence-1.txt") else panic("nothing was printed")
+    expect first.contains("Slice 1: lot = A")
+    expect run_command("parts.csv --print") == CommandResult { stdout: first }
+
+    press(process, "\x1b[Bbp", "Printed 2 slices to parts.csv.evidence-2.txt.")
+    expect read_file("parts.csv.evidence-1.txt") == first and read_file("parts.csv") == parts
+  })
+}

@@ -38,3 +38,15 @@ pub fn set_bookmark(file_name: Str, slice: Bookmark, is_wanted: Bool) -> List<Bo
 
   saved
 }
+
+// Saves a report under the first free number, since an earlier one may have been sent already.
+// Returns its name.
+pub fn save_evidence(file_name: Str, report: Str) -> Text {
+  var number = 0
+  loop {
+    number += 1
+    name = "{file_name}.evidence-{number}.txt"
+    io.save_new("./{name}", report, wait: 5s) catch io.Error { reason: :exists, .. } { continue }
+    return name
+  }
+}

@@ -4,6 +4,7 @@ import extra/tui { Style }
 import ./app { App, Entry }
 import ./bookmarks { Bookmark }
 import ./chart { Chart }
+import ./evidence
 import ./rows { Row }
 import ./slices { Breakdown }
 import ./storage
@@ -43,6 +44,7 @@ pub fn show(edit app: App) {
     app.page = :browser
   }
 
+  if ui.is_pressed(:char('p'), help: "print") { app.notice = print_evidence(app) }
   if ui.is_pressed(:char('q'), help: "quit") { ui.quit() }
 }
 
@@ -68,13 +70,26 @@ fn browser_keys(edit app: App) {
 
 // A bookmark only appears once it has been saved.
 fn set_bookmark(edit app: App, slice: Bookmark, is_wanted: Bool) {
-  app.bookmarks = storage.set_bookmark(app.file_name, slice, is_wanted) catch e {
+  app.bookmarks = storage.set_bookmark(app.source.file_name, slice, is_wanted) catch e {
     app.notice = "Couldn't save the bookmarks: {e}"
     return
   }
 
   action = if is_wanted { "Bookmarked" } else { "Removed the bookmark for" }
   app.notice = "{action} {rows.bookmark_name(slice)}."
+}
+
+// Returns what to tell the user.
+fn print_evidence(app: App) -> Text {
+  if app.bookmarks.is_empty() {
+    return "There's nothing to print until you bookmark a slice."
+  }
+
+  name = storage.save_evidence(app.source.file_name, evidence.report(app)) catch e {
+    return "Couldn't save the evidence: {e}"
+  }
+
+  "Printed {app.bookmarks.size.with_noun("slice", "slices")} to {name}."
 }
 
 fn is_back_pressed() -> Bool {
@@ -84,7 +99,7 @@ fn is_back_pressed() -> Bool {
 fn title(app: App) {
   names = app.trail.current.choices.map(choice => rows.choice_name(app.trail.dataset.value, choice))
   sign = if app.is_bookmarked(app.trail.current.choices) { bookmark_sign } else { "" }
-  ui.text(([app.file_name][..] + names).join(" > ") + sign, style: Style { bold: true })
+  ui.text(([app.source.file_name][..] + names).join(" > ") + sign, style: Style { bold: true })
 }
 
 fn section_title(text: Str) {

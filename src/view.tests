@@ -1,6 +1,7 @@
 // A Session runs the view with no terminal.
 import system { FakeDisk }
-import ./records { Dataset }
+import ./app { Source }
+import ./records { Dataset, Layout }
 import ./samples { repeated }
 
 with Fs, Disk, FileInfo, FileControl = FakeDisk.new()
@@ -11,7 +12,8 @@ const escape = "\x1b"
 type Browser { app: App, session: ui.Session }
 
 fn Browser.new(take dataset: Dataset, size: (Int, Int) = (80, 24)) -> Browser {
-  Browser { app: App.new("parts.csv", dataset, 30), session: ui.Session.new(size) }
+  source = Source { file_name: "parts.csv", sha256: "", layout: Layout {} }
+  Browser { app: App.new(source, dataset, 30), session: ui.Session.new(size) }
 }
 
 // Types the keys, and returns the screen's lines, without their bars and padding.
@@ -169,6 +171,14 @@ test "a bookmark is kept when the records no longer have its slice" {
 test "a bookmark's warning is listed with it" {
   var browser = Browser.new(samples.dataset("press,finish", samples.paradox()))
   expect browser.press("{down}\rbl")[4].starts_with("! new looks worse than old")
+}
+
+test "p says why it printed nothing" {
+  var browser = Browser.new(samples.handles())
+  expect browser.press("p").has("There's nothing to print until you bookmark a slice.")
+  _ = browser.press("b")
+  Fs.free_bytes = 0
+  expect browser.press("p").any(line => line.starts_with("Couldn't save the evidence"))
 }
 
 test "whatever is pressed, on a screen of any size, each rate follows its counts" (
