@@ -77,11 +77,12 @@ fn Report.introduce(edit self, source: Source, min_size: Int) {
 
   @line()
   @paragraph(
-    "Rejects are counted out of the records that have a result. The range is a 95% "
-      + "Wilson interval for the underlying rate. A group of fewer than {min_size} is marked "
-      + "small, and doesn't count in a ranking. Separation says how sharply a factor divides rejects "
-      + "from passes, beyond chance, from 0 to 100. These slices were chosen after looking at the "
-      + "records, so they show where the rejects are, and don't prove a cause."
+    "Rejects are counted out of the records that have a result. The range is a 95% Wilson "
+      + "interval for the underlying rate. A group of fewer than {min_size} is marked small, and "
+      + "doesn't count in a ranking. Separation says how sharply a factor divides rejects from "
+      + "passes, beyond chance, from 0 to 100. A ! marks a comparison that reverses inside its "
+      + "subgroups. These slices were chosen after looking at the records, so they show where the "
+      + "rejects are, and don't prove a cause."
   )
 }
 
@@ -98,7 +99,7 @@ fn Report.step(edit self, way: Trail, step: Step) {
   parent = rows.bookmark_name(Bookmark.of(dataset, step.parent.choices))
   @heading("{parent}, by {rows.factor_name(dataset, breakdown.factor)}", "-")
 
-  var values = breakdown.groups.map(group => rows.of_group(group, way.min_size))
+  var values = rows.of_breakdown(breakdown, way.min_size)
   values[step.value_row].name += " (chosen)"
   columns = @titles(values)
   for position, row in values {

@@ -17,14 +17,14 @@ test "a slice prints with its counts, its rivals and its warnings" {
     ====================
                  Rejects    Rate    95% range
     All records  138/700   19.7%   16.9-22.9%
-    press = new   77/350   22.0%   17.9-26.7%
+    press = new   77/350   22.0%   17.9-26.7% !
 
     All records, by press
     ---------------------
                   Rejects    Rate    95% range
-    new (chosen)   77/350   22.0%   17.9-26.7%
+    new (chosen)   77/350   22.0%   17.9-26.7% !
       ! new looks worse than old, but is better within every finish they share.
-    old            61/350   17.4%   13.8-21.8%
+    old            61/350   17.4%   13.8-21.8% !
       ! old looks better than new, but is worse within every finish they share.
 
     ! new looks worse than old, but is better within every finish they share.

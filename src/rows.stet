@@ -2,7 +2,7 @@
 import printf
 import unicode
 import ./bookmarks { Bookmark }
-import ./groups { Group }
+import ./groups
 import ./records { Dataset }
 import ./slices { Breakdown, Choice }
 import ./tally { Tally }
@@ -14,7 +14,7 @@ const no_result_title = "No result"
 const rate_width = "100.0%".size
 const range_width = "99.9-100.0%".size
 
-pub data Row { name: Text, tally: Tally, is_small: Bool = false }
+pub data Row { name: Text, tally: Tally, is_small: Bool = false, is_warned: Bool = false }
 
 pub fn Row.title(self) -> Text {
   if @is_small { "{@name} (small)" } else { @name }
@@ -34,8 +34,16 @@ pub fn of_tally(name: Str, counts: Tally, min_size: Int) -> Row {
   Row { name, tally: counts, is_small: not groups.is_large(counts, min_size) }
 }
 
-pub fn of_group(group: Group, min_size: Int) -> Row {
-  of_tally(value_name(group.value), group.tally, min_size)
+pub fn of_group(breakdown: Breakdown, position: Size, min_size: Int) -> Row {
+  group = breakdown.groups[position]
+  Row {
+    ..of_tally(value_name(group.value), group.tally, min_size),
+    is_warned: not breakdown.reversals[position].is_empty(),
+  }
+}
+
+pub fn of_breakdown(breakdown: Breakdown, min_size: Int) -> List<Row> {
+  List.filled_by(breakdown.groups.size, position => of_group(breakdown, position, min_size))
 }
 
 pub fn choice_name(dataset: Dataset, choice: Choice) -> Text {
@@ -51,13 +59,22 @@ pub fn bookmark_name(bookmark: Bookmark) -> Text {
     .join(" and ")
 }
 
+// The trail's slice by its whole name. It's marked if any step on the way to it is.
+pub fn of_slice(way: Trail) -> Row {
+  name = bookmark_name(Bookmark.of(way.dataset.value, way.current.choices))
+  Row {
+    ..of_tally(name, way.current.total, way.min_size),
+    is_warned: of_trail(way).any(row => row.is_warned),
+  }
+}
+
 // A row for all the records, and one for each step down to the current slice.
 pub fn of_trail(way: Trail) -> List<Row> {
   var found: List<Row> = [Row { name: all_name, tally: way.top().total }]
   for depth, step in way.steps {
     name = choice_name(way.dataset.value, way.current.choices[depth])
     found.push(Row {
-      ..of_group(step.group(), way.min_size),
+      ..of_group(step.breakdown(), step.value_row, way.min_size),
       name: if depth > 0 { "and {name}" } else { name },
     })
   }
@@ -77,7 +94,7 @@ pub fn extremes(breakdown: Breakdown, min_size: Int) -> List<Row> {
   }
 
   picks.map(((label, position)) => {
-    row = of_group(breakdown.groups[position], min_size)
+    row = of_group(breakdown, position, min_size)
     Row { ..row, name: "  {label}: {row.name}" }
   })
 }
@@ -108,26 +125,28 @@ pub fn Columns.fitting(rows: [Row], max_width: Int) -> Columns {
 
 pub fn Columns.width(self) -> Int { @titles().size }
 
-pub fn Columns.titles(self) -> Text { @line("", tally.figure_titles, no_result_title) }
+pub fn Columns.titles(self) -> Text { @line("", tally.figure_titles, false, no_result_title) }
 
 // The row's figures are on the last line. A name that's too long for its column gets a line of its
 // own above them, since two lots may differ only in their last digit.
 pub fn Columns.lines(self, row: Row) -> List<Text> {
   no_result = if row.tally.no_result > 0 { "{row.tally.no_result}" } else { "" }
   if unicode.display_width(row.title()) > @name_width {
-    return [row.title(), @line("", row.tally.figures(), no_result)]
+    return [row.title(), @line("", row.tally.figures(), row.is_warned, no_result)]
   }
 
-  [@line(row.title(), row.tally.figures(), no_result)]
+  [@line(row.title(), row.tally.figures(), row.is_warned, no_result)]
 }
 
-fn Columns.line(self, name: Str, figures: [Text], no_result: Str) -> Text {
-  var cells: List<Text> = [
+// A warning's words are on another line, which may be scrolled out of sight, so the figures
+// themselves are marked too.
+fn Columns.line(self, name: Str, figures: [Text], is_warned: Bool, no_result: Str) -> Text {
+  cells: List<Text> = [
     unicode.pad_end(name, @name_width),
     figures[0].pad_start(@counts_width),
     figures[1].pad_start(rate_width),
-    figures[2].pad_start(range_width),
+    figures[2].pad_start(range_width) + if is_warned { " !" } else { "  " },
   ]
-  if @shows_no_result { cells.push(no_result.pad_start(no_result_title.size)) }
-  cells.join("  ")
+  last: Text = if @shows_no_result { no_result.pad_start(no_result_title.size + 1) } else { "" }
+  cells.join("  ") + last
 }

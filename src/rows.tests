@@ -1,20 +1,20 @@
 test "columns line up, whatever the script" {
   table_rows = [
-    Row { name: "日本", tally: Tally { rejects: 30, passes: 970, no_result: 2 } },
+    Row { name: "日本", tally: Tally { rejects: 30, passes: 970, no_result: 2 }, is_warned: true },
     Row { name: "B", tally: Tally { rejects: 1 }, is_small: true },
   ]
   columns = Columns.fitting(table_rows, 80)
   expect [columns.titles()][..] + table_rows.flat_map(row => columns.lines(row)) == [
-    "             Rejects    Rate    95% range  No result",
-    "日本         30/1000    3.0%     2.1-4.3%          2",
-    "B (small)        1/1  100.0%  20.6-100.0%           ",
+    "             Rejects    Rate    95% range   No result",
+    "日本         30/1000    3.0%     2.1-4.3% !         2",
+    "B (small)        1/1  100.0%  20.6-100.0%            ",
   ]
 }
 
 test "a long name is kept whole, on a line of its own" {
   row = Row { name: "Hartwell zinc alloy 2026-000017", tally: Tally { passes: 20 } }
-  expect Columns.fitting([row], 35).lines(row)
-    == ["Hartwell zinc alloy 2026-000017", "          0/20    0.0%    0.0-16.2%"]
+  expect Columns.fitting([row], 37).lines(row)
+    == ["Hartwell zinc alloy 2026-000017", "          0/20    0.0%    0.0-16.2%  "]
 }
 
 test "a value can't pass for the missing one, or send the terminal a command" {

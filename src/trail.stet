@@ -1,6 +1,5 @@
 // The way from all the records down to a slice, with the analysis at each level.
 import ./bookmarks { Bookmark }
-import ./groups { Group }
 import ./records { Dataset }
 import ./slices { Analysis, Breakdown, Choice, MinSize }
 
@@ -9,7 +8,6 @@ import ./slices { Analysis, Breakdown, Choice, MinSize }
 pub data Step { parent: Frozen<Analysis>, factor_row: Size, value_row: Size }
 
 pub fn Step.breakdown(self) -> read Breakdown { @parent.ranking[@factor_row] }
-pub fn Step.group(self) -> read Group { @breakdown().groups[@value_row] }
 
 pub type Trail {
   pub readonly dataset: Frozen<Dataset>,

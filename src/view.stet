@@ -155,7 +155,7 @@ fn factor_list(edit app: App, width: Int) {
 fn value_list(edit app: App, selected: Size, width: Int) {
   analysis = app.trail.current
   breakdown = analysis.ranking[app.factor_row]
-  var values = breakdown.groups.map(group => rows.of_group(group, app.trail.min_size))
+  var values = rows.of_breakdown(breakdown, app.trail.min_size)
   for position, edit row in values {
     if app.is_bookmarked(app.trail.choices_with(app.factor_row, position)) {
       row.name += bookmark_sign
@@ -193,10 +193,7 @@ fn bookmark_list(edit app: App, entries: [Entry], width: Int) {
     return ui.text("There are none yet. Press b on a slice to bookmark it.")
   }
 
-  slice_rows = entries.map(entry => entry.trail.map(way => {
-    rows.of_tally(rows.bookmark_name(entry.bookmark), way.current.total, way.min_size)
-  }))
-
+  slice_rows = entries.map(entry => entry.trail.map(way => rows.of_slice(way)))
   chart = Chart.fitting(slice_rows.filter_map(row => row), app.trail.top().total, width)
   chart.show_titles()
   app.bookmark_row = ui.list("bookmarks", entries.size, app.bookmark_row, position => {

@@ -104,6 +104,15 @@ test "a reversal is warned about wherever its comparison is shown" {
   expect inside[3].starts_with("press = new 77/350") and inside[4] == new_warning
 }
 
+test "a row is marked even when its warning is out of sight" {
+  var browser = Browser.new(samples.dataset("press,finish", samples.paradox()), (80, each(6..16)))
+  for keys in ["", down, "\r", down, "b", "l"] {
+    for line in browser.press(keys) {
+      if line.contains("77/350") or line.contains("61/350") { expect line.contains("% !") }
+    }
+  }
+}
+
 test "w shows the counts behind a warning" {
   var browser = Browser.new(samples.dataset("press,finish", samples.paradox()))
   expect not browser.press("w").has("1 warning about finish")
