@@ -5,7 +5,8 @@
   them has no records there? That subgroup is passed over, and the warning depends on the rest.
 - **What if one stray record, or a tie, spoils a reversal that's plain everywhere else?** The spec
   asks for no warning then. The program gives one anyway, if the comparison reverses in at least two
-  subgroups where both sides reach the minimum size, and holds in none of those.
+  subgroups where both sides reach the minimum size, and holds in no more than one subgroup, which is
+  smaller than that.
 - **What's the minimum size?** The spec gives none. It's 30 records with a result, unless the user
   chooses another.
 - **Do the records with a missing value count in the ranking?** Yes, as one more group, since

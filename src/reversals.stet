@@ -12,7 +12,7 @@ pub type Rival = group(Size) | rest
 // Only the subgroups in which both sides have results count. A subgroup is large if both sides are.
 pub type Extent =
   | everywhere       // It reverses in every subgroup, and at least one is large.
-  | where_large      // It holds in no large subgroup, and reverses in at least two.
+  | where_large      // It reverses in two or more large ones, and holds in one small one at most.
   | everywhere_thin  // It reverses in every subgroup, but they're all small.
 
 // A group's comparison with `rival` reverses within the values of the factor `within`.
@@ -67,7 +67,9 @@ fn extent_of(worse: Side, better: Side, min_size: Int) -> Extent? {
     return if large_reversed > 0 { :everywhere } else { :everywhere_thin }
   }
 
-  is_reversed = large_reversed >= 2 and count_worse_where_large(worse, better, min_size) == 0
+  is_reversed = large_reversed >= 2
+    and count_worse_where_large(worse, better, min_size) == 0
+    and worse.parts.count((value, tally) => tally.is_worse_than(better.part(value))) <= 1
   if is_reversed { :where_large } else { none }
 }
 

@@ -34,6 +34,10 @@ test "neither stray records nor a tie hides a reversal" {
   expect found_in(paradox() + [strays]).has(("new", "old", :where_large))
 }
 
+test "a comparison that holds in several small subgroups doesn't reverse" {
+  expect found_in(paradox() + ["old,,pass\nnew,,fail\n", "old,matte,pass\nnew,matte,fail\n"]) == []
+}
+
 test "a subgroup with results for only one side is passed over" {
   one_sided = repeated("new,matte", 20, 20) + "old,matte,\n"
   expect found_in(paradox() + [one_sided]).has(("new", "old", :everywhere))
