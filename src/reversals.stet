@@ -84,19 +84,26 @@ fn compare(own: Side, rival: Side, min_size: Int) -> Extent? {
 // both a reject and a pass. Passing over the other groups keeps a column of serial numbers cheap.
 fn is_mixed(tally: Tally) -> Bool { tally.rejects > 0 and tally.passes > 0 }
 
-// Returns the reversals of each of `groups`, which divide `records`, within any of the `others`.
+// A factor within which comparisons are checked, and the whole slice as it divides it.
+pub data Divider { factor: Size, whole: Side }
+
+pub fn Divider.of(records: [Frozen<Record>], factor: Size) -> Divider {
+  Divider { factor, whole: Side.of(records, factor) }
+}
+
+// Returns the reversals of each of `groups`, which are all of a slice's groups by `factor`.
 pub fn find(
-  records: [Frozen<Record>],
   groups: [Group],
-  others: [Size],
+  factor: Size,
+  dividers: [Divider],
   min_size: Int,
 ) -> List<List<Reversal>> {
   var found = List.filled(groups.size, List<Reversal>())
   mixed = List.filled_by(groups.size, row => row).filter(row => is_mixed(groups[row].tally))
-  if mixed.is_empty() { return found }
+  for divider in dividers {
+    within = divider.factor
+    if within == factor { continue }
 
-  for within in others {
-    whole = Side.of(records, within)
     sides = mixed.map(row => Side.of(groups[row].records, within))
     for position, own in sides {
       edit listed = found[mixed[position]]
@@ -106,7 +113,7 @@ pub fn find(
       }
 
       // With two groups, the rest is the other one.
-      if groups.size > 2 and compare(own, whole.without(own), min_size) is some(extent) {
+      if groups.size > 2 and compare(own, divider.whole.without(own), min_size) is some(extent) {
         listed.push(Reversal { rival: :rest, within, extent })
       }
     }

@@ -1,7 +1,7 @@
 // A slice of the records, with its remaining factors ranked.
 import ./groups { Group }
 import ./records { Dataset, Record }
-import ./reversals { Reversal }
+import ./reversals { Divider, Reversal }
 import ./separation { Separation }
 import ./tally { Tally }
 
@@ -29,15 +29,13 @@ fn is_chosen(record: Record, choices: [Choice]) -> Bool {
 fn break_down(
   members: [Frozen<Record>],
   factor: Size,
-  free_factors: [Size],
+  dividers: [Divider],
   min_size: MinSize,
 ) -> Breakdown {
   var parts = groups.split(members, factor)
   groups.sort_worst_first(edit parts, min_size)
   sharpness = separation.measure(parts.map(group => group.tally), min_size)
-
-  // A factor that has been chosen has one value here, so nothing can reverse within it.
-  found = reversals.find(members, parts, free_factors.filter(other => other != factor), min_size)
+  found = reversals.find(parts, factor, dividers, min_size)
   Breakdown { factor, groups: parts, separation: sharpness, reversals: found }
 }
 
@@ -47,7 +45,9 @@ pub fn analyze(dataset: Dataset, choices: [Choice], min_size: MinSize) -> Analys
     .filled_by(dataset.factors.size, factor => Size(factor))
     .filter(factor => not choices.any(choice => choice.factor == factor))
 
-  var ranking = free_factors.map(factor => break_down(members, factor, free_factors, min_size))
+  // A factor that has been chosen has one value here, so nothing can reverse within it.
+  dividers = free_factors.map(factor => Divider.of(members, factor))
+  var ranking = free_factors.map(factor => break_down(members, factor, dividers, min_size))
   ranking.sort_by(breakdown => breakdown.separation.rank_key())
   Analysis { choices, total: Tally.of(members), ranking }
 }
