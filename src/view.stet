@@ -16,6 +16,10 @@ const scrollbar_width = 1
 // The title names every step, so a deep slice needn't fill the screen with their figures.
 const max_trail_rows = 3
 
+// The columns are fitted to this many values, so that keys stay quick on a list of serial numbers.
+// A longer name further down is still shown whole.
+const max_measured_rows = 500
+
 const bookmark_sign = " *"
 const warning_style = Style { color: :yellow, bold: true }
 
@@ -152,22 +156,26 @@ fn factor_list(edit app: App, width: Int) {
   })
 }
 
+fn value_row(app: App, position: Size) -> Row {
+  var row = rows.of_group(app.trail.current.ranking[app.factor_row], position, app.trail.min_size)
+  if app.is_bookmarked(app.trail.choices_with(app.factor_row, position)) {
+    row.name += bookmark_sign
+  }
+
+  row
+}
+
 fn value_list(edit app: App, selected: Size, width: Int) {
   analysis = app.trail.current
   breakdown = analysis.ranking[app.factor_row]
-  var values = rows.of_breakdown(breakdown, app.trail.min_size)
-  for position, edit row in values {
-    if app.is_bookmarked(app.trail.choices_with(app.factor_row, position)) {
-      row.name += bookmark_sign
-    }
-  }
-
-  chart = slice_figures(app, values, width)
+  value_count = breakdown.groups.size
+  measured = List.filled_by(min(value_count, max_measured_rows), row => value_row(app, row))
+  chart = slice_figures(app, measured, width)
 
   name = rows.factor_name(app.trail.dataset.value, breakdown.factor)
   section_title("By {name}, worst first. Groups of fewer than {app.trail.min_size} are small.")
-  app.value_row = ui.list("values", values.size, selected, row => {
-    chart.show(values[row])
+  app.value_row = ui.list("values", value_count, selected, row => {
+    chart.show(value_row(app, row))
     group_warning(app, breakdown, row)
   })
 }
