@@ -32,6 +32,8 @@ fn break_down(
   dividers: [Divider],
   min_size: MinSize,
 ) -> Breakdown {
+  claim result.factor == factor and groups.divide(result.groups, members, factor)
+
   var parts = groups.split(members, factor)
   groups.sort_worst_first(edit parts, min_size)
   sharpness = separation.measure(parts.map(group => group.tally), min_size)
@@ -40,6 +42,15 @@ fn break_down(
 }
 
 pub fn analyze(dataset: Dataset, choices: [Choice], min_size: MinSize) -> Analysis {
+  spec inside = dataset.records.filter(record => every choice in choices {
+    groups.has_value(record.value, choice.factor, choice.value)
+  })
+
+  claim result.choices == choices and tally.counts(result.total, inside)
+  claim every breakdown in result.ranking {
+    groups.divide(breakdown.groups, inside, breakdown.factor)
+  }
+
   members = dataset.records.filter(record => is_chosen(record.value, choices))
   free_factors = List
     .filled_by(dataset.factors.size, factor => Size(factor))

@@ -6,11 +6,20 @@ const z_score = 1.959963984540054
 
 pub data Tally { rejects: Size = 0, passes: Size = 0, no_result: Size = 0 }
 
+pub spec fn counts(tally: Tally, records: [Frozen<Record>]) -> Bool {
+  tally.rejects == records.count(record => record.outcome is :reject)
+    and tally.passes == records.count(record => record.outcome is :pass)
+    and tally.no_result == records.count(record => record.outcome is :no_result)
+}
+
 pub fn Tally.of(records: [Frozen<Record>]) -> Tally {
+  claim counts(result, records)
+  claim result.rejects + result.passes + result.no_result == records.size
+
   Tally {
-    rejects: records.count(record => record.outcome == :reject),
-    passes: records.count(record => record.outcome == :pass),
-    no_result: records.count(record => record.outcome == :no_result),
+    rejects: records.count(record => record.outcome is :reject),
+    passes: records.count(record => record.outcome is :pass),
+    no_result: records.count(record => record.outcome is :no_result),
   }
 }
 
