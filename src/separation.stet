@@ -15,6 +15,12 @@ pub type Separation =
   | too_few_groups       // Fewer than two groups are large.
 
 pub fn measure(tallies: [Tally], min_size: Int) -> Separation {
+  spec large = tallies.filter(tally => tally.rejects + tally.passes >= min_size)
+
+  // The answer is worked out from the large groups and nothing else.
+  claim identical(result, measure_all(large))
+  claim (result is :too_few_groups) == (large.size < 2)
+
   measure_all(tallies.filter(tally => is_large(tally, min_size)))
 }
 

@@ -22,6 +22,13 @@ pub data Breakdown {
 // `ranking` has each factor that `choices` leaves free, the sharpest first.
 pub data Analysis { choices: List<Choice>, total: Tally, ranking: List<Breakdown> }
 
+spec fn is_measured(breakdown: Breakdown, min_size: Int) -> Bool {
+  identical(
+    breakdown.separation,
+    separation.measure(breakdown.groups.map(group => group.tally), min_size),
+  )
+}
+
 fn is_chosen(record: Record, choices: [Choice]) -> Bool {
   choices.all(choice => record.values[choice.factor] == choice.value)
 }
@@ -33,6 +40,7 @@ fn break_down(
   min_size: MinSize,
 ) -> Breakdown {
   claim result.factor == factor and groups.divide(result.groups, members, factor)
+  claim is_measured(result, min_size)
 
   var parts = groups.split(members, factor)
   groups.sort_worst_first(edit parts, min_size)
@@ -50,6 +58,14 @@ pub fn analyze(dataset: Dataset, choices: [Choice], min_size: MinSize) -> Analys
   claim every breakdown in result.ranking {
     groups.divide(breakdown.groups, inside, breakdown.factor)
   }
+
+  claim every breakdown in result.ranking { is_measured(breakdown, min_size) }
+  claim every factor in 0..dataset.factors.size {
+    (any breakdown in result.ranking { breakdown.factor == factor })
+      == every choice in choices { choice.factor != factor }
+  }
+
+  tested claim result.ranking.map(breakdown => breakdown.separation.rank_key()).is_sorted()
 
   members = dataset.records.filter(record => is_chosen(record.value, choices))
   free_factors = List
