@@ -2,7 +2,8 @@
 //
 // A table invites two kinds of comparison: one value with another, and one value with the slice as
 // a whole. The second always points the same way as that value against all the rest.
-import ./groups { Group, is_large }
+import ./groups { Group, is_exact, is_large, with_value }
+import ./paradox { reverses_either_way, without_value }
 import ./records { Record }
 import ./tally { Tally }
 
@@ -21,9 +22,39 @@ pub data Reversal { rival: Rival, within: Size, extent: Extent }
 // One side of a comparison, counted as a whole and by the values of another factor.
 pub data Side { total: Tally, parts: Map<Text, Tally> }
 
+spec fn matches(tally: Tally, records: [Frozen<Record>]) -> Bool {
+  tally.rejects == paradox.rejects(records) and tally.passes == paradox.passes(records)
+}
+
+spec fn matches_part(side: Side, records: [Frozen<Record>], within: Int, value: Str) -> Bool {
+  if side.parts.get(value) is some(tally) {
+    matches(tally, with_value(records, within, value))
+  } else {
+    paradox.inspected(with_value(records, within, value)) == 0
+  }
+}
+
+pub spec fn describes(side: Side, records: [Frozen<Record>], within: Int) -> Bool {
+  matches(side.total, records) and every value: Text { matches_part(side, records, within, value) }
+}
+
+// The same, but only for the subgroups that `own` has.
+spec fn describes_beside(side: Side, records: [Frozen<Record>], within: Int, own: Side) -> Bool {
+  matches(side.total, records) and every value: Text {
+    if own.parts.has(value) { matches_part(side, records, within, value) }
+  }
+}
+
 pub fn Side.of(records: [Frozen<Record>], within: Size) -> Side {
+  claim describes(result, records, within)
+
   var parts = Map<Text, Tally>()
-  for record in records {
+  for at, record in records {
+    invariant every value: Text {
+      matches_part(Side { total: Tally {}, parts }, records[..at], within, value)
+    }
+
+    proof paradox.count_one_more(records, at, within)
     parts.get_or_insert(record.values[within], Tally {}).add(record.outcome)
   }
 
@@ -35,6 +66,15 @@ pub fn Side.part(self, value: Str) -> Tally { @parts.get(value) else Tally {} }
 // What's left of this side without `own`. It has only the subgroups that `own` has, since the two
 // can't be compared in any other.
 pub fn Side.without(self, own: Side) -> Side {
+  claim result.total == @total.without(own.total)
+  claim every value: Text {
+    if own.parts.get(value) is some(tally) {
+      result.parts.get(value) == @part(value).without(tally)
+    } else {
+      not result.parts.has(value)
+    }
+  }
+
   var parts = Map<Text, Tally>()
   for value, tally in own.parts { parts[value] = @part(value).without(tally) }
   Side { total: @total.without(own.total), parts }
@@ -73,8 +113,41 @@ fn extent_of(worse: Side, better: Side, min_size: Int) -> Extent? {
   if is_reversed { :where_large } else { none }
 }
 
+spec fn is_worse(first: Tally, second: Tally) -> Bool {
+  first.rejects * second.passes > second.rejects * first.passes
+}
+
+// `paradox.reverses`, for records that have been counted.
+spec fn sides_reverse(worse: Side, better: Side) -> Bool {
+  is_worse(worse.total, better.total)
+    and (any value, tally in worse.parts {
+      better.parts.get(value) is some(other) and is_worse(other, tally)
+    })
+    and every value, tally in worse.parts {
+      if better.parts.get(value) is some(other)
+          and tally.rejects + tally.passes > 0
+          and other.rejects + other.passes > 0 {
+        is_worse(other, tally)
+      }
+    }
+}
+
+proof fn counts_show_reversal(
+  own: Side,
+  own_records: [Frozen<Record>],
+  rival: Side,
+  rival_records: [Frozen<Record>],
+  within: Int,
+) {
+  require describes(own, own_records, within), describes_beside(rival, rival_records, within, own)
+  claim if paradox.reverses(own_records, rival_records, within) { sides_reverse(own, rival) }
+  claim if paradox.reverses(rival_records, own_records, within) { sides_reverse(rival, own) }
+}
+
 // Returns none if the comparison doesn't reverse. A tie has no direction to reverse.
 fn compare(own: Side, rival: Side, min_size: Int) -> Extent? {
+  claim if sides_reverse(own, rival) or sides_reverse(rival, own) { result is not none }
+
   if own.total.is_worse_than(rival.total) { return extent_of(own, rival, min_size) }
   if rival.total.is_worse_than(own.total) { return extent_of(rival, own, min_size) }
   none
@@ -91,32 +164,212 @@ pub fn Divider.of(records: [Frozen<Record>], factor: Size) -> Divider {
   Divider { factor, whole: Side.of(records, factor) }
 }
 
-// Returns the reversals of each of `groups`, which are all of a slice's groups by `factor`.
+spec fn has_rest(listed: [Reversal], within: Int) -> Bool {
+  any found in listed { found.rival is :rest and found.within == within }
+}
+
+spec fn has_group(listed: [Reversal], row: Int, within: Int) -> Bool {
+  any found in listed {
+    found.rival is :group(rival) and rival == row and found.within == within
+  }
+}
+
+// `listed` has every reversal of `group`, against each of `groups` and against the rest.
+pub spec fn is_complete(
+  listed: [Reversal],
+  group: Group,
+  groups: [Group],
+  records: [Frozen<Record>],
+  factor: Int,
+  within: Int,
+) -> Bool {
+  (every row, rival in groups {
+    if reverses_either_way(group.records, rival.records, within) { has_group(listed, row, within) }
+  })
+    and if groups.size > 2
+        and reverses_either_way(
+          group.records,
+          without_value(records, factor, group.value),
+          within,
+        ) {
+          has_rest(listed, within)
+        }
+}
+
+// A group that may be one side of a reversal.
+data Candidate { row: Size, side: Side }
+
+spec fn are_candidates(candidates: [Candidate], groups: [Group], within: Int) -> Bool {
+  (every candidate in candidates {
+    candidate.row < groups.size and describes(candidate.side, groups[candidate.row].records, within)
+  })
+    and every row, group in groups {
+      if group.tally.rejects > 0 and group.tally.passes > 0 {
+        any candidate in candidates { candidate.row == row }
+      }
+    }
+}
+
+fn candidates_of(groups: [Group], within: Size) -> List<Candidate> {
+  claim are_candidates(result, groups, within)
+
+  var found = List<Candidate>()
+  for row, group in groups {
+    invariant are_candidates(found, groups[..row], within)
+
+    if is_mixed(group.tally) {
+      found.push(Candidate { row, side: Side.of(group.records, within) })
+    }
+  }
+
+  found
+}
+
+// `own`'s reversals against each of `candidates`.
+fn against_each(own: Side, candidates: [Candidate], within: Size, min_size: Int) -> List<Reversal> {
+  claim every rival in candidates {
+    if sides_reverse(own, rival.side) or sides_reverse(rival.side, own) {
+      has_group(result, rival.row, within)
+    }
+  }
+
+  var found = List<Reversal>()
+  for rival in candidates {
+    extent = compare(own, rival.side, min_size) else continue
+    found.push(Reversal { rival: :group(rival.row), within, extent })
+  }
+
+  found
+}
+
+// Returns the reversals of each of `groups` within one other factor.
+fn find_within(
+  groups: [Group],
+  records: [Frozen<Record>],
+  factor: Size,
+  divider: Divider,
+  min_size: Int,
+) -> List<List<Reversal>> {
+  proved require every group in groups { is_exact(group, records, factor) }
+  proved require describes(divider.whole, records, divider.factor)
+  claim result.size == groups.size
+  claim every row, group in groups {
+    is_complete(result[row], group, groups, records, factor, divider.factor)
+  }
+
+  within = divider.factor
+  candidates = candidates_of(groups, within)
+  var found = List.filled(groups.size, List<Reversal>())
+  prove every row, group in groups {
+    if not is_mixed(group.tally) {
+      is_complete(found[row], group, groups, records, factor, within)
+    }
+  } by {
+    unmixed_has_none(group, groups, records, factor, within)
+  }
+
+  for done, own in candidates {
+    invariant found.size == groups.size
+    invariant every row, group in groups {
+      if not is_mixed(group.tally) or any earlier in candidates[..done] { earlier.row == row } {
+        is_complete(found[row], group, groups, records, factor, within)
+      }
+    }
+
+    spec group = groups[own.row]
+    var listed = against_each(own.side, candidates, within, min_size)
+    prove every rival in candidates {
+      if reverses_either_way(group.records, groups[rival.row].records, within) {
+        has_group(listed, rival.row, within)
+      }
+    } by {
+      counts_show_reversal(own.side, group.records, rival.side, groups[rival.row].records, within)
+    }
+
+    prove every row, rival in groups {
+      if reverses_either_way(group.records, rival.records, within) {
+        has_group(listed, row, within)
+      }
+    } by {
+      paradox.both_sides_are_mixed(group.records, rival.records, within)
+    }
+
+    // With two groups, the rest is the other one.
+    if groups.size > 2 {
+      rest = divider.whole.without(own.side)
+      spec rest_records = without_value(records, factor, group.value)
+      proof paradox.rest_adds_up(records, factor, group.value, within, "")
+      prove every value: Text {
+        if own.side.parts.has(value) { matches_part(rest, rest_records, within, value) }
+      } by {
+        paradox.rest_adds_up(records, factor, group.value, within, value)
+      }
+
+      proof counts_show_reversal(own.side, group.records, rest, rest_records, within)
+      if compare(own.side, rest, min_size) is some(extent) {
+        listed.push(Reversal { rival: :rest, within, extent })
+      }
+    }
+
+    prove is_complete(listed, group, groups, records, factor, within)
+    found[own.row] = listed
+  }
+
+  found
+}
+
+proof fn unmixed_has_none(
+  group: Group,
+  groups: [Group],
+  records: [Frozen<Record>],
+  factor: Int,
+  within: Int,
+) {
+  claim if paradox.rejects(group.records) == 0 or paradox.passes(group.records) == 0 {
+    is_complete([], group, groups, records, factor, within)
+  }
+
+  paradox.both_sides_are_mixed(group.records, without_value(records, factor, group.value), within)
+  prove every rival in groups {
+    if reverses_either_way(group.records, rival.records, within) {
+      paradox.rejects(group.records) > 0 and paradox.passes(group.records) > 0
+    }
+  } by {
+    paradox.both_sides_are_mixed(group.records, rival.records, within)
+  }
+}
+
+// Returns the reversals of each of `groups`, which divide `records` by `factor`.
 pub fn find(
   groups: [Group],
+  records: [Frozen<Record>],
   factor: Size,
   dividers: [Divider],
   min_size: Int,
 ) -> List<List<Reversal>> {
+  proved require every group in groups { is_exact(group, records, factor) }
+  proved require every divider in dividers { describes(divider.whole, records, divider.factor) }
+  claim result.size == groups.size
+  claim every divider in dividers {
+    every row, group in groups {
+      divider.factor == factor
+        or is_complete(result[row], group, groups, records, factor, divider.factor)
+    }
+  }
+
   var found = List.filled(groups.size, List<Reversal>())
-  mixed = List.filled_by(groups.size, row => row).filter(row => is_mixed(groups[row].tally))
-  for divider in dividers {
-    within = divider.factor
-    if within == factor { continue }
-
-    sides = mixed.map(row => Side.of(groups[row].records, within))
-    for position, own in sides {
-      edit listed = found[mixed[position]]
-      for other_position, rival in sides {
-        extent = compare(own, rival, min_size) else continue
-        listed.push(Reversal { rival: :group(mixed[other_position]), within, extent })
-      }
-
-      // With two groups, the rest is the other one.
-      if groups.size > 2 and compare(own, divider.whole.without(own), min_size) is some(extent) {
-        listed.push(Reversal { rival: :rest, within, extent })
+  for done, divider in dividers {
+    invariant found.size == groups.size
+    invariant every earlier in dividers[..done] {
+      every row, group in groups {
+        earlier.factor == factor
+          or is_complete(found[row], group, groups, records, factor, earlier.factor)
       }
     }
+
+    if divider.factor == factor { continue }
+    more = find_within(groups, records, factor, divider, min_size)
+    found = List.filled_by(groups.size, row => found[row] + more[row])
   }
 
   found

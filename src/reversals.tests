@@ -7,7 +7,7 @@ fn found_in(lines: [Text]) -> List<(Text, Text, Extent)> {
   dataset = samples.dataset("press,finish", lines)
   presses = groups.split(dataset.records, 0)
   var found = List<(Text, Text, Extent)>()
-  for row, listed in find(presses, 0, [Divider.of(dataset.records, 1)], 30) {
+  for row, listed in find(presses, dataset.records, 0, [Divider.of(dataset.records, 1)], 30) {
     for reversal in listed {
       found.push((presses[row].value, rival_name(presses, reversal.rival), reversal.extent))
     }

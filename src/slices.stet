@@ -29,6 +29,20 @@ spec fn is_measured(breakdown: Breakdown, min_size: Int) -> Bool {
   )
 }
 
+spec fn warns_within(breakdown: Breakdown, records: [Frozen<Record>], within: Int) -> Bool {
+  opaque
+  breakdown.reversals.size == breakdown.groups.size and every row, group in breakdown.groups {
+    reversals.is_complete(
+      breakdown.reversals[row],
+      group,
+      breakdown.groups,
+      records,
+      breakdown.factor,
+      within,
+    )
+  }
+}
+
 fn is_chosen(record: Record, choices: [Choice]) -> Bool {
   choices.all(choice => record.values[choice.factor] == choice.value)
 }
@@ -39,13 +53,20 @@ fn break_down(
   dividers: [Divider],
   min_size: MinSize,
 ) -> Breakdown {
+  proved require every divider in dividers {
+    reversals.describes(divider.whole, members, divider.factor)
+  }
+
   claim result.factor == factor and groups.divide(result.groups, members, factor)
   claim is_measured(result, min_size)
+  claim every divider in dividers {
+    divider.factor == factor or warns_within(result, members, divider.factor)
+  }
 
   var parts = groups.split(members, factor)
   groups.sort_worst_first(edit parts, min_size)
   sharpness = separation.measure(parts.map(group => group.tally), min_size)
-  found = reversals.find(parts, factor, dividers, min_size)
+  found = reversals.find(parts, members, factor, dividers, min_size)
   Breakdown { factor, groups: parts, separation: sharpness, reversals: found }
 }
 
@@ -65,9 +86,17 @@ pub fn analyze(dataset: Dataset, choices: [Choice], min_size: MinSize) -> Analys
       == every choice in choices { choice.factor != factor }
   }
 
+  claim every breakdown in result.ranking {
+    every other in result.ranking {
+      other.factor == breakdown.factor or warns_within(breakdown, inside, other.factor)
+    }
+  }
+
   tested claim result.ranking.map(breakdown => breakdown.separation.rank_key()).is_sorted()
 
   members = dataset.records.filter(record => is_chosen(record.value, choices))
+  prove identical(members[..], inside)
+
   free_factors = List
     .filled_by(dataset.factors.size, factor => Size(factor))
     .filter(factor => not choices.any(choice => choice.factor == factor))
@@ -75,6 +104,14 @@ pub fn analyze(dataset: Dataset, choices: [Choice], min_size: MinSize) -> Analys
   // A factor that has been chosen has one value here, so nothing can reverse within it.
   dividers = free_factors.map(factor => Divider.of(members, factor))
   var ranking = free_factors.map(factor => break_down(members, factor, dividers, min_size))
+  prove every breakdown in ranking { groups.divide(breakdown.groups, inside, breakdown.factor) }
+  prove every breakdown in ranking { free_factors.has(breakdown.factor) }
+  prove every breakdown in ranking {
+    every other in free_factors {
+      other == breakdown.factor or warns_within(breakdown, inside, other)
+    }
+  }
+
   ranking.sort_by(breakdown => breakdown.separation.rank_key())
   Analysis { choices, total: Tally.of(members), ranking }
 }

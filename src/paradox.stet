@@ -1,0 +1,96 @@
+// What it means for a comparison to reverse, in the spec's terms and straight from the records.
+// Only claims use this, and it shares no code with the search that it judges.
+import ./groups { has_value, with_value }
+import ./records { Record }
+
+pub spec fn rejects(records: [Frozen<Record>]) -> Int {
+  records.count(record => record.outcome is :reject)
+}
+
+pub spec fn passes(records: [Frozen<Record>]) -> Int {
+  records.count(record => record.outcome is :pass)
+}
+
+pub spec fn inspected(records: [Frozen<Record>]) -> Int { rejects(records) + passes(records) }
+
+pub spec fn has_higher_rate(first: [Frozen<Record>], second: [Frozen<Record>]) -> Bool {
+  rejects(first) * inspected(second) > rejects(second) * inspected(first)
+}
+
+// Both sides have a result among their records with this value.
+pub spec fn meet(
+  first: [Frozen<Record>],
+  second: [Frozen<Record>],
+  within: Int,
+  value: Str,
+) -> Bool {
+  inspected(with_value(first, within, value)) > 0
+    and inspected(with_value(second, within, value)) > 0
+}
+
+// `worse` has the higher reject rate overall, and the lower one wherever the two can be compared.
+pub spec fn reverses(worse: [Frozen<Record>], better: [Frozen<Record>], within: Int) -> Bool {
+  has_higher_rate(worse, better)
+    and (any value: Text { meet(worse, better, within, value) })
+    and every value: Text {
+      if meet(worse, better, within, value) {
+        has_higher_rate(with_value(better, within, value), with_value(worse, within, value))
+      }
+    }
+}
+
+pub spec fn reverses_either_way(
+  first: [Frozen<Record>],
+  second: [Frozen<Record>],
+  within: Int,
+) -> Bool {
+  reverses(first, second, within) or reverses(second, first, within)
+}
+
+pub spec fn without_value(records: [Frozen<Record>], factor: Int, value: Str) -> [Frozen<Record>] {
+  records.filter(record => not has_value(record.value, factor, value))
+}
+
+// Each side of a reversal is the worse one somewhere and the better one somewhere else.
+pub proof fn both_sides_are_mixed(first: [Frozen<Record>], second: [Frozen<Record>], within: Int) {
+  claim if reverses_either_way(first, second, within) {
+    rejects(first) > 0 and passes(first) > 0 and rejects(second) > 0 and passes(second) > 0
+  }
+
+  prove every value: Text {
+    rejects(with_value(first, within, value)) <= rejects(first)
+      and passes(with_value(first, within, value)) <= passes(first)
+      and rejects(with_value(second, within, value)) <= rejects(second)
+      and passes(with_value(second, within, value)) <= passes(second)
+  }
+}
+
+// A group and the rest add up to the whole, overall and in each subgroup.
+pub proof fn rest_adds_up(
+  records: [Frozen<Record>],
+  factor: Int,
+  value: Str,
+  within: Int,
+  part: Str,
+) {
+  spec own = with_value(records, factor, value)
+  spec rest = without_value(records, factor, value)
+  claim rejects(own) + rejects(rest) == rejects(records)
+  claim passes(own) + passes(rest) == passes(records)
+  claim rejects(with_value(own, within, part)) + rejects(with_value(rest, within, part))
+    == rejects(with_value(records, within, part))
+  claim passes(with_value(own, within, part)) + passes(with_value(rest, within, part))
+    == passes(with_value(records, within, part))
+}
+
+pub proof fn count_one_more(records: [Frozen<Record>], at: Int, within: Int) {
+  require 0 <= at < records.size
+  claim every value: Text {
+    rejects(with_value(records[..at + 1], within, value))
+        == rejects(with_value(records[..at], within, value))
+          + Int(has_value(records[at].value, within, value) and records[at].outcome is :reject)
+      and passes(with_value(records[..at + 1], within, value))
+        == passes(with_value(records[..at], within, value))
+          + Int(has_value(records[at].value, within, value) and records[at].outcome is :pass)
+  }
+}
