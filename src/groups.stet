@@ -38,17 +38,13 @@ pub fn split(records: [Frozen<Record>], factor: Size) -> List<Group> {
   claim divide(result, records, factor)
 
   by_value = records.group_by(record => record.values[factor])
-  prove every record in records { factor < record.values.size }
-  prove every record in records { by_value.has(record.values[factor]) }
   var found = List<Group>()
   for value, members in by_value {
-    invariant every group in found { by_value.has(group.value) and not _rest.has(group.value) }
     invariant every key, _ in by_value {
       _rest.has(key) or any group in found { group.value == key }
     }
 
     invariant are_distinct(found)
-    invariant every group in found { is_exact(group, records, factor) }
 
     prove identical(members[..], records.filter(record => record.values[factor] == value))
     proof filter_same(

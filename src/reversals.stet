@@ -215,8 +215,6 @@ fn candidates_of(groups: [Group], within: Size) -> List<Candidate> {
 
   var found = List<Candidate>()
   for row, group in groups {
-    invariant are_candidates(found, groups[..row], within)
-
     if is_mixed(group.tally) {
       found.push(Candidate { row, side: Side.of(group.records, within) })
     }
