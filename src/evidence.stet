@@ -1,5 +1,4 @@
 // The bookmarked slices as a plain-text report, for a supplier who hasn't seen the program.
-import printf
 import unicode
 import unicode/wrapping
 import ./app { App, Source }
@@ -71,7 +70,7 @@ fn Report.introduce(edit self, source: Source, min_size: Int) {
   ]
   for (label, words) in facts {
     if not words.is_empty() {
-      @line("{label}: {printf.replace_control_chars(words.join(", "))}")
+      @line("{label}: {words.map(word => rows.value_name(word)).join(", ")}")
     }
   }
 

@@ -60,9 +60,9 @@ fn Layout.is_missing(self, cell: Str) -> Bool {
 
 // Returns none for a word that it doesn't know, since a guess would change the counts.
 fn Layout.outcome(self, cell: Str) -> Outcome? {
-  if @is_missing(cell) { return :no_result }
   if @pass_words.any(word => same_name(word, cell)) { return :pass }
   if @reject_words.any(word => same_name(word, cell)) { return :reject }
+  if @is_missing(cell) { return :no_result }
 
   key = unicode.name_key(cell)
   if pass_words.has(key) { :pass } else if reject_words.has(key) { :reject } else { none }

@@ -39,6 +39,12 @@ test "the user's words come before the usual ones" {
   expect values(text, layout)[0] == missing
 }
 
+test "a blank result is a pass only if the user says so" {
+  text = "lot,result\nA,\nA,fail\n"
+  expect outcomes(text) == [:no_result, :reject]
+  expect outcomes(text, Layout { pass_words: [""] }) == [:pass, :reject]
+}
+
 test "an ignored column is no factor" {
   layout = Layout { ignored_columns: ["Serial"] }
   expect values("serial,lot,result\n1,A,pass\n", layout) == ["A"]
