@@ -22,3 +22,21 @@
 5. A slice holds exactly the records that have every value I chose.
 6. A bookmark stays until I remove it, and neither my records nor evidence that I printed earlier is
    ever overwritten.
+
+## Other rules
+- A comparison is between values of one factor in one slice. Two rows of different factors, or two
+  bookmarks, aren't checked against each other.
+- Rates that tie overall have no direction, so they can't reverse.
+- A warning says "on few records" if no subgroup has the minimum size on both sides.
+- A result word that isn't known, a row of the wrong length or a repeated column name stops the
+  program, since a guess would change the counts.
+- Cells are trimmed. Column names and result words match whatever their case, but values don't, so
+  "Night" and "night" are two rows. Numbers and dates are values like any other, and aren't binned.
+- A row whose cells are all blank isn't a record. A column with no name is called "column N".
+- The separator may be a comma, a semicolon, a tab or a bar.
+- Values are listed worst first, with the small ones last. Factors that tie keep the file's order.
+- A range is rounded outward, and a rate that would round to 0% or 100% is "<0.1%" or ">99.9%".
+- A bookmark holds columns and values, not counts. If the records no longer have its slice, it's kept,
+  and the list and the evidence say so. Files with the same name share their bookmarks.
+- A damaged bookmarks file stops the program, and is left as it is.
+- The exit code is 1 if a file or the terminal can't be used, 2 for a wrong option and 130 for Ctrl-C.

@@ -1,5 +1,84 @@
 # Where the Rejects Cluster
-A full-screen terminal program that drills into parts inspection records.
+A full-screen browser for parts inspection records. It ranks factors such as cavity, shift and lot by
+how sharply they divide passes from rejects, and ranks the rest again inside each slice that you
+open. It warns when a comparison reverses inside its subgroups, and prints bookmarked slices as
+evidence for a supplier.
 
     stet build -o tmp/rejects
-    tmp/rejects FILE.csv
+    python3 examples/handles.py > tmp/handles.csv
+    tmp/rejects tmp/handles.csv
+
+In those made-up records, press Enter four times to reach the worst cavity's worst lot, `b` to
+bookmark it and `p` to print it. Or go down to `press`, and ask why it has a warning with `w`:
+
+    ! new looks worse than old, but is better within every finish they share.
+                          Rejects    Rate    95% range   No result
+    Overall: new         225/3005    7.5%     6.5-8.5%          12
+    Overall: old         192/2971    6.5%     5.6-7.5%          12
+    Within chrome: new   211/2422    8.7%    7.6-10.0%          11
+    Within chrome: old     49/278   17.6%   13.5-22.6%           2
+    Within satin: new      14/583    2.4%     1.4-4.0%           1
+    Within satin: old    143/2693    5.3%     4.5-6.3%          10
+
+| Key | What it does |
+|-|-|
+| Up, Down, Page Up, Page Down, Home, End | Move |
+| Enter or Right | Open a factor, or go into a value's slice |
+| Esc, Left or Backspace | Go back |
+| `w` | Show the counts behind the selected row's warnings |
+| `b` | Bookmark the selected value, or the current slice if no factor is open. Again removes it |
+| `l` | List the bookmarks. There, Enter opens one and `d` deletes it |
+| `p` | Print the bookmarked slices to a new file, such as handles.csv.evidence-1.txt |
+| `q` | Quit |
+
+Bookmarks are saved at once, in a file such as handles.csv.bookmarks.json. That and the evidence go in
+the folder that you run the program from. Once you have a bookmark, this sends the evidence to
+standard output, where you can pipe it to a printer:
+
+    tmp/rejects tmp/handles.csv --print
+
+## Your records
+The file is CSV in UTF-8, with a header and a row for each part. The column `result` says pass,
+passed, ok, good, accept or accepted, or else fail, failed, reject, rejected, nok, ng, bad or scrap.
+Every other column is a factor, and a blank cell is a missing value.
+
+| Option | What it's for |
+|-|-|
+| `--min-size N` | Groups with fewer results don't count in the ranking. The default is 30 |
+| `--result COLUMN` | Another name for the result's column |
+| `--pass WORD`, `--reject WORD` | More words for a result. Use `--pass ""` if a blank means a pass |
+| `--missing WORD` | A word that means the same as a blank, such as n/a |
+| `--ignore COLUMN` | Leaves out a column, such as a defect code that only rejects have |
+
+## Reading the figures
+- **Rejects** are out of the records that have a result. Those without one are under **No result**.
+- **The range** is a 95% Wilson interval. On a wide enough screen it's drawn too, with a dotted line
+  at the slice's own rate.
+- **Separation** runs from 0 to 100, where 100 would tell every reject from every pass. It's the
+  information that a factor's large groups give about the result (the G statistic), less what chance
+  would reach one time in twenty. A factor that doesn't get past that "could be chance", and one
+  without two large groups is "not ranked".
+- **A `!`** marks a value whose comparison with another value, or with all the rest, reverses within
+  every value of another factor.
+
+Ten thousand records with eight ordinary factors open in under a second. Finding reversals compares
+every pair of values, so a column with thousands of repeated values is slow: with 5,000 lots in
+100,000 records it takes 15 to 20 seconds. `--ignore` leaves such a column out.
+
+## What's proved
+These hold for the analysis of any slice, from the records as they were read:
+- The slice counts exactly the records that have every chosen value.
+- Every factor that hasn't been chosen is in the ranking. Each of its values in the slice, the missing
+  one included, has one group, which counts exactly the rejects, the passes and the records with no
+  result that have that value.
+- A factor's separation is worked out from its groups of the minimum size or more, and nothing else.
+- If a value's reject rate compares one way with another value's, or with all the rest, and the
+  opposite way within every value of another factor where both have results, the reversal is found.
+  That's so however small the groups are.
+
+## What's only tested
+- Reading the file, the arithmetic of ranges and separation, and sorting factors by separation.
+- That no reversal is reported where there's none, which is compared with a slow model, and the extra
+  warning for one that a stray subgroup or a tie would hide (see NOTES.md).
+- That the screens and the evidence show those groups and warnings, with each rate beside its counts.
+- The keys, and saving bookmarks and evidence, including from two windows at once and on a full disk.
