@@ -21,10 +21,17 @@ pub fn Bookmark.of(dataset: Dataset, choices: [Choice]) -> Bookmark {
   }
 }
 
+// A column's name matches whatever its case, as it does when the bookmark is followed.
+fn Bookmark.has(self, condition: Condition) -> Bool {
+  @conditions.any(
+    own => own.value == condition.value and records.same_name(own.column, condition.column)
+  )
+}
+
 // The same slice can be reached by choosing its values in any order.
 pub fn Bookmark.is_same_slice(self, other: Bookmark) -> Bool {
-  @conditions.all(condition => other.conditions.has(condition))
-    and other.conditions.all(condition => @conditions.has(condition))
+  @conditions.all(condition => other.has(condition))
+    and other.conditions.all(condition => @has(condition))
 }
 
 pub fn has(bookmarks: [Bookmark], slice: Bookmark) -> Bool {

@@ -177,6 +177,17 @@ test "a bookmark is kept when the records no longer have its slice" {
   expect later.press("l\r").has("cavity = 3: not in these records")
 }
 
+test "a bookmark is still known for its slice after its column's name changes case" {
+  var before = Browser.new(samples.handles())
+  _ = before.press("\rb")
+
+  var later = Browser.new(samples.dataset("CAVITY", [repeated("3", 1, 1)]))
+  later.app.bookmarks = before.app.bookmarks
+  expect later.press("l\r")[0] == "parts.csv > CAVITY = 3 *"
+  expect later.press("b").has("Removed the bookmark for CAVITY = 3.")
+  expect storage.load_bookmarks("parts.csv").is_empty()
+}
+
 test "a bookmark's warning is listed with it" {
   var browser = Browser.new(samples.dataset("press,finish", samples.paradox()))
   expect browser.press("{down}\rbl")[4].starts_with("! new looks worse than old")
