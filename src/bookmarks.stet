@@ -21,6 +21,27 @@ pub fn Bookmark.of(dataset: Dataset, choices: [Choice]) -> Bookmark {
   }
 }
 
+// Whatever `second` asks of a record, `first` asks too.
+spec fn includes(first: Bookmark, second: Bookmark) -> Bool {
+  every wanted in second.conditions {
+    any own in first.conditions {
+      own.value == wanted.value and records.same_name(own.column, wanted.column)
+    }
+  }
+}
+
+pub spec fn name_one_slice(first: Bookmark, second: Bookmark) -> Bool {
+  opaque
+  includes(first, second) and includes(second, first)
+}
+
+// `now` is `was` with one slice bookmarked or not, and with all the others as they were, in order.
+pub spec fn only_sets(was: [Bookmark], now: [Bookmark], slice: Bookmark, is_wanted: Bool) -> Bool {
+  (any bookmark in now { name_one_slice(bookmark, slice) }) == is_wanted
+    and now.filter(bookmark => not name_one_slice(bookmark, slice))
+      == was.filter(bookmark => not name_one_slice(bookmark, slice))
+}
+
 // A column's name matches whatever its case, as it does when the bookmark is followed.
 fn Bookmark.has(self, condition: Condition) -> Bool {
   @conditions.any(
@@ -30,17 +51,31 @@ fn Bookmark.has(self, condition: Condition) -> Bool {
 
 // The same slice can be reached by choosing its values in any order.
 pub fn Bookmark.is_same_slice(self, other: Bookmark) -> Bool {
+  claim result == name_one_slice(self, other)
+
   @conditions.all(condition => other.has(condition))
     and other.conditions.all(condition => @has(condition))
 }
 
 pub fn has(bookmarks: [Bookmark], slice: Bookmark) -> Bool {
+  claim result == any bookmark in bookmarks { name_one_slice(bookmark, slice) }
+
   bookmarks.any(bookmark => bookmark.is_same_slice(slice))
 }
 
 pub fn set(edit bookmarks: List<Bookmark>, slice: Bookmark, is_wanted: Bool) {
+  claim only_sets(old bookmarks, bookmarks, slice, is_wanted)
+
+  // Adding one loses none, and never gives a slice a second.
+  claim if is_wanted {
+    bookmarks == if has(old bookmarks, slice) { old bookmarks } else { old bookmarks + [slice] }
+  }
+
   if not is_wanted {
     bookmarks.retain(bookmark => not bookmark.is_same_slice(slice))
+    prove bookmarks == (old bookmarks).filter(bookmark => not name_one_slice(bookmark, slice))
+    prove every bookmark in bookmarks { not name_one_slice(bookmark, slice) }
+    prove bookmarks.filter(bookmark => not name_one_slice(bookmark, slice)) == bookmarks
   } else if not has(bookmarks, slice) {
     bookmarks.push(slice)
   }
@@ -49,5 +84,7 @@ pub fn set(edit bookmarks: List<Bookmark>, slice: Bookmark, is_wanted: Bool) {
 pub fn decode(bytes: [u8]) -> List<Bookmark> { json.decode_saved<Saved>(bytes).bookmarks }
 
 pub fn encode(bookmarks: [Bookmark]) -> Text {
+  claim decode(result) == bookmarks
+
   json.pretty(json.encode(Saved { bookmarks })) + "\n"
 }

@@ -29,6 +29,15 @@ pub fn load_bookmarks(file_name: Str) -> List<Bookmark> {
 // Adds or removes one bookmark, and returns them all, including those that another window has
 // added.
 pub fn set_bookmark(file_name: Str, slice: Bookmark, is_wanted: Bool) -> List<Bookmark> {
+  claim before io.update(path, _, _, _) {
+    not path.is_valid() or path.bytes.ends_with(".bookmarks.json")
+  }
+
+  // What's written is what the file held during this turn, with just that one change.
+  claim before bookmarks.encode(now) {
+    last decode returned was and bookmarks.only_sets(was, now, slice, is_wanted)
+  }
+
   var saved = List<Bookmark>()
   io.update("./{bookmarks_name(file_name)}", wait: 5s, contents => {
     saved = decode(file_name, contents)

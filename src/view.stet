@@ -25,6 +25,11 @@ const warning_style = Style { color: :yellow, bold: true }
 
 // This runs again after every key, so it changes the state only inside a handler.
 pub fn show(edit app: App) {
+  // Only the user removes a bookmark.
+  claim before storage.set_bookmark(_, _, is_wanted) {
+    is_wanted or any ui.is_pressed(key, _, _) returned true { key is :char('b') | :char('d') }
+  }
+
   ui.intercept_keys(_ => {
     app.notice.clear()
     false

@@ -1,0 +1,51 @@
+import sim
+import system { FakeDisk }
+import tasks
+import ./bookmarks { Condition }
+
+with Fs, Disk, FileInfo, FileControl = FakeDisk.new()
+
+fn lot(value: Str) -> Bookmark {
+  Bookmark { conditions: [Condition { column: "lot", value }] }
+}
+
+fn saved_lots() -> List<Text> {
+  load_bookmarks("parts.csv").map(bookmark => bookmark.conditions[0].value)
+}
+
+test "a power cut during a change loses no other bookmark, nor a change that was confirmed" {
+  for value in ["A", "B"] { _ = set_bookmark("parts.csv", lot(value), true) }
+  (value, is_wanted, wanted) = each(("C", true, "ABC"), ("A", false, "B"))
+
+  Disk.power_loss_after = each(0..12)
+  is_confirmed = {
+    _ = set_bookmark("parts.csv", lot(value), is_wanted)
+    true
+  } catch _ {
+    false
+  }
+
+  Disk.restart(each(0..10))
+
+  found = saved_lots().join("")
+  expect found == wanted or (found == "AB" and not is_confirmed)
+}
+
+test "windows that add and remove bookmarks at once each get their way" {
+  for value in ["A", "B"] { _ = set_bookmark("parts.csv", lot(value), true) }
+  changes = [("C", true), ("A", false), ("D", true), ("C", true)]
+  simulate(only: [], () => {
+    _ = tasks.map(changes, ((value, is_wanted)) => set_bookmark("parts.csv", lot(value), is_wanted))
+  })
+
+  expect saved_lots().sorted() == ["B", "C", "D"]
+}
+
+test "windows that print at once each get a file, and earlier evidence stays" {
+  io.save("parts.csv.evidence-2.txt", "sent")
+  reports: List<Text> = ["first", "second", "third"]
+  names = simulate(only: [], () => tasks.map(reports, report => save_evidence("parts.csv", report)))
+
+  expect names.map(name => io.read_text("./{name}")) == reports
+  expect io.read_text("parts.csv.evidence-2.txt") == "sent"
+}
