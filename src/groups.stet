@@ -1,6 +1,6 @@
 // Divides records by the value that they have for one factor.
 import ./records { Record, Records }
-import ./tally { Tally, counts }
+import ./tally { Tally, counts, is_worse }
 
 pub data Group { value: Text, records: Records, tally: Tally }
 
@@ -60,16 +60,70 @@ pub fn split(records: [Frozen<Record>], factor: Size) -> List<Group> {
 
 pub fn is_large(tally: Tally, min_size: Int) -> Bool { tally.inspected() >= min_size }
 
+pub spec fn has_enough(tally: Tally, min_size: Int) -> Bool {
+  tally.rejects + tally.passes >= min_size
+}
+
+// No small group is above a large one, and within each kind, no group is above a worse one.
+pub spec fn are_worst_first(groups: [Group], min_size: Int) -> Bool {
+  every below in 0..groups.size {
+    every above in 0..below {
+      if has_enough(groups[above].tally, min_size) == has_enough(groups[below].tally, min_size) {
+        not is_worse(groups[below].tally, groups[above].tally)
+      } else {
+        has_enough(groups[above].tally, min_size)
+      }
+    }
+  }
+}
+
+// Of two groups with the same rate, the one with more results comes first.
+fn comes_before(first: Group, second: Group, min_size: Int) -> Bool {
+  if is_large(first.tally, min_size) != is_large(second.tally, min_size) {
+    return is_large(first.tally, min_size)
+  }
+
+  if first.tally.is_worse_than(second.tally) { return true }
+  if second.tally.is_worse_than(first.tally) { return false }
+  if first.tally.inspected() != second.tally.inspected() {
+    return first.tally.inspected() > second.tally.inspected()
+  }
+
+  first.value < second.value
+}
+
+proof fn order_is_consistent(a: Group, b: Group, c: Group, min_size: Int) {
+  claim not (comes_before(a, b, min_size) and comes_before(b, a, min_size))
+  claim if comes_before(a, c, min_size) {
+    comes_before(a, b, min_size) or comes_before(b, c, min_size)
+  }
+
+  tally.rates_are_ordered(a.tally, b.tally, c.tally)
+  tally.rates_are_ordered(b.tally, c.tally, a.tally)
+  tally.rates_are_ordered(c.tally, a.tally, b.tally)
+}
+
+proof fn order_is_valid(groups: [Group], min_size: Int) {
+  claim is_strict_weak_order(groups, (first, second) => comes_before(first, second, min_size))
+
+  prove every a in groups {
+    every b in groups {
+      every c in groups {
+        if comes_before(a, c, min_size) {
+          comes_before(a, b, min_size) or comes_before(b, c, min_size)
+        }
+      }
+    }
+  } by {
+    order_is_consistent(a, b, c, min_size)
+  }
+}
+
 // Puts the worst reject rate first, except that small groups come after all the large ones.
 pub fn sort_worst_first(edit groups: List<Group>, min_size: Int) {
   claim is_permutation(groups, old groups)
+  claim are_worst_first(groups, min_size)
 
-  groups.sort_by(
-    group => (
-      not is_large(group.tally, min_size),
-      -(group.tally.estimate()?.rate else -1.0),
-      -group.tally.inspected(),
-      group.value[..],
-    )
-  )
+  proof order_is_valid(groups, min_size)
+  groups.sort_with((first, second) => comes_before(first, second, min_size))
 }

@@ -15,3 +15,10 @@ test "a small group is listed after the large ones, however bad its rate" {
   sort_worst_first(edit groups, 5)
   expect groups.map(group => group.value) == ["bad", "good", "tiny", "unread"]
 }
+
+test "groups with one rate go by their size, and then by their value" {
+  lines = [repeated("c", 1, 2), "none,\n", repeated("a", 1, 2), repeated("b", 2, 4), "clean,pass\n"]
+  var groups = split(samples.dataset("lot", lines).records, 0)
+  sort_worst_first(edit groups, 30)
+  expect groups.map(group => group.value) == ["b", "a", "c", "clean", "none"]
+}

@@ -5,7 +5,7 @@
 import ./groups { Group, is_exact, is_large, with_value }
 import ./paradox { reverses_either_way, without_value }
 import ./records { Record }
-import ./tally { Tally }
+import ./tally { Tally, is_worse }
 
 // `group` is a position among the same factor's groups.
 pub type Rival = group(Size) | rest
@@ -111,10 +111,6 @@ fn extent_of(worse: Side, better: Side, min_size: Int) -> Extent? {
     and count_worse_where_large(worse, better, min_size) == 0
     and worse.parts.count((value, tally) => tally.is_worse_than(better.part(value))) <= 1
   if is_reversed { :where_large } else { none }
-}
-
-spec fn is_worse(first: Tally, second: Tally) -> Bool {
-  first.rejects * second.passes > second.rejects * first.passes
 }
 
 // `paradox.reverses`, for records that have been counted.

@@ -58,7 +58,7 @@ fn break_down(
   }
 
   claim result.factor == factor and groups.divide(result.groups, members, factor)
-  claim is_measured(result, min_size)
+  claim is_measured(result, min_size) and groups.are_worst_first(result.groups, min_size)
   claim every divider in dividers {
     divider.factor == factor or warns_within(result, members, divider.factor)
   }
@@ -81,6 +81,7 @@ pub fn analyze(dataset: Dataset, choices: [Choice], min_size: MinSize) -> Analys
   }
 
   claim every breakdown in result.ranking { is_measured(breakdown, min_size) }
+  claim every breakdown in result.ranking { groups.are_worst_first(breakdown.groups, min_size) }
   claim every factor in 0..dataset.factors.size {
     (any breakdown in result.ranking { breakdown.factor == factor })
       == every choice in choices { choice.factor != factor }
