@@ -9,10 +9,22 @@ import ./tally { Tally }
 // One normal draw in twenty is above this.
 const chance_z_score = 1.6448536269514722
 
+// A NaN would have no place in the ranking.
+pub type Gain = F64 where not it.is_nan()
+
 pub type Separation =
-  | measured(gain: F64)  // It's above 0 if the groups differ by more than chance would explain.
-  | all_alike            // The large groups have only passes, or only rejects.
-  | too_few_groups       // Fewer than two groups are large.
+  | measured(gain: Gain)  // It's above 0 if the groups differ by more than chance would explain.
+  | all_alike             // The large groups have only passes, or only rejects.
+  | too_few_groups        // Fewer than two groups are large.
+
+// A factor without two large groups is never sharper than any, and any other is sharper than it.
+pub spec fn is_sharper(first: Separation, second: Separation) -> Bool {
+  match first {
+    :measured(gain) => if second is :measured(other) { gain > other } else { true }
+    :all_alike => second is :too_few_groups
+    :too_few_groups => false
+  }
+}
 
 pub fn measure(tallies: [Tally], min_size: Int) -> Separation {
   spec large = tallies.filter(tally => tally.rejects + tally.passes >= min_size)

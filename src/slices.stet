@@ -2,7 +2,7 @@
 import ./groups { Group }
 import ./records { Dataset, Record }
 import ./reversals { Divider, Reversal }
-import ./separation { Separation }
+import ./separation { Separation, is_sharper }
 import ./tally { Tally }
 
 pub type MinSize = Int where it >= 1
@@ -41,6 +41,27 @@ spec fn warns_within(breakdown: Breakdown, records: [Frozen<Record>], within: In
       within,
     )
   }
+}
+
+// Factors that tie keep the file's order, and none is listed twice.
+spec fn is_sharpest_first(ranking: [Breakdown]) -> Bool {
+  every below in 0..ranking.size {
+    every above in 0..below {
+      is_sharper(ranking[above].separation, ranking[below].separation)
+        or (not is_sharper(ranking[below].separation, ranking[above].separation)
+          and ranking[above].factor < ranking[below].factor)
+    }
+  }
+}
+
+fn sort_sharpest_first(edit ranking: List<Breakdown>) {
+  proved require every later in 0..ranking.size {
+    every earlier in 0..later { ranking[earlier].factor < ranking[later].factor }
+  }
+
+  claim is_permutation(ranking, old ranking) and is_sharpest_first(ranking)
+
+  ranking.sort_by(breakdown => breakdown.separation.rank_key())
 }
 
 fn is_chosen(record: Record, choices: [Choice]) -> Bool {
@@ -93,7 +114,7 @@ pub fn analyze(dataset: Dataset, choices: [Choice], min_size: MinSize) -> Analys
     }
   }
 
-  tested claim result.ranking.map(breakdown => breakdown.separation.rank_key()).is_sorted()
+  claim is_sharpest_first(result.ranking)
 
   members = dataset.records.filter(record => is_chosen(record.value, choices))
   prove identical(members[..], inside)
@@ -113,6 +134,6 @@ pub fn analyze(dataset: Dataset, choices: [Choice], min_size: MinSize) -> Analys
     }
   }
 
-  ranking.sort_by(breakdown => breakdown.separation.rank_key())
+  sort_sharpest_first(edit ranking)
   Analysis { choices, total: Tally.of(members), ranking }
 }

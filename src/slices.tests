@@ -29,6 +29,25 @@ test "a small group of nothing but rejects doesn't lift its factor" {
   expect ranked_names(dataset, [], 29) == ["lot", "shift"]
 }
 
+test "whatever a new small group holds, the ranking stays as it was" (
+  parts: List<samples.Part>,
+  strays: [records.Outcome; 4],
+) {
+  dataset = samples.of_parts(parts)
+  var more = copy dataset
+  for outcome in strays {
+    more.records.push(Frozen.of(Record { values: ["x", "x", "x"], outcome }))
+  }
+
+  expect analyze(more, [], 5).ranking.map(breakdown => (breakdown.factor, breakdown.separation))
+    == analyze(dataset, [], 5).ranking.map(breakdown => (breakdown.factor, breakdown.separation))
+}
+
+test "factors that tie keep the file's order" {
+  dataset = samples.dataset("z,none,a", [repeated("1,x,1", 9, 31), repeated("2,x,2", 0, 40)])
+  expect ranked_names(dataset, [], 30) == ["z", "a", "none"]
+}
+
 test "a serial number, which predicts every result, is ranked last" {
   lines = List.filled_by(100, n => "{n},{n % 2},{if n % 5 == 0 { "fail" } else { "pass" }}\n")
   expect ranked_names(samples.dataset("serial,shift", lines), [], 30) == ["shift", "serial"]
