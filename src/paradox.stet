@@ -47,6 +47,56 @@ pub spec fn reverses_either_way(
   reverses(first, second, within) or reverses(second, first, within)
 }
 
+// `first` has the higher rate among the records with this value.
+pub spec fn is_higher_at(
+  first: [Frozen<Record>],
+  second: [Frozen<Record>],
+  within: Int,
+  value: Str,
+) -> Bool {
+  has_higher_rate(with_value(first, within, value), with_value(second, within, value))
+}
+
+// Both sides have the minimum number of results among their records with this value.
+pub spec fn are_large_at(
+  first: [Frozen<Record>],
+  second: [Frozen<Record>],
+  within: Int,
+  value: Str,
+  min_size: Int,
+) -> Bool {
+  meet(first, second, within, value)
+    and inspected(with_value(first, within, value)) >= min_size
+    and inspected(with_value(second, within, value)) >= min_size
+}
+
+// `worse` has the higher reject rate overall, and the lower one in two large subgroups. It has the
+// higher one in one subgroup at most, which is small.
+pub spec fn nearly_reverses(
+  worse: [Frozen<Record>],
+  better: [Frozen<Record>],
+  within: Int,
+  min_size: Int,
+) -> Bool {
+  has_higher_rate(worse, better)
+    and (any one: Text {
+      any other: Text {
+        one != other
+          and are_large_at(worse, better, within, one, min_size)
+          and is_higher_at(better, worse, within, one)
+          and are_large_at(worse, better, within, other, min_size)
+          and is_higher_at(better, worse, within, other)
+      }
+    })
+    and every stray: Text {
+      if is_higher_at(worse, better, within, stray) {
+        not are_large_at(worse, better, within, stray, min_size) and every other: Text {
+          other == stray or not is_higher_at(worse, better, within, other)
+        }
+      }
+    }
+}
+
 pub spec fn without_value(records: [Frozen<Record>], factor: Int, value: Str) -> [Frozen<Record>] {
   records.filter(record => not has_value(record.value, factor, value))
 }

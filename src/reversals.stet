@@ -2,7 +2,7 @@
 //
 // A table invites two kinds of comparison: one value with another, and one value with the slice as
 // a whole. The second always points the same way as that value against all the rest.
-import ./groups { Group, is_exact, is_large, with_value }
+import ./groups { Group, has_enough, is_exact, is_large, with_value }
 import ./paradox { reverses_either_way, without_value }
 import ./records { Record }
 import ./tally { Tally, is_worse }
@@ -17,7 +17,69 @@ pub type Extent =
   | everywhere_thin  // It reverses in every subgroup, but they're all small.
 
 // A group's comparison with `rival` reverses within the values of the factor `within`.
-pub data Reversal { rival: Rival, within: Size, extent: Extent }
+// `looks_worse` says that the group has the higher rate overall.
+pub data Reversal { rival: Rival, within: Size, looks_worse: Bool, extent: Extent }
+
+// What each extent says about the records on the two sides.
+pub spec fn has_extent(
+  worse: [Frozen<Record>],
+  better: [Frozen<Record>],
+  within: Int,
+  extent: Extent,
+  min_size: Int,
+) -> Bool {
+  opaque
+  has_large = any value: Text { paradox.are_large_at(worse, better, within, value, min_size) }
+  match extent {
+    :everywhere => paradox.reverses(worse, better, within) and has_large
+    :where_large => paradox.nearly_reverses(worse, better, within, min_size)
+    :everywhere_thin => paradox.reverses(worse, better, within) and not has_large
+  }
+}
+
+pub spec fn holds_between(
+  found: Reversal,
+  own: [Frozen<Record>],
+  rival: [Frozen<Record>],
+  min_size: Int,
+) -> Bool {
+  if found.looks_worse {
+    has_extent(own, rival, found.within, found.extent, min_size)
+  } else {
+    has_extent(rival, own, found.within, found.extent, min_size)
+  }
+}
+
+// The records bear out all that `found` says about `group`.
+pub spec fn is_true(
+  found: Reversal,
+  group: Group,
+  groups: [Group],
+  records: [Frozen<Record>],
+  factor: Int,
+  min_size: Int,
+) -> Bool {
+  opaque
+  match found.rival {
+    :group(row) =>
+      row < groups.size and holds_between(found, group.records, groups[row].records, min_size)
+    :rest =>
+      holds_between(found, group.records, without_value(records, factor, group.value), min_size)
+  }
+}
+
+// `listed` has a list for each of `groups`, and all that it says of that group is true.
+pub spec fn are_true(
+  listed: [List<Reversal>],
+  groups: [Group],
+  records: [Frozen<Record>],
+  factor: Int,
+  min_size: Int,
+) -> Bool {
+  listed.size == groups.size and every row, group in groups {
+    every found in listed[row] { is_true(found, group, groups, records, factor, min_size) }
+  }
+}
 
 // One side of a comparison, counted as a whole and by the values of another factor.
 pub data Side { total: Tally, parts: Map<Text, Tally> }
@@ -93,6 +155,26 @@ fn reverses_everywhere(worse: Side, better: Side) -> Bool {
 
 // Counts the large subgroups in which the first side has the worse rate.
 fn count_worse_where_large(first: Side, second: Side, min_size: Int) -> Size {
+  claim if result > 0 {
+    any value: Text { is_worse_where_large(first, second, value, min_size) }
+  }
+
+  claim if result >= 2 {
+    any one: Text {
+      any other: Text {
+        one != other
+          and is_worse_where_large(first, second, one, min_size)
+          and is_worse_where_large(first, second, other, min_size)
+      }
+    }
+  }
+
+  claim if result == 0
+      and has_enough(first.total, min_size)
+      and has_enough(second.total, min_size) {
+    every value: Text { not is_worse_where_large(first, second, value, min_size) }
+  }
+
   if not is_large(first.total, min_size) or not is_large(second.total, min_size) { return 0 }
   first.parts.count((value, tally) => {
     is_large(tally, min_size)
@@ -101,7 +183,24 @@ fn count_worse_where_large(first: Side, second: Side, min_size: Int) -> Size {
   })
 }
 
+// Counts the subgroups of any size in which the first side has the worse rate.
+fn count_worse(first: Side, second: Side) -> Size {
+  claim if result <= 1 {
+    every one: Text {
+      every other: Text {
+        if is_worse_at(first, second, one) and is_worse_at(first, second, other) { one == other }
+      }
+    }
+  }
+
+  first.parts.count((value, tally) => tally.is_worse_than(second.part(value)))
+}
+
 fn extent_of(worse: Side, better: Side, min_size: Int) -> Extent? {
+  proved require is_worse(worse.total, better.total)
+  claim if sides_reverse(worse, better) { result is not none }
+  claim if result is some(extent) { sides_have_extent(worse, better, extent, min_size) }
+
   large_reversed = count_worse_where_large(better, worse, min_size)
   if reverses_everywhere(worse, better) {
     return if large_reversed > 0 { :everywhere } else { :everywhere_thin }
@@ -109,8 +208,22 @@ fn extent_of(worse: Side, better: Side, min_size: Int) -> Extent? {
 
   is_reversed = large_reversed >= 2
     and count_worse_where_large(worse, better, min_size) == 0
-    and worse.parts.count((value, tally) => tally.is_worse_than(better.part(value))) <= 1
+    and count_worse(worse, better) <= 1
   if is_reversed { :where_large } else { none }
+}
+
+spec fn is_worse_at(first: Side, second: Side, value: Str) -> Bool {
+  first.parts.get(value) is some(own)
+    and second.parts.get(value) is some(other)
+    and is_worse(own, other)
+}
+
+spec fn is_worse_where_large(first: Side, second: Side, value: Str, min_size: Int) -> Bool {
+  first.parts.get(value) is some(own)
+    and second.parts.get(value) is some(other)
+    and is_worse(own, other)
+    and has_enough(own, min_size)
+    and has_enough(other, min_size)
 }
 
 // `paradox.reverses`, for records that have been counted.
@@ -140,13 +253,141 @@ proof fn counts_show_reversal(
   claim if paradox.reverses(rival_records, own_records, within) { sides_reverse(rival, own) }
 }
 
-// Returns none if the comparison doesn't reverse. A tie has no direction to reverse.
-fn compare(own: Side, rival: Side, min_size: Int) -> Extent? {
-  claim if sides_reverse(own, rival) or sides_reverse(rival, own) { result is not none }
+// `paradox.nearly_reverses`, for records that have been counted.
+spec fn sides_nearly_reverse(worse: Side, better: Side, min_size: Int) -> Bool {
+  is_worse(worse.total, better.total)
+    and (any one: Text {
+      any other: Text {
+        one != other
+          and is_worse_where_large(better, worse, one, min_size)
+          and is_worse_where_large(better, worse, other, min_size)
+      }
+    })
+    and every stray: Text {
+      if is_worse_at(worse, better, stray) {
+        not is_worse_where_large(worse, better, stray, min_size)
+          and every other: Text { other == stray or not is_worse_at(worse, better, other) }
+      }
+    }
+}
 
-  if own.total.is_worse_than(rival.total) { return extent_of(own, rival, min_size) }
-  if rival.total.is_worse_than(own.total) { return extent_of(rival, own, min_size) }
-  none
+// `has_extent`, for records that have been counted.
+spec fn sides_have_extent(worse: Side, better: Side, extent: Extent, min_size: Int) -> Bool {
+  has_large = any value: Text { is_worse_where_large(better, worse, value, min_size) }
+  are_large = has_enough(worse.total, min_size) and has_enough(better.total, min_size)
+  match extent {
+    :everywhere => sides_reverse(worse, better) and has_large
+    :where_large => sides_nearly_reverse(worse, better, min_size)
+    :everywhere_thin => sides_reverse(worse, better) and not (has_large and are_large)
+  }
+}
+
+spec fn sides_show(found: Reversal, own: Side, rival: Side, min_size: Int) -> Bool {
+  opaque
+  if found.looks_worse {
+    sides_have_extent(own, rival, found.extent, min_size)
+  } else {
+    sides_have_extent(rival, own, found.extent, min_size)
+  }
+}
+
+// The two sides count these records, at least in each subgroup where both have results.
+spec fn are_counted(
+  first: Side,
+  first_records: [Frozen<Record>],
+  second: Side,
+  second_records: [Frozen<Record>],
+  within: Int,
+) -> Bool {
+  matches(first.total, first_records)
+    and matches(second.total, second_records)
+    and every value: Text {
+      if first.parts.get(value) is some(own) and second.parts.get(value) is some(other) {
+        matches(own, with_value(first_records, within, value))
+          and matches(other, with_value(second_records, within, value))
+      } else {
+        not paradox.meet(first_records, second_records, within, value)
+      }
+    }
+}
+
+proof fn counts_show_extent(
+  worse: Side,
+  worse_records: [Frozen<Record>],
+  better: Side,
+  better_records: [Frozen<Record>],
+  within: Int,
+  extent: Extent,
+  min_size: Int,
+) {
+  require are_counted(worse, worse_records, better, better_records, within)
+  require sides_have_extent(worse, better, extent, min_size)
+  claim has_extent(worse_records, better_records, within, extent, min_size)
+
+  prove every value: Text {
+    is_worse_at(worse, better, value)
+        == paradox.is_higher_at(worse_records, better_records, within, value)
+      and is_worse_at(better, worse, value)
+        == paradox.is_higher_at(better_records, worse_records, within, value)
+  }
+
+  prove every value: Text {
+    is_worse_where_large(worse, better, value, min_size)
+        == (is_worse_at(worse, better, value)
+          and paradox.are_large_at(worse_records, better_records, within, value, min_size))
+      and is_worse_where_large(better, worse, value, min_size)
+        == (is_worse_at(better, worse, value)
+          and paradox.are_large_at(worse_records, better_records, within, value, min_size))
+  }
+
+  prove every value: Text {
+    paradox.inspected(with_value(worse_records, within, value)) <= paradox.inspected(worse_records)
+      and paradox.inspected(with_value(better_records, within, value))
+        <= paradox.inspected(better_records)
+  }
+
+  prove if sides_reverse(worse, better) { paradox.reverses(worse_records, better_records, within) }
+  prove if sides_nearly_reverse(worse, better, min_size) {
+    paradox.nearly_reverses(worse_records, better_records, within, min_size)
+  }
+}
+
+proof fn counts_bear_out(
+  found: Reversal,
+  own: Side,
+  own_records: [Frozen<Record>],
+  rival: Side,
+  rival_records: [Frozen<Record>],
+  min_size: Int,
+) {
+  require describes(own, own_records, found.within),
+    describes_beside(rival, rival_records, found.within, own)
+  require sides_show(found, own, rival, min_size)
+  claim holds_between(found, own_records, rival_records, min_size)
+
+  if found.looks_worse {
+    counts_show_extent(own, own_records, rival, rival_records, found.within, found.extent, min_size)
+  } else {
+    counts_show_extent(rival, rival_records, own, own_records, found.within, found.extent, min_size)
+  }
+}
+
+// Returns none if the comparison doesn't reverse. A tie has no direction to reverse.
+fn compare(own: Side, theirs: Side, rival: Rival, within: Size, min_size: Int) -> Reversal? {
+  claim if sides_reverse(own, theirs) or sides_reverse(theirs, own) { result is not none }
+  claim if result is some(found) {
+    found.rival == rival and found.within == within and sides_show(found, own, theirs, min_size)
+  }
+
+  looks_worse = own.total.is_worse_than(theirs.total)
+  if not looks_worse and not theirs.total.is_worse_than(own.total) { return none }
+  extent = try if looks_worse {
+    extent_of(own, theirs, min_size)
+  } else {
+    extent_of(theirs, own, min_size)
+  }
+
+  Reversal { rival, within, looks_worse, extent }
 }
 
 // Each side of a reversal is the worse one somewhere and the better one somewhere else, so it has
@@ -227,13 +468,15 @@ fn against_each(own: Side, candidates: [Candidate], within: Size, min_size: Int)
     }
   }
 
-  var found = List<Reversal>()
-  for rival in candidates {
-    extent = compare(own, rival.side, min_size) else continue
-    found.push(Reversal { rival: :group(rival.row), within, extent })
+  claim every found in result {
+    found.within == within and any rival in candidates {
+      found.rival is :group(row)
+        and row == rival.row
+        and sides_show(found, own, rival.side, min_size)
+    }
   }
 
-  found
+  candidates.filter_map(rival => compare(own, rival.side, :group(rival.row), within, min_size))
 }
 
 // Returns the reversals of each of `groups` within one other factor.
@@ -246,7 +489,7 @@ fn find_within(
 ) -> List<List<Reversal>> {
   proved require every group in groups { is_exact(group, records, factor) }
   proved require describes(divider.whole, records, divider.factor)
-  claim result.size == groups.size
+  claim are_true(result, groups, records, factor, min_size)
   claim every row, group in groups {
     is_complete(result[row], group, groups, records, factor, divider.factor)
   }
@@ -263,7 +506,7 @@ fn find_within(
   }
 
   for done, own in candidates {
-    invariant found.size == groups.size
+    invariant are_true(found, groups, records, factor, min_size)
     invariant every row, group in groups {
       if not is_mixed(group.tally) or any earlier in candidates[..done] { earlier.row == row } {
         is_complete(found[row], group, groups, records, factor, within)
@@ -288,6 +531,27 @@ fn find_within(
       paradox.both_sides_are_mixed(group.records, rival.records, within)
     }
 
+    prove every reversal in listed {
+      is_true(reversal, group, groups, records, factor, min_size)
+    } by {
+      if reversal.rival is :group(row) {
+        prove every rival in candidates {
+          if rival.row == row and sides_show(reversal, own.side, rival.side, min_size) {
+            holds_between(reversal, group.records, groups[row].records, min_size)
+          }
+        } by {
+          counts_bear_out(
+            reversal,
+            own.side,
+            group.records,
+            rival.side,
+            groups[row].records,
+            min_size,
+          )
+        }
+      }
+    }
+
     // With two groups, the rest is the other one.
     if groups.size > 2 {
       rest = divider.whole.without(own.side)
@@ -300,8 +564,9 @@ fn find_within(
       }
 
       proof counts_show_reversal(own.side, group.records, rest, rest_records, within)
-      if compare(own.side, rest, min_size) is some(extent) {
-        listed.push(Reversal { rival: :rest, within, extent })
+      if compare(own.side, rest, :rest, within, min_size) is some(reversal) {
+        proof counts_bear_out(reversal, own.side, group.records, rest, rest_records, min_size)
+        listed.push(reversal)
       }
     }
 
@@ -343,7 +608,7 @@ pub fn find(
 ) -> List<List<Reversal>> {
   proved require every group in groups { is_exact(group, records, factor) }
   proved require every divider in dividers { describes(divider.whole, records, divider.factor) }
-  claim result.size == groups.size
+  claim are_true(result, groups, records, factor, min_size)
   claim every divider in dividers {
     every row, group in groups {
       divider.factor == factor
@@ -353,7 +618,7 @@ pub fn find(
 
   var found = List.filled(groups.size, List<Reversal>())
   for done, divider in dividers {
-    invariant found.size == groups.size
+    invariant are_true(found, groups, records, factor, min_size)
     invariant every earlier in dividers[..done] {
       every row, group in groups {
         earlier.factor == factor

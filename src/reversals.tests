@@ -73,22 +73,37 @@ fn direction(first: [Part], second: [Part]) -> Int? {
   if a_size == 0 or b_size == 0 { none } else { (a.rejects * b_size - b.rejects * a_size).sign() }
 }
 
-// The spec's words, worked out slowly.
-fn reverses_by_model(first: [Part], second: [Part], within: Size) -> Bool {
-  overall = direction(first, second) else return false
-  inside = Value.all.filter_map(
-    value => direction(
-      first.filter(part => part.value(within) == value.text),
-      second.filter(part => part.value(within) == value.text),
-    )
-  )
-  overall != 0 and not inside.is_empty() and inside.all(way => way == -overall)
+const model_min_size = 3
+
+fn is_large_by_model(parts: [Part]) -> Bool {
+  parts.sum(part => part.rejects + part.passes) >= model_min_size
 }
 
-// Returns how many reversals there were.
-fn check_against_model(parts: [Part]) -> Int {
-  var count = 0
-  for breakdown in slices.analyze(samples.of_parts(parts), [], 3).ranking {
+// The spec's words, and those in NOTES.md about strays and ties, worked out slowly.
+fn extent_by_model(first: [Part], second: [Part], within: Size) -> Extent? {
+  overall = try direction(first, second)
+
+  // For each subgroup, -1 if the comparison reverses there and 1 if it holds, and if it's large.
+  inside = Value.all.filter_map(value => {
+    own = first.filter(part => part.value(within) == value.text)
+    theirs = second.filter(part => part.value(within) == value.text)
+    (overall * try direction(own, theirs), is_large_by_model(own) and is_large_by_model(theirs))
+  })
+
+  if not inside.is_empty() and inside.all(subgroup => subgroup.0 == -1) {
+    return if inside.has((-1, true)) { :everywhere } else { :everywhere_thin }
+  }
+
+  is_nearly = inside.count(subgroup => subgroup == (-1, true)) >= 2
+    and not inside.has((1, true))
+    and inside.count(subgroup => subgroup.0 == 1) <= 1
+  if is_nearly { :where_large } else { none }
+}
+
+// Returns the extent of each reversal that there was.
+fn check_against_model(parts: [Part]) -> List<Extent> {
+  var extents = List<Extent>()
+  for breakdown in slices.analyze(samples.of_parts(parts), [], model_min_size).ranking {
     for row, group in breakdown.groups {
       var rivals = List.filled_by(breakdown.groups.size, other => Rival.group(other))
       if rivals.size > 2 { rivals.push(:rest) }
@@ -100,18 +115,22 @@ fn check_against_model(parts: [Part]) -> Int {
         })
 
         for within in 0..3 {
-          is_found = breakdown.reversals[row].any(found => {
-            found.rival == rival and found.within == within and found.extent != :where_large
-          })
-
-          expect is_found == reverses_by_model(own, theirs, within)
-          count += Int(is_found)
+          listed = breakdown.reversals[row].filter(
+            found => found.rival == rival and found.within == within
+          )
+          if extent_by_model(own, theirs, within) is some(extent) {
+            looks_worse = direction(own, theirs) == 1
+            expect listed == [Reversal { rival, within, looks_worse, extent }]
+            extents.push(extent)
+          } else {
+            expect listed.is_empty()
+          }
         }
       }
     }
   }
 
-  count
+  extents
 }
 
 test "exactly the reversals of a slow model are found" (parts: List<Part>) {
@@ -120,7 +139,7 @@ test "exactly the reversals of a slow model are found" (parts: List<Part>) {
 
 // Generated inputs seldom reverse, so this makes sure that the model has some to disagree about.
 test "the model agrees on hundreds of reversals" {
-  var rng = random.new(1), count = 0
+  var rng = random.new(1), extents = List<Extent>()
   for _ in 0..400 {
     var parts = List<Part>()
     for _ in 0..8 {
@@ -129,8 +148,9 @@ test "the model agrees on hundreds of reversals" {
       parts.push(Part { values, rejects: rng.below(7), passes: rng.below(7), has_no_result })
     }
 
-    count += check_against_model(parts)
+    extents += check_against_model(parts)
   }
 
-  expect count > 200
+  expect extents.count(extent => extent != :where_large) > 200
+  expect Extent.all.all(extent => extents.has(extent))
 }

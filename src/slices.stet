@@ -43,6 +43,11 @@ spec fn warns_within(breakdown: Breakdown, records: [Frozen<Record>], within: In
   }
 }
 
+spec fn warns_truly(breakdown: Breakdown, records: [Frozen<Record>], min_size: Int) -> Bool {
+  opaque
+  reversals.are_true(breakdown.reversals, breakdown.groups, records, breakdown.factor, min_size)
+}
+
 // Factors that tie keep the file's order, and none is listed twice.
 spec fn is_sharpest_first(ranking: [Breakdown]) -> Bool {
   every below in 0..ranking.size {
@@ -80,6 +85,7 @@ fn break_down(
 
   claim result.factor == factor and groups.divide(result.groups, members, factor)
   claim is_measured(result, min_size) and groups.are_worst_first(result.groups, min_size)
+  claim warns_truly(result, members, min_size)
   claim every divider in dividers {
     divider.factor == factor or warns_within(result, members, divider.factor)
   }
@@ -114,6 +120,7 @@ pub fn analyze(dataset: Dataset, choices: [Choice], min_size: MinSize) -> Analys
     }
   }
 
+  claim every breakdown in result.ranking { warns_truly(breakdown, inside, min_size) }
   claim is_sharpest_first(result.ranking)
 
   members = dataset.records.filter(record => is_chosen(record.value, choices))
