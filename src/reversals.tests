@@ -141,14 +141,7 @@ test "exactly the reversals of a slow model are found" (parts: List<Part>) {
 test "the model agrees on hundreds of reversals" {
   var rng = random.new(1), extents = List<Extent>()
   for _ in 0..400 {
-    var parts = List<Part>()
-    for _ in 0..8 {
-      values = [Value.all[rng.below(3)], Value.all[rng.below(3)], Value.all[rng.below(2)]]
-      has_no_result = rng.below(4) == 0
-      parts.push(Part { values, rejects: rng.below(7), passes: rng.below(7), has_no_result })
-    }
-
-    extents += check_against_model(parts)
+    extents += check_against_model(samples.tangled_parts(edit rng))
   }
 
   expect extents.count(extent => extent != :where_large) > 200

@@ -1,4 +1,5 @@
 // Records for the tests of several modules.
+import random
 import ./records { Dataset, Record, Records }
 import ./tally { Tally }
 
@@ -58,6 +59,18 @@ pub fn of_parts(parts: [Part]) -> Dataset {
   }
 
   Dataset { factors: ["lot", "shift", "cavity"], records: all }
+}
+
+// Generated lists of parts seldom have a reversal, and these often do.
+pub fn tangled_parts(edit rng: random.Rng) -> List<Part> {
+  var parts = List<Part>()
+  for _ in 0..8 {
+    values = [Value.all[rng.below(3)], Value.all[rng.below(3)], Value.all[rng.below(2)]]
+    has_no_result = rng.below(4) == 0
+    parts.push(Part { values, rejects: rng.below(7), passes: rng.below(7), has_no_result })
+  }
+
+  parts
 }
 
 // Charig's kidney stones, as presses. The new one is better on each finish, and worse overall.

@@ -10,6 +10,12 @@ pub data Warning { row: Size, reversal: Reversal }
 
 // Those that rest on few records come last.
 pub fn of_group(breakdown: Breakdown, row: Size) -> List<Warning> {
+  claim every warning in result {
+    warning.row == row and breakdown.reversals[row].has(warning.reversal)
+  }
+
+  claim every reversal in breakdown.reversals[row] { result.has(Warning { row, reversal }) }
+
   breakdown.reversals[row]
     .map(reversal => Warning { row, reversal })
     .sorted_by(warning => Int(warning.reversal.extent))
@@ -17,11 +23,21 @@ pub fn of_group(breakdown: Breakdown, row: Size) -> List<Warning> {
 
 // Two groups both have the reversal between them, and this lists it once, from the worse one.
 pub fn of_factor(breakdown: Breakdown) -> List<Warning> {
+  claim every warning in result {
+    warning.row < breakdown.reversals.size
+      and breakdown.reversals[warning.row].has(warning.reversal)
+  }
+
+  claim every row, listed in breakdown.reversals {
+    every reversal in listed {
+      if reversal.rival is :rest or reversal.looks_worse { result.has(Warning { row, reversal }) }
+    }
+  }
+
   var found = List<Warning>()
   for row, listed in breakdown.reversals {
     for reversal in listed {
-      warning = Warning { row, reversal }
-      if reversal.rival is :rest or warning.looks_worse(breakdown) { found.push(warning) }
+      if reversal.rival is :rest or reversal.looks_worse { found.push(Warning { row, reversal }) }
     }
   }
 
@@ -31,6 +47,9 @@ pub fn of_factor(breakdown: Breakdown) -> List<Warning> {
 
 // One line for a factor in the ranking, or none if none of its comparisons reverses.
 pub fn summary(dataset: Dataset, breakdown: Breakdown) -> Text? {
+  claim (result is none) == every listed in breakdown.reversals { listed.is_empty() }
+  claim if result is some(line) { line.starts_with("! A comparison reverses within ") }
+
   var others = List<Size>(), is_thin = true
   for listed in breakdown.reversals {
     for reversal in listed {
@@ -52,15 +71,6 @@ fn Warning.is_rival(self, row: Int) -> Bool {
   if @reversal.rival is :group(rival) { row == rival } else { row != @row }
 }
 
-fn Warning.looks_worse(self, breakdown: Breakdown) -> Bool {
-  rival = match @reversal.rival {
-    :group(row) => breakdown.groups[row].tally
-    :rest => Tally.of(@rival_records(breakdown))
-  }
-
-  breakdown.groups[@row].tally.is_worse_than(rival)
-}
-
 fn Warning.rival_records(self, breakdown: Breakdown) -> List<Frozen<Record>> {
   var found = List<Frozen<Record>>()
   for row, group in breakdown.groups {
@@ -80,12 +90,36 @@ fn Warning.names(self, breakdown: Breakdown) -> (Text, Text) {
 }
 
 pub fn Warning.sentence(self, dataset: Dataset, breakdown: Breakdown) -> Text {
-  (own, rival) = @names(breakdown)
-  (overall, inside) = if @looks_worse(breakdown) {
-    ("worse", "better")
+  spec own_name = rows.value_name(breakdown.groups[@row].value)
+  spec rival_name = if @reversal.rival is :group(row) {
+    rows.value_name(breakdown.groups[row].value)
   } else {
-    ("better", "worse")
+    Text("the rest")
   }
+
+  spec within_name = rows.factor_name(dataset, @reversal.within)
+
+  // It names the two sides and the other factor, and points the way that the reversal does.
+  claim result.starts_with(
+    if @reversal.looks_worse {
+      "! {own_name} looks worse than {rival_name}, but "
+    } else {
+      "! {own_name} looks better than {rival_name}, but "
+    }
+  )
+
+  claim result.ends_with(match (@reversal.extent, @reversal.looks_worse) {
+    (:everywhere, true) => "but is better within every {within_name} they share."
+    (:everywhere, false) => "but is worse within every {within_name} they share."
+    (:everywhere_thin, true) =>
+      "but is better within every {within_name} they share (on few records)."
+    (:everywhere_thin, false) =>
+      "but is worse within every {within_name} they share (on few records)."
+    (:where_large, _) => "but isn't within any {within_name} where both have enough records."
+  })
+
+  (own, rival) = @names(breakdown)
+  (overall, inside) = if @reversal.looks_worse { ("worse", "better") } else { ("better", "worse") }
 
   within = rows.factor_name(dataset, @reversal.within)
   reversal = if @reversal.extent is :where_large {

@@ -1,4 +1,5 @@
-import ./samples { paradox, repeated }
+import random
+import ./samples { Part, Value, paradox, repeated }
 
 // The sentences of the first factor's warnings, each followed by its table's names and counts.
 fn explained(lines: [Text]) -> List<Text> {
@@ -40,4 +41,57 @@ test "the rest is every other value together" {
   ) else panic("no such warning")
   expect lines[start + 2] == "Overall: the rest 65/380"
   expect lines[start + 6] == "Within satin: the rest 40/300"
+}
+
+// The counts that a warning's table should list, worked out from the parts.
+fn table_by_model(parts: [Part], breakdown: Breakdown, warning: Warning) -> List<Tally> {
+  (factor, within) = (breakdown.factor, warning.reversal.within)
+  own = parts.filter(part => part.value(factor) == breakdown.groups[warning.row].value)
+  theirs = parts.filter(part => match warning.reversal.rival {
+    :group(row) => part.value(factor) == breakdown.groups[row].value
+    :rest => not own.has(part)
+  })
+
+  shared_values = [Value.blank, :a, :b].filter(value => [own, theirs].all(side => {
+    side.any(part => part.values[within] == value and part.rejects + part.passes > 0)
+  }))
+
+  var counts: List<Tally> = [samples.count(own), samples.count(theirs)]
+  for value in shared_values {
+    for side in [own, theirs] {
+      counts.push(samples.count(side.filter(part => part.values[within] == value)))
+    }
+  }
+
+  for side in [own, theirs] {
+    counts.push(samples.count(side.filter(part => not shared_values.has(part.values[within]))))
+  }
+
+  counts.filter(tally => tally != Tally {})
+}
+
+test "each reversal is explained once for its factor, with the counts of a slow model" {
+  var rng = random.new(2), checked = 0
+  for _ in 0..200 {
+    parts = samples.tangled_parts(edit rng)
+    for breakdown in slices.analyze(samples.of_parts(parts), [], 3).ranking {
+      listed = of_factor(breakdown)
+      for row in 0..breakdown.groups.size {
+        for warning in of_group(breakdown, row) {
+          expect warning.table(breakdown, 3).map(line => line.tally)
+            == table_by_model(parts, breakdown, warning)
+          expect listed.count(other => is_same_comparison(other, warning)) == 1
+          checked += 1
+        }
+      }
+    }
+  }
+
+  expect checked > 100
+}
+
+fn is_same_comparison(first: Warning, second: Warning) -> Bool {
+  is_mirrored =
+    first.reversal.rival == :group(second.row) and second.reversal.rival == :group(first.row)
+  first == second or (is_mirrored and first.reversal.within == second.reversal.within)
 }
