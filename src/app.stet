@@ -2,7 +2,7 @@
 import ./bookmarks { Bookmark }
 import ./records { Dataset, Layout }
 import ./slices { Choice, MinSize }
-import ./trail { Trail }
+import ./trail { Trail, leads_to }
 import ./warnings { Warning }
 
 // Where the records came from, and how they were read. The name has no folder.
@@ -33,6 +33,15 @@ pub fn App.new(take source: Source, take dataset: Dataset, min_size: MinSize) ->
 
 // Opens the selected factor, or goes into the slice of the selected value.
 pub fn App.go_in(edit self) {
+  claim if old @value_row is some(row) {
+    leads_to(old @trail.current.value, old @factor_row, row, @trail.current.choices)
+      and @value_row is none
+  } else {
+    identical(@trail, old @trail)
+      and @factor_row == old @factor_row
+      and (@value_row is none) == @trail.current.ranking.is_empty()
+  }
+
   if @value_row is some(row) {
     @trail.descend(@factor_row, row)
     (@factor_row, @value_row) = (0, none)
@@ -43,6 +52,14 @@ pub fn App.go_in(edit self) {
 
 // Undoes one `go_in`.
 pub fn App.go_back(edit self) {
+  // It leaves a slice with that slice's own row selected.
+  claim if old @value_row is none and not (old @trail).current.choices.is_empty() {
+    @value_row is some(row)
+      and leads_to(@trail.current.value, @factor_row, row, (old @trail).current.choices)
+  } else {
+    identical(@trail, old @trail) and @factor_row == old @factor_row and @value_row is none
+  }
+
   if @value_row is not none {
     @value_row = none
   } else if @trail.ascend() is some(step) {

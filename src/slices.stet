@@ -83,9 +83,7 @@ fn break_down(
     reversals.describes(divider.whole, members, divider.factor)
   }
 
-  claim result.factor == factor and groups.divide(result.groups, members, factor)
-  claim is_measured(result, min_size) and groups.are_worst_first(result.groups, min_size)
-  claim warns_truly(result, members, min_size)
+  claim result.factor == factor and is_breakdown(result, members, min_size)
   claim every divider in dividers {
     divider.factor == factor or warns_within(result, members, divider.factor)
   }
@@ -97,32 +95,79 @@ fn break_down(
   Breakdown { factor, groups: parts, separation: sharpness, reversals: found }
 }
 
-pub fn analyze(dataset: Dataset, choices: [Choice], min_size: MinSize) -> Analysis {
-  spec inside = dataset.records.filter(record => every choice in choices {
-    groups.has_value(record.value, choice.factor, choice.value)
-  })
+pub spec fn has_choices(record: Record, choices: [Choice]) -> Bool {
+  every choice in choices { groups.has_value(record, choice.factor, choice.value) }
+}
 
-  claim result.choices == choices and tally.counts(result.total, inside)
-  claim every breakdown in result.ranking {
-    groups.divide(breakdown.groups, inside, breakdown.factor)
+// The records that have every chosen value.
+pub spec fn slice_of(dataset: Dataset, choices: [Choice]) -> [Frozen<Record>] {
+  dataset.records.filter(record => has_choices(record.value, choices))
+}
+
+// One more choice narrows a slice to the records in it that have that value.
+pub proof fn narrows(dataset: Dataset, choices: [Choice], choice: Choice) {
+  claim identical(
+    slice_of(dataset, choices + [choice]),
+    groups.with_value(slice_of(dataset, choices), choice.factor, choice.value),
+  )
+
+  prove every record in dataset.records {
+    has_choices(record.value, choices + [choice])
+      == (has_choices(record.value, choices)
+        and groups.has_value(record.value, choice.factor, choice.value))
   }
 
-  claim every breakdown in result.ranking { is_measured(breakdown, min_size) }
-  claim every breakdown in result.ranking { groups.are_worst_first(breakdown.groups, min_size) }
-  claim every factor in 0..dataset.factors.size {
-    (any breakdown in result.ranking { breakdown.factor == factor })
-      == every choice in choices { choice.factor != factor }
-  }
+  filter_twice(
+    dataset.records,
+    record => has_choices(record.value, choices),
+    record => groups.has_value(record.value, choice.factor, choice.value),
+    record => has_choices(record.value, choices + [choice]),
+  )
+}
 
-  claim every breakdown in result.ranking {
-    every other in result.ranking {
-      other.factor == breakdown.factor or warns_within(breakdown, inside, other.factor)
+proof fn filter_twice<T: Exact>(
+  items: [T],
+  first: fn(T) -> Bool,
+  second: fn(T) -> Bool,
+  both: fn(T) -> Bool,
+) {
+  require every item in items { both(item) == (first(item) and second(item)) }
+  claim identical(items.filter(both), items.filter(first).filter(second))
+}
+
+// All that's claimed of one factor in the ranking of these records, but for the reversals that it
+// mustn't miss.
+pub spec fn is_breakdown(breakdown: Breakdown, inside: [Frozen<Record>], min_size: Int) -> Bool {
+  groups.divide(breakdown.groups, inside, breakdown.factor)
+    and groups.are_worst_first(breakdown.groups, min_size)
+    and is_measured(breakdown, min_size)
+    and breakdown.reversals.size == breakdown.groups.size
+    and warns_truly(breakdown, inside, min_size)
+}
+
+// `analysis` is right about the slice that its own choices name.
+pub spec fn is_analysis(analysis: Analysis, dataset: Dataset, min_size: Int) -> Bool {
+  opaque
+  inside = slice_of(dataset, analysis.choices)
+  tally.counts(analysis.total, inside)
+    and is_sharpest_first(analysis.ranking)
+    and (every factor in 0..dataset.factors.size {
+      (any breakdown in analysis.ranking { breakdown.factor == factor })
+        == every choice in analysis.choices { choice.factor != factor }
+    })
+    and every breakdown in analysis.ranking {
+      breakdown.factor < dataset.factors.size
+        and is_breakdown(breakdown, inside, min_size)
+        and every other in analysis.ranking {
+          other.factor == breakdown.factor or warns_within(breakdown, inside, other.factor)
+        }
     }
-  }
+}
 
-  claim every breakdown in result.ranking { warns_truly(breakdown, inside, min_size) }
-  claim is_sharpest_first(result.ranking)
+pub fn analyze(dataset: Dataset, choices: [Choice], min_size: MinSize) -> Analysis {
+  claim result.choices == choices and is_analysis(result, dataset, min_size)
 
+  spec inside = slice_of(dataset, choices)
   members = dataset.records.filter(record => is_chosen(record.value, choices))
   prove identical(members[..], inside)
 
@@ -133,7 +178,7 @@ pub fn analyze(dataset: Dataset, choices: [Choice], min_size: MinSize) -> Analys
   // A factor that has been chosen has one value here, so nothing can reverse within it.
   dividers = free_factors.map(factor => Divider.of(members, factor))
   var ranking = free_factors.map(factor => break_down(members, factor, dividers, min_size))
-  prove every breakdown in ranking { groups.divide(breakdown.groups, inside, breakdown.factor) }
+  prove every breakdown in ranking { is_breakdown(breakdown, inside, min_size) }
   prove every breakdown in ranking { free_factors.has(breakdown.factor) }
   prove every breakdown in ranking {
     every other in free_factors {

@@ -1,7 +1,8 @@
 // The way from all the records down to a slice, with the analysis at each level.
 import ./bookmarks { Bookmark }
+import ./groups
 import ./records { Dataset }
-import ./slices { Analysis, Breakdown, Choice, MinSize }
+import ./slices { Analysis, Breakdown, Choice, MinSize, is_analysis }
 
 // One value that was chosen. The rows are positions in the ranking of `parent`, and in that
 // factor's groups.
@@ -9,31 +10,84 @@ pub data Step { parent: Frozen<Analysis>, factor_row: Size, value_row: Size }
 
 pub fn Step.breakdown(self) -> read Breakdown { @parent.ranking[@factor_row] }
 
+// The rows exist, and are those of this choice.
+pub spec fn chooses(analysis: Analysis, factor_row: Int, value_row: Int, choice: Choice) -> Bool {
+  analysis.ranking.get(factor_row) is some(breakdown)
+    and breakdown.factor == choice.factor
+    and breakdown.groups.get(value_row) is some(group)
+    and group.value == choice.value
+}
+
 pub type Trail {
   pub readonly dataset: Frozen<Dataset>,
   pub readonly min_size: MinSize,
   pub readonly steps: List<Step> = [],
   pub readonly current: Frozen<Analysis>,
 }
+  // However it was reached, each level is the analysis of the values that were chosen down to
+  // there.
+  claim is_analysis(@current.value, @dataset.value, @min_size)
+  claim every step in @steps { is_analysis(step.parent.value, @dataset.value, @min_size) }
+  claim @steps.size == @current.choices.size and every depth, step in @steps {
+    step.parent.choices == @current.choices[..depth]
+      and chooses(step.parent.value, step.factor_row, step.value_row, @current.choices[depth])
+  }
+
+  claim every method {
+    identical(@dataset, old @dataset) and @min_size == old @min_size
+  }
 
 pub fn Trail.new(take dataset: Frozen<Dataset>, min_size: MinSize) -> Trail {
+  claim identical(result.dataset, dataset)
+    and result.min_size == min_size
+    and result.current.choices.is_empty()
+
   current = Frozen.of(slices.analyze(dataset.value, [], min_size))
   Trail { dataset, min_size, current }
 }
 
+// `inner` is the choices of `outer`, and then the one in these rows.
+pub spec fn leads_to(outer: Analysis, factor_row: Int, value_row: Int, inner: [Choice]) -> Bool {
+  inner.size == outer.choices.size + 1
+    and inner[..outer.choices.size] == outer.choices
+    and chooses(outer, factor_row, value_row, inner[outer.choices.size])
+}
+
 // The choices that lead to one group of the current slice.
 pub fn Trail.choices_with(self, factor_row: Size, value_row: Size) -> List<Choice> {
+  claim leads_to(@current.value, factor_row, value_row, result)
+
   breakdown = @current.ranking[factor_row]
   @current.choices + [Choice { factor: breakdown.factor, value: breakdown.groups[value_row].value }]
 }
 
 pub fn Trail.descend(edit self, factor_row: Size, value_row: Size) {
+  claim leads_to(old @current.value, factor_row, value_row, @current.choices)
+
+  // The slice that opens has the counts that its row showed.
+  claim @current.total == (old @current).ranking[factor_row].groups[value_row].tally
+
   inner = slices.analyze(@dataset.value, @choices_with(factor_row, value_row), @min_size)
+  spec breakdown = @current.ranking[factor_row]
+  spec group = breakdown.groups[value_row]
+  spec choice = Choice { factor: breakdown.factor, value: group.value }
+  proof slices.narrows(@dataset.value, @current.choices, choice)
+  prove identical(inner.choices[..], @current.choices + [choice])
+  prove groups.is_exact(group, slices.slice_of(@dataset.value, @current.choices), breakdown.factor)
+  prove identical(group.records[..], slices.slice_of(@dataset.value, inner.choices))
+  prove inner.total == group.tally
   @steps.push(Step { parent: replace(edit @current, Frozen.of(inner)), factor_row, value_row })
 }
 
 // Returns the step that was undone, or none at the top.
 pub fn Trail.ascend(edit self) -> Step? {
+  claim (result is none) == (old @current).choices.is_empty()
+  claim if result is some(step) {
+    leads_to(@current.value, step.factor_row, step.value_row, (old @current).choices)
+  } else {
+    identical(self, old self)
+  }
+
   step = try @steps.pop()
   @current = step.parent
   step
@@ -57,4 +111,8 @@ pub fn Trail.follow(self, bookmark: Bookmark) -> Trail? {
 }
 
 // The analysis of all the records.
-pub fn Trail.top(self) -> Frozen<Analysis> { @steps.first()?.parent else @current }
+pub fn Trail.top(self) -> Frozen<Analysis> {
+  claim result.choices.is_empty() and is_analysis(result.value, @dataset.value, @min_size)
+
+  @steps.first()?.parent else @current
+}
