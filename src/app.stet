@@ -1,8 +1,8 @@
 // The state of the browser, and what the user can do to it. It knows nothing about the terminal.
-import ./bookmarks { Bookmark }
+import ./bookmarks { Bookmark, name_choices }
 import ./records { Dataset, Layout }
 import ./slices { Choice, MinSize }
-import ./trail { Trail, leads_to }
+import ./trail { Trail, arrives, leads_to }
 import ./warnings { Warning }
 
 // Where the records came from, and how they were read. The name has no folder.
@@ -84,6 +84,12 @@ pub fn App.open_warnings(edit self) {
 
 // The slice of the selected value, or the current slice if no factor is open.
 pub fn App.selected_slice(self) -> Bookmark {
+  claim if @value_row is some(row) {
+    name_choices(result.conditions, @trail.dataset.value, @trail.choices_with(@factor_row, row))
+  } else {
+    name_choices(result.conditions, @trail.dataset.value, @trail.current.choices)
+  }
+
   choices = match @value_row {
     some(row) => @trail.choices_with(@factor_row, row)
     none => @trail.current.choices
@@ -97,12 +103,19 @@ pub fn App.is_bookmarked(self, choices: [Choice]) -> Bool {
 }
 
 pub fn App.entries(self) -> List<Entry> {
+  claim result.size == @bookmarks.size and every at, entry in result {
+    entry.bookmark == @bookmarks[at]
+      and if entry.trail is some(way) { arrives(@trail, entry.bookmark, way) }
+  }
+
   @bookmarks.map(bookmark => Entry { bookmark, trail: @trail.follow(bookmark) })
 }
 
 pub fn App.open_bookmarks(edit self) { @page = :bookmarks(@entries()) }
 
 pub fn App.jump_to(edit self, take way: Trail) {
+  claim identical(@trail, old way) and @value_row is none and @page is :browser
+
   @trail = way
   (@factor_row, @value_row) = (0, none)
   @page = :browser

@@ -12,7 +12,18 @@ pub data Bookmark { conditions: List<Condition> }
 data Saved { bookmarks: List<Bookmark> }
 Saved is Json { is_saved = true }
 
+// Each condition has the column and the value of the choice in the same place.
+pub spec fn name_choices(conditions: [Condition], dataset: Dataset, choices: [Choice]) -> Bool {
+  conditions.size == choices.size and every at, choice in choices {
+    choice.factor < dataset.factors.size
+      and records.is_same_name(dataset.factors[choice.factor], conditions[at].column)
+      and choice.value == conditions[at].value
+  }
+}
+
 pub fn Bookmark.of(dataset: Dataset, choices: [Choice]) -> Bookmark {
+  claim name_choices(result.conditions, dataset, choices)
+
   Bookmark {
     conditions: choices.map(choice => Condition {
       column: dataset.factors[choice.factor],
@@ -25,7 +36,7 @@ pub fn Bookmark.of(dataset: Dataset, choices: [Choice]) -> Bookmark {
 spec fn includes(first: Bookmark, second: Bookmark) -> Bool {
   every wanted in second.conditions {
     any own in first.conditions {
-      own.value == wanted.value and records.same_name(own.column, wanted.column)
+      own.value == wanted.value and records.is_same_name(own.column, wanted.column)
     }
   }
 }

@@ -50,8 +50,21 @@ pub Problem is Shown {
   }
 }
 
+// It's never none. Being optional lets a proof use it on names that the code never compares.
+fn key_of(name: Str) -> Text? { unicode.name_key(name) }
+
+pub spec fn is_same_name(first: Str, second: Str) -> Bool { key_of(first) == key_of(second) }
+
 pub fn same_name(first: Str, second: Str) -> Bool {
-  unicode.name_key(first) == unicode.name_key(second)
+  claim result == is_same_name(first, second)
+
+  key_of(first) == key_of(second)
+}
+
+pub spec fn are_distinct_names(names: [Text]) -> Bool {
+  every i, first in names {
+    every j, second in names { i == j or not is_same_name(first, second) }
+  }
 }
 
 fn Layout.is_missing(self, cell: Str) -> Bool {

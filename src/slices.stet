@@ -48,7 +48,13 @@ spec fn warns_truly(breakdown: Breakdown, records: [Frozen<Record>], min_size: I
   reversals.are_true(breakdown.reversals, breakdown.groups, records, breakdown.factor, min_size)
 }
 
-// Factors that tie keep the file's order, and none is listed twice.
+spec fn has_no_repeats(ranking: [Breakdown]) -> Bool {
+  every i, first in ranking {
+    every j, second in ranking { i == j or first.factor != second.factor }
+  }
+}
+
+// Factors that tie keep the file's order.
 spec fn is_sharpest_first(ranking: [Breakdown]) -> Bool {
   every below in 0..ranking.size {
     every above in 0..below {
@@ -64,7 +70,9 @@ fn sort_sharpest_first(edit ranking: List<Breakdown>) {
     every earlier in 0..later { ranking[earlier].factor < ranking[later].factor }
   }
 
-  claim is_permutation(ranking, old ranking) and is_sharpest_first(ranking)
+  claim is_permutation(ranking, old ranking)
+    and has_no_repeats(ranking)
+    and is_sharpest_first(ranking)
 
   ranking.sort_by(breakdown => breakdown.separation.rank_key())
 }
@@ -150,6 +158,7 @@ pub spec fn is_analysis(analysis: Analysis, dataset: Dataset, min_size: Int) -> 
   opaque
   inside = slice_of(dataset, analysis.choices)
   tally.counts(analysis.total, inside)
+    and has_no_repeats(analysis.ranking)
     and is_sharpest_first(analysis.ranking)
     and (every factor in 0..dataset.factors.size {
       (any breakdown in analysis.ranking { breakdown.factor == factor })

@@ -1,5 +1,5 @@
 // The way from all the records down to a slice, with the analysis at each level.
-import ./bookmarks { Bookmark }
+import ./bookmarks { Bookmark, Condition, name_choices }
 import ./groups
 import ./records { Dataset }
 import ./slices { Analysis, Breakdown, Choice, MinSize, is_analysis }
@@ -93,21 +93,113 @@ pub fn Trail.ascend(edit self) -> Step? {
   step
 }
 
+// The choices are of different factors, and some record has them all.
+pub spec fn can_be_reached(dataset: Dataset, choices: [Choice]) -> Bool {
+  records.are_distinct_names(dataset.factors)
+    and (every later in 0..choices.size {
+      every earlier in 0..later { choices[earlier].factor != choices[later].factor }
+    })
+    and any record in dataset.records { slices.has_choices(record.value, choices) }
+}
+
+// `way` leads to the slice that `bookmark` names, in the same records as `start`.
+pub spec fn arrives(start: Trail, bookmark: Bookmark, way: Trail) -> Bool {
+  identical(way.dataset, start.dataset)
+    and way.min_size == start.min_size
+    and name_choices(bookmark.conditions, way.dataset.value, way.current.choices)
+}
+
 // The trail to a bookmark's slice. It's none if the records have changed since the bookmark was
 // made, so that one of its columns isn't a factor, or no record has all of its values.
 pub fn Trail.follow(self, bookmark: Bookmark) -> Trail? {
-  var way = Trail { ..self, steps: [], current: @top() }
-  for condition in bookmark.conditions {
-    factor_row = try way.current.ranking.find_where(breakdown => {
-      records.same_name(@dataset.factors[breakdown.factor], condition.column)
-    })
+  claim if result is some(way) { arrives(self, bookmark, way) }
 
-    value_row =
-      try way.current.ranking[factor_row].groups.find_where(group => group.value == condition.value)
+  // A slice that's there is never said to have gone.
+  claim every choices: List<Choice> {
+    if name_choices(bookmark.conditions, @dataset.value, choices)
+        and can_be_reached(@dataset.value, choices) {
+      result is some(way) and way.current.choices == choices
+    }
+  }
+
+  var way = Trail { ..self, steps: [], current: @top() }
+  for depth, condition in bookmark.conditions {
+    invariant identical(way.dataset, @dataset) and way.min_size == @min_size
+    invariant name_choices(bookmark.conditions[..depth], @dataset.value, way.current.choices)
+
+    prove every choices: List<Choice> {
+      if name_choices(bookmark.conditions, @dataset.value, choices)
+          and can_be_reached(@dataset.value, choices) {
+        way.current.choices == choices[..depth] and is_offered(way.current.value, choices[depth])
+      }
+    } by {
+      prove way.current.choices == choices[..depth]
+      next_is_offered(way.current.value, @dataset.value, @min_size, choices, depth)
+    }
+
+    (factor_row, value_row) = try way.rows_of(condition)
     way.descend(factor_row, value_row)
   }
 
   way
+}
+
+// The choice has a row in this analysis.
+spec fn is_offered(analysis: Analysis, choice: Choice) -> Bool {
+  any breakdown in analysis.ranking {
+    breakdown.factor == choice.factor
+      and any group in breakdown.groups { group.value == choice.value }
+  }
+}
+
+proof fn next_is_offered(
+  analysis: Analysis,
+  dataset: Dataset,
+  min_size: Int,
+  choices: [Choice],
+  depth: Int,
+) {
+  require is_analysis(analysis, dataset, min_size), can_be_reached(dataset, choices)
+  require 0 <= depth < choices.size,
+    analysis.choices == choices[..depth],
+    choices[depth].factor < dataset.factors.size
+  claim is_offered(analysis, choices[depth])
+
+  spec choice = choices[depth]
+  prove any record in slices.slice_of(dataset, analysis.choices) {
+    groups.has_value(record.value, choice.factor, choice.value)
+  }
+
+  prove any breakdown in analysis.ranking { breakdown.factor == choice.factor }
+}
+
+// The rows of a condition's column and value in the current slice, if it has them.
+fn Trail.rows_of(self, condition: Condition) -> (Size, Size)? {
+  claim if result is some((factor_row, value_row)) {
+    @current.ranking.get(factor_row) is some(breakdown)
+      and breakdown.factor < @dataset.factors.size
+      and records.is_same_name(@dataset.factors[breakdown.factor], condition.column)
+      and breakdown.groups.get(value_row)?.value == condition.value
+  }
+
+  claim every choice: Choice {
+    if records.are_distinct_names(@dataset.factors)
+        and choice.factor < @dataset.factors.size
+        and records.is_same_name(@dataset.factors[choice.factor], condition.column)
+        and choice.value == condition.value
+        and is_offered(@current.value, choice) {
+      result is not none
+    }
+  }
+
+  factor_row = try @current.ranking.find_where(breakdown => {
+    records.same_name(@dataset.factors[breakdown.factor], condition.column)
+  })
+
+  (
+    factor_row,
+    try @current.ranking[factor_row].groups.find_where(group => group.value == condition.value),
+  )
 }
 
 // The analysis of all the records.
