@@ -67,65 +67,247 @@ pub spec fn are_distinct_names(names: [Text]) -> Bool {
   }
 }
 
+spec fn is_among(name: Str, names: [Text]) -> Bool {
+  any other in names { is_same_name(other, name) }
+}
+
+spec fn is_blank_to(layout: Layout, cell: Str) -> Bool {
+  cell == "" or is_among(cell, layout.missing_words)
+}
+
+// The user's words come first. After them, a blank is no result, and so never a pass or a reject.
+spec fn means(layout: Layout, cell: Str, outcome: Outcome) -> Bool {
+  is_own_pass = is_among(cell, layout.pass_words)
+  is_own_reject = not is_own_pass and is_among(cell, layout.reject_words)
+  is_usual = not is_own_pass and not is_own_reject and not is_blank_to(layout, cell)
+  match outcome {
+    :pass => is_own_pass or (is_usual and key_of(cell) is some(key) and pass_words.has(key))
+    :reject => is_own_reject or (is_usual and key_of(cell) is some(key) and reject_words.has(key))
+    :no_result => not is_own_pass and not is_own_reject and not is_usual
+  }
+}
+
 fn Layout.is_missing(self, cell: Str) -> Bool {
+  claim result == is_blank_to(self, cell)
+
   cell.is_empty() or @missing_words.any(word => same_name(word, cell))
 }
 
 // Returns none for a word that it doesn't know, since a guess would change the counts.
 fn Layout.outcome(self, cell: Str) -> Outcome? {
+  claim every outcome: Outcome { (result == outcome) == means(self, cell, outcome) }
+
   if @pass_words.any(word => same_name(word, cell)) { return :pass }
   if @reject_words.any(word => same_name(word, cell)) { return :reject }
   if @is_missing(cell) { return :no_result }
 
-  key = unicode.name_key(cell)
+  key = try key_of(cell)
   if pass_words.has(key) { :pass } else if reject_words.has(key) { :reject } else { none }
 }
 
+spec fn are_names_of(names: [Text], header: [Text]) -> Bool {
+  names.size == header.size and every column, cell in header {
+    unicode.trim(cell) == "" or names[column] == unicode.trim(cell)
+  }
+}
+
 fn column_names(header: [Text]) -> List<Text> {
-  var names = List<Text>(), keys = Set<Text>()
+  claim if succeeds { are_names_of(result, header) and are_distinct_names(result) }
+
+  var names = List<Text>(), keys = Set<Text?>()
   for column, cell in header {
+    invariant are_names_of(names, header[..column]) and are_distinct_names(names)
+    invariant every name in names { keys.has(key_of(name)) }
+
     title = unicode.trim(cell)
     name: Text = if title.is_empty() { "column {column + 1}" } else { title }
-    if not keys.add(unicode.name_key(name)) { fail Problem.repeated_column(name) }
+    if not keys.add(key_of(name)) { fail Problem.repeated_column(name) }
     names.push(name)
   }
 
   names
 }
 
+// Where the result and each factor are in a row.
+data Columns { names: List<Text>, outcome: Size, factors: List<Size> }
+
+// Every column is a factor, in the file's order, unless it's the result's or is ignored.
+spec fn are_columns_of(columns: Columns, header: [Text], layout: Layout) -> Bool {
+  names = columns.names
+  are_names_of(names, header)
+    and are_distinct_names(names)
+    and names.get(columns.outcome) is some(name)
+    and is_same_name(name, layout.result_column)
+    and (every column in columns.factors { column < names.size })
+    and (every later in 0..columns.factors.size {
+      every earlier in 0..later { columns.factors[earlier] < columns.factors[later] }
+    })
+    and every column, other in names {
+      columns.factors.has(column)
+        == (column != columns.outcome and not is_among(other, layout.ignored_columns))
+    }
+}
+
+fn Layout.columns(self, header: [Text]) -> Columns {
+  claim if succeeds { are_columns_of(result, header, self) }
+
+  names = column_names(header)
+  outcome = names.find_where(name => same_name(name, @result_column))
+    else fail Problem.no_result_column(@result_column)
+
+  for ignored in @ignored_columns {
+    if not names.any(name => same_name(name, ignored)) { fail Problem.no_column_to_ignore(ignored) }
+  }
+
+  factors = List.filled_by(names.size, column => Size(column)).filter(column => {
+    column != outcome and not @ignored_columns.any(ignored => same_name(ignored, names[column]))
+  })
+
+  Columns { names, outcome, factors }
+}
+
+spec fn is_filled(row: [Text]) -> Bool {
+  any cell in row { unicode.trim(cell) != "" }
+}
+
+// The record has this row's own result, and its own cell for each factor.
+spec fn is_record_of(record: Record, row: [Text], columns: Columns, layout: Layout) -> Bool {
+  opaque
+  row.get(columns.outcome) is some(word)
+    and means(layout, unicode.trim(word), record.outcome)
+    and record.values.size == columns.factors.size
+    and every factor, column in columns.factors {
+      row.get(column) is some(cell)
+        and record.values[factor]
+          == if is_blank_to(layout, unicode.trim(cell)) { missing } else { unicode.trim(cell) }
+    }
+}
+
+// Returns none for a row of blanks. Spreadsheets export the empty rows below a table that way.
+fn Layout.record(self, columns: Columns, row: [Text], line: Int) -> Record? {
+  claim if succeeds {
+    if result is some(record) {
+      is_filled(row) and is_record_of(record, row, columns, self)
+    } else {
+      not is_filled(row)
+    }
+  }
+
+  cells = row.map(cell => unicode.trim(cell))
+  if cells.all(cell => cell.is_empty()) { return none }
+
+  outcome =
+    @outcome(cells[columns.outcome]) else fail Problem.unknown_result(line, cells[columns.outcome])
+  values: List<Text> = columns.factors.map(column => {
+    if @is_missing(cells[column]) { copy missing } else { copy cells[column] }
+  })
+
+  Record { values, outcome }
+}
+
+// There's one record for each row that isn't blank, in the same order.
+spec fn are_records_of(
+  records: [Frozen<Record>],
+  rows: [List<Text>],
+  columns: Columns,
+  layout: Layout,
+) -> Bool {
+  filled = rows.filter(row => is_filled(row))
+  records.size == filled.size
+    and every at, record in records { is_record_of(record.value, filled[at], columns, layout) }
+}
+
+// `rows` has the cells that the CSV standard finds in `text`.
+spec fn are_rows_of(rows: [List<Text>], text: [u8], separator: u8) -> Bool {
+  cells = csv.table_of(text, separator)
+  rows.size == cells.size and every at, row in rows { is_spelled(row, cells[at]) }
+}
+
+spec fn is_spelled(row: [Text], cells: [List<u8>]) -> Bool {
+  row.size == cells.size and every column, cell in row { cell.bytes == cells[column] }
+}
+
+fn Layout.records(self, columns: Columns, edit reader: csv.Reader) -> Records {
+  proved require not reader.is_exact()
+  claim if succeeds {
+    every rows: List<List<Text>> {
+      if are_rows_of(rows, (old reader).remaining(), (old reader).separator_byte()) {
+        are_records_of(result, rows, columns, self)
+      }
+    }
+  }
+
+  spec text = reader.remaining()
+  spec separator = reader.separator_byte()
+  spec var done = 0
+  var records = Records()
+  while reader.next() {
+    invariant not reader.is_exact() and reader.separator_byte() == separator
+    invariant 0 <= done <= csv.table_of(text, separator).size
+    invariant csv.table_of(text, separator)[done..] == csv.table_of(reader.remaining(), separator)
+    invariant every rows: List<List<Text>> {
+      if are_rows_of(rows, text, separator) { are_records_of(records, rows[..done], columns, self) }
+    }
+
+    prove done < csv.table_of(text, separator).size
+      and is_spelled(reader.row, csv.table_of(text, separator)[done])
+    prove every rows: List<List<Text>> {
+      if are_rows_of(rows, text, separator) { identical(rows[done], reader.row) }
+    }
+
+    if @record(columns, reader.row, reader.line) is some(record) { records.push(Frozen.of(record)) }
+    spec done += 1
+  }
+
+  records
+}
+
+// The first row names the columns, and the others are the records.
+spec fn is_dataset_of(dataset: Dataset, rows: [List<Text>], layout: Layout) -> Bool {
+  rows.size > 0 and any columns: Columns {
+    are_columns_of(columns, rows[0], layout)
+      and dataset.factors.size == columns.factors.size
+      and (every factor, column in columns.factors {
+        columns.names.get(column) == dataset.factors[factor]
+      })
+      and are_records_of(dataset.records, rows[1..], columns, layout)
+  }
+}
+
 pub fn parse(bytes: [u8], layout: Layout = Layout {}) -> Dataset {
+  claim if succeeds {
+    are_distinct_names(result.factors) and not result.records.is_empty()
+  }
+
+  claim if succeeds {
+    bytes.utf8() is some(text) and every rows: List<List<Text>> {
+      if are_rows_of(rows, csv.without_bom(text, true), csv.guess_separator(text)) {
+        is_dataset_of(result, rows, layout)
+      }
+    }
+  }
+
   text = bytes.utf8() else fail Problem.not_utf8
   if text.is_blank() { fail Problem.no_records }
 
-  var reader = csv.named_reader(text, csv.guess_separator(text))
-  names = column_names(reader.names)
-  result_column = names.find_where(name => same_name(name, layout.result_column))
-    else fail Problem.no_result_column(layout.result_column)
-
-  var factor_columns = List.filled_by(names.size, column => column)
-  factor_columns.retain(column => column != result_column)
-  for ignored in layout.ignored_columns {
-    ignored_column = names.find_where(name => same_name(name, ignored))
-      else fail Problem.no_column_to_ignore(ignored)
-    factor_columns.retain(column => column != ignored_column)
+  separator = csv.guess_separator(text)
+  var reader = csv.named_reader(text, separator)
+  spec body = csv.without_bom(text, true)
+  spec header = reader.names
+  spec rest = reader.remaining()
+  columns = layout.columns(reader.names)
+  prove header.size > 0
+  prove csv.is_next_row(header, body, separator, false)
+  prove csv.table_of(body, separator)
+    == [csv.cells_of(csv.skip_to_record(body, false), separator)] + csv.table_of(rest, separator)
+  prove is_spelled(header, csv.table_of(body, separator)[0])
+  prove every rows: List<List<Text>> {
+    if are_rows_of(rows, body, separator) {
+      rows.size > 0 and identical(rows[0], header) and are_rows_of(rows[1..], rest, separator)
+    }
   }
 
-  var records = Records()
-  while reader.next() {
-    cells = reader.row.map(cell => unicode.trim(cell))
-
-    // Spreadsheets export the empty rows below a table as lines of commas.
-    if cells.all(cell => cell.is_empty()) { continue }
-
-    outcome = layout.outcome(cells[result_column])
-      else fail Problem.unknown_result(reader.line, cells[result_column])
-    values: List<Text> = factor_columns.map(column => {
-      if layout.is_missing(cells[column]) { copy missing } else { copy cells[column] }
-    })
-
-    records.push(Frozen.of(Record { values, outcome }))
-  }
-
+  records = layout.records(columns, edit reader)
   if records.is_empty() { fail Problem.no_records }
-  Dataset { factors: factor_columns.map(column => names[column]), records }
+  Dataset { factors: columns.factors.map(column => columns.names[column]), records }
 }

@@ -70,3 +70,46 @@ test "a damaged file is refused, or gives each record a value for each factor" (
   dataset = parse(input) catch _ { return }
   expect dataset.records.all(record => record.values.size == dataset.factors.size)
 }
+
+table Cell | written: Str    | value: Str {
+  plain    | "A"             | "A"
+  padded   | " b\u{a0}"      | "b"
+  blank    | ""              | ""
+  unknown  | "N/A"           | ""
+  awkward  | "1,5;\"x\"|\ny" | "1,5;\"x\"|\ny"
+}
+
+table Verdict | written: Str | outcome: Outcome {
+  passed      | "OK"         | :pass
+  failed      | " Scrap"     | :reject
+  blank       | ""           | :no_result
+  unknown     | "n/a"        | :no_result
+}
+
+// The claims on `parse` would hold if it refused every file.
+test "a well-formed file is accepted, whatever its separator and wherever its result is" (
+  parts: List<(Cell, Cell, Verdict)>,
+) {
+  result_column = each(0..3)
+  var lines: List<List<Text>> = [["lot", "shift"]], expected = List<Record>()
+  lines[0].insert(result_column, "Result")
+  for (lot, shift, verdict) in parts {
+    var line: List<Text> = [lot.written, shift.written]
+    line.insert(result_column, verdict.written)
+    lines.push(line)
+    if line.join("") != "" {
+      expected.push(Record { values: [lot.value, shift.value], outcome: verdict.outcome })
+    }
+  }
+
+  var writer = csv.Writer.for_programs(each(',', ';', '\t', '|'))
+  for line in lines { writer.write_row(line) }
+
+  text = writer.take_text()
+  layout = Layout { missing_words: ["n/a"] }
+  if expected.is_empty() {
+    expect parse(text, layout) fails Problem.no_records
+  } else {
+    expect parse(text, layout).records.map(record => record.value) == expected
+  }
+}
