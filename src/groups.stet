@@ -77,6 +77,15 @@ pub spec fn are_worst_first(groups: [Group], min_size: Int) -> Bool {
   }
 }
 
+pub proof fn large_ones_lead(groups: [Group], min_size: Int) {
+  require are_worst_first(groups, min_size)
+
+  spec large_count = groups.count(group => has_enough(group.tally, min_size))
+  claim every position, group in groups {
+    has_enough(group.tally, min_size) == (position < large_count)
+  }
+}
+
 // Of two groups with the same rate, the one with more results comes first.
 fn comes_before(first: Group, second: Group, min_size: Int) -> Bool {
   if is_large(first.tally, min_size) != is_large(second.tally, min_size) {

@@ -2,11 +2,11 @@
 import printf
 import unicode
 import ./bookmarks { Bookmark }
-import ./groups
+import ./groups { has_enough }
 import ./records { Dataset }
-import ./slices { Breakdown, Choice }
-import ./tally { Tally }
-import ./trail { Trail }
+import ./slices { Breakdown, Choice, is_reversed }
+import ./tally { Tally, is_worse }
+import ./trail { Step, Trail }
 
 const all_name = "All records"
 const missing_name = "(missing)"
@@ -34,7 +34,25 @@ pub fn of_tally(name: Str, counts: Tally, min_size: Int) -> Row {
   Row { name, tally: counts, is_small: not groups.is_large(counts, min_size) }
 }
 
+// The row has this group's name and counts, and is marked just if the group is small or has a
+// reversal.
+pub spec fn stands_for(row: Row, breakdown: Breakdown, position: Int, min_size: Int) -> Bool {
+  breakdown.groups.get(position) is some(group)
+    and row.name.ends_with(value_name(group.value))
+    and row.tally == group.tally
+    and row.is_small == not has_enough(group.tally, min_size)
+    and row.is_warned == is_reversed(breakdown, position)
+}
+
+pub spec fn stands_for_step(row: Row, step: Step, min_size: Int) -> Bool {
+  step.parent.ranking.get(step.factor_row) is some(breakdown)
+    and stands_for(row, breakdown, step.value_row, min_size)
+}
+
 pub fn of_group(breakdown: Breakdown, position: Size, min_size: Int) -> Row {
+  claim stands_for(result, breakdown, position, min_size)
+  claim result.name == value_name(breakdown.groups[position].value)
+
   group = breakdown.groups[position]
   Row {
     ..of_tally(value_name(group.value), group.tally, min_size),
@@ -43,6 +61,9 @@ pub fn of_group(breakdown: Breakdown, position: Size, min_size: Int) -> Row {
 }
 
 pub fn of_breakdown(breakdown: Breakdown, min_size: Int) -> List<Row> {
+  claim result.size == breakdown.groups.size
+  claim every position, row in result { stands_for(row, breakdown, position, min_size) }
+
   List.filled_by(breakdown.groups.size, position => of_group(breakdown, position, min_size))
 }
 
@@ -61,6 +82,11 @@ pub fn bookmark_name(bookmark: Bookmark) -> Text {
 
 // The trail's slice by its whole name. It's marked if any step on the way to it is.
 pub fn of_slice(way: Trail) -> Row {
+  claim result.tally == way.current.total
+  claim result.is_warned == any step in way.steps {
+    is_reversed(step.parent.ranking[step.factor_row], step.value_row)
+  }
+
   name = bookmark_name(Bookmark.of(way.dataset.value, way.current.choices))
   Row {
     ..of_tally(name, way.current.total, way.min_size),
@@ -70,6 +96,11 @@ pub fn of_slice(way: Trail) -> Row {
 
 // A row for all the records, and one for each step down to the current slice.
 pub fn of_trail(way: Trail) -> List<Row> {
+  claim result.size == way.steps.size + 1
+    and result[0].tally == way.top().total
+    and not result[0].is_warned
+  claim every depth, step in way.steps { stands_for_step(result[depth + 1], step, way.min_size) }
+
   var found: List<Row> = [Row { name: all_name, tally: way.top().total }]
   for depth, step in way.steps {
     name = choice_name(way.dataset.value, way.current.choices[depth])
@@ -85,7 +116,29 @@ pub fn of_trail(way: Trail) -> List<Row> {
 // The rows that stand for a factor in the ranking: its worst and best large groups, or its largest
 // group if it doesn't have two of those.
 pub fn extremes(breakdown: Breakdown, min_size: Int) -> List<Row> {
+  proved require groups.are_worst_first(breakdown.groups, min_size)
+  claim every row in result {
+    any position in 0..breakdown.groups.size { stands_for(row, breakdown, position, min_size) }
+  }
+
+  // No small group is called the worst or the best, and no large one is passed over.
+  claim if breakdown.groups.count(group => has_enough(group.tally, min_size)) >= 2 {
+    result is [worst, best]
+      and worst.name.starts_with("  worst: ")
+      and best.name.starts_with("  best: ")
+      and has_enough(worst.tally, min_size)
+      and has_enough(best.tally, min_size)
+      and every group in breakdown.groups {
+        if has_enough(group.tally, min_size) {
+          not is_worse(group.tally, worst.tally) and not is_worse(best.tally, group.tally)
+        }
+      }
+  } else {
+    every row in result { row.name.starts_with("  largest: ") }
+  }
+
   large_count = breakdown.groups.count(group => groups.is_large(group.tally, min_size))
+  proof groups.large_ones_lead(breakdown.groups, min_size)
   picks: List<(Text, Size)> = if large_count >= 2 {
     [("worst", 0), ("best", large_count - 1)]
   } else {

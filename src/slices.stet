@@ -22,6 +22,11 @@ pub data Breakdown {
 // `ranking` has each factor that `choices` leaves free, the sharpest first.
 pub data Analysis { choices: List<Choice>, total: Tally, ranking: List<Breakdown> }
 
+// A reversal is listed for the group in this row.
+pub spec fn is_reversed(breakdown: Breakdown, row: Int) -> Bool {
+  breakdown.reversals.get(row) is some(listed) and not listed.is_empty()
+}
+
 spec fn is_measured(breakdown: Breakdown, min_size: Int) -> Bool {
   identical(
     breakdown.separation,
