@@ -180,9 +180,19 @@ pub fn Columns.width(self) -> Int { @titles().size }
 
 pub fn Columns.titles(self) -> Text { @line("", tally.figure_titles, false, no_result_title) }
 
+// The text has the row's counts, its rate and its range, and then the mark if it's warned about.
+pub spec fn has_figures(text: Str, row: Row) -> Bool {
+  row.tally.figures() is [counts, rate, range]
+    and text.contains(counts)
+    and text.contains(rate)
+    and text.contains(if row.is_warned { "{range} !" } else { "{range}  " })
+}
+
 // The row's figures are on the last line. A name that's too long for its column gets a line of its
 // own above them, since two lots may differ only in their last digit.
 pub fn Columns.lines(self, row: Row) -> List<Text> {
+  claim result.last() is some(line) and has_figures(line, row)
+
   no_result = if row.tally.no_result > 0 { "{row.tally.no_result}" } else { "" }
   if unicode.display_width(row.title()) > @name_width {
     return [row.title(), @line("", row.tally.figures(), row.is_warned, no_result)]
@@ -194,6 +204,9 @@ pub fn Columns.lines(self, row: Row) -> List<Text> {
 // A warning's words are on another line, which may be scrolled out of sight, so the figures
 // themselves are marked too.
 fn Columns.line(self, name: Str, figures: [Text], is_warned: Bool, no_result: Str) -> Text {
+  claim result.contains(figures[0]) and result.contains(figures[1])
+  claim result.contains(if is_warned { "{figures[2]} !" } else { "{figures[2]}  " })
+
   cells: List<Text> = [
     unicode.pad_end(name, @name_width),
     figures[0].pad_start(@counts_width),

@@ -83,6 +83,13 @@ pub const figure_titles: List<Text> = ["Rejects", "Rate", "95% range"]
 // text, so that none is shown by itself. The counts come first, so a narrow screen can't show a
 // rate and cut them off.
 pub fn Tally.figures(self) -> List<Text> {
+  claim result.size == 3 and result[0] == "{@rejects}/{@rejects + @passes}"
+  claim if @rejects + @passes > 0 {
+    result[1].ends_with("%") and result[2].ends_with("%")
+  } else {
+    result[1] == "-" and result[2] == "-"
+  }
+
   counts = "{@rejects}/{@inspected()}"
   estimate = @estimate() else return [counts, "-", "-"]
 

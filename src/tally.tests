@@ -33,3 +33,36 @@ test "rates are compared exactly" {
   expect not Tally { rejects: 2, passes: 4 }.is_worse_than(third)
   expect not Tally {}.is_worse_than(third) and not third.is_worse_than(Tally {})
 }
+
+// Wilson's range is the true rates from which these counts are within 1.96 standard errors.
+fn standard_errors_above(counts: Tally, percent: F64) -> F64 {
+  (rate, size) = (percent / 100.0, F64(counts.rejects + counts.passes))
+  (F64(counts.rejects) - size * rate) / (size * rate * (1.0 - rate)).sqrt()
+}
+
+fn percent_in(text: Str) -> F64 {
+  text.trim_suffix("%").to_float() else panic("not a percentage")
+}
+
+test "the rate and the range that are written down are those of the counts" (
+  rejects: u16,
+  passes: u16,
+) {
+  counted = Tally { rejects, passes }
+  [_, rate, range] = counted.figures() else panic("there are three figures")
+  if counted == Tally {} { return }
+
+  exact = 100.0 * F64(rejects) / F64(Int(rejects) + passes)
+  match rate {
+    "<0.1%" => expect 0.0 < exact < 0.1
+    ">99.9%" => expect 99.9 < exact < 100.0
+    else => expect (percent_in(rate) - exact).abs() <= 0.05 + 1e-9
+  }
+
+  // Each end is outside the exact range, by less than its last digit.
+  [low, high] = range.split('-').map(end => percent_in(end)) else panic("a range has two ends")
+  expect low == 0.0 or standard_errors_above(counted, low) > 1.9599
+  expect standard_errors_above(counted, min(low + 0.1, 99.9999)) < 1.96
+  expect high == 100.0 or standard_errors_above(counted, high) < -1.9599
+  expect standard_errors_above(counted, max(high - 0.1, 0.0001)) > -1.96
+}
