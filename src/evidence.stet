@@ -3,21 +3,73 @@ import unicode
 import unicode/wrapping
 import ./app { App, Source }
 import ./bookmarks { Bookmark }
+import ./records { Dataset }
 import ./rows { Columns, Row }
+import ./slices { Breakdown }
 import ./trail { Step, Trail }
-import ./warnings
+import ./warnings { Warning }
 
 const page_width = 78
+const warning_indent = "  "
+
+// The words as lines that fit the page.
+fn wrapped(words: Str, indent: Str) -> Text {
+  width = F64(page_width - indent.size)
+  lines = wrapping.at_spaces(words, width, part => F64(unicode.display_width(part)))
+  lines.map(line => "{(indent + line).trim_end()}\n").join("")
+}
+
+spec fn has_warning(text: Str, words: Str) -> Bool {
+  if wrapped(words, warning_indent) returns lines { text.contains(lines) }
+}
+
+// `text` has the sentence for each reversal of each of the factor's values.
+spec fn warns_of_values(text: Str, dataset: Dataset, breakdown: Breakdown) -> Bool {
+  every row in 0..breakdown.groups.size { warns_of_value(text, dataset, breakdown, row) }
+}
+
+spec fn warns_of_value(text: Str, dataset: Dataset, breakdown: Breakdown, row: Size) -> Bool {
+  breakdown.reversals.get(row) is some(listed) and every reversal in listed {
+    if (Warning { row, reversal }).sentence(dataset, breakdown) returns sentence {
+      has_warning(text, sentence)
+    }
+  }
+}
+
+spec fn warns_of_step(text: Str, dataset: Dataset, step: Step) -> Bool {
+  step.parent.ranking.get(step.factor_row) is some(breakdown)
+    and warns_of_values(text, dataset, breakdown)
+}
+
+// `text` has the factor's summary, if any of its comparisons reverses.
+spec fn warns_of_factor(text: Str, dataset: Dataset, breakdown: Breakdown) -> Bool {
+  if warnings.summary(dataset, breakdown) returns some(words) { has_warning(text, words) }
+}
+
+spec fn warns_of_slice(text: Str, way: Trail) -> Bool {
+  (every step in way.steps { warns_of_step(text, way.dataset.value, step) })
+    and every breakdown in way.current.ranking {
+      warns_of_factor(text, way.dataset.value, breakdown)
+    }
+}
+
+spec fn keeps_all_of(now: Str, was: Str) -> Bool {
+  every part: Text {
+    if was.contains(part) { now.contains(part) }
+  }
+}
 
 type Report { text: Text = "" }
+  claim every method { keeps_all_of(@text, old @text) }
 
 fn Report.line(edit self, line: Str = "") { @text.add("{line.trim_end()}\n") }
 
-fn Report.paragraph(edit self, words: Str, indent: Str = "") {
-  width = F64(page_width - indent.size)
-  for line in wrapping.at_spaces(words, width, part => F64(unicode.display_width(part))) {
-    @line("{indent}{line}")
-  }
+fn Report.paragraph(edit self, words: Str) { @text.add(wrapped(words, "")) }
+
+fn Report.warning(edit self, words: Str) {
+  claim has_warning(@text, words)
+
+  @text.add(wrapped(words, warning_indent))
 }
 
 fn Report.heading(edit self, title: Str, rule: Str) {
@@ -43,6 +95,10 @@ fn Report.table(edit self, table_rows: [Row]) {
 }
 
 pub fn report(browser: App) -> Text {
+  claim every entry in browser.entries() {
+    if entry.trail is some(way) { warns_of_slice(result, way) }
+  }
+
   var out = Report {}
   out.introduce(browser.source, browser.trail.min_size)
   for position, entry in browser.entries() {
@@ -86,6 +142,8 @@ fn Report.introduce(edit self, source: Source, min_size: Int) {
 }
 
 fn Report.slice(edit self, way: Trail) {
+  claim warns_of_slice(@text, way)
+
   @table(rows.of_trail(way))
   for step in way.steps { @step(way, step) }
   if not way.current.ranking.is_empty() { @ranking(way) }
@@ -93,6 +151,8 @@ fn Report.slice(edit self, way: Trail) {
 
 // Every value that could have been chosen is listed, so that the reader sees what was passed over.
 fn Report.step(edit self, way: Trail, step: Step) {
+  claim warns_of_step(@text, way.dataset.value, step)
+
   dataset = way.dataset.value
   breakdown = step.breakdown()
   parent = rows.bookmark_name(Bookmark.of(dataset, step.parent.choices))
@@ -102,28 +162,40 @@ fn Report.step(edit self, way: Trail, step: Step) {
   values[step.value_row].name += " (chosen)"
   columns = @titles(values)
   for position, row in values {
+    invariant every done in 0..position { warns_of_value(@text, dataset, breakdown, done) }
+
     @row(columns, row)
-    for warning in warnings.of_group(breakdown, position) {
-      @paragraph(warning.sentence(dataset, breakdown), indent: "  ")
-    }
+    @value_warnings(dataset, breakdown, position)
   }
 
   for warning in warnings.of_group(breakdown, step.value_row) {
+    invariant warns_of_values(@text, dataset, breakdown)
+
     @line()
     @paragraph(warning.sentence(dataset, breakdown))
     @table(warning.table(breakdown, way.min_size))
   }
 }
 
+fn Report.value_warnings(edit self, dataset: Dataset, breakdown: Breakdown, row: Size) {
+  claim warns_of_value(@text, dataset, breakdown, row)
+
+  for warning in warnings.of_group(breakdown, row) {
+    @warning(warning.sentence(dataset, breakdown))
+  }
+}
+
 fn Report.ranking(edit self, way: Trail) {
+  claim every breakdown in way.current.ranking {
+    warns_of_factor(@text, way.dataset.value, breakdown)
+  }
+
   @heading("Factors within this slice, sharpest first", "-")
   extremes = way.current.ranking.map(breakdown => rows.extremes(breakdown, way.min_size))
   columns = @titles(extremes.flat_map(pair => pair))
   for rank, breakdown in way.current.ranking {
     @paragraph(rows.heading(way.dataset.value, way.current.value, rank))
-    if warnings.summary(way.dataset.value, breakdown) is some(summary) {
-      @paragraph(summary, indent: "  ")
-    }
+    if warnings.summary(way.dataset.value, breakdown) is some(summary) { @warning(summary) }
 
     for row in extremes[rank] { @row(columns, row) }
   }

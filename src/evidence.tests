@@ -1,6 +1,7 @@
+import random
 import ./bookmarks { Condition }
 import ./records { Dataset, Layout }
-import ./samples
+import ./samples { Part, row_text, small_min_size, squeezed }
 
 fn report_of(take dataset: Dataset, conditions: [Condition], layout: Layout = Layout {}) -> Text {
   var browser = App.new(Source { file_name: "parts.csv", sha256: "abc", layout }, dataset, 30)
@@ -59,4 +60,53 @@ test "the report says how the file was read" {
 test "a bookmark whose slice has gone isn't passed over in silence" {
   text = report_of(presses(), [Condition { column: "press", value: "sold" }])
   expect text.contains("Slice 1: press = sold") and text.ends_with("It isn't in these records.\n")
+}
+
+test "wrapping loses no word" (words: List<Text>) {
+  text = words.join(" ")
+  expect squeezed(wrapped(text, warning_indent)) == squeezed(text)
+}
+
+// Each value's row, counted from the parts, and then its own warnings.
+fn values_text(parts: [Part], dataset: Dataset, step: Step) -> Text {
+  breakdown = step.breakdown()
+  var lines = List<Text>()
+  for row, group in breakdown.groups {
+    name = rows.value_name(group.value) + if row == step.value_row { " (chosen)" } else { "" }
+    own = parts.filter(part => part.value(breakdown.factor) == group.value)
+    listed = warnings.of_group(breakdown, row)
+    lines.push(row_text(name, own, not listed.is_empty()))
+    lines += listed.map(warning => warning.sentence(dataset, breakdown))
+  }
+
+  lines.join(" ")
+}
+
+// The claims say that a warning is somewhere in the report, and this says where.
+test "at every step, each value is printed with its own counts and its own warnings" {
+  var rng = random.new(3), warned_depths = Set<Int>()
+  for _ in 0..100 {
+    parts = samples.tangled_parts(edit rng) + samples.tangled_parts(edit rng)
+    source = Source { file_name: "parts.csv", sha256: "abc", layout: Layout {} }
+    var browser = App.new(source, samples.of_parts(parts), small_min_size)
+    var way = copy browser.trail, inside = parts, tables = List<Text>()
+    for depth in 0..3 {
+      factor_row = rng.below(3 - depth)
+      breakdown = way.current.ranking[factor_row]
+      way.descend(factor_row, rng.below(breakdown.groups.size))
+      browser.bookmarks.push(Bookmark.of(way.dataset.value, way.current.choices))
+      tables.push(values_text(inside, way.dataset.value, way.steps[depth]))
+      inside.retain(part => part.value(breakdown.factor) == way.current.choices[depth].value)
+      if tables[depth].contains("!") { warned_depths.add(depth) }
+    }
+
+    text = squeezed(report(browser))
+    sections = text.split_text("Slice ")
+    expect sections.size == 4
+    for depth in 1..=3 {
+      for table in tables[..depth] { expect sections[depth].contains(table) }
+    }
+  }
+
+  expect warned_depths == Set.of([0, 1])
 }

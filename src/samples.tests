@@ -82,3 +82,19 @@ pub fn paradox() -> List<Text> {
     repeated("new,chrome", 71, 192),
   ]
 }
+
+// The text's words with one space between them, so that padding and wrapping make no difference.
+pub fn squeezed(text: Str) -> Text { text.words().list().join(" ") }
+
+pub const small_min_size = 5
+
+// What the row for these parts should say.
+pub fn row_text(name: Str, parts: [Part], is_warned: Bool) -> Text {
+  counted = count(parts)
+  var cells: List<Text> = [name]
+  if counted.rejects + counted.passes < small_min_size { cells.push("(small)") }
+  cells += counted.figures()
+  if is_warned { cells.push("!") }
+  if counted.no_result > 0 { cells.push("{counted.no_result}") }
+  cells.join(" ")
+}
