@@ -38,6 +38,10 @@ pub fn Chart.show_titles(self) {
 
 // The text wraps on a narrow screen, so that no figure is cut off.
 pub fn Chart.show(self, row: Row) {
+  claim any ui.styled_text(drawn, wraps) returned _ {
+    wraps and drawn.first() is some(run) and rows.has_figures(run.text, row)
+  }
+
   var runs: List<Run> = [
     Run { text: @columns.lines(row).join("\n"), style: Style { dim: row.is_small } },
   ]

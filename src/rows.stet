@@ -34,14 +34,22 @@ pub fn of_tally(name: Str, counts: Tally, min_size: Int) -> Row {
   Row { name, tally: counts, is_small: not groups.is_large(counts, min_size) }
 }
 
-// The row has this group's name and counts, and is marked just if the group is small or has a
-// reversal.
-pub spec fn stands_for(row: Row, breakdown: Breakdown, position: Int, min_size: Int) -> Bool {
+// The row has this group's counts, and is marked just if the group is small or has a reversal.
+pub spec fn has_counts_and_marks(
+  row: Row,
+  breakdown: Breakdown,
+  position: Int,
+  min_size: Int,
+) -> Bool {
   breakdown.groups.get(position) is some(group)
-    and row.name.ends_with(value_name(group.value))
     and row.tally == group.tally
     and row.is_small == not has_enough(group.tally, min_size)
     and row.is_warned == is_reversed(breakdown, position)
+}
+
+pub spec fn stands_for(row: Row, breakdown: Breakdown, position: Int, min_size: Int) -> Bool {
+  has_counts_and_marks(row, breakdown, position, min_size)
+    and row.name.ends_with(value_name(breakdown.groups[position].value))
 }
 
 pub spec fn stands_for_step(row: Row, step: Step, min_size: Int) -> Bool {

@@ -5,9 +5,11 @@ import ./app { App, Entry }
 import ./bookmarks { Bookmark }
 import ./chart { Chart }
 import ./evidence
+import ./records { Dataset }
 import ./rows { Row }
-import ./slices { Breakdown }
+import ./slices { Breakdown, is_reversed }
 import ./storage
+import ./trail { Step, Trail }
 import ./warnings { Warning }
 
 // A list that scrolls takes this many columns for its scrollbar.
@@ -22,6 +24,34 @@ const max_measured_rows = 500
 
 const bookmark_sign = " *"
 const warning_style = Style { color: :yellow, bold: true }
+
+spec fn is_drawn(words: Str) -> Bool {
+  any ui.text(content) returned _ { content.contains(words) }
+}
+
+spec fn is_sentence_drawn(warning: Warning, dataset: Dataset, breakdown: Breakdown) -> Bool {
+  warning.sentence(dataset, breakdown) returns _ and is_drawn(warning.sentence(dataset, breakdown))
+}
+
+// If the value has any reversals, the sentence for one of them was drawn.
+spec fn is_warning_drawn(dataset: Dataset, breakdown: Breakdown, row: Size) -> Bool {
+  if is_reversed(breakdown, row) {
+    any reversal in breakdown.reversals[row] {
+      is_sentence_drawn(Warning { row, reversal }, dataset, breakdown)
+    }
+  }
+}
+
+spec fn is_value_drawn(way: Trail, breakdown: Breakdown, position: Size) -> Bool {
+  (any Chart.show(_, row) returned _ {
+    rows.has_counts_and_marks(row, breakdown, position, way.min_size)
+  }) and is_warning_drawn(way.dataset.value, breakdown, position)
+}
+
+spec fn is_step_drawn(way: Trail, step: Step) -> Bool {
+  step.parent.ranking.get(step.factor_row) is some(breakdown)
+    and is_value_drawn(way, breakdown, step.value_row)
+}
 
 // This runs again after every key, so it changes the state only inside a handler.
 pub fn show(edit app: App) {
@@ -118,11 +148,17 @@ fn section_title(text: Str) {
 
 // Shows the slice's own figures, and returns a chart in which `below` lines up with them.
 fn slice_figures(app: App, below: [Row], width: Int) -> Chart {
+  claim every step in app.trail.steps.last_items(max_trail_rows) { is_step_drawn(app.trail, step) }
+
   steps = rows.of_trail(app.trail)
   first_shown = max(steps.size - max_trail_rows, 0)
   chart = Chart.fitting(steps[first_shown..] + below, app.trail.current.total, width)
   chart.show_titles()
   for depth in first_shown..steps.size {
+    invariant every done in max(first_shown - 1, 0)..depth - 1 {
+      is_step_drawn(app.trail, app.trail.steps[done])
+    }
+
     chart.show(steps[depth])
     if depth > 0 {
       step = app.trail.steps[depth - 1]
@@ -133,11 +169,27 @@ fn slice_figures(app: App, below: [Row], width: Int) -> Chart {
   chart
 }
 
+fn warning_line(words: Str, more: Str = "") {
+  claim is_drawn(words)
+
+  ui.text("  {words}{more}", style: warning_style)
+}
+
 fn group_warning(app: App, breakdown: Breakdown, row: Size) {
+  claim is_warning_drawn(app.trail.dataset.value, breakdown, row)
+  claim if not is_reversed(breakdown, row) { ui.text never called }
+
   listed = warnings.of_group(breakdown, row)
   first = listed.first() else return
   more = if listed.size > 1 { " And {listed.size - 1} more." } else { "" }
-  ui.text("  {first.sentence(app.trail.dataset.value, breakdown)}{more}", style: warning_style)
+  warning_line(first.sentence(app.trail.dataset.value, breakdown), more)
+  prove identical(first, Warning { row, reversal: first.reversal })
+  prove breakdown.reversals[row].has(first.reversal)
+  prove is_sentence_drawn(
+    Warning { row, reversal: first.reversal },
+    app.trail.dataset.value,
+    breakdown,
+  )
 }
 
 fn factor_list(edit app: App, width: Int) {
@@ -151,10 +203,16 @@ fn factor_list(edit app: App, width: Int) {
 
   section_title("Factors, sharpest first. Groups of fewer than {min_size} don't count.")
   app.factor_row = ui.list("factors", extremes.size, app.factor_row, rank => {
+    claim if warnings.summary(app.trail.dataset.value, analysis.ranking[rank]) is some(words) {
+      is_drawn(words)
+    }
+
+    claim every row in extremes[rank] { Chart.show(_, row) called }
+
     heading = rows.heading(app.trail.dataset.value, analysis.value, rank)
     ui.text(heading, style: Style { bold: true })
     if warnings.summary(app.trail.dataset.value, analysis.ranking[rank]) is some(summary) {
-      ui.text("  {summary}", style: warning_style)
+      warning_line(summary)
     }
 
     for row in extremes[rank] { chart.show(row) }
@@ -180,8 +238,10 @@ fn value_list(edit app: App, selected: Size, width: Int) {
   name = rows.factor_name(app.trail.dataset.value, breakdown.factor)
   section_title("By {name}, worst first. Groups of fewer than {app.trail.min_size} are small.")
   app.value_row = ui.list("values", value_count, selected, row => {
+    claim is_value_drawn(app.trail, app.trail.current.ranking[app.factor_row], row)
+
     chart.show(value_row(app, row))
-    group_warning(app, breakdown, row)
+    group_warning(app, app.trail.current.ranking[app.factor_row], row)
   })
 }
 
@@ -210,6 +270,16 @@ fn bookmark_list(edit app: App, entries: [Entry], width: Int) {
   chart = Chart.fitting(slice_rows.filter_map(row => row), app.trail.top().total, width)
   chart.show_titles()
   app.bookmark_row = ui.list("bookmarks", entries.size, app.bookmark_row, position => {
+    claim if entries[position].trail is some(way) {
+      every step in way.steps {
+        is_warning_drawn(
+          app.trail.dataset.value,
+          step.parent.ranking[step.factor_row],
+          step.value_row,
+        )
+      }
+    }
+
     entry = entries[position]
     if slice_rows[position] is some(row) {
       chart.show(row)
