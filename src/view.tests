@@ -1,19 +1,27 @@
 // A Session runs the view with no terminal.
+import io
+import random
 import system { FakeDisk }
 import ./app { Source }
 import ./records { Dataset, Layout }
-import ./samples { repeated }
+import ./samples { Part, repeated, row_text, small_min_size }
+import ./slices { Analysis, Choice, MinSize }
 
 with Fs, Disk, FileInfo, FileControl = FakeDisk.new()
 
 const down = "\x1b[B"
+const home = "\x1b[H"
 const escape = "\x1b"
 
 type Browser { app: App, session: ui.Session }
 
-fn Browser.new(take dataset: Dataset, size: (Int, Int) = (80, 24)) -> Browser {
+fn Browser.new(
+  take dataset: Dataset,
+  size: (Int, Int) = (80, 24),
+  min_size: MinSize = 30,
+) -> Browser {
   source = Source { file_name: "parts.csv", sha256: "", layout: Layout {} }
-  Browser { app: App.new(source, dataset, 30), session: ui.Session.new(size) }
+  Browser { app: App.new(source, dataset, min_size), session: ui.Session.new(size) }
 }
 
 // Types the keys, and returns the screen's lines, without their bars and padding.
@@ -229,4 +237,112 @@ fn expect_counts_before_rates(line: Str) {
       expect words[position - 1].contains("/") and words[position + 1].contains("-")
     }
   }
+}
+
+// A model of a slice, which is worked out afresh from its choices, and not by the way that led
+// there.
+data Place { parts: List<Part>, choices: List<Choice> = [] }
+
+fn Place.dataset(self) -> Dataset { samples.of_parts(@parts) }
+fn Place.analysis(self) -> Analysis { slices.analyze(@dataset(), @choices, small_min_size) }
+
+fn Place.inner(self, breakdown: Breakdown, row: Size) -> Place {
+  choice = Choice { factor: breakdown.factor, value: breakdown.groups[row].value }
+  Place { ..self, choices: @choices + [choice] }
+}
+
+fn Place.names(self) -> List<Text> { @choices.map(choice => rows.choice_name(@dataset(), choice)) }
+
+fn Place.row(self, name: Str, is_warned: Bool) -> Text {
+  inside = @parts.filter(part => @choices.all(choice => part.value(choice.factor) == choice.value))
+  row_text(name, inside, is_warned)
+}
+
+fn Place.warning_lines(self, breakdown: Breakdown, row: Size) -> List<Text> {
+  listed = breakdown.reversals[row]
+  firmest = listed.min_by(reversal => Int(reversal.extent)) else return []
+  sentence = Warning { row, reversal: firmest }.sentence(@dataset(), breakdown)
+  [if listed.size == 1 { sentence } else { "{sentence} And {listed.size - 1} more." }]
+}
+
+// A value's row under this name, and then its warning.
+fn Place.value_lines(self, breakdown: Breakdown, row: Size, name: Str) -> List<Text> {
+  warning = @warning_lines(breakdown, row)
+  [@inner(breakdown, row).row(name, not warning.is_empty())][..] + warning
+}
+
+fn Place.value_list(self, breakdown: Breakdown, bookmarked: Size) -> List<Text> {
+  var lines = List<Text>()
+  for row, group in breakdown.groups {
+    sign = if row == bookmarked { " *" } else { "" }
+    lines += @value_lines(breakdown, row, rows.value_name(group.value) + sign)
+  }
+
+  lines
+}
+
+// The lines are there, one after another, and no further warning follows them.
+fn expect_block(screen: [Text], block: [Text]) {
+  starts = List.filled_by(screen.size, start => start).filter(start => screen[start] == block[0])
+  expect starts.map(start => copy screen[start..].first_items(block.size)).has(copy block)
+  expect not screen.join("\n").contains("{block.join("\n")}\n!")
+}
+
+// Goes down to the bottom by random rows, bookmarking each, and then back by each way that there
+// is. Returns the depths at which the chosen value had a warning.
+fn tour(parts: [Part], edit rng: random.Rng) -> List<Int> {
+  io.remove("parts.csv.bookmarks.json") catch e { panic("{e}") }
+  var place = Place { parts }, warned_depths = List<Int>()
+  var browser = Browser.new(place.dataset(), (140, 30), small_min_size)
+  var opened = List<List<Text>>(), left = List<List<Text>>()
+  var listed = List<Text>(), warnings_so_far = List<Text>()
+  for depth in 0..3 {
+    rank = rng.below(3 - depth)
+    breakdown = place.analysis().ranking[rank]
+    row = rng.below(breakdown.groups.size)
+    left.push(browser.press("{down.repeat(rank)}\r{down.repeat(row)}bx"))  // x clears the notice.
+    expect_block(left[depth], place.value_list(breakdown, row))
+
+    warning = place.warning_lines(breakdown, row)
+    if not warning.is_empty() {
+      expect warning[0].starts_with(browser.press("w")[2])
+      expect browser.press(escape) == left[depth]
+      warned_depths.push(depth)
+    }
+
+    inner = place.inner(breakdown, row)
+    names = inner.names()
+    opened.push(browser.press("\r"))
+    expect opened[depth][0] == "parts.csv > {names.join(" > ")} *"
+    step_name = if depth == 0 { names[0] } else { "and {names[depth]}" }
+    expect_block(opened[depth], place.value_lines(breakdown, row, step_name))
+
+    warnings_so_far += warning
+    listed.push(inner.row(names.join(" and "), not warnings_so_far.is_empty()))
+    listed += warnings_so_far
+    place = inner
+  }
+
+  for depth in reverse 0..3 {
+    expect browser.press(escape) == left[depth]
+    _ = browser.press(escape)
+  }
+
+  for depth in [2, 0, 1] {
+    expect_block(browser.press("l"), listed)
+    expect browser.press("{home}{down.repeat(depth)}\r") == opened[depth]
+    expect browser.press(escape) == left[depth]
+  }
+
+  warned_depths
+}
+
+test "going in, going back and opening a bookmark show the slice's own rows and warnings" {
+  var rng = random.new(4), warned_depths = Set<Int>()
+  for _ in 0..40 {
+    parts = samples.tangled_parts(edit rng) + samples.tangled_parts(edit rng)
+    warned_depths.extend(tour(parts, edit rng))
+  }
+
+  expect warned_depths == Set.of([0, 1])
 }
