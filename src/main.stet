@@ -61,6 +61,17 @@ fn Options.layout(self) -> Layout {
 }
 
 fn load(file: cli.File, layout: Layout, min_size: MinSize) -> App {
+  // What's browsed is what the file held, read as the user asked.
+  claim before records.parse(contents, used) {
+    used == layout and last io.read returned held and held == contents
+  }
+
+  claim if succeeds {
+    result.trail.min_size == min_size
+      and last records.parse returned parsed
+      and identical(result.trail.dataset.value, parsed)
+  }
+
   bytes = io.read(file.path()) catch e { fail Failure { message: "{e}" } }
   dataset = records.parse(bytes, layout) catch e { fail Failure { message: "{file}: {e}" } }
   file_name = file.text().split('/').last() else panic("a split has a part")

@@ -4,6 +4,7 @@ import server/scenarios {
   CommandResult, HostProcess, becomes_true, read_file, run_command, start_command, write_file,
 }
 import ./bookmarks
+import ./samples
 
 const parts = "lot,shift,result\nA,day,pass\nA,night,fail\nB,day,pass\n"
 
@@ -46,6 +47,17 @@ test "options say how to read the file" with scenarios {
   })
 }
 
+test "each option has its own effect on the counts and the ranking" with scenarios {
+  with_files(() => {
+    process =
+      start("odd.csv --result verdict --pass 0 --reject 1 --missing ? --ignore serial --min-size 1")
+    shown = samples.squeezed(screen(process))
+    expect shown.contains("1. lot (2 values)") and not shown.contains("serial")
+    expect shown.contains("worst: (missing) 1/1") and shown.contains("best: A 0/1")
+    press(start("parts.csv"), "", "Groups of fewer than 30 don't count.")
+  })
+}
+
 test "it says why it can't start" with scenarios {
   with_files(() => {
     expect run_command("gone.csv")
@@ -54,6 +66,7 @@ test "it says why it can't start" with scenarios {
       == "rejects: odd.csv: line 2: say what the result 0 means, with --pass, --reject or --missing\n"
     expect run_command("parts.csv").stderr.starts_with("rejects: can't use the terminal")
     expect run_command("parts.csv --pass x --reject X").exit_code == 2
+    expect run_command("parts.csv --min-size 0").exit_code == 2
   })
 }
 
