@@ -18,6 +18,7 @@ import ./view
 // Only the bookmarks' file is ever replaced. Any other is only read, or saved under a free name.
 claim never uses files except [files.read, io.save_new, io.update]
 claim never uses io.update except [storage.set_bookmark]
+claim never uses storage.set_bookmark except [view.show]
 
 // Finds where the rejects cluster in a CSV file of inspection records.
 data Options {

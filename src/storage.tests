@@ -13,6 +13,11 @@ fn saved_lots() -> List<Text> {
   load_bookmarks("parts.csv").map(bookmark => bookmark.conditions[0].value)
 }
 
+test "bookmarks that can't be read aren't taken for none" {
+  io.make_folders("parts.csv.bookmarks.json")
+  expect load_bookmarks("parts.csv") fails io.Error { reason: :is_folder, .. }
+}
+
 test "a power cut during a change loses no other bookmark, nor a change that was confirmed" {
   for value in ["A", "B"] { _ = set_bookmark("parts.csv", lot(value), true) }
   (value, is_wanted, wanted) = each(("C", true, "ABC"), ("A", false, "B"))

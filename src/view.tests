@@ -176,6 +176,15 @@ test "l lists the bookmarks, to open or delete" {
   expect storage.load_bookmarks("parts.csv").map(mark => rows.bookmark_name(mark)) == ["cavity = 3"]
 }
 
+test "d deletes the selected bookmark, and no other" {
+  var browser = Browser.new(samples.handles())
+  var names: List<Text> = ["All records", "cavity = 3", "cavity = 1"]
+  selected = each(0..3)
+  _ = browser.press("b\rb{down}bl{down.repeat(selected)}d")
+  names.remove(selected)
+  expect storage.load_bookmarks("parts.csv").map(mark => rows.bookmark_name(mark)) == names
+}
+
 test "a bookmark is kept when the records no longer have its slice" {
   var before = Browser.new(samples.handles())
   _ = before.press("\rb")
