@@ -1,7 +1,7 @@
 // The state of the browser, and what the user can do to it. It knows nothing about the terminal.
 import ./bookmarks { Bookmark, name_choices }
 import ./records { Dataset, Layout }
-import ./slices { Choice, MinSize }
+import ./slices { Choice, MinSize, is_reversed }
 import ./trail { Trail, arrives, leads_to }
 import ./warnings { Warning }
 
@@ -68,6 +68,12 @@ pub fn App.go_back(edit self) {
 }
 
 pub fn App.has_warnings(self) -> Bool {
+  claim result
+    == (@trail.current.ranking.get(@factor_row) is some(selected) and match @value_row {
+      some(row) => is_reversed(selected, row)
+      none => any row in 0..selected.groups.size { is_reversed(selected, row) }
+    })
+
   breakdown = @trail.current.ranking.get(@factor_row) else return false
   if @value_row is some(row) { return not breakdown.reversals[row].is_empty() }
   breakdown.reversals.any(listed => not listed.is_empty())
@@ -75,6 +81,12 @@ pub fn App.has_warnings(self) -> Bool {
 
 // Explains the warnings of the selected value or factor.
 pub fn App.open_warnings(edit self) {
+  claim @page is :warnings(listed)
+    and listed.value == match @value_row {
+      some(row) => warnings.of_group(@trail.current.ranking[@factor_row], row)
+      none => warnings.of_factor(@trail.current.ranking[@factor_row])
+    }
+
   breakdown = @trail.current.ranking[@factor_row]
   @page = :warnings(Frozen.of(match @value_row {
     some(row) => warnings.of_group(breakdown, row)

@@ -290,6 +290,28 @@ fn Place.value_list(self, breakdown: Breakdown, bookmarked: Size) -> List<Text> 
   lines
 }
 
+// A factor's heading and, if a comparison reverses, a line that names every factor that it's
+// within.
+fn Place.factor_lines(self, rank: Size) -> List<Text> {
+  (analysis, names) = (@analysis(), @dataset().factors)
+  breakdown = analysis.ranking[rank]
+  number = if breakdown.separation is :too_few_groups { "-" } else { "{rank + 1}." }
+  value_count = breakdown.groups.size.with_noun("value", "values")
+  verdict = breakdown.separation.describe(analysis.total)
+  heading = "{number} {names[breakdown.factor]} ({value_count}): {verdict}"
+
+  found = breakdown.reversals.flat_map(listed => listed)
+  if found.is_empty() { return [heading] }
+  others = names.filter(name => found.any(reversal => names[reversal.within] == name))
+  caveat = if found.all(reversal => reversal.extent is :everywhere_thin) {
+    " (on few records)"
+  } else {
+    ""
+  }
+
+  [heading, "! A comparison reverses within {others.join(", and within ")}{caveat}."]
+}
+
 // The lines are there, one after another, and no further warning follows them.
 fn expect_block(screen: [Text], block: [Text]) {
   starts = List.filled_by(screen.size, start => start).filter(start => screen[start] == block[0])
@@ -306,6 +328,9 @@ fn tour(parts: [Part], edit rng: random.Rng) -> List<Int> {
   var opened = List<List<Text>>(), left = List<List<Text>>()
   var listed = List<Text>(), warnings_so_far = List<Text>()
   for depth in 0..3 {
+    ranking = browser.press("")
+    for shown in 0..3 - depth { expect_block(ranking, place.factor_lines(shown)) }
+
     rank = rng.below(3 - depth)
     breakdown = place.analysis().ranking[rank]
     row = rng.below(breakdown.groups.size)
