@@ -84,9 +84,6 @@ pub fn set(edit bookmarks: List<Bookmark>, slice: Bookmark, is_wanted: Bool) {
 
   if not is_wanted {
     bookmarks.retain(bookmark => not bookmark.is_same_slice(slice))
-    prove bookmarks == (old bookmarks).filter(bookmark => not name_one_slice(bookmark, slice))
-    prove every bookmark in bookmarks { not name_one_slice(bookmark, slice) }
-    prove bookmarks.filter(bookmark => not name_one_slice(bookmark, slice)) == bookmarks
   } else if not has(bookmarks, slice) {
     bookmarks.push(slice)
   }

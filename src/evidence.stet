@@ -169,8 +169,6 @@ fn Report.step(edit self, way: Trail, step: Step) {
   }
 
   for warning in warnings.of_group(breakdown, step.value_row) {
-    invariant warns_of_values(@text, dataset, breakdown)
-
     @line()
     @paragraph(warning.sentence(dataset, breakdown))
     @table(warning.table(breakdown, way.min_size))

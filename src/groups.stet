@@ -101,38 +101,10 @@ fn comes_before(first: Group, second: Group, min_size: Int) -> Bool {
   first.value < second.value
 }
 
-proof fn order_is_consistent(a: Group, b: Group, c: Group, min_size: Int) {
-  claim not (comes_before(a, b, min_size) and comes_before(b, a, min_size))
-  claim if comes_before(a, c, min_size) {
-    comes_before(a, b, min_size) or comes_before(b, c, min_size)
-  }
-
-  tally.rates_are_ordered(a.tally, b.tally, c.tally)
-  tally.rates_are_ordered(b.tally, c.tally, a.tally)
-  tally.rates_are_ordered(c.tally, a.tally, b.tally)
-}
-
-proof fn order_is_valid(groups: [Group], min_size: Int) {
-  claim is_strict_weak_order(groups, (first, second) => comes_before(first, second, min_size))
-
-  prove every a in groups {
-    every b in groups {
-      every c in groups {
-        if comes_before(a, c, min_size) {
-          comes_before(a, b, min_size) or comes_before(b, c, min_size)
-        }
-      }
-    }
-  } by {
-    order_is_consistent(a, b, c, min_size)
-  }
-}
-
 // Puts the worst reject rate first, except that small groups come after all the large ones.
 pub fn sort_worst_first(edit groups: List<Group>, min_size: Int) {
   claim is_permutation(groups, old groups)
   claim are_worst_first(groups, min_size)
 
-  proof order_is_valid(groups, min_size)
   groups.sort_with((first, second) => comes_before(first, second, min_size))
 }

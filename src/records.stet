@@ -116,7 +116,6 @@ fn column_names(header: [Text]) -> List<Text> {
 
   var names = List<Text>(), keys = Set<Text?>()
   for column, cell in header {
-    invariant are_names_of(names, header[..column]) and are_distinct_names(names)
     invariant every name in names { keys.has(key_of(name)) }
 
     title = unicode.trim(cell)

@@ -124,12 +124,6 @@ pub proof fn narrows(dataset: Dataset, choices: [Choice], choice: Choice) {
     groups.with_value(slice_of(dataset, choices), choice.factor, choice.value),
   )
 
-  prove every record in dataset.records {
-    has_choices(record.value, choices + [choice])
-      == (has_choices(record.value, choices)
-        and groups.has_value(record.value, choice.factor, choice.value))
-  }
-
   filter_twice(
     dataset.records,
     record => has_choices(record.value, choices),

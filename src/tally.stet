@@ -47,11 +47,6 @@ pub spec fn is_worse(first: Tally, second: Tally) -> Bool {
   first.rejects * second.passes > second.rejects * first.passes
 }
 
-// A rate that's no worse than a second, which is no worse than a third, is no worse than the third.
-pub proof fn rates_are_ordered(a: Tally, b: Tally, c: Tally) {
-  claim if b.rejects + b.passes > 0 and is_worse(a, c) { is_worse(a, b) or is_worse(b, c) }
-}
-
 // Compares the reject rates exactly. A tally with no results is neither worse nor better than any.
 pub fn Tally.is_worse_than(self, other: Tally) -> Bool {
   i128(@rejects) * other.passes > i128(other.rejects) * @passes

@@ -72,10 +72,10 @@ pub fn Trail.descend(edit self, factor_row: Size, value_row: Size) {
   spec group = breakdown.groups[value_row]
   spec choice = Choice { factor: breakdown.factor, value: group.value }
   proof slices.narrows(@dataset.value, @current.choices, choice)
-  prove identical(inner.choices[..], @current.choices + [choice])
   prove groups.is_exact(group, slices.slice_of(@dataset.value, @current.choices), breakdown.factor)
+
+  // So the group's records are just those of the new slice.
   prove identical(group.records[..], slices.slice_of(@dataset.value, inner.choices))
-  prove inner.total == group.tally
   @steps.push(Step { parent: replace(edit @current, Frozen.of(inner)), factor_row, value_row })
 }
 
@@ -124,7 +124,6 @@ pub fn Trail.follow(self, bookmark: Bookmark) -> Trail? {
 
   var way = Trail { ..self, steps: [], current: @top() }
   for depth, condition in bookmark.conditions {
-    invariant identical(way.dataset, @dataset) and way.min_size == @min_size
     invariant name_choices(bookmark.conditions[..depth], @dataset.value, way.current.choices)
 
     prove every choices: List<Choice> {
@@ -133,7 +132,6 @@ pub fn Trail.follow(self, bookmark: Bookmark) -> Trail? {
         way.current.choices == choices[..depth] and is_offered(way.current.value, choices[depth])
       }
     } by {
-      prove way.current.choices == choices[..depth]
       next_is_offered(way.current.value, @dataset.value, @min_size, choices, depth)
     }
 

@@ -183,13 +183,6 @@ fn group_warning(app: App, breakdown: Breakdown, row: Size) {
   first = listed.first() else return
   more = if listed.size > 1 { " And {listed.size - 1} more." } else { "" }
   warning_line(first.sentence(app.trail.dataset.value, breakdown), more)
-  prove identical(first, Warning { row, reversal: first.reversal })
-  prove breakdown.reversals[row].has(first.reversal)
-  prove is_sentence_drawn(
-    Warning { row, reversal: first.reversal },
-    app.trail.dataset.value,
-    breakdown,
-  )
 }
 
 fn factor_list(edit app: App, width: Int) {
