@@ -26,6 +26,17 @@ test "a record with a blank cell is kept" {
   expect outcomes(text) == [:reject, :no_result]
 }
 
+// The claims take these words from the code's own lists.
+test "each usual word means what the README says" {
+  for word in "pass passed ok good accept accepted".words() {
+    expect outcomes("lot,result\nA,{word}\n") == [:pass]
+  }
+
+  for word in "fail failed reject rejected nok ng bad scrap".words() {
+    expect outcomes("lot,result\nA,{word}\n") == [:reject]
+  }
+}
+
 test "the user's words come before the usual ones" {
   layout = Layout {
     result_column: "verdict",
