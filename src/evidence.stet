@@ -171,7 +171,7 @@ fn Report.step(edit self, way: Trail, step: Step) {
   for warning in warnings.of_group(breakdown, step.value_row) {
     @line()
     @paragraph(warning.sentence(dataset, breakdown))
-    @table(warning.table(breakdown, way.min_size))
+    @table(warning.table(step.parent.value, breakdown, way.min_size))
   }
 }
 

@@ -30,8 +30,8 @@ test "a slice prints with its counts, its rivals and its warnings" {
 
     ! new looks worse than old, but is better within every finish they share.
                         Rejects    Rate    95% range
-    Overall: new         77/350   22.0%   17.9-26.7%
-    Overall: old         61/350   17.4%   13.8-21.8%
+    Overall: new         77/350   22.0%   17.9-26.7% !
+    Overall: old         61/350   17.4%   13.8-21.8% !
     Within chrome: new   71/263   27.0%   21.9-32.7%
     Within chrome: old    25/80   31.3%   22.1-42.1%
     Within satin: new      6/87    6.9%    3.1-14.3%

@@ -390,9 +390,23 @@ fn compare(own: Side, theirs: Side, rival: Rival, within: Size, min_size: Int) -
   Reversal { rival, within, looks_worse, extent }
 }
 
+// Whether the comparison of any two sets of records deserves a warning, on account of one factor.
+pub fn is_reversed_within(
+  own: [Frozen<Record>],
+  rival: [Frozen<Record>],
+  within: Size,
+  min_size: Int,
+) -> Bool {
+  claim if reverses_either_way(own, rival, within) { result }
+
+  (own_side, rival_side) = (Side.of(own, within), Side.of(rival, within))
+  proof counts_show_reversal(own_side, own, rival_side, rival, within)
+  compare(own_side, rival_side, :rest, within, min_size) is not none
+}
+
 // Each side of a reversal is the worse one somewhere and the better one somewhere else, so it has
 // both a reject and a pass. Passing over the other groups keeps a column of serial numbers cheap.
-fn is_mixed(tally: Tally) -> Bool { tally.rejects > 0 and tally.passes > 0 }
+pub fn is_mixed(tally: Tally) -> Bool { tally.rejects > 0 and tally.passes > 0 }
 
 // A factor within which comparisons are checked, and the whole slice as it divides it.
 pub data Divider { factor: Size, whole: Side }

@@ -1,4 +1,5 @@
 // What the screen shows, and what each key does.
+import json { Json }
 import extra/term_ui as ui
 import extra/tui { Style }
 import ./app { App, Entry }
@@ -238,13 +239,41 @@ fn value_list(edit app: App, selected: Size, width: Int) {
   })
 }
 
+data CountedTable { rows: List<Row> = [] }
+
+// It never leaves memory. As Bytes, it would need a history in saved/.
+CountedTable is Json
+
+// The view runs several times for each key, and a table goes through all its records. So it's
+// counted once, and kept while it's on the screen.
+fn warning_table(app: App, breakdown: Breakdown, warning: Warning) -> List<Row> {
+  name = "{app.trail.current.choices} {breakdown.factor} {warning}"
+  var table_rows = List<Row>()
+  ui.with_state(
+    "table",
+    name,
+    CountedTable {},
+    bytes => json.try_decode<CountedTable>(try bytes.utf8()),
+    (kept, edit bytes) => bytes.extend(json.encode(kept)),
+    (edit kept) => {
+      if kept.rows.is_empty() {
+        kept.rows = warning.table(app.trail.current.value, breakdown, app.trail.min_size)
+      }
+
+      table_rows = kept.rows
+    },
+  )
+
+  table_rows
+}
+
 fn warning_list(app: App, listed: [Warning], width: Int) {
   breakdown = app.trail.current.ranking[app.factor_row]
   name = rows.factor_name(app.trail.dataset.value, breakdown.factor)
   section_title("{listed.size.with_noun("warning", "warnings")} about {name}")
   ui.scroll_list("warnings", listed.size, position => {
     warning = listed[position]
-    table_rows = warning.table(breakdown, app.trail.min_size)
+    table_rows = warning_table(app, breakdown, warning)
     chart = Chart.fitting(table_rows, app.trail.current.total, width)
     ui.label("")
     ui.text(warning.sentence(app.trail.dataset.value, breakdown), style: warning_style)

@@ -114,7 +114,7 @@ test "a reversal is warned about wherever its comparison is shown" {
 
 test "a row is marked even when its warning is out of sight" {
   var browser = Browser.new(samples.dataset("press,finish", samples.paradox()), (80, each(6..16)))
-  for keys in ["", down, "\r", down, "b", "l"] {
+  for keys in ["", down, "w", down, down, escape, "\r", down, "b", "l"] {
     for line in browser.press(keys) {
       if line.contains("77/350") or line.contains("61/350") { expect line.contains("% !") }
     }
@@ -129,6 +129,12 @@ test "w shows the counts behind a warning" {
   expect lines[1] == "1 warning about press"
   expect lines.has("Within satin: new 6/87 6.9% 3.1-14.3%")
   expect browser.press(escape).has("! A comparison reverses within finish.")
+}
+
+test "a warning never has the table of the one before it, however fast the keys come" {
+  var browser = Browser.new(samples.dataset("press,finish", samples.paradox()))
+  expect browser.press("{down}\rw")[4] == "Overall: new 77/350 22.0% 17.9-26.7% !"
+  expect browser.press("\x7f{down}w")[4] == "Overall: old 61/350 17.4% 13.8-21.8% !"
 }
 
 test "a reversal that's only inside a slice is found there" {

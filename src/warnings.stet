@@ -1,8 +1,9 @@
 // Puts a reversal into words, and lists the counts that show it.
+import ./paradox { reverses_either_way }
 import ./records { Dataset, Record }
-import ./reversals { Reversal, Side }
+import ./reversals { Reversal }
 import ./rows { Row }
-import ./slices { Breakdown }
+import ./slices { Analysis, Breakdown }
 import ./tally { Tally }
 
 // A reversal, and the position of the group that it belongs to.
@@ -133,26 +134,71 @@ pub fn Warning.sentence(self, dataset: Dataset, breakdown: Breakdown) -> Text {
 
 // Both sides overall, and then in each subgroup where they can be compared. Their other records are
 // counted together at the end, so that the rows add up.
-pub fn Warning.table(self, breakdown: Breakdown, min_size: Int) -> List<Row> {
-  own = Side.of(breakdown.groups[@row].records, @reversal.within)
-  rival = Side.of(@rival_records(breakdown), @reversal.within)
+pub fn Warning.table(self, analysis: Analysis, breakdown: Breakdown, min_size: Int) -> List<Row> {
+  own = breakdown.groups[@row].records
+  rival = @rival_records(breakdown)
+  var sections: List<Section> = [
+    Section { place: "Overall", own: Tally.of(own), rival: Tally.of(rival), is_warned: true },
+  ]
 
-  var sections: List<(Text, Tally, Tally)> = [("Overall", own.total, rival.total)]
-  var own_left = own.total, rival_left = rival.total
-  for value in own.parts.keys().sorted() {
-    if not reversals.are_comparable(own.part(value), rival.part(value)) { continue }
-    sections.push(("Within {rows.value_name(value)}", own.part(value), rival.part(value)))
-    own_left = own_left.without(own.part(value))
-    rival_left = rival_left.without(rival.part(value))
+  within = @reversal.within
+  others = mixed_factors(analysis).filter(factor => factor != breakdown.factor and factor != within)
+  own_parts = own.group_by(record => record.values[within])
+  rival_parts = rival.group_by(record => record.values[within])
+  var compared = Set<Text>()
+  for value in own_parts.keys().sorted() {
+    own_part = own_parts.get(value) else panic("it's one of the keys")
+    rival_part = rival_parts.get(value) else continue
+    if not reversals.are_comparable(Tally.of(own_part), Tally.of(rival_part)) { continue }
+    compared.add(value)
+    place = "Within {rows.value_name(value)}"
+    sections.push(Section.of(place, own_part, rival_part, others, min_size))
   }
 
-  sections.push(("Elsewhere", own_left, rival_left))
+  own_left = own.filter(record => not compared.has(record.values[within]))
+  rival_left = rival.filter(record => not compared.has(record.values[within]))
+  sections.push(Section.of("Elsewhere", own_left, rival_left, others, min_size))
 
   (own_name, rival_name) = @names(breakdown)
-  sections.flat_map(
-    ((place, own_tally, rival_tally)) => [
-      rows.of_tally("{place}: {own_name}", own_tally, min_size),
-      rows.of_tally("{place}: {rival_name}", rival_tally, min_size),
-    ].filter(row => row.tally != Tally {})
-  )
+  sections
+    .flat_map(
+      section => [(own_name, section.own), (rival_name, section.rival)].map(
+        ((name, counts)) => Row {
+          ..rows.of_tally("{section.place}: {name}", counts, min_size),
+          is_warned: section.is_warned,
+        }
+      )
+    )
+    .filter(row => row.tally != Tally {})
+}
+
+// A pair of rows in a warning's table.
+data Section { place: Text, own: Tally, rival: Tally, is_warned: Bool }
+
+// The pair is a comparison too, which may reverse again within one of the `others`.
+fn Section.of(
+  place: Str,
+  own: [Frozen<Record>],
+  rival: [Frozen<Record>],
+  others: [Size],
+  min_size: Int,
+) -> Section {
+  claim every factor in others {
+    if reverses_either_way(own, rival, factor) { result.is_warned }
+  }
+
+  is_warned = others.any(factor => reversals.is_reversed_within(own, rival, factor, min_size))
+  Section { place, own: Tally.of(own), rival: Tally.of(rival), is_warned }
+}
+
+// Nothing reverses within a factor unless one of its values has both a reject and a pass. Passing
+// over the others keeps a column of serial numbers cheap.
+fn mixed_factors(analysis: Analysis) -> List<Size> {
+  analysis.ranking.filter_map(breakdown => {
+    if breakdown.groups.any(group => reversals.is_mixed(group.tally)) {
+      breakdown.factor
+    } else {
+      none
+    }
+  })
 }

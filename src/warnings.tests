@@ -1,5 +1,5 @@
 import random
-import ./samples { Part, Value, paradox, repeated }
+import ./samples { Part, Value, repeated }
 
 // The sentences of the first factor's warnings, each followed by its table's names and counts.
 fn explained(lines: [Text]) -> List<Text> {
@@ -8,12 +8,12 @@ fn explained(lines: [Text]) -> List<Text> {
   breakdown = analysis.ranking.first_where(each_one => each_one.factor == 0) else panic("no press")
   of_factor(breakdown).flat_map(
     warning => [warning.sentence(dataset, breakdown)][..]
-      + warning.table(breakdown, 30).map(row => "{row.title()} {row.tally.figures()[0]}")
+      + warning.table(analysis, breakdown, 30).map(row => "{row.title()} {row.tally.figures()[0]}")
   )
 }
 
 test "a warning shows both sides in each subgroup, and its rows add up" {
-  expect explained(paradox() + [repeated("new,matte", 2, 3)]) == [
+  expect explained(samples.paradox() + [repeated("new,matte", 2, 3)]) == [
     "! new looks worse than old, but is better within every finish they share.",
     "Overall: new 79/355",
     "Overall: old 61/350",
@@ -26,7 +26,7 @@ test "a warning shows both sides in each subgroup, and its rows add up" {
 }
 
 test "a warning claims no more than its counts show" {
-  expect explained(paradox() + ["old,,pass\nnew,,fail\n"])[0]
+  expect explained(samples.paradox() + ["old,,pass\nnew,,fail\n"])[0]
     == "! new looks worse than old, but isn't within any finish where both have enough records."
 
   few = [repeated("A,x", 0, 1), repeated("A,y", 3, 1), repeated("B,x", 1, 3), repeated("B,y", 1, 0)]
@@ -35,7 +35,7 @@ test "a warning claims no more than its counts show" {
 }
 
 test "the rest is every other value together" {
-  lines = explained(paradox() + [repeated("spare,satin", 4, 26)])
+  lines = explained(samples.paradox() + [repeated("spare,satin", 4, 26)])
   start = lines.find(
     "! new looks worse than the rest, but is better within every finish they share."
   ) else panic("no such warning")
@@ -74,11 +74,12 @@ test "each reversal is explained once for its factor, with the counts of a slow 
   var rng = random.new(2), checked = 0
   for _ in 0..200 {
     parts = samples.tangled_parts(edit rng)
-    for breakdown in slices.analyze(samples.of_parts(parts), [], 3).ranking {
+    analysis = slices.analyze(samples.of_parts(parts), [], 3)
+    for breakdown in analysis.ranking {
       listed = of_factor(breakdown)
       for row in 0..breakdown.groups.size {
         for warning in of_group(breakdown, row) {
-          expect warning.table(breakdown, 3).map(line => line.tally)
+          expect warning.table(analysis, breakdown, 3).map(line => line.tally)
             == table_by_model(parts, breakdown, warning)
           expect listed.count(other => is_same_comparison(other, warning)) == 1
           checked += 1
@@ -94,4 +95,63 @@ fn is_same_comparison(first: Warning, second: Warning) -> Bool {
   is_mirrored =
     first.reversal.rival == :group(second.row) and second.reversal.rival == :group(first.row)
   first == second or (is_mirrored and first.reversal.within == second.reversal.within)
+}
+
+test "a subgroup's comparison is marked if it reverses again within a third factor" {
+  // On chrome the new press has the lower rate, and yet the higher one in each shift.
+  dataset = samples.dataset("press,finish,shift", [
+    repeated("new,chrome,day", 36, 234),
+    repeated("new,chrome,night", 25, 55),
+    repeated("old,chrome,day", 6, 81),
+    repeated("old,chrome,night", 71, 192),
+    repeated("new,satin,day", 1, 99),
+    repeated("old,satin,day", 20, 980),
+  ])
+  analysis = slices.analyze(dataset, [], 30)
+  breakdown = analysis.ranking.first_where(each_one => each_one.factor == 0) else panic("no press")
+  warning =
+    of_factor(breakdown).first_where(found => found.reversal.within == 1) else panic("no warning")
+  expect warning.table(analysis, breakdown, 30).filter(row => row.is_warned).map(row => row.name)
+    == ["Overall: new", "Overall: old", "Within chrome: new", "Within chrome: old"]
+}
+
+// Whether the slice of one subgroup, if it were opened, would warn about these two values.
+fn is_warned_inside(
+  dataset: Dataset,
+  subgroup: slices.Choice,
+  factor: Size,
+  own: Str,
+  rival: Str,
+) -> Bool {
+  inner = slices.analyze(dataset, [subgroup], 3)
+  breakdown = inner.ranking.first_where(found => found.factor == factor) else panic("it's free")
+  row = breakdown.groups.find_where(group => group.value == own) else return false
+  breakdown.reversals[row].any(
+    found => found.rival is :group(other) and breakdown.groups[other].value == rival
+  )
+}
+
+test "a subgroup's rows are marked just if its own slice warns about them" {
+  var rng = random.new(5), marked = 0
+  for _ in 0..300 {
+    dataset = samples.of_parts(samples.tangled_parts(edit rng) + samples.tangled_parts(edit rng))
+    analysis = slices.analyze(dataset, [], 3)
+    for breakdown in analysis.ranking {
+      for warning in of_factor(breakdown) {
+        :group(rival_row) = warning.reversal.rival else continue
+        (own, rival) = (breakdown.groups[warning.row].value, breakdown.groups[rival_row].value)
+        table_rows = warning.table(analysis, breakdown, 3)
+        for value in Value.all {
+          subgroup = slices.Choice { factor: warning.reversal.within, value: value.text }
+          is_due = is_warned_inside(dataset, subgroup, breakdown.factor, own, rival)
+          place = "Within {rows.value_name(value.text)}:"
+          expect table_rows.count(row => row.name.starts_with(place) and row.is_warned)
+            == 2 * Int(is_due)
+          marked += Int(is_due)
+        }
+      }
+    }
+  }
+
+  expect marked > 0
 }
