@@ -13,8 +13,8 @@ bookmark it and `p` to print it. Or go down to `press`, and ask why it has a war
 
     ! new looks worse than old, but is better within every finish they share.
                           Rejects    Rate    95% range   No result
-    Overall: new         225/3005    7.5%     6.5-8.5%          12
-    Overall: old         192/2971    6.5%     5.6-7.5%          12
+    Overall: new         225/3005    7.5%     6.5-8.5% !        12
+    Overall: old         192/2971    6.5%     5.6-7.5% !        12
     Within chrome: new   211/2422    8.7%    7.6-10.0%          11
     Within chrome: old     49/278   17.6%   13.5-22.6%           2
     Within satin: new      14/583    2.4%     1.4-4.0%           1
@@ -59,26 +59,67 @@ Every other column is a factor, and a blank cell is a missing value.
   would reach one time in twenty. A factor that doesn't get past that "could be chance", and one
   without two large groups is "not ranked".
 - **A `!`** marks a value whose comparison with another value, or with all the rest, reverses within
-  every value of another factor.
+  every value of another factor. In a warning's table, it also marks a subgroup whose own comparison
+  reverses again. Open that subgroup's slice to see why.
 
 Ten thousand records with eight ordinary factors open in under a second. Finding reversals compares
 every pair of values, so a column with thousands of repeated values is slow: with 5,000 lots in
 100,000 records it takes 15 to 20 seconds. `--ignore` leaves such a column out.
 
 ## What's proved
-These hold for the analysis of any slice, from the records as they were read:
+The proofs are about the answers that the program gives. They don't rule out a crash.
+
+**Reading the file**
+- If the file is accepted, each row below the header that isn't blank becomes one record, with its own
+  cells and result. A blank result is neither a pass nor a reject, unless you say so.
+- Guessing the separator, the lists of usual words, and which files are accepted are only tested.
+
+**A slice and its ranking**
 - The slice counts exactly the records that have every chosen value.
-- Every factor that hasn't been chosen is in the ranking. Each of its values in the slice, the missing
-  one included, has one group, which counts exactly the rejects, the passes and the records with no
-  result that have that value.
-- A factor's separation is worked out from its groups of the minimum size or more, and nothing else.
+- Every factor that hasn't been chosen is ranked once, the sharpest first, and ties keep the file's
+  order. Its place is worked out from groups of the minimum size or more, and nothing else. That
+  arithmetic is only tested, and so is the scale from 0 to 100, which goes by the whole slice.
+- Each value in the slice, the missing one included, has one group, which counts exactly the rejects,
+  the passes and the records with no result that have that value.
+- Values are listed worst first, with the small ones last. "Worst" and "best" are never small groups,
+  and no large group is worse or better than they are.
+
+**Getting around**
+- Going in adds just the selected value to the slice, which then has the counts that its row had.
+  Going back takes off just the last value, and selects its row.
+- A bookmark opens the slice that it names and no other, and does so whenever a record has all its
+  values. Which key does what is only tested.
+
+**Warnings**
 - If a value's reject rate compares one way with another value's, or with all the rest, and the
   opposite way within every value of another factor where both have results, the reversal is found.
   That's so however small the groups are.
+- Every reversal that's found is true of the records, and its sentence has the right two sides, other
+  factor and direction. Finding those that a stray subgroup or a tie would hide (see NOTES.md) is only
+  tested.
+- A value's row has its own counts, and has a `!` just if it has a reversal. Its line has those counts
+  with the rate, the range and the mark. A factor has a warning just if one of its values does.
+- Whenever the screen draws a factor, a value, a bookmark or one of the last three steps, it draws
+  its warning too. Where a value has several it draws one, and `w` on that value is given them all.
+  These proofs stop at the text that's handed to the terminal library.
+- For each bookmarked slice, the evidence has the sentence for every reversal of the factor at every
+  step, and the warning of each remaining factor. Wrapping those words, and where on the page they
+  are, is only tested.
+
+**Files**
+- Adding or removing a bookmark keeps all the others that the file held at that moment, and one is
+  only removed on `b` or `d`. The proof stops at the list that's encoded, which reads back the same.
+- The bookmarks' file is the only one that's ever replaced, and no file is removed.
 
 ## What's only tested
-- Reading the file, the arithmetic of ranges and separation, and sorting factors by separation.
-- That no reversal is reported where there's none, which is compared with a slow model, and the extra
-  warning for one that a stray subgroup or a tie would hide (see NOTES.md).
-- That the screens and the evidence show those groups and warnings, with each rate beside its counts.
-- The keys, and saving bookmarks and evidence, including from two windows at once and on a full disk.
+Besides the parts that are named above:
+- The arithmetic of rates and ranges, and that each option has its effect.
+- That the screens and the evidence put the right name, figures and warning together, and which
+  factors a factor's warning names. They're compared with a model on made-up records.
+- The counts and marks in a warning's table, and that `w` on a factor lists each comparison once.
+- Saving bookmarks and evidence from several windows at once and on a full disk, and a power cut while
+  bookmarks are saved.
+
+## What's checked as it runs
+A separation that isn't a number, a count that overflows or a row that doesn't exist would cause a
+panic, and not a wrong figure.
