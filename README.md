@@ -99,9 +99,9 @@ The proofs are about the answers that the program gives. They don't rule out a c
   tested.
 - A value's row has its own counts, and has a `!` just if it has a reversal. Its line has those counts
   with the rate, the range and the mark. A factor has a warning just if one of its values does.
-- Whenever the screen draws a factor, a value, a bookmark or one of the last three steps, it draws
-  its warning too. Where a value has several it draws one, and `w` on that value is given them all.
-  These proofs stop at the text that's handed to the terminal library.
+- Each item that's drawn in the list of factors, of values or of bookmarks is drawn with its warning,
+  as are the last three steps. Where a value has several it draws one, and `w` on that value is given
+  them all. These proofs stop at the text that's handed to the terminal library.
 - For each bookmarked slice, the evidence has the sentence for every reversal of the factor at every
   step, and the warning of each remaining factor. Wrapping those words, and where on the page they
   are, is only tested.
