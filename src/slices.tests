@@ -69,3 +69,16 @@ test "every factor's rows count each record of the slice once" (parts: List<samp
     }
   }
 }
+
+test "one bad lot among many is ranked first, however rare rejects are elsewhere" {
+  var lines: List<Text> = [repeated("day,bad", 15, 0), repeated("night,bad", 15, 0)]
+  for lot in 1..200 {
+    lines += [repeated("day,{lot}", 0, 15), repeated("night,{lot}", 0, 15)]
+  }
+
+  dataset = samples.dataset("shift,lot", lines)
+  expect ranked_names(dataset, [], 30) == ["lot", "shift"]
+
+  analysis = analyze(dataset, [], 30)
+  expect analysis.ranking[0].separation.describe(analysis.total).starts_with("separation ")
+}
