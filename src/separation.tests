@@ -50,3 +50,67 @@ test "a perfect division scores nearly 100" {
   halves = [counts(500, 500), counts(0, 500)]
   expect measure(halves, 30).describe(counts(500, 1000)) == "separation 99.7"
 }
+
+// The G statistic as the textbooks give it, from each cell's count and its expected count.
+fn g_by_model(tallies: [Tally]) -> F64 {
+  rate = F64(tallies.sum(tally => tally.rejects)) / F64(tallies.sum(tally => tally.inspected()))
+  var sum = 0.0
+  for tally in tallies {
+    for (count, share) in [(tally.rejects, rate), (tally.passes, 1.0 - rate)] {
+      if count > 0 {
+        sum += 2.0 * F64(count) * (F64(count) / (F64(tally.inspected()) * share)).ln()
+      }
+    }
+  }
+
+  sum
+}
+
+// Groups of these sizes, where each record is as likely as any other to be one of the rejects.
+fn by_chance(sizes: [Int], rejects: Int, edit rng: random.Rng) -> List<Tally> {
+  var records_left = sizes.sum(), rejects_left = rejects, tallies = List<Tally>()
+  for size in sizes {
+    var tally = Tally {}
+    for _ in 0..size {
+      is_reject = rng.below(records_left) < rejects_left
+      tally.add(if is_reject { :reject } else { :pass })
+      rejects_left -= Int(is_reject)
+      records_left -= 1
+    }
+
+    tallies.push(tally)
+  }
+
+  tallies
+}
+
+// Too high an allowance hides a real cause, and too low a one blames an innocent factor.
+test "chance reaches the allowance about one time in twenty, whatever the groups and the rate" {
+  group_count = each(2, 5, 40, 200)
+  per_thousand = each(1, 5, 20, 60, 400, 995)
+  var rng = random.new(8), sizes = List<Int>()
+  largest = each(30, 30 + 4000 / group_count)
+  for _ in 0..group_count { sizes.push(rng.between(30, largest)) }
+  rejects = (sizes.sum() * per_thousand / 1000).clamp(1, sizes.sum() - 1)
+
+  sample = by_chance(sizes, rejects, edit rng)
+  allowance = g_by_model(sample) - gain_of(sample)
+  var reached = 0, passed = 0
+  for _ in 0..1000 {
+    g = g_by_model(by_chance(sizes, rejects, edit rng))
+    reached += Int(g > allowance - 0.0001)
+    passed += Int(g > allowance + 0.0001)
+  }
+
+  // The two differ where few rejects leave G only a few values.
+  expect reached >= 20 and passed <= 90
+}
+
+test "a result that chance always gives is put down to chance, wherever it falls" {
+  var tallies = List.filled(each(2, 7, 50), counts(0, 30))
+  for position in 0..tallies.size {
+    tallies[position] = counts(1, 30)
+    expect gain_of(tallies) <= 0.0
+    tallies[position] = counts(0, 30)
+  }
+}
