@@ -34,6 +34,8 @@
   "Night" and "night" are two rows. Numbers and dates are values like any other, and aren't binned.
 - A row whose cells are all blank isn't a record. A column with no name is called "column N".
 - The separator may be a comma, a semicolon, a tab or a bar.
+- What chance would reach comes from the chi-squared formula if every large group expects ten rejects
+  and ten passes. Otherwise it comes from 399 shuffles of the results, which are always the same ones.
 - Values are listed worst first, with the small ones last. Factors that tie keep the file's order.
 - A range is rounded outward, and a rate that would round to 0% or 100% is "<0.1%" or ">99.9%".
 - A bookmark holds columns and values, not counts. If the records no longer have its slice, it's kept,

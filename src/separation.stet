@@ -3,11 +3,23 @@
 // The measure is the G statistic, which is the information gain that decision trees use, less what
 // chance alone would reach one time in twenty. Without that allowance, a factor with many values
 // would win just by having many.
+import random
 import ./groups { is_large }
 import ./tally { Tally }
 
 // One normal draw in twenty is above this.
 const chance_z_score = 1.6448536269514722
+
+// The chi-squared formula is trusted if every group expects this many rejects, and as many passes.
+const min_expected = 10
+
+// Otherwise the results are shuffled this many times, always from the same seed, so that the same
+// counts always give the same figure.
+const shuffle_count = 399
+const shuffle_seed = 0
+
+// A shuffle's gain may equal the real one, and rounding mustn't put the real one ahead.
+const rounding_margin = 1e-9
 
 // A NaN would have no place in the ranking.
 pub type Gain = F64 where not it.is_nan()
@@ -62,16 +74,56 @@ fn surprise(count: Int, size: Int) -> F64 {
 // The gain that groups of these sizes exceed one time in twenty when the factor makes no
 // difference.
 fn chance_gain(tallies: [Tally], total: Tally) -> F64 {
+  rarer = min(total.rejects, total.passes)
+  if tallies.all(tally => tally.inspected() * rarer >= min_expected * total.inspected()) {
+    chance_gain_by_formula(tallies, total)
+  } else {
+    chance_gain_by_shuffling(tallies, total)
+  }
+}
+
+fn chance_gain_by_formula(tallies: [Tally], total: Tally) -> F64 {
   // Wilson and Hilferty's approximation to a percentile of the chi-squared distribution.
   degrees = F64(tallies.size - 1)
   variance = 2.0 / (9.0 * degrees)
   percentile = degrees * (1.0 - variance + chance_z_score * variance.sqrt()).powi(3)
 
-  // Williams's correction, since G runs high when each group expects only a reject or two.
+  // Williams's correction, since G runs a little high in each group.
   size = F64(total.inspected())
   by_group = size * tallies.sum(tally => 1.0 / F64(tally.inspected())) - 1.0
   by_result = size / F64(total.rejects) + size / F64(total.passes) - 1.0
   percentile * (1.0 + by_group * by_result / (6.0 * size * degrees))
+}
+
+fn chance_gain_by_shuffling(tallies: [Tally], total: Tally) -> F64 {
+  // The groups come worst first, and the allowance mustn't depend on which is the worst.
+  sizes = tallies.map(tally => tally.inspected()).sorted()
+  var group_of_record = List<Size>()
+  for group, size in sizes { group_of_record.grow_by(size, group) }
+
+  // Rejects and passes count alike in the gain, so it's enough to deal out the rarer kind.
+  rarer = min(total.rejects, total.passes)
+  var rng = random.new(shuffle_seed), gains = List<F64>()
+  for _ in 0..shuffle_count {
+    var dealt = List.filled(sizes.size, 0)
+    for drawn in 0..rarer {
+      group_of_record.swap(drawn, rng.between(drawn, group_of_record.size - 1))
+      dealt[group_of_record[drawn]] += 1
+    }
+
+    var gain = deviance(total)
+    for group, count in dealt {
+      if count > 0 {
+        gain -= deviance(Tally { rejects: count, passes: sizes[group] - count })
+      }
+    }
+
+    gains.push(gain)
+  }
+
+  // If the real results are just one more shuffle, they're above this one time in twenty.
+  gains.sort_by(gain => -gain)
+  gains[(shuffle_count + 1) / 20 - 1] + rounding_margin * deviance(total)
 }
 
 // Sorting by this puts the sharpest first.
