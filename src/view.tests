@@ -386,3 +386,16 @@ test "going in, going back and opening a bookmark show the slice's own rows and 
 
   expect warned_depths == Set.of([0, 1])
 }
+
+test "records with no finish don't hide a reversal within every finish" {
+  // They're a mix of both finishes, so they point the way that the whole does.
+  unrecorded = [repeated("old,", 6, 29), repeated("new,", 8, 27)]
+  var browser =
+    Browser.new(samples.dataset("press,finish", samples.paradox() + unrecorded), (100, 24))
+  expect browser.press("").has("! A comparison reverses within finish.")
+
+  lines = browser.press("{down}w")
+  expect lines[2]
+    == "! new looks worse than old, but is better within every known finish they share."
+  expect lines.has("Within (missing): new 8/35 22.9% 12.0-39.1%")
+}
