@@ -1,7 +1,7 @@
 // What it means for a comparison to reverse, in the spec's terms and straight from the records.
 // Only claims use this, and it shares no code with the search that it judges.
 import ./groups { has_value, with_value }
-import ./records { Record }
+import ./records { Record, missing }
 
 pub spec fn rejects(records: [Frozen<Record>]) -> Int {
   records.count(record => record.outcome is :reject)
@@ -39,12 +39,40 @@ pub spec fn reverses(worse: [Frozen<Record>], better: [Frozen<Record>], within: 
     }
 }
 
+// The same, but for the records that have no value, which are a mix of them all. Since they're set
+// aside, it takes two real values in which the sides can be compared.
+pub spec fn reverses_where_known(
+  worse: [Frozen<Record>],
+  better: [Frozen<Record>],
+  within: Int,
+) -> Bool {
+  has_higher_rate(worse, better)
+    and (any one: Text {
+      any other: Text {
+        one != other
+          and one != missing
+          and other != missing
+          and is_higher_at(better, worse, within, one)
+          and is_higher_at(better, worse, within, other)
+      }
+    })
+    and every value: Text {
+      if value != missing and meet(worse, better, within, value) {
+        is_higher_at(better, worse, within, value)
+      }
+    }
+}
+
+// The comparison has to carry a warning.
 pub spec fn reverses_either_way(
   first: [Frozen<Record>],
   second: [Frozen<Record>],
   within: Int,
 ) -> Bool {
-  reverses(first, second, within) or reverses(second, first, within)
+  reverses(first, second, within)
+    or reverses(second, first, within)
+    or reverses_where_known(first, second, within)
+    or reverses_where_known(second, first, within)
 }
 
 // `first` has the higher rate among the records with this value.
