@@ -3,6 +3,9 @@
 ## Open questions about the spec
 - **What if two values can't be compared within some value of the other factor,** because one of
   them has no records there? That subgroup is passed over, and the warning depends on the rest.
+- **Is "missing" one of the other factor's values?** It can bear a reversal out, but it can't hide
+  one, since those records are a mix of all the values. If they alone don't reverse, and two or more
+  real values do, the warning says "within every known" value.
 - **What if one stray record, or a tie, spoils a reversal that's plain everywhere else?** The spec
   asks for no warning then. The program gives one anyway, if the comparison reverses in at least two
   subgroups where both sides reach the minimum size, and holds in no more than one subgroup, which is
@@ -27,7 +30,7 @@
 - A comparison is between values of one factor in one slice. Two rows of different factors, or two
   bookmarks, aren't checked against each other.
 - Rates that tie overall have no direction, so they can't reverse.
-- A warning says "on few records" if no subgroup has the minimum size on both sides.
+- A warning says "on few records" if no subgroup that reverses has the minimum size on both sides.
 - A result word that isn't known, a row of the wrong length or a repeated column name stops the
   program, since a guess would change the counts.
 - Cells are trimmed. Column names and result words match whatever their case, but values don't, so

@@ -93,7 +93,8 @@ The proofs are about the answers that the program gives. They don't rule out a c
 **Warnings**
 - If a value's reject rate compares one way with another value's, or with all the rest, and the
   opposite way within every value of another factor where both have results, the reversal is found.
-  That's so however small the groups are.
+  That's so however small the groups are. If they meet in two real values of that factor, it's so
+  whatever the records with no value do.
 - Every reversal that's found is true of the records, and its sentence has the right two sides, other
   factor and direction. Finding those that a stray subgroup or a tie would hide (see NOTES.md) is only
   tested.

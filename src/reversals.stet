@@ -4,7 +4,7 @@
 // a whole. The second always points the same way as that value against all the rest.
 import ./groups { Group, has_enough, is_exact, is_large, with_value }
 import ./paradox { reverses_either_way, without_value }
-import ./records { Record }
+import ./records { Record, missing }
 import ./tally { Tally, is_worse }
 
 // `group` is a position among the same factor's groups.
@@ -12,9 +12,13 @@ pub type Rival = group(Size) | rest
 
 // Only the subgroups in which both sides have results count. A subgroup is large if both sides are.
 pub type Extent =
-  | everywhere       // It reverses in every subgroup, and at least one is large.
-  | where_large      // It reverses in two or more large ones, and holds in one small one at most.
-  | everywhere_thin  // It reverses in every subgroup, but they're all small.
+  | everywhere        // It reverses in every subgroup, and at least one is large.
+  | where_known       // It reverses in all but the missing one: two or more, and one is large.
+  | where_large       // It reverses in two or more large ones, and holds in one small one at most.
+  | everywhere_thin   // It reverses in every subgroup, but they're all small.
+  | where_known_thin  // It reverses in all but the missing one: two or more, but all small.
+
+pub fn Extent.is_thin(self) -> Bool { self is :everywhere_thin | :where_known_thin }
 
 // A group's comparison with `rival` reverses within the values of the factor `within`.
 // `looks_worse` says that the group has the higher rate overall.
@@ -30,10 +34,16 @@ pub spec fn has_extent(
 ) -> Bool {
   opaque
   has_large = any value: Text { paradox.are_large_at(worse, better, within, value, min_size) }
+  has_large_known = any value: Text {
+    value != missing and paradox.are_large_at(worse, better, within, value, min_size)
+  }
+
   match extent {
     :everywhere => paradox.reverses(worse, better, within) and has_large
+    :where_known => paradox.reverses_where_known(worse, better, within) and has_large_known
     :where_large => paradox.nearly_reverses(worse, better, within, min_size)
     :everywhere_thin => paradox.reverses(worse, better, within) and not has_large
+    :where_known_thin => paradox.reverses_where_known(worse, better, within) and not has_large_known
   }
 }
 
@@ -153,6 +163,20 @@ fn reverses_everywhere(worse: Side, better: Side) -> Bool {
   }) and worse.parts.any((value, tally) => better.part(value).is_worse_than(tally))
 }
 
+fn reverses_where_known(worse: Side, better: Side) -> Bool {
+  claim if is_worse(worse.total, better.total) {
+    result == sides_reverse_where_known(worse, better)
+  }
+
+  worse.parts.all((value, tally) => {
+    other = better.part(value)
+    value == missing or other.is_worse_than(tally) or not are_comparable(tally, other)
+  })
+    and worse.parts.count(
+      (value, tally) => value != missing and better.part(value).is_worse_than(tally)
+    ) >= 2
+}
+
 // Counts the large subgroups in which the first side has the worse rate.
 fn count_worse_where_large(first: Side, second: Side, min_size: Int) -> Size {
   claim if result > 0 {
@@ -198,7 +222,7 @@ fn count_worse(first: Side, second: Side) -> Size {
 
 fn extent_of(worse: Side, better: Side, min_size: Int) -> Extent? {
   proved require is_worse(worse.total, better.total)
-  claim if sides_reverse(worse, better) { result is not none }
+  claim if needs_warning(worse, better) { result is not none }
   claim if result is some(extent) { sides_have_extent(worse, better, extent, min_size) }
 
   large_reversed = count_worse_where_large(better, worse, min_size)
@@ -209,7 +233,15 @@ fn extent_of(worse: Side, better: Side, min_size: Int) -> Extent? {
   is_reversed = large_reversed >= 2
     and count_worse_where_large(worse, better, min_size) == 0
     and count_worse(worse, better) <= 1
-  if is_reversed { :where_large } else { none }
+  if is_reversed { return :where_large }
+
+  // Most pairs have no missing subgroup to set aside, and this saves going through them again.
+  if not worse.parts.has(missing) or not reverses_where_known(worse, better) { return none }
+  has_large = worse.parts.any((value, tally) => {
+    value != missing and is_large(tally, min_size) and is_large(better.part(value), min_size)
+  })
+
+  if has_large { :where_known } else { :where_known_thin }
 }
 
 spec fn is_worse_at(first: Side, second: Side, value: Str) -> Bool {
@@ -241,6 +273,32 @@ spec fn sides_reverse(worse: Side, better: Side) -> Bool {
     }
 }
 
+// `paradox.reverses_where_known`, for records that have been counted.
+spec fn sides_reverse_where_known(worse: Side, better: Side) -> Bool {
+  is_worse(worse.total, better.total)
+    and (any one: Text {
+      any other: Text {
+        one != other
+          and one != missing
+          and other != missing
+          and is_worse_at(better, worse, one)
+          and is_worse_at(better, worse, other)
+      }
+    })
+    and every value, tally in worse.parts {
+      if value != missing
+          and better.parts.get(value) is some(other)
+          and tally.rejects + tally.passes > 0
+          and other.rejects + other.passes > 0 {
+        is_worse(other, tally)
+      }
+    }
+}
+
+spec fn needs_warning(worse: Side, better: Side) -> Bool {
+  sides_reverse(worse, better) or sides_reverse_where_known(worse, better)
+}
+
 proof fn counts_show_reversal(
   own: Side,
   own_records: [Frozen<Record>],
@@ -249,8 +307,19 @@ proof fn counts_show_reversal(
   within: Int,
 ) {
   require describes(own, own_records, within), describes_beside(rival, rival_records, within, own)
-  claim if paradox.reverses(own_records, rival_records, within) { sides_reverse(own, rival) }
-  claim if paradox.reverses(rival_records, own_records, within) { sides_reverse(rival, own) }
+  claim if reverses_either_way(own_records, rival_records, within) {
+    needs_warning(own, rival) or needs_warning(rival, own)
+  }
+
+  prove if paradox.reverses(own_records, rival_records, within) { sides_reverse(own, rival) }
+  prove if paradox.reverses(rival_records, own_records, within) { sides_reverse(rival, own) }
+  prove if paradox.reverses_where_known(own_records, rival_records, within) {
+    sides_reverse_where_known(own, rival)
+  }
+
+  prove if paradox.reverses_where_known(rival_records, own_records, within) {
+    sides_reverse_where_known(rival, own)
+  }
 }
 
 // `paradox.nearly_reverses`, for records that have been counted.
@@ -274,11 +343,17 @@ spec fn sides_nearly_reverse(worse: Side, better: Side, min_size: Int) -> Bool {
 // `has_extent`, for records that have been counted.
 spec fn sides_have_extent(worse: Side, better: Side, extent: Extent, min_size: Int) -> Bool {
   has_large = any value: Text { is_worse_where_large(better, worse, value, min_size) }
+  has_large_known = any value: Text {
+    value != missing and is_worse_where_large(better, worse, value, min_size)
+  }
+
   are_large = has_enough(worse.total, min_size) and has_enough(better.total, min_size)
   match extent {
     :everywhere => sides_reverse(worse, better) and has_large
+    :where_known => sides_reverse_where_known(worse, better) and has_large_known
     :where_large => sides_nearly_reverse(worse, better, min_size)
     :everywhere_thin => sides_reverse(worse, better) and not (has_large and are_large)
+    :where_known_thin => sides_reverse_where_known(worse, better) and not has_large_known
   }
 }
 
@@ -347,6 +422,10 @@ proof fn counts_show_extent(
   }
 
   prove if sides_reverse(worse, better) { paradox.reverses(worse_records, better_records, within) }
+  prove if sides_reverse_where_known(worse, better) {
+    paradox.reverses_where_known(worse_records, better_records, within)
+  }
+
   prove if sides_nearly_reverse(worse, better, min_size) {
     paradox.nearly_reverses(worse_records, better_records, within, min_size)
   }
@@ -374,7 +453,7 @@ proof fn counts_bear_out(
 
 // Returns none if the comparison doesn't reverse. A tie has no direction to reverse.
 fn compare(own: Side, theirs: Side, rival: Rival, within: Size, min_size: Int) -> Reversal? {
-  claim if sides_reverse(own, theirs) or sides_reverse(theirs, own) { result is not none }
+  claim if needs_warning(own, theirs) or needs_warning(theirs, own) { result is not none }
   claim if result is some(found) {
     found.rival == rival and found.within == within and sides_show(found, own, theirs, min_size)
   }
@@ -477,7 +556,7 @@ fn candidates_of(groups: [Group], within: Size) -> List<Candidate> {
 // `own`'s reversals against each of `candidates`.
 fn against_each(own: Side, candidates: [Candidate], within: Size, min_size: Int) -> List<Reversal> {
   claim every rival in candidates {
-    if sides_reverse(own, rival.side) or sides_reverse(rival.side, own) {
+    if needs_warning(own, rival.side) or needs_warning(rival.side, own) {
       has_group(result, rival.row, within)
     }
   }

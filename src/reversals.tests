@@ -38,6 +38,13 @@ test "a comparison that holds in several small subgroups doesn't reverse" {
   expect found_in(paradox() + ["old,,pass\nnew,,fail\n", "old,matte,pass\nnew,matte,fail\n"]) == []
 }
 
+test "the records with no value can't hide a reversal, nor leave one value to make it" {
+  blanks = [repeated("old,", 6, 29), repeated("new,", 8, 27)]
+  expect found_in(paradox() + blanks)
+    == [("old", "new", :where_known), ("new", "old", :where_known)]
+  expect found_in(blanks + ["old,satin,fail\nnew,satin,pass\n"]) == []
+}
+
 test "a subgroup with results for only one side is passed over" {
   one_sided = repeated("new,matte", 20, 20) + "old,matte,\n"
   expect found_in(paradox() + [one_sided]).has(("new", "old", :everywhere))
@@ -79,16 +86,19 @@ fn is_large_by_model(parts: [Part]) -> Bool {
   parts.sum(part => part.rejects + part.passes) >= model_min_size
 }
 
-// The spec's words, and those in NOTES.md about strays and ties, worked out slowly.
+// The spec's words, and those in NOTES.md about strays, ties and blanks, worked out slowly.
 fn extent_by_model(first: [Part], second: [Part], within: Size) -> Extent? {
   overall = try direction(first, second)
 
   // For each subgroup, -1 if the comparison reverses there and 1 if it holds, and if it's large.
-  inside = Value.all.filter_map(value => {
+  subgroups = Value.all.map(value => {
     own = first.filter(part => part.value(within) == value.text)
     theirs = second.filter(part => part.value(within) == value.text)
-    (overall * try direction(own, theirs), is_large_by_model(own) and is_large_by_model(theirs))
+    is_large = is_large_by_model(own) and is_large_by_model(theirs)
+    direction(own, theirs).map(sign => (overall * sign, is_large))
   })
+
+  inside = subgroups.filter_map(subgroup => subgroup)
 
   if not inside.is_empty() and inside.all(subgroup => subgroup.0 == -1) {
     return if inside.has((-1, true)) { :everywhere } else { :everywhere_thin }
@@ -97,7 +107,11 @@ fn extent_by_model(first: [Part], second: [Part], within: Size) -> Extent? {
   is_nearly = inside.count(subgroup => subgroup == (-1, true)) >= 2
     and not inside.has((1, true))
     and inside.count(subgroup => subgroup.0 == 1) <= 1
-  if is_nearly { :where_large } else { none }
+  if is_nearly { return :where_large }
+
+  known = [Value.a, :b].filter_map(value => subgroups[Int(value)])
+  if known.size < 2 or known.any(subgroup => subgroup.0 != -1) { return none }
+  if known.has((-1, true)) { :where_known } else { :where_known_thin }
 }
 
 // Returns the extent of each reversal that there was.
@@ -144,6 +158,14 @@ test "the model agrees on hundreds of reversals" {
     extents += check_against_model(samples.tangled_parts(edit rng))
   }
 
-  expect extents.count(extent => extent != :where_large) > 200
+  expect extents.count(extent => extent is :everywhere | :everywhere_thin) > 200
+
+  // It takes more parts for two values to meet in all three subgroups.
+  for _ in 0..1500 {
+    extents += check_against_model(
+      samples.tangled_parts(edit rng) + samples.tangled_parts(edit rng)
+    )
+  }
+
   expect Extent.all.all(extent => extents.has(extent))
 }

@@ -309,7 +309,7 @@ fn Place.factor_lines(self, rank: Size) -> List<Text> {
   found = breakdown.reversals.flat_map(listed => listed)
   if found.is_empty() { return [heading] }
   others = names.filter(name => found.any(reversal => names[reversal.within] == name))
-  caveat = if found.all(reversal => reversal.extent is :everywhere_thin) {
+  caveat = if found.all(reversal => reversal.extent is :everywhere_thin | :where_known_thin) {
     " (on few records)"
   } else {
     ""

@@ -55,7 +55,7 @@ pub fn summary(dataset: Dataset, breakdown: Breakdown) -> Text? {
   for listed in breakdown.reversals {
     for reversal in listed {
       others.push_unique(reversal.within)
-      if reversal.extent != :everywhere_thin { is_thin = false }
+      if not reversal.extent.is_thin() { is_thin = false }
     }
   }
 
@@ -116,6 +116,12 @@ pub fn Warning.sentence(self, dataset: Dataset, breakdown: Breakdown) -> Text {
       "but is better within every {within_name} they share (on few records)."
     (:everywhere_thin, false) =>
       "but is worse within every {within_name} they share (on few records)."
+    (:where_known, true) => "but is better within every known {within_name} they share."
+    (:where_known, false) => "but is worse within every known {within_name} they share."
+    (:where_known_thin, true) =>
+      "but is better within every known {within_name} they share (on few records)."
+    (:where_known_thin, false) =>
+      "but is worse within every known {within_name} they share (on few records)."
     (:where_large, _) => "but isn't within any {within_name} where both have enough records."
   })
 
@@ -123,13 +129,13 @@ pub fn Warning.sentence(self, dataset: Dataset, breakdown: Breakdown) -> Text {
   (overall, inside) = if @reversal.looks_worse { ("worse", "better") } else { ("better", "worse") }
 
   within = rows.factor_name(dataset, @reversal.within)
-  reversal = if @reversal.extent is :where_large {
-    "isn't within any {within} where both have enough records"
-  } else {
-    "is {inside} within every {within} they share{caveat(@reversal.extent == :everywhere_thin)}"
+  reversal = match @reversal.extent {
+    :everywhere | :everywhere_thin => "is {inside} within every {within} they share"
+    :where_known | :where_known_thin => "is {inside} within every known {within} they share"
+    :where_large => "isn't within any {within} where both have enough records"
   }
 
-  "! {own} looks {overall} than {rival}, but {reversal}."
+  "! {own} looks {overall} than {rival}, but {reversal}{caveat(@reversal.extent.is_thin())}."
 }
 
 // Both sides overall, and then in each subgroup where they can be compared. Their other records are
