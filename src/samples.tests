@@ -83,6 +83,18 @@ pub fn paradox() -> List<Text> {
   ]
 }
 
+// The presses' comparison reverses in plant A, but not in plant B or over both.
+pub fn two_plants() -> Dataset {
+  in_a = paradox().map(text => text.lines().map(line => "A,{line}\n").join(""))
+  in_b = [
+    repeated("B,old,satin", 100, 100),
+    repeated("B,old,chrome", 100, 100),
+    repeated("B,new,satin", 10, 190),
+    repeated("B,new,chrome", 10, 190),
+  ]
+  dataset("plant,press,finish", in_a + in_b)
+}
+
 // The text's words with one space between them, so that padding and wrapping make no difference.
 pub fn squeezed(text: Str) -> Text { text.words().list().join(" ") }
 

@@ -3,6 +3,7 @@ import io
 import random
 import system { FakeDisk }
 import ./app { Source }
+import ./bookmarks { Condition }
 import ./records { Dataset, Layout }
 import ./samples { Part, repeated, row_text, small_min_size }
 import ./slices { Analysis, Choice, MinSize }
@@ -398,4 +399,27 @@ test "records with no finish don't hide a reversal within every finish" {
   expect lines[2]
     == "! new looks worse than old, but is better within every known finish they share."
   expect lines.has("Within (missing): new 8/35 22.9% 12.0-39.1%")
+}
+
+test "two bookmarks are warned about, in whichever order their values were chosen" {
+  var browser = Browser.new(samples.two_plants(), (120, 24))
+  browser.app.bookmarks = ["new", "old"].map(press => Bookmark {
+    conditions: [
+      Condition { column: "press", value: press },
+      Condition { column: "plant", value: "A" },
+    ],
+  })
+
+  (new_press, old_press) = ("press = new and plant = A", "press = old and plant = A")
+  new_row = "77/350 22.0% 17.9-26.7% !"
+  new_warning =
+    "! {new_press} looks worse than {old_press}, but is better within every finish they share."
+  expect browser.press("l")[3..].first_items(4) == [
+    "{new_press} {new_row}",
+    new_warning,
+    "{old_press} 61/350 17.4% 13.8-21.8% !",
+    "! {old_press} looks better than {new_press}, but is worse within every finish they share.",
+  ]
+  expect samples.squeezed(evidence.report(browser.app))
+    .contains("and plant = A {new_row} {new_warning}")
 }
