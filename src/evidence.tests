@@ -2,6 +2,8 @@ import random
 import ./bookmarks { Condition }
 import ./records { Dataset, Layout }
 import ./samples { Part, row_text, small_min_size, squeezed }
+import ./tally { Tally }
+import ./reversals
 
 fn report_of(take dataset: Dataset, conditions: [Condition], layout: Layout = Layout {}) -> Text {
   var browser = App.new(Source { file_name: "parts.csv", sha256: "abc", layout }, dataset, 30)
@@ -109,4 +111,53 @@ test "at every step, each value is printed with its own counts and its own warni
   }
 
   expect warned_depths == Set.of([0, 1])
+}
+
+// Up to two of the three factors, in any order, with values that the records may not have.
+fn any_choices(edit rng: random.Rng) -> List<slices.Choice> {
+  factors: List<Size> = [0, 1, 2]
+  rng.sample(factors, rng.below(3))
+    .map(factor => slices.Choice { factor, value: samples.Value.all[rng.below(3)].text })
+}
+
+fn members(dataset: Dataset, choices: [slices.Choice]) -> records.Records {
+  dataset.records.filter(
+    record => choices.all(choice => record.values[choice.factor] == choice.value)
+  )
+}
+
+test "any two printed slices have a warning for just the factors within which they reverse" {
+  var rng = random.new(6), due_count = 0
+  for _ in 0..100 {
+    dataset = samples.of_parts(samples.tangled_parts(edit rng) + samples.tangled_parts(edit rng))
+    source = Source { file_name: "parts.csv", sha256: "abc", layout: Layout {} }
+    var browser = App.new(source, dataset, small_min_size), chosen = List<List<slices.Choice>>()
+    for _ in 0..6 {
+      choices = any_choices(edit rng)
+      if browser.is_bookmarked(choices) { continue }
+      browser.bookmarks.push(Bookmark.of(dataset, choices))
+      chosen.push(choices)
+    }
+
+    text = squeezed(report(browser))
+    sections = text.split_text("Slice ")
+    names = browser.bookmarks.map(bookmark => rows.bookmark_name(bookmark))
+    for own in 0..chosen.size {
+      for rival in 0..chosen.size {
+        (first, second) = (members(dataset, chosen[own]), members(dataset, chosen[rival]))
+        is_worse = Tally.of(first).is_worse_than(Tally.of(second))
+        opening =
+          "! {names[own]} looks {if is_worse { "worse" } else { "better" }} than {names[rival]}, "
+        endings = sections[own + 1].split_text(opening)[1..].map(rest => Text(rest.cut('.').0))
+        for within, name in dataset.factors {
+          is_due = not (chosen[own] + chosen[rival]).any(choice => choice.factor == within)
+            and reversals.is_reversed_within(first, second, within, small_min_size)
+          expect endings.count(ending => ending.contains(name)) == Int(is_due)
+          due_count += Int(is_due)
+        }
+      }
+    }
+  }
+
+  expect due_count > 50
 }
