@@ -27,8 +27,9 @@
    ever overwritten.
 
 ## Other rules
-- A comparison is between values of one factor in one slice. Two rows of different factors, or two
-  bookmarks, aren't checked against each other.
+- A comparison is between values of one factor in one slice, or between any two bookmarks. Bookmarks
+  are checked within each factor that neither of them fixes. Two rows of different factors in the
+  ranking aren't checked against each other unless both are bookmarked.
 - Rates that tie overall have no direction, so they can't reverse.
 - A warning says "on few records" if no subgroup that reverses has the minimum size on both sides.
 - A result word that isn't known, a row of the wrong length or a repeated column name stops the

@@ -60,7 +60,8 @@ Every other column is a factor, and a blank cell is a missing value.
   without two large groups is "not ranked".
 - **A `!`** marks a value whose comparison with another value, or with all the rest, reverses within
   every value of another factor. In a warning's table, it also marks a subgroup whose own comparison
-  reverses again. Open that subgroup's slice to see why.
+  reverses again. Open that subgroup's slice to see why. In the list of bookmarks and on paper, it
+  also marks a slice whose comparison with another bookmark reverses.
 
 Ten thousand records with eight ordinary factors open in under a second. Finding reversals compares
 every pair of values, so a column with thousands of repeated values is slow: with 5,000 lots in
@@ -95,7 +96,10 @@ The proofs are about the answers that the program gives. They don't rule out a c
   opposite way within every value of another factor where both have results, the reversal is found.
   That's so however small the groups are. If they meet in two real values of that factor, it's so
   whatever the records with no value do.
-- Every reversal that's found is true of the records, and its sentence has the right two sides, other
+- The same goes for any two bookmarks, within each factor that neither of them fixes. The list draws
+  the first of a bookmark's warnings, and the evidence has them all. That their rows get a `!`, and
+  that two bookmarks are never warned about wrongly, is only tested.
+- Every reversal of a value that's found is true of the records, and its sentence has the right two sides, other
   factor and direction. Finding those that a stray subgroup or a tie would hide (see NOTES.md) is only
   tested.
 - A value's row has its own counts, and has a `!` just if it has a reversal. Its line has those counts

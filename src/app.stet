@@ -1,5 +1,6 @@
 // The state of the browser, and what the user can do to it. It knows nothing about the terminal.
 import ./bookmarks { Bookmark, name_choices }
+import ./comparisons
 import ./records { Dataset, Layout }
 import ./slices { Choice, MinSize, is_reversed }
 import ./trail { Trail, arrives, leads_to }
@@ -8,8 +9,9 @@ import ./warnings { Warning }
 // Where the records came from, and how they were read. The name has no folder.
 pub data Source { file_name: Text, sha256: Text, layout: Layout }
 
-// A bookmark, and the trail to its slice if the records still have it.
-pub data Entry { bookmark: Bookmark, trail: Trail? }
+// A bookmark, the trail to its slice if the records still have it, and the warnings about how it
+// compares with the other bookmarks.
+pub data Entry { bookmark: Bookmark, trail: Trail?, warnings: List<comparisons.Warning> }
 
 // What fills the screen. The warnings are about the selected factor.
 pub type Page = browser | warnings(Frozen<List<Warning>>) | bookmarks(List<Entry>)
@@ -120,7 +122,21 @@ pub fn App.entries(self) -> List<Entry> {
       and if entry.trail is some(way) { arrives(@trail, entry.bookmark, way) }
   }
 
-  @bookmarks.map(bookmark => Entry { bookmark, trail: @trail.follow(bookmark) })
+  claim every entry in result {
+    every other in result {
+      if entry.trail is some(own) and other.trail is some(rival) {
+        comparisons.has_all(entry.warnings, own, rival)
+      }
+    }
+  }
+
+  ways = @bookmarks.map(bookmark => @trail.follow(bookmark))
+  found = comparisons.find(ways)
+  List.filled_by(ways.size, at => Entry {
+    bookmark: @bookmarks[at],
+    trail: ways[at],
+    warnings: found[at],
+  })
 }
 
 pub fn App.open_bookmarks(edit self) { @page = :bookmarks(@entries()) }

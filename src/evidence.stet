@@ -3,6 +3,7 @@ import unicode
 import unicode/wrapping
 import ./app { App, Source }
 import ./bookmarks { Bookmark }
+import ./comparisons
 import ./records { Dataset }
 import ./rows { Columns, Row }
 import ./slices { Breakdown }
@@ -53,6 +54,10 @@ spec fn warns_of_slice(text: Str, way: Trail) -> Bool {
     }
 }
 
+spec fn warns_of_bookmarks(text: Str, listed: [comparisons.Warning]) -> Bool {
+  every warning in listed { has_warning(text, warning.sentence) }
+}
+
 spec fn keeps_all_of(now: Str, was: Str) -> Bool {
   every part: Text {
     if was.contains(part) { now.contains(part) }
@@ -96,7 +101,9 @@ fn Report.table(edit self, table_rows: [Row]) {
 
 pub fn report(browser: App) -> Text {
   claim every entry in browser.entries() {
-    if entry.trail is some(way) { warns_of_slice(result, way) }
+    if entry.trail is some(way) {
+      warns_of_slice(result, way) and warns_of_bookmarks(result, entry.warnings)
+    }
   }
 
   var out = Report {}
@@ -104,7 +111,11 @@ pub fn report(browser: App) -> Text {
   for position, entry in browser.entries() {
     out.line()
     out.heading("Slice {position + 1}: {rows.bookmark_name(entry.bookmark)}", "=")
-    if entry.trail is some(way) { out.slice(way) } else { out.line("It isn't in these records.") }
+    if entry.trail is some(way) {
+      out.slice(way, entry.warnings)
+    } else {
+      out.line("It isn't in these records.")
+    }
   }
 
   out.text
@@ -141,10 +152,14 @@ fn Report.introduce(edit self, source: Source, min_size: Int) {
   )
 }
 
-fn Report.slice(edit self, way: Trail) {
-  claim warns_of_slice(@text, way)
+fn Report.slice(edit self, way: Trail, against_others: [comparisons.Warning]) {
+  claim warns_of_slice(@text, way) and warns_of_bookmarks(@text, against_others)
 
-  @table(rows.of_trail(way))
+  // The last of these rows has the slice's own figures.
+  var steps = rows.of_trail(way)
+  if not against_others.is_empty() { steps[way.steps.size].is_warned = true }
+  @table(steps)
+  for warning in against_others { @warning(warning.sentence) }
   for step in way.steps { @step(way, step) }
   if not way.current.ranking.is_empty() { @ranking(way) }
 }

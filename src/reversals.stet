@@ -469,6 +469,28 @@ fn compare(own: Side, theirs: Side, rival: Rival, within: Size, min_size: Int) -
   Reversal { rival, within, looks_worse, extent }
 }
 
+// Compares any two sets of records that have been counted. Only the claims need the records.
+pub fn between(
+  own: Side,
+  own_records: [Frozen<Record>],
+  theirs: Side,
+  their_records: [Frozen<Record>],
+  rival: Rival,
+  within: Size,
+  min_size: Int,
+) -> Reversal? {
+  proved require describes(own, own_records, within) and describes(theirs, their_records, within)
+  claim if reverses_either_way(own_records, their_records, within) { result is not none }
+  claim if result is some(found) {
+    found.within == within and holds_between(found, own_records, their_records, min_size)
+  }
+
+  proof counts_show_reversal(own, own_records, theirs, their_records, within)
+  found = try compare(own, theirs, rival, within, min_size)
+  proof counts_bear_out(found, own, own_records, theirs, their_records, min_size)
+  found
+}
+
 // Whether the comparison of any two sets of records deserves a warning, on account of one factor.
 pub fn is_reversed_within(
   own: [Frozen<Record>],
@@ -477,10 +499,14 @@ pub fn is_reversed_within(
   min_size: Int,
 ) -> Bool {
   claim if reverses_either_way(own, rival, within) { result }
+  claim if result {
+    any found: Reversal {
+      found.within == within and holds_between(found, own, rival, min_size)
+    }
+  }
 
-  (own_side, rival_side) = (Side.of(own, within), Side.of(rival, within))
-  proof counts_show_reversal(own_side, own, rival_side, rival, within)
-  compare(own_side, rival_side, :rest, within, min_size) is not none
+  between(Side.of(own, within), own, Side.of(rival, within), rival, :rest, within, min_size)
+    is not none
 }
 
 // Each side of a reversal is the worse one somewhere and the better one somewhere else, so it has

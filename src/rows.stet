@@ -88,17 +88,19 @@ pub fn bookmark_name(bookmark: Bookmark) -> Text {
     .join(" and ")
 }
 
-// The trail's slice by its whole name. It's marked if any step on the way to it is.
-pub fn of_slice(way: Trail) -> Row {
+// The trail's slice by its whole name. It's marked if any step on the way to it is, or if it
+// reverses against another bookmark.
+pub fn of_slice(way: Trail, is_against_another: Bool) -> Row {
   claim result.tally == way.current.total
-  claim result.is_warned == any step in way.steps {
-    is_reversed(step.parent.ranking[step.factor_row], step.value_row)
-  }
+  claim result.is_warned
+    == (is_against_another or any step in way.steps {
+      is_reversed(step.parent.ranking[step.factor_row], step.value_row)
+    })
 
   name = bookmark_name(Bookmark.of(way.dataset.value, way.current.choices))
   Row {
     ..of_tally(name, way.current.total, way.min_size),
-    is_warned: of_trail(way).any(row => row.is_warned),
+    is_warned: is_against_another or of_trail(way).any(row => row.is_warned),
   }
 }
 

@@ -1,6 +1,6 @@
 // A slice of the records, with its remaining factors ranked.
 import ./groups { Group }
-import ./records { Dataset, Record }
+import ./records { Dataset, Record, Records }
 import ./reversals { Divider, Reversal }
 import ./separation { Separation, is_sharper }
 import ./tally { Tally }
@@ -117,6 +117,12 @@ pub spec fn slice_of(dataset: Dataset, choices: [Choice]) -> [Frozen<Record>] {
   dataset.records.filter(record => has_choices(record.value, choices))
 }
 
+pub fn members_of(dataset: Dataset, choices: [Choice]) -> Records {
+  claim identical(result[..], slice_of(dataset, choices))
+
+  dataset.records.filter(record => is_chosen(record.value, choices))
+}
+
 // One more choice narrows a slice to the records in it that have that value.
 pub proof fn narrows(dataset: Dataset, choices: [Choice], choice: Choice) {
   claim identical(
@@ -176,8 +182,7 @@ pub fn analyze(dataset: Dataset, choices: [Choice], min_size: MinSize) -> Analys
   claim result.choices == choices and is_analysis(result, dataset, min_size)
 
   spec inside = slice_of(dataset, choices)
-  members = dataset.records.filter(record => is_chosen(record.value, choices))
-  prove identical(members[..], inside)
+  members = members_of(dataset, choices)
 
   free_factors = List
     .filled_by(dataset.factors.size, factor => Size(factor))

@@ -170,9 +170,10 @@ fn slice_figures(app: App, below: [Row], width: Int) -> Chart {
   chart
 }
 
-fn warning_line(words: Str, more: Str = "") {
+fn warning_line(words: Str, unshown_count: Int = 0) {
   claim is_drawn(words)
 
+  more = if unshown_count > 0 { " And {unshown_count} more." } else { "" }
   ui.text("  {words}{more}", style: warning_style)
 }
 
@@ -182,8 +183,7 @@ fn group_warning(app: App, breakdown: Breakdown, row: Size) {
 
   listed = warnings.of_group(breakdown, row)
   first = listed.first() else return
-  more = if listed.size > 1 { " And {listed.size - 1} more." } else { "" }
-  warning_line(first.sentence(app.trail.dataset.value, breakdown), more)
+  warning_line(first.sentence(app.trail.dataset.value, breakdown), listed.size - 1)
 }
 
 fn factor_list(edit app: App, width: Int) {
@@ -288,7 +288,8 @@ fn bookmark_list(edit app: App, entries: [Entry], width: Int) {
     return ui.text("There are none yet. Press b on a slice to bookmark it.")
   }
 
-  slice_rows = entries.map(entry => entry.trail.map(way => rows.of_slice(way)))
+  slice_rows =
+    entries.map(entry => entry.trail.map(way => rows.of_slice(way, not entry.warnings.is_empty())))
   chart = Chart.fitting(slice_rows.filter_map(row => row), app.trail.top().total, width)
   chart.show_titles()
   app.bookmark_row = ui.list("bookmarks", entries.size, app.bookmark_row, position => {
@@ -302,6 +303,8 @@ fn bookmark_list(edit app: App, entries: [Entry], width: Int) {
       }
     }
 
+    claim if entries[position].warnings.first() is some(first) { is_drawn(first.sentence) }
+
     entry = entries[position]
     if slice_rows[position] is some(row) {
       chart.show(row)
@@ -313,6 +316,10 @@ fn bookmark_list(edit app: App, entries: [Entry], width: Int) {
 
     if entry.trail is some(way) {
       for step in way.steps { group_warning(app, step.breakdown(), step.value_row) }
+    }
+
+    if entry.warnings.first() is some(first) {
+      warning_line(first.sentence, entry.warnings.size - 1)
     }
   })
 

@@ -5,6 +5,7 @@ import system { FakeDisk }
 import ./app { Source }
 import ./bookmarks { Condition }
 import ./records { Dataset, Layout }
+import ./reversals { Side }
 import ./samples { Part, repeated, row_text, small_min_size }
 import ./slices { Analysis, Choice, MinSize }
 
@@ -319,6 +320,32 @@ fn Place.factor_lines(self, rank: Size) -> List<Text> {
   [heading, "! A comparison reverses within {others.join(", and within ")}{caveat}."]
 }
 
+fn Place.full_name(self) -> Text { @names().join(" and ") }
+
+// The line about this bookmark's comparisons with the others, if any of them reverses.
+fn Place.lines_against(self, others: [Place]) -> List<Text> {
+  var found = List<(Int, Text)>()
+  for other in others {
+    (own, theirs) =
+      (slices.members_of(@dataset(), @choices), slices.members_of(@dataset(), other.choices))
+    for within in 0..3 {
+      if (@choices + other.choices).any(choice => choice.factor == within) { continue }
+      (own_side, their_side) = (Side.of(own, within), Side.of(theirs, within))
+      reversal = reversals.between(own_side, own, their_side, theirs, :rest, within, small_min_size)
+        else continue
+      found.push(
+        (
+          Int(reversal.extent),
+          warnings.sentence(@dataset(), @full_name(), other.full_name(), reversal),
+        )
+      )
+    }
+  }
+
+  (_, firmest) = found.min_by(pair => pair.0) else return []
+  [if found.size == 1 { firmest } else { "{firmest} And {found.size - 1} more." }]
+}
+
 // The lines are there, one after another, and no further warning follows them.
 fn expect_block(screen: [Text], block: [Text]) {
   starts = List.filled_by(screen.size, start => start).filter(start => screen[start] == block[0])
@@ -331,9 +358,9 @@ fn expect_block(screen: [Text], block: [Text]) {
 fn tour(parts: [Part], edit rng: random.Rng) -> List<Int> {
   io.remove("parts.csv.bookmarks.json") catch e { panic("{e}") }
   var place = Place { parts }, warned_depths = List<Int>()
-  var browser = Browser.new(place.dataset(), (140, 30), small_min_size)
+  var browser = Browser.new(place.dataset(), (180, 30), small_min_size)
   var opened = List<List<Text>>(), left = List<List<Text>>()
-  var listed = List<Text>(), warnings_so_far = List<Text>()
+  var bookmarked = List<Place>(), step_warnings = List<List<Text>>()
   for depth in 0..3 {
     ranking = browser.press("")
     for shown in 0..3 - depth { expect_block(ranking, place.factor_lines(shown)) }
@@ -358,10 +385,16 @@ fn tour(parts: [Part], edit rng: random.Rng) -> List<Int> {
     step_name = if depth == 0 { names[0] } else { "and {names[depth]}" }
     expect_block(opened[depth], place.value_lines(breakdown, row, step_name))
 
-    warnings_so_far += warning
-    listed.push(inner.row(names.join(" and "), not warnings_so_far.is_empty()))
-    listed += warnings_so_far
+    step_warnings.push(warning)
+    bookmarked.push(inner)
     place = inner
+  }
+
+  var listed = List<Text>()
+  for depth, bookmark in bookmarked {
+    lines = step_warnings[..depth + 1].flat_map(line => line) + bookmark.lines_against(bookmarked)
+    listed.push(bookmark.row(bookmark.full_name(), not lines.is_empty()))
+    listed += lines
   }
 
   for depth in reverse 0..3 {
@@ -402,7 +435,7 @@ test "records with no finish don't hide a reversal within every finish" {
 }
 
 test "two bookmarks are warned about, in whichever order their values were chosen" {
-  var browser = Browser.new(samples.two_plants(), (120, 24))
+  var browser = Browser.new(samples.two_plants(), (140, 24))
   browser.app.bookmarks = ["new", "old"].map(press => Bookmark {
     conditions: [
       Condition { column: "press", value: press },

@@ -98,18 +98,25 @@ pub fn Warning.sentence(self, dataset: Dataset, breakdown: Breakdown) -> Text {
     Text("the rest")
   }
 
-  spec within_name = rows.factor_name(dataset, @reversal.within)
+  claim result == sentence(dataset, own_name, rival_name, @reversal)
+
+  (own, rival) = @names(breakdown)
+  sentence(dataset, own, rival, @reversal)
+}
+
+pub fn sentence(dataset: Dataset, own_name: Str, rival_name: Str, reversal: Reversal) -> Text {
+  spec within_name = rows.factor_name(dataset, reversal.within)
 
   // It names the two sides and the other factor, and points the way that the reversal does.
   claim result.starts_with(
-    if @reversal.looks_worse {
+    if reversal.looks_worse {
       "! {own_name} looks worse than {rival_name}, but "
     } else {
       "! {own_name} looks better than {rival_name}, but "
     }
   )
 
-  claim result.ends_with(match (@reversal.extent, @reversal.looks_worse) {
+  claim result.ends_with(match (reversal.extent, reversal.looks_worse) {
     (:everywhere, true) => "but is better within every {within_name} they share."
     (:everywhere, false) => "but is worse within every {within_name} they share."
     (:everywhere_thin, true) =>
@@ -125,17 +132,16 @@ pub fn Warning.sentence(self, dataset: Dataset, breakdown: Breakdown) -> Text {
     (:where_large, _) => "but isn't within any {within_name} where both have enough records."
   })
 
-  (own, rival) = @names(breakdown)
-  (overall, inside) = if @reversal.looks_worse { ("worse", "better") } else { ("better", "worse") }
+  (overall, inside) = if reversal.looks_worse { ("worse", "better") } else { ("better", "worse") }
 
-  within = rows.factor_name(dataset, @reversal.within)
-  reversal = match @reversal.extent {
+  within = rows.factor_name(dataset, reversal.within)
+  ending = match reversal.extent {
     :everywhere | :everywhere_thin => "is {inside} within every {within} they share"
     :where_known | :where_known_thin => "is {inside} within every known {within} they share"
     :where_large => "isn't within any {within} where both have enough records"
   }
 
-  "! {own} looks {overall} than {rival}, but {reversal}{caveat(@reversal.extent.is_thin())}."
+  "! {own_name} looks {overall} than {rival_name}, but {ending}{caveat(reversal.extent.is_thin())}."
 }
 
 // Both sides overall, and then in each subgroup where they can be compared. Their other records are
