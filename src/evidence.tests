@@ -1,9 +1,9 @@
 import random
 import ./bookmarks { Condition }
 import ./records { Dataset, Layout }
+import ./reversals
 import ./samples { Part, row_text, small_min_size, squeezed }
 import ./tally { Tally }
-import ./reversals
 
 fn report_of(take dataset: Dataset, conditions: [Condition], layout: Layout = Layout {}) -> Text {
   var browser = App.new(Source { file_name: "parts.csv", sha256: "abc", layout }, dataset, 30)
@@ -160,4 +160,20 @@ test "any two printed slices have a warning for just the factors within which th
   }
 
   expect due_count > 50
+}
+
+test "however the file is read, no slice that it has is said to be absent" {
+  file = "lot,shift,visual,result\nA,day,ok,pass\nB,,ng,fail\nn/a,night,ok,fail\n"
+  layout = Layout {
+    result_column: each("result", "Visual"),
+    ignored_columns: each(List<Text>(), ["LOT"], ["shift", "lot"]),
+    missing_words: each(List<Text>(), ["N/A"], ["day", "a"]),
+  }
+
+  whole = records.parse(file)
+  record = whole.records[each(0..3)]
+  factors: List<Size> = each([0], [1], [2], [1, 0], [0, 1, 2])
+  choices = factors.map(factor => slices.Choice { factor, value: record.values[factor] })
+  text = report_of(records.parse(file, layout), Bookmark.of(whole, choices).conditions, layout)
+  expect not text.contains("isn't in these records")
 }
