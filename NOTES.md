@@ -43,6 +43,7 @@
 - Values are listed worst first, with the small ones last. Factors that tie keep the file's order.
 - A range is rounded outward, and a rate that would round to 0% or 100% is "<0.1%" or ">99.9%".
 - A bookmark holds columns and values, not counts. If the records no longer have its slice, it's kept,
-  and the list and the evidence say so. Files with the same name share their bookmarks.
+  and the list and the evidence say so. If an option hides its column or value, they say that instead.
+  Files with the same name share their bookmarks.
 - A damaged bookmarks file stops the program, and is left as it is.
 - The exit code is 1 if a file or the terminal can't be used, 2 for a wrong option and 130 for Ctrl-C.

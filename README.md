@@ -89,7 +89,7 @@ The proofs are about the answers that the program gives. They don't rule out a c
 - Going in adds just the selected value to the slice, which then has the counts that its row had.
   Going back takes off just the last value, and selects its row.
 - A bookmark opens the slice that it names and no other, and does so whenever a record has all its
-  values. Which key does what is only tested.
+  values, unless an option hides one. Which key does what is only tested.
 
 **Warnings**
 - If a value's reject rate compares one way with another value's, or with all the rest, and the

@@ -113,6 +113,8 @@ pub fn report(browser: App) -> Text {
     out.heading("Slice {position + 1}: {rows.bookmark_name(entry.bookmark)}", "=")
     if entry.trail is some(way) {
       out.slice(way, entry.warnings)
+    } else if rows.why_hidden(entry.bookmark, browser.source.layout) is some(reason) {
+      out.paragraph("It can't be counted, since {reason}.")
     } else {
       out.line("It isn't in these records.")
     }

@@ -71,7 +71,7 @@ spec fn is_among(name: Str, names: [Text]) -> Bool {
   any other in names { is_same_name(other, name) }
 }
 
-spec fn is_blank_to(layout: Layout, cell: Str) -> Bool {
+pub spec fn is_blank_to(layout: Layout, cell: Str) -> Bool {
   cell == "" or is_among(cell, layout.missing_words)
 }
 
@@ -87,7 +87,7 @@ spec fn means(layout: Layout, cell: Str, outcome: Outcome) -> Bool {
   }
 }
 
-fn Layout.is_missing(self, cell: Str) -> Bool {
+pub fn Layout.is_missing(self, cell: Str) -> Bool {
   claim result == is_blank_to(self, cell)
 
   cell.is_empty() or @missing_words.any(word => same_name(word, cell))

@@ -3,7 +3,7 @@ import printf
 import unicode
 import ./bookmarks { Bookmark }
 import ./groups { has_enough }
-import ./records { Dataset }
+import ./records { Dataset, Layout }
 import ./slices { Breakdown, Choice, is_reversed }
 import ./tally { Tally, is_worse }
 import ./trail { Step, Trail }
@@ -86,6 +86,26 @@ pub fn bookmark_name(bookmark: Bookmark) -> Text {
       condition => "{printf.replace_control_chars(condition.column)} = {value_name(condition.value)}"
     )
     .join(" and ")
+}
+
+// Says why a bookmark's slice can't be counted, if that's down to the options and not the records.
+pub fn why_hidden(bookmark: Bookmark, layout: Layout) -> Text? {
+  for condition in bookmark.conditions {
+    column = printf.replace_control_chars(condition.column)
+    if records.same_name(condition.column, layout.result_column) {
+      return "{column} is read as the result"
+    }
+
+    if layout.ignored_columns.any(ignored => records.same_name(ignored, condition.column)) {
+      return "{column} is left out"
+    }
+
+    if condition.value != records.missing and layout.is_missing(condition.value) {
+      return "{value_name(condition.value)} is read as blank"
+    }
+  }
+
+  none
 }
 
 // The trail's slice by its whole name. It's marked if any step on the way to it is, or if it

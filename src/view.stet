@@ -309,9 +309,12 @@ fn bookmark_list(edit app: App, entries: [Entry], width: Int) {
     if slice_rows[position] is some(row) {
       chart.show(row)
     } else {
-      ui.text("{rows.bookmark_name(entry.bookmark)}: not in these records", style: Style {
-        dim: true,
-      })
+      absence: Text = match rows.why_hidden(entry.bookmark, app.source.layout) {
+        some(reason) => "can't be counted, since {reason}"
+        none => "not in these records"
+      }
+
+      ui.text("{rows.bookmark_name(entry.bookmark)}: {absence}", style: Style { dim: true })
     }
 
     if entry.trail is some(way) {
