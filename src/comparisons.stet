@@ -51,8 +51,9 @@ spec fn is_about(warning: Warning, own: Trail, rival: Trail) -> Bool {
 // There's a warning for each factor that neither slice fixes, if they reverse within it.
 pub spec fn has_all(listed: [Warning], own: Trail, rival: Trail) -> Bool {
   every within in 0..own.dataset.factors.size {
-    if is_free(own, within)
-        and is_free(rival, within)
+    if (every choice in own.current.choices { choice.factor != within })
+        and (every choice in rival.current.choices { choice.factor != within })
+        and within < rival.dataset.factors.size
         and reverses_either_way(records_of(own), records_of(rival), within) {
       any warning in listed {
         warning.reversal.within == within and is_about(warning, own, rival)
