@@ -1,6 +1,14 @@
 # Notes
 
 ## Open questions about the spec
+- **Should every warning that rests on few records be printed?** Today each one is, since the spec
+  says "always". But with hundreds of lots and a column of dates, most are coincidences of a record
+  or two, and one bookmark can print 10,000 lines. They could be summed up in one line for each value.
+- **Should two files with the same name share their bookmarks?** Today they do, if they're opened from
+  the same folder, so that bookmarks follow a new export. But then one supplier's evidence can name
+  another's lots. They could go by the file's whole path.
+- **Is a row of one factor compared with a row of another,** such as the worst cavity with the worst
+  shift? Today that's only checked for a reversal if both are bookmarked.
 - **What if two values can't be compared within some value of the other factor,** because one of
   them has no records there? That subgroup is passed over, and the warning depends on the rest.
 - **Is "missing" one of the other factor's values?** It can bear a reversal out, but it can't hide
@@ -28,15 +36,16 @@
 
 ## Other rules
 - A comparison is between values of one factor in one slice, or between any two bookmarks. Bookmarks
-  are checked within each factor that neither of them fixes. Two rows of different factors in the
-  ranking aren't checked against each other unless both are bookmarked.
+  are checked within each factor that neither of them fixes.
 - Rates that tie overall have no direction, so they can't reverse.
 - A warning says "on few records" if no subgroup that reverses has the minimum size on both sides.
 - A result word that isn't known, a row of the wrong length or a repeated column name stops the
   program, since a guess would change the counts.
 - Cells are trimmed. Column names and result words match whatever their case, but values don't, so
   "Night" and "night" are two rows. Numbers and dates are values like any other, and aren't binned.
-- A row whose cells are all blank isn't a record. A column with no name is called "column N".
+- An empty line isn't a record, nor is a row of the right length whose cells are all blank. A column
+  with no name is called "column N".
+- A result that's a `--missing` word is no result, even if `--pass ""` makes a blank one a pass.
 - The separator may be a comma, a semicolon, a tab or a bar.
 - What chance would reach comes from the chi-squared formula if every large group expects ten rejects
   and ten passes. Otherwise it comes from 399 shuffles of the results, which are always the same ones.
@@ -44,6 +53,5 @@
 - A range is rounded outward, and a rate that would round to 0% or 100% is "<0.1%" or ">99.9%".
 - A bookmark holds columns and values, not counts. If the records no longer have its slice, it's kept,
   and the list and the evidence say so. If an option hides its column or value, they say that instead.
-  Files with the same name share their bookmarks.
 - A damaged bookmarks file stops the program, and is left as it is.
 - The exit code is 1 if a file or the terminal can't be used, 2 for a wrong option and 130 for Ctrl-C.

@@ -47,7 +47,7 @@ Every other column is a factor, and a blank cell is a missing value.
 | `--min-size N` | Groups with fewer results don't count in the ranking. The default is 30 |
 | `--result COLUMN` | Another name for the result's column |
 | `--pass WORD`, `--reject WORD` | More words for a result. Use `--pass ""` if a blank means a pass |
-| `--missing WORD` | A word that means the same as a blank, such as n/a |
+| `--missing WORD` | A word for a missing value or result, such as n/a |
 | `--ignore COLUMN` | Leaves out a column, such as a defect code that only rejects have |
 
 ## Reading the figures
@@ -65,7 +65,9 @@ Every other column is a factor, and a blank cell is a missing value.
 
 Ten thousand records with eight ordinary factors open in under a second. Finding reversals compares
 every pair of values, so a column with thousands of repeated values is slow: with 5,000 lots in
-100,000 records it takes 15 to 20 seconds. `--ignore` leaves such a column out.
+100,000 records it takes 15 to 20 seconds. `--ignore` leaves such a column out. Hundreds of lots
+beside a column of dates also give many warnings "on few records", and the evidence has them all, so
+look at its length before you send it to a printer.
 
 ## What's proved
 The proofs are about the answers that the program gives. They don't rule out a crash.
@@ -94,14 +96,14 @@ The proofs are about the answers that the program gives. They don't rule out a c
 **Warnings**
 - If a value's reject rate compares one way with another value's, or with all the rest, and the
   opposite way within every value of another factor where both have results, the reversal is found.
-  That's so however small the groups are. If they meet in two real values of that factor, it's so
-  whatever the records with no value do.
+  That's so however small the groups are. The records with no value for that factor can't hide it,
+  as long as it reverses within two or more real values.
 - The same goes for any two bookmarks, within each factor that neither of them fixes. The list draws
   the first of a bookmark's warnings, and the evidence has them all. That their rows get a `!`, and
   that two bookmarks are never warned about wrongly, is only tested.
-- Every reversal of a value that's found is true of the records, and its sentence has the right two sides, other
-  factor and direction. Finding those that a stray subgroup or a tie would hide (see NOTES.md) is only
-  tested.
+- Every reversal that's found for a value is true of the records, and its sentence has the right two
+  sides, other factor and direction. Finding those that a stray subgroup or a tie would hide (see
+  NOTES.md) is only tested.
 - A value's row has its own counts, and has a `!` just if it has a reversal. Its line has those counts
   with the rate, the range and the mark. A factor has a warning just if one of its values does.
 - Each item that's drawn in the list of factors, of values or of bookmarks is drawn with its warning,
