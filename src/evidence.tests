@@ -49,6 +49,107 @@ test "a slice prints with its counts, its rivals and its warnings" {
     """
 }
 
+test "a value that wasn't chosen has its warnings on few records counted in one line" {
+  dataset = samples.dataset("press,finish", samples.three_presses())
+  expect report_of(dataset, [Condition { column: "press", value: "old" }]).contains("""
+    new             21/140   15.0%   10.0-21.9% !
+      ! new looks worse than old, but is better within every finish they share.
+      ! new looks worse than the rest, but is better within every finish they
+      share.
+      ! new looks worse than trial, but is better within every finish they share
+      (on few records).
+    old (chosen)    22/240    9.2%    6.1-13.5% !
+      ! old looks better than new, but is worse within every finish they share.
+      ! old looks better than the rest, but is worse within every finish they
+      share.
+    trial (small)     2/22    9.1%    2.5-27.9% !
+      ! 2 reversals within finish (on few records).
+
+
+    """)
+}
+
+test "the count names each factor once, in the file's order, after the value's other warnings" {
+  lines = samples.three_presses()
+    .map(text => text.replace("chrome", "chrome,D1").replace("satin", "satin,D2"))
+  dataset = samples.dataset("press,finish,die", lines)
+  text = report_of(dataset, [Condition { column: "press", value: "old" }])
+  expect text.contains("""
+    new             21/140   15.0%   10.0-21.9% !
+      ! new looks worse than old, but is better within every finish they share.
+      ! new looks worse than the rest, but is better within every finish they
+      share.
+      ! new looks worse than old, but is better within every die they share.
+      ! new looks worse than the rest, but is better within every die they share.
+      ! 2 reversals within finish, and within die (on few records).
+    old (chosen)
+    """)
+  expect text.contains("""
+    trial (small)     2/22    9.1%    2.5-27.9% !
+      ! 4 reversals within finish, and within die (on few records).
+
+
+    """)
+}
+
+test "the chosen value's warnings on few records are in full, each with its table" {
+  dataset = samples.dataset("press,finish", samples.three_presses())
+  text = report_of(dataset, [Condition { column: "press", value: "trial" }])
+  expect text.cut_text("Slice 1: ").1 == """
+    press = trial
+    ======================
+                           Rejects    Rate    95% range
+    All records             45/402   11.2%    8.4-14.7%
+    press = trial (small)     2/22    9.1%    2.5-27.9% !
+
+    All records, by press
+    ---------------------
+                            Rejects    Rate    95% range
+    new                      21/140   15.0%   10.0-21.9% !
+      ! new looks worse than old, but is better within every finish they share.
+      ! new looks worse than the rest, but is better within every finish they
+      share.
+      ! new looks worse than trial, but is better within every finish they share
+      (on few records).
+    old                      22/240    9.2%    6.1-13.5% !
+      ! old looks better than new, but is worse within every finish they share.
+      ! old looks better than the rest, but is worse within every finish they
+      share.
+    trial (chosen) (small)     2/22    9.1%    2.5-27.9% !
+      ! trial looks better than new, but is worse within every finish they share
+      (on few records).
+      ! trial looks better than the rest, but is worse within every finish they
+      share (on few records).
+
+    ! trial looks better than new, but is worse within every finish they share (on
+    few records).
+                                  Rejects    Rate    95% range
+    Overall: trial (small)           2/22    9.1%    2.5-27.9% !
+    Overall: new                   21/140   15.0%   10.0-21.9% !
+    Within chrome: trial (small)      1/2   50.0%    9.4-90.6%
+    Within chrome: new             20/100   20.0%   13.3-28.9%
+    Within satin: trial (small)      1/20    5.0%    0.8-23.7%
+    Within satin: new                1/40    2.5%    0.4-12.9%
+
+    ! trial looks better than the rest, but is worse within every finish they
+    share (on few records).
+                                  Rejects    Rate    95% range
+    Overall: trial (small)           2/22    9.1%    2.5-27.9% !
+    Overall: the rest              43/380   11.3%    8.5-14.9% !
+    Within chrome: trial (small)      1/2   50.0%    9.4-90.6%
+    Within chrome: the rest        32/140   22.9%   16.6-30.5%
+    Within satin: trial (small)      1/20    5.0%    0.8-23.7%
+    Within satin: the rest         11/240    4.6%     2.5-8.1%
+
+    Factors within this slice, sharpest first
+    -----------------------------------------
+                              Rejects    Rate    95% range
+    - finish (2 values): not ranked
+      largest: satin (small)     1/20    5.0%    0.8-23.7%
+
+    """
+}
+
 test "a printed ranking carries its warnings" {
   expect report_of(presses(), []).contains("  ! A comparison reverses within finish.\n  worst: new")
 }

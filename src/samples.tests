@@ -83,6 +83,18 @@ pub fn paradox() -> List<Text> {
   ]
 }
 
+// The new press reverses against the old on plenty of records, and against the trial on few.
+pub fn three_presses() -> List<Text> {
+  [
+    repeated("new,chrome", 20, 80),
+    repeated("new,satin", 1, 39),
+    repeated("old,chrome", 12, 28),
+    repeated("old,satin", 10, 190),
+    repeated("trial,chrome", 1, 1),
+    repeated("trial,satin", 1, 19),
+  ]
+}
+
 // The presses' comparison reverses in plant A, but not in plant B or over both.
 pub fn two_plants() -> Dataset {
   in_a = paradox().map(text => text.lines().map(line => "A,{line}\n").join(""))
