@@ -170,6 +170,21 @@ test "wrapping loses no word" (words: List<Text>) {
   expect squeezed(wrapped(text, warning_indent)) == squeezed(text)
 }
 
+// The warnings under a value's row. Two or more on few records are counted, unless it was chosen.
+fn warning_lines(dataset: Dataset, step: Step, row: Size) -> List<Text> {
+  breakdown = step.breakdown()
+  listed = warnings.of_group(breakdown, row)
+  sentences = listed.map(warning => warning.sentence(dataset, breakdown))
+  few = listed.filter(warning => warning.sentence(dataset, breakdown).contains("on few records"))
+  if row == step.value_row or few.size < 2 { return sentences }
+
+  names = dataset.factors.filter(
+    name => few.any(warning => dataset.factors[warning.reversal.within] == name)
+  )
+  count: Text = "! {few.size} reversals within {names.join(", and within ")} (on few records)."
+  sentences.filter(sentence => not sentence.contains("on few records")) + [count]
+}
+
 // Each value's row, counted from the parts, and then its own warnings.
 fn values_text(parts: [Part], dataset: Dataset, step: Step) -> Text {
   breakdown = step.breakdown()
@@ -177,9 +192,8 @@ fn values_text(parts: [Part], dataset: Dataset, step: Step) -> Text {
   for row, group in breakdown.groups {
     name = rows.value_name(group.value) + if row == step.value_row { " (chosen)" } else { "" }
     own = parts.filter(part => part.value(breakdown.factor) == group.value)
-    listed = warnings.of_group(breakdown, row)
-    lines.push(row_text(name, own, not listed.is_empty()))
-    lines += listed.map(warning => warning.sentence(dataset, breakdown))
+    lines.push(row_text(name, own, not breakdown.reversals[row].is_empty()))
+    lines += warning_lines(dataset, step, row)
   }
 
   lines.join(" ")
@@ -187,7 +201,7 @@ fn values_text(parts: [Part], dataset: Dataset, step: Step) -> Text {
 
 // The claims say that a warning is somewhere in the report, and this says where.
 test "at every step, each value is printed with its own counts and its own warnings" {
-  var rng = random.new(3), warned_depths = Set<Int>()
+  var rng = random.new(3), warned_depths = Set<Int>(), printed = ""
   for _ in 0..100 {
     parts = samples.tangled_parts(edit rng) + samples.tangled_parts(edit rng)
     source = Source { file_name: "parts.csv", sha256: "abc", layout: Layout {} }
@@ -203,15 +217,21 @@ test "at every step, each value is printed with its own counts and its own warni
       if tables[depth].contains("!") { warned_depths.add(depth) }
     }
 
-    text = squeezed(report(browser))
+    text = report(browser)
     sections = text.split_text("Slice ")
     expect sections.size == 4
     for depth in 1..=3 {
-      for table in tables[..depth] { expect sections[depth].contains(table) }
+      blocks = sections[depth].split_text("\n\n").map(block => squeezed(block))
+      for table in tables[..depth] { expect blocks.any(block => block.ends_with(table)) }
     }
+
+    printed += tables.join(" ")
   }
 
   expect warned_depths == Set.of([0, 1])
+
+  // Some counts name two factors, and some come after a warning in full.
+  expect printed.contains(", and within ") and printed.contains("they share. ! 2 reversals")
 }
 
 // Up to two of the three factors, in any order, with values that the records may not have.
