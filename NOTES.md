@@ -1,9 +1,6 @@
 # Notes
 
 ## Open questions about the spec
-- **Should every warning that rests on few records be printed?** Today each one is, since the spec
-  says "always". But with hundreds of lots and a column of dates, most are coincidences of a record
-  or two, and one bookmark can print 10,000 lines. They could be summed up in one line for each value.
 - **Should two files with the same name share their bookmarks?** Today they do, if they're opened from
   the same folder, so that bookmarks follow a new export. But then one supplier's evidence can name
   another's lots. They could go by the file's whole path.
@@ -29,7 +26,8 @@
    no result are counted apart, never as passes or rejects.
 3. Groups below the minimum size never drive the ranking.
 4. A comparison that reverses within every value of another factor always carries a warning, on the
-   screen and on paper.
+   screen and on paper. On paper it's in full or in its value's count, and one that isn't on few
+   records is always in full.
 5. A slice holds exactly the records that have every value I chose.
 6. A bookmark stays until I remove it, and neither my records nor evidence that I printed earlier is
    ever overwritten.
@@ -39,6 +37,9 @@
   are checked within each factor that neither of them fixes.
 - Rates that tie overall have no direction, so they can't reverse.
 - A warning says "on few records" if no subgroup that reverses has the minimum size on both sides.
+- A count of warnings on few records comes after the value's other warnings, and names each factor
+  once, in the file's order. "Chosen" goes by the table, so a value that another bookmark chose may
+  still have a count there.
 - A result word that isn't known, a row of the wrong length or a repeated column name stops the
   program, since a guess would change the counts.
 - Cells are trimmed. Column names and result words match whatever their case, but values don't, so

@@ -62,12 +62,13 @@ Every other column is a factor, and a blank cell is a missing value.
   every value of another factor. In a warning's table, it also marks a subgroup whose own comparison
   reverses again. Open that subgroup's slice to see why. In the list of bookmarks and on paper, it
   also marks a slice whose comparison with another bookmark reverses.
+- **A count,** such as "! 4 reversals within finish (on few records).", is only on paper. It replaces
+  the warnings on few records of a value that wasn't chosen, if there are two or more. On the screen,
+  `w` shows them all.
 
 Ten thousand records with eight ordinary factors open in under a second. Finding reversals compares
 every pair of values, so a column with thousands of repeated values is slow: with 5,000 lots in
-100,000 records it takes 15 to 20 seconds. `--ignore` leaves such a column out. Hundreds of lots
-beside a column of dates also give many warnings "on few records", and the evidence has them all, so
-look at its length before you send it to a printer.
+100,000 records it takes 15 to 20 seconds. `--ignore` leaves such a column out.
 
 ## What's proved
 The proofs are about the answers that the program gives. They don't rule out a crash.
@@ -110,8 +111,10 @@ The proofs are about the answers that the program gives. They don't rule out a c
   as are the last three steps. Where a value has several it draws one, and `w` on that value is given
   them all. These proofs stop at the text that's handed to the terminal library.
 - For each bookmarked slice, the evidence has the sentence for every reversal of the factor at every
-  step, and the warning of each remaining factor. Wrapping those words, and where on the page they
-  are, is only tested.
+  step, and the warning of each remaining factor. The one exception is a value that wasn't chosen and
+  has two or more on few records, and then the evidence has their count, with the right number. Which
+  factors a count names, that it replaces their sentences, wrapping those words, and where on the
+  page they are, is only tested.
 
 **Files**
 - Adding or removing a bookmark keeps all the others that the file held at that moment, and one is

@@ -24,22 +24,35 @@ spec fn has_warning(text: Str, words: Str) -> Bool {
   if wrapped(words, warning_indent) returns lines { text.contains(lines) }
 }
 
-// `text` has the sentence for each reversal of each of the factor's values.
-spec fn warns_of_values(text: Str, dataset: Dataset, breakdown: Breakdown) -> Bool {
-  every row in 0..breakdown.groups.size { warns_of_value(text, dataset, breakdown, row) }
+spec fn has_sentence(text: Str, dataset: Dataset, breakdown: Breakdown, warning: Warning) -> Bool {
+  if warning.sentence(dataset, breakdown) returns sentence { has_warning(text, sentence) }
 }
 
-spec fn warns_of_value(text: Str, dataset: Dataset, breakdown: Breakdown, row: Size) -> Bool {
-  breakdown.reversals.get(row) is some(listed) and every reversal in listed {
-    if (Warning { row, reversal }).sentence(dataset, breakdown) returns sentence {
-      has_warning(text, sentence)
+// `text` has the sentence for each of the value's reversals. Only if the value wasn't chosen, and
+// has two or more on few records, does it have the count of those instead.
+spec fn warns_of_value(
+  text: Str,
+  dataset: Dataset,
+  breakdown: Breakdown,
+  row: Size,
+  is_chosen: Bool,
+) -> Bool {
+  listed = breakdown.reversals.get(row) else return false
+  thin = listed.filter(reversal => reversal.extent.is_thin())
+  every reversal in listed {
+    if reversal.extent.is_thin() and thin.size >= 2 and not is_chosen {
+      if warnings.count_line(dataset, thin) returns count { has_warning(text, count) }
+    } else {
+      has_sentence(text, dataset, breakdown, Warning { row, reversal })
     }
   }
 }
 
 spec fn warns_of_step(text: Str, dataset: Dataset, step: Step) -> Bool {
   step.parent.ranking.get(step.factor_row) is some(breakdown)
-    and warns_of_values(text, dataset, breakdown)
+    and every row in 0..breakdown.groups.size {
+      warns_of_value(text, dataset, breakdown, row, row == step.value_row)
+    }
 }
 
 // `text` has the factor's summary, if any of its comparisons reverses.
@@ -179,10 +192,12 @@ fn Report.step(edit self, way: Trail, step: Step) {
   values[step.value_row].name += " (chosen)"
   columns = @titles(values)
   for position, row in values {
-    invariant every done in 0..position { warns_of_value(@text, dataset, breakdown, done) }
+    invariant every done in 0..position {
+      warns_of_value(@text, dataset, breakdown, done, done == step.value_row)
+    }
 
     @row(columns, row)
-    @value_warnings(dataset, breakdown, position)
+    @value_warnings(dataset, breakdown, position, position == step.value_row)
   }
 
   for warning in warnings.of_group(breakdown, step.value_row) {
@@ -192,12 +207,31 @@ fn Report.step(edit self, way: Trail, step: Step) {
   }
 }
 
-fn Report.value_warnings(edit self, dataset: Dataset, breakdown: Breakdown, row: Size) {
-  claim warns_of_value(@text, dataset, breakdown, row)
+// Among hundreds of values, coincidences on few records would bury the evidence, so they're
+// counted.
+fn Report.value_warnings(
+  edit self,
+  dataset: Dataset,
+  breakdown: Breakdown,
+  row: Size,
+  is_chosen: Bool,
+) {
+  claim warns_of_value(@text, dataset, breakdown, row, is_chosen)
 
-  for warning in warnings.of_group(breakdown, row) {
+  thin = breakdown.reversals[row].filter(reversal => reversal.extent.is_thin())
+  has_count = thin.size >= 2 and not is_chosen
+  listed = warnings.of_group(breakdown, row)
+  for position, warning in listed {
+    invariant every done in listed[..position] {
+      (has_count and done.reversal.extent.is_thin())
+        or has_sentence(@text, dataset, breakdown, done)
+    }
+
+    if has_count and warning.reversal.extent.is_thin() { continue }
     @warning(warning.sentence(dataset, breakdown))
   }
+
+  if has_count { @warning(warnings.count_line(dataset, thin)) }
 }
 
 fn Report.ranking(edit self, way: Trail) {

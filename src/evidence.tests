@@ -202,8 +202,10 @@ fn values_text(parts: [Part], dataset: Dataset, step: Step) -> Text {
 // The claims say that a warning is somewhere in the report, and this says where.
 test "at every step, each value is printed with its own counts and its own warnings" {
   var rng = random.new(3), warned_depths = Set<Int>(), printed = ""
-  for _ in 0..100 {
-    parts = samples.tangled_parts(edit rng) + samples.tangled_parts(edit rng)
+  for round in 0..400 {
+    // The smaller sets have more reversals on few records.
+    var parts = samples.tangled_parts(edit rng)
+    if round < 100 { parts += samples.tangled_parts(edit rng) }
     source = Source { file_name: "parts.csv", sha256: "abc", layout: Layout {} }
     var browser = App.new(source, samples.of_parts(parts), small_min_size)
     var way = copy browser.trail, inside = parts, tables = List<Text>()

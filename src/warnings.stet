@@ -60,8 +60,24 @@ pub fn summary(dataset: Dataset, breakdown: Breakdown) -> Text? {
   }
 
   if others.is_empty() { return none }
-  names = others.sorted().map(factor => rows.factor_name(dataset, factor)).join(", and within ")
-  "! A comparison reverses within {names}{caveat(is_thin)}."
+  "! A comparison reverses {within_each(dataset, others)}{caveat(is_thin)}."
+}
+
+// One line that stands for several reversals on few records.
+pub fn count_line(dataset: Dataset, thin: [Reversal]) -> Text {
+  proved require thin.size >= 2 and every reversal in thin { reversal.extent.is_thin() }
+  claim result.starts_with("! {thin.size} reversals within ")
+    and result.ends_with(" (on few records).")
+
+  var others = List<Size>()
+  for reversal in thin { others.push_unique(reversal.within) }
+  "! {thin.size} reversals {within_each(dataset, others)}{caveat(true)}."
+}
+
+// Names the factors in the file's order.
+fn within_each(dataset: Dataset, factors: [Size]) -> Text {
+  names = factors.sorted().map(factor => rows.factor_name(dataset, factor))
+  "within {names.join(", and within ")}"
 }
 
 fn caveat(is_thin: Bool) -> Str {
