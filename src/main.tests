@@ -126,3 +126,56 @@ test "a bookmark that an option hides isn't said to be absent from the records" 
     press(start("parts.csv --ignore lot"), "l", "lot = A: can't be counted, since lot is left out")
   })
 }
+
+// Two suppliers' files have the same name, and lot A-77 has been bookmarked in the first.
+fn with_suppliers(scene: fn()) {
+  header = "lot,cavity,result\n"
+  files = [
+    ("a/i.csv", header + samples.repeated("A-77,1", 1, 1)),
+    ("b/i.csv", header + samples.repeated("B-12,1", 8, 32) + samples.repeated("B-12,2", 0, 40)),
+  ]
+  scenarios.run(main, autostart: false, files: files.map(x => (x.0, x.1.bytes)), () => {
+    press(start("a/i.csv"), "\rb", "Bookmarked lot = A-77.")
+    scene()
+  })
+}
+
+test "one supplier's evidence doesn't name another's lot" with scenarios {
+  (options, reason) =
+    each(("", "not in these records"), (" --ignore lot", "can't be counted, since lot is left out"))
+  left_out = "1 bookmark is left out, since it can't be counted in these records."
+  with_suppliers(() => {
+    process = start("b/i.csv{options}")
+    press(process, "\rb", "Bookmarked cavity = 1.")
+    printed = run_command("b/i.csv --print{options}").stdout
+    expect printed.contains("Slice 1: cavity = 1\n") and not printed.contains("A-77")
+    expect printed.ends_with("\n\n{left_out}\n")
+
+    press(process, "p", "Printed 1 slice to i.csv.evidence-1.txt.")
+    expect samples.squeezed(screen(process)).contains(left_out)
+    expect read_file("i.csv.evidence-1.txt") == printed
+
+    for window in [process, start("b/i.csv{options}")] {
+      press(window, "l", "lot = A-77: {reason}")
+      expect samples.squeezed(screen(window)).contains("cavity = 1 8/40")
+    }
+  })
+}
+
+test "nothing is printed if no bookmark can be counted" with scenarios {
+  with_suppliers(() => {
+    expect run_command("b/i.csv --print") == CommandResult {
+      exit_code: 1,
+      stderr: "rejects: no bookmark can be counted in these records\n",
+    }
+
+    process = start("b/i.csv")
+    press(
+      process,
+      "p",
+      "There's nothing to print, since no bookmark can be counted in these records.",
+    )
+    expect read_file("i.csv.evidence-1.txt") is none
+    press(start("b/i.csv"), "l", "lot = A-77: not in these records")
+  })
+}
