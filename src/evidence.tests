@@ -285,6 +285,67 @@ test "any two printed slices have a warning for just the factors within which th
   expect due_count > 50
 }
 
+// Whether a single record has all of the bookmark's values, in columns that are factors.
+fn can_be_counted(dataset: Dataset, bookmark: Bookmark) -> Bool {
+  dataset.records.any(record => bookmark.conditions.all(condition => {
+    dataset.factors.find(condition.column) is some(factor)
+      and record.values[factor] == condition.value
+  }))
+}
+
+table last_words(left_out_count: Int) -> Text {
+  0    => ""
+  1    => "\n1 bookmark is left out, since it can't be counted in these records.\n"
+  else => "\n{left_out_count} bookmarks are left out, since they can't be counted in these records.\n"
+}
+
+// So nothing about such a bookmark can reach the supplier, wherever in the evidence it might go.
+test "bookmarks that can't be counted change nothing in the evidence but its last line" {
+  layout = each(
+    Layout {},
+    Layout { ignored_columns: ["lot"] },
+    Layout { missing_words: ["b"] },
+    Layout { result_column: "visual" },
+  )
+
+  columns: List<Text> = ["lot", "shift", "visual", "mold"]
+  values: List<Text> = ["a", "b", "", "ok", "theirs"]
+  var rng = random.new(9), left_out_counts = Set<Int>()
+  for _ in 0..100 {
+    lines = samples.tangled_parts(edit rng).map(part => {
+      visual = if part.values[2] is :a { "ok" } else { "ng" }
+      samples.repeated("{part.value(0)},{part.value(1)},{visual}", part.rejects, part.passes)
+    })
+
+    dataset = records.parse("lot,shift,visual,result\n{lines.join("")}", layout)
+    var browser =
+      App.new(Source { file_name: "parts.csv", sha256: "abc", layout }, dataset, small_min_size)
+    for _ in 0..rng.below(5) {
+      var conditions = List<Condition>()
+      for column in rng.sample(columns, rng.below(3)) {
+        conditions.push(Condition { column, value: values[rng.below(values.size)] })
+      }
+
+      browser.bookmarks.push(Bookmark { conditions })
+    }
+
+    var counted = copy browser
+    counted.bookmarks.retain(bookmark => can_be_counted(dataset, bookmark))
+    if counted.bookmarks.is_empty() { continue }
+
+    left_out_count = browser.bookmarks.size - counted.bookmarks.size
+    text = report(browser)
+    expect text == report(counted) + last_words(left_out_count)
+    for position, bookmark in counted.bookmarks {
+      expect text.contains("\nSlice {position + 1}: {rows.bookmark_name(bookmark)}\n")
+    }
+
+    left_out_counts.add(left_out_count)
+  }
+
+  expect left_out_counts == Set.of([0, 1, 2, 3])
+}
+
 test "however the file is read, no slice that it has is said to be absent" {
   file = "lot,shift,visual,result\nA,day,ok,pass\nB,,ng,fail\nn/a,night,ok,fail\n"
   layout = Layout {
