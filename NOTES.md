@@ -1,9 +1,10 @@
 # Notes
 
 ## Open questions about the spec
-- **Should two files with the same name share their bookmarks?** Today they do, if they're opened from
-  the same folder, so that bookmarks follow a new export. But then one supplier's evidence can name
-  another's lots. They could go by the file's whole path.
+- **May the evidence repeat an option's word that a left-out bookmark has too?** Its head lists the
+  options, so that the reader can get the same figures. With `--missing A-77` it says "Read as blank:
+  A-77", even if the file has no such cell. That comes from the command line and not from a bookmark,
+  so it isn't taken to break rule 7.
 - **Is a row of one factor compared with a row of another,** such as the worst cavity with the worst
   shift? Today that's only checked for a reversal if both are bookmarked.
 - **What if two values can't be compared within some value of the other factor,** because one of
@@ -29,8 +30,10 @@
    screen and on paper. On paper it's in full or in its value's count, and one that isn't on few
    records is always in full.
 5. A slice holds exactly the records that have every value I chose.
-6. A bookmark stays until I remove it, and neither my records nor evidence that I printed earlier is
-   ever overwritten.
+6. A bookmark stays until I remove it, so printing never removes one. Neither my records nor evidence
+   that I printed earlier is ever overwritten.
+7. The evidence never names a value from a bookmark that it can't count, unless these records show
+   that value anyway.
 
 ## Other rules
 - A comparison is between values of one factor in one slice, or between any two bookmarks. Bookmarks
@@ -53,6 +56,7 @@
 - Values are listed worst first, with the small ones last. Factors that tie keep the file's order.
 - A range is rounded outward, and a rate that would round to 0% or 100% is "<0.1%" or ">99.9%".
 - A bookmark holds columns and values, not counts. If the records no longer have its slice, it's kept,
-  and the list and the evidence say so. If an option hides its column or value, they say that instead.
+  and the list says so. If an option hides its column or value, the list says that instead.
+- A slice whose records all lack a result can still be counted, and prints as 0/0.
 - A damaged bookmarks file stops the program, and is left as it is.
 - The exit code is 1 if a file or the terminal can't be used, 2 for a wrong option and 130 for Ctrl-C.

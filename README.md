@@ -37,6 +37,12 @@ standard output, where you can pipe it to a printer:
 
     tmp/rejects tmp/handles.csv --print
 
+Files of the same name share their bookmarks, so that they follow a new export. The evidence leaves out
+any bookmark that can't be counted, because the records lack its slice or an option hides it. It
+numbers the others from 1, and its last line and the notice after `p` say how many were left out. `l`
+still lists them all, with the reason. If none can be counted, the program says so and prints nothing,
+and `--print` exits with 1.
+
 ## Your records
 The file is CSV in UTF-8, with a header and a row for each part. The column `result` says pass,
 passed, ok, good, accept or accepted, or else fail, failed, reject, rejected, nok, ng, bad or scrap.
@@ -110,16 +116,19 @@ The proofs are about the answers that the program gives. They don't rule out a c
 - Each item that's drawn in the list of factors, of values or of bookmarks is drawn with its warning,
   as are the last three steps. Where a value has several it draws one, and `w` on that value is given
   them all. These proofs stop at the text that's handed to the terminal library.
-- For each bookmarked slice, the evidence has the sentence for every reversal of the factor at every
-  step, and the warning of each remaining factor. The one exception is a value that wasn't chosen and
-  has two or more on few records, and then the evidence has their count, with the right number. Which
-  factors a count names, that it replaces their sentences, wrapping those words, and where on the
-  page they are, is only tested.
+- For each bookmarked slice that can be counted, the evidence has the sentence for every reversal of
+  the factor at every step, and the warning of each remaining factor. The one exception is for the
+  reversals on few records of a value that wasn't chosen. If it has two or more, the evidence has their
+  count, with the right number. Which factors a count names, that it replaces their sentences, wrapping
+  those words, and where on the page they are, is only tested.
 
 **Files**
 - Adding or removing a bookmark keeps all the others that the file held at that moment, and one is
   only removed on `b` or `d`. The proof stops at the list that's encoded, which reads back the same.
 - The bookmarks' file is the only one that's ever replaced, and no file is removed.
+- Printing never changes the bookmarks' file. There's evidence to print just if some bookmark can be
+  counted. That the others change nothing in it but its last line, so that it never names their
+  values, is only tested.
 
 ## What's only tested
 Besides the parts that are named above:

@@ -1,7 +1,7 @@
 // The bookmarked slices as a plain-text report, for a supplier who hasn't seen the program.
 import unicode
 import unicode/wrapping
-import ./app { App, Source }
+import ./app { App, Entry, Source }
 import ./bookmarks { Bookmark }
 import ./comparisons
 import ./records { Dataset }
@@ -71,6 +71,12 @@ spec fn warns_of_bookmarks(text: Str, listed: [comparisons.Warning]) -> Bool {
   every warning in listed { has_warning(text, warning.sentence) }
 }
 
+spec fn warns_of_entry(text: Str, entry: Entry) -> Bool {
+  if entry.trail is some(way) {
+    warns_of_slice(text, way) and warns_of_bookmarks(text, entry.warnings)
+  }
+}
+
 spec fn keeps_all_of(now: Str, was: Str) -> Bool {
   every part: Text {
     if was.contains(part) { now.contains(part) }
@@ -112,28 +118,50 @@ fn Report.table(edit self, table_rows: [Row]) {
   for row in table_rows { @row(columns, row) }
 }
 
-pub fn report(browser: App) -> Text {
-  claim every entry in browser.entries() {
-    if entry.trail is some(way) {
-      warns_of_slice(result, way) and warns_of_bookmarks(result, entry.warnings)
-    }
+pub data Evidence { text: Text, slice_count: Size, left_out_count: Size }
+
+// Files of the same name share their bookmarks, so one that can't be counted may name another
+// supplier's lot, and is left out. Returns none if that leaves nothing to print.
+pub fn report(browser: App) -> Evidence? {
+  claim (result is none) == every entry in browser.entries() { entry.trail is none }
+  claim if result is some(printed) {
+    printed.slice_count == browser.entries().count(entry => entry.trail is not none)
+      and printed.slice_count + printed.left_out_count == browser.bookmarks.size
   }
 
-  var out = Report {}
+  claim if result is some(printed) {
+    every entry in browser.entries() { warns_of_entry(printed.text, entry) }
+  }
+
+  var out = Report {}, slice_count = 0
   out.introduce(browser.source, browser.trail.min_size)
-  for position, entry in browser.entries() {
+  entries = browser.entries()
+  for position, entry in entries {
+    invariant slice_count == entries[..position].count(done => done.trail is not none)
+    invariant every done in entries[..position] { warns_of_entry(out.text, done) }
+
+    way = entry.trail else continue
+    slice_count += 1
     out.line()
-    out.heading("Slice {position + 1}: {rows.bookmark_name(entry.bookmark)}", "=")
-    if entry.trail is some(way) {
-      out.slice(way, entry.warnings)
-    } else if rows.why_hidden(entry.bookmark, browser.source.layout) is some(reason) {
-      out.paragraph("It can't be counted, since {reason}.")
-    } else {
-      out.line("It isn't in these records.")
-    }
+    out.heading("Slice {slice_count}: {rows.bookmark_name(entry.bookmark)}", "=")
+    out.slice(way, entry.warnings)
   }
 
-  out.text
+  if slice_count == 0 { return none }
+
+  left_out_count = browser.bookmarks.size - slice_count
+  if left_out_note(left_out_count) is some(note) {
+    out.line()
+    out.paragraph(note)
+  }
+
+  Evidence { text: out.text, slice_count, left_out_count }
+}
+
+pub table left_out_note(count: Size) -> Text? {
+  0    => none
+  1    => "1 bookmark is left out, since it can't be counted in these records."
+  else => "{count} bookmarks are left out, since they can't be counted in these records."
 }
 
 // Says enough for the reader to get the same figures from the same file.

@@ -5,10 +5,12 @@ import ./reversals
 import ./samples { Part, row_text, small_min_size, squeezed }
 import ./tally { Tally }
 
+fn text_of(browser: App) -> Text { report(browser)?.text else panic("nothing was printed") }
+
 fn report_of(take dataset: Dataset, conditions: [Condition], layout: Layout = Layout {}) -> Text {
   var browser = App.new(Source { file_name: "parts.csv", sha256: "abc", layout }, dataset, 30)
   browser.bookmarks = [Bookmark { conditions }]
-  report(browser)
+  text_of(browser)
 }
 
 fn presses() -> Dataset { samples.dataset("press,finish", samples.paradox()) }
@@ -160,11 +162,6 @@ test "the report says how the file was read" {
   expect text.contains("Columns left out: a, b\n")
 }
 
-test "a bookmark whose slice has gone isn't passed over in silence" {
-  text = report_of(presses(), [Condition { column: "press", value: "sold" }])
-  expect text.contains("Slice 1: press = sold") and text.ends_with("It isn't in these records.\n")
-}
-
 test "wrapping loses no word" (words: List<Text>) {
   text = words.join(" ")
   expect squeezed(wrapped(text, warning_indent)) == squeezed(text)
@@ -219,7 +216,7 @@ test "at every step, each value is printed with its own counts and its own warni
       if tables[depth].contains("!") { warned_depths.add(depth) }
     }
 
-    text = report(browser)
+    text = text_of(browser)
     sections = text.split_text("Slice ")
     expect sections.size == 4
     for depth in 1..=3 {
@@ -262,16 +259,20 @@ test "any two printed slices have a warning for just the factors within which th
       chosen.push(choices)
     }
 
-    text = squeezed(report(browser))
+    text = squeezed(text_of(browser))
     sections = text.split_text("Slice ")
     names = browser.bookmarks.map(bookmark => rows.bookmark_name(bookmark))
-    for own in 0..chosen.size {
+    printed = List
+      .filled_by(chosen.size, own => own)
+      .filter(own => not members(dataset, chosen[own]).is_empty())
+    expect sections.size == printed.size + 1
+    for position, own in printed {
       for rival in 0..chosen.size {
         (first, second) = (members(dataset, chosen[own]), members(dataset, chosen[rival]))
         is_worse = Tally.of(first).is_worse_than(Tally.of(second))
         opening =
           "! {names[own]} looks {if is_worse { "worse" } else { "better" }} than {names[rival]}, "
-        endings = sections[own + 1].split_text(opening)[1..].map(rest => Text(rest.cut('.').0))
+        endings = sections[position + 1].split_text(opening)[1..].map(rest => Text(rest.cut('.').0))
         for within, name in dataset.factors {
           is_due = not (chosen[own] + chosen[rival]).any(choice => choice.factor == within)
             and reversals.is_reversed_within(first, second, within, small_min_size)
@@ -331,11 +332,12 @@ test "bookmarks that can't be counted change nothing in the evidence but its las
 
     var counted = copy browser
     counted.bookmarks.retain(bookmark => can_be_counted(dataset, bookmark))
+    expect (report(browser) is none) == counted.bookmarks.is_empty()
     if counted.bookmarks.is_empty() { continue }
 
     left_out_count = browser.bookmarks.size - counted.bookmarks.size
-    text = report(browser)
-    expect text == report(counted) + last_words(left_out_count)
+    text = text_of(browser)
+    expect text == text_of(counted) + last_words(left_out_count)
     for position, bookmark in counted.bookmarks {
       expect text.contains("\nSlice {position + 1}: {rows.bookmark_name(bookmark)}\n")
     }
@@ -344,20 +346,4 @@ test "bookmarks that can't be counted change nothing in the evidence but its las
   }
 
   expect left_out_counts == Set.of([0, 1, 2, 3])
-}
-
-test "however the file is read, no slice that it has is said to be absent" {
-  file = "lot,shift,visual,result\nA,day,ok,pass\nB,,ng,fail\nn/a,night,ok,fail\n"
-  layout = Layout {
-    result_column: each("result", "Visual"),
-    ignored_columns: each(List<Text>(), ["LOT"], ["shift", "lot"]),
-    missing_words: each(List<Text>(), ["N/A"], ["day", "a"]),
-  }
-
-  whole = records.parse(file)
-  record = whole.records[each(0..3)]
-  factors: List<Size> = each([0], [1], [2], [1, 0], [0, 1, 2])
-  choices = factors.map(factor => slices.Choice { factor, value: record.values[factor] })
-  text = report_of(records.parse(file, layout), Bookmark.of(whole, choices).conditions, layout)
-  expect not text.contains("isn't in these records")
 }

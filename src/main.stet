@@ -110,7 +110,9 @@ fn run(options: Options, layout: Layout) -> u8 {
     fail Failure { message: "no slices are bookmarked in this folder" }
   }
 
-  io.write_stdout(evidence.report(app)) catch e { fail Failure { message: "output was lost: {e}" } }
+  report = evidence.report(app)
+    else fail Failure { message: "no bookmark can be counted in these records" }
+  io.write_stdout(report.text) catch e { fail Failure { message: "output was lost: {e}" } }
   0
 }
 

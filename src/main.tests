@@ -121,8 +121,11 @@ test "evidence is printed to a new file each time, or to standard output" with s
 test "a bookmark that an option hides isn't said to be absent from the records" with scenarios {
   with_files(() => {
     press(start("parts.csv"), "\rb", "Bookmarked lot = A.")
-    printed = run_command("parts.csv --print --ignore lot").stdout
-    expect printed.ends_with("It can't be counted, since lot is left out.\n")
+    expect run_command("parts.csv --print --ignore lot") == CommandResult {
+      exit_code: 1,
+      stderr: "rejects: no bookmark can be counted in these records\n",
+    }
+
     press(start("parts.csv --ignore lot"), "l", "lot = A: can't be counted, since lot is left out")
   })
 }

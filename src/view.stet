@@ -121,15 +121,24 @@ fn set_bookmark(edit app: App, slice: Bookmark, is_wanted: Bool) {
 
 // Returns what to tell the user.
 fn print_evidence(app: App) -> Text {
+  claim storage.set_bookmark never called
+
   if app.bookmarks.is_empty() {
     return "There's nothing to print until you bookmark a slice."
   }
 
-  name = storage.save_evidence(app.source.file_name, evidence.report(app)) catch e {
+  report = evidence.report(app)
+    else return "There's nothing to print, since no bookmark can be counted in these records."
+  name = storage.save_evidence(app.source.file_name, report.text) catch e {
     return "Couldn't save the evidence: {e}"
   }
 
-  "Printed {app.bookmarks.size.with_noun("slice", "slices")} to {name}."
+  printed = "Printed {report.slice_count.with_noun("slice", "slices")} to {name}."
+  if evidence.left_out_note(report.left_out_count) is some(note) {
+    "{printed} {note}"
+  } else {
+    printed
+  }
 }
 
 fn is_back_pressed() -> Bool {

@@ -453,6 +453,30 @@ test "two bookmarks are warned about, in whichever order their values were chose
     "{old_press} 61/350 17.4% 13.8-21.8% !",
     "! {old_press} looks better than {new_press}, but is worse within every finish they share.",
   ]
-  expect samples.squeezed(evidence.report(browser.app))
-    .contains("and plant = A {new_row} {new_warning}")
+  report = evidence.report(browser.app) else panic("nothing was printed")
+  expect samples.squeezed(report.text).contains("and plant = A {new_row} {new_warning}")
+}
+
+test "however the file is read, no slice that it has is said to be absent" {
+  file = "lot,shift,visual,result\nA,day,ok,pass\nB,,ng,fail\nn/a,night,ok,fail\n"
+  layout = Layout {
+    result_column: each("result", "Visual"),
+    ignored_columns: each(List<Text>(), ["LOT"], ["shift", "lot"]),
+    missing_words: each(List<Text>(), ["N/A"], ["day", "a"]),
+  }
+
+  whole = records.parse(file)
+  record = whole.records[each(0..3)]
+  factors: List<Size> = each([0], [1], [2], [1, 0], [0, 1, 2])
+  choices = factors.map(factor => Choice { factor, value: record.values[factor] })
+  source = Source { file_name: "parts.csv", sha256: "", layout }
+  var browser = Browser {
+    app: App.new(source, records.parse(file, layout), 30),
+    session: ui.Session.new((140, 24)),
+  }
+
+  browser.app.bookmarks = [Bookmark.of(whole, choices)]
+  listed = browser.press("l").join("\n")
+  expect listed.contains(rows.bookmark_name(browser.app.bookmarks[0]))
+  expect not listed.contains("not in these records")
 }
