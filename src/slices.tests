@@ -82,3 +82,11 @@ test "one bad lot among many is ranked first, however rare rejects are elsewhere
   analysis = analyze(dataset, [], 30)
   expect analysis.ranking[0].separation.describe(analysis.total).starts_with("separation ")
 }
+
+test "one big lot doesn't make one bad lot among many look like chance" {
+  var lines: List<Text> = [repeated("L1", 30, 0), repeated("bulk", 0, 6000)]
+  for lot in 2..=200 { lines.push(repeated("L{lot}", 0, 30)) }
+
+  analysis = analyze(samples.dataset("lot", lines), [], 30)
+  expect analysis.ranking[0].separation.describe(analysis.total) == "separation 77.1"
+}
