@@ -87,8 +87,9 @@ The proofs are about the answers that the program gives. They don't rule out a c
 **A slice and its ranking**
 - The slice counts exactly the records that have every chosen value.
 - Every factor that hasn't been chosen is ranked once, the sharpest first, and ties keep the file's
-  order. Its place is worked out from groups of the minimum size or more, and nothing else. That
-  arithmetic is only tested, and so is the scale from 0 to 100, which goes by the whole slice.
+  order. Its place is worked out from groups of the minimum size or more, and nothing else. The
+  chi-squared formula is only used if each of those expects ten rejects and ten passes. The arithmetic
+  is only tested, and so is the scale from 0 to 100, which goes by the whole slice.
 - Each value in the slice, the missing one included, has one group, which counts exactly the rejects,
   the passes and the records with no result that have that value.
 - Values are listed worst first, with the small ones last. "Worst" and "best" are never small groups,

@@ -83,6 +83,12 @@ fn chance_gain(tallies: [Tally], total: Tally) -> F64 {
 }
 
 fn chance_gain_by_formula(tallies: [Tally], total: Tally) -> F64 {
+  // Every group expects ten rejects and ten passes. Elsewhere the formula can hide a real cause.
+  proved require every tally in tallies {
+    (tally.rejects + tally.passes) * total.rejects >= 10 * (total.rejects + total.passes)
+      and (tally.rejects + tally.passes) * total.passes >= 10 * (total.rejects + total.passes)
+  }
+
   // Wilson and Hilferty's approximation to a percentile of the chi-squared distribution.
   degrees = F64(tallies.size - 1)
   variance = 2.0 / (9.0 * degrees)
