@@ -480,3 +480,16 @@ test "however the file is read, no slice that it has is said to be absent" {
   expect listed.contains(rows.bookmark_name(browser.app.bookmarks[0]))
   expect not listed.contains("not in these records")
 }
+
+test "a coincidence between bookmarks isn't drawn in place of a real reversal" {
+  var browser = Browser.new(samples.dataset("press,finish", samples.three_presses()), (140, 24))
+  browser.app.bookmarks = ["new", "trial", "old"].map(press => Bookmark {
+    conditions: [Condition { column: "press", value: press }],
+  })
+
+  expect browser.press("l")[3..].first_items(3) == [
+    "press = new 21/140 15.0% 10.0-21.9% !",
+    "! new looks worse than old, but is better within every finish they share. And 2 more.",
+    "! press = new looks worse than press = old, but is better within every finish they share. And 1 more.",
+  ]
+}
