@@ -107,16 +107,18 @@ The proofs are about the answers that the program gives. They don't rule out a c
   That's so however small the groups are. The records with no value for that factor can't hide it,
   as long as it reverses within two or more real values.
 - The same goes for any two bookmarks, within each factor that neither of them fixes. The list draws
-  the first of a bookmark's warnings, and the evidence has them all. That their rows get a `!`, and
-  that two bookmarks are never warned about wrongly, is only tested.
+  the first of a bookmark's warnings, which is on few records only if they all are, and the evidence
+  has them all. That their rows get a `!`, and that two bookmarks are never warned about wrongly, is
+  only tested.
 - Every reversal that's found for a value is true of the records, and its sentence has the right two
   sides, other factor and direction. Finding those that a stray subgroup or a tie would hide (see
   NOTES.md) is only tested.
 - A value's row has its own counts, and has a `!` just if it has a reversal. Its line has those counts
   with the rate, the range and the mark. A factor has a warning just if one of its values does.
 - Each item that's drawn in the list of factors, of values or of bookmarks is drawn with its warning,
-  as are the last three steps. Where a value has several it draws one, and `w` on that value is given
-  them all. These proofs stop at the text that's handed to the terminal library.
+  as are the last three steps. Where a value has several it draws one, which is on few records only if
+  they all are, and `w` on that value is given them all. These proofs stop at the text that's handed
+  to the terminal library.
 - For each bookmarked slice that can be counted, the evidence has the sentence for every reversal of
   the factor at every step, and the warning of each remaining factor. The one exception is for the
   reversals on few records of a value that wasn't chosen. If it has two or more, the evidence has their

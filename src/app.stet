@@ -130,6 +130,8 @@ pub fn App.entries(self) -> List<Entry> {
     }
   }
 
+  claim every entry in result { comparisons.has_firm_first(entry.warnings) }
+
   ways = @bookmarks.map(bookmark => @trail.follow(bookmark))
   found = comparisons.find(ways)
   List.filled_by(ways.size, at => Entry {

@@ -62,6 +62,13 @@ pub spec fn has_all(listed: [Warning], own: Trail, rival: Trail) -> Bool {
   }
 }
 
+// The list of bookmarks draws only the first warning, so it's on few records only if they all are.
+pub spec fn has_firm_first(listed: [Warning]) -> Bool {
+  if listed.first() is some(first) and first.reversal.extent.is_thin() {
+    every warning in listed { warning.reversal.extent.is_thin() }
+  }
+}
+
 // `position` is the rival's place among the bookmarks.
 fn Counted.against(self, rival: Counted, position: Size) -> List<Warning> {
   claim has_all(result, @way, rival.way)
@@ -86,6 +93,7 @@ fn Counted.against(self, rival: Counted, position: Size) -> List<Warning> {
 
 // Those that rest on few records come last.
 fn Counted.against_each(self, rivals: [Counted?]) -> List<Warning> {
+  claim has_firm_first(result)
   claim every other in rivals {
     if other is some(rival) { has_all(result, @way, rival.way) }
   }
@@ -104,6 +112,7 @@ fn Counted.against_each(self, rivals: [Counted?]) -> List<Warning> {
 
 // Returns each slice's warnings about the others. One that isn't in the records is passed over.
 pub fn find(ways: [Trail?]) -> List<List<Warning>> {
+  claim every listed in result { has_firm_first(listed) }
   claim result.size == ways.size and every at, way in ways {
     every other in ways {
       if way is some(own) and other is some(rival) { has_all(result[at], own, rival) }

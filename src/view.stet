@@ -34,11 +34,15 @@ spec fn is_sentence_drawn(warning: Warning, dataset: Dataset, breakdown: Breakdo
   warning.sentence(dataset, breakdown) returns _ and is_drawn(warning.sentence(dataset, breakdown))
 }
 
-// If the value has any reversals, the sentence for one of them was drawn.
+// If the value has any reversals, the sentence for one of them was drawn. That one is on few
+// records only if they all are.
 spec fn is_warning_drawn(dataset: Dataset, breakdown: Breakdown, row: Size) -> Bool {
   if is_reversed(breakdown, row) {
     any reversal in breakdown.reversals[row] {
       is_sentence_drawn(Warning { row, reversal }, dataset, breakdown)
+        and if reversal.extent.is_thin() {
+          every other in breakdown.reversals[row] { other.extent.is_thin() }
+        }
     }
   }
 }

@@ -16,6 +16,9 @@ pub fn of_group(breakdown: Breakdown, row: Size) -> List<Warning> {
   }
 
   claim every reversal in breakdown.reversals[row] { result.has(Warning { row, reversal }) }
+  claim if result.first() is some(first) and first.reversal.extent.is_thin() {
+    every reversal in breakdown.reversals[row] { reversal.extent.is_thin() }
+  }
 
   breakdown.reversals[row]
     .map(reversal => Warning { row, reversal })
