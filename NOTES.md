@@ -5,21 +5,6 @@
   options, so that the reader can get the same figures. With `--missing A-77` it says "Read as blank:
   A-77", even if the file has no such cell. That comes from the command line and not from a bookmark,
   so it isn't taken to break rule 7.
-- **Is a row of one factor compared with a row of another,** such as the worst cavity with the worst
-  shift? Today that's only checked for a reversal if both are bookmarked.
-- **What if two values can't be compared within some value of the other factor,** because one of
-  them has no records there? That subgroup is passed over, and the warning depends on the rest.
-- **Is "missing" one of the other factor's values?** It can bear a reversal out, but it can't hide
-  one, since those records are a mix of all the values. If they alone don't reverse, and two or more
-  real values do, the warning says "within every known" value.
-- **What if one stray record, or a tie, spoils a reversal that's plain everywhere else?** The spec
-  asks for no warning then. The program gives one anyway, if the comparison reverses in at least two
-  subgroups where both sides reach the minimum size, and holds in no more than one subgroup, which is
-  smaller than that.
-- **What's the minimum size?** The spec gives none. It's 30 records with a result, unless the user
-  chooses another.
-- **Do the records with a missing value count in the ranking?** Yes, as one more group, since
-  rejects that gather where nobody wrote the lot down are worth finding.
 
 ## Rules that must always hold
 1. Every reject rate is shown with its exact counts, and with a range of uncertainty.
@@ -37,7 +22,18 @@
 
 ## Other rules
 - A comparison is between values of one factor in one slice, or between any two bookmarks. Bookmarks
-  are checked within each factor that neither of them fixes.
+  are checked within each factor that neither of them fixes. Rows of different factors, such as the
+  worst cavity and the worst shift, are compared only if both are bookmarked.
+- A subgroup in which only one side has results is passed over, and the warning depends on the rest.
+- The other factor's missing value can bear a reversal out, but it can't hide one, since those records
+  are a mix of all the values. If they alone don't reverse, and two or more real values do, the
+  warning says "within every known" value.
+- Nor can a tie or one stray subgroup hide a reversal. There's a warning if the comparison reverses in
+  at least two subgroups where both sides reach the minimum size, and holds in no more than one
+  subgroup, which is smaller than that.
+- The minimum size is 30 records with a result, unless the user chooses another.
+- The records with a missing value count in the ranking as one more group, since rejects that gather
+  where nobody wrote the lot down are worth finding.
 - Rates that tie overall have no direction, so they can't reverse.
 - A warning says "on few records" if no subgroup that reverses has the minimum size on both sides.
 - A count of warnings on few records comes after the value's other warnings, and names each factor
