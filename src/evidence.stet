@@ -203,7 +203,16 @@ fn Report.slice(edit self, way: Trail, against_others: [comparisons.Warning]) {
   if not against_others.is_empty() { steps[way.steps.size].is_warned = true }
   @table(steps)
   for warning in against_others { @warning(warning.sentence) }
-  for step in way.steps { @step(way, step) }
+  for depth, step in way.steps {
+    // A step keeps the warnings between bookmarks,
+    invariant warns_of_bookmarks(@text, against_others)
+
+    // and those of the steps before it.
+    invariant every done in way.steps[..depth] { warns_of_step(@text, way.dataset.value, done) }
+
+    @step(way, step)
+  }
+
   if not way.current.ranking.is_empty() { @ranking(way) }
 }
 
