@@ -1,10 +1,11 @@
 # Notes
 
 ## Open questions about the spec
-- **May the evidence repeat an option's word that a left-out bookmark has too?** Its head lists the
-  options, so that the reader can get the same figures. With `--missing A-77` it says "Read as blank:
-  A-77", even if the file has no such cell. That comes from the command line and not from a bookmark,
-  so it isn't taken to break rule 7.
+- **How long does a bookmark's own cut stay after going back?** It stays while that factor's rows are
+  open, so the other side can be opened too. The ranking always has the slice's best cut, and so has
+  the factor once it's closed and opened again.
+- **Does an empty side of a bookmark's cut get a row?** It doesn't, like any value that no record has.
+  If it's the bookmarked side, the bookmark is "not in these records".
 
 ## Rules that must always hold
 1. Every reject rate is shown with its exact counts, and with a range of uncertainty.
@@ -13,17 +14,23 @@
 3. Groups below the minimum size never drive the ranking.
 4. A comparison that reverses within every value of another factor always carries a warning, on the
    screen and on paper. On paper it's in full or in its value's count, and one that isn't on few
-   records is always in full.
-5. A slice holds exactly the records that have every value I chose.
+   records is always in full. For an ordered factor, that goes for its single values and for the rows
+   of its cut.
+5. A slice holds exactly the records within every bound and value that I chose. A cut puts each record
+   in just one row, and a missing value on neither side.
 6. A bookmark stays until I remove it, so printing never removes one. Neither my records nor evidence
    that I printed earlier is ever overwritten.
 7. The evidence never names a value from a bookmark that it can't count, unless these records show
-   that value anyway.
+   that value anyway. Its head still repeats every option's words.
+8. The program never chooses a cut with a side below the minimum size.
 
 ## Other rules
 - A comparison is between values of one factor in one slice, or between any two bookmarks. Bookmarks
-  are checked within each factor that neither of them fixes. Rows of different factors, such as the
-  worst cavity and the worst shift, are compared only if both are bookmarked.
+  are checked within the single values of each factor that neither of them fixes, and a bound doesn't
+  fix its factor. Rows of different factors, such as the worst cavity and the worst shift, are
+  compared only if both are bookmarked.
+- An ordered factor's rows or values aren't checked within that same factor. With no cut in a slice,
+  it has no "range" there.
 - A subgroup in which only one side has results is passed over, and the warning depends on the rest.
 - The other factor's missing value can bear a reversal out, but it can't hide one, since those records
   are a mix of all the values. If they alone don't reverse, and two or more real values do, the
@@ -42,17 +49,26 @@
 - A result word that isn't known, a row of the wrong length or a repeated column name stops the
   program, since a guess would change the counts.
 - Cells are trimmed. Column names and result words match whatever their case, but values don't, so
-  "Night" and "night" are two rows. Numbers and dates are values like any other, and aren't binned.
+  "Night" and "night" are two rows. Without `--ordered`, numbers and dates are values like any other.
+- An ordered column's first value says whether it has numbers or dates. Numbers are compared exactly,
+  however long they are. A time runs from 00:00 to 23:59:59.
+- A cut may be at a value whose records all lack a result. Two cuts tie if their information differs
+  by no more than rounding could explain.
 - An empty line isn't a record, nor is a row of the right length whose cells are all blank. A column
   with no name is called "column N".
 - A result that's a `--missing` word is no result, even if `--pass ""` makes a blank one a pass.
 - The separator may be a comma, a semicolon, a tab or a bar.
 - What chance would reach comes from the chi-squared formula if every large group expects ten rejects
   and ten passes. Otherwise it comes from 399 shuffles of the results, which are always the same ones.
+  A cut that was the best of several always goes by shuffles, and each shuffle gets its own best cut.
 - Values are listed worst first, with the small ones last. Factors that tie keep the file's order.
 - A range is rounded outward, and a rate that would round to 0% or 100% is "<0.1%" or ">99.9%".
-- A bookmark holds columns and values, not counts. If the records no longer have its slice, it's kept,
-  and the list says so. If an option hides its column or value, the list says that instead.
+- A bookmark holds columns, values and bounds, not counts. If the records no longer have its slice,
+  it's kept, and the list says so. If an option hides its column or value, or it needs `--ordered` for
+  a column that the file has, the list says that instead.
+- A slice's name keeps every bound that was chosen, even one that a later bound makes needless.
+- In an ordered column, a bookmark of 9.50 is one of 9.5, and is shown as the file spells it. A bookmark
+  of "(missing)" has no cut of its own, so it's shown beside the slice's best cut.
 - A slice whose records all lack a result can still be counted, and prints as 0/0.
 - A damaged bookmarks file stops the program, and is left as it is.
 - The exit code is 1 if a file or the terminal can't be used, 2 for a wrong option and 130 for Ctrl-C.
