@@ -1,0 +1,55 @@
+// The values that an ordered factor may have, and which of two is the lower.
+import time
+
+pub type Kind = number | date
+
+// Returns none for text that's neither.
+pub fn kind_of(text: Str) -> Kind? {
+  if is_number(text) { :number } else if is_date(text) { :date } else { none }
+}
+
+fn unsigned(text: Str) -> Str { text.strip_prefix("-") else text.trim_prefix("+") }
+
+fn is_digits(text: Str) -> Bool {
+  not text.is_empty() and text.bytes.all(byte => byte.is_digit())
+}
+
+fn is_number(text: Str) -> Bool {
+  (whole, fraction) = unsigned(text).cut('.')
+  is_digits(whole) and if fraction is some(digits) { is_digits(digits) } else { true }
+}
+
+const before_time = ascii_set(" T")
+
+fn is_date(text: Str) -> Bool {
+  (day, rest) = text.cut_in(before_time)
+  if time.Date.parse(day) is none { return false }
+  clock = rest else return true
+  not clock.has('.') and time.TimeOfDay.parse(clock) is not none
+}
+
+// A number or a date without the zeros that add nothing, so equal values have equal points. A
+// date's whole part is its day, and its fraction is its time. The digits stay text, so none is
+// rounded off.
+pub type Point { is_negative: Bool, whole: Text, fraction: Text }
+
+const before_fraction = ascii_set(". T")
+const trailing_zeros = ascii_set("0:")
+
+pub fn Point.of(text: Str) -> Point {
+  (before, after) = unsigned(text).cut_in(before_fraction)
+  whole = before.trim_start_chars("0")
+  fraction = (after else "").trim_end_chars(trailing_zeros)
+  is_zero = whole.is_empty() and fraction.is_empty()
+  Point { is_negative: text.starts_with("-") and not is_zero, whole, fraction }
+}
+
+fn Point.is_nearer_zero(self, other: Point) -> Bool {
+  (@whole.size, @whole[..], @fraction[..]) < (other.whole.size, other.whole[..], other.fraction[..])
+}
+
+// This only means something for two values of one kind.
+pub fn Point.is_below(self, other: Point) -> Bool {
+  if @is_negative != other.is_negative { return @is_negative }
+  if @is_negative { other.is_nearer_zero(self) } else { @is_nearer_zero(other) }
+}
