@@ -177,6 +177,7 @@ fn Report.introduce(edit self, source: Source, min_size: Int) {
     ("Also read as a reject", layout.reject_words),
     ("Read as blank", layout.missing_words),
     ("Columns left out", layout.ignored_columns),
+    ("Ordered columns", layout.ordered_columns),
   ]
   for (label, words) in facts {
     if not words.is_empty() {

@@ -159,7 +159,9 @@ test "a printed ranking carries its warnings" {
 test "the report says how the file was read" {
   text = report_of(presses(), [], Layout { reject_words: ["rework"], ignored_columns: ["a", "b"] })
   expect text.contains("SHA-256: abc\nResult column: result\nAlso read as a reject: rework\n")
-  expect text.contains("Columns left out: a, b\n")
+  expect text.contains("Columns left out: a, b\n") and not text.contains("Ordered")
+  expect report_of(presses(), [], Layout { ordered_columns: ["date", "temp"] })
+    .contains("\nOrdered columns: date, temp\n")
 }
 
 test "wrapping loses no word" (words: List<Text>) {

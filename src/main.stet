@@ -29,6 +29,7 @@ data Options {
   reject: List<Text>,       // one more result that means a reject
   missing: List<Text>,      // a word that means the same as a blank cell
   ignore: List<Text>,       // a column that isn't a factor
+  ordered: List<Text>,      // a factor of numbers or dates, to cut in two
   print: Bool,              // print the evidence for the bookmarks, and don't open the browser
 }
 
@@ -39,7 +40,8 @@ Options is cli.Cli {
   pass as "--pass WORD",
   reject as "--reject WORD",
   missing as "--missing WORD",
-  ignore as "--ignore COLUMN"
+  ignore as "--ignore COLUMN",
+  ordered as "--ordered COLUMN"
 }
 
 // How long the program has to finish after a signal such as SIGTERM.
@@ -55,6 +57,7 @@ fn Options.layout(self) -> Layout {
   Layout {
     result_column: @result,
     ignored_columns: @ignore,
+    ordered_columns: @ordered,
     pass_words: @pass,
     reject_words: @reject,
     missing_words: @missing,

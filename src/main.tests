@@ -70,6 +70,34 @@ test "it says why it can't start" with scenarios {
   })
 }
 
+test "a cell that can't be ordered is named, with its line and column" with scenarios {
+  cell = each("2026-02-30", "03/01/2026", "17", "n/a")
+  with_files(() => {
+    write_file("parts.csv", "date,result\n2026-02-28,pass\n{cell},fail\n")
+    refusal = run_command("parts.csv --ordered date")
+    expect refusal.exit_code == 1
+    expect refusal.stderr.contains("line 3: date is ordered") and refusal.stderr.contains(cell)
+  })
+}
+
+test "a date may have a time, or be missing" with scenarios {
+  with_files(() => {
+    write_file("parts.csv", "date,result\n2026-02-28,pass\n2026-02-28T14:05,fail\nn/a,pass\n")
+    press(start("parts.csv --ordered date --missing n/a"), "", "- date (3 values): not ranked")
+  })
+}
+
+test "only a factor can be ordered" with scenarios {
+  (column, more) = each(("nope", ""), ("result", ""), ("date", " --ignore date"))
+  with_files(() => {
+    write_file("parts.csv", "date,result\n2026-02-28,pass\n")
+    expect run_command("parts.csv --ordered {column}{more}") == CommandResult {
+      exit_code: 1,
+      stderr: "rejects: parts.csv: there's no factor named {column} to order\n",
+    }
+  })
+}
+
 test "a bookmark is still there after the program is killed" with scenarios {
   with_files(() => {
     first = start("parts.csv")

@@ -53,3 +53,19 @@ pub fn Point.is_below(self, other: Point) -> Bool {
   if @is_negative != other.is_negative { return @is_negative }
   if @is_negative { other.is_nearer_zero(self) } else { @is_nearer_zero(other) }
 }
+
+// The values of one ordered column, each spelled as it was first read. They're all of one kind.
+pub type Scale { pub readonly kind: Kind? = none, spellings: Map<Point, Text> = Map() }
+  claim every point, spelling in @spellings { Point.of(spelling) == point }
+
+pub fn Scale.new() -> Scale { Scale {} }
+
+// Whether the text can be compared with these values. It needn't be one of them.
+pub fn Scale.can_place(self, text: Str) -> Bool { @kind is not none and kind_of(text) == @kind }
+
+// Returns the value's first spelling, or none if it doesn't belong. The first value sets the kind.
+pub fn Scale.add(edit self, text: Str) -> Text? {
+  if @kind is none { @kind = kind_of(text) }
+  if not @can_place(text) { return none }
+  @spellings.get_or_insert(Point.of(text), text)
+}

@@ -1,6 +1,7 @@
 // Reads inspection records from CSV. One column has the result, and each of the others is a factor.
 import csv
 import unicode
+import ./order { Kind, Scale }
 
 pub type Outcome = pass | reject | no_result
 
@@ -10,7 +11,8 @@ pub data Record { values: List<Text>, outcome: Outcome }
 // Slices share their records, so that opening one copies no text.
 pub type Records = List<Frozen<Record>>
 
-pub data Dataset { factors: List<Text>, records: Records }
+// `scales` has one for each ordered factor, by its position.
+pub data Dataset { factors: List<Text>, records: Records, scales: Map<Size, Scale> = Map() }
 
 // The value of a factor whose cell was blank.
 pub const missing: Str = ""
@@ -22,6 +24,7 @@ const reject_words = ["fail", "failed", "reject", "rejected", "nok", "ng", "bad"
 pub data Layout {
   result_column: Text = "result",
   ignored_columns: List<Text> = [],
+  ordered_columns: List<Text> = [],
   // These come before the usual words.
   pass_words: List<Text> = [],
   reject_words: List<Text> = [],
@@ -33,8 +36,10 @@ pub type Problem =
   | no_records
   | no_result_column(name: Text)
   | no_column_to_ignore(name: Text)
+  | no_factor_to_order(name: Text)
   | repeated_column(name: Text)
   | unknown_result(line: Int, word: Text)
+  | unordered_cell(line: Int, column: Text, cell: Text, expected: Kind?)
 
 pub Problem is Shown {
   fn text(self) -> LogLine {
@@ -43,9 +48,16 @@ pub Problem is Shown {
       :no_records => "it has no records"
       :no_result_column(name) => "no column is named {name}, so name the result's with --result"
       :no_column_to_ignore(name) => "there's no column named {name} to ignore"
+      :no_factor_to_order(name) => "there's no factor named {name} to order"
       :repeated_column(name) => "two columns are named {name}"
       :unknown_result(line, word) =>
         "line {line}: say what the result {word} means, with --pass, --reject or --missing"
+      :unordered_cell(line, column, cell, expected) => match expected {
+        some(:number) => "line {line}: {column} is ordered by number, but {cell} isn't a number"
+        some(:date) =>
+          "line {line}: {column} is ordered by date, but {cell} isn't a real date like 2026-10-19"
+        none => "line {line}: {column} is ordered, but {cell} isn't a number or a real date like 2026-10-19"
+      }
     }
   }
 }
@@ -165,6 +177,18 @@ fn Layout.columns(self, header: [Text]) -> Columns {
   Columns { names, outcome, factors }
 }
 
+// An empty scale for each ordered factor.
+fn Layout.scales(self, columns: Columns) -> Map<Size, Scale> {
+  var scales = Map<Size, Scale>()
+  for ordered in @ordered_columns {
+    factor = columns.factors.find_where(column => same_name(ordered, columns.names[column]))
+      else fail Problem.no_factor_to_order(ordered)
+    scales[factor] = Scale.new()
+  }
+
+  scales
+}
+
 spec fn is_filled(row: [Text]) -> Bool {
   any cell in row { unicode.trim(cell) != "" }
 }
@@ -183,7 +207,13 @@ spec fn is_record_of(record: Record, row: [Text], columns: Columns, layout: Layo
 }
 
 // Returns none for a row of blanks. Spreadsheets export the empty rows below a table that way.
-fn Layout.record(self, columns: Columns, row: [Text], line: Int) -> Record? {
+fn Layout.record(
+  self,
+  columns: Columns,
+  edit scales: Map<Size, Scale>,
+  row: [Text],
+  line: Int,
+) -> Record? {
   claim if succeeds {
     if result is some(record) {
       is_filled(row) and is_record_of(record, row, columns, self)
@@ -197,9 +227,16 @@ fn Layout.record(self, columns: Columns, row: [Text], line: Int) -> Record? {
 
   outcome =
     @outcome(cells[columns.outcome]) else fail Problem.unknown_result(line, cells[columns.outcome])
-  values: List<Text> = columns.factors.map(column => {
+  var values: List<Text> = columns.factors.map(column => {
     if @is_missing(cells[column]) { copy missing } else { copy cells[column] }
   })
+
+  for factor, edit scale in scales {
+    if values[factor] == missing { continue }
+    column = columns.factors[factor]
+    values[factor] = scale.add(cells[column])
+      else fail Problem.unordered_cell(line, columns.names[column], cells[column], scale.kind)
+  }
 
   Record { values, outcome }
 }
@@ -226,7 +263,12 @@ spec fn is_spelled(row: [Text], cells: [List<u8>]) -> Bool {
   row.size == cells.size and every column, cell in row { cell.bytes == cells[column] }
 }
 
-fn Layout.records(self, columns: Columns, edit reader: csv.Reader) -> Records {
+fn Layout.records(
+  self,
+  columns: Columns,
+  edit scales: Map<Size, Scale>,
+  edit reader: csv.Reader,
+) -> Records {
   proved require not reader.is_exact()
   claim if succeeds {
     every rows: List<List<Text>> {
@@ -254,7 +296,10 @@ fn Layout.records(self, columns: Columns, edit reader: csv.Reader) -> Records {
       if are_rows_of(rows, text, separator) { identical(rows[done], reader.row) }
     }
 
-    if @record(columns, reader.row, reader.line) is some(record) { records.push(Frozen.of(record)) }
+    if @record(columns, edit scales, reader.row, reader.line) is some(record) {
+      records.push(Frozen.of(record))
+    }
+
     spec done += 1
   }
 
@@ -306,7 +351,8 @@ pub fn parse(bytes: [u8], layout: Layout = Layout {}) -> Dataset {
     }
   }
 
-  records = layout.records(columns, edit reader)
+  var scales = layout.scales(columns)
+  records = layout.records(columns, edit scales, edit reader)
   if records.is_empty() { fail Problem.no_records }
-  Dataset { factors: columns.factors.map(column => columns.names[column]), records }
+  Dataset { factors: columns.factors.map(column => columns.names[column]), records, scales }
 }

@@ -62,6 +62,35 @@ test "an ignored column is no factor" {
   expect parse("lot,result\nA,pass\n", layout) fails Problem.no_column_to_ignore("Serial")
 }
 
+test "equal values of an ordered column are spelled as the file first has them" {
+  layout = Layout { ordered_columns: ["GAP", "date", "gap"], missing_words: ["n/a"] }
+  text = """
+    result,lot,gap,date
+    pass,9.5,,n/a
+    pass,9.5,9.50,2026-03-01 00:00
+    fail,9.50,9.5,2026-03-01
+    ,9.50,0,2026-03-01T00:01
+    """
+  expect values(text, layout) == [
+    "9.5||",
+    "9.5|9.50|2026-03-01 00:00",
+    "9.50|9.50|2026-03-01 00:00",
+    "9.50|0|2026-03-01T00:01",
+  ]
+}
+
+test "an ordered column is all numbers or all dates, even where there's no result" {
+  layout = Layout { ordered_columns: ["n"] }
+  expect parse("n,result\n,pass\nx,pass\n", layout) fails Problem.unordered_cell(3, "n", "x", none)
+  expect parse("n,result\n1,pass\n\n2026-03-01,\n", layout) fails Problem.unordered_cell(
+    4,
+    "n",
+    "2026-03-01",
+    some(:number),
+  )
+  expect values("n,result\n,pass\n", layout) == [""]
+}
+
 test "a file that can't be counted exactly is refused" {
   expect parse("lot,result\nA,pass\nA,rework\n") fails Problem.unknown_result(3, "rework")
   expect parse("lot,result\nA,pass\nA\n") fails csv.ParseError { line: 3, kind: :wrong_cell_count }
