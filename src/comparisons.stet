@@ -1,6 +1,7 @@
 // Bookmarked slices are listed and printed together, so each invites a comparison with every other.
 // The steps that led to them don't cover that, since they depend on the order of the choices.
 import ./bookmarks { Bookmark }
+import ./groups { Division }
 import ./paradox { reverses_either_way }
 import ./records { Record, Records }
 import ./reversals { Reversal, Side, describes, holds_between }
@@ -9,11 +10,11 @@ import ./slices
 import ./trail { Trail }
 import ./warnings
 
-// A slice's records, counted by each of the dataset's factors.
+// A slice's records, counted by the single values of each of the dataset's factors.
 type Counted { way: Trail, records: Records, sides: List<Side> }
   claim identical(@records[..], records_of(@way))
   claim @sides.size == @way.dataset.factors.size
-    and every within, side in @sides { describes(side, @records, within) }
+    and every factor, side in @sides { describes(side, @records, Division { factor }) }
 
 spec fn records_of(way: Trail) -> [Frozen<Record>] {
   slices.slice_of(way.dataset.value, way.current.choices)
@@ -23,7 +24,7 @@ fn Counted.of(way: Trail) -> Counted {
   claim identical(result.way, way)
 
   members = slices.members_of(way.dataset.value, way.current.choices)
-  sides = List.filled_by(way.dataset.factors.size, within => Side.of(members, within))
+  sides = List.filled_by(way.dataset.factors.size, factor => Side.of(members, Division { factor }))
   Counted { way, records: members, sides }
 }
 
@@ -54,9 +55,9 @@ pub spec fn has_all(listed: [Warning], own: Trail, rival: Trail) -> Bool {
     if (every choice in own.current.choices { choice.factor != within })
         and (every choice in rival.current.choices { choice.factor != within })
         and within < rival.dataset.factors.size
-        and reverses_either_way(records_of(own), records_of(rival), within) {
+        and reverses_either_way(records_of(own), records_of(rival), Division { factor: within }) {
       any warning in listed {
-        warning.reversal.within == within and is_about(warning, own, rival)
+        warning.reversal.within == Division { factor: within } and is_about(warning, own, rival)
       }
     }
   }
@@ -82,7 +83,7 @@ fn Counted.against(self, rival: Counted, position: Size) -> List<Warning> {
       rival.sides[within],
       rival.records,
       :group(position),
-      within,
+      Division { factor: within },
       @way.min_size,
     ) else continue
     found.push(Warning { reversal, sentence: sentence(@way, rival.way, reversal) })

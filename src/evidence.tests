@@ -1,5 +1,6 @@
 import random
 import ./bookmarks { Condition }
+import ./groups { Division }
 import ./records { Dataset, Layout }
 import ./reversals
 import ./samples { Part, row_text, small_min_size, squeezed }
@@ -178,7 +179,7 @@ fn warning_lines(dataset: Dataset, step: Step, row: Size) -> List<Text> {
   if row == step.value_row or few.size < 2 { return sentences }
 
   names = dataset.factors.filter(
-    name => few.any(warning => dataset.factors[warning.reversal.within] == name)
+    name => few.any(warning => dataset.factors[warning.reversal.within.factor] == name)
   )
   count: Text = "! {few.size} reversals within {names.join(", and within ")} (on few records)."
   sentences.filter(sentence => not sentence.contains("on few records")) + [count]
@@ -277,7 +278,12 @@ test "any two printed slices have a warning for just the factors within which th
         endings = sections[position + 1].split_text(opening)[1..].map(rest => Text(rest.cut('.').0))
         for within, name in dataset.factors {
           is_due = not (chosen[own] + chosen[rival]).any(choice => choice.factor == within)
-            and reversals.is_reversed_within(first, second, within, small_min_size)
+            and reversals.is_reversed_within(
+              first,
+              second,
+              Division { factor: within },
+              small_min_size,
+            )
           expect endings.count(ending => ending.contains(name)) == Int(is_due)
           due_count += Int(is_due)
         }

@@ -1,15 +1,36 @@
-// Divides records by the value that they have for one factor.
-import ./records { Record, Records }
+// Divides records by the value that they have for one factor, or by their side of a cut in it.
+import ./order { Bound }
+import ./records { Record, Records, missing }
 import ./tally { Tally, counts, is_worse }
+
+// `factor` is a position in each record's values. With a cut, it's as if the factor had just three
+// values: the sign of each bound, and the missing one.
+pub data Division { factor: Size, cut: Text? = none }
 
 pub data Group { value: Text, records: Records, tally: Tally }
 
-pub spec fn has_value(record: Record, factor: Int, value: Str) -> Bool {
-  record.values.get(factor) == value
+pub spec fn has_value(record: Record, division: Division, value: Str) -> Bool {
+  own = record.values.get(division.factor) else return false
+  cut = division.cut else return own == value
+  if own == missing { return value == missing }
+  value == if order.is_below(own, cut) { "<" } else { ">=" }
 }
 
-pub spec fn with_value(records: [Frozen<Record>], factor: Int, value: Str) -> [Frozen<Record>] {
-  records.filter(record => has_value(record.value, factor, value))
+pub fn Division.value_of(self, record: Record) -> Str {
+  claim every value: Text { has_value(record, self, value) == (result == value) }
+
+  own = record.values[@factor]
+  cut = @cut else return own
+  if own == missing { return missing }
+  if order.is_below(own, cut) { Bound.below.sign } else { Bound.at_least.sign }
+}
+
+pub spec fn with_value(
+  records: [Frozen<Record>],
+  division: Division,
+  value: Str,
+) -> [Frozen<Record>] {
+  records.filter(record => has_value(record.value, division, value))
 }
 
 pub spec fn are_distinct(groups: [Group]) -> Bool {
@@ -18,26 +39,25 @@ pub spec fn are_distinct(groups: [Group]) -> Bool {
   }
 }
 
-pub spec fn is_exact(group: Group, records: [Frozen<Record>], factor: Int) -> Bool {
-  identical(group.records[..], with_value(records, factor, group.value))
+pub spec fn is_exact(group: Group, records: [Frozen<Record>], division: Division) -> Bool {
+  identical(group.records[..], with_value(records, division, group.value))
     and counts(group.tally, group.records)
 }
 
 // No two groups have one value, each counts just its own records, and every record has a group.
-pub spec fn divide(groups: [Group], records: [Frozen<Record>], factor: Int) -> Bool {
+pub spec fn divide(groups: [Group], records: [Frozen<Record>], division: Division) -> Bool {
   are_distinct(groups)
-    and (every group in groups { is_exact(group, records, factor) })
+    and (every group in groups { is_exact(group, records, division) })
     and every record in records {
-      any group in groups { has_value(record.value, factor, group.value) }
+      any group in groups { has_value(record.value, division, group.value) }
     }
 }
 
-// Returns a group for each value that occurs, the missing one included. `factor` is a position in
-// each record's values.
-pub fn split(records: [Frozen<Record>], factor: Size) -> List<Group> {
-  claim divide(result, records, factor)
+// Returns a group for each value that occurs, the missing one included.
+pub fn split(records: [Frozen<Record>], division: Division) -> List<Group> {
+  claim divide(result, records, division)
 
-  by_value = records.group_by(record => record.values[factor])
+  by_value = records.group_by(record => division.value_of(record.value))
   var found = List<Group>()
   for value, members in by_value {
     invariant every key, _ in by_value {
@@ -46,11 +66,11 @@ pub fn split(records: [Frozen<Record>], factor: Size) -> List<Group> {
 
     invariant are_distinct(found)
 
-    prove identical(members[..], records.filter(record => record.values[factor] == value))
+    prove identical(members[..], records.filter(record => division.value_of(record.value) == value))
     proof filter_same(
       records,
-      record => record.values[factor] == value,
-      record => has_value(record.value, factor, value),
+      record => division.value_of(record.value) == value,
+      record => has_value(record.value, division, value),
     )
     found.push(Group { value, records: members, tally: Tally.of(members) })
   }

@@ -54,6 +54,14 @@ pub fn Point.is_below(self, other: Point) -> Bool {
   if @is_negative { other.is_nearer_zero(self) } else { @is_nearer_zero(other) }
 }
 
+pub fn is_below(value: Str, limit: Str) -> Bool { Point.of(value).is_below(Point.of(limit)) }
+
+// The two sides of a cut.
+pub table Bound | sign: Str {
+  below         | "<"
+  at_least      | ">="
+}
+
 // The values of one ordered column, each spelled as it was first read. They're all of one kind.
 pub type Scale { pub readonly kind: Kind? = none, spellings: Map<Point, Text> = Map() }
   claim every point, spelling in @spellings { Point.of(spelling) == point }

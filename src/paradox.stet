@@ -1,6 +1,6 @@
 // What it means for a comparison to reverse, in the spec's terms and straight from the records.
 // Only claims use this, and it shares no code with the search that it judges.
-import ./groups { has_value, with_value }
+import ./groups { Division, has_value, with_value }
 import ./records { Record, missing }
 
 pub spec fn rejects(records: [Frozen<Record>]) -> Int {
@@ -21,7 +21,7 @@ pub spec fn has_higher_rate(first: [Frozen<Record>], second: [Frozen<Record>]) -
 pub spec fn meet(
   first: [Frozen<Record>],
   second: [Frozen<Record>],
-  within: Int,
+  within: Division,
   value: Str,
 ) -> Bool {
   inspected(with_value(first, within, value)) > 0
@@ -29,7 +29,7 @@ pub spec fn meet(
 }
 
 // `worse` has the higher reject rate overall, and the lower one wherever the two can be compared.
-pub spec fn reverses(worse: [Frozen<Record>], better: [Frozen<Record>], within: Int) -> Bool {
+pub spec fn reverses(worse: [Frozen<Record>], better: [Frozen<Record>], within: Division) -> Bool {
   has_higher_rate(worse, better)
     and (any value: Text { meet(worse, better, within, value) })
     and every value: Text {
@@ -44,7 +44,7 @@ pub spec fn reverses(worse: [Frozen<Record>], better: [Frozen<Record>], within: 
 pub spec fn reverses_where_known(
   worse: [Frozen<Record>],
   better: [Frozen<Record>],
-  within: Int,
+  within: Division,
 ) -> Bool {
   has_higher_rate(worse, better)
     and (any one: Text {
@@ -67,7 +67,7 @@ pub spec fn reverses_where_known(
 pub spec fn reverses_either_way(
   first: [Frozen<Record>],
   second: [Frozen<Record>],
-  within: Int,
+  within: Division,
 ) -> Bool {
   reverses(first, second, within)
     or reverses(second, first, within)
@@ -79,7 +79,7 @@ pub spec fn reverses_either_way(
 pub spec fn is_higher_at(
   first: [Frozen<Record>],
   second: [Frozen<Record>],
-  within: Int,
+  within: Division,
   value: Str,
 ) -> Bool {
   has_higher_rate(with_value(first, within, value), with_value(second, within, value))
@@ -89,7 +89,7 @@ pub spec fn is_higher_at(
 pub spec fn are_large_at(
   first: [Frozen<Record>],
   second: [Frozen<Record>],
-  within: Int,
+  within: Division,
   value: Str,
   min_size: Int,
 ) -> Bool {
@@ -103,7 +103,7 @@ pub spec fn are_large_at(
 pub spec fn nearly_reverses(
   worse: [Frozen<Record>],
   better: [Frozen<Record>],
-  within: Int,
+  within: Division,
   min_size: Int,
 ) -> Bool {
   has_higher_rate(worse, better)
@@ -125,12 +125,20 @@ pub spec fn nearly_reverses(
     }
 }
 
-pub spec fn without_value(records: [Frozen<Record>], factor: Int, value: Str) -> [Frozen<Record>] {
-  records.filter(record => not has_value(record.value, factor, value))
+pub spec fn without_value(
+  records: [Frozen<Record>],
+  division: Division,
+  value: Str,
+) -> [Frozen<Record>] {
+  records.filter(record => not has_value(record.value, division, value))
 }
 
 // Each side of a reversal is the worse one somewhere and the better one somewhere else.
-pub proof fn both_sides_are_mixed(first: [Frozen<Record>], second: [Frozen<Record>], within: Int) {
+pub proof fn both_sides_are_mixed(
+  first: [Frozen<Record>],
+  second: [Frozen<Record>],
+  within: Division,
+) {
   claim if reverses_either_way(first, second, within) {
     rejects(first) > 0 and passes(first) > 0 and rejects(second) > 0 and passes(second) > 0
   }
@@ -146,13 +154,13 @@ pub proof fn both_sides_are_mixed(first: [Frozen<Record>], second: [Frozen<Recor
 // A group and the rest add up to the whole, overall and in each subgroup.
 pub proof fn rest_adds_up(
   records: [Frozen<Record>],
-  factor: Int,
+  division: Division,
   value: Str,
-  within: Int,
+  within: Division,
   part: Str,
 ) {
-  spec own = with_value(records, factor, value)
-  spec rest = without_value(records, factor, value)
+  spec own = with_value(records, division, value)
+  spec rest = without_value(records, division, value)
   claim rejects(own) + rejects(rest) == rejects(records)
   claim passes(own) + passes(rest) == passes(records)
   claim rejects(with_value(own, within, part)) + rejects(with_value(rest, within, part))
@@ -161,7 +169,7 @@ pub proof fn rest_adds_up(
     == passes(with_value(records, within, part))
 }
 
-pub proof fn count_one_more(records: [Frozen<Record>], at: Int, within: Int) {
+pub proof fn count_one_more(records: [Frozen<Record>], at: Int, within: Division) {
   require 0 <= at < records.size
   claim every value: Text {
     rejects(with_value(records[..at + 1], within, value))

@@ -2,7 +2,7 @@
 //
 // A table invites two kinds of comparison: one value with another, and one value with the slice as
 // a whole. The second always points the same way as that value against all the rest.
-import ./groups { Group, has_enough, is_exact, is_large, with_value }
+import ./groups { Division, Group, has_enough, is_exact, is_large, with_value }
 import ./paradox { reverses_either_way, without_value }
 import ./records { Record, missing }
 import ./tally { Tally, is_worse }
@@ -20,15 +20,15 @@ pub type Extent =
 
 pub fn Extent.is_thin(self) -> Bool { self is :everywhere_thin | :where_known_thin }
 
-// A group's comparison with `rival` reverses within the values of the factor `within`.
+// A group's comparison with `rival` reverses within the values of `within`.
 // `looks_worse` says that the group has the higher rate overall.
-pub data Reversal { rival: Rival, within: Size, looks_worse: Bool, extent: Extent }
+pub data Reversal { rival: Rival, within: Division, looks_worse: Bool, extent: Extent }
 
 // What each extent says about the records on the two sides.
 pub spec fn has_extent(
   worse: [Frozen<Record>],
   better: [Frozen<Record>],
-  within: Int,
+  within: Division,
   extent: Extent,
   min_size: Int,
 ) -> Bool {
@@ -66,7 +66,7 @@ pub spec fn is_true(
   group: Group,
   groups: [Group],
   records: [Frozen<Record>],
-  factor: Int,
+  division: Division,
   min_size: Int,
 ) -> Bool {
   opaque
@@ -74,7 +74,7 @@ pub spec fn is_true(
     :group(row) =>
       row < groups.size and holds_between(found, group.records, groups[row].records, min_size)
     :rest =>
-      holds_between(found, group.records, without_value(records, factor, group.value), min_size)
+      holds_between(found, group.records, without_value(records, division, group.value), min_size)
   }
 }
 
@@ -83,11 +83,11 @@ pub spec fn are_true(
   listed: [List<Reversal>],
   groups: [Group],
   records: [Frozen<Record>],
-  factor: Int,
+  division: Division,
   min_size: Int,
 ) -> Bool {
   listed.size == groups.size and every row, group in groups {
-    every found in listed[row] { is_true(found, group, groups, records, factor, min_size) }
+    every found in listed[row] { is_true(found, group, groups, records, division, min_size) }
   }
 }
 
@@ -98,7 +98,7 @@ spec fn matches(tally: Tally, records: [Frozen<Record>]) -> Bool {
   tally.rejects == paradox.rejects(records) and tally.passes == paradox.passes(records)
 }
 
-spec fn matches_part(side: Side, records: [Frozen<Record>], within: Int, value: Str) -> Bool {
+spec fn matches_part(side: Side, records: [Frozen<Record>], within: Division, value: Str) -> Bool {
   if side.parts.get(value) is some(tally) {
     matches(tally, with_value(records, within, value))
   } else {
@@ -106,18 +106,23 @@ spec fn matches_part(side: Side, records: [Frozen<Record>], within: Int, value: 
   }
 }
 
-pub spec fn describes(side: Side, records: [Frozen<Record>], within: Int) -> Bool {
+pub spec fn describes(side: Side, records: [Frozen<Record>], within: Division) -> Bool {
   matches(side.total, records) and every value: Text { matches_part(side, records, within, value) }
 }
 
 // The same, but only for the subgroups that `own` has.
-spec fn describes_beside(side: Side, records: [Frozen<Record>], within: Int, own: Side) -> Bool {
+spec fn describes_beside(
+  side: Side,
+  records: [Frozen<Record>],
+  within: Division,
+  own: Side,
+) -> Bool {
   matches(side.total, records) and every value: Text {
     if own.parts.has(value) { matches_part(side, records, within, value) }
   }
 }
 
-pub fn Side.of(records: [Frozen<Record>], within: Size) -> Side {
+pub fn Side.of(records: [Frozen<Record>], within: Division) -> Side {
   claim describes(result, records, within)
 
   var parts = Map<Text, Tally>()
@@ -127,7 +132,7 @@ pub fn Side.of(records: [Frozen<Record>], within: Size) -> Side {
     }
 
     proof paradox.count_one_more(records, at, within)
-    parts.get_or_insert(record.values[within], Tally {}).add(record.outcome)
+    parts.get_or_insert(within.value_of(record.value), Tally {}).add(record.outcome)
   }
 
   Side { total: Tally.of(records), parts }
@@ -304,7 +309,7 @@ proof fn counts_show_reversal(
   own_records: [Frozen<Record>],
   rival: Side,
   rival_records: [Frozen<Record>],
-  within: Int,
+  within: Division,
 ) {
   require describes(own, own_records, within), describes_beside(rival, rival_records, within, own)
   claim if reverses_either_way(own_records, rival_records, within) {
@@ -372,7 +377,7 @@ spec fn are_counted(
   first_records: [Frozen<Record>],
   second: Side,
   second_records: [Frozen<Record>],
-  within: Int,
+  within: Division,
 ) -> Bool {
   matches(first.total, first_records)
     and matches(second.total, second_records)
@@ -391,7 +396,7 @@ proof fn counts_show_extent(
   worse_records: [Frozen<Record>],
   better: Side,
   better_records: [Frozen<Record>],
-  within: Int,
+  within: Division,
   extent: Extent,
   min_size: Int,
 ) {
@@ -452,7 +457,7 @@ proof fn counts_bear_out(
 }
 
 // Returns none if the comparison doesn't reverse. A tie has no direction to reverse.
-fn compare(own: Side, theirs: Side, rival: Rival, within: Size, min_size: Int) -> Reversal? {
+fn compare(own: Side, theirs: Side, rival: Rival, within: Division, min_size: Int) -> Reversal? {
   claim if needs_warning(own, theirs) or needs_warning(theirs, own) { result is not none }
   claim if result is some(found) {
     found.rival == rival and found.within == within and sides_show(found, own, theirs, min_size)
@@ -476,7 +481,7 @@ pub fn between(
   theirs: Side,
   their_records: [Frozen<Record>],
   rival: Rival,
-  within: Size,
+  within: Division,
   min_size: Int,
 ) -> Reversal? {
   proved require describes(own, own_records, within) and describes(theirs, their_records, within)
@@ -495,7 +500,7 @@ pub fn between(
 pub fn is_reversed_within(
   own: [Frozen<Record>],
   rival: [Frozen<Record>],
-  within: Size,
+  within: Division,
   min_size: Int,
 ) -> Bool {
   claim if reverses_either_way(own, rival, within) { result }
@@ -513,18 +518,18 @@ pub fn is_reversed_within(
 // both a reject and a pass. Passing over the other groups keeps a column of serial numbers cheap.
 pub fn is_mixed(tally: Tally) -> Bool { tally.rejects > 0 and tally.passes > 0 }
 
-// A factor within which comparisons are checked, and the whole slice as it divides it.
-pub data Divider { factor: Size, whole: Side }
+// A division within which comparisons are checked, and the whole slice as it divides it.
+pub data Divider { within: Division, whole: Side }
 
-pub fn Divider.of(records: [Frozen<Record>], factor: Size) -> Divider {
-  Divider { factor, whole: Side.of(records, factor) }
+pub fn Divider.of(records: [Frozen<Record>], within: Division) -> Divider {
+  Divider { within, whole: Side.of(records, within) }
 }
 
-spec fn has_rest(listed: [Reversal], within: Int) -> Bool {
+spec fn has_rest(listed: [Reversal], within: Division) -> Bool {
   any found in listed { found.rival is :rest and found.within == within }
 }
 
-spec fn has_group(listed: [Reversal], row: Int, within: Int) -> Bool {
+spec fn has_group(listed: [Reversal], row: Int, within: Division) -> Bool {
   any found in listed {
     found.rival is :group(rival) and rival == row and found.within == within
   }
@@ -536,8 +541,8 @@ pub spec fn is_complete(
   group: Group,
   groups: [Group],
   records: [Frozen<Record>],
-  factor: Int,
-  within: Int,
+  division: Division,
+  within: Division,
 ) -> Bool {
   (every row, rival in groups {
     if reverses_either_way(group.records, rival.records, within) { has_group(listed, row, within) }
@@ -545,7 +550,7 @@ pub spec fn is_complete(
     and if groups.size > 2
         and reverses_either_way(
           group.records,
-          without_value(records, factor, group.value),
+          without_value(records, division, group.value),
           within,
         ) {
           has_rest(listed, within)
@@ -555,7 +560,7 @@ pub spec fn is_complete(
 // A group that may be one side of a reversal.
 data Candidate { row: Size, side: Side }
 
-spec fn are_candidates(candidates: [Candidate], groups: [Group], within: Int) -> Bool {
+spec fn are_candidates(candidates: [Candidate], groups: [Group], within: Division) -> Bool {
   (every candidate in candidates {
     candidate.row < groups.size and describes(candidate.side, groups[candidate.row].records, within)
   })
@@ -566,7 +571,7 @@ spec fn are_candidates(candidates: [Candidate], groups: [Group], within: Int) ->
     }
 }
 
-fn candidates_of(groups: [Group], within: Size) -> List<Candidate> {
+fn candidates_of(groups: [Group], within: Division) -> List<Candidate> {
   claim are_candidates(result, groups, within)
 
   var found = List<Candidate>()
@@ -580,7 +585,12 @@ fn candidates_of(groups: [Group], within: Size) -> List<Candidate> {
 }
 
 // `own`'s reversals against each of `candidates`.
-fn against_each(own: Side, candidates: [Candidate], within: Size, min_size: Int) -> List<Reversal> {
+fn against_each(
+  own: Side,
+  candidates: [Candidate],
+  within: Division,
+  min_size: Int,
+) -> List<Reversal> {
   claim every rival in candidates {
     if needs_warning(own, rival.side) or needs_warning(rival.side, own) {
       has_group(result, rival.row, within)
@@ -602,33 +612,33 @@ fn against_each(own: Side, candidates: [Candidate], within: Size, min_size: Int)
 fn find_within(
   groups: [Group],
   records: [Frozen<Record>],
-  factor: Size,
+  division: Division,
   divider: Divider,
   min_size: Int,
 ) -> List<List<Reversal>> {
-  proved require every group in groups { is_exact(group, records, factor) }
-  proved require describes(divider.whole, records, divider.factor)
-  claim are_true(result, groups, records, factor, min_size)
+  proved require every group in groups { is_exact(group, records, division) }
+  proved require describes(divider.whole, records, divider.within)
+  claim are_true(result, groups, records, division, min_size)
   claim every row, group in groups {
-    is_complete(result[row], group, groups, records, factor, divider.factor)
+    is_complete(result[row], group, groups, records, division, divider.within)
   }
 
-  within = divider.factor
+  within = divider.within
   candidates = candidates_of(groups, within)
   var found = List.filled(groups.size, List<Reversal>())
   prove every row, group in groups {
     if not is_mixed(group.tally) {
-      is_complete(found[row], group, groups, records, factor, within)
+      is_complete(found[row], group, groups, records, division, within)
     }
   } by {
-    unmixed_has_none(group, groups, records, factor, within)
+    unmixed_has_none(group, groups, records, division, within)
   }
 
   for done, own in candidates {
-    invariant are_true(found, groups, records, factor, min_size)
+    invariant are_true(found, groups, records, division, min_size)
     invariant every row, group in groups {
       if not is_mixed(group.tally) or any earlier in candidates[..done] { earlier.row == row } {
-        is_complete(found[row], group, groups, records, factor, within)
+        is_complete(found[row], group, groups, records, division, within)
       }
     }
 
@@ -651,7 +661,7 @@ fn find_within(
     }
 
     prove every reversal in listed {
-      is_true(reversal, group, groups, records, factor, min_size)
+      is_true(reversal, group, groups, records, division, min_size)
     } by {
       if reversal.rival is :group(row) {
         prove every rival in candidates {
@@ -674,12 +684,12 @@ fn find_within(
     // With two groups, the rest is the other one.
     if groups.size > 2 {
       rest = divider.whole.without(own.side)
-      spec rest_records = without_value(records, factor, group.value)
-      proof paradox.rest_adds_up(records, factor, group.value, within, "")
+      spec rest_records = without_value(records, division, group.value)
+      proof paradox.rest_adds_up(records, division, group.value, within, "")
       prove every value: Text {
         if own.side.parts.has(value) { matches_part(rest, rest_records, within, value) }
       } by {
-        paradox.rest_adds_up(records, factor, group.value, within, value)
+        paradox.rest_adds_up(records, division, group.value, within, value)
       }
 
       proof counts_show_reversal(own.side, group.records, rest, rest_records, within)
@@ -689,7 +699,7 @@ fn find_within(
       }
     }
 
-    prove is_complete(listed, group, groups, records, factor, within)
+    prove is_complete(listed, group, groups, records, division, within)
     found[own.row] = listed
   }
 
@@ -700,14 +710,14 @@ proof fn unmixed_has_none(
   group: Group,
   groups: [Group],
   records: [Frozen<Record>],
-  factor: Int,
-  within: Int,
+  division: Division,
+  within: Division,
 ) {
   claim if paradox.rejects(group.records) == 0 or paradox.passes(group.records) == 0 {
-    is_complete([], group, groups, records, factor, within)
+    is_complete([], group, groups, records, division, within)
   }
 
-  paradox.both_sides_are_mixed(group.records, without_value(records, factor, group.value), within)
+  paradox.both_sides_are_mixed(group.records, without_value(records, division, group.value), within)
   prove every rival in groups {
     if reverses_either_way(group.records, rival.records, within) {
       paradox.rejects(group.records) > 0 and paradox.passes(group.records) > 0
@@ -717,36 +727,36 @@ proof fn unmixed_has_none(
   }
 }
 
-// Returns the reversals of each of `groups`, which divide `records` by `factor`.
+// Returns the reversals of each of `groups`, which divide `records` by `division`.
 pub fn find(
   groups: [Group],
   records: [Frozen<Record>],
-  factor: Size,
+  division: Division,
   dividers: [Divider],
   min_size: Int,
 ) -> List<List<Reversal>> {
-  proved require every group in groups { is_exact(group, records, factor) }
-  proved require every divider in dividers { describes(divider.whole, records, divider.factor) }
-  claim are_true(result, groups, records, factor, min_size)
+  proved require every group in groups { is_exact(group, records, division) }
+  proved require every divider in dividers { describes(divider.whole, records, divider.within) }
+  claim are_true(result, groups, records, division, min_size)
   claim every divider in dividers {
     every row, group in groups {
-      divider.factor == factor
-        or is_complete(result[row], group, groups, records, factor, divider.factor)
+      divider.within.factor == division.factor
+        or is_complete(result[row], group, groups, records, division, divider.within)
     }
   }
 
   var found = List.filled(groups.size, List<Reversal>())
   for done, divider in dividers {
-    invariant are_true(found, groups, records, factor, min_size)
+    invariant are_true(found, groups, records, division, min_size)
     invariant every earlier in dividers[..done] {
       every row, group in groups {
-        earlier.factor == factor
-          or is_complete(found[row], group, groups, records, factor, earlier.factor)
+        earlier.within.factor == division.factor
+          or is_complete(found[row], group, groups, records, division, earlier.within)
       }
     }
 
-    if divider.factor == factor { continue }
-    more = find_within(groups, records, factor, divider, min_size)
+    if divider.within.factor == division.factor { continue }
+    more = find_within(groups, records, division, divider, min_size)
     found = List.filled_by(groups.size, row => found[row] + more[row])
   }
 

@@ -5,9 +5,16 @@ import ./samples { Part, Value, paradox, repeated }
 // The reversals of the first factor within the second, as (value, rival, extent).
 fn found_in(lines: [Text]) -> List<(Text, Text, Extent)> {
   dataset = samples.dataset("press,finish", lines)
-  presses = groups.split(dataset.records, 0)
+  (press, finish) = (Division { factor: 0 }, Division { factor: 1 })
+  presses = groups.split(dataset.records, press)
   var found = List<(Text, Text, Extent)>()
-  for row, listed in find(presses, dataset.records, 0, [Divider.of(dataset.records, 1)], 30) {
+  for row, listed in find(
+    presses,
+    dataset.records,
+    press,
+    [Divider.of(dataset.records, finish)],
+    30,
+  ) {
     for reversal in listed {
       found.push((presses[row].value, rival_name(presses, reversal.rival), reversal.extent))
     }
@@ -128,11 +135,12 @@ fn check_against_model(parts: [Part]) -> List<Extent> {
           :rest => part.value(breakdown.factor) != group.value
         })
 
-        for within in 0..3 {
+        for factor in 0..3 {
+          within = Division { factor }
           listed = breakdown.reversals[row].filter(
             found => found.rival == rival and found.within == within
           )
-          if extent_by_model(own, theirs, within) is some(extent) {
+          if extent_by_model(own, theirs, factor) is some(extent) {
             looks_worse = direction(own, theirs) == 1
             expect listed == [Reversal { rival, within, looks_worse, extent }]
             extents.push(extent)

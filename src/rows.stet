@@ -2,7 +2,7 @@
 import printf
 import unicode
 import ./bookmarks { Bookmark }
-import ./groups { has_enough }
+import ./groups { Division, has_enough }
 import ./records { Dataset, Layout }
 import ./slices { Breakdown, Choice, is_reversed }
 import ./tally { Tally, is_worse }
@@ -30,6 +30,24 @@ pub fn factor_name(dataset: Dataset, factor: Size) -> Text {
   printf.replace_control_chars(dataset.factors[factor])
 }
 
+pub fn division_name(dataset: Dataset, division: Division) -> Text {
+  name = factor_name(dataset, division.factor)
+  if division.cut is none { name } else { "{name} range" }
+}
+
+// The name of one of a division's values, such as "night" or ">= 9.5".
+pub fn part_name(cut: Text?, value: Str) -> Text {
+  if cut is some(limit) and value != records.missing {
+    "{value} {value_name(limit)}"
+  } else {
+    value_name(value)
+  }
+}
+
+pub fn group_name(breakdown: Breakdown, position: Size) -> Text {
+  part_name(breakdown.cut, breakdown.groups[position].value)
+}
+
 pub fn of_tally(name: Str, counts: Tally, min_size: Int) -> Row {
   Row { name, tally: counts, is_small: not groups.is_large(counts, min_size) }
 }
@@ -49,7 +67,7 @@ pub spec fn has_counts_and_marks(
 
 pub spec fn stands_for(row: Row, breakdown: Breakdown, position: Int, min_size: Int) -> Bool {
   has_counts_and_marks(row, breakdown, position, min_size)
-    and row.name.ends_with(value_name(breakdown.groups[position].value))
+    and row.name.ends_with(group_name(breakdown, position))
 }
 
 pub spec fn stands_for_step(row: Row, step: Step, min_size: Int) -> Bool {
@@ -59,11 +77,11 @@ pub spec fn stands_for_step(row: Row, step: Step, min_size: Int) -> Bool {
 
 pub fn of_group(breakdown: Breakdown, position: Size, min_size: Int) -> Row {
   claim stands_for(result, breakdown, position, min_size)
-  claim result.name == value_name(breakdown.groups[position].value)
+  claim result.name == group_name(breakdown, position)
 
   group = breakdown.groups[position]
   Row {
-    ..of_tally(value_name(group.value), group.tally, min_size),
+    ..of_tally(group_name(breakdown, position), group.tally, min_size),
     is_warned: not breakdown.reversals[position].is_empty(),
   }
 }

@@ -1,5 +1,5 @@
 // A slice of the records, with its remaining factors ranked.
-import ./groups { Group }
+import ./groups { Division, Group }
 import ./records { Dataset, Record, Records }
 import ./reversals { Divider, Reversal }
 import ./separation { Separation, is_sharper }
@@ -14,10 +14,13 @@ pub data Choice { factor: Size, value: Text }
 // `reversals` has a list for each of them.
 pub data Breakdown {
   factor: Size,
+  cut: Text?,
   groups: List<Group>,
   separation: Separation,
   reversals: List<List<Reversal>>,
 }
+
+pub fn Breakdown.division(self) -> Division { Division { factor: @factor, cut: @cut } }
 
 // `ranking` has each factor that `choices` leaves free, the sharpest first.
 pub data Analysis { choices: List<Choice>, total: Tally, ranking: List<Breakdown> }
@@ -34,7 +37,7 @@ spec fn is_measured(breakdown: Breakdown, min_size: Int) -> Bool {
   )
 }
 
-spec fn warns_within(breakdown: Breakdown, records: [Frozen<Record>], within: Int) -> Bool {
+spec fn warns_within(breakdown: Breakdown, records: [Frozen<Record>], within: Division) -> Bool {
   opaque
   breakdown.reversals.size == breakdown.groups.size and every row, group in breakdown.groups {
     reversals.is_complete(
@@ -42,7 +45,7 @@ spec fn warns_within(breakdown: Breakdown, records: [Frozen<Record>], within: In
       group,
       breakdown.groups,
       records,
-      breakdown.factor,
+      breakdown.division(),
       within,
     )
   }
@@ -50,7 +53,7 @@ spec fn warns_within(breakdown: Breakdown, records: [Frozen<Record>], within: In
 
 spec fn warns_truly(breakdown: Breakdown, records: [Frozen<Record>], min_size: Int) -> Bool {
   opaque
-  reversals.are_true(breakdown.reversals, breakdown.groups, records, breakdown.factor, min_size)
+  reversals.are_true(breakdown.reversals, breakdown.groups, records, breakdown.division(), min_size)
 }
 
 spec fn has_no_repeats(ranking: [Breakdown]) -> Bool {
@@ -88,28 +91,36 @@ fn is_chosen(record: Record, choices: [Choice]) -> Bool {
 
 fn break_down(
   members: [Frozen<Record>],
-  factor: Size,
+  division: Division,
   dividers: [Divider],
   min_size: MinSize,
 ) -> Breakdown {
   proved require every divider in dividers {
-    reversals.describes(divider.whole, members, divider.factor)
+    reversals.describes(divider.whole, members, divider.within)
   }
 
-  claim result.factor == factor and is_breakdown(result, members, min_size)
+  claim result.division() == division and is_breakdown(result, members, min_size)
   claim every divider in dividers {
-    divider.factor == factor or warns_within(result, members, divider.factor)
+    divider.within.factor == division.factor or warns_within(result, members, divider.within)
   }
 
-  var parts = groups.split(members, factor)
+  var parts = groups.split(members, division)
   groups.sort_worst_first(edit parts, min_size)
   sharpness = separation.measure(parts.map(group => group.tally), min_size)
-  found = reversals.find(parts, members, factor, dividers, min_size)
-  Breakdown { factor, groups: parts, separation: sharpness, reversals: found }
+  found = reversals.find(parts, members, division, dividers, min_size)
+  Breakdown {
+    factor: division.factor,
+    cut: division.cut,
+    groups: parts,
+    separation: sharpness,
+    reversals: found,
+  }
 }
 
 pub spec fn has_choices(record: Record, choices: [Choice]) -> Bool {
-  every choice in choices { groups.has_value(record, choice.factor, choice.value) }
+  every choice in choices {
+    groups.has_value(record, Division { factor: choice.factor }, choice.value)
+  }
 }
 
 // The records that have every chosen value.
@@ -127,13 +138,13 @@ pub fn members_of(dataset: Dataset, choices: [Choice]) -> Records {
 pub proof fn narrows(dataset: Dataset, choices: [Choice], choice: Choice) {
   claim identical(
     slice_of(dataset, choices + [choice]),
-    groups.with_value(slice_of(dataset, choices), choice.factor, choice.value),
+    groups.with_value(slice_of(dataset, choices), Division { factor: choice.factor }, choice.value),
   )
 
   filter_twice(
     dataset.records,
     record => has_choices(record.value, choices),
-    record => groups.has_value(record.value, choice.factor, choice.value),
+    record => groups.has_value(record.value, Division { factor: choice.factor }, choice.value),
     record => has_choices(record.value, choices + [choice]),
   )
 }
@@ -151,7 +162,7 @@ proof fn filter_twice<T: Exact>(
 // All that's claimed of one factor in the ranking of these records, but for the reversals that it
 // mustn't miss.
 pub spec fn is_breakdown(breakdown: Breakdown, inside: [Frozen<Record>], min_size: Int) -> Bool {
-  groups.divide(breakdown.groups, inside, breakdown.factor)
+  groups.divide(breakdown.groups, inside, breakdown.division())
     and groups.are_worst_first(breakdown.groups, min_size)
     and is_measured(breakdown, min_size)
     and breakdown.reversals.size == breakdown.groups.size
@@ -173,7 +184,7 @@ pub spec fn is_analysis(analysis: Analysis, dataset: Dataset, min_size: Int) -> 
       breakdown.factor < dataset.factors.size
         and is_breakdown(breakdown, inside, min_size)
         and every other in analysis.ranking {
-          other.factor == breakdown.factor or warns_within(breakdown, inside, other.factor)
+          other.factor == breakdown.factor or warns_within(breakdown, inside, other.division())
         }
     }
 }
@@ -189,13 +200,14 @@ pub fn analyze(dataset: Dataset, choices: [Choice], min_size: MinSize) -> Analys
     .filter(factor => not choices.any(choice => choice.factor == factor))
 
   // A factor that has been chosen has one value here, so nothing can reverse within it.
-  dividers = free_factors.map(factor => Divider.of(members, factor))
-  var ranking = free_factors.map(factor => break_down(members, factor, dividers, min_size))
+  dividers = free_factors.map(factor => Divider.of(members, Division { factor }))
+  var ranking =
+    free_factors.map(factor => break_down(members, Division { factor }, dividers, min_size))
   prove every breakdown in ranking { is_breakdown(breakdown, inside, min_size) }
   prove every breakdown in ranking { free_factors.has(breakdown.factor) }
   prove every breakdown in ranking {
     every other in free_factors {
-      other == breakdown.factor or warns_within(breakdown, inside, other)
+      other == breakdown.factor or warns_within(breakdown, inside, Division { factor: other })
     }
   }
 

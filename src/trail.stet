@@ -72,7 +72,11 @@ pub fn Trail.descend(edit self, factor_row: Size, value_row: Size) {
   spec group = breakdown.groups[value_row]
   spec choice = Choice { factor: breakdown.factor, value: group.value }
   proof slices.narrows(@dataset.value, @current.choices, choice)
-  prove groups.is_exact(group, slices.slice_of(@dataset.value, @current.choices), breakdown.factor)
+  prove groups.is_exact(
+    group,
+    slices.slice_of(@dataset.value, @current.choices),
+    breakdown.division(),
+  )
 
   // So the group's records are just those of the new slice.
   prove identical(group.records[..], slices.slice_of(@dataset.value, inner.choices))
@@ -165,7 +169,7 @@ proof fn next_is_offered(
 
   spec choice = choices[depth]
   prove any record in slices.slice_of(dataset, analysis.choices) {
-    groups.has_value(record.value, choice.factor, choice.value)
+    groups.has_value(record.value, groups.Division { factor: choice.factor }, choice.value)
   }
 
   prove any breakdown in analysis.ranking { breakdown.factor == choice.factor }

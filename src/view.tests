@@ -4,6 +4,7 @@ import random
 import system { FakeDisk }
 import ./app { Source }
 import ./bookmarks { Condition }
+import ./groups { Division }
 import ./records { Dataset, Layout }
 import ./reversals { Side }
 import ./samples { Part, repeated, row_text, small_min_size }
@@ -310,7 +311,7 @@ fn Place.factor_lines(self, rank: Size) -> List<Text> {
 
   found = breakdown.reversals.flat_map(listed => listed)
   if found.is_empty() { return [heading] }
-  others = names.filter(name => found.any(reversal => names[reversal.within] == name))
+  others = names.filter(name => found.any(reversal => names[reversal.within.factor] == name))
   caveat = if found.all(reversal => reversal.extent is :everywhere_thin | :where_known_thin) {
     " (on few records)"
   } else {
@@ -328,8 +329,9 @@ fn Place.lines_against(self, others: [Place]) -> List<Text> {
   for other in others {
     (own, theirs) =
       (slices.members_of(@dataset(), @choices), slices.members_of(@dataset(), other.choices))
-    for within in 0..3 {
-      if (@choices + other.choices).any(choice => choice.factor == within) { continue }
+    for factor in 0..3 {
+      if (@choices + other.choices).any(choice => choice.factor == factor) { continue }
+      within = Division { factor }
       (own_side, their_side) = (Side.of(own, within), Side.of(theirs, within))
       reversal = reversals.between(own_side, own, their_side, theirs, :rest, within, small_min_size)
         else continue

@@ -1,4 +1,5 @@
 // Puts a reversal into words, and lists the counts that show it.
+import ./groups { Division }
 import ./paradox { reverses_either_way }
 import ./records { Dataset, Record }
 import ./reversals { Reversal }
@@ -54,7 +55,7 @@ pub fn summary(dataset: Dataset, breakdown: Breakdown) -> Text? {
   claim (result is none) == every listed in breakdown.reversals { listed.is_empty() }
   claim if result is some(line) { line.starts_with("! A comparison reverses within ") }
 
-  var others = List<Size>(), is_thin = true
+  var others = List<Division>(), is_thin = true
   for listed in breakdown.reversals {
     for reversal in listed {
       others.push_unique(reversal.within)
@@ -72,14 +73,16 @@ pub fn count_line(dataset: Dataset, thin: [Reversal]) -> Text {
   claim result.starts_with("! {thin.size} reversals within ")
     and result.ends_with(" (on few records).")
 
-  var others = List<Size>()
+  var others = List<Division>()
   for reversal in thin { others.push_unique(reversal.within) }
   "! {thin.size} reversals {within_each(dataset, others)}{caveat(true)}."
 }
 
-// Names the factors in the file's order.
-fn within_each(dataset: Dataset, factors: [Size]) -> Text {
-  names = factors.sorted().map(factor => rows.factor_name(dataset, factor))
+// Names the factors in the file's order, with a range just after its factor.
+fn within_each(dataset: Dataset, divisions: [Division]) -> Text {
+  names = divisions
+    .sorted_by(division => (division.factor, division.cut is not none))
+    .map(division => rows.division_name(dataset, division))
   "within {names.join(", and within ")}"
 }
 
@@ -102,17 +105,17 @@ fn Warning.rival_records(self, breakdown: Breakdown) -> List<Frozen<Record>> {
 
 fn Warning.names(self, breakdown: Breakdown) -> (Text, Text) {
   rival: Text = match @reversal.rival {
-    :group(row) => rows.value_name(breakdown.groups[row].value)
+    :group(row) => rows.group_name(breakdown, row)
     :rest => "the rest"
   }
 
-  (rows.value_name(breakdown.groups[@row].value), rival)
+  (rows.group_name(breakdown, @row), rival)
 }
 
 pub fn Warning.sentence(self, dataset: Dataset, breakdown: Breakdown) -> Text {
-  spec own_name = rows.value_name(breakdown.groups[@row].value)
+  spec own_name = rows.group_name(breakdown, @row)
   spec rival_name = if @reversal.rival is :group(row) {
-    rows.value_name(breakdown.groups[row].value)
+    rows.group_name(breakdown, row)
   } else {
     Text("the rest")
   }
@@ -124,7 +127,7 @@ pub fn Warning.sentence(self, dataset: Dataset, breakdown: Breakdown) -> Text {
 }
 
 pub fn sentence(dataset: Dataset, own_name: Str, rival_name: Str, reversal: Reversal) -> Text {
-  spec within_name = rows.factor_name(dataset, reversal.within)
+  spec within_name = rows.division_name(dataset, reversal.within)
 
   // It names the two sides and the other factor, and points the way that the reversal does.
   claim result.starts_with(
@@ -153,7 +156,7 @@ pub fn sentence(dataset: Dataset, own_name: Str, rival_name: Str, reversal: Reve
 
   (overall, inside) = if reversal.looks_worse { ("worse", "better") } else { ("better", "worse") }
 
-  within = rows.factor_name(dataset, reversal.within)
+  within = rows.division_name(dataset, reversal.within)
   ending = match reversal.extent {
     :everywhere | :everywhere_thin => "is {inside} within every {within} they share"
     :where_known | :where_known_thin => "is {inside} within every known {within} they share"
@@ -173,21 +176,22 @@ pub fn Warning.table(self, analysis: Analysis, breakdown: Breakdown, min_size: I
   ]
 
   within = @reversal.within
-  others = mixed_factors(analysis).filter(factor => factor != breakdown.factor and factor != within)
-  own_parts = own.group_by(record => record.values[within])
-  rival_parts = rival.group_by(record => record.values[within])
+  others =
+    mixed_factors(analysis).filter(other => other.factor != breakdown.factor and other != within)
+  own_parts = own.group_by(record => within.value_of(record.value))
+  rival_parts = rival.group_by(record => within.value_of(record.value))
   var compared = Set<Text>()
   for value in own_parts.keys().sorted() {
     own_part = own_parts.get(value) else panic("it's one of the keys")
     rival_part = rival_parts.get(value) else continue
     if not reversals.are_comparable(Tally.of(own_part), Tally.of(rival_part)) { continue }
     compared.add(value)
-    place = "Within {rows.value_name(value)}"
+    place = "Within {rows.part_name(within.cut, value)}"
     sections.push(Section.of(place, own_part, rival_part, others, min_size))
   }
 
-  own_left = own.filter(record => not compared.has(record.values[within]))
-  rival_left = rival.filter(record => not compared.has(record.values[within]))
+  own_left = own.filter(record => not compared.has(within.value_of(record.value)))
+  rival_left = rival.filter(record => not compared.has(within.value_of(record.value)))
   sections.push(Section.of("Elsewhere", own_left, rival_left, others, min_size))
 
   (own_name, rival_name) = @names(breakdown)
@@ -211,23 +215,23 @@ fn Section.of(
   place: Str,
   own: [Frozen<Record>],
   rival: [Frozen<Record>],
-  others: [Size],
+  others: [Division],
   min_size: Int,
 ) -> Section {
-  claim every factor in others {
-    if reverses_either_way(own, rival, factor) { result.is_warned }
+  claim every other in others {
+    if reverses_either_way(own, rival, other) { result.is_warned }
   }
 
-  is_warned = others.any(factor => reversals.is_reversed_within(own, rival, factor, min_size))
+  is_warned = others.any(other => reversals.is_reversed_within(own, rival, other, min_size))
   Section { place, own: Tally.of(own), rival: Tally.of(rival), is_warned }
 }
 
 // Nothing reverses within a factor unless one of its values has both a reject and a pass. Passing
 // over the others keeps a column of serial numbers cheap.
-fn mixed_factors(analysis: Analysis) -> List<Size> {
+fn mixed_factors(analysis: Analysis) -> List<Division> {
   analysis.ranking.filter_map(breakdown => {
     if breakdown.groups.any(group => reversals.is_mixed(group.tally)) {
-      breakdown.factor
+      breakdown.division()
     } else {
       none
     }

@@ -45,7 +45,7 @@ test "the rest is every other value together" {
 
 // The counts that a warning's table should list, worked out from the parts.
 fn table_by_model(parts: [Part], breakdown: Breakdown, warning: Warning) -> List<Tally> {
-  (factor, within) = (breakdown.factor, warning.reversal.within)
+  (factor, within) = (breakdown.factor, warning.reversal.within.factor)
   own = parts.filter(part => part.value(factor) == breakdown.groups[warning.row].value)
   theirs = parts.filter(part => match warning.reversal.rival {
     :group(row) => part.value(factor) == breakdown.groups[row].value
@@ -109,8 +109,8 @@ test "a subgroup's comparison is marked if it reverses again within a third fact
   ])
   analysis = slices.analyze(dataset, [], 30)
   breakdown = analysis.ranking.first_where(each_one => each_one.factor == 0) else panic("no press")
-  warning =
-    of_factor(breakdown).first_where(found => found.reversal.within == 1) else panic("no warning")
+  warning = of_factor(breakdown).first_where(found => found.reversal.within.factor == 1)
+    else panic("no warning")
   expect warning.table(analysis, breakdown, 30).filter(row => row.is_warned).map(row => row.name)
     == ["Overall: new", "Overall: old", "Within chrome: new", "Within chrome: old"]
 }
@@ -142,7 +142,7 @@ test "a subgroup's rows are marked just if its own slice warns about them" {
         (own, rival) = (breakdown.groups[warning.row].value, breakdown.groups[rival_row].value)
         table_rows = warning.table(analysis, breakdown, 3)
         for value in Value.all {
-          subgroup = slices.Choice { factor: warning.reversal.within, value: value.text }
+          subgroup = slices.Choice { factor: warning.reversal.within.factor, value: value.text }
           is_due = is_warned_inside(dataset, subgroup, breakdown.factor, own, rival)
           place = "Within {rows.value_name(value.text)}:"
           expect table_rows.count(row => row.name.starts_with(place) and row.is_warned)
