@@ -122,3 +122,18 @@ pub fn row_text(name: Str, parts: [Part], is_warned: Bool) -> Text {
   if counted.no_result > 0 { cells.push("{counted.no_result}") }
   cells.join(" ")
 }
+
+// The G statistic as the textbooks give it, from each cell's count and its expected count.
+pub fn g_by_model(tallies: [Tally]) -> F64 {
+  rate = F64(tallies.sum(tally => tally.rejects)) / F64(tallies.sum(tally => tally.inspected()))
+  var sum = 0.0
+  for tally in tallies {
+    for (count, share) in [(tally.rejects, rate), (tally.passes, 1.0 - rate)] {
+      if count > 0 {
+        sum += 2.0 * F64(count) * (F64(count) / (F64(tally.inspected()) * share)).ln()
+      }
+    }
+  }
+
+  sum
+}

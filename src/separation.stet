@@ -63,7 +63,7 @@ fn measure_all(tallies: [Tally]) -> Separation {
 }
 
 // How mixed the results are, as -2 times their log likelihood. It's 0 if they're all the same.
-fn deviance(tally: Tally) -> F64 {
+pub fn deviance(tally: Tally) -> F64 {
   surprise(tally.rejects, tally.inspected()) + surprise(tally.passes, tally.inspected())
 }
 

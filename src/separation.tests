@@ -1,4 +1,5 @@
 import random
+import ./samples { g_by_model }
 
 fn counts(rejects: Size, inspected: Size) -> Tally {
   Tally { rejects, passes: inspected - rejects }
@@ -49,21 +50,6 @@ test "a factor that makes no difference seldom seems to, however many values it 
 test "a perfect division scores nearly 100" {
   halves = [counts(500, 500), counts(0, 500)]
   expect measure(halves, 30).describe(counts(500, 1000)) == "separation 99.7"
-}
-
-// The G statistic as the textbooks give it, from each cell's count and its expected count.
-fn g_by_model(tallies: [Tally]) -> F64 {
-  rate = F64(tallies.sum(tally => tally.rejects)) / F64(tallies.sum(tally => tally.inspected()))
-  var sum = 0.0
-  for tally in tallies {
-    for (count, share) in [(tally.rejects, rate), (tally.passes, 1.0 - rate)] {
-      if count > 0 {
-        sum += 2.0 * F64(count) * (F64(count) / (F64(tally.inspected()) * share)).ln()
-      }
-    }
-  }
-
-  sum
 }
 
 // Groups of these sizes, where each record is as likely as any other to be one of the rejects.
