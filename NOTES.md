@@ -60,7 +60,7 @@
 - The separator may be a comma, a semicolon, a tab or a bar.
 - What chance would reach comes from the chi-squared formula if every large group expects ten rejects
   and ten passes. Otherwise it comes from 399 shuffles of the results, which are always the same ones.
-  A cut that was the best of several always goes by shuffles, and each shuffle gets its own best cut.
+  A cut that was the best of several always goes by 999 shuffles, and each of them gets its own best cut.
 - Values are listed worst first, with the small ones last. Factors that tie keep the file's order.
 - A range is rounded outward, and a rate that would round to 0% or 100% is "<0.1%" or ">99.9%".
 - A bookmark holds columns, values and bounds, not counts. If the records no longer have its slice,

@@ -18,6 +18,9 @@ const min_expected = 10
 const shuffle_count = 399
 const shuffle_seed = 0
 
+// With only as many shuffles as that, chance gets past some cuts' allowance one time in fourteen.
+const cut_shuffle_count = 999
+
 // A shuffle's gain may equal the real one, and rounding mustn't put the real one ahead.
 const rounding_margin = 1e-9
 
@@ -38,17 +41,21 @@ pub spec fn is_sharper(first: Separation, second: Separation) -> Bool {
   }
 }
 
-pub fn measure(tallies: [Tally], min_size: Int) -> Separation {
+// How many results a cut leaves on each side.
+pub data Sides { below: Int, above: Int }
+
+// If the groups are the rows of a cut, `tried` has the cuts that it was the best of, lowest first.
+pub fn measure(tallies: [Tally], min_size: Int, tried: [Sides] = []) -> Separation {
   spec large = tallies.filter(tally => tally.rejects + tally.passes >= min_size)
 
-  // The answer is worked out from the large groups and nothing else.
-  claim identical(result, measure_all(large))
+  // The answer is worked out from the large groups, the cuts that were tried and nothing else.
+  claim identical(result, measure_all(large, tried))
   claim (result is :too_few_groups) == (large.size < 2)
 
-  measure_all(tallies.filter(tally => is_large(tally, min_size)))
+  measure_all(tallies.filter(tally => is_large(tally, min_size)), tried)
 }
 
-fn measure_all(tallies: [Tally]) -> Separation {
+fn measure_all(tallies: [Tally], tried: [Sides]) -> Separation {
   if tallies.size < 2 { return :too_few_groups }
 
   total = Tally {
@@ -59,12 +66,20 @@ fn measure_all(tallies: [Tally]) -> Separation {
   if total.rejects == 0 or total.passes == 0 { return :all_alike }
 
   gain = deviance(total) - tallies.sum(tally => deviance(tally))
-  :measured(gain - chance_gain(tallies, total))
+  allowance = if tried.size > 1 {
+    chance_gain_of_best(tried, total)
+  } else {
+    chance_gain(tallies, total)
+  }
+
+  :measured(gain - allowance)
 }
 
 // How mixed the results are, as -2 times their log likelihood. It's 0 if they're all the same.
-pub fn deviance(tally: Tally) -> F64 {
-  surprise(tally.rejects, tally.inspected()) + surprise(tally.passes, tally.inspected())
+pub fn deviance(tally: Tally) -> F64 { deviance_of(tally.rejects, tally.inspected()) }
+
+fn deviance_of(count: Int, size: Int) -> F64 {
+  surprise(count, size) + surprise(size - count, size)
 }
 
 fn surprise(count: Int, size: Int) -> F64 {
@@ -104,32 +119,74 @@ fn chance_gain_by_formula(tallies: [Tally], total: Tally) -> F64 {
 fn chance_gain_by_shuffling(tallies: [Tally], total: Tally) -> F64 {
   // The groups come worst first, and the allowance mustn't depend on which is the worst.
   sizes = tallies.map(tally => tally.inspected()).sorted()
+  shuffled_gain(sizes, total, shuffle_count, dealt => {
+    var gain = deviance(total)
+    for group, count in dealt {
+      if count > 0 { gain -= deviance_of(count, sizes[group]) }
+    }
+
+    gain
+  })
+}
+
+// Each shuffle gets its own best cut, just as the real results did.
+fn chance_gain_of_best(tried: [Sides], total: Tally) -> F64 {
+  // The results are dealt to the stretches between the cuts, and last to the missing value. That
+  // has none if its group is small, since `total` leaves it out.
+  known_size = tried[0].below + tried[0].above
+  missing_size = total.inspected() - known_size
+  var sizes: List<Int> = [tried[0].below]
+  for at in 1..tried.size { sizes.push(tried[at].below - tried[at - 1].below) }
+  sizes += [tried[tried.size - 1].above, missing_size]
+
+  // There may be 100,000 cuts in each shuffle, so n ln n is looked up.
+  terms = List.filled_by(known_size + 1, n => if n == 0 { 0.0 } else { F64(n) * F64(n).ln() })
+  shuffled_gain(sizes, total, cut_shuffle_count, dealt => {
+    in_missing = dealt[dealt.size - 1]
+    in_known = dealt.sum() - in_missing
+    var in_below = 0, least = F64.infinity(), best = (tried[0], 0)
+    for at, cut in tried {
+      in_below += dealt[at]
+      left = half_deviance(terms, in_below, cut.below)
+        + half_deviance(terms, in_known - in_below, cut.above)
+      if left < least { (least, best) = (left, (cut, in_below)) }
+    }
+
+    // Those terms round more coarsely than `rounding_margin` allows, so the gain doesn't use them.
+    (cut, count) = best
+    deviance(total)
+      - deviance_of(count, cut.below)
+      - deviance_of(in_known - count, cut.above)
+      - deviance_of(in_missing, missing_size)
+  })
+}
+
+fn half_deviance(terms: [F64], count: Int, size: Int) -> F64 {
+  terms[size] - terms[count] - terms[size - count]
+}
+
+// Deals the results at random to groups of these sizes, many times over, and returns the gain that
+// one deal in twenty exceeds.
+fn shuffled_gain(sizes: [Int], total: Tally, deal_count: Int, gain_by: fn([Int]) -> F64) -> F64 {
   var group_of_record = List<Size>()
   for group, size in sizes { group_of_record.grow_by(size, group) }
 
   // Rejects and passes count alike in the gain, so it's enough to deal out the rarer kind.
   rarer = min(total.rejects, total.passes)
   var rng = random.new(shuffle_seed), gains = List<F64>()
-  for _ in 0..shuffle_count {
+  for _ in 0..deal_count {
     var dealt = List.filled(sizes.size, 0)
     for drawn in 0..rarer {
       group_of_record.swap(drawn, rng.between(drawn, group_of_record.size - 1))
       dealt[group_of_record[drawn]] += 1
     }
 
-    var gain = deviance(total)
-    for group, count in dealt {
-      if count > 0 {
-        gain -= deviance(Tally { rejects: count, passes: sizes[group] - count })
-      }
-    }
-
-    gains.push(gain)
+    gains.push(gain_by(dealt))
   }
 
   // If the real results are just one more shuffle, they're above this one time in twenty.
   gains.sort_by(gain => -gain)
-  gains[(shuffle_count + 1) / 20 - 1] + rounding_margin * deviance(total)
+  gains[(deal_count + 1) / 20 - 1] + rounding_margin * deviance(total)
 }
 
 // Sorting by this puts the sharpest first.

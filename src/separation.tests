@@ -92,6 +92,52 @@ test "chance reaches the allowance about one time in twenty, whatever the groups
   expect reached >= 20 and passed <= 90
 }
 
+fn together(tallies: [Tally]) -> Tally {
+  counts(tallies.sum(tally => tally.rejects), tallies.sum(tally => tally.inspected()))
+}
+
+// The rows of the best cut between these stretches. The last tally is the missing value's.
+fn best_rows(tallies: [Tally]) -> List<Tally> {
+  last = tallies.size - 1
+  ways: List<List<Tally>> = List.filled_by(last - 1, at => {
+    [together(tallies[..at + 1]), together(tallies[at + 1..last]), tallies[last]]
+  })
+
+  ways.max_by(rows => g_by_model(rows)) else panic("there's a cut")
+}
+
+test "the best of many cuts reaches its allowance about one time in twenty" {
+  stretch_count = each(3, 40)
+  per_thousand = each(3, 60, 500, 980)
+  var rng = random.new(10), sizes = List<Int>()
+  for _ in 0..stretch_count { sizes.push(rng.between(30, 90)) }
+  tried = List.filled_by(stretch_count - 1, at => Sides {
+    below: sizes[..at + 1].sum(),
+    above: sizes[at + 1..].sum(),
+  })
+
+  sizes.push(each(0, 500))
+  rejects = max(sizes.sum() * per_thousand / 1000, 1)
+
+  sample = best_rows(by_chance(sizes, rejects, edit rng))
+  :measured(gain) = measure(sample, 30, tried) else panic("it wasn't measured")
+  allowance = g_by_model(sample) - gain
+  var reached = 0, passed = 0
+  for _ in 0..1000 {
+    g = g_by_model(best_rows(by_chance(sizes, rejects, edit rng)))
+    reached += Int(g > allowance - 0.0001)
+    passed += Int(g > allowance + 0.0001)
+  }
+
+  expect reached >= 20 and passed <= 90
+}
+
+test "a small group of missing values has no effect on a cut's separation" (rejects: samples.Few) {
+  sides: List<Tally> = [counts(20, 40), counts(3, 80)]
+  tried = [Sides { below: 40, above: 80 }, Sides { below: 80, above: 40 }]
+  expect measure(sides + [counts(rejects, 29)], 30, tried) == measure(sides, 30, tried)
+}
+
 test "a result that chance always gives is put down to chance, wherever it falls" {
   var tallies = List.filled(each(2, 7, 50), counts(0, 30))
   for position in 0..tallies.size {
