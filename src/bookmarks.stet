@@ -1,10 +1,11 @@
 // Bookmarks name their slices by column and value, so they still work when the records are updated.
 import json { Json }
+import ./order { Bound }
 import ./records { Dataset }
 import ./slices { Choice }
 
-// The missing value is the empty text.
-pub data Condition { column: Text, value: Text }
+// The missing value is the empty text. With a bound, it's all the values on that side of `value`.
+pub data Condition { column: Text, value: Text, bound: Bound? = none }
 
 // The conditions are in the order in which they were chosen.
 pub data Bookmark { conditions: List<Condition> }
@@ -12,12 +13,13 @@ pub data Bookmark { conditions: List<Condition> }
 data Saved { bookmarks: List<Bookmark> }
 Saved is Json { is_saved = true }
 
-// Each condition has the column and the value of the choice in the same place.
+// Each condition has the column, the value and the bound of the choice in the same place.
 pub spec fn name_choices(conditions: [Condition], dataset: Dataset, choices: [Choice]) -> Bool {
   conditions.size == choices.size and every at, choice in choices {
     choice.factor < dataset.factors.size
       and records.is_same_name(dataset.factors[choice.factor], conditions[at].column)
       and choice.value == conditions[at].value
+      and choice.bound == conditions[at].bound
   }
 }
 
@@ -28,6 +30,7 @@ pub fn Bookmark.of(dataset: Dataset, choices: [Choice]) -> Bookmark {
     conditions: choices.map(choice => Condition {
       column: dataset.factors[choice.factor],
       value: choice.value,
+      bound: choice.bound,
     }),
   }
 }
@@ -36,7 +39,9 @@ pub fn Bookmark.of(dataset: Dataset, choices: [Choice]) -> Bookmark {
 spec fn includes(first: Bookmark, second: Bookmark) -> Bool {
   every wanted in second.conditions {
     any own in first.conditions {
-      own.value == wanted.value and records.is_same_name(own.column, wanted.column)
+      own.value == wanted.value
+        and own.bound == wanted.bound
+        and records.is_same_name(own.column, wanted.column)
     }
   }
 }
@@ -56,7 +61,9 @@ pub spec fn only_sets(was: [Bookmark], now: [Bookmark], slice: Bookmark, is_want
 // A column's name matches whatever its case, as it does when the bookmark is followed.
 fn Bookmark.has(self, condition: Condition) -> Bool {
   @conditions.any(
-    own => own.value == condition.value and records.same_name(own.column, condition.column)
+    own => own.value == condition.value
+      and own.bound == condition.bound
+      and records.same_name(own.column, condition.column)
   )
 }
 

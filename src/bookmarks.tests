@@ -15,3 +15,19 @@ test "a slice has one bookmark, whichever way it was reached" {
 test "bookmarks read back as they were saved" (marks: List<Bookmark>) {
   expect decode(encode(marks)) == marks
 }
+
+test "a bookmark with no bound is read and written as it was before there were bounds" {
+  old_file = `{"bookmarks":[{"conditions":[{"column":"lot","value":"A"}]}]}`
+  expect decode(old_file) == [Bookmark { conditions: [lot] }]
+  expect encode(decode(old_file)) == json.pretty(old_file) + "\n"
+}
+
+test "a value and each side of it are different slices" {
+  var marks = List<Bookmark>()
+  bounds: List<Bound?> = [none, :below, :at_least]
+  for bound in bounds {
+    set(edit marks, Bookmark { conditions: [Condition { column: "n", value: "1", bound }] }, true)
+  }
+
+  expect marks.size == 3
+}

@@ -29,7 +29,7 @@ fn Counted.of(way: Trail) -> Counted {
 }
 
 fn is_free(way: Trail, factor: Int) -> Bool {
-  factor < way.dataset.factors.size and way.current.choices.all(choice => choice.factor != factor)
+  factor < way.dataset.factors.size and way.current.choices.all(choice => not choice.fixes(factor))
 }
 
 fn name_of(way: Trail) -> Text {
@@ -52,8 +52,10 @@ spec fn is_about(warning: Warning, own: Trail, rival: Trail) -> Bool {
 // There's a warning for each factor that neither slice fixes, if they reverse within it.
 pub spec fn has_all(listed: [Warning], own: Trail, rival: Trail) -> Bool {
   every within in 0..own.dataset.factors.size {
-    if (every choice in own.current.choices { choice.factor != within })
-        and (every choice in rival.current.choices { choice.factor != within })
+    if (every choice in own.current.choices { choice.factor != within or choice.bound is not none })
+        and (every choice in rival.current.choices {
+          choice.factor != within or choice.bound is not none
+        })
         and within < rival.dataset.factors.size
         and reverses_either_way(records_of(own), records_of(rival), Division { factor: within }) {
       any warning in listed {

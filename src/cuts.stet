@@ -2,7 +2,7 @@
 import ./groups { is_large }
 import ./order
 import ./records { Record, Records, missing }
-import ./separation { deviance }
+import ./separation { Sides, deviance }
 import ./tally { Tally }
 
 // Rounding moves a deviance by less than this for each record.
@@ -10,6 +10,10 @@ const rounding_per_record = 4e-15
 
 // `above` counts the records at `value` too.
 pub data Cut { value: Text, below: Tally, above: Tally }
+
+pub fn Cut.sides(self) -> Sides {
+  Sides { below: @below.inspected(), above: @above.inspected() }
+}
 
 // The records that have a value, lowest first.
 fn in_order(records: [Frozen<Record>], factor: Size) -> Records {

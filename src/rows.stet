@@ -3,6 +3,7 @@ import printf
 import unicode
 import ./bookmarks { Bookmark }
 import ./groups { Division, has_enough }
+import ./order { Bound }
 import ./records { Dataset, Layout }
 import ./slices { Breakdown, Choice, is_reversed }
 import ./tally { Tally, is_worse }
@@ -93,16 +94,18 @@ pub fn of_breakdown(breakdown: Breakdown, min_size: Int) -> List<Row> {
   List.filled_by(breakdown.groups.size, position => of_group(breakdown, position, min_size))
 }
 
+fn condition_name(column: Str, bound: Bound?, value: Str) -> Text {
+  "{printf.replace_control_chars(column)} {bound?.sign else "="} {value_name(value)}"
+}
+
 pub fn choice_name(dataset: Dataset, choice: Choice) -> Text {
-  "{factor_name(dataset, choice.factor)} = {value_name(choice.value)}"
+  condition_name(dataset.factors[choice.factor], choice.bound, choice.value)
 }
 
 pub fn bookmark_name(bookmark: Bookmark) -> Text {
   if bookmark.conditions.is_empty() { return all_name }
   bookmark.conditions
-    .map(
-      condition => "{printf.replace_control_chars(condition.column)} = {value_name(condition.value)}"
-    )
+    .map(condition => condition_name(condition.column, condition.bound, condition.value))
     .join(" and ")
 }
 
@@ -204,9 +207,13 @@ pub fn extremes(breakdown: Breakdown, min_size: Int) -> List<Row> {
 pub fn heading(dataset: Dataset, analysis: slices.Analysis, rank: Size) -> Text {
   breakdown = analysis.ranking[rank]
   place = if breakdown.separation is :too_few_groups { "-" } else { "{rank + 1}." }
-  value_count = breakdown.groups.size.with_noun("value", "values")
+  parts: Text = match breakdown.cut {
+    some(cut) => "cut at {value_name(cut)}"
+    none => breakdown.groups.size.with_noun("value", "values")
+  }
+
   verdict = breakdown.separation.describe(analysis.total)
-  "{place} {factor_name(dataset, breakdown.factor)} ({value_count}): {verdict}"
+  "{place} {factor_name(dataset, breakdown.factor)} ({parts}): {verdict}"
 }
 
 pub data Columns { name_width: Int, counts_width: Int, shows_no_result: Bool }

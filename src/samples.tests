@@ -1,6 +1,6 @@
 // Records for the tests of several modules.
 import random
-import ./records { Dataset, Record, Records }
+import ./records { Dataset, Layout, Record, Records }
 import ./tally { Tally }
 
 // Lines of CSV for this many rejects and passes, which all have the same values.
@@ -8,8 +8,9 @@ pub fn repeated(values: Str, rejects: Size, passes: Size) -> Text {
   "{values},fail\n".repeat(rejects) + "{values},pass\n".repeat(passes)
 }
 
-pub fn dataset(factors: Str, lines: [Text]) -> Dataset {
-  records.parse("{factors},result\n{lines.join("")}") catch e { panic("a bad sample: {e}") }
+pub fn dataset(factors: Str, lines: [Text], ordered: [Text] = []) -> Dataset {
+  layout = Layout { ordered_columns: ordered }
+  records.parse("{factors},result\n{lines.join("")}", layout) catch e { panic("a bad sample: {e}") }
 }
 
 // Cavity 3 is bad, above all with lot B. Cavity 1 is only bad at night.
@@ -24,6 +25,18 @@ pub fn handles() -> Dataset {
     repeated("night,3,A", 10, 90),
     repeated("night,3,B", 40, 60),
   ])
+}
+
+// Ten parts a day for 20 days, and five with no date. Four a day are rejects from `first_bad` to
+// the 17th.
+pub fn march(first_bad: Int) -> List<Text> {
+  var lines: List<Text> = [repeated("", 1, 4)]
+  for day in 1..=20 {
+    rejects = if first_bad <= day <= 17 { 4 } else { 0 }
+    lines.push(repeated("2026-03-{day.zero_pad(2)}", rejects, 10 - rejects))
+  }
+
+  lines
 }
 
 // Generated records use few values, so that their groups overlap.

@@ -1,14 +1,20 @@
 // A slice of the records, with its remaining factors ranked.
+import ./cuts
 import ./groups { Division, Group }
-import ./records { Dataset, Record, Records }
+import ./order { Bound }
+import ./records { Dataset, Record, Records, missing }
 import ./reversals { Divider, Reversal }
-import ./separation { Separation, is_sharper }
+import ./separation { Separation, Sides, is_sharper }
 import ./tally { Tally }
 
 pub type MinSize = Int where it >= 1
 
-// One value of one factor, which is given by its position in the dataset.
-pub data Choice { factor: Size, value: Text }
+// One value of one factor, which is given by its position in the dataset. With a bound, it's all
+// the values on that side of `value`.
+pub data Choice { factor: Size, value: Text, bound: Bound? = none }
+
+// A bound leaves its factor free to be cut again.
+pub fn Choice.fixes(self, factor: Int) -> Bool { @factor == factor and @bound is none }
 
 // How one factor divides a slice. The groups are in the order of `groups.sort_worst_first`, and
 // `reversals` has a list for each of them.
@@ -21,6 +27,17 @@ pub data Breakdown {
 }
 
 pub fn Breakdown.division(self) -> Division { Division { factor: @factor, cut: @cut } }
+
+// The choice that opens one of the groups.
+pub fn Breakdown.choice(self, row: Size) -> Choice {
+  value = @groups[row].value
+  if @cut is some(cut) and value != missing {
+    bound: Bound = if value == Bound.below.sign { :below } else { :at_least }
+    Choice { factor: @factor, value: cut, bound }
+  } else {
+    Choice { factor: @factor, value }
+  }
+}
 
 // `ranking` has each factor that `choices` leaves free, the sharpest first.
 pub data Analysis { choices: List<Choice>, total: Tally, ranking: List<Breakdown> }
@@ -86,12 +103,29 @@ fn sort_sharpest_first(edit ranking: List<Breakdown>) {
 }
 
 fn is_chosen(record: Record, choices: [Choice]) -> Bool {
-  choices.all(choice => record.values[choice.factor] == choice.value)
+  choices.all(choice => {
+    value = record.values[choice.factor]
+    bound = choice.bound else return value == choice.value
+    value != missing and order.is_below(value, choice.value) == (bound is :below)
+  })
+}
+
+// How a factor is to be divided in a slice, and the cuts that were tried for it.
+data Plan { division: Division, tried: List<Sides> = [] }
+
+fn Plan.of(dataset: Dataset, members: [Frozen<Record>], factor: Size, min_size: MinSize) -> Plan {
+  if not dataset.scales.has(factor) { return Plan { division: Division { factor } } }
+
+  tried = cuts.possible(members, factor, min_size)
+  Plan {
+    division: Division { factor, cut: cuts.sharpest(tried)?.value },
+    tried: tried.map(cut => cut.sides()),
+  }
 }
 
 fn break_down(
   members: [Frozen<Record>],
-  division: Division,
+  plan: Plan,
   dividers: [Divider],
   min_size: MinSize,
 ) -> Breakdown {
@@ -99,14 +133,15 @@ fn break_down(
     reversals.describes(divider.whole, members, divider.within)
   }
 
-  claim result.division() == division and is_breakdown(result, members, min_size)
+  claim result.division() == plan.division and is_breakdown(result, members, min_size)
   claim every divider in dividers {
-    divider.within.factor == division.factor or warns_within(result, members, divider.within)
+    divider.within.factor == plan.division.factor or warns_within(result, members, divider.within)
   }
 
+  division = plan.division
   var parts = groups.split(members, division)
   groups.sort_worst_first(edit parts, min_size)
-  sharpness = separation.measure(parts.map(group => group.tally), min_size)
+  sharpness = separation.measure(parts.map(group => group.tally), min_size, plan.tried)
   found = reversals.find(parts, members, division, dividers, min_size)
   Breakdown {
     factor: division.factor,
@@ -197,12 +232,13 @@ pub fn analyze(dataset: Dataset, choices: [Choice], min_size: MinSize) -> Analys
 
   free_factors = List
     .filled_by(dataset.factors.size, factor => Size(factor))
-    .filter(factor => not choices.any(choice => choice.factor == factor))
+    .filter(factor => not choices.any(choice => choice.fixes(factor)))
 
-  // A factor that has been chosen has one value here, so nothing can reverse within it.
+  plans = free_factors.map(factor => Plan.of(dataset, members, factor, min_size))
+
+  // A factor that has been fixed has one value here, so nothing can reverse within it.
   dividers = free_factors.map(factor => Divider.of(members, Division { factor }))
-  var ranking =
-    free_factors.map(factor => break_down(members, Division { factor }, dividers, min_size))
+  var ranking = plans.map(plan => break_down(members, plan, dividers, min_size))
   prove every breakdown in ranking { is_breakdown(breakdown, inside, min_size) }
   prove every breakdown in ranking { free_factors.has(breakdown.factor) }
   prove every breakdown in ranking {

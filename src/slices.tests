@@ -1,3 +1,4 @@
+import random
 import ./samples { repeated }
 
 fn ranked_names(dataset: Dataset, choices: [Choice], min_size: MinSize) -> List<Text> {
@@ -89,4 +90,29 @@ test "one big lot doesn't make one bad lot among many look like chance" {
 
   analysis = analyze(samples.dataset("lot", lines), [], 30)
   expect analysis.ranking[0].separation.describe(analysis.total) == "separation 77.1"
+}
+
+test "an ordered column that's unrelated to the results could nearly always be chance" {
+  set_time_limit(120s)
+  var rng = random.new(11), chance_count = 0
+  for _ in 0..400 {
+    var lines = List<Text>()
+    for part in 0..1000 {
+      lines.push("{part / 10},{if rng.below(10) == 0 { "fail" } else { "pass" }}\n")
+    }
+
+    analysis = analyze(samples.dataset("n", lines, ["n"]), [], 30)
+    chance_count += Int(
+      analysis.ranking[0].separation.describe(analysis.total) == "could be chance"
+    )
+  }
+
+  expect chance_count >= 360
+}
+
+test "a factor with one possible cut has the separation of a plain one" {
+  lines = [repeated("1", 30, 70), repeated("2", 10, 90), repeated("", 50, 50)]
+  cut = analyze(samples.dataset("n", lines, ["n"]), [], 30).ranking[0]
+  expect cut.cut == "2"
+  expect cut.separation == analyze(samples.dataset("n", lines), [], 30).ranking[0].separation
 }

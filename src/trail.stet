@@ -57,8 +57,7 @@ pub spec fn leads_to(outer: Analysis, factor_row: Int, value_row: Int, inner: [C
 pub fn Trail.choices_with(self, factor_row: Size, value_row: Size) -> List<Choice> {
   claim leads_to(@current.value, factor_row, value_row, result)
 
-  breakdown = @current.ranking[factor_row]
-  @current.choices + [Choice { factor: breakdown.factor, value: breakdown.groups[value_row].value }]
+  @current.choices + [@current.ranking[factor_row].choice(value_row)]
 }
 
 pub fn Trail.descend(edit self, factor_row: Size, value_row: Size) {

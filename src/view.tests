@@ -495,3 +495,68 @@ test "a coincidence between bookmarks isn't drawn in place of a real reversal" {
     "! press = new looks worse than press = old, but is better within every finish they share. And 1 more.",
   ]
 }
+
+// The lines are there, one after another, though each may go on.
+fn expect_starts(screen: [Text], starts: [Str]) {
+  first = screen.find_where(line => line.starts_with(starts[0])) else panic("not in {screen}")
+  for at, start in starts { expect screen[first + at].starts_with(start) }
+}
+
+test "an ordered factor is cut afresh in each slice, until no cut is left" {
+  var browser = Browser.new(samples.dataset("date", samples.march(13), ["date"]))
+  expect_starts(browser.press(""), ["1. date (cut at 2026-03-13): separation"])
+  expect_starts(browser.press("\r"), [
+    ">= 2026-03-13 20/80",
+    "< 2026-03-13 0/120",
+    "(missing) (small) 1/5",
+  ])
+  expect_starts(browser.press("\r"), ["date >= 2026-03-13 20/80"])
+  expect_starts(browser.press("\r"), ["< 2026-03-18 20/50", ">= 2026-03-18 0/30"])
+
+  week = browser.press("\r")
+  expect week[0] == "parts.csv > date >= 2026-03-13 > date < 2026-03-18"
+  expect week.has("- date (5 values): not ranked")
+  expect_starts(browser.press("\r\r"), [
+    "and date = 2026-03-13 (small) 4/10",
+    "No factors are left",
+  ])
+}
+
+test "choosing the missing value uses an ordered factor up" {
+  var browser = Browser.new(samples.dataset("date", samples.march(13), ["date"]))
+  expect_starts(browser.press("\r{down}{down}\r"), [
+    "date = (missing) (small) 1/5",
+    "No factors are left",
+  ])
+}
+
+fn gaps() -> List<Text> {
+  [
+    repeated("10", 10, 10),
+    repeated("9.5", 5, 5),
+    repeated("-2", 0, 20),
+    repeated("9.50", 5, 5),
+    repeated("9", 0, 20),
+  ]
+}
+
+test "numbers go by their size, and equal ones are one value" {
+  var browser = Browser.new(samples.dataset("gap", gaps(), ["gap"]))
+  expect_starts(browser.press("\r"), [">= 9.5 20/40", "< 9.5 0/40"])
+  expect browser.press("\r").has("- gap (2 values): not ranked")
+  expect_starts(browser.press("\r"), ["10 (small) 10/20", "9.5 (small) 10/20"])
+}
+
+test "a cut's rows are compared within the other factors" {
+  lines = [
+    repeated("221,chrome", 20, 80),
+    repeated("221,satin", 1, 39),
+    repeated("201,chrome", 12, 28),
+    repeated("201,satin", 10, 190),
+  ]
+  var browser = Browser.new(samples.dataset("temp,finish", lines, ["temp"]), (100, 24))
+  expect_block(browser.press("{down}\r"), [
+    ">= 221 21/140 15.0% 10.0-21.9% !",
+    "! >= 221 looks worse than < 221, but is better within every finish they share.",
+  ])
+}
