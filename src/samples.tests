@@ -74,6 +74,19 @@ pub fn of_parts(parts: [Part]) -> Dataset {
   Dataset { factors: ["lot", "shift", "cavity"], records: all }
 }
 
+// Two ordered factors and a plain one, whose comparisons often reverse. As text, 10 would be
+// below 9.
+pub fn tangled_readings(edit rng: random.Rng) -> Dataset {
+  readings = ["", "-1", "2", "9", "10"]
+  var lines = List<Text>()
+  for _ in 0..12 {
+    values = "{readings[rng.below(5)]},{rng.below(2)},{readings[rng.below(5)]}"
+    lines.push(repeated(values, rng.below(7), rng.below(7)) + "{values},\n")
+  }
+
+  dataset("temp,press,gap", lines, ["temp", "gap"])
+}
+
 // Generated lists of parts seldom have a reversal, and these often do.
 pub fn tangled_parts(edit rng: random.Rng) -> List<Part> {
   var parts = List<Part>()
@@ -105,6 +118,17 @@ pub fn three_presses() -> List<Text> {
     repeated("old,satin", 10, 190),
     repeated("trial,chrome", 1, 1),
     repeated("trial,satin", 1, 19),
+  ]
+}
+
+// The presses never ran at quite the same temperature, but their comparison reverses on either side
+// of 221.
+pub fn hot_presses() -> List<Text> {
+  [
+    repeated("new,201", 1, 39),
+    repeated("new,221", 20, 80),
+    repeated("old,202", 10, 190),
+    repeated("old,222", 12, 28),
   ]
 }
 

@@ -39,8 +39,14 @@ pub fn Breakdown.choice(self, row: Size) -> Choice {
   }
 }
 
-// `ranking` has each factor that `choices` leaves free, the sharpest first.
-pub data Analysis { choices: List<Choice>, total: Tally, ranking: List<Breakdown> }
+// `ranking` has each factor that `choices` leaves free, the sharpest first. Comparisons are checked
+// within `divisions`, which has those factors in the file's order, each followed by any cut in it.
+pub data Analysis {
+  choices: List<Choice>,
+  total: Tally,
+  ranking: List<Breakdown>,
+  divisions: List<Division>,
+}
 
 // A reversal is listed for the group in this row.
 pub spec fn is_reversed(breakdown: Breakdown, row: Int) -> Bool {
@@ -121,6 +127,16 @@ fn Plan.of(dataset: Dataset, members: [Frozen<Record>], factor: Size, min_size: 
     division: Division { factor, cut: cuts.sharpest(tried)?.value },
     tried: tried.map(cut => cut.sides()),
   }
+}
+
+fn divisions_of(plans: [Plan]) -> List<Division> {
+  var found = List<Division>()
+  for plan in plans {
+    found.push(Division { factor: plan.division.factor })
+    if plan.division.cut is not none { found.push(plan.division) }
+  }
+
+  found
 }
 
 fn break_down(
@@ -237,7 +253,8 @@ pub fn analyze(dataset: Dataset, choices: [Choice], min_size: MinSize) -> Analys
   plans = free_factors.map(factor => Plan.of(dataset, members, factor, min_size))
 
   // A factor that has been fixed has one value here, so nothing can reverse within it.
-  dividers = free_factors.map(factor => Divider.of(members, Division { factor }))
+  divisions = divisions_of(plans)
+  dividers = divisions.map(within => Divider.of(members, within))
   var ranking = plans.map(plan => break_down(members, plan, dividers, min_size))
   prove every breakdown in ranking { is_breakdown(breakdown, inside, min_size) }
   prove every breakdown in ranking { free_factors.has(breakdown.factor) }
@@ -248,5 +265,5 @@ pub fn analyze(dataset: Dataset, choices: [Choice], min_size: MinSize) -> Analys
   }
 
   sort_sharpest_first(edit ranking)
-  Analysis { choices, total: Tally.of(members), ranking }
+  Analysis { choices, total: Tally.of(members), ranking, divisions }
 }

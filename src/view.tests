@@ -560,3 +560,40 @@ test "a cut's rows are compared within the other factors" {
     "! >= 221 looks worse than < 221, but is better within every finish they share.",
   ])
 }
+
+test "a comparison is checked within the rows of another factor's cut" {
+  var unordered = Browser.new(samples.dataset("press,temp", samples.hot_presses()))
+  expect not unordered.press("").any(line => line.contains("!"))
+
+  var browser =
+    Browser.new(samples.dataset("press,temp", samples.hot_presses(), ["temp"]), (100, 24))
+  expect_starts(browser.press(""), ["1. temp (cut at 221)"])
+  expect browser.press("").has("! A comparison reverses within temp range.")
+  expect_block(browser.press("{down}\r"), [
+    "new 21/140 15.0% 10.0-21.9% !",
+    "! new looks worse than old, but is better within every temp range they share.",
+  ])
+  expect_starts(browser.press("w"), [
+    "Within < 221: new 1/40",
+    "Within < 221: old 10/200",
+    "Within >= 221: new 20/100",
+    "Within >= 221: old 12/40",
+  ])
+}
+
+test "a comparison is still checked within each single value of an ordered factor" {
+  lines = [
+    repeated("new,201", 1, 39),
+    repeated("new,211", 20, 80),
+    repeated("new,221", 1, 39),
+    repeated("old,201", 10, 190),
+    repeated("old,211", 12, 28),
+    repeated("old,221", 10, 190),
+  ]
+  var browser = Browser.new(samples.dataset("press,temp", lines, ["temp"]), (100, 24))
+  expect browser.press("").any(line => line.contains("temp (cut at 211)"))
+
+  press_row = browser.app.trail.current.ranking.find_where(breakdown => breakdown.factor == 0)
+  expect browser.press("{down.repeat(press_row else panic("no press"))}\r")[5]
+    == "! new looks worse than old, but is better within every temp they share."
+}

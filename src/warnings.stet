@@ -176,8 +176,10 @@ pub fn Warning.table(self, analysis: Analysis, breakdown: Breakdown, min_size: I
   ]
 
   within = @reversal.within
-  others =
-    mixed_factors(analysis).filter(other => other.factor != breakdown.factor and other != within)
+  mixed = mixed_factors(analysis)
+  others = analysis.divisions.filter(
+    other => mixed.has(other.factor) and other.factor != breakdown.factor and other != within
+  )
   own_parts = own.group_by(record => within.value_of(record.value))
   rival_parts = rival.group_by(record => within.value_of(record.value))
   var compared = Set<Text>()
@@ -228,10 +230,10 @@ fn Section.of(
 
 // Nothing reverses within a factor unless one of its values has both a reject and a pass. Passing
 // over the others keeps a column of serial numbers cheap.
-fn mixed_factors(analysis: Analysis) -> List<Division> {
+fn mixed_factors(analysis: Analysis) -> List<Size> {
   analysis.ranking.filter_map(breakdown => {
     if breakdown.groups.any(group => reversals.is_mixed(group.tally)) {
-      breakdown.division()
+      breakdown.factor
     } else {
       none
     }

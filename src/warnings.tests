@@ -155,3 +155,73 @@ test "a subgroup's rows are marked just if its own slice warns about them" {
 
   expect marked > 0
 }
+
+test "a range is named just after its factor" {
+  lines = samples.paradox().map(text => text.replace("chrome", "221,D1").replace("satin", "201,D2"))
+  dataset = samples.dataset("press,temp,die", lines, ["temp"])
+  breakdown = slices.analyze(dataset, [], 30).ranking[2]
+  expect summary(dataset, breakdown)
+    == "! A comparison reverses within temp, and within temp range, and within die."
+}
+
+// The file as the user would have to rewrite it to do without --ordered. The shown factor's column
+// has its rows, and each other factor that's cut has a column of its rows just after it.
+fn written_out(dataset: Dataset, analysis: Analysis, shown: Size) -> Dataset {
+  var plain = Dataset { factors: [], records: [] }
+  var cells = List.filled(dataset.records.size, List<Text>())
+  for factor, name in dataset.factors {
+    cut = analysis.ranking.first_where(breakdown => breakdown.factor == factor)?.cut
+    if cut is none or factor != shown {
+      plain.factors.push(name)
+      for at, record in dataset.records { cells[at].push(record.values[factor]) }
+    }
+
+    limit = (cut else continue).to_int() else panic("the readings are whole")
+    plain.factors.push(if factor == shown { name } else { "{name} range" })
+    for at, record in dataset.records {
+      cells[at].push(match record.values[factor].to_int() {
+        some(reading) => if reading < limit { "< {limit}" } else { ">= {limit}" }
+        none => ""
+      })
+    }
+  }
+
+  for at, record in dataset.records {
+    plain.records.push(Frozen.of(Record { values: cells[at], outcome: record.outcome }))
+  }
+
+  plain
+}
+
+// Each row of a factor, and then each of its warnings' sentences and tables.
+fn all_about(dataset: Dataset, analysis: Analysis, name: Str) -> List<Text> {
+  breakdown = analysis.ranking.first_where(found => dataset.factors[found.factor] == name)
+    else panic("it's free")
+  var lines = List<Text>()
+  for position, row in rows.of_breakdown(breakdown, 3) {
+    lines.push("{row}")
+    for warning in of_group(breakdown, position) {
+      lines.push(warning.sentence(dataset, breakdown))
+      lines += warning.table(analysis, breakdown, 3).map(line => "{line}")
+    }
+  }
+
+  lines
+}
+
+test "a cut's rows get the warnings and tables that a column of them would" {
+  var rng = random.new(12), range_count = 0, side_count = 0
+  for _ in 0..300 {
+    dataset = samples.tangled_readings(edit rng)
+    analysis = slices.analyze(dataset, [], 3)
+    for factor, name in dataset.factors {
+      lines = all_about(dataset, analysis, name)
+      plain = written_out(dataset, analysis, factor)
+      expect lines == all_about(plain, slices.analyze(plain, [], 3), name)
+      range_count += lines.count(line => line.contains(" range "))
+      side_count += lines.count(line => line.starts_with("! >= "))
+    }
+  }
+
+  expect range_count > 100 and side_count > 100
+}
