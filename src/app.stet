@@ -2,7 +2,7 @@
 import ./bookmarks { Bookmark, name_choices }
 import ./comparisons
 import ./records { Dataset, Layout }
-import ./slices { Choice, MinSize, is_reversed }
+import ./slices { Breakdown, Choice, MinSize, is_reversed }
 import ./trail { Trail, arrives, leads_to }
 import ./warnings { Warning }
 
@@ -32,6 +32,9 @@ pub type App {
 pub fn App.new(take source: Source, take dataset: Dataset, min_size: MinSize) -> App {
   App { source, trail: Trail.new(Frozen.of(dataset), min_size) }
 }
+
+// The selected factor's groups.
+pub fn App.breakdown(self) -> read Breakdown { @trail.breakdown(@factor_row) }
 
 // Opens the selected factor, or goes into the slice of the selected value.
 pub fn App.go_in(edit self) {
@@ -64,6 +67,7 @@ pub fn App.go_back(edit self) {
 
   if @value_row is not none {
     @value_row = none
+    @trail.unpin()
   } else if @trail.ascend() is some(step) {
     (@factor_row, @value_row) = (step.factor_row, step.value_row)
   }
@@ -76,7 +80,8 @@ pub fn App.has_warnings(self) -> Bool {
       none => any row in 0..selected.groups.size { is_reversed(selected, row) }
     })
 
-  breakdown = @trail.current.ranking.get(@factor_row) else return false
+  if @trail.current.ranking.is_empty() { return false }
+  breakdown = @breakdown()
   if @value_row is some(row) { return not breakdown.reversals[row].is_empty() }
   breakdown.reversals.any(listed => not listed.is_empty())
 }
@@ -85,11 +90,11 @@ pub fn App.has_warnings(self) -> Bool {
 pub fn App.open_warnings(edit self) {
   claim @page is :warnings(listed)
     and listed.value == match @value_row {
-      some(row) => warnings.of_group(@trail.current.ranking[@factor_row], row)
-      none => warnings.of_factor(@trail.current.ranking[@factor_row])
+      some(row) => warnings.of_group(@breakdown(), row)
+      none => warnings.of_factor(@breakdown())
     }
 
-  breakdown = @trail.current.ranking[@factor_row]
+  breakdown = @breakdown()
   @page = :warnings(Frozen.of(match @value_row {
     some(row) => warnings.of_group(breakdown, row)
     none => warnings.of_factor(breakdown)

@@ -355,3 +355,39 @@ test "bookmarks that can't be counted change nothing in the evidence but its las
 
   expect left_out_counts == Set.of([0, 1, 2, 3])
 }
+
+fn march_report(first_bad: Int, conditions: [Condition]) -> Text {
+  squeezed(report_of(samples.dataset("date", samples.march(first_bad), ["date"]), conditions))
+}
+
+fn since(date: Str) -> Condition { Condition { column: "date", value: date, bound: :at_least } }
+
+test "a bad week prints with both of its bounds" {
+  text = march_report(13, [since("2026-03-13"), Condition { ..since("2026-03-18"), bound: :below }])
+  expect text.contains("Slice 1: date >= 2026-03-13 and date < 2026-03-18 =")
+  expect text.contains("and date < 2026-03-18 20/50 40.0% 27.6-53.9%")
+}
+
+test "a bookmark prints with its own cut, wherever the best one lies" {
+  expect march_report(9, [since("2026-03-13")]).contains(
+    ">= 2026-03-13 (chosen) 20/80 25.0% 16.8-35.5% < 2026-03-13 16/120 13.3% 8.3-20.6% "
+      + "(missing) (small) 1/5"
+  )
+}
+
+test "a bound needn't be in the records, nor leave the minimum size" {
+  expect march_report(13, [since("2026-03-19 12:00")])
+    .contains(">= 2026-03-19 12:00 (chosen) (small) 0/10")
+  expect march_report(13, [since("2025-01-01")]).contains(">= 2025-01-01 (chosen) 20/200")
+}
+
+test "a bookmark of a single date prints among the single values" {
+  text = march_report(9, [Condition { column: "date", value: "2026-03-14" }])
+  expect text.contains("2026-03-14 (chosen) (small) 4/10")
+    and text.contains("2026-03-01 (small) 0/10")
+}
+
+test "a bookmark of the missing date prints beside the best cut" {
+  text = march_report(9, [Condition { column: "date", value: "" }])
+  expect text.contains(">= 2026-03-09 36/120") and text.contains("(missing) (chosen) (small) 1/5")
+}

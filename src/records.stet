@@ -14,6 +14,10 @@ pub type Records = List<Frozen<Record>>
 // `scales` has one for each ordered factor, by its position.
 pub data Dataset { factors: List<Text>, records: Records, scales: Map<Size, Scale> = Map() }
 
+pub fn Dataset.can_cut(self, factor: Size, value: Str) -> Bool {
+  @scales.get(factor) is some(scale) and scale.can_place(value)
+}
+
 // The value of a factor whose cell was blank.
 pub const missing: Str = ""
 

@@ -134,9 +134,8 @@ pub fn why_hidden(bookmark: Bookmark, layout: Layout) -> Text? {
 pub fn of_slice(way: Trail, is_against_another: Bool) -> Row {
   claim result.tally == way.current.total
   claim result.is_warned
-    == (is_against_another or any step in way.steps {
-      is_reversed(step.parent.ranking[step.factor_row], step.value_row)
-    })
+    == (is_against_another
+      or any step in way.steps { is_reversed(step.breakdown(), step.value_row) })
 
   name = bookmark_name(Bookmark.of(way.dataset.value, way.current.choices))
   Row {

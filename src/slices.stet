@@ -16,6 +16,16 @@ pub data Choice { factor: Size, value: Text, bound: Bound? = none }
 // A bound leaves its factor free to be cut again.
 pub fn Choice.fixes(self, factor: Int) -> Bool { @factor == factor and @bound is none }
 
+// The division that has a group for this choice.
+pub fn Choice.division(self) -> Division {
+  Division { factor: @factor, cut: if @bound is none { none } else { @value } }
+}
+
+// That group's value.
+pub fn Choice.group_value(self) -> Str {
+  if @bound is some(bound) { bound.sign } else { @value }
+}
+
 // How one factor divides a slice. The groups are in the order of `groups.sort_worst_first`, and
 // `reversals` has a list for each of them.
 pub data Breakdown {
@@ -266,4 +276,16 @@ pub fn analyze(dataset: Dataset, choices: [Choice], min_size: MinSize) -> Analys
 
   sort_sharpest_first(edit ranking)
   Analysis { choices, total: Tally.of(members), ranking, divisions }
+}
+
+// The slice's groups and their reversals, for a division that its ranking doesn't have.
+pub fn Analysis.divided_by(
+  self,
+  dataset: Dataset,
+  division: Division,
+  min_size: MinSize,
+) -> Breakdown {
+  members = members_of(dataset, @choices)
+  dividers = @divisions.map(within => Divider.of(members, within))
+  break_down(members, Plan { division }, dividers, min_size)
 }

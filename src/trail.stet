@@ -4,11 +4,23 @@ import ./groups
 import ./records { Dataset }
 import ./slices { Analysis, Breakdown, Choice, MinSize, is_analysis }
 
-// One value that was chosen. The rows are positions in the ranking of `parent`, and in that
-// factor's groups.
-pub data Step { parent: Frozen<Analysis>, factor_row: Size, value_row: Size }
+// A bookmark may divide an ordered factor at another cut than the ranking does, or by its single
+// values. Those groups are then pinned, and are shown when that factor is open.
+fn shown(analysis: Analysis, pinned: Frozen<Breakdown>?, factor_row: Size) -> read Breakdown {
+  if pinned is some(own) and own.factor == analysis.ranking[factor_row].factor { return own.value }
+  analysis.ranking[factor_row]
+}
 
-pub fn Step.breakdown(self) -> read Breakdown { @parent.ranking[@factor_row] }
+// One value that was chosen. The rows are positions in the ranking of `parent`, and in the groups
+// that were shown for that factor.
+pub data Step {
+  parent: Frozen<Analysis>,
+  pinned: Frozen<Breakdown>?,
+  factor_row: Size,
+  value_row: Size,
+}
+
+pub fn Step.breakdown(self) -> read Breakdown { shown(@parent.value, @pinned, @factor_row) }
 
 // The rows exist, and are those of this choice.
 pub spec fn chooses(analysis: Analysis, factor_row: Int, value_row: Int, choice: Choice) -> Bool {
@@ -23,6 +35,7 @@ pub type Trail {
   pub readonly min_size: MinSize,
   pub readonly steps: List<Step> = [],
   pub readonly current: Frozen<Analysis>,
+  pub readonly pinned: Frozen<Breakdown>? = none,
 }
   // However it was reached, each level is the analysis of the values that were chosen down to
   // there.
@@ -46,6 +59,13 @@ pub fn Trail.new(take dataset: Frozen<Dataset>, min_size: MinSize) -> Trail {
   Trail { dataset, min_size, current }
 }
 
+pub fn Trail.breakdown(self, factor_row: Size) -> read Breakdown {
+  shown(@current.value, @pinned, factor_row)
+}
+
+// From now on, every factor opens with the groups that it has in the ranking.
+pub fn Trail.unpin(edit self) { @pinned = none }
+
 // `inner` is the choices of `outer`, and then the one in these rows.
 pub spec fn leads_to(outer: Analysis, factor_row: Int, value_row: Int, inner: [Choice]) -> Bool {
   inner.size == outer.choices.size + 1
@@ -57,7 +77,7 @@ pub spec fn leads_to(outer: Analysis, factor_row: Int, value_row: Int, inner: [C
 pub fn Trail.choices_with(self, factor_row: Size, value_row: Size) -> List<Choice> {
   claim leads_to(@current.value, factor_row, value_row, result)
 
-  @current.choices + [@current.ranking[factor_row].choice(value_row)]
+  @current.choices + [@breakdown(factor_row).choice(value_row)]
 }
 
 pub fn Trail.descend(edit self, factor_row: Size, value_row: Size) {
@@ -79,7 +99,12 @@ pub fn Trail.descend(edit self, factor_row: Size, value_row: Size) {
 
   // So the group's records are just those of the new slice.
   prove identical(group.records[..], slices.slice_of(@dataset.value, inner.choices))
-  @steps.push(Step { parent: replace(edit @current, Frozen.of(inner)), factor_row, value_row })
+  @steps.push(Step {
+    parent: replace(edit @current, Frozen.of(inner)),
+    pinned: @pinned.take(),
+    factor_row,
+    value_row,
+  })
 }
 
 // Returns the step that was undone, or none at the top.
@@ -92,7 +117,7 @@ pub fn Trail.ascend(edit self) -> Step? {
   }
 
   step = try @steps.pop()
-  @current = step.parent
+  (@current, @pinned) = (step.parent, step.pinned)
   step
 }
 
@@ -113,7 +138,8 @@ pub spec fn arrives(start: Trail, bookmark: Bookmark, way: Trail) -> Bool {
 }
 
 // The trail to a bookmark's slice. It's none if the records have changed since the bookmark was
-// made, so that one of its columns isn't a factor, or no record has all of its values.
+// made, so that one of its columns isn't a factor, one of its bounds isn't in an ordered column of
+// its kind, or no record meets all of its conditions.
 pub fn Trail.follow(self, bookmark: Bookmark) -> Trail? {
   claim if result is some(way) { arrives(self, bookmark, way) }
 
@@ -125,7 +151,7 @@ pub fn Trail.follow(self, bookmark: Bookmark) -> Trail? {
     }
   }
 
-  var way = Trail { ..self, steps: [], current: @top() }
+  var way = Trail { ..self, steps: [], current: @top(), pinned: none }
   for depth, condition in bookmark.conditions {
     invariant name_choices(bookmark.conditions[..depth], @dataset.value, way.current.choices)
 
@@ -138,7 +164,7 @@ pub fn Trail.follow(self, bookmark: Bookmark) -> Trail? {
       next_is_offered(way.current.value, @dataset.value, @min_size, choices, depth)
     }
 
-    (factor_row, value_row) = try way.rows_of(condition)
+    (factor_row, value_row) = try way.open(condition)
     way.descend(factor_row, value_row)
   }
 
@@ -174,32 +200,25 @@ proof fn next_is_offered(
   prove any breakdown in analysis.ranking { breakdown.factor == choice.factor }
 }
 
-// The rows of a condition's column and value in the current slice, if it has them.
-fn Trail.rows_of(self, condition: Condition) -> (Size, Size)? {
-  claim if result is some((factor_row, value_row)) {
-    @current.ranking.get(factor_row) is some(breakdown)
-      and breakdown.factor < @dataset.factors.size
-      and records.is_same_name(@dataset.factors[breakdown.factor], condition.column)
-      and breakdown.groups.get(value_row)?.value == condition.value
-  }
-
-  claim every choice: Choice {
-    if records.are_distinct_names(@dataset.factors)
-        and choice.factor < @dataset.factors.size
-        and records.is_same_name(@dataset.factors[choice.factor], condition.column)
-        and choice.value == condition.value
-        and is_offered(@current.value, choice) {
-      result is not none
-    }
-  }
-
+// Returns the rows of a condition's column and group in the current slice, if it has them. It pins
+// the groups if they aren't the ranking's.
+fn Trail.open(edit self, condition: Condition) -> (Size, Size)? {
   factor_row = try @current.ranking.find_where(breakdown => {
     records.same_name(@dataset.factors[breakdown.factor], condition.column)
   })
 
+  ranked = @current.ranking[factor_row].division()
+  choice = Choice { factor: ranked.factor, value: condition.value, bound: condition.bound }
+  if choice.bound is not none and not @dataset.can_cut(choice.factor, choice.value) { return none }
+
+  // The missing value has a group in any division.
+  if choice.division() != ranked and choice.group_value() != records.missing {
+    @pinned = Frozen.of(@current.divided_by(@dataset.value, choice.division(), @min_size))
+  }
+
   (
     factor_row,
-    try @current.ranking[factor_row].groups.find_where(group => group.value == condition.value),
+    try @breakdown(factor_row).groups.find_where(group => group.value == choice.group_value()),
   )
 }
 

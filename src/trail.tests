@@ -1,4 +1,7 @@
+import random
+import ./order { Bound }
 import ./samples { Part, Value }
+import ./tally { Tally }
 
 type Position = Int where 0 <= it < 3
 
@@ -23,4 +26,47 @@ test "a bookmark opens the records that have its values, or nothing if there are
   )
   total = start.follow(Bookmark { conditions })?.current.total
   expect total == if inside.is_empty() { none } else { samples.count(inside) }
+}
+
+fn is_met(condition: Condition, cell: Str) -> Bool {
+  bound = condition.bound else return cell == condition.value
+  (some(reading), some(limit)) = (cell.to_int(), condition.value.to_int()) else return false
+  if bound is :below { reading < limit } else { reading >= limit }
+}
+
+test "a bookmark opens the records within all its bounds, or nothing if there are none" {
+  var rng = random.new(13), opened_count = 0
+  for _ in 0..300 {
+    var conditions = List<Condition>()
+    for _ in 0..rng.between(1, 3) {
+      column = ["temp", "gap"][rng.below(2)]
+      conditions.push(Condition {
+        column,
+        value: "{rng.between(-2, 11)}",
+        bound: Bound.all[rng.below(2)],
+      })
+    }
+
+    if rng.below(2) == 0 {
+      conditions.push(Condition { column: "temp", value: ["", "9"][rng.below(2)] })
+    }
+
+    dataset = samples.tangled_readings(edit rng)
+    inside = dataset.records.filter(record => conditions.all(condition => {
+      is_met(condition, record.values[if condition.column == "temp" { 0 } else { 2 }])
+    }))
+
+    total = Trail.new(Frozen.of(dataset), 10).follow(Bookmark { conditions })?.current.total
+    expect total == if inside.is_empty() { none } else { Tally.of(inside) }
+    opened_count += Int(total is not none)
+  }
+
+  expect 100 < opened_count < 250
+}
+
+test "a bound can't be counted in a column that isn't ordered, or is of another kind" {
+  (value, ordered) = each(("2026-03-13", List<Text>()), ("17", ["date"]), ("", ["date"]))
+  start = Trail.new(Frozen.of(samples.dataset("date", samples.march(13), ordered)), 30)
+  condition = Condition { column: "date", value, bound: each(Bound.all) }
+  expect start.follow(Bookmark { conditions: [condition] }) is none
 }

@@ -227,7 +227,7 @@ fn factor_list(edit app: App, width: Int) {
 }
 
 fn value_row(app: App, position: Size) -> Row {
-  var row = rows.of_group(app.trail.current.ranking[app.factor_row], position, app.trail.min_size)
+  var row = rows.of_group(app.breakdown(), position, app.trail.min_size)
   if app.is_bookmarked(app.trail.choices_with(app.factor_row, position)) {
     row.name += bookmark_sign
   }
@@ -236,8 +236,7 @@ fn value_row(app: App, position: Size) -> Row {
 }
 
 fn value_list(edit app: App, selected: Size, width: Int) {
-  analysis = app.trail.current
-  breakdown = analysis.ranking[app.factor_row]
+  breakdown = app.breakdown()
   value_count = breakdown.groups.size
   measured = List.filled_by(min(value_count, max_measured_rows), row => value_row(app, row))
   chart = slice_figures(app, measured, width)
@@ -245,10 +244,10 @@ fn value_list(edit app: App, selected: Size, width: Int) {
   name = rows.factor_name(app.trail.dataset.value, breakdown.factor)
   section_title("By {name}, worst first. Groups of fewer than {app.trail.min_size} are small.")
   app.value_row = ui.list("values", value_count, selected, row => {
-    claim is_value_drawn(app.trail, app.trail.current.ranking[app.factor_row], row)
+    claim is_value_drawn(app.trail, app.breakdown(), row)
 
     chart.show(value_row(app, row))
-    group_warning(app, app.trail.current.ranking[app.factor_row], row)
+    group_warning(app, app.breakdown(), row)
   })
 }
 
@@ -260,7 +259,7 @@ CountedTable is Json
 // The view runs several times for each key, and a table goes through all its records. So it's
 // counted once, and kept while it's on the screen.
 fn warning_table(app: App, breakdown: Breakdown, warning: Warning) -> List<Row> {
-  name = "{app.trail.current.choices} {breakdown.factor} {warning}"
+  name = "{app.trail.current.choices} {breakdown.division()} {warning}"
   var table_rows = List<Row>()
   ui.with_state(
     "table",
@@ -281,7 +280,7 @@ fn warning_table(app: App, breakdown: Breakdown, warning: Warning) -> List<Row> 
 }
 
 fn warning_list(app: App, listed: [Warning], width: Int) {
-  breakdown = app.trail.current.ranking[app.factor_row]
+  breakdown = app.breakdown()
   name = rows.factor_name(app.trail.dataset.value, breakdown.factor)
   section_title("{listed.size.with_noun("warning", "warnings")} about {name}")
   ui.scroll_list("warnings", listed.size, position => {
@@ -308,11 +307,7 @@ fn bookmark_list(edit app: App, entries: [Entry], width: Int) {
   app.bookmark_row = ui.list("bookmarks", entries.size, app.bookmark_row, position => {
     claim if entries[position].trail is some(way) {
       every step in way.steps {
-        is_warning_drawn(
-          app.trail.dataset.value,
-          step.parent.ranking[step.factor_row],
-          step.value_row,
-        )
+        is_warning_drawn(app.trail.dataset.value, step.breakdown(), step.value_row)
       }
     }
 

@@ -597,3 +597,69 @@ test "a comparison is still checked within each single value of an ordered facto
   expect browser.press("{down.repeat(press_row else panic("no press"))}\r")[5]
     == "! new looks worse than old, but is better within every temp they share."
 }
+
+// The 13th was bookmarked, and the file has been replaced by one whose bad days start on the 9th.
+fn after_new_export(ordered: [Text]) -> Browser {
+  var before = Browser.new(samples.dataset("date", samples.march(13), ["date"]))
+  expect before.press("\rb").has("Bookmarked date >= 2026-03-13.")
+
+  var later = Browser.new(samples.dataset("date", samples.march(9), ordered))
+  later.app.bookmarks = before.app.bookmarks
+  later
+}
+
+test "going back from a bookmark shows its own cut, until the factor is closed" {
+  var browser = after_new_export(["date"])
+  (ranking, best) = (browser.press(""), browser.press("\r"))
+  expect_starts(best, [">= 2026-03-09 36/120", "< 2026-03-09 0/80"])
+  expect_starts(browser.press("l"), ["date >= 2026-03-13 20/80"])
+  expect browser.press("\r")[0] == "parts.csv > date >= 2026-03-13 *"
+
+  own = browser.press(escape)
+  expect_starts(own, [">= 2026-03-13 * 20/80", "< 2026-03-13 16/120", "(missing) (small) 1/5"])
+  expect_starts(browser.press("{down}\r"), ["date < 2026-03-13 16/120"])
+  expect browser.press(escape) == own
+  expect browser.press(escape) == ranking and browser.press("\r") == best
+}
+
+test "a bookmark's own cut has its own warnings, on the screen and on paper" {
+  lines = [
+    repeated("221,chrome", 20, 80),
+    repeated("221,satin", 1, 39),
+    repeated("211,chrome", 12, 28),
+    repeated("201,satin", 10, 190),
+  ]
+  var browser = Browser.new(samples.dataset("temp,finish", lines, ["temp"]), (100, 24))
+  expect browser.press("").any(line => line.contains("temp (cut at 211)"))
+  browser.app.bookmarks = [
+    Bookmark { conditions: [Condition { column: "temp", value: "221", bound: :at_least }] },
+  ]
+
+  figures = "21/140 15.0% 10.0-21.9% !"
+  warning = "! >= 221 looks worse than < 221, but is better within every finish they share."
+  expect_block(browser.press("l"), ["temp >= 221 {figures}", warning])
+  expect_block(browser.press("\r"), ["temp >= 221 {figures}", warning])
+  expect_block(browser.press(escape), [">= 221 * {figures}", warning])
+  expect_starts(browser.press("w"), ["Within chrome: >= 221 20/100", "Within chrome: < 221 12/40"])
+
+  // The best cut has a warning in the same row, which mustn't get the table that was just shown.
+  expect_starts(browser.press("\x7f\x7f\rw"), ["Overall: >= 211 33/180"])
+  report = evidence.report(browser.app) else panic("nothing was printed")
+  expect samples.squeezed(report.text).contains(">= 221 (chosen) {figures} {warning}")
+}
+
+test "two bookmarks are checked within the single values of a factor that they only bound" {
+  lines = samples.paradox().map(text => text.replace("chrome", "221").replace("satin", "201"))
+  var browser = Browser.new(samples.dataset("press,temp", lines, ["temp"]), (160, 24))
+  browser.app.bookmarks = ["new", "old"].map(press => Bookmark {
+    conditions: [
+      Condition { column: "press", value: press },
+      Condition { column: "temp", value: "300", bound: :below },
+    ],
+  })
+
+  expect browser.press("l").has(
+    "! press = new and temp < 300 looks worse than press = old and temp < 300, "
+      + "but is better within every temp they share."
+  )
+}
