@@ -210,3 +210,26 @@ test "nothing is printed if no bookmark can be counted" with scenarios {
     press(start("b/i.csv"), "l", "lot = A-77: not in these records")
   })
 }
+
+test "a bookmark keeps its bound in a new export, and needs its option" with scenarios {
+  with_files(() => {
+    write_file("parts.csv", "date,result\n{samples.march(13).join("")}")
+    press(start("parts.csv --ordered date"), "\rb", "Bookmarked date >= 2026-03-13.")
+
+    write_file("parts.csv", "date,result\n{samples.march(9).join("")}")
+    printed = samples.squeezed(run_command("parts.csv --ordered date --print").stdout)
+    expect printed.contains("Ordered columns: date")
+      and printed.contains(">= 2026-03-13 (chosen) 20/80")
+
+    expect run_command("parts.csv --print") == CommandResult {
+      exit_code: 1,
+      stderr: "rejects: no bookmark can be counted in these records\n",
+    }
+
+    press(
+      start("parts.csv"),
+      "l",
+      "date >= 2026-03-13: can't be counted, since it needs --ordered date",
+    )
+  })
+}

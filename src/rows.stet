@@ -110,7 +110,24 @@ pub fn bookmark_name(bookmark: Bookmark) -> Text {
 }
 
 // Says why a bookmark's slice can't be counted, if that's down to the options and not the records.
-pub fn why_hidden(bookmark: Bookmark, layout: Layout) -> Text? {
+pub fn why_uncounted(bookmark: Bookmark, layout: Layout, dataset: Dataset) -> Text? {
+  var reasons = List<Text>()
+  if why_hidden(bookmark, layout) is some(reason) { reasons.push(reason) }
+
+  // The option would be refused for a column that the file doesn't have.
+  columns = dataset.factors + layout.ignored_columns
+  for condition in bookmark.conditions {
+    if condition.bound is not none
+        and columns.any(column => records.same_name(column, condition.column))
+        and not layout.ordered_columns.any(column => records.same_name(column, condition.column)) {
+      reasons.push_unique("it needs --ordered {printf.replace_control_chars(condition.column)}")
+    }
+  }
+
+  if reasons.is_empty() { none } else { reasons.join(", and ") }
+}
+
+fn why_hidden(bookmark: Bookmark, layout: Layout) -> Text? {
   for condition in bookmark.conditions {
     column = printf.replace_control_chars(condition.column)
     if records.same_name(condition.column, layout.result_column) {
@@ -121,7 +138,9 @@ pub fn why_hidden(bookmark: Bookmark, layout: Layout) -> Text? {
       return "{column} is left out"
     }
 
-    if condition.value != records.missing and layout.is_missing(condition.value) {
+    if condition.bound is none
+        and condition.value != records.missing
+        and layout.is_missing(condition.value) {
       return "{value_name(condition.value)} is read as blank"
     }
   }

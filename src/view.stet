@@ -317,7 +317,8 @@ fn bookmark_list(edit app: App, entries: [Entry], width: Int) {
     if slice_rows[position] is some(row) {
       chart.show(row)
     } else {
-      absence: Text = match rows.why_hidden(entry.bookmark, app.source.layout) {
+      dataset = app.trail.dataset.value
+      absence: Text = match rows.why_uncounted(entry.bookmark, app.source.layout, dataset) {
         some(reason) => "can't be counted, since {reason}"
         none => "not in these records"
       }

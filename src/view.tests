@@ -599,17 +599,17 @@ test "a comparison is still checked within each single value of an ordered facto
 }
 
 // The 13th was bookmarked, and the file has been replaced by one whose bad days start on the 9th.
-fn after_new_export(ordered: [Text]) -> Browser {
+fn after_new_export() -> Browser {
   var before = Browser.new(samples.dataset("date", samples.march(13), ["date"]))
   expect before.press("\rb").has("Bookmarked date >= 2026-03-13.")
 
-  var later = Browser.new(samples.dataset("date", samples.march(9), ordered))
+  var later = Browser.new(samples.dataset("date", samples.march(9), ["date"]))
   later.app.bookmarks = before.app.bookmarks
   later
 }
 
 test "going back from a bookmark shows its own cut, until the factor is closed" {
-  var browser = after_new_export(["date"])
+  var browser = after_new_export()
   (ranking, best) = (browser.press(""), browser.press("\r"))
   expect_starts(best, [">= 2026-03-09 36/120", "< 2026-03-09 0/80"])
   expect_starts(browser.press("l"), ["date >= 2026-03-13 20/80"])
