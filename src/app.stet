@@ -117,14 +117,23 @@ pub fn App.selected_slice(self) -> Bookmark {
   Bookmark.of(@trail.dataset.value, choices)
 }
 
+// The slice as its bookmark has it, since that may spell an ordered factor's values another way.
+pub fn App.as_saved(self, take slice: Bookmark) -> Bookmark {
+  dataset = @trail.dataset.value
+  if dataset.scales.is_empty() or bookmarks.has(@bookmarks, slice) { return slice }
+  @bookmarks.first_where(saved => saved.respelled(dataset).is_same_slice(slice)) else slice
+}
+
 pub fn App.is_bookmarked(self, choices: [Choice]) -> Bool {
-  bookmarks.has(@bookmarks, Bookmark.of(@trail.dataset.value, choices))
+  bookmarks.has(@bookmarks, @as_saved(Bookmark.of(@trail.dataset.value, choices)))
 }
 
 pub fn App.entries(self) -> List<Entry> {
   claim result.size == @bookmarks.size and every at, entry in result {
     entry.bookmark == @bookmarks[at]
-      and if entry.trail is some(way) { arrives(@trail, entry.bookmark, way) }
+      and if entry.trail is some(way) {
+        arrives(@trail, entry.bookmark.respelled(@trail.dataset.value), way)
+      }
   }
 
   claim every entry in result {
@@ -137,7 +146,7 @@ pub fn App.entries(self) -> List<Entry> {
 
   claim every entry in result { comparisons.has_firm_first(entry.warnings) }
 
-  ways = @bookmarks.map(bookmark => @trail.follow(bookmark))
+  ways = @bookmarks.map(bookmark => @trail.follow(bookmark.respelled(@trail.dataset.value)))
   found = comparisons.find(ways)
   List.filled_by(ways.size, at => Entry {
     bookmark: @bookmarks[at],

@@ -35,6 +35,16 @@ pub fn Bookmark.of(dataset: Dataset, choices: [Choice]) -> Bookmark {
   }
 }
 
+// The same bookmark, with each value of an ordered factor spelled as these records have it.
+pub fn Bookmark.respelled(self, dataset: Dataset) -> Bookmark {
+  Bookmark {
+    conditions: @conditions.map(condition => Condition {
+      ..condition,
+      value: dataset.spelling(condition.column, condition.value),
+    }),
+  }
+}
+
 // Whatever `second` asks of a record, `first` asks too.
 spec fn includes(first: Bookmark, second: Bookmark) -> Bool {
   every wanted in second.conditions {

@@ -143,7 +143,8 @@ pub fn report(browser: App) -> Evidence? {
     way = entry.trail else continue
     slice_count += 1
     out.line()
-    out.heading("Slice {slice_count}: {rows.bookmark_name(entry.bookmark)}", "=")
+    name = rows.bookmark_name(entry.bookmark.respelled(way.dataset.value))
+    out.heading("Slice {slice_count}: {name}", "=")
     out.slice(way, entry.warnings)
   }
 

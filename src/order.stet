@@ -77,3 +77,8 @@ pub fn Scale.add(edit self, text: Str) -> Text? {
   if not @can_place(text) { return none }
   @spellings.get_or_insert(Point.of(text), text)
 }
+
+// Returns none if the value isn't one of these.
+pub fn Scale.spelling(self, text: Str) -> Text? {
+  if @can_place(text) { @spellings.get(Point.of(text)) } else { none }
+}

@@ -18,6 +18,15 @@ pub fn Dataset.can_cut(self, factor: Size, value: Str) -> Bool {
   @scales.get(factor) is some(scale) and scale.can_place(value)
 }
 
+// How the records spell a value, which only differs if its column is ordered.
+pub fn Dataset.spelling(self, column: Str, value: Str) -> Text {
+  for factor, scale in @scales {
+    if scale.spelling(value) is some(found) and same_name(@factors[factor], column) { return found }
+  }
+
+  value
+}
+
 // The value of a factor whose cell was blank.
 pub const missing: Str = ""
 

@@ -105,7 +105,7 @@ fn browser_keys(edit app: App) {
   if is_back_pressed() { app.go_back() }
   if app.has_warnings() and ui.is_pressed(:char('w'), help: "why") { app.open_warnings() }
   if ui.is_pressed(:char('b'), help: "bookmark") {
-    slice = app.selected_slice()
+    slice = app.as_saved(app.selected_slice())
     set_bookmark(edit app, slice, not bookmarks.has(app.bookmarks, slice))
   }
 

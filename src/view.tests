@@ -5,6 +5,7 @@ import system { FakeDisk }
 import ./app { Source }
 import ./bookmarks { Condition }
 import ./groups { Division }
+import ./order { Bound }
 import ./records { Dataset, Layout }
 import ./reversals { Side }
 import ./samples { Part, repeated, row_text, small_min_size }
@@ -662,4 +663,30 @@ test "two bookmarks are checked within the single values of a factor that they o
     "! press = new and temp < 300 looks worse than press = old and temp < 300, "
       + "but is better within every temp they share."
   )
+}
+
+test "a bookmark is still known for its slice when the file spells its number another way" {
+  bound: Bound? = each(none, :at_least)
+  (name, counts) = if bound is none {
+    ("gap = 9.5", "(small) 10/20")
+  } else {
+    ("gap >= 9.5", "20/40")
+  }
+
+  var browser = Browser.new(samples.dataset("gap", gaps(), ["gap"]))
+  saved = Bookmark { conditions: [Condition { column: "gap", value: "+9.50", bound }] }
+  browser.app.bookmarks = storage.set_bookmark("parts.csv", saved, true)
+
+  expect evidence.report(browser.app) is some(report) and report.text.contains("Slice 1: {name}\n")
+  expect_starts(browser.press("l"), ["{name} {counts}"])
+  expect browser.press("\r")[0] == "parts.csv > {name} *"
+  expect browser.press("b")[0] == "parts.csv > {name}"
+  expect storage.load_bookmarks("parts.csv").is_empty()
+}
+
+test "a number in a column that isn't ordered keeps its own spelling" {
+  lines = [repeated("9.5,9.5", 1, 1), repeated("9.5,9.50", 0, 3)]
+  var browser = Browser.new(samples.dataset("gap,lot", lines, ["gap"]))
+  browser.app.bookmarks = [Bookmark { conditions: [Condition { column: "lot", value: "9.50" }] }]
+  expect_starts(browser.press("l"), ["lot = 9.50 (small) 0/3"])
 }
