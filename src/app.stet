@@ -3,7 +3,7 @@ import ./bookmarks { Bookmark, name_choices }
 import ./comparisons
 import ./records { Dataset, Layout }
 import ./slices { Breakdown, Choice, MinSize, is_reversed }
-import ./trail { Trail, arrives, leads_to }
+import ./trail { Trail, arrives, leads_to, stays }
 import ./warnings { Warning }
 
 // Where the records came from, and how they were read. The name has no folder.
@@ -39,8 +39,7 @@ pub fn App.breakdown(self) -> read Breakdown { @trail.breakdown(@factor_row) }
 // Opens the selected factor, or goes into the slice of the selected value.
 pub fn App.go_in(edit self) {
   claim if old @value_row is some(row) {
-    leads_to(old @trail.current.value, old @factor_row, row, @trail.current.choices)
-      and @value_row is none
+    leads_to(old @trail, old @factor_row, row, @trail.current.choices) and @value_row is none
   } else {
     identical(@trail, old @trail)
       and @factor_row == old @factor_row
@@ -59,11 +58,13 @@ pub fn App.go_in(edit self) {
 pub fn App.go_back(edit self) {
   // It leaves a slice with that slice's own row selected.
   claim if old @value_row is none and not (old @trail).current.choices.is_empty() {
-    @value_row is some(row)
-      and leads_to(@trail.current.value, @factor_row, row, (old @trail).current.choices)
+    @value_row is some(row) and leads_to(@trail, @factor_row, row, (old @trail).current.choices)
   } else {
-    identical(@trail, old @trail) and @factor_row == old @factor_row and @value_row is none
+    stays(old @trail, @trail) and @factor_row == old @factor_row and @value_row is none
   }
+
+  // A bookmark's own cut doesn't outlast the list of its rows.
+  claim if old @value_row is not none { @trail.pinned is none }
 
   if @value_row is not none {
     @value_row = none
@@ -75,9 +76,9 @@ pub fn App.go_back(edit self) {
 
 pub fn App.has_warnings(self) -> Bool {
   claim result
-    == (@trail.current.ranking.get(@factor_row) is some(selected) and match @value_row {
-      some(row) => is_reversed(selected, row)
-      none => any row in 0..selected.groups.size { is_reversed(selected, row) }
+    == (@factor_row < @trail.current.ranking.size and match @value_row {
+      some(row) => is_reversed(@breakdown(), row)
+      none => any row in 0..@breakdown().groups.size { is_reversed(@breakdown(), row) }
     })
 
   if @trail.current.ranking.is_empty() { return false }

@@ -49,10 +49,9 @@ spec fn warns_of_value(
 }
 
 spec fn warns_of_step(text: Str, dataset: Dataset, step: Step) -> Bool {
-  step.parent.ranking.get(step.factor_row) is some(breakdown)
-    and every row in 0..breakdown.groups.size {
-      warns_of_value(text, dataset, breakdown, row, row == step.value_row)
-    }
+  step.factor_row < step.parent.ranking.size and every row in 0..step.breakdown().groups.size {
+    warns_of_value(text, dataset, step.breakdown(), row, row == step.value_row)
+  }
 }
 
 // `text` has the factor's summary, if any of its comparisons reverses.

@@ -44,10 +44,13 @@ pub spec fn is_exact(group: Group, records: [Frozen<Record>], division: Division
     and counts(group.tally, group.records)
 }
 
-// No two groups have one value, each counts just its own records, and every record has a group.
+// No two groups have one value, none is empty, each counts just its own records, and every record
+// has a group.
 pub spec fn divide(groups: [Group], records: [Frozen<Record>], division: Division) -> Bool {
   are_distinct(groups)
-    and (every group in groups { is_exact(group, records, division) })
+    and (every group in groups {
+      not group.records.is_empty() and is_exact(group, records, division)
+    })
     and every record in records {
       any group in groups { has_value(record.value, division, group.value) }
     }
@@ -127,4 +130,14 @@ pub fn sort_worst_first(edit groups: List<Group>, min_size: Int) {
   claim are_worst_first(groups, min_size)
 
   groups.sort_with((first, second) => comes_before(first, second, min_size))
+}
+
+pub proof fn filter_twice<T: Exact>(
+  items: [T],
+  first: fn(T) -> Bool,
+  second: fn(T) -> Bool,
+  both: fn(T) -> Bool,
+) {
+  require every item in items { both(item) == (first(item) and second(item)) }
+  claim identical(items.filter(both), items.filter(first).filter(second))
 }

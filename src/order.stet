@@ -56,6 +56,14 @@ pub fn Point.is_below(self, other: Point) -> Bool {
 
 pub fn is_below(value: Str, limit: Str) -> Bool { Point.of(value).is_below(Point.of(limit)) }
 
+pub proof fn is_an_order(first: Str, second: Str, third: Str) {
+  claim not (is_below(first, second) and is_below(second, first))
+  claim if is_below(first, third) { is_below(first, second) or is_below(second, third) }
+}
+
+// They're spellings of one value.
+pub spec fn is_equal(first: Str, second: Str) -> Bool { Point.of(first) == Point.of(second) }
+
 // The two sides of a cut.
 pub table Bound | sign: Str {
   below         | "<"
@@ -64,7 +72,7 @@ pub table Bound | sign: Str {
 
 // The values of one ordered column, each spelled as it was first read. They're all of one kind.
 pub type Scale { pub readonly kind: Kind? = none, spellings: Map<Point, Text> = Map() }
-  claim every point, spelling in @spellings { Point.of(spelling) == point }
+  claim every point, spelling in @spellings { spelling != "" and Point.of(spelling) == point }
 
 pub fn Scale.new() -> Scale { Scale {} }
 
@@ -73,6 +81,8 @@ pub fn Scale.can_place(self, text: Str) -> Bool { @kind is not none and kind_of(
 
 // Returns the value's first spelling, or none if it doesn't belong. The first value sets the kind.
 pub fn Scale.add(edit self, text: Str) -> Text? {
+  claim if result is some(spelling) { spelling != "" and is_equal(spelling, text) }
+
   if @kind is none { @kind = kind_of(text) }
   if not @can_place(text) { return none }
   @spellings.get_or_insert(Point.of(text), text)
@@ -80,5 +90,7 @@ pub fn Scale.add(edit self, text: Str) -> Text? {
 
 // Returns none if the value isn't one of these.
 pub fn Scale.spelling(self, text: Str) -> Text? {
+  claim if result is some(spelling) { spelling != "" and is_equal(spelling, text) }
+
   if @can_place(text) { @spellings.get(Point.of(text)) } else { none }
 }

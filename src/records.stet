@@ -20,6 +20,11 @@ pub fn Dataset.can_cut(self, factor: Size, value: Str) -> Bool {
 
 // How the records spell a value, which only differs if its column is ordered.
 pub fn Dataset.spelling(self, column: Str, value: Str) -> Text {
+  claim result == value
+    or (order.is_equal(result, value) and any factor, _ in @scales {
+      @factors.get(factor) is some(name) and is_same_name(name, column)
+    })
+
   for factor, scale in @scales {
     if scale.spelling(value) is some(found) and same_name(@factors[factor], column) { return found }
   }
@@ -190,13 +195,32 @@ fn Layout.columns(self, header: [Text]) -> Columns {
   Columns { names, outcome, factors }
 }
 
+// Just the factors that the user named have a scale.
+spec fn are_scales_of(scales: Map<Size, Scale>, columns: Columns, layout: Layout) -> Bool {
+  every factor, column in columns.factors {
+    scales.has(factor) == is_ordered(column, columns, layout)
+  }
+}
+
+spec fn is_ordered(column: Int, columns: Columns, layout: Layout) -> Bool {
+  columns.names.get(column) is some(name) and is_among(name, layout.ordered_columns)
+}
+
 // An empty scale for each ordered factor.
 fn Layout.scales(self, columns: Columns) -> Map<Size, Scale> {
+  claim if succeeds { are_scales_of(result, columns, self) }
+
   var scales = Map<Size, Scale>()
   for ordered in @ordered_columns {
-    factor = columns.factors.find_where(column => same_name(ordered, columns.names[column]))
-      else fail Problem.no_factor_to_order(ordered)
-    scales[factor] = Scale.new()
+    if not columns.factors.any(column => same_name(ordered, columns.names[column])) {
+      fail Problem.no_factor_to_order(ordered)
+    }
+  }
+
+  for factor, column in columns.factors {
+    if @ordered_columns.any(ordered => same_name(ordered, columns.names[column])) {
+      scales[factor] = Scale.new()
+    }
   }
 
   scales
@@ -204,6 +228,12 @@ fn Layout.scales(self, columns: Columns) -> Map<Size, Scale> {
 
 spec fn is_filled(row: [Text]) -> Bool {
   any cell in row { unicode.trim(cell) != "" }
+}
+
+// In an ordered column, it may be another spelling of the same number or date.
+spec fn is_value_of(value: Str, cell: Str, may_respell: Bool, layout: Layout) -> Bool {
+  if is_blank_to(layout, cell) { return value == missing }
+  value == cell or (may_respell and value != missing and order.is_equal(value, cell))
 }
 
 // The record has this row's own result, and its own cell for each factor.
@@ -214,8 +244,12 @@ spec fn is_record_of(record: Record, row: [Text], columns: Columns, layout: Layo
     and record.values.size == columns.factors.size
     and every factor, column in columns.factors {
       row.get(column) is some(cell)
-        and record.values[factor]
-          == if is_blank_to(layout, unicode.trim(cell)) { missing } else { unicode.trim(cell) }
+        and is_value_of(
+          record.values[factor],
+          unicode.trim(cell),
+          is_ordered(column, columns, layout),
+          layout,
+        )
     }
 }
 
@@ -227,6 +261,8 @@ fn Layout.record(
   row: [Text],
   line: Int,
 ) -> Record? {
+  proved require are_scales_of(scales, columns, self)
+  claim if succeeds { are_scales_of(scales, columns, self) }
   claim if succeeds {
     if result is some(record) {
       is_filled(row) and is_record_of(record, row, columns, self)
@@ -282,7 +318,8 @@ fn Layout.records(
   edit scales: Map<Size, Scale>,
   edit reader: csv.Reader,
 ) -> Records {
-  proved require not reader.is_exact()
+  proved require not reader.is_exact() and are_scales_of(scales, columns, self)
+  claim if succeeds { are_scales_of(scales, columns, self) }
   claim if succeeds {
     every rows: List<List<Text>> {
       if are_rows_of(rows, (old reader).remaining(), (old reader).separator_byte()) {
@@ -297,6 +334,7 @@ fn Layout.records(
   var records = Records()
   while reader.next() {
     invariant not reader.is_exact() and reader.separator_byte() == separator
+    invariant are_scales_of(scales, columns, self)
     invariant 0 <= done <= csv.table_of(text, separator).size
     invariant csv.table_of(text, separator)[done..] == csv.table_of(reader.remaining(), separator)
     invariant every rows: List<List<Text>> {
@@ -327,6 +365,7 @@ spec fn is_dataset_of(dataset: Dataset, rows: [List<Text>], layout: Layout) -> B
       and (every factor, column in columns.factors {
         columns.names.get(column) == dataset.factors[factor]
       })
+      and are_scales_of(dataset.scales, columns, layout)
       and are_records_of(dataset.records, rows[1..], columns, layout)
   }
 }

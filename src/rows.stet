@@ -72,8 +72,8 @@ pub spec fn stands_for(row: Row, breakdown: Breakdown, position: Int, min_size: 
 }
 
 pub spec fn stands_for_step(row: Row, step: Step, min_size: Int) -> Bool {
-  step.parent.ranking.get(step.factor_row) is some(breakdown)
-    and stands_for(row, breakdown, step.value_row, min_size)
+  step.factor_row < step.parent.ranking.size
+    and stands_for(row, step.breakdown(), step.value_row, min_size)
 }
 
 pub fn of_group(breakdown: Breakdown, position: Size, min_size: Int) -> Row {

@@ -27,10 +27,11 @@ pub fn Choice.group_value(self) -> Str {
 }
 
 // How one factor divides a slice. The groups are in the order of `groups.sort_worst_first`, and
-// `reversals` has a list for each of them.
+// `reversals` has a list for each of them. `tried` has the cuts that `cut` was the best of.
 pub data Breakdown {
   factor: Size,
   cut: Text?,
+  tried: List<Sides>,
   groups: List<Group>,
   separation: Separation,
   reversals: List<List<Reversal>>,
@@ -38,8 +39,22 @@ pub data Breakdown {
 
 pub fn Breakdown.division(self) -> Division { Division { factor: @factor, cut: @cut } }
 
+// The row exists, and has this choice's group. The missing value's is the same in any division.
+pub spec fn offers(breakdown: Breakdown, row: Int, choice: Choice) -> Bool {
+  breakdown.factor == choice.factor
+    and breakdown.groups.get(row) is some(group)
+    and group.value == choice.group_value()
+    and (breakdown.division() == choice.division() or group.value == missing)
+}
+
 // The choice that opens one of the groups.
 pub fn Breakdown.choice(self, row: Size) -> Choice {
+  claim if any record in @groups[row].records {
+    groups.has_value(record.value, @division(), @groups[row].value)
+  } {
+    offers(self, row, result)
+  }
+
   value = @groups[row].value
   if @cut is some(cut) and value != missing {
     bound: Bound = if value == Bound.below.sign { :below } else { :at_least }
@@ -66,8 +81,23 @@ pub spec fn is_reversed(breakdown: Breakdown, row: Int) -> Bool {
 spec fn is_measured(breakdown: Breakdown, min_size: Int) -> Bool {
   identical(
     breakdown.separation,
-    separation.measure(breakdown.groups.map(group => group.tally), min_size),
+    separation.measure(breakdown.groups.map(group => group.tally), min_size, breakdown.tried),
   )
+}
+
+// Only an ordered factor is cut, and no cut that was chosen or tried has a small side.
+spec fn is_fairly_cut(
+  division: Division,
+  tried: [Sides],
+  dataset: Dataset,
+  inside: [Frozen<Record>],
+  min_size: Int,
+) -> Bool {
+  opaque
+  cut = division.cut else return tried.is_empty()
+  dataset.scales.has(division.factor)
+    and cuts.is_possible(inside, division.factor, cut, min_size)
+    and every sides in tried { sides.below >= min_size and sides.above >= min_size }
 }
 
 spec fn warns_within(breakdown: Breakdown, records: [Frozen<Record>], within: Division) -> Bool {
@@ -130,6 +160,9 @@ fn is_chosen(record: Record, choices: [Choice]) -> Bool {
 data Plan { division: Division, tried: List<Sides> = [] }
 
 fn Plan.of(dataset: Dataset, members: [Frozen<Record>], factor: Size, min_size: MinSize) -> Plan {
+  claim result.division.factor == factor
+    and is_fairly_cut(result.division, result.tried, dataset, members, min_size)
+
   if not dataset.scales.has(factor) { return Plan { division: Division { factor } } }
 
   tried = cuts.possible(members, factor, min_size)
@@ -140,6 +173,10 @@ fn Plan.of(dataset: Dataset, members: [Frozen<Record>], factor: Size, min_size: 
 }
 
 fn divisions_of(plans: [Plan]) -> List<Division> {
+  claim every plan in plans {
+    result.has(Division { factor: plan.division.factor }) and result.has(plan.division)
+  }
+
   var found = List<Division>()
   for plan in plans {
     found.push(Division { factor: plan.division.factor })
@@ -159,7 +196,9 @@ fn break_down(
     reversals.describes(divider.whole, members, divider.within)
   }
 
-  claim result.division() == plan.division and is_breakdown(result, members, min_size)
+  claim result.division() == plan.division
+    and result.tried == plan.tried
+    and is_breakdown(result, members, min_size)
   claim every divider in dividers {
     divider.within.factor == plan.division.factor or warns_within(result, members, divider.within)
   }
@@ -172,19 +211,27 @@ fn break_down(
   Breakdown {
     factor: division.factor,
     cut: division.cut,
+    tried: plan.tried,
     groups: parts,
     separation: sharpness,
     reversals: found,
   }
 }
 
-pub spec fn has_choices(record: Record, choices: [Choice]) -> Bool {
-  every choice in choices {
-    groups.has_value(record, Division { factor: choice.factor }, choice.value)
+// A missing value is within no bound.
+pub spec fn meets(record: Record, choice: Choice) -> Bool {
+  record.values.get(choice.factor) is some(value) and match choice.bound {
+    none => value == choice.value
+    some(:below) => value != missing and order.is_below(value, choice.value)
+    some(:at_least) => value != missing and not order.is_below(value, choice.value)
   }
 }
 
-// The records that have every chosen value.
+pub spec fn has_choices(record: Record, choices: [Choice]) -> Bool {
+  every choice in choices { meets(record, choice) }
+}
+
+// The records within every chosen bound and value.
 pub spec fn slice_of(dataset: Dataset, choices: [Choice]) -> [Frozen<Record>] {
   dataset.records.filter(record => has_choices(record.value, choices))
 }
@@ -195,29 +242,30 @@ pub fn members_of(dataset: Dataset, choices: [Choice]) -> Records {
   dataset.records.filter(record => is_chosen(record.value, choices))
 }
 
-// One more choice narrows a slice to the records in it that have that value.
-pub proof fn narrows(dataset: Dataset, choices: [Choice], choice: Choice) {
+// One more choice narrows a slice to the records in that choice's group.
+pub proof fn narrows(dataset: Dataset, choices: [Choice], choice: Choice, division: Division) {
+  require division.factor == choice.factor,
+    division == choice.division() or choice.group_value() == missing
   claim identical(
     slice_of(dataset, choices + [choice]),
-    groups.with_value(slice_of(dataset, choices), Division { factor: choice.factor }, choice.value),
+    groups.with_value(slice_of(dataset, choices), division, choice.group_value()),
   )
 
-  filter_twice(
+  groups.filter_twice(
     dataset.records,
     record => has_choices(record.value, choices),
-    record => groups.has_value(record.value, Division { factor: choice.factor }, choice.value),
+    record => groups.has_value(record.value, division, choice.group_value()),
     record => has_choices(record.value, choices + [choice]),
   )
 }
 
-proof fn filter_twice<T: Exact>(
-  items: [T],
-  first: fn(T) -> Bool,
-  second: fn(T) -> Bool,
-  both: fn(T) -> Bool,
-) {
-  require every item in items { both(item) == (first(item) and second(item)) }
-  claim identical(items.filter(both), items.filter(first).filter(second))
+pub proof fn has_group_for(breakdown: Breakdown, inside: [Frozen<Record>], choice: Choice) {
+  require groups.divide(breakdown.groups, inside, breakdown.division()),
+    breakdown.factor == choice.factor
+  require breakdown.division() == choice.division() or choice.group_value() == missing
+  claim if any record in inside { meets(record.value, choice) } {
+    any group in breakdown.groups { group.value == choice.group_value() }
+  }
 }
 
 // All that's claimed of one factor in the ranking of these records, but for the reversals that it
@@ -230,6 +278,19 @@ pub spec fn is_breakdown(breakdown: Breakdown, inside: [Frozen<Record>], min_siz
     and warns_truly(breakdown, inside, min_size)
 }
 
+// The breakdown is right about the analysis's slice, and misses no reversal within another factor.
+pub spec fn is_checked(
+  breakdown: Breakdown,
+  analysis: Analysis,
+  dataset: Dataset,
+  min_size: Int,
+) -> Bool {
+  inside = slice_of(dataset, analysis.choices)
+  is_breakdown(breakdown, inside, min_size) and every within in analysis.divisions {
+    within.factor == breakdown.factor or warns_within(breakdown, inside, within)
+  }
+}
+
 // `analysis` is right about the slice that its own choices name.
 pub spec fn is_analysis(analysis: Analysis, dataset: Dataset, min_size: Int) -> Bool {
   opaque
@@ -239,14 +300,14 @@ pub spec fn is_analysis(analysis: Analysis, dataset: Dataset, min_size: Int) -> 
     and is_sharpest_first(analysis.ranking)
     and (every factor in 0..dataset.factors.size {
       (any breakdown in analysis.ranking { breakdown.factor == factor })
-        == every choice in analysis.choices { choice.factor != factor }
+        == every choice in analysis.choices { choice.factor != factor or choice.bound is not none }
     })
     and every breakdown in analysis.ranking {
       breakdown.factor < dataset.factors.size
-        and is_breakdown(breakdown, inside, min_size)
-        and every other in analysis.ranking {
-          other.factor == breakdown.factor or warns_within(breakdown, inside, other.division())
-        }
+        and is_fairly_cut(breakdown.division(), breakdown.tried, dataset, inside, min_size)
+        and analysis.divisions.has(Division { factor: breakdown.factor })
+        and analysis.divisions.has(breakdown.division())
+        and is_checked(breakdown, analysis, dataset, min_size)
     }
 }
 
@@ -269,13 +330,26 @@ pub fn analyze(dataset: Dataset, choices: [Choice], min_size: MinSize) -> Analys
   prove every breakdown in ranking { is_breakdown(breakdown, inside, min_size) }
   prove every breakdown in ranking { free_factors.has(breakdown.factor) }
   prove every breakdown in ranking {
-    every other in free_factors {
-      other == breakdown.factor or warns_within(breakdown, inside, Division { factor: other })
+    every within in divisions {
+      within.factor == breakdown.factor or warns_within(breakdown, inside, within)
     }
   }
 
+  prove every breakdown in ranking {
+    is_fairly_cut(breakdown.division(), breakdown.tried, dataset, inside, min_size)
+      and divisions.has(Division { factor: breakdown.factor })
+      and divisions.has(breakdown.division())
+  }
+
+  prove every at, factor in free_factors { ranking[at].factor == factor }
   sort_sharpest_first(edit ranking)
-  Analysis { choices, total: Tally.of(members), ranking, divisions }
+  analysis = Analysis { choices, total: Tally.of(members), ranking, divisions }
+  prove every breakdown in analysis.ranking { is_checked(breakdown, analysis, dataset, min_size) }
+  prove every factor in 0..dataset.factors.size {
+    (any breakdown in analysis.ranking { breakdown.factor == factor }) == free_factors.has(factor)
+  }
+
+  analysis
 }
 
 // The slice's groups and their reversals, for a division that its ranking doesn't have.
@@ -285,6 +359,8 @@ pub fn Analysis.divided_by(
   division: Division,
   min_size: MinSize,
 ) -> Breakdown {
+  claim result.division() == division and is_checked(result, self, dataset, min_size)
+
   members = members_of(dataset, @choices)
   dividers = @divisions.map(within => Divider.of(members, within))
   break_down(members, Plan { division }, dividers, min_size)

@@ -2,7 +2,7 @@
 import ./bookmarks { Bookmark, Condition, name_choices }
 import ./groups
 import ./records { Dataset }
-import ./slices { Analysis, Breakdown, Choice, MinSize, is_analysis }
+import ./slices { Analysis, Breakdown, Choice, MinSize, is_analysis, is_checked, offers }
 
 // A bookmark may divide an ordered factor at another cut than the ranking does, or by its single
 // values. Those groups are then pinned, and are shown when that factor is open.
@@ -22,12 +22,15 @@ pub data Step {
 
 pub fn Step.breakdown(self) -> read Breakdown { shown(@parent.value, @pinned, @factor_row) }
 
-// The rows exist, and are those of this choice.
-pub spec fn chooses(analysis: Analysis, factor_row: Int, value_row: Int, choice: Choice) -> Bool {
-  analysis.ranking.get(factor_row) is some(breakdown)
-    and breakdown.factor == choice.factor
-    and breakdown.groups.get(value_row) is some(group)
-    and group.value == choice.value
+// The analysis is right about its slice, and so are any groups that are pinned there.
+spec fn is_level(
+  analysis: Analysis,
+  pinned: Frozen<Breakdown>?,
+  dataset: Dataset,
+  min_size: Int,
+) -> Bool {
+  is_analysis(analysis, dataset, min_size)
+    and if pinned is some(own) { is_checked(own.value, analysis, dataset, min_size) }
 }
 
 pub type Trail {
@@ -39,11 +42,14 @@ pub type Trail {
 }
   // However it was reached, each level is the analysis of the values that were chosen down to
   // there.
-  claim is_analysis(@current.value, @dataset.value, @min_size)
-  claim every step in @steps { is_analysis(step.parent.value, @dataset.value, @min_size) }
+  claim is_level(@current.value, @pinned, @dataset.value, @min_size)
+  claim every step in @steps {
+    is_level(step.parent.value, step.pinned, @dataset.value, @min_size)
+  }
   claim @steps.size == @current.choices.size and every depth, step in @steps {
     step.parent.choices == @current.choices[..depth]
-      and chooses(step.parent.value, step.factor_row, step.value_row, @current.choices[depth])
+      and step.factor_row < step.parent.ranking.size
+      and offers(step.breakdown(), step.value_row, @current.choices[depth])
   }
 
   claim every method {
@@ -64,33 +70,47 @@ pub fn Trail.breakdown(self, factor_row: Size) -> read Breakdown {
 }
 
 // From now on, every factor opens with the groups that it has in the ranking.
-pub fn Trail.unpin(edit self) { @pinned = none }
+pub fn Trail.unpin(edit self) {
+  claim stays(old self, self) and @pinned is none
+
+  @pinned = none
+}
+
+// The two differ in nothing but what's pinned in their slice.
+pub spec fn stays(was: Trail, now: Trail) -> Bool {
+  identical(now.dataset, was.dataset)
+    and now.min_size == was.min_size
+    and identical(now.steps, was.steps)
+    and identical(now.current, was.current)
+}
 
 // `inner` is the choices of `outer`, and then the one in these rows.
-pub spec fn leads_to(outer: Analysis, factor_row: Int, value_row: Int, inner: [Choice]) -> Bool {
-  inner.size == outer.choices.size + 1
-    and inner[..outer.choices.size] == outer.choices
-    and chooses(outer, factor_row, value_row, inner[outer.choices.size])
+pub spec fn leads_to(outer: Trail, factor_row: Size, value_row: Int, inner: [Choice]) -> Bool {
+  depth = outer.current.choices.size
+  inner.size == depth + 1
+    and inner[..depth] == outer.current.choices
+    and factor_row < outer.current.ranking.size
+    and offers(outer.breakdown(factor_row), value_row, inner[depth])
 }
 
 // The choices that lead to one group of the current slice.
 pub fn Trail.choices_with(self, factor_row: Size, value_row: Size) -> List<Choice> {
-  claim leads_to(@current.value, factor_row, value_row, result)
+  claim leads_to(self, factor_row, value_row, result)
 
   @current.choices + [@breakdown(factor_row).choice(value_row)]
 }
 
 pub fn Trail.descend(edit self, factor_row: Size, value_row: Size) {
-  claim leads_to(old @current.value, factor_row, value_row, @current.choices)
+  claim leads_to(old self, factor_row, value_row, @current.choices)
 
   // The slice that opens has the counts that its row showed.
-  claim @current.total == (old @current).ranking[factor_row].groups[value_row].tally
+  claim @current.total == (old self).breakdown(factor_row).groups[value_row].tally
 
   inner = slices.analyze(@dataset.value, @choices_with(factor_row, value_row), @min_size)
-  spec breakdown = @current.ranking[factor_row]
+  spec breakdown = @breakdown(factor_row)
   spec group = breakdown.groups[value_row]
-  spec choice = Choice { factor: breakdown.factor, value: group.value }
-  proof slices.narrows(@dataset.value, @current.choices, choice)
+  spec choice = inner.choices[@current.choices.size]
+  proof slices.narrows(@dataset.value, @current.choices, choice, breakdown.division())
   prove groups.is_exact(
     group,
     slices.slice_of(@dataset.value, @current.choices),
@@ -111,7 +131,7 @@ pub fn Trail.descend(edit self, factor_row: Size, value_row: Size) {
 pub fn Trail.ascend(edit self) -> Step? {
   claim (result is none) == (old @current).choices.is_empty()
   claim if result is some(step) {
-    leads_to(@current.value, step.factor_row, step.value_row, (old @current).choices)
+    leads_to(self, step.factor_row, step.value_row, (old @current).choices)
   } else {
     identical(self, old self)
   }
@@ -121,11 +141,17 @@ pub fn Trail.ascend(edit self) -> Step? {
   step
 }
 
-// The choices are of different factors, and some record has them all.
+// Only a bound's factor is chosen again, each bound is in an ordered factor of its own kind, and
+// some record meets them all.
 pub spec fn can_be_reached(dataset: Dataset, choices: [Choice]) -> Bool {
   records.are_distinct_names(dataset.factors)
     and (every later in 0..choices.size {
-      every earlier in 0..later { choices[earlier].factor != choices[later].factor }
+      every earlier in 0..later {
+        choices[earlier].factor != choices[later].factor or choices[earlier].bound is not none
+      }
+    })
+    and (every choice in choices {
+      choice.bound is none or dataset.can_cut(choice.factor, choice.value)
     })
     and any record in dataset.records { slices.has_choices(record.value, choices) }
 }
@@ -158,7 +184,8 @@ pub fn Trail.follow(self, bookmark: Bookmark) -> Trail? {
     prove every choices: List<Choice> {
       if name_choices(bookmark.conditions, @dataset.value, choices)
           and can_be_reached(@dataset.value, choices) {
-        way.current.choices == choices[..depth] and is_offered(way.current.value, choices[depth])
+        way.current.choices == choices[..depth]
+          and is_offered(way.current.value, @dataset.value, choices[depth])
       }
     } by {
       next_is_offered(way.current.value, @dataset.value, @min_size, choices, depth)
@@ -171,12 +198,13 @@ pub fn Trail.follow(self, bookmark: Bookmark) -> Trail? {
   way
 }
 
-// The choice has a row in this analysis.
-spec fn is_offered(analysis: Analysis, choice: Choice) -> Bool {
-  any breakdown in analysis.ranking {
-    breakdown.factor == choice.factor
-      and any group in breakdown.groups { group.value == choice.value }
-  }
+// The choice's factor is free in this slice, and some record there meets it.
+spec fn is_offered(analysis: Analysis, dataset: Dataset, choice: Choice) -> Bool {
+  (any breakdown in analysis.ranking { breakdown.factor == choice.factor })
+    and (choice.bound is none or dataset.can_cut(choice.factor, choice.value))
+    and any record in slices.slice_of(dataset, analysis.choices) {
+      slices.meets(record.value, choice)
+    }
 }
 
 proof fn next_is_offered(
@@ -190,11 +218,11 @@ proof fn next_is_offered(
   require 0 <= depth < choices.size,
     analysis.choices == choices[..depth],
     choices[depth].factor < dataset.factors.size
-  claim is_offered(analysis, choices[depth])
+  claim is_offered(analysis, dataset, choices[depth])
 
   spec choice = choices[depth]
   prove any record in slices.slice_of(dataset, analysis.choices) {
-    groups.has_value(record.value, groups.Division { factor: choice.factor }, choice.value)
+    slices.meets(record.value, choice)
   }
 
   prove any breakdown in analysis.ranking { breakdown.factor == choice.factor }
@@ -203,6 +231,29 @@ proof fn next_is_offered(
 // Returns the rows of a condition's column and group in the current slice, if it has them. It pins
 // the groups if they aren't the ranking's.
 fn Trail.open(edit self, condition: Condition) -> (Size, Size)? {
+  claim stays(old self, self)
+  claim if result is some((factor_row, value_row)) {
+    @current.ranking.get(factor_row) is some(breakdown)
+      and breakdown.factor < @dataset.factors.size
+      and records.is_same_name(@dataset.factors[breakdown.factor], condition.column)
+      and offers(@breakdown(factor_row), value_row, Choice {
+        factor: breakdown.factor,
+        value: condition.value,
+        bound: condition.bound,
+      })
+  }
+
+  claim every wanted: Choice {
+    if records.are_distinct_names(@dataset.factors)
+        and wanted.factor < @dataset.factors.size
+        and records.is_same_name(@dataset.factors[wanted.factor], condition.column)
+        and wanted.value == condition.value
+        and wanted.bound == condition.bound
+        and is_offered(@current.value, @dataset.value, wanted) {
+      result is not none
+    }
+  }
+
   factor_row = try @current.ranking.find_where(breakdown => {
     records.same_name(@dataset.factors[breakdown.factor], condition.column)
   })
@@ -212,10 +263,19 @@ fn Trail.open(edit self, condition: Condition) -> (Size, Size)? {
   if choice.bound is not none and not @dataset.can_cut(choice.factor, choice.value) { return none }
 
   // The missing value has a group in any division.
-  if choice.division() != ranked and choice.group_value() != records.missing {
-    @pinned = Frozen.of(@current.divided_by(@dataset.value, choice.division(), @min_size))
+  @pinned = if choice.division() == ranked or choice.group_value() == records.missing {
+    none
+  } else {
+    Frozen.of(@current.divided_by(@dataset.value, choice.division(), @min_size))
   }
 
+  prove is_checked(@current.ranking[factor_row], @current.value, @dataset.value, @min_size)
+  prove is_checked(@breakdown(factor_row), @current.value, @dataset.value, @min_size)
+  proof slices.has_group_for(
+    @breakdown(factor_row),
+    slices.slice_of(@dataset.value, @current.choices),
+    choice,
+  )
   (
     factor_row,
     try @breakdown(factor_row).groups.find_where(group => group.value == choice.group_value()),

@@ -54,8 +54,8 @@ spec fn is_value_drawn(way: Trail, breakdown: Breakdown, position: Size) -> Bool
 }
 
 spec fn is_step_drawn(way: Trail, step: Step) -> Bool {
-  step.parent.ranking.get(step.factor_row) is some(breakdown)
-    and is_value_drawn(way, breakdown, step.value_row)
+  step.factor_row < step.parent.ranking.size
+    and is_value_drawn(way, step.breakdown(), step.value_row)
 }
 
 // This runs again after every key, so it changes the state only inside a handler.
