@@ -99,8 +99,6 @@ proof fn same_results(
 
   claim inspected(known.filter(is_inside)) == inspected(records.filter(is_inside))
 
-  spec unsorted = records.filter(record => value_in(record, factor) != missing)
-  permutation_filter(known, unsorted, is_inside)
   groups.filter_twice(records, record => value_in(record, factor) != missing, is_inside, is_inside)
 }
 
@@ -108,11 +106,6 @@ fn in_order(records: [Frozen<Record>], factor: Size) -> Records {
   claim are_in_order(result, records, factor)
 
   var known = records.filter(record => record.values[factor] != missing)
-  proof filter_same(
-    records,
-    record => record.values[factor] != missing,
-    record => value_in(record, factor) != missing,
-  )
   known.sort_with((first, second) => order.is_below(first.values[factor], second.values[factor]))
   known
 }

@@ -314,7 +314,6 @@ pub spec fn is_analysis(analysis: Analysis, dataset: Dataset, min_size: Int) -> 
 pub fn analyze(dataset: Dataset, choices: [Choice], min_size: MinSize) -> Analysis {
   claim result.choices == choices and is_analysis(result, dataset, min_size)
 
-  spec inside = slice_of(dataset, choices)
   members = members_of(dataset, choices)
 
   free_factors = List
@@ -327,29 +326,14 @@ pub fn analyze(dataset: Dataset, choices: [Choice], min_size: MinSize) -> Analys
   divisions = divisions_of(plans)
   dividers = divisions.map(within => Divider.of(members, within))
   var ranking = plans.map(plan => break_down(members, plan, dividers, min_size))
-  prove every breakdown in ranking { is_breakdown(breakdown, inside, min_size) }
   prove every breakdown in ranking { free_factors.has(breakdown.factor) }
-  prove every breakdown in ranking {
-    every within in divisions {
-      within.factor == breakdown.factor or warns_within(breakdown, inside, within)
-    }
-  }
-
-  prove every breakdown in ranking {
-    is_fairly_cut(breakdown.division(), breakdown.tried, dataset, inside, min_size)
-      and divisions.has(Division { factor: breakdown.factor })
-      and divisions.has(breakdown.division())
-  }
-
   prove every at, factor in free_factors { ranking[at].factor == factor }
   sort_sharpest_first(edit ranking)
-  analysis = Analysis { choices, total: Tally.of(members), ranking, divisions }
-  prove every breakdown in analysis.ranking { is_checked(breakdown, analysis, dataset, min_size) }
   prove every factor in 0..dataset.factors.size {
-    (any breakdown in analysis.ranking { breakdown.factor == factor }) == free_factors.has(factor)
+    (any breakdown in ranking { breakdown.factor == factor }) == free_factors.has(factor)
   }
 
-  analysis
+  Analysis { choices, total: Tally.of(members), ranking, divisions }
 }
 
 // The slice's groups and their reversals, for a division that its ranking doesn't have.

@@ -219,13 +219,6 @@ proof fn next_is_offered(
     analysis.choices == choices[..depth],
     choices[depth].factor < dataset.factors.size
   claim is_offered(analysis, dataset, choices[depth])
-
-  spec choice = choices[depth]
-  prove any record in slices.slice_of(dataset, analysis.choices) {
-    slices.meets(record.value, choice)
-  }
-
-  prove any breakdown in analysis.ranking { breakdown.factor == choice.factor }
 }
 
 // Returns the rows of a condition's column and group in the current slice, if it has them. It pins
