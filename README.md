@@ -38,10 +38,10 @@ standard output, where you can pipe it to a printer:
     tmp/rejects tmp/handles.csv --print
 
 Files of the same name share their bookmarks, so that they follow a new export. The evidence leaves out
-any bookmark that can't be counted, because the records lack its slice or an option hides it. It
-numbers the others from 1, and its last line and the notice after `p` say how many were left out. `l`
-still lists them all, with the reason. If none can be counted, the program says so and prints nothing,
-and `--print` exits with 1.
+any bookmark that can't be counted, because the records lack its slice, an option hides it or it needs
+`--ordered`. It numbers the others from 1, and its last line and the notice after `p` say how many were
+left out. `l` still lists them all, with the reason. If none can be counted, the program says so and
+prints nothing, and `--print` exits with 1.
 
 ## Your records
 The file is CSV in UTF-8, with a header and a row for each part. The column `result` says pass,
@@ -55,6 +55,34 @@ Every other column is a factor, and a blank cell is a missing value.
 | `--pass WORD`, `--reject WORD` | More words for a result. Use `--pass ""` if a blank means a pass |
 | `--missing WORD` | A word for a missing value or result, such as n/a |
 | `--ignore COLUMN` | Leaves out a column, such as a defect code that only rejects have |
+| `--ordered COLUMN` | Says that a factor has numbers or dates, to be cut in two. It may be repeated |
+
+## Since when, and above what
+Missing values apart, an ordered column has to be all numbers or all dates.
+- A number is an optional sign, digits, and optionally a point and more digits, such as -2 or 9.50.
+  So .5, 1e3 and 1,5 aren't numbers.
+- A date is a real one, such as 2026-10-19, optionally followed by a space or T and 14:05 or 14:05:30.
+  A bare date is midnight, and there are no time zones.
+
+Any other cell stops the program with exit code 1, and the message names its line, column and cell. So
+does a column that isn't a factor. Equal values, like 9.5 and 9.50, are one value, spelled as the file
+first has it.
+
+In each slice, the factor is cut at one of that slice's values:
+
+    1. date (cut at 2026-10-19): separation 12.7
+      worst: >= 2026-10-19     791/8468    9.3%    8.7-10.0%
+      best: < 2026-10-19      157/16468    1.0%     0.8-1.2%
+
+Of the cuts that leave the minimum size on both sides, that's the one that gives the most information
+about the result, or the lowest on a tie. With no such cut, the factor lists its single values. Inside
+a side it's cut afresh, so you can close in on a bad week. Its separation allows for having tried every
+cut. Other factors' comparisons are checked within its single values, and also within the rows of its
+cut, which a warning calls "date range".
+
+A bookmark keeps its bounds, wherever a new export's best cut lies and however small its sides are. On
+paper and on going back, each step shows the bookmark's own cut. Close the factor and open it again to
+see the best one. A bookmark with a bound can only be counted with `--ordered` for its column.
 
 ## Reading the figures
 - **Rejects** are out of the records that have a result. Those without one are under **No result**.
@@ -74,42 +102,56 @@ Every other column is a factor, and a blank cell is a missing value.
 
 Ten thousand records with eight ordinary factors open in under a second. Finding reversals compares
 every pair of values, so a column with thousands of repeated values is slow: with 5,000 lots in
-100,000 records it takes 15 to 20 seconds. `--ignore` leaves such a column out.
+100,000 records it takes 15 to 20 seconds. `--ignore` leaves such a column out. In 200,000 records,
+ordering 120 dates and 100,000 different measurements adds two or three seconds.
 
 ## What's proved
 The proofs are about the answers that the program gives. They don't rule out a crash.
 
 **Reading the file**
 - If the file is accepted, each row below the header that isn't blank becomes one record, with its own
-  cells and result. A blank result is neither a pass nor a reject, unless you say so.
-- Guessing the separator, the lists of usual words, and which files are accepted are only tested.
+  cells and result. A blank result is neither a pass nor a reject, unless you say so. Only in a column
+  that you ordered may a value be spelled another way.
+- Guessing the separator, the lists of usual words, and which files are accepted are only tested. So
+  are which of two numbers or dates is the lower, when they're equal, and which spelling is kept. The
+  proofs here take those comparisons as given.
 
 **A slice and its ranking**
-- The slice counts exactly the records that have every chosen value.
-- Every factor that hasn't been chosen is ranked once, the sharpest first, and ties keep the file's
-  order. Its place is worked out from groups of the minimum size or more, and nothing else. The
-  chi-squared formula is only used if each of those expects ten rejects and ten passes. The arithmetic
-  is only tested, and so is the scale from 0 to 100, which goes by the whole slice.
+- The slice counts exactly the records within every chosen bound and value. A missing value is within
+  no bound.
+- Every factor that no chosen value fixes is ranked once, the sharpest first, and ties keep the file's
+  order. Its place is worked out from groups of the minimum size or more, the sizes of any cuts that
+  were tried, and nothing else. The chi-squared formula is only used if each of those groups expects
+  ten rejects and ten passes. The arithmetic is only tested, as are the allowance for trying many cuts
+  and the scale from 0 to 100, which goes by the whole slice.
 - Each value in the slice, the missing one included, has one group, which counts exactly the rejects,
-  the passes and the records with no result that have that value.
+  the passes and the records with no result that have that value. So it is with a cut's rows: each
+  record is in just one, and a missing value is on neither side.
+- A cut that the program chooses is in an ordered factor, is at one of the slice's values, and leaves
+  the minimum size on both sides. That it finds a cut whenever there is one, and takes the best, is
+  only tested.
 - Values are listed worst first, with the small ones last. "Worst" and "best" are never small groups,
   and no large group is worse or better than they are.
 
 **Getting around**
-- Going in adds just the selected value to the slice, which then has the counts that its row had.
-  Going back takes off just the last value, and selects its row.
-- A bookmark opens the slice that it names and no other, and does so whenever a record has all its
-  values, unless an option hides one. Which key does what is only tested.
+- Going in adds just the selected value or bound to the slice, which then has the counts that its row
+  had. Going back takes off just the last one, and selects its row.
+- A bookmark opens the slice that it names and no other, and does so whenever a record is within all
+  its bounds and values, unless an option hides one, or a bound's column isn't ordered by that kind of
+  value. Each step has the bookmark's own cut. Which key does what is only tested, and so is finding a
+  bookmark whose number or date the file spells another way.
 
 **Warnings**
 - If a value's reject rate compares one way with another value's, or with all the rest, and the
   opposite way within every value of another factor where both have results, the reversal is found.
   That's so however small the groups are. The records with no value for that factor can't hide it,
   as long as it reverses within two or more real values.
-- The same goes for any two bookmarks, within each factor that neither of them fixes. The list draws
-  the first of a bookmark's warnings, which is on few records only if they all are, and the evidence
-  has them all. That their rows get a `!`, and that two bookmarks are never warned about wrongly, is
-  only tested.
+- A cut's rows are compared in the same way, a bookmark's own cut included. A reversal is found both
+  within another ordered factor's single values and within the rows of its cut.
+- The same goes for any two bookmarks, within the single values of each factor that neither of them
+  fixes. The list draws the first of a bookmark's warnings, which is on few records only if they all
+  are, and the evidence has them all. That their rows get a `!`, and that two bookmarks are never
+  warned about wrongly, is only tested.
 - Every reversal that's found for a value is true of the records, and its sentence has the right two
   sides, other factor and direction. Finding those that a stray subgroup or a tie would hide (see
   NOTES.md) is only tested.
