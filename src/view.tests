@@ -548,6 +548,16 @@ test "numbers go by their size, and equal ones are one value" {
   expect_starts(browser.press("\r"), ["10 (small) 10/20", "9.5 (small) 10/20"])
 }
 
+test "the user's minimum size decides which cut is shown, if any" {
+  lines = List.filled_by(100, at => "{at + 1},{if at >= 95 { "fail" } else { "pass" }}\n")
+  dataset = samples.dataset("n", lines, ["n"])
+  var usual = Browser.new(dataset), low = Browser.new(dataset, min_size: 5)
+  var high = Browser.new(dataset, min_size: 51)
+  expect_starts(usual.press("\r"), [">= 71 5/30", "< 71 0/70"])
+  expect_starts(low.press("\r"), [">= 96 5/5", "< 96 0/95"])
+  expect high.press("").has("- n (100 values): not ranked")
+}
+
 test "a cut's rows are compared within the other factors" {
   lines = [
     repeated("221,chrome", 20, 80),
