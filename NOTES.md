@@ -1,11 +1,9 @@
 # Notes
 
 ## Open questions about the spec
-- **How long does a bookmark's own cut stay after going back?** It stays while that factor's rows are
-  open, so the other side can be opened too. The ranking always has the slice's best cut, and so has
-  the factor once it's closed and opened again.
-- **Does an empty side of a bookmark's cut get a row?** It doesn't, like any value that no record has.
-  If it's the bookmarked side, the bookmark is "not in these records".
+- **Should a warning within the program's cut outlast a cut by hand?** It doesn't. My cut is then the
+  factor's cut, so "date range" means its rows, and other factors are checked within those and within
+  the single dates. A reversal that's only within the program's cut comes back when that cut does.
 
 ## Rules that must always hold
 1. Every reject rate is shown with its exact counts, and with a range of uncertainty.
@@ -15,7 +13,7 @@
 4. A comparison that reverses within every value of another factor always carries a warning, on the
    screen and on paper. On paper it's in full or in its value's count, and one that isn't on few
    records is always in full. For an ordered factor, that goes for its single values and for the rows
-   of its cut.
+   of its cut, whether the program chose it or I did.
 5. A slice holds exactly the records within every bound and value that I chose. A cut puts each record
    in just one row, and a missing value on neither side.
 6. A bookmark stays until I remove it, so printing never removes one. Neither my records nor evidence
@@ -23,6 +21,8 @@
 7. The evidence never names a value from a bookmark that it can't count, unless these records show
    that value anyway. Its head still repeats every option's words.
 8. The program never chooses a cut with a side below the minimum size.
+9. My cut is exactly where I typed it, and changes no other slice.
+10. A value that's refused or given up changes nothing.
 
 ## Other rules
 - A comparison is between values of one factor in one slice, or between any two bookmarks. Bookmarks
@@ -54,6 +54,10 @@
   however long they are. A time runs from 00:00 to 23:59:59.
 - A cut may be at a value whose records all lack a result. Two cuts tie if their information differs
   by no more than rounding could explain.
+- What I type for a cut is trimmed like a cell, so spaces alone are nothing typed. It's never read as a
+  `--missing` word. A refusal ends the question, and the selection can't move while it's asked.
+- A cut by hand may leave a small side, or one whose records all lack a result. If the factor is open,
+  its first row is then selected.
 - An empty line isn't a record, nor is a row of the right length whose cells are all blank. A column
   with no name is called "column N".
 - A result that's a `--missing` word is no result, even if `--pass ""` makes a blank one a pass.
@@ -67,8 +71,11 @@
   it's kept, and the list says so. If an option hides its column or value, or it needs `--ordered` for
   a column that the file has, the list says that instead.
 - A slice's name keeps every bound that was chosen, even one that a later bound makes needless.
-- In an ordered column, a bookmark of 9.50 is one of 9.5, and is shown as the file spells it. A bookmark
-  of "(missing)" has no cut of its own, so it's shown beside the slice's best cut.
+- In an ordered column, a bookmark of 9.50 is one of 9.5, even if no record has that value. If one
+  does, it's shown as the file spells it. A bookmark of "(missing)" has no cut of its own, so it's shown
+  beside the slice's best cut.
+- A bookmark's own cut stays only while its factor is open, and until `c` sets or restores a cut. An
+  empty side of it gets no row, and if that's the bookmarked side, it's "not in these records".
 - A slice whose records all lack a result can still be counted, and prints as 0/0.
 - A damaged bookmarks file stops the program, and is left as it is.
 - The exit code is 1 if a file or the terminal can't be used, 2 for a wrong option and 130 for Ctrl-C.
