@@ -226,6 +226,7 @@ pub fn heading(dataset: Dataset, analysis: slices.Analysis, rank: Size) -> Text 
   breakdown = analysis.ranking[rank]
   place = if breakdown.separation is :too_few_groups { "-" } else { "{rank + 1}." }
   parts: Text = match breakdown.cut {
+    some(cut) if analysis.hand_cuts.has(breakdown.factor) => "cut by hand at {value_name(cut)}"
     some(cut) => "cut at {value_name(cut)}"
     none => breakdown.groups.size.with_noun("value", "values")
   }

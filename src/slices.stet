@@ -64,10 +64,14 @@ pub fn Breakdown.choice(self, row: Size) -> Choice {
   }
 }
 
+// Where the user has cut some of one slice's factors, by their positions in the dataset.
+pub type HandCuts = Map<Size, Text>
+
 // `ranking` has each factor that `choices` leaves free, the sharpest first. Comparisons are checked
 // within `divisions`, which has those factors in the file's order, each followed by any cut in it.
 pub data Analysis {
   choices: List<Choice>,
+  hand_cuts: HandCuts,
   total: Tally,
   ranking: List<Breakdown>,
   divisions: List<Division>,
@@ -85,7 +89,7 @@ spec fn is_measured(breakdown: Breakdown, min_size: Int) -> Bool {
   )
 }
 
-// Only an ordered factor is cut, and no cut that was chosen or tried has a small side.
+// The program only cuts an ordered factor, and no cut that it chose or tried has a small side.
 spec fn is_fairly_cut(
   division: Division,
   tried: [Sides],
@@ -98,6 +102,21 @@ spec fn is_fairly_cut(
   dataset.scales.has(division.factor)
     and cuts.is_possible(inside, division.factor, cut, min_size)
     and every sides in tried { sides.below >= min_size and sides.above >= min_size }
+}
+
+// A cut by hand is just where it was asked for, and no other was tried. Any other is the program's.
+spec fn is_rightly_cut(
+  division: Division,
+  tried: [Sides],
+  hand_cuts: HandCuts,
+  dataset: Dataset,
+  inside: [Frozen<Record>],
+  min_size: Int,
+) -> Bool {
+  match hand_cuts.get(division.factor) {
+    some(cut) => division.cut == cut and tried.is_empty()
+    none => is_fairly_cut(division, tried, dataset, inside, min_size)
+  }
 }
 
 spec fn warns_within(breakdown: Breakdown, records: [Frozen<Record>], within: Division) -> Bool {
@@ -159,10 +178,17 @@ fn is_chosen(record: Record, choices: [Choice]) -> Bool {
 // How a factor is to be divided in a slice, and the cuts that were tried for it.
 data Plan { division: Division, tried: List<Sides> = [] }
 
-fn Plan.of(dataset: Dataset, members: [Frozen<Record>], factor: Size, min_size: MinSize) -> Plan {
+fn Plan.of(
+  dataset: Dataset,
+  members: [Frozen<Record>],
+  factor: Size,
+  min_size: MinSize,
+  hand_cuts: HandCuts,
+) -> Plan {
   claim result.division.factor == factor
-    and is_fairly_cut(result.division, result.tried, dataset, members, min_size)
+    and is_rightly_cut(result.division, result.tried, hand_cuts, dataset, members, min_size)
 
+  if hand_cuts.get(factor) is some(cut) { return Plan { division: Division { factor, cut } } }
   if not dataset.scales.has(factor) { return Plan { division: Division { factor } } }
 
   tried = cuts.possible(members, factor, min_size)
@@ -304,15 +330,28 @@ pub spec fn is_analysis(analysis: Analysis, dataset: Dataset, min_size: Int) -> 
     })
     and every breakdown in analysis.ranking {
       breakdown.factor < dataset.factors.size
-        and is_fairly_cut(breakdown.division(), breakdown.tried, dataset, inside, min_size)
+        and is_rightly_cut(
+          breakdown.division(),
+          breakdown.tried,
+          analysis.hand_cuts,
+          dataset,
+          inside,
+          min_size,
+        )
         and analysis.divisions.has(Division { factor: breakdown.factor })
         and analysis.divisions.has(breakdown.division())
         and is_checked(breakdown, analysis, dataset, min_size)
     }
 }
 
-pub fn analyze(dataset: Dataset, choices: [Choice], min_size: MinSize) -> Analysis {
+pub fn analyze(
+  dataset: Dataset,
+  choices: [Choice],
+  min_size: MinSize,
+  hand_cuts: HandCuts = Map(),
+) -> Analysis {
   claim result.choices == choices and is_analysis(result, dataset, min_size)
+  claim identical(result.hand_cuts, hand_cuts)
 
   members = members_of(dataset, choices)
 
@@ -320,7 +359,7 @@ pub fn analyze(dataset: Dataset, choices: [Choice], min_size: MinSize) -> Analys
     .filled_by(dataset.factors.size, factor => Size(factor))
     .filter(factor => not choices.any(choice => choice.fixes(factor)))
 
-  plans = free_factors.map(factor => Plan.of(dataset, members, factor, min_size))
+  plans = free_factors.map(factor => Plan.of(dataset, members, factor, min_size, hand_cuts))
 
   // A factor that has been fixed has one value here, so nothing can reverse within it.
   divisions = divisions_of(plans)
@@ -333,7 +372,7 @@ pub fn analyze(dataset: Dataset, choices: [Choice], min_size: MinSize) -> Analys
     (any breakdown in ranking { breakdown.factor == factor }) == free_factors.has(factor)
   }
 
-  Analysis { choices, total: Tally.of(members), ranking, divisions }
+  Analysis { choices, hand_cuts, total: Tally.of(members), ranking, divisions }
 }
 
 // The slice's groups and their reversals, for a division that its ranking doesn't have.

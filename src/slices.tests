@@ -116,3 +116,42 @@ test "a factor with one possible cut has the separation of a plain one" {
   expect cut.cut == "2"
   expect cut.separation == analyze(samples.dataset("n", lines), [], 30).ranking[0].separation
 }
+
+// The same records, with the first factor a plain one that says which side of the cut they're on.
+fn with_sides(dataset: Dataset, cut: Int) -> Dataset {
+  var plain = copy dataset
+  _ = plain.scales.swap_remove(0)
+  for edit record in plain.records {
+    reading = record.values[0].to_int() else continue
+    record.edit_value(own => own.values[0] = if reading < cut { "<" } else { ">=" })
+  }
+
+  plain
+}
+
+test "a cut by hand has the rows, the place and the warnings of a plain factor" {
+  var rng = random.new(17), warned_count = 0
+  for _ in 0..200 {
+    (dataset, cut) = (samples.tangled_readings(edit rng), rng.between(0, 10))
+    by_hand = analyze(dataset, [], 10, Map.of_pairs([(0, "{cut}")]))
+    plain = analyze(with_sides(dataset, cut), [], 10)
+    (singly, by_side) = (Division { factor: 0 }, Division { factor: 0, cut: "{cut}" })
+    for rank, breakdown in by_hand.ranking {
+      model = plain.ranking[rank]
+      expect breakdown.factor == model.factor and breakdown.separation == model.separation
+      expect breakdown.groups.map(group => (group.value, group.tally))
+        == model.groups.map(group => (group.value, group.tally))
+
+      // The plain factor has no single readings to be checked within.
+      for row, listed in breakdown.reversals {
+        expect listed.filter(found => found.within != singly) == model.reversals[row].map(found => {
+          if found.within == singly { Reversal { ..found, within: by_side } } else { found }
+        })
+
+        warned_count += listed.count(found => found.within == by_side)
+      }
+    }
+  }
+
+  expect warned_count >= 10
+}
