@@ -1,6 +1,6 @@
-// Finds where to cut an ordered factor in two.
+// Finds where to cut an ordered factor in two, and checks a cut that the user asks for.
 import ./groups { Division, has_enough, has_value, is_large, with_value }
-import ./order
+import ./order { Bound, Kind, Scale }
 import ./paradox { inspected }
 import ./records { Record, Records, missing }
 import ./separation { Sides, deviance }
@@ -154,4 +154,39 @@ pub fn sharpest(tried: [Cut]) -> Cut? {
   tried[
     unexplained.find_where(left => left <= least + margin) else panic("the least is among them")
   ]
+}
+
+// Why a factor can't be cut where the user said.
+pub type Refusal =
+  | no_values  // All of the column's cells are missing.
+  | wrong_form(expected: Kind)
+  | empty_side(Bound)
+
+// The text is written like the column's values, and some record is on each side of it.
+pub spec fn is_allowed(records: [Frozen<Record>], factor: Size, scale: Scale, typed: Str) -> Bool {
+  scale.can_place(typed)
+    and (any record in records {
+      value_in(record, factor) != missing and order.is_below(value_in(record, factor), typed)
+    })
+    and any record in records {
+      value_in(record, factor) != missing and not order.is_below(value_in(record, factor), typed)
+    }
+}
+
+// The value to cut at, which is spelled as the file has it, if it does. A side may be small.
+pub fn by_hand(records: [Frozen<Record>], factor: Size, scale: Scale, typed: Str) -> Text {
+  claim succeeds == is_allowed(records, factor, scale, typed)
+  claim if succeeds { order.is_equal(result, typed) }
+
+  kind = scale.kind else fail Refusal.no_values
+  if not scale.can_place(typed) { fail Refusal.wrong_form(kind) }
+
+  division = Division { factor, cut: typed }
+  for side in Bound.all {
+    if not records.any(record => division.value_of(record.value) == side.sign) {
+      fail Refusal.empty_side(side)
+    }
+  }
+
+  scale.spelling(typed) else typed
 }

@@ -60,3 +60,26 @@ test "the cuts and the sharpest of them are those of a slow model" (batches: Lis
   best = gains.find_where(gain => gains.all(other => other < gain + 1e-10))
   expect sharpest(expected) == best.map(at => expected[at])
 }
+
+// The column has these cells, in records that have no result.
+fn typed_among(cells: [Str], typed: Str) -> Text {
+  dataset = samples.dataset("n,lot", cells.map(cell => "{cell},A,\n"), ["n"])
+  by_hand(dataset.records, 0, dataset.scales.get(0) else panic("it's ordered"), typed)
+}
+
+test "a cut by hand is spelled as the file has it, or else as it was typed" {
+  expect typed_among(["-2", "9.50", "9.5"], "+9.5") == "9.50"
+  expect typed_among(["-2", "10"], "9.50") == "9.50"
+  expect typed_among(["2026-03-10", "2026-03-11"], "2026-03-11T00:00") == "2026-03-11"
+  expect typed_among(["2026-03-10", "2026-03-11"], "2026-03-10 00:00:01") == "2026-03-10 00:00:01"
+}
+
+test "a cut by hand needs the column's form, and a record with a value on each side" {
+  expect typed_among(["0", "2"], each(".5", "1,5", "1e0", "2026-03-11")) fails :wrong_form(:number)
+  expect typed_among(["2026-02-01", "2026-03-11"], each("17", "2026-02-30")) fails :wrong_form(
+    :date
+  )
+  expect typed_among(["", "1", "2"], "1.0") fails :empty_side(:below)
+  expect typed_among(["", "1", "2"], "2.000000000000000000001") fails :empty_side(:at_least)
+  expect typed_among([""], "1") fails :no_values
+}

@@ -166,11 +166,11 @@ pub fn of_slice(way: Trail, is_against_another: Bool) -> Row {
 // A row for all the records, and one for each step down to the current slice.
 pub fn of_trail(way: Trail) -> List<Row> {
   claim result.size == way.steps.size + 1
-    and result[0].tally == way.top().total
+    and result[0].tally == way.top.total
     and not result[0].is_warned
   claim every depth, step in way.steps { stands_for_step(result[depth + 1], step, way.min_size) }
 
-  var found: List<Row> = [Row { name: all_name, tally: way.top().total }]
+  var found: List<Row> = [Row { name: all_name, tally: way.top.total }]
   for depth, step in way.steps {
     name = choice_name(way.dataset.value, way.current.choices[depth])
     found.push(Row {

@@ -1,6 +1,8 @@
 // The way from all the records down to a slice, with the analysis at each level.
 import ./bookmarks { Bookmark, Condition, name_choices }
+import ./cuts
 import ./groups
+import ./order
 import ./records { Dataset }
 import ./slices { Analysis, Breakdown, Choice, MinSize, is_analysis, is_checked, offers }
 
@@ -36,6 +38,8 @@ spec fn is_level(
 pub type Trail {
   pub readonly dataset: Frozen<Dataset>,
   pub readonly min_size: MinSize,
+  // All the records, with the program's own cuts. Bookmarks are followed from here.
+  pub readonly top: Frozen<Analysis>,
   pub readonly steps: List<Step> = [],
   pub readonly current: Frozen<Analysis>,
   pub readonly pinned: Frozen<Breakdown>? = none,
@@ -52,8 +56,11 @@ pub type Trail {
       and offers(step.breakdown(), step.value_row, @current.choices[depth])
   }
 
+  claim @top.choices.is_empty()
+    and @top.hand_cuts.is_empty()
+    and is_analysis(@top.value, @dataset.value, @min_size)
   claim every method {
-    identical(@dataset, old @dataset) and @min_size == old @min_size
+    identical(@dataset, old @dataset) and @min_size == old @min_size and identical(@top, old @top)
   }
 
 pub fn Trail.new(take dataset: Frozen<Dataset>, min_size: MinSize) -> Trail {
@@ -61,8 +68,8 @@ pub fn Trail.new(take dataset: Frozen<Dataset>, min_size: MinSize) -> Trail {
     and result.min_size == min_size
     and result.current.choices.is_empty()
 
-  current = Frozen.of(slices.analyze(dataset.value, [], min_size))
-  Trail { dataset, min_size, current }
+  top = Frozen.of(slices.analyze(dataset.value, [], min_size))
+  Trail { dataset, min_size, top, current: top }
 }
 
 pub fn Trail.breakdown(self, factor_row: Size) -> read Breakdown {
@@ -84,6 +91,43 @@ pub spec fn stays(was: Trail, now: Trail) -> Bool {
     and identical(now.current, was.current)
 }
 
+// Cuts an ordered factor of the current slice where the user typed. If that's empty, the program
+// chooses again.
+pub fn Trail.cut(edit self, factor: Size, typed: Str) {
+  claim if fails { identical(self, old self) }
+  claim @dataset.scales.get(factor) is some(scale)
+    and succeeds
+      == (typed == ""
+        or cuts.is_allowed(slices.slice_of(@dataset.value, @current.choices), factor, scale, typed))
+
+  // The cut is exactly where it was typed, and isn't hidden by a bookmark's.
+  claim if succeeds {
+    @pinned is none and match @current.hand_cuts.get(factor) {
+      some(cut) => typed != "" and order.is_equal(cut, typed)
+      none => typed == ""
+    }
+  }
+
+  // It changes no other slice, and no other factor's cut by hand.
+  claim identical(@steps, old @steps) and @current.choices == (old @current).choices
+  claim every other: Size {
+    other == factor or @current.hand_cuts.get(other) == (old @current).hand_cuts.get(other)
+  }
+
+  scale = @dataset.scales.get(factor) else panic("only an ordered factor is cut")
+  var hand_cuts = copy @current.hand_cuts
+  if typed.is_empty() {
+    _ = hand_cuts.swap_remove(factor)
+  } else {
+    members = slices.members_of(@dataset.value, @current.choices)
+    hand_cuts[factor] = cuts.by_hand(members, factor, scale, typed)
+  }
+
+  // The other factors are worked out again too, since they're checked within this one's rows.
+  @current = Frozen.of(slices.analyze(@dataset.value, @current.choices, @min_size, hand_cuts))
+  @pinned = none
+}
+
 // `inner` is the choices of `outer`, and then the one in these rows.
 pub spec fn leads_to(outer: Trail, factor_row: Size, value_row: Int, inner: [Choice]) -> Bool {
   depth = outer.current.choices.size
@@ -91,6 +135,13 @@ pub spec fn leads_to(outer: Trail, factor_row: Size, value_row: Int, inner: [Cho
     and inner[..depth] == outer.current.choices
     and factor_row < outer.current.ranking.size
     and offers(outer.breakdown(factor_row), value_row, inner[depth])
+}
+
+// Above its own slice, `inner` has just the levels of `outer`.
+spec fn is_one_deeper(inner: Trail, outer: Trail) -> Bool {
+  inner.steps.last() is some(step)
+    and identical(step.parent, outer.current)
+    and identical(inner.steps[..inner.steps.size - 1], outer.steps[..])
 }
 
 // The choices that lead to one group of the current slice.
@@ -105,6 +156,9 @@ pub fn Trail.descend(edit self, factor_row: Size, value_row: Size) {
 
   // The slice that opens has the counts that its row showed.
   claim @current.total == (old self).breakdown(factor_row).groups[value_row].tally
+
+  // It's cut afresh, and the slices above it keep their cuts.
+  claim @current.hand_cuts.is_empty() and is_one_deeper(self, old self)
 
   inner = slices.analyze(@dataset.value, @choices_with(factor_row, value_row), @min_size)
   spec breakdown = @breakdown(factor_row)
@@ -132,6 +186,7 @@ pub fn Trail.ascend(edit self) -> Step? {
   claim (result is none) == (old @current).choices.is_empty()
   claim if result is some(step) {
     leads_to(self, step.factor_row, step.value_row, (old @current).choices)
+      and is_one_deeper(old self, self)
   } else {
     identical(self, old self)
   }
@@ -156,11 +211,17 @@ pub spec fn can_be_reached(dataset: Dataset, choices: [Choice]) -> Bool {
     and any record in dataset.records { slices.has_choices(record.value, choices) }
 }
 
-// `way` leads to the slice that `bookmark` names, in the same records as `start`.
+spec fn has_no_hand_cuts(way: Trail) -> Bool {
+  way.current.hand_cuts.is_empty() and every step in way.steps { step.parent.hand_cuts.is_empty() }
+}
+
+// `way` leads to the slice that `bookmark` names, in the same records as `start`. It has none of
+// the cuts that were made by hand in `start`.
 pub spec fn arrives(start: Trail, bookmark: Bookmark, way: Trail) -> Bool {
   identical(way.dataset, start.dataset)
     and way.min_size == start.min_size
     and name_choices(bookmark.conditions, way.dataset.value, way.current.choices)
+    and has_no_hand_cuts(way)
 }
 
 // The trail to a bookmark's slice. It's none if the records have changed since the bookmark was
@@ -177,9 +238,10 @@ pub fn Trail.follow(self, bookmark: Bookmark) -> Trail? {
     }
   }
 
-  var way = Trail { ..self, steps: [], current: @top(), pinned: none }
+  var way = Trail { ..self, steps: [], current: @top, pinned: none }
   for depth, condition in bookmark.conditions {
     invariant name_choices(bookmark.conditions[..depth], @dataset.value, way.current.choices)
+    invariant has_no_hand_cuts(way)
 
     prove every choices: List<Choice> {
       if name_choices(bookmark.conditions, @dataset.value, choices)
@@ -273,11 +335,4 @@ fn Trail.open(edit self, condition: Condition) -> (Size, Size)? {
     factor_row,
     try @breakdown(factor_row).groups.find_where(group => group.value == choice.group_value()),
   )
-}
-
-// The analysis of all the records.
-pub fn Trail.top(self) -> Frozen<Analysis> {
-  claim result.choices.is_empty() and is_analysis(result.value, @dataset.value, @min_size)
-
-  @steps.first()?.parent else @current
 }

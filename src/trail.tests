@@ -70,3 +70,51 @@ test "a bound can't be counted in a column that isn't ordered, or is of another 
   condition = Condition { column: "date", value, bound: each(Bound.all) }
   expect start.follow(Bookmark { conditions: [condition] }) is none
 }
+
+fn Trail.cut_of(self, factor: Size) -> Text? {
+  @current.ranking.first_where(breakdown => breakdown.factor == factor)?.cut
+}
+
+test "each slice keeps its own cuts by hand, whatever is typed and wherever I go" {
+  var rng = random.new(19), made_count = 0, refused_count = 0
+  for _ in 0..30 {
+    dataset = samples.tangled_readings(edit rng)
+    var way = Trail.new(Frozen.of(dataset), 10)
+    var levels: List<Map<Size, Text>> = [Map()]
+    for _ in 0..30 {
+      factor: Size = [0, 2][rng.below(2)]
+      match rng.below(8) {
+        0 | 1 => if not way.current.ranking.is_empty() {
+          way.descend(rng.below(way.current.ranking.size), 0)
+          levels.push(Map())
+        }
+        2 | 3 => if way.ascend() is not none { _ = levels.pop() }
+        4 => {
+          way.cut(factor, "")
+          _ = levels[levels.size - 1].swap_remove(factor)
+        }
+        else => {
+          limit = rng.between(-2, 11)
+          readings = slices.members_of(dataset, way.current.choices)
+            .filter_map(record => record.values[factor].to_int())
+          if readings.any(own => own < limit) and readings.any(own => own >= limit) {
+            way.cut(factor, "{limit}")
+            levels[levels.size - 1][factor] = "{limit}"
+            made_count += 1
+          } else {
+            expect way.cut(factor, "{limit}") fails :empty_side(_)
+            refused_count += 1
+          }
+        }
+      }
+
+      usual = slices.analyze(dataset, way.current.choices, 10)
+      for breakdown in usual.ranking {
+        expected: Text? = levels[levels.size - 1].get(breakdown.factor) else breakdown.cut
+        expect way.cut_of(breakdown.factor) == expected
+      }
+    }
+  }
+
+  expect made_count > 100 and refused_count > 100
+}

@@ -302,7 +302,7 @@ fn bookmark_list(edit app: App, entries: [Entry], width: Int) {
 
   slice_rows =
     entries.map(entry => entry.trail.map(way => rows.of_slice(way, not entry.warnings.is_empty())))
-  chart = Chart.fitting(slice_rows.filter_map(row => row), app.trail.top().total, width)
+  chart = Chart.fitting(slice_rows.filter_map(row => row), app.trail.top.total, width)
   chart.show_titles()
   app.bookmark_row = ui.list("bookmarks", entries.size, app.bookmark_row, position => {
     claim if entries[position].trail is some(way) {
