@@ -1,6 +1,8 @@
 // The state of the browser, and what the user can do to it. It knows nothing about the terminal.
+import unicode
 import ./bookmarks { Bookmark, name_choices }
 import ./comparisons
+import ./order
 import ./records { Dataset, Layout }
 import ./slices { Breakdown, Choice, MinSize, is_reversed }
 import ./trail { Trail, arrives, leads_to, stays }
@@ -22,6 +24,8 @@ pub type App {
   pub readonly trail: Trail,
   pub factor_row: Size = 0,
   pub value_row: Size? = none,
+  // What has been typed so far, while the user is being asked where to cut the selected factor.
+  pub typed_cut: Text? = none,
   pub page: Page = :browser,
   pub bookmarks: List<Bookmark> = [],
   pub bookmark_row: Size = 0,
@@ -72,6 +76,28 @@ pub fn App.go_back(edit self) {
   } else if @trail.ascend() is some(step) {
     (@factor_row, @value_row) = (step.factor_row, step.value_row)
   }
+}
+
+// Cuts the selected factor where the user typed. If that's blank, the program chooses again.
+pub fn App.cut_at(edit self, typed: Str) {
+  claim if fails { identical(self, old self) }
+
+  // The factor stays selected wherever it's now ranked, and stays open if it was.
+  claim @breakdown().factor == (old self).breakdown().factor
+    and (@value_row is none) == (old @value_row is none)
+
+  // Its rows are those of the typed cut, which is measured like a plain factor.
+  claim if succeeds and unicode.trim(typed) != "" {
+    @breakdown().cut is some(cut)
+      and order.is_equal(cut, unicode.trim(typed))
+      and @breakdown().tried.is_empty()
+  }
+
+  factor = @breakdown().factor
+  @trail.cut(factor, unicode.trim(typed))
+  @factor_row = @trail.current.ranking.find_where(breakdown => breakdown.factor == factor)
+    else panic("a cut leaves its factor in the ranking")
+  if @value_row is not none { @value_row = 0 }
 }
 
 pub fn App.has_warnings(self) -> Bool {

@@ -39,6 +39,9 @@ pub fn march(first_bad: Int) -> List<Text> {
   lines
 }
 
+// The same days, with enough undated parts to count in the ranking: 3 rejects in 30.
+pub fn march_with_undated() -> List<Text> { march(13) + [repeated("", 2, 23)] }
+
 // Generated records use few values, so that their groups overlap.
 pub table Value | text: Str {
   a             | "a"

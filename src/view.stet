@@ -5,6 +5,7 @@ import extra/tui { Style }
 import ./app { App, Entry }
 import ./bookmarks { Bookmark }
 import ./chart { Chart }
+import ./cuts { Refusal }
 import ./evidence
 import ./records { Dataset }
 import ./rows { Row }
@@ -79,9 +80,11 @@ pub fn show(edit app: App) {
     })
 
     if not app.notice.is_empty() { ui.text(app.notice, style: Style { bold: true }) }
+    cut_question(edit app)
     ui.key_help()
   })
 
+  if app.typed_cut is not none { return }
   if app.page is :browser {
     browser_keys(edit app)
   } else if is_back_pressed() {
@@ -104,12 +107,56 @@ fn browser_keys(edit app: App) {
   if ui.is_pressed(:enter, help: "open") or ui.is_pressed(:right) { app.go_in() }
   if is_back_pressed() { app.go_back() }
   if app.has_warnings() and ui.is_pressed(:char('w'), help: "why") { app.open_warnings() }
+  if not app.trail.current.ranking.is_empty() and ui.is_pressed(:char('c'), help: "cut") {
+    ask_for_cut(edit app)
+  }
+
   if ui.is_pressed(:char('b'), help: "bookmark") {
     slice = app.as_saved(app.selected_slice())
     set_bookmark(edit app, slice, not bookmarks.has(app.bookmarks, slice))
   }
 
   if ui.is_pressed(:char('l'), help: "list") { app.open_bookmarks() }
+}
+
+fn selected_name(app: App) -> Text {
+  rows.factor_name(app.trail.dataset.value, app.breakdown().factor)
+}
+
+fn ask_for_cut(edit app: App) {
+  if app.trail.dataset.scales.has(app.breakdown().factor) {
+    app.typed_cut = ""
+  } else {
+    app.notice = "Can't cut {selected_name(app)}, since it wasn't named with --ordered."
+  }
+}
+
+fn cut_question(edit app: App) {
+  var typed = app.typed_cut else return
+  var is_entered = false
+  ui.row(gap: 1, () => {
+    ui.label("Cut {selected_name(app)} at:", style: Style { bold: true })
+    is_entered = ui.text_input("cut", edit typed)
+  })
+
+  // Tab or a click would otherwise take the keys away from it.
+  if not ui.has_focus("cut") { ui.focus("cut") }
+
+  is_given_up = ui.is_pressed(:escape, help: "give up")
+  app.typed_cut = if is_entered or is_given_up { none } else { typed }
+  if is_entered {
+    app.cut_at(typed) catch refusal {
+      app.notice = "Can't cut {selected_name(app)} at {typed.trim()}, since {why_refused(refusal)}."
+    }
+  }
+}
+
+table why_refused(refusal: Refusal) -> Str {
+  :no_values             => "all its values are missing"
+  :wrong_form(:number)   => "that isn't a number like -2 or 9.50"
+  :wrong_form(:date)     => "that isn't a real date like 2026-10-19"
+  :empty_side(:below)    => "no record in this slice is below that"
+  :empty_side(:at_least) => "no record in this slice is at or above that"
 }
 
 // A bookmark only appears once it has been saved.
@@ -209,7 +256,7 @@ fn factor_list(edit app: App, width: Int) {
   }
 
   section_title("Factors, sharpest first. Groups of fewer than {min_size} don't count.")
-  app.factor_row = ui.list("factors", extremes.size, app.factor_row, rank => {
+  moved_to = ui.list("factors", extremes.size, app.factor_row, rank => {
     claim if warnings.summary(app.trail.dataset.value, analysis.ranking[rank]) is some(words) {
       is_drawn(words)
     }
@@ -224,6 +271,9 @@ fn factor_list(edit app: App, width: Int) {
 
     for row in extremes[rank] { chart.show(row) }
   })
+
+  // The mouse mustn't change which factor the question is about.
+  if app.typed_cut is none { app.factor_row = moved_to }
 }
 
 fn value_row(app: App, position: Size) -> Row {
@@ -243,12 +293,14 @@ fn value_list(edit app: App, selected: Size, width: Int) {
 
   name = rows.factor_name(app.trail.dataset.value, breakdown.factor)
   section_title("By {name}, worst first. Groups of fewer than {app.trail.min_size} are small.")
-  app.value_row = ui.list("values", value_count, selected, row => {
+  moved_to = ui.list("values", value_count, selected, row => {
     claim is_value_drawn(app.trail, app.breakdown(), row)
 
     chart.show(value_row(app, row))
     group_warning(app, app.breakdown(), row)
   })
+
+  if app.typed_cut is none { app.value_row = moved_to }
 }
 
 data CountedTable { rows: List<Row> = [] }

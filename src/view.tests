@@ -700,3 +700,124 @@ test "a number in a column that isn't ordered keeps its own spelling" {
   browser.app.bookmarks = [Bookmark { conditions: [Condition { column: "lot", value: "9.50" }] }]
   expect_starts(browser.press("l"), ["lot = 9.50 (small) 0/3"])
 }
+
+fn march_browser() -> Browser {
+  Browser.new(samples.dataset("date", samples.march_with_undated(), ["date"]))
+}
+
+// Night is always worse than day, and both are far worse when n is 4.
+fn shift_browser() -> Browser {
+  var lines: List<Text> = [repeated("4,day", 15, 35), repeated("4,night", 25, 25)]
+  for n in 1..=3 {
+    lines += [repeated("{n},day", 2, 48), repeated("{n},night", 8, 42)]
+  }
+
+  Browser.new(samples.dataset("n,shift", lines, ["n"]))
+}
+
+test "c asks where to cut, whether the factor is selected or open" {
+  var browser = march_browser()
+  expect_starts(browser.press(""), ["1. date (cut at 2026-03-13)"])
+  expect browser.press("").last() is some(help) and help.contains("c cut")
+
+  is_open = each(false, true)
+  if is_open { _ = browser.press("\r") }
+  expect browser.press("c").has("Cut date at:")
+  expect browser.press("2026-03-12\x7f1").has("Cut date at: 2026-03-11")
+  if not is_open {
+    expect_starts(browser.press("\r"), ["1. date (cut by hand at 2026-03-11): separation"])
+  }
+
+  expect_starts(browser.press("\r"), [
+    ">= 2026-03-11 20/100",
+    "(missing) 3/30",
+    "< 2026-03-11 0/100",
+  ])
+}
+
+test "my cut lasts while I go deeper, and ends when I go back out of its slice" {
+  var browser = march_browser()
+  top = browser.press("c2026-03-11\r")
+  inside = browser.press("\r\r")
+  expect_starts(inside, [
+    "1. date (cut at 2026-03-18)",
+    "worst: < 2026-03-18 20/70",
+    "best: >= 2026-03-18 0/30",
+  ])
+  expect_starts(browser.press("c2026-03-16\r"), [
+    "1. date (cut by hand at 2026-03-16): could be chance",
+    "worst: < 2026-03-16 12/50",
+    "best: >= 2026-03-16 8/50",
+  ])
+  expect browser.press("\x7f\x7f") == top and browser.press("\r\r") == inside
+}
+
+test "my cut moves its factor in the list, and Enter alone restores the program's" {
+  var browser = shift_browser()
+  first = browser.press("")
+  expect_starts(first, ["1. n (cut at 4)"])
+
+  ranking = browser.press("c2\r")
+  expect ranking.has("1. shift (2 values): separation 2.7")
+  expect ranking.has("2. n (cut by hand at 2): separation 0.5")
+  expect_starts(browser.press("\r"), [">= 2 60/300", "< 2 10/100"])
+  expect browser.press("\x7fc{each("", "  ")}\r") == first and browser.app.factor_row == 0
+}
+
+test "my cut needn't be at a value, and is spelled as the file has it if it is" {
+  var browser = shift_browser()
+  for (typed, cut) in [("2.5", "2.5"), (" 2.5 ", "2.5"), ("3.0", "3")] {
+    expect_starts(browser.press("c{typed}\r"), [
+      "1. n (cut by hand at {cut}): separation 3.3",
+      "worst: >= {cut} 50/200",
+      "best: < {cut} 20/200",
+    ])
+  }
+
+  night = browser.press("{down}\r\r")
+  expect night[0] == "parts.csv > shift = night"
+  expect_starts(night, ["1. n (cut at 4)", "worst: >= 4 25/50", "best: < 4 24/150"])
+}
+
+test "a value that's refused gets a notice, and changes nothing" {
+  (typed, reason) = each(
+    ("quit", "that isn't a number like -2 or 9.50"),
+    ("blpwc", "that isn't a number like -2 or 9.50"),
+    ("2026-03-11", "that isn't a number like -2 or 9.50"),
+    ("1", "no record in this slice is below that"),
+    ("5", "no record in this slice is at or above that"),
+  )
+  var browser = shift_browser()
+  before = browser.press("c2\r{each("", "\r{down}")}")
+  selected = (browser.app.factor_row, browser.app.value_row)
+  expect browser.press("c{typed}\r").has("Can't cut n at {typed}, since {reason}.")
+  expect browser.press("x") == before and not browser.session.has_quit()
+  expect (browser.app.factor_row, browser.app.value_row) == selected and Fs.files.is_empty()
+}
+
+test "whatever is pressed or clicked before Esc, a cut that's given up changes nothing" (
+  choices: List<u8>,
+) {
+  var browser = shift_browser()
+  before = browser.press("c2\r{each("", "\r{down}")}")
+  selected = (browser.app.factor_row, browser.app.value_row)
+  expect browser.press("c\x7f\t3").has("Cut n at: 3")
+  for choice in choices.first_items(20) {
+    events = browser.session.active_events().filter(event => event is not :key(:enter | :escape, _))
+    browser.session.send_event(events[choice % events.size])
+    expect_starts(browser.press(""), ["Cut n at:"])
+  }
+
+  expect browser.press(escape) == before
+  expect (browser.app.factor_row, browser.app.value_row) == selected
+  expect browser.press("c").has("Cut n at:")
+}
+
+test "c asks nothing unless an ordered factor is selected" {
+  var browser = shift_browser()
+  expect browser.press("{down}c").has("Can't cut shift, since it wasn't named with --ordered.")
+  expect browser.app.typed_cut is none
+
+  bottom = browser.press("\r".repeat(6))
+  expect bottom.has("No factors are left to divide this slice.") and browser.press("c") == bottom
+}
