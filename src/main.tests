@@ -233,3 +233,31 @@ test "a bookmark keeps its bound in a new export, and needs its option" with sce
     )
   })
 }
+
+test "only a bookmarked side of my cut is printed, so p and --print agree" with scenarios {
+  with_files(() => {
+    write_file("parts.csv", "date,result\n{samples.march_with_undated().join("")}")
+    process = start("parts.csv --ordered date")
+    press(process, "c2026-03-11\r\rb\x7fbp", "Printed 2 slices")
+    expect screen(process).contains("cut by hand at 2026-03-11")
+
+    printed = read_file("parts.csv.evidence-1.txt") else panic("nothing was printed")
+    expect run_command("parts.csv --ordered date --print") == CommandResult { stdout: printed }
+
+    words = samples.squeezed(printed)
+    (first, some(second)) = words.cut_text("Slice 2: All records") else panic("not in {printed}")
+    expect first.contains("Slice 1: date >= 2026-03-11")
+      and first.contains("20/100 20.0% 13.3-28.9%")
+    expect second.contains("date (cut at 2026-03-13)")
+  })
+}
+
+test "Ctrl-C still ends the program while it asks where to cut" with scenarios {
+  with_files(() => {
+    write_file("parts.csv", "n,result\n1,pass\n")
+    process = start("parts.csv --ordered n")
+    press(process, "cq", "Cut n at: q")
+    process.type_text("\x03")
+    expect process.wait_for_exit(5s) == 130
+  })
+}

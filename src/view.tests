@@ -821,3 +821,27 @@ test "c asks nothing unless an ordered factor is selected" {
   bottom = browser.press("\r".repeat(6))
   expect bottom.has("No factors are left to divide this slice.") and browser.press("c") == bottom
 }
+
+test "my cut outlasts the list of bookmarks, but not opening one" {
+  var browser = march_browser()
+  first = browser.press("bx")
+  by_hand = browser.press("c2026-03-11\r")
+  expect browser.press("\rb{down}b\x7fl\x7f") == by_hand
+
+  // These are all the records, a side of my cut and the missing value.
+  _ = browser.press("l{down.repeat(each(0..3))}\r")
+  expect browser.press("\x7f\x7f") == first
+}
+
+test "a bookmark's own cut gives way to mine or the program's, and not to a refusal" {
+  var browser = after_new_export()
+  own = browser.press("l\r\x7f")
+  expect browser.press("c2027-01-01\rx") == own and browser.press("c2026-03-11{escape}") == own
+
+  (typed, first_row, heading) = each(
+    ("2026-03-11", ">= 2026-03-11 28/100", "1. date (cut by hand at 2026-03-11)"),
+    ("", ">= 2026-03-09 36/120", "1. date (cut at 2026-03-09)"),
+  )
+  expect_starts(browser.press("c{typed}\r"), [first_row])
+  expect_starts(browser.press(escape), [heading])
+}
