@@ -845,3 +845,41 @@ test "a bookmark's own cut gives way to mine or the program's, and not to a refu
   expect_starts(browser.press("c{typed}\r"), [first_row])
   expect_starts(browser.press(escape), [heading])
 }
+
+// The keys that select a factor.
+fn Browser.keys_to(self, factor: Size) -> Text {
+  rank = @app.trail.current.ranking.find_where(breakdown => breakdown.factor == factor)
+  home + down.repeat(rank else panic("it isn't ranked"))
+}
+
+test "other factors are checked within the rows of my cut, in place of the program's" {
+  lines = samples.hot_presses() + [repeated("trial,300", 40, 0)]
+  var browser = Browser.new(samples.dataset("press,temp", lines, ["temp"]), (100, 24))
+  warning = "! new looks worse than old, but is better within every temp range they share."
+  for (typed, is_warned) in [("", false), ("210", true), ("", false)] {
+    _ = browser.press("\x7f{browser.keys_to(1)}c{typed}\r")
+    values = browser.press("{browser.keys_to(0)}\r")
+    expect values.any(line => line.starts_with(warning)) == is_warned
+  }
+}
+
+test "a warning's table is marked by my cut, however fast the keys come" {
+  // Within chrome, the presses' comparison reverses again on either side of 210, but not of 202.
+  lines = [
+    repeated("old,chrome,201", 1, 39),
+    repeated("old,chrome,221", 20, 80),
+    repeated("new,chrome,202", 10, 190),
+    repeated("new,chrome,222", 12, 28),
+    repeated("old,satin,", 10, 990),
+    repeated("new,satin,", 0, 40),
+  ]
+  var browser = Browser.new(samples.dataset("press,finish,temp", lines, ["temp"]), (100, 40))
+  _ = browser.press("{browser.keys_to(2)}c210\r")
+  to_press = browser.keys_to(0)
+  marked = browser.press("{to_press}w")
+  expect marked.has("Within chrome: old 21/140 15.0% 10.0-21.9% !")
+
+  _ = browser.press("\x7f{browser.keys_to(2)}c202\r")
+  expect browser.press("{browser.keys_to(0)}w").has("Within chrome: old 21/140 15.0% 10.0-21.9%")
+  expect browser.press("\x7f{browser.keys_to(2)}c210\r{to_press}w") == marked
+}
