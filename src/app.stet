@@ -148,7 +148,7 @@ pub fn App.selected_slice(self) -> Bookmark {
 pub fn App.as_saved(self, take slice: Bookmark) -> Bookmark {
   dataset = @trail.dataset.value
   if dataset.scales.is_empty() or bookmarks.has(@bookmarks, slice) { return slice }
-  @bookmarks.first_where(saved => saved.respelled(dataset).is_same_slice(slice)) else slice
+  @bookmarks.first_where(saved => saved.is_same_slice_in(dataset, slice)) else slice
 }
 
 pub fn App.is_bookmarked(self, choices: [Choice]) -> Bool {

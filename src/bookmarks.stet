@@ -89,6 +89,20 @@ pub fn Bookmark.is_same_slice(self, other: Bookmark) -> Bool {
     and other.conditions.all(condition => @has(condition))
 }
 
+fn Bookmark.has_in(self, dataset: Dataset, condition: Condition) -> Bool {
+  @conditions.any(
+    own => own.bound == condition.bound
+      and dataset.is_same_value(own.column, own.value, condition.value)
+      and records.same_name(own.column, condition.column)
+  )
+}
+
+// Like `is_same_slice`, however the values of these records' ordered factors are spelled.
+pub fn Bookmark.is_same_slice_in(self, dataset: Dataset, other: Bookmark) -> Bool {
+  @conditions.all(condition => other.has_in(dataset, condition))
+    and other.conditions.all(condition => @has_in(dataset, condition))
+}
+
 pub fn has(bookmarks: [Bookmark], slice: Bookmark) -> Bool {
   claim result == any bookmark in bookmarks { name_one_slice(bookmark, slice) }
 

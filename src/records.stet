@@ -1,7 +1,7 @@
 // Reads inspection records from CSV. One column has the result, and each of the others is a factor.
 import csv
 import unicode
-import ./order { Kind, Scale }
+import ./order { Kind, Point, Scale }
 
 pub type Outcome = pass | reject | no_result
 
@@ -30,6 +30,16 @@ pub fn Dataset.spelling(self, column: Str, value: Str) -> Text {
   }
 
   value
+}
+
+// In an ordered column, two spellings are one value even if no record has it.
+pub fn Dataset.is_same_value(self, column: Str, first: Str, second: Str) -> Bool {
+  first == second or @scales.any((factor, scale) => {
+    Point.of(first) == Point.of(second)
+      and scale.can_place(first)
+      and scale.can_place(second)
+      and same_name(@factors[factor], column)
+  })
 }
 
 // The value of a factor whose cell was blank.

@@ -698,6 +698,7 @@ test "a number in a column that isn't ordered keeps its own spelling" {
   lines = [repeated("9.5,9.5", 1, 1), repeated("9.5,9.50", 0, 3)]
   var browser = Browser.new(samples.dataset("gap,lot", lines, ["gap"]))
   browser.app.bookmarks = [Bookmark { conditions: [Condition { column: "lot", value: "9.50" }] }]
+  expect_starts(browser.press("{down}\r"), ["9.5 (small) 1/2", "9.50 * (small) 0/3"])
   expect_starts(browser.press("l"), ["lot = 9.50 (small) 0/3"])
 }
 
@@ -882,4 +883,13 @@ test "a warning's table is marked by my cut, however fast the keys come" {
   _ = browser.press("\x7f{browser.keys_to(2)}c202\r")
   expect browser.press("{browser.keys_to(0)}w").has("Within chrome: old 21/140 15.0% 10.0-21.9%")
   expect browser.press("\x7f{browser.keys_to(2)}c210\r{to_press}w") == marked
+}
+
+test "a side has one bookmark however I spell its cut, though no record has that value" {
+  var browser = shift_browser()
+  expect browser.press("c2.5\r\rb").has("Bookmarked n >= 2.5.")
+  expect_starts(browser.press("c2.6\r"), [">= 2.6 50/200"])
+  expect_starts(browser.press("c2.50\r"), [">= 2.50 * 50/200", "< 2.50 20/200"])
+  expect browser.press("b").has("Removed the bookmark for n >= 2.5.")
+  expect storage.load_bookmarks("parts.csv").is_empty()
 }
