@@ -113,6 +113,7 @@ spec fn is_rightly_cut(
   inside: [Frozen<Record>],
   min_size: Int,
 ) -> Bool {
+  opaque
   match hand_cuts.get(division.factor) {
     some(cut) => division.cut == cut and tried.is_empty()
     none => is_fairly_cut(division, tried, dataset, inside, min_size)

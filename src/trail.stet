@@ -67,6 +67,7 @@ pub fn Trail.new(take dataset: Frozen<Dataset>, min_size: MinSize) -> Trail {
   claim identical(result.dataset, dataset)
     and result.min_size == min_size
     and result.current.choices.is_empty()
+    and has_no_hand_cuts(result)
 
   top = Frozen.of(slices.analyze(dataset.value, [], min_size))
   Trail { dataset, min_size, top, current: top }

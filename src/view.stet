@@ -132,6 +132,14 @@ fn ask_for_cut(edit app: App) {
 }
 
 fn cut_question(edit app: App) {
+  // Until a value has been entered and accepted, only the question and the notice change.
+  claim before App.cut_at(_, _) { ui.text_input returned true }
+  claim App.cut_at returned _
+    or (identical(app.trail, old app.trail)
+      and app.factor_row == old app.factor_row
+      and app.value_row == old app.value_row
+      and app.bookmarks == old app.bookmarks)
+
   var typed = app.typed_cut else return
   var is_entered = false
   ui.row(gap: 1, () => {
