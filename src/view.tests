@@ -893,3 +893,27 @@ test "a side has one bookmark however I spell its cut, though no record has that
   expect browser.press("b").has("Removed the bookmark for n >= 2.5.")
   expect storage.load_bookmarks("parts.csv").is_empty()
 }
+
+test "whatever is cut and pressed, on a screen of any size, each rate follows its counts" (
+  choices: List<u8>,
+  columns: u8,
+  rows_high: u8,
+) {
+  var rng = random.new(choices.size)
+  var browser =
+    Browser.new(samples.tangled_readings(edit rng), (Int(columns), Int(rows_high) % 50), 10)
+  _ = browser.press("")
+  for choice in choices.first_items(30) {
+    if choice % 3 == 0 {
+      browser.session.send_keys("c{choice % 11}\r")
+    } else {
+      events = browser.session.active_events()
+      browser.session.send_event(events[choice / 3 % events.size])
+    }
+
+    lines = browser.press("")
+    if columns >= 60 {
+      for line in lines { expect_counts_before_rates(line) }
+    }
+  }
+}
