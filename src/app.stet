@@ -98,6 +98,11 @@ pub fn App.cut_at(edit self, typed: Str) {
   @factor_row = @trail.current.ranking.find_where(breakdown => breakdown.factor == factor)
     else panic("a cut leaves its factor in the ranking")
   if @value_row is not none { @value_row = 0 }
+
+  // The ranking has each cut by hand that the trail has.
+  proof slices.ranked_is_right(
+    @trail.current.value, @trail.dataset.value, @trail.min_size, @factor_row,
+  )
 }
 
 pub fn App.has_warnings(self) -> Bool {

@@ -345,6 +345,19 @@ pub spec fn is_analysis(analysis: Analysis, dataset: Dataset, min_size: Int) -> 
     }
 }
 
+// What `is_analysis` says of one factor in the ranking.
+pub proof fn ranked_is_right(analysis: Analysis, dataset: Dataset, min_size: Int, rank: Size) {
+  require is_analysis(analysis, dataset, min_size)
+  claim if analysis.ranking.get(rank) is some(breakdown) {
+    is_checked(breakdown, analysis, dataset, min_size)
+  }
+
+  claim if analysis.ranking.get(rank) is some(breakdown)
+      and analysis.hand_cuts.get(breakdown.factor) is some(cut) {
+    breakdown.cut == cut and breakdown.tried.is_empty()
+  }
+}
+
 pub fn analyze(
   dataset: Dataset,
   choices: [Choice],

@@ -149,6 +149,8 @@ spec fn is_one_deeper(inner: Trail, outer: Trail) -> Bool {
 pub fn Trail.choices_with(self, factor_row: Size, value_row: Size) -> List<Choice> {
   claim leads_to(self, factor_row, value_row, result)
 
+  // No group is empty, so each has a choice that opens it.
+  proof slices.ranked_is_right(@current.value, @dataset.value, @min_size, factor_row)
   @current.choices + [@breakdown(factor_row).choice(value_row)]
 }
 
@@ -325,7 +327,8 @@ fn Trail.open(edit self, condition: Condition) -> (Size, Size)? {
     Frozen.of(@current.divided_by(@dataset.value, choice.division(), @min_size))
   }
 
-  prove is_checked(@current.ranking[factor_row], @current.value, @dataset.value, @min_size)
+  // The groups are right whether they're the ranking's or pinned.
+  proof slices.ranked_is_right(@current.value, @dataset.value, @min_size, factor_row)
   prove is_checked(@breakdown(factor_row), @current.value, @dataset.value, @min_size)
   proof slices.has_group_for(
     @breakdown(factor_row),
