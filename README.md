@@ -26,6 +26,7 @@ bookmark it and `p` to print it. Or go down to `press`, and ask why it has a war
 | Enter or Right | Open a factor, or go into a value's slice |
 | Esc, Left or Backspace | Go back |
 | `w` | Show the counts behind the selected row's warnings |
+| `c` | Say where to cut the selected ordered factor |
 | `b` | Bookmark the selected value, or the current slice if no factor is open. Again removes it |
 | `l` | List the bookmarks. There, Enter opens one and `d` deletes it |
 | `p` | Print the bookmarked slices to a new file, such as handles.csv.evidence-1.txt |
@@ -84,6 +85,19 @@ A bookmark keeps its bounds, wherever a new export's best cut lies and however s
 paper and on going back, each step shows the bookmark's own cut. Close the factor and open it again to
 see the best one. A bookmark with a bound can only be counted with `--ordered` for its column.
 
+## Saying where to cut
+With an ordered factor selected or open, `c` asks "Cut date at:". Type a value as that column's cells
+may be written. Backspace corrects it, Enter accepts it and Esc gives up. It needn't be in the records,
+but it's refused, with the reason, unless this slice has a record on each side of it.
+
+The heading then reads "date (cut by hand at 2026-10-15)", with the file's spelling if it has that
+value. You named one cut, so the factor is ranked like a plain one with those rows, and a side below
+the minimum size doesn't count. In other factors' warnings, "date range" now means those rows.
+
+Each ordered factor may have a cut of yours, which is for this slice alone. It's still there when you
+go deeper and come back. It ends when you go back out of the slice or open a bookmark, and `c` and Enter
+with nothing typed restores the program's choice. It isn't saved, so to print it, bookmark a side.
+
 ## Reading the figures
 - **Rejects** are out of the records that have a result. Those without one are under **No result**.
 - **The range** is a 95% Wilson interval. On a wide enough screen it's drawn too, with a dotted line
@@ -103,7 +117,8 @@ see the best one. A bookmark with a bound can only be counted with `--ordered` f
 Ten thousand records with eight ordinary factors open in under a second. Finding reversals compares
 every pair of values, so a column with thousands of repeated values is slow: with 5,000 lots in
 100,000 records it takes 15 to 20 seconds. `--ignore` leaves such a column out. In 200,000 records,
-ordering 120 dates and 100,000 different measurements adds two or three seconds.
+ordering 120 dates and 100,000 different measurements adds two or three seconds. A cut by hand works
+the slice out again, so it takes about as long as opening that slice did.
 
 ## What's proved
 The proofs are about the answers that the program gives. They don't rule out a crash.
@@ -133,6 +148,16 @@ The proofs are about the answers that the program gives. They don't rule out a c
 - Values are listed worst first, with the small ones last. "Worst" and "best" are never small groups,
   and no large group is worse or better than they are.
 
+**A cut by hand**
+- A value is accepted just if it has the column's form and the slice has a record on each side of it.
+  The factor is then cut at exactly that value, with no allowance for other cuts. It stays selected,
+  and stays open if it was. With nothing typed, your cut is dropped.
+- It changes no other slice, and no cut of yours in another factor. A deeper slice starts with none,
+  going back finds the slice above as you left it, and a bookmark is opened and printed with none.
+- Unless a value is entered and accepted, the question changes no slice, cut or bookmark.
+- Only tested: which text has a column's form, which spelling is shown, the wording of the heading and
+  the notices, and that other keys and the mouse do nothing else while it asks.
+
 **Getting around**
 - Going in adds just the selected value or bound to the slice, which then has the counts that its row
   had. Going back takes off just the last one, and selects its row.
@@ -146,8 +171,9 @@ The proofs are about the answers that the program gives. They don't rule out a c
   opposite way within every value of another factor where both have results, the reversal is found.
   That's so however small the groups are. The records with no value for that factor can't hide it,
   as long as it reverses within two or more real values.
-- A cut's rows are compared in the same way, a bookmark's own cut included. A reversal is found both
-  within another ordered factor's single values and within the rows of its cut.
+- A cut's rows are compared in the same way, yours and a bookmark's own included. A reversal is found
+  both within another ordered factor's single values and within the rows of its cut, which is yours if
+  you made one.
 - The same goes for any two bookmarks, within the single values of each factor that neither of them
   fixes. The list draws the first of a bookmark's warnings, which is on few records only if they all
   are, and the evidence has them all. That their rows get a `!`, and that two bookmarks are never
