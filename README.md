@@ -121,7 +121,8 @@ ordering 120 dates and 100,000 different measurements adds two or three seconds.
 the slice out again, so it takes about as long as opening that slice did.
 
 ## What's proved
-The proofs are about the answers that the program gives. They don't rule out a crash.
+The proofs are about the answers that the program gives. They don't rule out a crash. They stop at the
+text that's handed to the terminal library or made for printing. Which key does what is only tested.
 
 **Reading the file**
 - If the file is accepted, each row below the header that isn't blank becomes one record, with its own
@@ -154,30 +155,33 @@ The proofs are about the answers that the program gives. They don't rule out a c
   and stays open if it was. With nothing typed, your cut is dropped.
 - It changes no other slice, and no cut of yours in another factor. A deeper slice starts with none,
   going back finds the slice above as you left it, and a bookmark is opened and printed with none.
-- Unless a value is entered and accepted, the question changes no slice, cut or bookmark.
-- Only tested: which text has a column's form, which spelling is shown, the wording of the heading and
-  the notices, and that other keys and the mouse do nothing else while it asks.
+- A value that's refused or given up changes no slice, cut or bookmark.
+- Only tested: that Enter always tries a cut, with just the text that you typed. So are which text has a
+  column's form, which spelling is shown, the wording of the heading and the notices, and that other
+  keys and the mouse do nothing else while it asks.
 
 **Getting around**
 - Going in adds just the selected value or bound to the slice, which then has the counts that its row
   had. Going back takes off just the last one, and selects its row.
-- A bookmark opens the slice that it names and no other, and does so whenever a record is within all
-  its bounds and values, unless an option hides one, or a bound's column isn't ordered by that kind of
-  value. Each step has the bookmark's own cut. Which key does what is only tested, and so is finding a
-  bookmark whose number or date the file spells another way.
+- A bookmark opens the slice that it names and no other. Each step has the bookmark's own cut.
+- Looking up a bookmark finds its slice whenever a record is in it, unless an option hides its column or
+  value, or a bound's column isn't ordered by that kind of value. That the list and the evidence look up
+  every bookmark is only tested. So is finding one whose number or date the file spells another way.
 
 **Warnings**
 - If a value's reject rate compares one way with another value's, or with all the rest, and the
   opposite way within every value of another factor where both have results, the reversal is found.
   That's so however small the groups are. The records with no value for that factor can't hide it,
   as long as it reverses within two or more real values.
-- A cut's rows are compared in the same way, yours and a bookmark's own included. A reversal is found
-  both within another ordered factor's single values and within the rows of its cut, which is yours if
-  you made one.
-- The same goes for any two bookmarks, within the single values of each factor that neither of them
-  fixes. The list draws the first of a bookmark's warnings, which is on few records only if they all
-  are, and the evidence has them all. That their rows get a `!`, and that two bookmarks are never
-  warned about wrongly, is only tested.
+- A cut's rows are compared with each other in the same way, yours and a bookmark's own included.
+- If the other factor is ordered, a reversal is found within its single values and within the rows of
+  its cut. While you browse, that's your cut if you made one. The list of bookmarks and the evidence
+  always use the program's cut for this. So a reversal that's only within yours has no warning there,
+  even if you bookmarked its sides.
+- A reversal between any two bookmarks is found within the single values of each factor that neither of
+  them fixes. It isn't looked for within the rows of a cut. The list draws the first of a bookmark's
+  warnings, which is on few records only if they all are, and the evidence has them all. That their rows
+  get a `!`, and that two bookmarks are never warned about wrongly, is only tested.
 - Every reversal that's found for a value is true of the records, and its sentence has the right two
   sides, other factor and direction. Finding those that a stray subgroup or a tie would hide (see
   NOTES.md) is only tested.
@@ -185,13 +189,11 @@ The proofs are about the answers that the program gives. They don't rule out a c
   with the rate, the range and the mark. A factor has a warning just if one of its values does.
 - Each item that's drawn in the list of factors, of values or of bookmarks is drawn with its warning,
   as are the last three steps. Where a value has several it draws one, which is on few records only if
-  they all are, and `w` on that value is given them all. These proofs stop at the text that's handed
-  to the terminal library.
-- For each bookmarked slice that can be counted, the evidence has the sentence for every reversal of
-  the factor at every step, and the warning of each remaining factor. The one exception is for the
-  reversals on few records of a value that wasn't chosen. If it has two or more, the evidence has their
-  count, with the right number. Which factors a count names, that it replaces their sentences, wrapping
-  those words, and where on the page they are, is only tested.
+  they all are, and `w` on that value is given them all.
+- For each slice that it prints, the evidence has the sentence for every reversal that was found in each
+  step's factor, and the warning of each remaining factor. But if a value that you didn't choose has two
+  or more reversals on few records, it has a count of those, with the right number. Only tested: which
+  factors a count names, that it replaces their sentences, and how the words are laid out on the page.
 
 **Files**
 - Adding or removing a bookmark keeps all the others that the file held at that moment, and one is
