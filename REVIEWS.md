@@ -61,3 +61,52 @@ I saw no panic and no lost bookmark. Counts below are rejects/inspected.
   or `d`. Until then it prints a bookmark that was deleted there, and leaves out one that was added.
 - **Should a line break inside a cell get a notice?** Two ditto marks are valid CSV, so the lines
   `",fail` and `",pass` are read as one passing record, and the reject is gone.
+
+## 2027-01-08, a second review, at cb0c994
+I looked where the review above didn't, and didn't try its bugs again. In the built program, I tried:
+- The rules for ties, strays and missing values in a warning, alone and together.
+- The evidence for 400 random files. Its rates, ranges and warnings between bookmarks agreed with a
+  separate model, its warnings' tables added up, and shuffling the records changed only its SHA-256.
+- 2,000 files whose factor is unrelated to the results, with blanks, uneven groups or rare rejects. For
+  each kind, 4 to 6% got past "could be chance", as they should.
+- Result words that clash with `--missing`, commas in files with another separator, and values that
+  look like the program's own marks.
+- Tables taller than the screen, long names four steps deep, resizing, Ctrl-Z, and files with 42 factors.
+
+I saw no panic, and found one bug. Counts below are rejects/inspected.
+
+### Bug
+**4. Records with a missing value hide a reversal, if one small subgroup ties.**
+- Input: these records, with the columns press, finish and result, and no options. Open press. Then
+  print bookmarks of new and old.
+
+  | press | chrome | satin | matte | blank |
+  |-|-|-|-|-|
+  | new | 20/100 | 1/40 | 0/1 | 8/35 |
+  | old | 12/40 | 10/200 | 0/1 | 6/35 |
+
+- Right: new against old has a warning, since new is better in both chrome and satin. NOTES.md says that
+  the missing value "can't hide" a reversal, "nor can a tie or one stray subgroup". The owner settled
+  both in the ticket "Make the evidence fit to send".
+- Seen: new has 29/176 (16.5%) and old 28/276 (10.1%), with no `!` and no sentence, on the screen or on
+  paper. Without the blank records there's a warning, so they hide it. There's also one without the two
+  matte parts.
+- It's the same with a stray. With matte at 1/1 for new and 0/1 for old, and no blanks, there's a warning.
+  Two blank records, a reject for new and a pass for old, remove it.
+- The detailed conditions in NOTES.md take these rules one at a time, and don't say what happens when
+  they meet. The test "a comparison that holds in several small subgroups doesn't reverse" expects no
+  warning for the stray's input, so that case may be meant.
+
+### For the owner to decide
+- **Should a tie or a blank hide a reversal that's in just one real value?** NOTES.md asks for two, but
+  a tie at no rejects is common. Let chrome have new 20/100 and old 12/40, and satin new 0/40 and old
+  0/200. New shows 14.3% against 5.0% with no warning, though it's worse in neither finish. If satin has
+  only old, at 10/200, there's a warning, until each press gets one pass with a blank finish.
+- **Should a row of blanks be a pass under `--pass ""`?** NOTES.md says that it's never a record. So with
+  the columns lot and result, one row `,fail` and three rows `,` give "(missing)" 1/1 and not 1/4, with no
+  notice. Only passes are dropped, so the rate is too high.
+- **Should two encodings of one letter be one value?** "Müller" with ü as one character, and with u and an
+  accent, gives two rows that look the same. Each has part of the counts.
+- **Should README.md say that many columns are slow?** With 10,000 records and 40 columns of measurements
+  such as 10.023, opening took 29 s, or 6 s if they were all ordered. It only warns of a column with
+  thousands of repeated values, and these have hundreds.
