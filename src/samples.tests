@@ -177,3 +177,6 @@ pub fn g_by_model(tallies: [Tally]) -> F64 {
 
   sum
 }
+
+// The new press is better on chrome and on satin, and worse overall.
+pub fn two_finishes() -> List<Text> { three_presses()[..4] }

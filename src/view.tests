@@ -917,3 +917,20 @@ test "whatever is cut and pressed, on a screen of any size, each rate follows it
     }
   }
 }
+
+test "blanks don't hide a reversal when one small subgroup ties or strays" {
+  (new_matte, blanks) = each(
+    ("pass", repeated("new,", 8, 27) + repeated("old,", 6, 29)),
+    ("fail", repeated("new,", 8, 27) + repeated("old,", 6, 29)),
+    ("fail", repeated("new,", 1, 0) + repeated("old,", 0, 1)),
+  )
+  lines = samples.two_finishes() + ["new,matte,{new_matte}\nold,matte,pass\n", blanks]
+  var browser = Browser.new(samples.dataset("press,finish", lines), (140, 24))
+  ending = "but isn't within any known finish where both have enough records."
+  expect browser.press("{browser.keys_to(0)}\r").has("! new looks worse than old, {ending}")
+
+  between = "! press = new looks worse than press = old, {ending}"
+  expect browser.press("b{down}bl").has(between)
+  _ = browser.press("p")
+  expect samples.squeezed(io.read_text("parts.csv.evidence-1.txt")).contains(between)
+}

@@ -34,6 +34,17 @@ test "a warning claims no more than its counts show" {
     == "! A looks worse than B, but is better within every finish they share (on few records)."
 }
 
+test "a tie alone and blanks alone each have their own words, and two strays leave no warning" {
+  blanks = repeated("new,", 8, 27) + repeated("old,", 6, 29)
+  expect explained(samples.two_finishes() + ["new,matte,pass\nold,matte,pass\n"])[0]
+    == "! new looks worse than old, but isn't within any finish where both have enough records."
+  expect explained(samples.two_finishes() + [blanks])[0]
+    == "! new looks worse than old, but is better within every known finish they share."
+
+  strays = "new,matte,fail\nold,matte,pass\nnew,gloss,fail\nold,gloss,pass\n"
+  expect explained(samples.two_finishes() + [blanks, strays]).is_empty()
+}
+
 test "the rest is every other value together" {
   lines = explained(samples.paradox() + [repeated("spare,satin", 4, 26)])
   start = lines.find(
