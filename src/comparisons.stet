@@ -2,7 +2,7 @@
 // The steps that led to them don't cover that, since they depend on the order of the choices.
 import ./bookmarks { Bookmark }
 import ./groups { Division }
-import ./paradox { reverses_either_way }
+import ./paradox { needs_warning }
 import ./records { Record, Records }
 import ./reversals { Reversal, Side, describes, holds_between }
 import ./rows
@@ -57,7 +57,12 @@ pub spec fn has_all(listed: [Warning], own: Trail, rival: Trail) -> Bool {
           choice.factor != within or choice.bound is not none
         })
         and within < rival.dataset.factors.size
-        and reverses_either_way(records_of(own), records_of(rival), Division { factor: within }) {
+        and needs_warning(
+          records_of(own),
+          records_of(rival),
+          Division { factor: within },
+          own.min_size,
+        ) {
       any warning in listed {
         warning.reversal.within == Division { factor: within } and is_about(warning, own, rival)
       }

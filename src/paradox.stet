@@ -63,7 +63,6 @@ pub spec fn reverses_where_known(
     }
 }
 
-// The comparison has to carry a warning.
 pub spec fn reverses_either_way(
   first: [Frozen<Record>],
   second: [Frozen<Record>],
@@ -73,6 +72,18 @@ pub spec fn reverses_either_way(
     or reverses(second, first, within)
     or reverses_where_known(first, second, within)
     or reverses_where_known(second, first, within)
+}
+
+// The comparison has to carry a warning. Blanks, ties and one small stray can't take that away.
+pub spec fn needs_warning(
+  first: [Frozen<Record>],
+  second: [Frozen<Record>],
+  within: Division,
+  min_size: Int,
+) -> Bool {
+  reverses_either_way(first, second, within)
+    or nearly_reverses_where_known(first, second, within, min_size)
+    or nearly_reverses_where_known(second, first, within, min_size)
 }
 
 // `first` has the higher rate among the records with this value.
@@ -125,6 +136,34 @@ pub spec fn nearly_reverses(
     }
 }
 
+// The same, but for the records that have no value.
+pub spec fn nearly_reverses_where_known(
+  worse: [Frozen<Record>],
+  better: [Frozen<Record>],
+  within: Division,
+  min_size: Int,
+) -> Bool {
+  has_higher_rate(worse, better)
+    and (any one: Text {
+      any other: Text {
+        one != other
+          and one != missing
+          and other != missing
+          and are_large_at(worse, better, within, one, min_size)
+          and is_higher_at(better, worse, within, one)
+          and are_large_at(worse, better, within, other, min_size)
+          and is_higher_at(better, worse, within, other)
+      }
+    })
+    and every stray: Text {
+      if stray != missing and is_higher_at(worse, better, within, stray) {
+        not are_large_at(worse, better, within, stray, min_size) and every other: Text {
+          other == stray or other == missing or not is_higher_at(worse, better, within, other)
+        }
+      }
+    }
+}
+
 pub spec fn without_value(
   records: [Frozen<Record>],
   division: Division,
@@ -138,8 +177,9 @@ pub proof fn both_sides_are_mixed(
   first: [Frozen<Record>],
   second: [Frozen<Record>],
   within: Division,
+  min_size: Int,
 ) {
-  claim if reverses_either_way(first, second, within) {
+  claim if needs_warning(first, second, within, min_size) {
     rejects(first) > 0 and passes(first) > 0 and rejects(second) > 0 and passes(second) > 0
   }
 

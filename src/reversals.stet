@@ -3,7 +3,7 @@
 // A table invites two kinds of comparison: one value with another, and one value with the slice as
 // a whole. The second always points the same way as that value against all the rest.
 import ./groups { Division, Group, has_enough, is_exact, is_large, with_value }
-import ./paradox { reverses_either_way, without_value }
+import ./paradox { needs_warning, without_value }
 import ./records { Record, missing }
 import ./tally { Tally, is_worse }
 
@@ -227,7 +227,7 @@ fn count_worse(first: Side, second: Side) -> Size {
 
 fn extent_of(worse: Side, better: Side, min_size: Int) -> Extent? {
   proved require is_worse(worse.total, better.total)
-  claim if needs_warning(worse, better) { result is not none }
+  claim if sides_need_warning(worse, better) { result is not none }
   claim if result is some(extent) { sides_have_extent(worse, better, extent, min_size) }
 
   large_reversed = count_worse_where_large(better, worse, min_size)
@@ -300,7 +300,7 @@ spec fn sides_reverse_where_known(worse: Side, better: Side) -> Bool {
     }
 }
 
-spec fn needs_warning(worse: Side, better: Side) -> Bool {
+spec fn sides_need_warning(worse: Side, better: Side) -> Bool {
   sides_reverse(worse, better) or sides_reverse_where_known(worse, better)
 }
 
@@ -310,10 +310,11 @@ proof fn counts_show_reversal(
   rival: Side,
   rival_records: [Frozen<Record>],
   within: Division,
+  min_size: Int,
 ) {
   require describes(own, own_records, within), describes_beside(rival, rival_records, within, own)
-  claim if reverses_either_way(own_records, rival_records, within) {
-    needs_warning(own, rival) or needs_warning(rival, own)
+  claim if needs_warning(own_records, rival_records, within, min_size) {
+    sides_need_warning(own, rival) or sides_need_warning(rival, own)
   }
 
   prove if paradox.reverses(own_records, rival_records, within) { sides_reverse(own, rival) }
@@ -458,7 +459,7 @@ proof fn counts_bear_out(
 
 // Returns none if the comparison doesn't reverse. A tie has no direction to reverse.
 fn compare(own: Side, theirs: Side, rival: Rival, within: Division, min_size: Int) -> Reversal? {
-  claim if needs_warning(own, theirs) or needs_warning(theirs, own) { result is not none }
+  claim if sides_need_warning(own, theirs) or sides_need_warning(theirs, own) { result is not none }
   claim if result is some(found) {
     found.rival == rival and found.within == within and sides_show(found, own, theirs, min_size)
   }
@@ -485,12 +486,12 @@ pub fn between(
   min_size: Int,
 ) -> Reversal? {
   proved require describes(own, own_records, within) and describes(theirs, their_records, within)
-  claim if reverses_either_way(own_records, their_records, within) { result is not none }
+  claim if needs_warning(own_records, their_records, within, min_size) { result is not none }
   claim if result is some(found) {
     found.within == within and holds_between(found, own_records, their_records, min_size)
   }
 
-  proof counts_show_reversal(own, own_records, theirs, their_records, within)
+  proof counts_show_reversal(own, own_records, theirs, their_records, within, min_size)
   found = try compare(own, theirs, rival, within, min_size)
   proof counts_bear_out(found, own, own_records, theirs, their_records, min_size)
   found
@@ -503,7 +504,7 @@ pub fn is_reversed_within(
   within: Division,
   min_size: Int,
 ) -> Bool {
-  claim if reverses_either_way(own, rival, within) { result }
+  claim if needs_warning(own, rival, within, min_size) { result }
   claim if result {
     any found: Reversal {
       found.within == within and holds_between(found, own, rival, min_size)
@@ -543,15 +544,19 @@ pub spec fn is_complete(
   records: [Frozen<Record>],
   division: Division,
   within: Division,
+  min_size: Int,
 ) -> Bool {
   (every row, rival in groups {
-    if reverses_either_way(group.records, rival.records, within) { has_group(listed, row, within) }
+    if needs_warning(group.records, rival.records, within, min_size) {
+      has_group(listed, row, within)
+    }
   })
     and if groups.size > 2
-        and reverses_either_way(
+        and needs_warning(
           group.records,
           without_value(records, division, group.value),
           within,
+          min_size,
         ) {
           has_rest(listed, within)
         }
@@ -592,7 +597,7 @@ fn against_each(
   min_size: Int,
 ) -> List<Reversal> {
   claim every rival in candidates {
-    if needs_warning(own, rival.side) or needs_warning(rival.side, own) {
+    if sides_need_warning(own, rival.side) or sides_need_warning(rival.side, own) {
       has_group(result, rival.row, within)
     }
   }
@@ -620,7 +625,7 @@ fn find_within(
   proved require describes(divider.whole, records, divider.within)
   claim are_true(result, groups, records, division, min_size)
   claim every row, group in groups {
-    is_complete(result[row], group, groups, records, division, divider.within)
+    is_complete(result[row], group, groups, records, division, divider.within, min_size)
   }
 
   within = divider.within
@@ -628,36 +633,43 @@ fn find_within(
   var found = List.filled(groups.size, List<Reversal>())
   prove every row, group in groups {
     if not is_mixed(group.tally) {
-      is_complete(found[row], group, groups, records, division, within)
+      is_complete(found[row], group, groups, records, division, within, min_size)
     }
   } by {
-    unmixed_has_none(group, groups, records, division, within)
+    unmixed_has_none(group, groups, records, division, within, min_size)
   }
 
   for done, own in candidates {
     invariant are_true(found, groups, records, division, min_size)
     invariant every row, group in groups {
       if not is_mixed(group.tally) or any earlier in candidates[..done] { earlier.row == row } {
-        is_complete(found[row], group, groups, records, division, within)
+        is_complete(found[row], group, groups, records, division, within, min_size)
       }
     }
 
     spec group = groups[own.row]
     var listed = against_each(own.side, candidates, within, min_size)
     prove every rival in candidates {
-      if reverses_either_way(group.records, groups[rival.row].records, within) {
+      if needs_warning(group.records, groups[rival.row].records, within, min_size) {
         has_group(listed, rival.row, within)
       }
     } by {
-      counts_show_reversal(own.side, group.records, rival.side, groups[rival.row].records, within)
+      counts_show_reversal(
+        own.side,
+        group.records,
+        rival.side,
+        groups[rival.row].records,
+        within,
+        min_size,
+      )
     }
 
     prove every row, rival in groups {
-      if reverses_either_way(group.records, rival.records, within) {
+      if needs_warning(group.records, rival.records, within, min_size) {
         has_group(listed, row, within)
       }
     } by {
-      paradox.both_sides_are_mixed(group.records, rival.records, within)
+      paradox.both_sides_are_mixed(group.records, rival.records, within, min_size)
     }
 
     prove every reversal in listed {
@@ -692,14 +704,14 @@ fn find_within(
         paradox.rest_adds_up(records, division, group.value, within, value)
       }
 
-      proof counts_show_reversal(own.side, group.records, rest, rest_records, within)
+      proof counts_show_reversal(own.side, group.records, rest, rest_records, within, min_size)
       if compare(own.side, rest, :rest, within, min_size) is some(reversal) {
         proof counts_bear_out(reversal, own.side, group.records, rest, rest_records, min_size)
         listed.push(reversal)
       }
     }
 
-    prove is_complete(listed, group, groups, records, division, within)
+    prove is_complete(listed, group, groups, records, division, within, min_size)
     found[own.row] = listed
   }
 
@@ -712,18 +724,24 @@ proof fn unmixed_has_none(
   records: [Frozen<Record>],
   division: Division,
   within: Division,
+  min_size: Int,
 ) {
   claim if paradox.rejects(group.records) == 0 or paradox.passes(group.records) == 0 {
-    is_complete([], group, groups, records, division, within)
+    is_complete([], group, groups, records, division, within, min_size)
   }
 
-  paradox.both_sides_are_mixed(group.records, without_value(records, division, group.value), within)
+  paradox.both_sides_are_mixed(
+    group.records,
+    without_value(records, division, group.value),
+    within,
+    min_size,
+  )
   prove every rival in groups {
-    if reverses_either_way(group.records, rival.records, within) {
+    if needs_warning(group.records, rival.records, within, min_size) {
       paradox.rejects(group.records) > 0 and paradox.passes(group.records) > 0
     }
   } by {
-    paradox.both_sides_are_mixed(group.records, rival.records, within)
+    paradox.both_sides_are_mixed(group.records, rival.records, within, min_size)
   }
 }
 
@@ -741,7 +759,7 @@ pub fn find(
   claim every divider in dividers {
     every row, group in groups {
       divider.within.factor == division.factor
-        or is_complete(result[row], group, groups, records, division, divider.within)
+        or is_complete(result[row], group, groups, records, division, divider.within, min_size)
     }
   }
 
@@ -751,7 +769,7 @@ pub fn find(
     invariant every earlier in dividers[..done] {
       every row, group in groups {
         earlier.within.factor == division.factor
-          or is_complete(found[row], group, groups, records, division, earlier.within)
+          or is_complete(found[row], group, groups, records, division, earlier.within, min_size)
       }
     }
 

@@ -177,3 +177,33 @@ test "the model agrees on hundreds of reversals" {
 
   expect Extent.all.all(extent => extents.has(extent))
 }
+
+// The model's parts have too few values for a tie or a stray beside two that reverse.
+test "no mix of blanks, ties and one small stray hides a reversal in two large real subgroups" {
+  var rng = random.new(21), warned_count = 0
+  for _ in 0..200 {
+    var lines = samples.two_finishes()
+    for press in ["new", "old"] {
+      lines.push(repeated("{press},", rng.below(9), rng.below(40)))
+    }
+
+    for tie in 0..rng.below(3) {
+      (rejects, passes) = (rng.below(3), rng.below(40))
+      for press in ["new", "old"] { lines.push(repeated("{press},tie {tie}", rejects, passes)) }
+    }
+
+    lines.push(repeated("new,matte", rng.below(3), rng.below(28)))
+    lines.push(repeated("old,matte", rng.below(3), rng.below(40)))
+
+    [new_total, old_total] = ["new", "old"].map(press => {
+      all = samples.dataset("press,finish", lines).records
+      Tally.of(all.filter(record => record.values[0] == press))
+    }) else panic("there are two")
+
+    is_warned = found_in(lines).any(found => found.0 == "new")
+    expect is_warned == new_total.is_worse_than(old_total)
+    warned_count += Int(is_warned)
+  }
+
+  expect warned_count > 150
+}

@@ -120,7 +120,12 @@ spec fn is_rightly_cut(
   }
 }
 
-spec fn warns_within(breakdown: Breakdown, records: [Frozen<Record>], within: Division) -> Bool {
+spec fn warns_within(
+  breakdown: Breakdown,
+  records: [Frozen<Record>],
+  within: Division,
+  min_size: Int,
+) -> Bool {
   opaque
   breakdown.reversals.size == breakdown.groups.size and every row, group in breakdown.groups {
     reversals.is_complete(
@@ -130,6 +135,7 @@ spec fn warns_within(breakdown: Breakdown, records: [Frozen<Record>], within: Di
       records,
       breakdown.division(),
       within,
+      min_size,
     )
   }
 }
@@ -227,7 +233,8 @@ fn break_down(
     and result.tried == plan.tried
     and is_breakdown(result, members, min_size)
   claim every divider in dividers {
-    divider.within.factor == plan.division.factor or warns_within(result, members, divider.within)
+    divider.within.factor == plan.division.factor
+      or warns_within(result, members, divider.within, min_size)
   }
 
   division = plan.division
@@ -314,7 +321,7 @@ pub spec fn is_checked(
 ) -> Bool {
   inside = slice_of(dataset, analysis.choices)
   is_breakdown(breakdown, inside, min_size) and every within in analysis.divisions {
-    within.factor == breakdown.factor or warns_within(breakdown, inside, within)
+    within.factor == breakdown.factor or warns_within(breakdown, inside, within, min_size)
   }
 }
 

@@ -1,6 +1,6 @@
 // Puts a reversal into words, and lists the counts that show it.
 import ./groups { Division }
-import ./paradox { reverses_either_way }
+import ./paradox { needs_warning }
 import ./records { Dataset, Record }
 import ./reversals { Reversal }
 import ./rows { Row }
@@ -221,7 +221,7 @@ fn Section.of(
   min_size: Int,
 ) -> Section {
   claim every other in others {
-    if reverses_either_way(own, rival, other) { result.is_warned }
+    if needs_warning(own, rival, other, min_size) { result.is_warned }
   }
 
   is_warned = others.any(other => reversals.is_reversed_within(own, rival, other, min_size))
