@@ -23,6 +23,7 @@
 8. The program never chooses a cut with a side below the minimum size.
 9. My cut is exactly where I typed it, and changes no other slice.
 10. A value that's refused or given up changes nothing.
+11. Blanks, ties and one small stray, even together, never hide a reversal in two large real subgroups.
 
 ## Other rules
 - A comparison is between values of one factor in one slice, or between any two bookmarks. Bookmarks
@@ -37,7 +38,8 @@
   warning says "within every known" value.
 - Nor can a tie or one stray subgroup hide a reversal. There's a warning if the comparison reverses in
   at least two subgroups where both sides reach the minimum size, and holds in no more than one
-  subgroup, which is smaller than that.
+  subgroup, which is smaller than that. If nothing else gives a warning, that's tried again on the real
+  values alone, and the warning then says "within any known" value.
 - The minimum size is 30 records with a result, unless the user chooses another.
 - The records with a missing value count in the ranking as one more group, since rejects that gather
   where nobody wrote the lot down are worth finding.

@@ -12,11 +12,12 @@ pub type Rival = group(Size) | rest
 
 // Only the subgroups in which both sides have results count. A subgroup is large if both sides are.
 pub type Extent =
-  | everywhere        // It reverses in every subgroup, and at least one is large.
-  | where_known       // It reverses in all but the missing one: two or more, and one is large.
-  | where_large       // It reverses in two or more large ones, and holds in one small one at most.
-  | everywhere_thin   // It reverses in every subgroup, but they're all small.
-  | where_known_thin  // It reverses in all but the missing one: two or more, but all small.
+  | everywhere         // It reverses in every subgroup, and at least one is large.
+  | where_known        // It reverses in all but the missing one: two or more, and one is large.
+  | where_large        // It reverses in two or more large ones, and holds in one small one at most.
+  | where_large_known  // The same, but only if the missing one is set aside.
+  | everywhere_thin    // It reverses in every subgroup, but they're all small.
+  | where_known_thin   // It reverses in all but the missing one: two or more, but all small.
 
 pub fn Extent.is_thin(self) -> Bool { self is :everywhere_thin | :where_known_thin }
 
@@ -42,6 +43,7 @@ pub spec fn has_extent(
     :everywhere => paradox.reverses(worse, better, within) and has_large
     :where_known => paradox.reverses_where_known(worse, better, within) and has_large_known
     :where_large => paradox.nearly_reverses(worse, better, within, min_size)
+    :where_large_known => paradox.nearly_reverses_where_known(worse, better, within, min_size)
     :everywhere_thin => paradox.reverses(worse, better, within) and not has_large
     :where_known_thin => paradox.reverses_where_known(worse, better, within) and not has_large_known
   }
@@ -183,65 +185,84 @@ fn reverses_where_known(worse: Side, better: Side) -> Bool {
 }
 
 // Counts the large subgroups in which the first side has the worse rate.
-fn count_worse_where_large(first: Side, second: Side, min_size: Int) -> Size {
+fn count_worse_where_large(first: Side, second: Side, min_size: Int, counts_missing: Bool) -> Size {
   claim if result > 0 {
-    any value: Text { is_worse_where_large(first, second, value, min_size) }
+    any value: Text {
+      (counts_missing or value != missing) and is_worse_where_large(first, second, value, min_size)
+    }
   }
 
-  claim if result >= 2 {
-    any one: Text {
+  claim (result >= 2)
+    == (has_enough(first.total, min_size) and has_enough(second.total, min_size) and any one: Text {
       any other: Text {
         one != other
+          and (counts_missing or (one != missing and other != missing))
           and is_worse_where_large(first, second, one, min_size)
           and is_worse_where_large(first, second, other, min_size)
       }
-    }
-  }
+    })
 
   claim if result == 0
       and has_enough(first.total, min_size)
       and has_enough(second.total, min_size) {
-    every value: Text { not is_worse_where_large(first, second, value, min_size) }
+    every value: Text {
+      if counts_missing or value != missing {
+        not is_worse_where_large(first, second, value, min_size)
+      }
+    }
   }
 
   if not is_large(first.total, min_size) or not is_large(second.total, min_size) { return 0 }
   first.parts.count((value, tally) => {
     is_large(tally, min_size)
+      and (counts_missing or value != missing)
       and is_large(second.part(value), min_size)
       and tally.is_worse_than(second.part(value))
   })
 }
 
 // Counts the subgroups of any size in which the first side has the worse rate.
-fn count_worse(first: Side, second: Side) -> Size {
-  claim if result <= 1 {
-    every one: Text {
-      every other: Text {
-        if is_worse_at(first, second, one) and is_worse_at(first, second, other) { one == other }
+fn count_worse(first: Side, second: Side, counts_missing: Bool) -> Size {
+  claim (result <= 1) == every one: Text {
+    every other: Text {
+      if (counts_missing or (one != missing and other != missing))
+          and is_worse_at(first, second, one)
+          and is_worse_at(first, second, other) {
+        one == other
       }
     }
   }
 
-  first.parts.count((value, tally) => tally.is_worse_than(second.part(value)))
+  first.parts.count((value, tally) => {
+    (counts_missing or value != missing) and tally.is_worse_than(second.part(value))
+  })
 }
 
 fn extent_of(worse: Side, better: Side, min_size: Int) -> Extent? {
   proved require is_worse(worse.total, better.total)
-  claim if sides_need_warning(worse, better) { result is not none }
+  claim if sides_need_warning(worse, better, min_size) { result is not none }
   claim if result is some(extent) { sides_have_extent(worse, better, extent, min_size) }
 
-  large_reversed = count_worse_where_large(better, worse, min_size)
+  large_reversed = count_worse_where_large(better, worse, min_size, counts_missing: true)
   if reverses_everywhere(worse, better) {
     return if large_reversed > 0 { :everywhere } else { :everywhere_thin }
   }
 
   is_reversed = large_reversed >= 2
-    and count_worse_where_large(worse, better, min_size) == 0
-    and count_worse(worse, better) <= 1
+    and count_worse_where_large(worse, better, min_size, counts_missing: true) == 0
+    and count_worse(worse, better, counts_missing: true) <= 1
   if is_reversed { return :where_large }
 
   // Most pairs have no missing subgroup to set aside, and this saves going through them again.
-  if not worse.parts.has(missing) or not reverses_where_known(worse, better) { return none }
+  if not worse.parts.has(missing) { return none }
+  if not reverses_where_known(worse, better) {
+    is_reversed_where_known = large_reversed >= 2
+      and count_worse_where_large(worse, better, min_size, counts_missing: false) == 0
+      and count_worse_where_large(better, worse, min_size, counts_missing: false) >= 2
+      and count_worse(worse, better, counts_missing: false) <= 1
+    return if is_reversed_where_known { :where_large_known } else { none }
+  }
+
   has_large = worse.parts.any((value, tally) => {
     value != missing and is_large(tally, min_size) and is_large(better.part(value), min_size)
   })
@@ -300,8 +321,33 @@ spec fn sides_reverse_where_known(worse: Side, better: Side) -> Bool {
     }
 }
 
-spec fn sides_need_warning(worse: Side, better: Side) -> Bool {
-  sides_reverse(worse, better) or sides_reverse_where_known(worse, better)
+// `paradox.nearly_reverses_where_known`, for records that have been counted.
+spec fn sides_nearly_reverse_where_known(worse: Side, better: Side, min_size: Int) -> Bool {
+  is_worse(worse.total, better.total)
+    and has_enough(worse.total, min_size)
+    and has_enough(better.total, min_size)
+    and (any one: Text {
+      any other: Text {
+        one != other
+          and one != missing
+          and other != missing
+          and is_worse_where_large(better, worse, one, min_size)
+          and is_worse_where_large(better, worse, other, min_size)
+      }
+    })
+    and every stray: Text {
+      if stray != missing and is_worse_at(worse, better, stray) {
+        not is_worse_where_large(worse, better, stray, min_size) and every other: Text {
+          other == stray or other == missing or not is_worse_at(worse, better, other)
+        }
+      }
+    }
+}
+
+spec fn sides_need_warning(worse: Side, better: Side, min_size: Int) -> Bool {
+  sides_reverse(worse, better)
+    or sides_reverse_where_known(worse, better)
+    or sides_nearly_reverse_where_known(worse, better, min_size)
 }
 
 proof fn counts_show_reversal(
@@ -314,7 +360,7 @@ proof fn counts_show_reversal(
 ) {
   require describes(own, own_records, within), describes_beside(rival, rival_records, within, own)
   claim if needs_warning(own_records, rival_records, within, min_size) {
-    sides_need_warning(own, rival) or sides_need_warning(rival, own)
+    sides_need_warning(own, rival, min_size) or sides_need_warning(rival, own, min_size)
   }
 
   prove if paradox.reverses(own_records, rival_records, within) { sides_reverse(own, rival) }
@@ -326,6 +372,9 @@ proof fn counts_show_reversal(
   prove if paradox.reverses_where_known(rival_records, own_records, within) {
     sides_reverse_where_known(rival, own)
   }
+
+  counts_show_near_reversal(own, own_records, rival, rival_records, within, min_size)
+  counts_show_near_reversal(rival, rival_records, own, own_records, within, min_size)
 }
 
 // `paradox.nearly_reverses`, for records that have been counted.
@@ -358,6 +407,7 @@ spec fn sides_have_extent(worse: Side, better: Side, extent: Extent, min_size: I
     :everywhere => sides_reverse(worse, better) and has_large
     :where_known => sides_reverse_where_known(worse, better) and has_large_known
     :where_large => sides_nearly_reverse(worse, better, min_size)
+    :where_large_known => sides_nearly_reverse_where_known(worse, better, min_size)
     :everywhere_thin => sides_reverse(worse, better) and not (has_large and are_large)
     :where_known_thin => sides_reverse_where_known(worse, better) and not has_large_known
   }
@@ -392,6 +442,54 @@ spec fn are_counted(
     }
 }
 
+// In each subgroup, the counts compare as the records do.
+proof fn counts_compare(
+  worse: Side,
+  worse_records: [Frozen<Record>],
+  better: Side,
+  better_records: [Frozen<Record>],
+  within: Division,
+  min_size: Int,
+) {
+  require are_counted(worse, worse_records, better, better_records, within)
+  claim every value: Text {
+    is_worse_at(worse, better, value)
+        == paradox.is_higher_at(worse_records, better_records, within, value)
+      and is_worse_at(better, worse, value)
+        == paradox.is_higher_at(better_records, worse_records, within, value)
+  }
+
+  claim every value: Text {
+    is_worse_where_large(worse, better, value, min_size)
+        == (is_worse_at(worse, better, value)
+          and paradox.are_large_at(worse_records, better_records, within, value, min_size))
+      and is_worse_where_large(better, worse, value, min_size)
+        == (is_worse_at(better, worse, value)
+          and paradox.are_large_at(worse_records, better_records, within, value, min_size))
+  }
+
+  claim every value: Text {
+    paradox.inspected(with_value(worse_records, within, value)) <= paradox.inspected(worse_records)
+      and paradox.inspected(with_value(better_records, within, value))
+        <= paradox.inspected(better_records)
+  }
+}
+
+proof fn counts_show_near_reversal(
+  worse: Side,
+  worse_records: [Frozen<Record>],
+  better: Side,
+  better_records: [Frozen<Record>],
+  within: Division,
+  min_size: Int,
+) {
+  require are_counted(worse, worse_records, better, better_records, within)
+  claim sides_nearly_reverse_where_known(worse, better, min_size)
+    == paradox.nearly_reverses_where_known(worse_records, better_records, within, min_size)
+
+  counts_compare(worse, worse_records, better, better_records, within, min_size)
+}
+
 proof fn counts_show_extent(
   worse: Side,
   worse_records: [Frozen<Record>],
@@ -405,28 +503,7 @@ proof fn counts_show_extent(
   require sides_have_extent(worse, better, extent, min_size)
   claim has_extent(worse_records, better_records, within, extent, min_size)
 
-  prove every value: Text {
-    is_worse_at(worse, better, value)
-        == paradox.is_higher_at(worse_records, better_records, within, value)
-      and is_worse_at(better, worse, value)
-        == paradox.is_higher_at(better_records, worse_records, within, value)
-  }
-
-  prove every value: Text {
-    is_worse_where_large(worse, better, value, min_size)
-        == (is_worse_at(worse, better, value)
-          and paradox.are_large_at(worse_records, better_records, within, value, min_size))
-      and is_worse_where_large(better, worse, value, min_size)
-        == (is_worse_at(better, worse, value)
-          and paradox.are_large_at(worse_records, better_records, within, value, min_size))
-  }
-
-  prove every value: Text {
-    paradox.inspected(with_value(worse_records, within, value)) <= paradox.inspected(worse_records)
-      and paradox.inspected(with_value(better_records, within, value))
-        <= paradox.inspected(better_records)
-  }
-
+  counts_compare(worse, worse_records, better, better_records, within, min_size)
   prove if sides_reverse(worse, better) { paradox.reverses(worse_records, better_records, within) }
   prove if sides_reverse_where_known(worse, better) {
     paradox.reverses_where_known(worse_records, better_records, within)
@@ -435,6 +512,8 @@ proof fn counts_show_extent(
   prove if sides_nearly_reverse(worse, better, min_size) {
     paradox.nearly_reverses(worse_records, better_records, within, min_size)
   }
+
+  counts_show_near_reversal(worse, worse_records, better, better_records, within, min_size)
 }
 
 proof fn counts_bear_out(
@@ -459,7 +538,10 @@ proof fn counts_bear_out(
 
 // Returns none if the comparison doesn't reverse. A tie has no direction to reverse.
 fn compare(own: Side, theirs: Side, rival: Rival, within: Division, min_size: Int) -> Reversal? {
-  claim if sides_need_warning(own, theirs) or sides_need_warning(theirs, own) { result is not none }
+  claim if sides_need_warning(own, theirs, min_size) or sides_need_warning(theirs, own, min_size) {
+    result is not none
+  }
+
   claim if result is some(found) {
     found.rival == rival and found.within == within and sides_show(found, own, theirs, min_size)
   }
@@ -597,7 +679,8 @@ fn against_each(
   min_size: Int,
 ) -> List<Reversal> {
   claim every rival in candidates {
-    if sides_need_warning(own, rival.side) or sides_need_warning(rival.side, own) {
+    if sides_need_warning(own, rival.side, min_size)
+        or sides_need_warning(rival.side, own, min_size) {
       has_group(result, rival.row, within)
     }
   }

@@ -42,7 +42,12 @@ test "neither stray records nor a tie hides a reversal" {
 }
 
 test "a comparison that holds in several small subgroups doesn't reverse" {
-  expect found_in(paradox() + ["old,,pass\nnew,,fail\n", "old,matte,pass\nnew,matte,fail\n"]) == []
+  lines = paradox() + ["old,matte,pass\nnew,matte,fail\n"]
+  expect found_in(lines + ["old,gloss,pass\nnew,gloss,fail\n"]) == []
+
+  // The missing value isn't one of them.
+  expect found_in(lines + ["old,,pass\nnew,,fail\n"])
+    == [("old", "new", :where_large_known), ("new", "old", :where_large_known)]
 }
 
 test "the records with no value can't hide a reversal, nor leave one value to make it" {
@@ -111,14 +116,20 @@ fn extent_by_model(first: [Part], second: [Part], within: Size) -> Extent? {
     return if inside.has((-1, true)) { :everywhere } else { :everywhere_thin }
   }
 
-  is_nearly = inside.count(subgroup => subgroup == (-1, true)) >= 2
-    and not inside.has((1, true))
-    and inside.count(subgroup => subgroup.0 == 1) <= 1
-  if is_nearly { return :where_large }
+  if nearly_all_reverse(inside) { return :where_large }
 
-  known = [Value.a, :b].filter_map(value => subgroups[Int(value)])
-  if known.size < 2 or known.any(subgroup => subgroup.0 != -1) { return none }
-  if known.has((-1, true)) { :where_known } else { :where_known_thin }
+  known = [Value.a, :b, :c].filter_map(value => subgroups[Int(value)])
+  if known.size >= 2 and known.all(subgroup => subgroup.0 == -1) {
+    return if known.has((-1, true)) { :where_known } else { :where_known_thin }
+  }
+
+  if nearly_all_reverse(known) { :where_large_known } else { none }
+}
+
+fn nearly_all_reverse(subgroups: [(Int, Bool)]) -> Bool {
+  subgroups.count(subgroup => subgroup == (-1, true)) >= 2
+    and not subgroups.has((1, true))
+    and subgroups.count(subgroup => subgroup.0 == 1) <= 1
 }
 
 // Returns the extent of each reversal that there was.
@@ -175,10 +186,14 @@ test "the model agrees on hundreds of reversals" {
     )
   }
 
+  // And it takes a third real value for a tie or a stray beside two that reverse.
+  for _ in 0..300 {
+    extents += check_against_model(samples.crossed_parts(edit rng))
+  }
+
   expect Extent.all.all(extent => extents.has(extent))
 }
 
-// The model's parts have too few values for a tie or a stray beside two that reverse.
 test "no mix of blanks, ties and one small stray hides a reversal in two large real subgroups" {
   var rng = random.new(21), warned_count = 0
   for _ in 0..200 {

@@ -47,6 +47,7 @@ pub table Value | text: Str {
   a             | "a"
   b             | "b"
   blank         | ""
+  c             | "c"
 }
 
 pub type Few = Int where 0 <= it <= 6
@@ -100,6 +101,23 @@ pub fn tangled_parts(edit rng: random.Rng) -> List<Part> {
   }
 
   parts
+}
+
+// Two lots whose comparison reverses in two shifts, with a few more parts in the other two.
+pub fn crossed_parts(edit rng: random.Rng) -> List<Part> {
+  var counts: List<(Value, Value, Few, Few)> = [
+    (:a, :a, 6, 3),
+    (:a, :b, 0, 3),
+    (:b, :a, 3, 0),
+    (:b, :b, 1, 6),
+  ]
+  for lot in [Value.a, :b] {
+    for shift in [Value.c, :blank] { counts.push((lot, shift, rng.below(4), rng.below(4))) }
+  }
+
+  counts.map(((lot, shift, rejects, passes)) => {
+    Part { values: [lot, shift, :a], rejects, passes, has_no_result: false }
+  })
 }
 
 // Charig's kidney stones, as presses. The new one is better on each finish, and worse overall.

@@ -152,6 +152,8 @@ pub fn sentence(dataset: Dataset, own_name: Str, rival_name: Str, reversal: Reve
     (:where_known_thin, false) =>
       "but is worse within every known {within_name} they share (on few records)."
     (:where_large, _) => "but isn't within any {within_name} where both have enough records."
+    (:where_large_known, _) =>
+      "but isn't within any known {within_name} where both have enough records."
   })
 
   (overall, inside) = if reversal.looks_worse { ("worse", "better") } else { ("better", "worse") }
@@ -161,6 +163,7 @@ pub fn sentence(dataset: Dataset, own_name: Str, rival_name: Str, reversal: Reve
     :everywhere | :everywhere_thin => "is {inside} within every {within} they share"
     :where_known | :where_known_thin => "is {inside} within every known {within} they share"
     :where_large => "isn't within any {within} where both have enough records"
+    :where_large_known => "isn't within any known {within} where both have enough records"
   }
 
   "! {own_name} looks {overall} than {rival_name}, but {ending}{caveat(reversal.extent.is_thin())}."

@@ -63,7 +63,7 @@ fn table_by_model(parts: [Part], breakdown: Breakdown, warning: Warning) -> List
     :rest => not own.has(part)
   })
 
-  shared_values = [Value.blank, :a, :b].filter(value => [own, theirs].all(side => {
+  shared_values = [Value.blank, :a, :b, :c].filter(value => [own, theirs].all(side => {
     side.any(part => part.values[within] == value and part.rejects + part.passes > 0)
   }))
 
