@@ -261,3 +261,30 @@ test "Ctrl-C still ends the program while it asks where to cut" with scenarios {
     expect process.wait_for_exit(5s) == 130
   })
 }
+
+test "a missing reading isn't a measurement, however it's spelled" with scenarios {
+  word = each("-999", "-999.00")
+  lines = [
+    samples.repeated("-999", 1, 9),
+    samples.repeated("-999.0", 20, 20),
+    samples.repeated("1", 0, 40),
+    samples.repeated("2", 4, 36),
+  ]
+  with_files(() => {
+    write_file("parts.csv", "gap,result\n{lines.join("")}")
+    plain = start("parts.csv --missing -999")
+    press(plain, "\rb", "Bookmarked gap = -999.0.")
+    for row in ["-999.0 * 20/40", "(missing) (small) 1/10"] {
+      expect samples.squeezed(screen(plain)).contains(row)
+    }
+
+    ordered = start("parts.csv --ordered gap --missing {word}")
+    press(ordered, "", "gap (cut at 2)")
+    press(ordered, "\r", "By gap")
+    for row in ["(missing) 21/50", ">= 2 4/40", "< 2 0/40"] {
+      expect samples.squeezed(screen(ordered)).contains(row)
+    }
+
+    press(ordered, "l", "gap = -999.0: can't be counted, since -999.0 is read as blank")
+  })
+}
