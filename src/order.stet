@@ -64,6 +64,11 @@ pub proof fn is_an_order(first: Str, second: Str, third: Str) {
 // They're spellings of one value.
 pub spec fn is_equal(first: Str, second: Str) -> Bool { Point.of(first) == Point.of(second) }
 
+// They're equal numbers, or equal dates. Any other text is neither.
+pub fn is_same_reading(first: Str, second: Str) -> Bool {
+  Point.of(first) == Point.of(second) and kind_of(first) is some(kind) and kind_of(second) == kind
+}
+
 // The two sides of a cut.
 pub table Bound | sign: Str {
   below         | "<"

@@ -115,6 +115,12 @@ pub spec fn is_blank_to(layout: Layout, cell: Str) -> Bool {
   cell == "" or is_among(cell, layout.missing_words)
 }
 
+// Whether the cell is the number or date that one of the user's words is. As with any word, case
+// and spaces around it don't matter.
+fn is_reading_of(word: Str, cell: Str) -> Bool {
+  order.is_same_reading(unicode.trim(word).upper_ascii(), cell)
+}
+
 // The user's words come first. After them, a blank is no result, and so never a pass or a reject.
 spec fn means(layout: Layout, cell: Str, outcome: Outcome) -> Bool {
   is_own_pass = is_among(cell, layout.pass_words)
@@ -240,9 +246,14 @@ spec fn is_filled(row: [Text]) -> Bool {
   any cell in row { unicode.trim(cell) != "" }
 }
 
-// In an ordered column, it may be another spelling of the same number or date.
+// In an ordered column, it may be another spelling of the same number or date, and no spelling of
+// a missing one is a measurement.
 spec fn is_value_of(value: Str, cell: Str, may_respell: Bool, layout: Layout) -> Bool {
   if is_blank_to(layout, cell) { return value == missing }
+  if may_respell and any word in layout.missing_words { is_reading_of(word, cell) } {
+    return value == missing
+  }
+
   value == cell or (may_respell and value != missing and order.is_equal(value, cell))
 }
 

@@ -79,6 +79,35 @@ test "equal values of an ordered column are spelled as the file first has them" 
   ]
 }
 
+test "a missing number or date covers its other spellings, in an ordered column alone" {
+  // Each item has the spellings of one value, between bars.
+  readings: List<Text> = each(
+    ["-999|-999.0|-0999.00", "999|+999.0", "0|-0|0.00", "-99.9"],
+    ["1900-01-01|1900-01-01 00:00|1900-01-01T00:00:00", "1900-01-01 00:01|1900-01-01T00:01:00"],
+  )
+  cells = readings.flat_map(spellings => spellings.split('|').map(cell => Text(cell)))
+  text = "n,lot,result\n" + cells.map(cell => "{cell},{cell},pass\n").join("")
+  for spellings in readings {
+    for word in spellings.split('|') {
+      for typed in [Text(word), " {word.lower_ascii()} "] {
+        layout = Layout { ordered_columns: ["n"], missing_words: ["-", "", "999.", typed] }
+        expect values(text, layout) == cells.map(cell => {
+          own = readings.first_where(other => other.split('|').has(cell)) else panic("it's listed")
+          ordered = if own == spellings { missing } else { own.cut('|').0 }
+          "{ordered}|{if cell == word { missing } else { cell[..] }}"
+        })
+      }
+    }
+  }
+}
+
+test "a missing number doesn't set its column's kind, or change how a result is read" {
+  layout = Layout { ordered_columns: ["date"], missing_words: ["0"] }
+  expect values("date,result\n0.0,pass\n2026-03-01,pass\n", layout) == ["", "2026-03-01"]
+  expect parse("date,result\n0.,pass\n", layout) fails Problem.unordered_cell(2, "date", "0.", none)
+  expect parse("date,result\n2026-03-01,0.0\n", layout) fails Problem.unknown_result(2, "0.0")
+}
+
 test "an ordered column is all numbers or all dates, even where there's no result" {
   layout = Layout { ordered_columns: ["n"] }
   expect parse("n,result\n,pass\nx,pass\n", layout) fails Problem.unordered_cell(3, "n", "x", none)
