@@ -54,6 +54,8 @@
   "Night" and "night" are two rows. Without `--ordered`, numbers and dates are values like any other.
 - An ordered column's first value says whether it has numbers or dates. Numbers are compared exactly,
   however long they are. A time runs from 00:00 to 23:59:59.
+- In an ordered column, a number or date that equals a `--missing` word is missing, however it's
+  spelled, so it doesn't say which kind the column has.
 - A cut may be at a value whose records all lack a result. Two cuts tie if their information differs
   by no more than rounding could explain.
 - What I type for a cut is trimmed like a cell, so spaces alone are nothing typed. It's never read as a

@@ -139,6 +139,13 @@ pub fn Layout.is_missing(self, cell: Str) -> Bool {
   cell.is_empty() or @missing_words.any(word => same_name(word, cell))
 }
 
+// For the cells of an ordered column.
+pub fn Layout.is_missing_reading(self, cell: Str) -> Bool {
+  claim result == any word in @missing_words { is_reading_of(word, cell) }
+
+  @missing_words.any(word => is_reading_of(word, cell))
+}
+
 // Returns none for a word that it doesn't know, since a guess would change the counts.
 fn Layout.outcome(self, cell: Str) -> Outcome? {
   claim every outcome: Outcome { (result == outcome) == means(self, cell, outcome) }
@@ -304,6 +311,11 @@ fn Layout.record(
   for factor, edit scale in scales {
     if values[factor] == missing { continue }
     column = columns.factors[factor]
+    if @is_missing_reading(cells[column]) {
+      values[factor] = missing
+      continue
+    }
+
     values[factor] = scale.add(cells[column])
       else fail Problem.unordered_cell(line, columns.names[column], cells[column], scale.kind)
   }

@@ -138,9 +138,10 @@ fn why_hidden(bookmark: Bookmark, layout: Layout) -> Text? {
       return "{column} is left out"
     }
 
-    if condition.bound is none
-        and condition.value != records.missing
-        and layout.is_missing(condition.value) {
+    is_ordered = layout.ordered_columns.any(ordered => records.same_name(ordered, condition.column))
+    is_blank = layout.is_missing(condition.value)
+      or (is_ordered and layout.is_missing_reading(condition.value))
+    if condition.bound is none and condition.value != records.missing and is_blank {
       return "{value_name(condition.value)} is read as blank"
     }
   }
