@@ -288,3 +288,66 @@ test "a missing reading isn't a measurement, however it's spelled" with scenario
     press(ordered, "l", "gap = -999.0: can't be counted, since -999.0 is read as blank")
   })
 }
+
+fn with_uneven_presses(scene: fn()) {
+  with_files(() => {
+    write_file("parts.csv", "n,press,result\n{samples.uneven_presses().join("")}")
+    scene()
+  })
+}
+
+test "two windows give a slice one bookmark, and each sees the other remove it" with scenarios {
+  with_uneven_presses(() => {
+    (first, second) = (start("parts.csv --ordered n"), start("parts.csv --ordered n"))
+    press(first, "c2.5\r\rb", "Bookmarked")
+    press(second, "c2.50\r\rb", ">= 2.50 *")
+    for window in [first, second] {
+      press(window, "lp", "Printed 1 slice")
+      listed = samples.squeezed(screen(window))
+      expect listed.contains("n >= 2.5 100/240") and not listed.contains("2.50")
+    }
+
+    press(second, "\x7fb", "Removed the bookmark for n >= 2.5.")
+    expect not screen(second).contains("*")
+    press(first, each("\x7fl", "p"), "There are none yet.")
+    press(first, "p", "There's nothing to print")
+    expect read_file("parts.csv.evidence-3.txt") is none
+  })
+}
+
+const saved_twice =
+  `{"bookmarks":[{"conditions":[{"column":"n","value":"2.5","bound":"at_least"}]},`
+    + `{"conditions":[{"column":"press","value":"new"}]},`
+    + `{"conditions":[{"column":"n","value":"2.50","bound":"at_least"}]}]}`
+
+test "a slice that was saved twice is listed, printed and removed as one" with scenarios {
+  options = each(" --ordered n", "")
+  with_uneven_presses(() => {
+    write_file("parts.csv.bookmarks.json", saved_twice)
+    printed = run_command("parts.csv --ordered n --print").stdout
+    expect printed.lines().filter(line => line.starts_with("Slice "))
+      == ["Slice 1: n >= 2.5", "Slice 2: press = new"]
+    expect not printed.contains("left out")
+
+    process = start("parts.csv{options}")
+    press(process, "l", "n >= 2.5")
+    expect screen(process).contains("press = new") and not screen(process).contains("2.50")
+    press(process, "d", "Removed the bookmark for n >= 2.5.")
+
+    again = start("parts.csv --ordered n")
+    press(again, "l", "press = new")
+    expect not screen(again).contains("n >=")
+  })
+}
+
+test "nothing is listed or printed once the saved bookmarks are damaged" with scenarios {
+  key = each("l", "p")
+  with_files(() => {
+    process = start("parts.csv")
+    press(process, "\rb", "Bookmarked lot = A.")
+    write_file("parts.csv.bookmarks.json", "oops")
+    press(process, key, "is damaged")
+    expect not screen(process).contains("lot = A") and read_file("parts.csv.evidence-1.txt") is none
+    expect read_file("parts.csv.bookmarks.json") == "oops"
+  })
+}

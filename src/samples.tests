@@ -198,3 +198,14 @@ pub fn g_by_model(tallies: [Tally]) -> F64 {
 
 // The new press is better on chrome and on satin, and worse overall.
 pub fn two_finishes() -> List<Text> { three_presses()[..4] }
+
+// By n and press. The presses' comparison reverses on either side of 3, but the program cuts at 4.
+pub fn uneven_presses() -> List<Text> {
+  [
+    repeated("1,old", 40, 160),
+    repeated("2,new", 4, 36),
+    repeated("3,new", 5, 95),
+    repeated("4,old", 20, 20),
+    repeated("5,new", 75, 25),
+  ]
+}
