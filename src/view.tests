@@ -934,3 +934,55 @@ test "blanks don't hide a reversal when one small subgroup ties or strays" {
   _ = browser.press("p")
   expect samples.squeezed(io.read_text("parts.csv.evidence-1.txt")).contains(between)
 }
+
+fn uneven_browser() -> Browser {
+  Browser.new(samples.dataset("n,press", samples.uneven_presses(), ["n"]), (160, 40))
+}
+
+// Cuts with the same number are spellings of one.
+const spelled_cuts = [("2.5", 0), ("2.50", 0), ("+02.5", 0), ("2.6", 1), ("2.60", 1), ("3", 2)]
+
+test "whatever two windows do, each lists and prints the saved slices once, as first spelled" {
+  var rng = random.new(23), windows = [uneven_browser(), uneven_browser()]
+  var saved = List<(Text, Int)>(), printed_count = 0
+  for _ in 0..150 {
+    edit window = windows[rng.below(2)]
+    names = saved.map(bookmark => bookmark.0)
+    match rng.below(4) {
+      0 => {
+        listed = window.press("l").filter(line => line.starts_with("n >= "))
+        expect listed.map(line => line.words().list()[..3].join(" ")) == names
+        if rng.below(3) == 0 and not saved.is_empty() {
+          _ = window.press("{home}d")
+          saved.remove(0)
+        }
+      }
+      1 => {
+        _ = window.press("p")
+        text = io.read_text("parts.csv.evidence-1.txt") catch io.Error { reason: :missing, .. } {
+          ""
+        }
+
+        headings = text.lines().filter(line => line.starts_with("Slice "))
+        expect headings.size == names.size
+        for at, name in names { expect headings[at] == "Slice {at + 1}: {name}" }
+        io.remove("parts.csv.evidence-1.txt")
+        printed_count += headings.size
+      }
+      else => {
+        (cut, slice) = spelled_cuts[rng.below(spelled_cuts.size)]
+        had_star = window.press("c{cut}\r\r").any(line => line.contains("*"))
+        expect window.press("b").any(line => line.contains("*")) != had_star
+        if had_star {
+          saved.retain(bookmark => bookmark.1 != slice)
+        } else if saved.all(bookmark => bookmark.1 != slice) {
+          saved.push(("n >= {cut}", slice))
+        }
+      }
+    }
+
+    _ = window.press(escape)
+  }
+
+  expect printed_count > 20
+}
