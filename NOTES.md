@@ -24,6 +24,7 @@
 9. My cut is exactly where I typed it, and changes no other slice.
 10. A value that's refused or given up changes nothing.
 11. Blanks, ties and one small stray, even together, never hide a reversal in two large real subgroups.
+12. Saving or removing one slice's bookmark keeps all others.
 
 ## Other rules
 - A comparison is between values of one factor in one slice, or between any two bookmarks. Bookmarks
@@ -81,5 +82,9 @@
 - A bookmark's own cut stays only while its factor is open, and until `c` sets or restores a cut. An
   empty side of it gets no row, and if that's the bookmarked side, it's "not in these records".
 - A slice whose records all lack a result can still be counted, and prints as 0/0.
-- A damaged bookmarks file stops the program, and is left as it is.
+- A slice has one bookmark, and its first spelling stays. If two were saved, they're listed and printed
+  once, and removed together. Two spellings of a bound are one even without `--ordered`.
+- `b` goes by the `*` that this window shows, which follows another window's changes after `b`, `d`, `l`
+  or `p`.
+- A damaged bookmarks file keeps the program from starting, and is always left as it is.
 - The exit code is 1 if a file or the terminal can't be used, 2 for a wrong option and 130 for Ctrl-C.

@@ -149,15 +149,23 @@ pub fn App.selected_slice(self) -> Bookmark {
   Bookmark.of(@trail.dataset.value, choices)
 }
 
-// The slice as its bookmark has it, since that may spell an ordered factor's values another way.
+// Takes the bookmarks that the file now has. If they're being listed, the list follows.
+pub fn App.use_bookmarks(edit self, saved: [Bookmark]) {
+  before = replace(edit @bookmarks, bookmarks.distinct(saved, @trail.dataset.value))
+  if @page is :bookmarks(_) and @bookmarks != before { @open_bookmarks() }
+}
+
+// The slice as its bookmark has it, if that spells an ordered factor's values another way.
 pub fn App.as_saved(self, take slice: Bookmark) -> Bookmark {
-  dataset = @trail.dataset.value
-  if dataset.scales.is_empty() or bookmarks.has(@bookmarks, slice) { return slice }
-  @bookmarks.first_where(saved => saved.is_same_slice_in(dataset, slice)) else slice
+  saved = @bookmarks.first_where(other => other.is_same_slice(@trail.dataset.value, slice))
+    else return slice
+  is_spelled_alike =
+    saved.conditions.all(own => slice.conditions.any(other => other.value == own.value))
+  if is_spelled_alike { slice } else { saved }
 }
 
 pub fn App.is_bookmarked(self, choices: [Choice]) -> Bool {
-  bookmarks.has(@bookmarks, @as_saved(Bookmark.of(@trail.dataset.value, choices)))
+  bookmarks.has(@bookmarks, @trail.dataset.value, Bookmark.of(@trail.dataset.value, choices))
 }
 
 pub fn App.entries(self) -> List<Entry> {

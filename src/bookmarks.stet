@@ -49,79 +49,98 @@ pub fn Bookmark.respelled(self, dataset: Dataset) -> Bookmark {
   }
 }
 
+// A number or a date may be spelled in any way if it's a bound, or if its column is ordered.
+spec fn ask_the_same(dataset: Dataset, first: Condition, second: Condition) -> Bool {
+  may_respell = first.bound is not none or records.has_scale(dataset, first.column)
+  first.bound == second.bound
+    and records.is_same_name(first.column, second.column)
+    and (first.value == second.value
+      or (may_respell and order.is_same_reading(first.value, second.value)))
+}
+
 // Whatever `second` asks of a record, `first` asks too.
-spec fn includes(first: Bookmark, second: Bookmark) -> Bool {
+spec fn includes(dataset: Dataset, first: Bookmark, second: Bookmark) -> Bool {
   every wanted in second.conditions {
-    any own in first.conditions {
-      own.value == wanted.value
-        and own.bound == wanted.bound
-        and records.is_same_name(own.column, wanted.column)
-    }
+    any own in first.conditions { ask_the_same(dataset, own, wanted) }
   }
 }
 
-pub spec fn name_one_slice(first: Bookmark, second: Bookmark) -> Bool {
+pub spec fn name_one_slice(dataset: Dataset, first: Bookmark, second: Bookmark) -> Bool {
   opaque
-  includes(first, second) and includes(second, first)
+  includes(dataset, first, second) and includes(dataset, second, first)
 }
 
 // `now` is `was` with one slice bookmarked or not, and with all the others as they were, in order.
-pub spec fn only_sets(was: [Bookmark], now: [Bookmark], slice: Bookmark, is_wanted: Bool) -> Bool {
-  (any bookmark in now { name_one_slice(bookmark, slice) }) == is_wanted
-    and now.filter(bookmark => not name_one_slice(bookmark, slice))
-      == was.filter(bookmark => not name_one_slice(bookmark, slice))
+pub spec fn only_sets(
+  was: [Bookmark],
+  now: [Bookmark],
+  dataset: Dataset,
+  slice: Bookmark,
+  is_wanted: Bool,
+) -> Bool {
+  (any bookmark in now { name_one_slice(dataset, bookmark, slice) }) == is_wanted
+    and now.filter(bookmark => not name_one_slice(dataset, bookmark, slice))
+      == was.filter(bookmark => not name_one_slice(dataset, bookmark, slice))
 }
 
 // A column's name matches whatever its case, as it does when the bookmark is followed.
-fn Bookmark.has(self, condition: Condition) -> Bool {
+fn Bookmark.has(self, dataset: Dataset, condition: Condition) -> Bool {
+  claim result == any own in @conditions { ask_the_same(dataset, own, condition) }
+
   @conditions.any(
-    own => own.value == condition.value
-      and own.bound == condition.bound
+    own => own.bound == condition.bound
+      and (own.value == condition.value
+        or (order.is_same_reading(own.value, condition.value)
+          and (own.bound is not none or dataset.is_ordered(own.column))))
       and records.same_name(own.column, condition.column)
   )
 }
 
 // The same slice can be reached by choosing its values in any order.
-pub fn Bookmark.is_same_slice(self, other: Bookmark) -> Bool {
-  claim result == name_one_slice(self, other)
+pub fn Bookmark.is_same_slice(self, dataset: Dataset, other: Bookmark) -> Bool {
+  claim result == name_one_slice(dataset, self, other)
 
-  @conditions.all(condition => other.has(condition))
-    and other.conditions.all(condition => @has(condition))
+  @conditions.all(condition => other.has(dataset, condition))
+    and other.conditions.all(condition => @has(dataset, condition))
 }
 
-fn Bookmark.has_in(self, dataset: Dataset, condition: Condition) -> Bool {
-  @conditions.any(
-    own => own.bound == condition.bound
-      and dataset.is_same_value(own.column, own.value, condition.value)
-      and records.same_name(own.column, condition.column)
-  )
+pub fn has(bookmarks: [Bookmark], dataset: Dataset, slice: Bookmark) -> Bool {
+  claim result == any bookmark in bookmarks { name_one_slice(dataset, bookmark, slice) }
+
+  bookmarks.any(bookmark => bookmark.is_same_slice(dataset, slice))
 }
 
-// Like `is_same_slice`, however the values of these records' ordered factors are spelled.
-pub fn Bookmark.is_same_slice_in(self, dataset: Dataset, other: Bookmark) -> Bool {
-  @conditions.all(condition => other.has_in(dataset, condition))
-    and other.conditions.all(condition => @has_in(dataset, condition))
-}
-
-pub fn has(bookmarks: [Bookmark], slice: Bookmark) -> Bool {
-  claim result == any bookmark in bookmarks { name_one_slice(bookmark, slice) }
-
-  bookmarks.any(bookmark => bookmark.is_same_slice(slice))
-}
-
-pub fn set(edit bookmarks: List<Bookmark>, slice: Bookmark, is_wanted: Bool) {
-  claim only_sets(old bookmarks, bookmarks, slice, is_wanted)
+pub fn set(edit bookmarks: List<Bookmark>, dataset: Dataset, slice: Bookmark, is_wanted: Bool) {
+  claim only_sets(old bookmarks, bookmarks, dataset, slice, is_wanted)
 
   // Adding one loses none, and never gives a slice a second.
   claim if is_wanted {
-    bookmarks == if has(old bookmarks, slice) { old bookmarks } else { old bookmarks + [slice] }
+    bookmarks
+      == if has(old bookmarks, dataset, slice) { old bookmarks } else { old bookmarks + [slice] }
   }
 
   if not is_wanted {
-    bookmarks.retain(bookmark => not bookmark.is_same_slice(slice))
-  } else if not has(bookmarks, slice) {
+    bookmarks.retain(bookmark => not bookmark.is_same_slice(dataset, slice))
+  } else if not has(bookmarks, dataset, slice) {
     bookmarks.push(slice)
   }
+}
+
+// The first bookmark of each slice. The file may have more, since 9.5 and 9.50 are two slices to a
+// window that doesn't order their column.
+pub fn distinct(saved: [Bookmark], dataset: Dataset) -> List<Bookmark> {
+  claim every bookmark in saved {
+    any kept in result { name_one_slice(dataset, kept, bookmark) }
+  }
+
+  claim every later, kept in result {
+    saved.has(kept)
+      and every earlier in 0..later { not name_one_slice(dataset, result[earlier], kept) }
+  }
+
+  var found = List<Bookmark>()
+  for bookmark in saved { set(edit found, dataset, bookmark, true) }
+  found
 }
 
 pub fn decode(bytes: [u8]) -> List<Bookmark> { json.decode_saved<Saved>(bytes).bookmarks }

@@ -1,14 +1,16 @@
+import ./samples
+
 const lot = Condition { column: "lot", value: "A" }
 const shift = Condition { column: "shift", value: "" }
 
 test "a slice has one bookmark, whichever way it was reached" {
   var marks = List<Bookmark>()
-  set(edit marks, Bookmark { conditions: [lot] }, true)
-  set(edit marks, Bookmark { conditions: [lot, shift] }, true)
-  set(edit marks, Bookmark { conditions: [shift, lot] }, true)
+  set(edit marks, samples.handles(), Bookmark { conditions: [lot] }, true)
+  set(edit marks, samples.handles(), Bookmark { conditions: [lot, shift] }, true)
+  set(edit marks, samples.handles(), Bookmark { conditions: [shift, lot] }, true)
   expect marks.size == 2
 
-  set(edit marks, Bookmark { conditions: [shift, lot] }, false)
+  set(edit marks, samples.handles(), Bookmark { conditions: [shift, lot] }, false)
   expect marks == [Bookmark { conditions: [lot] }]
 }
 
@@ -26,8 +28,27 @@ test "a value and each side of it are different slices" {
   var marks = List<Bookmark>()
   bounds: List<Bound?> = [none, :below, :at_least]
   for bound in bounds {
-    set(edit marks, Bookmark { conditions: [Condition { column: "n", value: "1", bound }] }, true)
+    set(
+      edit marks,
+      samples.handles(),
+      Bookmark { conditions: [Condition { column: "n", value: "1", bound }] },
+      true,
+    )
   }
 
   expect marks.size == 3
+}
+
+test "two spellings of a value are one slice only while its column is ordered" {
+  marks = ["9.5", "9.50"].map(value => Bookmark { conditions: [Condition { column: "n", value }] })
+  lines: List<Text> = ["9.5,9.5,pass\n"]
+  expect distinct(marks, samples.dataset("n,gap", lines, ["gap"])) == marks
+
+  ordered = samples.dataset("N,gap", lines, ["n"])
+  expect distinct(marks, ordered) == marks[..1]
+
+  // Both stay saved, for a window that doesn't order it.
+  var saved = copy marks
+  set(edit saved, ordered, Bookmark { conditions: [lot] }, each(true, false))
+  expect saved[..2] == marks
 }

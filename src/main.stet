@@ -82,7 +82,8 @@ fn load(file: cli.File, layout: Layout, min_size: MinSize) -> App {
   source = Source { file_name, sha256: codec.hex(sha256.sha256(bytes)), layout }
 
   var app = App.new(source, dataset, min_size)
-  app.bookmarks = storage.load_bookmarks(file_name) catch e { fail Failure { message: "{e}" } }
+  saved = storage.load_bookmarks(file_name) catch e { fail Failure { message: "{e}" } }
+  app.use_bookmarks(saved)
   app
 }
 

@@ -1,7 +1,7 @@
 // Reads inspection records from CSV. One column has the result, and each of the others is a factor.
 import csv
 import unicode
-import ./order { Kind, Point, Scale }
+import ./order { Kind, Scale }
 
 pub type Outcome = pass | reject | no_result
 
@@ -20,10 +20,7 @@ pub fn Dataset.can_cut(self, factor: Size, value: Str) -> Bool {
 
 // How the records spell a value, which only differs if its column is ordered.
 pub fn Dataset.spelling(self, column: Str, value: Str) -> Text {
-  claim result == value
-    or (order.is_equal(result, value) and any factor, _ in @scales {
-      @factors.get(factor) is some(name) and is_same_name(name, column)
-    })
+  claim result == value or (order.is_equal(result, value) and has_scale(self, column))
 
   for factor, scale in @scales {
     if scale.spelling(value) is some(found) and same_name(@factors[factor], column) { return found }
@@ -32,14 +29,16 @@ pub fn Dataset.spelling(self, column: Str, value: Str) -> Text {
   value
 }
 
-// In an ordered column, two spellings are one value even if no record has it.
-pub fn Dataset.is_same_value(self, column: Str, first: Str, second: Str) -> Bool {
-  first == second or @scales.any((factor, scale) => {
-    Point.of(first) == Point.of(second)
-      and scale.can_place(first)
-      and scale.can_place(second)
-      and same_name(@factors[factor], column)
-  })
+pub spec fn has_scale(dataset: Dataset, column: Str) -> Bool {
+  any factor, _ in dataset.scales {
+    dataset.factors.get(factor) is some(name) and is_same_name(name, column)
+  }
+}
+
+pub fn Dataset.is_ordered(self, column: Str) -> Bool {
+  claim result == has_scale(self, column)
+
+  @scales.any((factor, _) => same_name(@factors[factor], column))
 }
 
 // The value of a factor whose cell was blank.

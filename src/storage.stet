@@ -2,6 +2,7 @@
 // share that can only be read, and they're named after the records' file.
 import io
 import ./bookmarks { Bookmark }
+import ./records { Dataset }
 
 pub data Damaged { message: LogLine }
 
@@ -28,20 +29,25 @@ pub fn load_bookmarks(file_name: Str) -> List<Bookmark> {
 
 // Adds or removes one bookmark, and returns them all, including those that another window has
 // added.
-pub fn set_bookmark(file_name: Str, slice: Bookmark, is_wanted: Bool) -> List<Bookmark> {
+pub fn set_bookmark(
+  file_name: Str,
+  dataset: Dataset,
+  slice: Bookmark,
+  is_wanted: Bool,
+) -> List<Bookmark> {
   claim before io.update(path, _, _, _) {
     not path.is_valid() or path.bytes.ends_with(".bookmarks.json")
   }
 
   // What's written is what the file held during this turn, with just that one change.
   claim before bookmarks.encode(now) {
-    last decode returned was and bookmarks.only_sets(was, now, slice, is_wanted)
+    last decode returned was and bookmarks.only_sets(was, now, dataset, slice, is_wanted)
   }
 
   var saved = List<Bookmark>()
   io.update("./{bookmarks_name(file_name)}", wait: 5s, contents => {
     saved = decode(file_name, contents)
-    bookmarks.set(edit saved, slice, is_wanted)
+    bookmarks.set(edit saved, dataset, slice, is_wanted)
     bookmarks.encode(saved).into_bytes()
   })
 

@@ -9,6 +9,10 @@ fn lot(value: Str) -> Bookmark {
   Bookmark { conditions: [Condition { column: "lot", value }] }
 }
 
+fn set_lot(value: Str, is_wanted: Bool) -> List<Bookmark> {
+  set_bookmark("parts.csv", Dataset { factors: ["lot"], records: [] }, lot(value), is_wanted)
+}
+
 fn saved_lots() -> List<Text> {
   load_bookmarks("parts.csv").map(bookmark => bookmark.conditions[0].value)
 }
@@ -19,12 +23,12 @@ test "bookmarks that can't be read aren't taken for none" {
 }
 
 test "a power cut during a change loses no other bookmark, nor a change that was confirmed" {
-  for value in ["A", "B"] { _ = set_bookmark("parts.csv", lot(value), true) }
+  for value in ["A", "B"] { _ = set_lot(value, true) }
   (value, is_wanted, wanted) = each(("C", true, "ABC"), ("A", false, "B"))
 
   Disk.power_loss_after = each(0..12)
   is_confirmed = {
-    _ = set_bookmark("parts.csv", lot(value), is_wanted)
+    _ = set_lot(value, is_wanted)
     true
   } catch _ {
     false
@@ -37,10 +41,10 @@ test "a power cut during a change loses no other bookmark, nor a change that was
 }
 
 test "windows that add and remove bookmarks at once each get their way" {
-  for value in ["A", "B"] { _ = set_bookmark("parts.csv", lot(value), true) }
+  for value in ["A", "B"] { _ = set_lot(value, true) }
   changes = [("C", true), ("A", false), ("D", true), ("C", true)]
   simulate(only: [], () => {
-    _ = tasks.map(changes, ((value, is_wanted)) => set_bookmark("parts.csv", lot(value), is_wanted))
+    _ = tasks.map(changes, ((value, is_wanted)) => set_lot(value, is_wanted))
   })
 
   expect saved_lots().sorted() == ["B", "C", "D"]

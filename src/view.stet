@@ -62,7 +62,7 @@ spec fn is_step_drawn(way: Trail, step: Step) -> Bool {
 // This runs again after every key, so it changes the state only inside a handler.
 pub fn show(edit app: App) {
   // Only the user removes a bookmark.
-  claim before storage.set_bookmark(_, _, is_wanted) {
+  claim before storage.set_bookmark(_, _, _, is_wanted) {
     is_wanted or any ui.is_pressed(key, _, _) returned true { key is :char('b') | :char('d') }
   }
 
@@ -91,7 +91,10 @@ pub fn show(edit app: App) {
     app.page = :browser
   }
 
-  if ui.is_pressed(:char('p'), help: "print") { app.notice = print_evidence(app) }
+  if ui.is_pressed(:char('p'), help: "print") and reload_bookmarks(edit app) {
+    app.notice = print_evidence(app)
+  }
+
   if ui.is_pressed(:char('q'), help: "quit") { ui.quit() }
 }
 
@@ -113,10 +116,10 @@ fn browser_keys(edit app: App) {
 
   if ui.is_pressed(:char('b'), help: "bookmark") {
     slice = app.as_saved(app.selected_slice())
-    set_bookmark(edit app, slice, not bookmarks.has(app.bookmarks, slice))
+    set_bookmark(edit app, slice, not bookmarks.has(app.bookmarks, app.trail.dataset.value, slice))
   }
 
-  if ui.is_pressed(:char('l'), help: "list") { app.open_bookmarks() }
+  if ui.is_pressed(:char('l'), help: "list") and reload_bookmarks(edit app) { app.open_bookmarks() }
 }
 
 fn selected_name(app: App) -> Text {
@@ -167,13 +170,28 @@ table why_refused(refusal: Refusal) -> Str {
   :empty_side(:at_least) => "no record in this slice is at or above that"
 }
 
+// Another window may have changed them. Returns false, with a notice, if they can't be read.
+fn reload_bookmarks(edit app: App) -> Bool {
+  claim storage.set_bookmark never called
+
+  saved = storage.load_bookmarks(app.source.file_name) catch e {
+    app.notice = "Couldn't read the bookmarks: {e}"
+    return false
+  }
+
+  app.use_bookmarks(saved)
+  true
+}
+
 // A bookmark only appears once it has been saved.
 fn set_bookmark(edit app: App, slice: Bookmark, is_wanted: Bool) {
-  app.bookmarks = storage.set_bookmark(app.source.file_name, slice, is_wanted) catch e {
+  dataset = app.trail.dataset.value
+  saved = storage.set_bookmark(app.source.file_name, dataset, slice, is_wanted) catch e {
     app.notice = "Couldn't save the bookmarks: {e}"
     return
   }
 
+  app.use_bookmarks(saved)
   action = if is_wanted { "Bookmarked" } else { "Removed the bookmark for" }
   app.notice = "{action} {rows.bookmark_name(slice)}."
 }
@@ -397,8 +415,5 @@ fn bookmark_list(edit app: App, entries: [Entry], width: Int) {
 
   selected = entries[app.bookmark_row]
   if selected.trail is some(way) and ui.is_pressed(:enter, help: "open") { app.jump_to(way) }
-  if ui.is_pressed(:char('d'), help: "delete") {
-    set_bookmark(edit app, selected.bookmark, false)
-    app.open_bookmarks()
-  }
+  if ui.is_pressed(:char('d'), help: "delete") { set_bookmark(edit app, selected.bookmark, false) }
 }

@@ -42,6 +42,12 @@ fn Browser.press(edit self, keys: Str) -> List<Text> {
     .filter(line => not line.is_empty())
 }
 
+// As if the program had started with these bookmarks saved.
+fn Browser.save(edit self, saved: [Bookmark]) {
+  io.save("parts.csv.bookmarks.json", bookmarks.encode(saved)) catch e { panic("{e}") }
+  @app.use_bookmarks(saved)
+}
+
 test "it opens on the factors, sharpest first" {
   var browser = Browser.new(samples.handles())
   expect browser.press("")[..10] == [
@@ -439,12 +445,12 @@ test "records with no finish don't hide a reversal within every finish" {
 
 test "two bookmarks are warned about, in whichever order their values were chosen" {
   var browser = Browser.new(samples.two_plants(), (140, 24))
-  browser.app.bookmarks = ["new", "old"].map(press => Bookmark {
+  browser.save(["new", "old"].map(press => Bookmark {
     conditions: [
       Condition { column: "press", value: press },
       Condition { column: "plant", value: "A" },
     ],
-  })
+  }))
 
   (new_press, old_press) = ("press = new and plant = A", "press = old and plant = A")
   new_row = "77/350 22.0% 17.9-26.7% !"
@@ -478,7 +484,7 @@ test "however the file is read, no slice that it has is said to be absent" {
     session: ui.Session.new((140, 24)),
   }
 
-  browser.app.bookmarks = [Bookmark.of(whole, choices)]
+  browser.save([Bookmark.of(whole, choices)])
   listed = browser.press("l").join("\n")
   expect listed.contains(rows.bookmark_name(browser.app.bookmarks[0]))
   expect not listed.contains("not in these records")
@@ -486,9 +492,9 @@ test "however the file is read, no slice that it has is said to be absent" {
 
 test "a coincidence between bookmarks isn't drawn in place of a real reversal" {
   var browser = Browser.new(samples.dataset("press,finish", samples.three_presses()), (140, 24))
-  browser.app.bookmarks = ["new", "trial", "old"].map(press => Bookmark {
+  browser.save(["new", "trial", "old"].map(press => Bookmark {
     conditions: [Condition { column: "press", value: press }],
-  })
+  }))
 
   expect browser.press("l")[3..].first_items(3) == [
     "press = new 21/140 15.0% 10.0-21.9% !",
@@ -642,9 +648,9 @@ test "a bookmark's own cut has its own warnings, on the screen and on paper" {
   ]
   var browser = Browser.new(samples.dataset("temp,finish", lines, ["temp"]), (100, 24))
   expect browser.press("").any(line => line.contains("temp (cut at 211)"))
-  browser.app.bookmarks = [
+  browser.save([
     Bookmark { conditions: [Condition { column: "temp", value: "221", bound: :at_least }] },
-  ]
+  ])
 
   figures = "21/140 15.0% 10.0-21.9% !"
   warning = "! >= 221 looks worse than < 221, but is better within every finish they share."
@@ -662,12 +668,12 @@ test "a bookmark's own cut has its own warnings, on the screen and on paper" {
 test "two bookmarks are checked within the single values of a factor that they only bound" {
   lines = samples.paradox().map(text => text.replace("chrome", "221").replace("satin", "201"))
   var browser = Browser.new(samples.dataset("press,temp", lines, ["temp"]), (160, 24))
-  browser.app.bookmarks = ["new", "old"].map(press => Bookmark {
+  browser.save(["new", "old"].map(press => Bookmark {
     conditions: [
       Condition { column: "press", value: press },
       Condition { column: "temp", value: "300", bound: :below },
     ],
-  })
+  }))
 
   expect browser.press("l").has(
     "! press = new and temp < 300 looks worse than press = old and temp < 300, "
@@ -685,7 +691,7 @@ test "a bookmark is still known for its slice when the file spells its number an
 
   var browser = Browser.new(samples.dataset("gap", gaps(), ["gap"]))
   saved = Bookmark { conditions: [Condition { column: "gap", value: "+9.50", bound }] }
-  browser.app.bookmarks = storage.set_bookmark("parts.csv", saved, true)
+  browser.save([saved])
 
   expect evidence.report(browser.app) is some(report) and report.text.contains("Slice 1: {name}\n")
   expect_starts(browser.press("l"), ["{name} {counts}"])
@@ -697,7 +703,7 @@ test "a bookmark is still known for its slice when the file spells its number an
 test "a number in a column that isn't ordered keeps its own spelling" {
   lines = [repeated("9.5,9.5", 1, 1), repeated("9.5,9.50", 0, 3)]
   var browser = Browser.new(samples.dataset("gap,lot", lines, ["gap"]))
-  browser.app.bookmarks = [Bookmark { conditions: [Condition { column: "lot", value: "9.50" }] }]
+  browser.save([Bookmark { conditions: [Condition { column: "lot", value: "9.50" }] }])
   expect_starts(browser.press("{down}\r"), ["9.5 (small) 1/2", "9.50 * (small) 0/3"])
   expect_starts(browser.press("l"), ["lot = 9.50 (small) 0/3"])
 }
