@@ -1,0 +1,91 @@
+#!/usr/bin/env python3
+"""Lists and deletes 16 bookmarks of 200,000 records in the built program, $PROGRAM. Neither may take
+more than twice as long as opening the file, and the list's counts have to match those made here."""
+import datetime
+import fcntl
+import json
+import os
+import pathlib
+import pty
+import random
+import select
+import struct
+import subprocess
+import termios
+
+draw = random.Random(1)
+records = []
+for number in range(200_000):
+    date = str(datetime.date(2026, 8, 1) + datetime.timedelta(draw.randrange(120)))
+    cavity = draw.randint(1, 8)
+    risk = 0.09 if cavity == 7 and date >= "2026-10-19" else 0.013
+    result = "fail" if draw.random() < risk else "pass"
+    records.append({"date": date, "gap": number // 2 / 1000, "cavity": cavity, "result": result})
+draw.shuffle(records)
+lines = [",".join(map(str, record.values())) + "\n" for record in records]
+pathlib.Path("gaps.csv").write_text("date,gap,cavity,result\n" + "".join(lines))
+
+LEFT_FULL_SCREEN = b"\x1b[?1049l"
+
+
+def save(bookmarks):
+    saved = [
+        {"conditions": [{"column": column, "value": str(value), "bound": bound} for column, bound, value in steps]}
+        for steps in bookmarks
+    ]
+    pathlib.Path("gaps.csv.bookmarks.json").write_text(json.dumps({"bookmarks": saved}))
+
+
+def counts(steps):
+    inside = records
+    for column, bound, value in steps:
+        if bound is None:
+            inside = [record for record in inside if record[column] == value]
+        else:
+            inside = [record for record in inside if (record[column] < value) == (bound == "below")]
+    return f"{sum(record['result'] == 'fail' for record in inside)}/{len(inside)}"
+
+
+def run(bookmarks, steps):
+    """Types each step's keys and waits for its text. Returns the output, and the processor's time,
+    which depends less on what else the machine is doing than the clock's does."""
+    save(bookmarks)
+    before = os.times()
+    keyboard, terminal = pty.openpty()
+    fcntl.ioctl(terminal, termios.TIOCSWINSZ, struct.pack("4H", 100, 200, 0, 0))
+    command = [os.environ["PROGRAM"], "gaps.csv", "--ordered", "date", "--ordered", "gap"]
+    program = subprocess.Popen(command, stdin=terminal, stdout=terminal)
+    os.close(terminal)
+    output = b""
+    try:
+        for keys, expected in [(b"", b"3. gap (cut at"), *steps, (b"q", LEFT_FULL_SCREEN)]:
+            os.write(keyboard, keys)
+            while expected not in output:
+                assert select.select([keyboard], [], [], 60)[0], f"it didn't show {expected}: {output}"
+                output += os.read(keyboard, 65536)
+        assert program.wait(60) == 0
+    finally:
+        program.kill()
+        os.close(keyboard)
+
+    after = os.times()
+    seconds = after.children_user + after.children_system - before.children_user - before.children_system
+    return output.decode(), seconds
+
+
+def check(bookmarks):
+    list_them, delete_one = (b"l", b"delete"), (b"d", b"Removed")
+    _, opened = run(bookmarks, [])
+    output, listed = run(bookmarks, [list_them])
+    _, deleted = run(bookmarks, [list_them, delete_one])
+    for steps in bookmarks:
+        assert counts(steps) in output, (steps, output)
+
+    times = f"opening took {opened:.1f} s, l {listed - opened:.1f} s and d {deleted - listed:.1f} s"
+    print(times)
+    assert max(listed - opened, deleted - listed) <= 2 * opened, times
+
+
+sides = [("date", bound, "2026-10-15") for bound in ["below", "at_least"]]
+cavities = [("cavity", None, cavity) for cavity in range(1, 9)]
+check([[side, cavity] for side in sides for cavity in cavities])
