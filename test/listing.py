@@ -89,3 +89,6 @@ def check(bookmarks):
 sides = [("date", bound, "2026-10-15") for bound in ["below", "at_least"]]
 cavities = [("cavity", None, cavity) for cavity in range(1, 9)]
 check([[side, cavity] for side in sides for cavity in cavities])
+
+# These share fewer of their steps, since each has them in its own order.
+check([draw.sample([side, cavity], 2) for side in sides for cavity in cavities])
