@@ -5,6 +5,7 @@ import ./comparisons
 import ./order
 import ./records { Dataset, Layout }
 import ./slices { Breakdown, Choice, MinSize, is_reversed }
+import ./survey { Outline, Survey }
 import ./trail { Trail, arrives, leads_to, stays }
 import ./warnings { Warning }
 
@@ -15,8 +16,11 @@ pub data Source { file_name: Text, sha256: Text, layout: Layout }
 // compares with the other bookmarks.
 pub data Entry { bookmark: Bookmark, trail: Trail?, warnings: List<comparisons.Warning> }
 
+// The same for the list of bookmarks, which shows no ranking and so needn't wait for one.
+pub data Listing { bookmark: Bookmark, outline: Outline?, warnings: List<comparisons.Warning> }
+
 // What fills the screen. The warnings are about the selected factor.
-pub type Page = browser | warnings(Frozen<List<Warning>>) | bookmarks(List<Entry>)
+pub type Page = browser | warnings(Frozen<List<Warning>>) | bookmarks(List<Listing>)
 
 // `factor_row` is the selected factor. `value_row` is its selected value, or none if it isn't open.
 pub type App {
@@ -177,17 +181,22 @@ pub fn App.entries(self) -> List<Entry> {
   }
 
   claim every entry in result {
-    every other in result {
-      if entry.trail is some(own) and other.trail is some(rival) {
-        comparisons.has_all(entry.warnings, own, rival)
-      }
+    if entry.trail is some(own) {
+      comparisons.has_all_among(
+        entry.warnings,
+        @trail.dataset.value,
+        own.current.choices,
+        result.map(other => other.trail?.current.choices),
+        @trail.min_size,
+      )
     }
   }
 
   claim every entry in result { comparisons.has_firm_first(entry.warnings) }
 
   ways = @bookmarks.map(bookmark => @trail.follow(bookmark.respelled(@trail.dataset.value)))
-  found = comparisons.find(ways)
+  var counted = Survey.new(@trail)
+  found = comparisons.find(edit counted, ways.map(way => way?.current.choices))
   List.filled_by(ways.size, at => Entry {
     bookmark: @bookmarks[at],
     trail: ways[at],
@@ -195,12 +204,55 @@ pub fn App.entries(self) -> List<Entry> {
   })
 }
 
-pub fn App.open_bookmarks(edit self) { @page = :bookmarks(@entries()) }
+fn App.listings(self) -> List<Listing> {
+  claim result.size == @bookmarks.size and every at, listing in result {
+    listing.bookmark == @bookmarks[at]
+      and if listing.outline is some(own) {
+        survey.outlines(
+          own,
+          listing.bookmark.respelled(@trail.dataset.value),
+          @trail.dataset.value,
+          @trail.min_size,
+        )
+      }
+  }
 
-pub fn App.jump_to(edit self, take way: Trail) {
-  claim identical(@trail, old way) and @value_row is none and @page is :browser
+  claim every listing in result {
+    if listing.outline is some(own) {
+      comparisons.has_all_among(
+        listing.warnings,
+        @trail.dataset.value,
+        own.choices,
+        result.map(other => other.outline?.choices),
+        @trail.min_size,
+      )
+    }
+  }
 
-  @trail = way
+  claim every listing in result { comparisons.has_firm_first(listing.warnings) }
+
+  var counted = Survey.new(@trail), outlines = List<Outline?>()
+  for bookmark in @bookmarks {
+    outlines.push(counted.outline(bookmark.respelled(@trail.dataset.value)))
+  }
+
+  found = comparisons.find(edit counted, outlines.map(outline => outline?.choices))
+  List.filled_by(outlines.size, at => Listing {
+    bookmark: @bookmarks[at],
+    outline: outlines[at],
+    warnings: found[at],
+  })
+}
+
+pub fn App.open_bookmarks(edit self) { @page = :bookmarks(@listings()) }
+
+// The bookmark has to be one that can be counted.
+pub fn App.jump_to(edit self, bookmark: Bookmark) {
+  claim arrives(old @trail, bookmark.respelled((old @trail).dataset.value), @trail)
+  claim @value_row is none and @page is :browser
+
+  @trail = @trail.follow(bookmark.respelled(@trail.dataset.value))
+    else panic("a bookmark with an outline can be followed")
   (@factor_row, @value_row) = (0, none)
   @page = :browser
 }

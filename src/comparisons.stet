@@ -3,70 +3,78 @@
 import ./bookmarks { Bookmark }
 import ./groups { Division }
 import ./paradox { needs_warning }
-import ./records { Record, Records }
-import ./reversals { Reversal, Side, describes, holds_between }
+import ./records { Dataset }
+import ./reversals { Reversal, holds_between }
 import ./rows
-import ./slices
-import ./trail { Trail }
+import ./slices { Choice, MinSize, slice_of }
+import ./survey { Survey }
 import ./warnings
 
-// A slice's records, counted by the single values of each of the dataset's factors.
-type Counted { way: Trail, records: Records, sides: List<Side> }
-  claim identical(@records[..], records_of(@way))
-  claim @sides.size == @way.dataset.factors.size
-    and every factor, side in @sides { describes(side, @records, Division { factor }) }
-
-spec fn records_of(way: Trail) -> [Frozen<Record>] {
-  slices.slice_of(way.dataset.value, way.current.choices)
+fn is_free(choices: [Choice], factor: Int) -> Bool {
+  choices.all(choice => not choice.fixes(factor))
 }
 
-fn Counted.of(way: Trail) -> Counted {
-  claim identical(result.way, way)
-
-  members = slices.members_of(way.dataset.value, way.current.choices)
-  sides = List.filled_by(way.dataset.factors.size, factor => Side.of(members, Division { factor }))
-  Counted { way, records: members, sides }
-}
-
-fn is_free(way: Trail, factor: Int) -> Bool {
-  factor < way.dataset.factors.size and way.current.choices.all(choice => not choice.fixes(factor))
-}
-
-fn name_of(way: Trail) -> Text {
-  rows.bookmark_name(Bookmark.of(way.dataset.value, way.current.choices))
-}
-
-fn sentence(own: Trail, rival: Trail, reversal: Reversal) -> Text {
-  warnings.sentence(own.dataset.value, name_of(own), name_of(rival), reversal)
+fn sentence(dataset: Dataset, own: [Choice], rival: [Choice], reversal: Reversal) -> Text {
+  own_name = rows.bookmark_name(Bookmark.of(dataset, own))
+  rival_name = rows.bookmark_name(Bookmark.of(dataset, rival))
+  warnings.sentence(dataset, own_name, rival_name, reversal)
 }
 
 pub data Warning { reversal: Reversal, sentence: Text }
 
 // The records bear out the warning's reversal, and its sentence is the one for these two slices.
-spec fn is_about(warning: Warning, own: Trail, rival: Trail) -> Bool {
-  holds_between(warning.reversal, records_of(own), records_of(rival), own.min_size)
-    and sentence(own, rival, warning.reversal) returns _
-    and sentence(own, rival, warning.reversal) == warning.sentence
+spec fn is_about(
+  warning: Warning,
+  dataset: Dataset,
+  own: [Choice],
+  rival: [Choice],
+  min_size: Int,
+) -> Bool {
+  opaque
+  holds_between(warning.reversal, slice_of(dataset, own), slice_of(dataset, rival), min_size)
+    and sentence(dataset, own, rival, warning.reversal) returns _
+    and sentence(dataset, own, rival, warning.reversal) == warning.sentence
+}
+
+spec fn neither_fixes(own: [Choice], rival: [Choice], factor: Int) -> Bool {
+  (every choice in own { choice.factor != factor or choice.bound is not none })
+    and every choice in rival { choice.factor != factor or choice.bound is not none }
 }
 
 // There's a warning for each factor that neither slice fixes, if they reverse within it.
-pub spec fn has_all(listed: [Warning], own: Trail, rival: Trail) -> Bool {
-  every within in 0..own.dataset.factors.size {
-    if (every choice in own.current.choices { choice.factor != within or choice.bound is not none })
-        and (every choice in rival.current.choices {
-          choice.factor != within or choice.bound is not none
-        })
-        and within < rival.dataset.factors.size
+spec fn has_all(
+  listed: [Warning],
+  dataset: Dataset,
+  own: [Choice],
+  rival: [Choice],
+  min_size: MinSize,
+) -> Bool {
+  every factor in 0..dataset.factors.size {
+    if neither_fixes(own, rival, factor)
         and needs_warning(
-          records_of(own),
-          records_of(rival),
-          Division { factor: within },
-          own.min_size,
+          slice_of(dataset, own),
+          slice_of(dataset, rival),
+          Division { factor },
+          min_size,
         ) {
       any warning in listed {
-        warning.reversal.within == Division { factor: within } and is_about(warning, own, rival)
+        warning.reversal.within == Division { factor }
+          and is_about(warning, dataset, own, rival, min_size)
       }
     }
+  }
+}
+
+// The same against each of the bookmarked slices.
+pub spec fn has_all_among(
+  listed: [Warning],
+  dataset: Dataset,
+  own: [Choice],
+  bookmarked: [List<Choice>?],
+  min_size: MinSize,
+) -> Bool {
+  every other in bookmarked {
+    if other is some(rival) { has_all(listed, dataset, own, rival, min_size) }
   }
 }
 
@@ -78,55 +86,68 @@ pub spec fn has_firm_first(listed: [Warning]) -> Bool {
 }
 
 // `position` is the rival's place among the bookmarks.
-fn Counted.against(self, rival: Counted, position: Size) -> List<Warning> {
-  claim has_all(result, @way, rival.way)
+fn against(edit counted: Survey, own: [Choice], rival: [Choice], position: Size) -> List<Warning> {
+  claim identical(counted.dataset, old counted.dataset) and counted.min_size == old counted.min_size
+  claim has_all(result, counted.dataset.value, own, rival, counted.min_size)
 
+  dataset = counted.dataset
+  own_members = counted.members(own)
+  rival_members = counted.members(rival)
   var found = List<Warning>()
-  for within, side in @sides {
-    if not is_free(@way, within) or not is_free(rival.way, within) { continue }
+  for factor in 0..dataset.factors.size {
+    if not is_free(own, factor) or not is_free(rival, factor) { continue }
+    within = Division { factor }
+    own_side = counted.side(own, within)
+    rival_side = counted.side(rival, within)
     reversal = reversals.between(
-      side,
-      @records,
-      rival.sides[within],
-      rival.records,
+      own_side.value,
+      own_members.value,
+      rival_side.value,
+      rival_members.value,
       :group(position),
-      Division { factor: within },
-      @way.min_size,
+      within,
+      counted.min_size,
     ) else continue
-    found.push(Warning { reversal, sentence: sentence(@way, rival.way, reversal) })
+    found.push(Warning { reversal, sentence: sentence(dataset.value, own, rival, reversal) })
   }
 
   found
 }
 
-// Those that rest on few records come last.
-fn Counted.against_each(self, rivals: [Counted?]) -> List<Warning> {
+// One slice's warnings about the bookmarked ones, with those that rest on few records last. A
+// bookmark that can't be counted is none, and is passed over.
+fn against_each(edit counted: Survey, own: [Choice], bookmarked: [List<Choice>?]) -> List<Warning> {
+  claim identical(counted.dataset, old counted.dataset) and counted.min_size == old counted.min_size
   claim has_firm_first(result)
-  claim every other in rivals {
-    if other is some(rival) { has_all(result, @way, rival.way) }
-  }
+  claim has_all_among(result, counted.dataset.value, own, bookmarked, counted.min_size)
 
   var found = List<Warning>()
-  for position, other in rivals {
-    invariant every earlier in rivals[..position] {
-      if earlier is some(rival) { has_all(found, @way, rival.way) }
+  for position, other in bookmarked {
+    invariant every earlier in bookmarked[..position] {
+      if earlier is some(rival) {
+        has_all(found, counted.dataset.value, own, rival, counted.min_size)
+      }
     }
 
-    if other is some(rival) { found += @against(rival, position) }
+    if other is some(rival) { found += against(edit counted, own, rival, position) }
   }
 
   found.sorted_by(warning => Int(warning.reversal.extent))
 }
 
-// Returns each slice's warnings about the others. One that isn't in the records is passed over.
-pub fn find(ways: [Trail?]) -> List<List<Warning>> {
+// Returns each slice's warnings about the others.
+pub fn find(edit counted: Survey, bookmarked: [List<Choice>?]) -> List<List<Warning>> {
   claim every listed in result { has_firm_first(listed) }
-  claim result.size == ways.size and every at, way in ways {
-    every other in ways {
-      if way is some(own) and other is some(rival) { has_all(result[at], own, rival) }
+  claim result.size == bookmarked.size and every at, slice in bookmarked {
+    if slice is some(own) {
+      has_all_among(result[at], (old counted).dataset.value, own, bookmarked, old counted.min_size)
     }
   }
 
-  counted = ways.map(way => way.map(found => Counted.of(found)))
-  counted.map(slice => if slice is some(own) { own.against_each(counted) } else { [] })
+  var found = List<List<Warning>>()
+  for slice in bookmarked {
+    found.push(if slice is some(own) { against_each(edit counted, own, bookmarked) } else { [] })
+  }
+
+  found
 }

@@ -6,6 +6,7 @@ import ./groups { Division, has_enough }
 import ./order { Bound }
 import ./records { Dataset, Layout }
 import ./slices { Breakdown, Choice, is_reversed }
+import ./survey { Outline }
 import ./tally { Tally, is_worse }
 import ./trail { Step, Trail }
 
@@ -149,18 +150,23 @@ fn why_hidden(bookmark: Bookmark, layout: Layout) -> Text? {
   none
 }
 
-// The trail's slice by its whole name. It's marked if any step on the way to it is, or if it
+// A bookmark's slice by its whole name. It's marked if any step on the way to it is, or if it
 // reverses against another bookmark.
-pub fn of_slice(way: Trail, is_against_another: Bool) -> Row {
-  claim result.tally == way.current.total
+pub fn of_slice(
+  dataset: Dataset,
+  outline: Outline,
+  min_size: Int,
+  is_against_another: Bool,
+) -> Row {
+  claim result.tally == outline.total
   claim result.is_warned
     == (is_against_another
-      or any step in way.steps { is_reversed(step.breakdown(), step.value_row) })
+      or any fork in outline.forks { is_reversed(fork.breakdown.value, fork.value_row) })
 
-  name = bookmark_name(Bookmark.of(way.dataset.value, way.current.choices))
   Row {
-    ..of_tally(name, way.current.total, way.min_size),
-    is_warned: is_against_another or of_trail(way).any(row => row.is_warned),
+    ..of_tally(bookmark_name(Bookmark.of(dataset, outline.choices)), outline.total, min_size),
+    is_warned: is_against_another
+      or outline.forks.any(fork => not fork.breakdown.reversals[fork.value_row].is_empty()),
   }
 }
 

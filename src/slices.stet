@@ -319,8 +319,16 @@ pub spec fn is_checked(
   dataset: Dataset,
   min_size: Int,
 ) -> Bool {
-  inside = slice_of(dataset, analysis.choices)
-  is_breakdown(breakdown, inside, min_size) and every within in analysis.divisions {
+  is_checked_within(breakdown, slice_of(dataset, analysis.choices), analysis.divisions, min_size)
+}
+
+pub spec fn is_checked_within(
+  breakdown: Breakdown,
+  inside: [Frozen<Record>],
+  divisions: [Division],
+  min_size: Int,
+) -> Bool {
+  is_breakdown(breakdown, inside, min_size) and every within in divisions {
     within.factor == breakdown.factor or warns_within(breakdown, inside, within, min_size)
   }
 }
@@ -365,6 +373,43 @@ pub proof fn ranked_is_right(analysis: Analysis, dataset: Dataset, min_size: Int
   }
 }
 
+fn free_factors_of(dataset: Dataset, choices: [Choice]) -> List<Size> {
+  List
+    .filled_by(dataset.factors.size, factor => Size(factor))
+    .filter(factor => not choices.any(choice => choice.fixes(factor)))
+}
+
+fn plans_of(
+  dataset: Dataset,
+  members: [Frozen<Record>],
+  factors: [Size],
+  min_size: MinSize,
+  hand_cuts: HandCuts,
+) -> List<Plan> {
+  claim result.size == factors.size and every at, plan in result {
+    plan.division.factor == factors[at]
+      and is_rightly_cut(plan.division, plan.tried, hand_cuts, dataset, members, min_size)
+  }
+
+  factors.map(factor => Plan.of(dataset, members, factor, min_size, hand_cuts))
+}
+
+// The divisions that the slice's analysis has if nothing is cut by hand.
+pub fn usual_divisions(dataset: Dataset, choices: [Choice], min_size: MinSize) -> List<Division> {
+  members = members_of(dataset, choices)
+  divisions_of(plans_of(dataset, members, free_factors_of(dataset, choices), min_size, Map()))
+}
+
+pub spec fn are_usual(
+  divisions: [Division],
+  dataset: Dataset,
+  choices: [Choice],
+  min_size: MinSize,
+) -> Bool {
+  usual_divisions(dataset, choices, min_size) returns _
+    and usual_divisions(dataset, choices, min_size) == divisions
+}
+
 pub fn analyze(
   dataset: Dataset,
   choices: [Choice],
@@ -373,14 +418,11 @@ pub fn analyze(
 ) -> Analysis {
   claim result.choices == choices and is_analysis(result, dataset, min_size)
   claim identical(result.hand_cuts, hand_cuts)
+  claim if hand_cuts.is_empty() { are_usual(result.divisions, dataset, choices, min_size) }
 
   members = members_of(dataset, choices)
-
-  free_factors = List
-    .filled_by(dataset.factors.size, factor => Size(factor))
-    .filter(factor => not choices.any(choice => choice.fixes(factor)))
-
-  plans = free_factors.map(factor => Plan.of(dataset, members, factor, min_size, hand_cuts))
+  free_factors = free_factors_of(dataset, choices)
+  plans = plans_of(dataset, members, free_factors, min_size, hand_cuts)
 
   // A factor that has been fixed has one value here, so nothing can reverse within it.
   divisions = divisions_of(plans)
@@ -405,7 +447,18 @@ pub fn Analysis.divided_by(
 ) -> Breakdown {
   claim result.division() == division and is_checked(result, self, dataset, min_size)
 
-  members = members_of(dataset, @choices)
-  dividers = @divisions.map(within => Divider.of(members, within))
+  divide(members_of(dataset, @choices), division, @divisions, min_size)
+}
+
+// The same for any records, whose groups are checked within each of `others`.
+pub fn divide(
+  members: [Frozen<Record>],
+  division: Division,
+  others: [Division],
+  min_size: MinSize,
+) -> Breakdown {
+  claim result.division() == division and is_checked_within(result, members, others, min_size)
+
+  dividers = others.map(within => Divider.of(members, within))
   break_down(members, Plan { division }, dividers, min_size)
 }

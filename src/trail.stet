@@ -35,6 +35,14 @@ spec fn is_level(
     and if pinned is some(own) { is_checked(own.value, analysis, dataset, min_size) }
 }
 
+// It's the analysis of all the records, with the program's own cuts.
+pub spec fn is_top(analysis: Analysis, dataset: Dataset, min_size: MinSize) -> Bool {
+  analysis.choices.is_empty()
+    and analysis.hand_cuts.is_empty()
+    and is_analysis(analysis, dataset, min_size)
+    and slices.are_usual(analysis.divisions, dataset, [], min_size)
+}
+
 pub type Trail {
   pub readonly dataset: Frozen<Dataset>,
   pub readonly min_size: MinSize,
@@ -56,9 +64,7 @@ pub type Trail {
       and offers(step.breakdown(), step.value_row, @current.choices[depth])
   }
 
-  claim @top.choices.is_empty()
-    and @top.hand_cuts.is_empty()
-    and is_analysis(@top.value, @dataset.value, @min_size)
+  claim is_top(@top.value, @dataset.value, @min_size)
   claim every method {
     identical(@dataset, old @dataset) and @min_size == old @min_size and identical(@top, old @top)
   }

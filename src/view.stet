@@ -2,7 +2,7 @@
 import json { Json }
 import extra/term_ui as ui
 import extra/tui { Style }
-import ./app { App, Entry }
+import ./app { App, Listing }
 import ./bookmarks { Bookmark }
 import ./chart { Chart }
 import ./cuts { Refusal }
@@ -372,20 +372,27 @@ fn warning_list(app: App, listed: [Warning], width: Int) {
   })
 }
 
-fn bookmark_list(edit app: App, entries: [Entry], width: Int) {
+fn bookmark_list(edit app: App, entries: [Listing], width: Int) {
   section_title("Bookmarks")
   if entries.is_empty() {
     return ui.text("There are none yet. Press b on a slice to bookmark it.")
   }
 
-  slice_rows =
-    entries.map(entry => entry.trail.map(way => rows.of_slice(way, not entry.warnings.is_empty())))
+  slice_rows = entries.map(entry => entry.outline.map(outline => {
+    rows.of_slice(
+      app.trail.dataset.value,
+      outline,
+      app.trail.min_size,
+      not entry.warnings.is_empty(),
+    )
+  }))
+
   chart = Chart.fitting(slice_rows.filter_map(row => row), app.trail.top.total, width)
   chart.show_titles()
   app.bookmark_row = ui.list("bookmarks", entries.size, app.bookmark_row, position => {
-    claim if entries[position].trail is some(way) {
-      every step in way.steps {
-        is_warning_drawn(app.trail.dataset.value, step.breakdown(), step.value_row)
+    claim if entries[position].outline is some(outline) {
+      every fork in outline.forks {
+        is_warning_drawn(app.trail.dataset.value, fork.breakdown.value, fork.value_row)
       }
     }
 
@@ -404,8 +411,8 @@ fn bookmark_list(edit app: App, entries: [Entry], width: Int) {
       ui.text("{rows.bookmark_name(entry.bookmark)}: {absence}", style: Style { dim: true })
     }
 
-    if entry.trail is some(way) {
-      for step in way.steps { group_warning(app, step.breakdown(), step.value_row) }
+    if entry.outline is some(outline) {
+      for fork in outline.forks { group_warning(app, fork.breakdown.value, fork.value_row) }
     }
 
     if entry.warnings.first() is some(first) {
@@ -414,6 +421,9 @@ fn bookmark_list(edit app: App, entries: [Entry], width: Int) {
   })
 
   selected = entries[app.bookmark_row]
-  if selected.trail is some(way) and ui.is_pressed(:enter, help: "open") { app.jump_to(way) }
+  if selected.outline is not none and ui.is_pressed(:enter, help: "open") {
+    app.jump_to(selected.bookmark)
+  }
+
   if ui.is_pressed(:char('d'), help: "delete") { set_bookmark(edit app, selected.bookmark, false) }
 }
