@@ -351,3 +351,26 @@ test "nothing is listed or printed once the saved bookmarks are damaged" with sc
     expect read_file("parts.csv.bookmarks.json") == "oops"
   })
 }
+
+test "a warning within my cut is listed and printed while a side is bookmarked" with scenarios {
+  new_warning = "! press = new looks worse than press = old, "
+    + "but is better within every n range (cut at 3) they share."
+  old_warning = "! press = old looks better than press = new, "
+    + "but is worse within every n range (cut at 3) they share."
+  with_uneven_presses(() => {
+    process = start("parts.csv --ordered n")
+    press(process, "c3\r\rb\x1b[Bb\x7f\x1b[B\rb\x1b[Bblp", "Printed 4 slices")
+    printed = run_command("parts.csv --ordered n --print").stdout
+    expect read_file("parts.csv.evidence-1.txt") == printed
+    for text in [screen(process), printed] {
+      words = samples.squeezed(text)
+      expect words.count(new_warning) == 1 and words.count(old_warning) == 1
+      expect words.contains("press = new 84/240 35.0% 29.2-41.3% !")
+    }
+
+    press(process, "d", "Removed the bookmark for n >= 3.")
+    expect samples.squeezed(screen(process)).contains(new_warning)
+    press(process, "d", "Removed the bookmark for n < 3.")
+    expect not screen(process).contains("!")
+  })
+}

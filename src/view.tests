@@ -992,3 +992,29 @@ test "whatever two windows do, each lists and prints the saved slices once, as f
 
   expect printed_count > 20
 }
+
+test "two bookmarks are checked within the program's cut, whichever step came first" {
+  lines = [
+    repeated("day,old,1", 20, 180),
+    repeated("day,new,2", 2, 38),
+    repeated("day,old,3", 20, 20),
+    repeated("day,new,4", 80, 120),
+    repeated("night,new,5", 90, 10),
+    repeated("night,old,5", 40, 60),
+  ]
+  var browser = Browser.new(samples.dataset("shift,press,n", lines, ["n"]), (160, 24))
+  (is_shift_first, name) =
+    each((false, "press = new and shift = day"), (true, "shift = day and press = new"))
+  browser.save(["new", "old"].map(press => {
+    steps: List<Condition> = [
+      Condition { column: "press", value: press },
+      Condition { column: "shift", value: "day" },
+    ]
+    Bookmark { conditions: if is_shift_first { steps.reversed() } else { steps } }
+  }))
+
+  warning = "! {name} looks worse than {name.replace("new", "old")}, "
+    + "but is better within every n range (cut at 3) they share."
+  expect browser.press("lp").has(warning)
+  expect samples.squeezed(io.read_text("parts.csv.evidence-1.txt")).contains(warning)
+}
