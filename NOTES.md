@@ -13,7 +13,11 @@
 4. A comparison that reverses within every value of another factor always carries a warning, on the
    screen and on paper. On paper it's in full or in its value's count, and one that isn't on few
    records is always in full. For an ordered factor, that goes for its single values and for the rows
-   of its cut, whether the program chose it or I did.
+   of its cut. While I browse, that's my cut if I made one. My cut isn't saved, so it reaches the list
+   and the paper only through a bookmarked side. There, whatever their steps' order, two bookmarks are
+   checked within these cuts of each ordered factor that neither fixes, unless their bounds on it differ:
+   - every bound on that factor in any countable bookmark
+   - the program's cut in the slice of the conditions that they share (all records, if none).
 5. A slice holds exactly the records within every bound and value that I chose. A cut puts each record
    in just one row, and a missing value on neither side.
 6. A bookmark stays until I remove it, so printing never removes one. Neither my records nor evidence
@@ -31,6 +35,8 @@
   are checked within the single values of each factor that neither of them fixes, and a bound doesn't
   fix its factor. Rows of different factors, such as the worst cavity and the worst shift, are
   compared only if both are bookmarked.
+- Between two bookmarks, each cut is tried once, however it's spelled, and the sentence names it, as
+  "n range (cut at 3)". It's spelled as the file has it, or else as the first bookmark with it does.
 - An ordered factor's rows or values aren't checked within that same factor. With no cut in a slice,
   it has no "range" there.
 - A subgroup in which only one side has results is passed over, and the warning depends on the rest.

@@ -1,7 +1,7 @@
 // Bookmarked slices are listed and printed together, so each invites a comparison with every other.
 // The steps that led to them don't cover that, since they depend on the order of the choices.
 import ./bookmarks { Bookmark }
-import ./groups { Division }
+import ./groups { Division, divide_alike }
 import ./paradox { needs_warning }
 import ./records { Dataset }
 import ./reversals { Reversal, holds_between }
@@ -14,10 +14,16 @@ fn is_free(choices: [Choice], factor: Int) -> Bool {
   choices.all(choice => not choice.fixes(factor))
 }
 
+// Several cuts may have been tried in one factor, and no table shows them.
+fn name_with_cut(dataset: Dataset, within: Division) -> Text {
+  name = rows.division_name(dataset, within)
+  if within.cut is some(cut) { "{name} (cut at {rows.value_name(cut)})" } else { name }
+}
+
 fn sentence(dataset: Dataset, own: [Choice], rival: [Choice], reversal: Reversal) -> Text {
   own_name = rows.bookmark_name(Bookmark.of(dataset, own))
   rival_name = rows.bookmark_name(Bookmark.of(dataset, rival))
-  warnings.sentence(dataset, own_name, rival_name, reversal)
+  warnings.sentence(own_name, rival_name, name_with_cut(dataset, reversal.within), reversal)
 }
 
 pub data Warning { reversal: Reversal, sentence: Text }
@@ -41,24 +47,77 @@ spec fn neither_fixes(own: [Choice], rival: [Choice], factor: Int) -> Bool {
     and every choice in rival { choice.factor != factor or choice.bound is not none }
 }
 
-// There's a warning for each factor that neither slice fixes, if they reverse within it.
-spec fn has_all(
-  listed: [Warning],
+// A bound that no record has may be spelled another way in each bookmark.
+fn is_among(choice: Choice, others: [Choice]) -> Bool {
+  others.any(other => {
+    other.group_value() == choice.group_value() and other.division().is_like(choice.division())
+  })
+}
+
+// The conditions that two slices share.
+fn in_common(own: [Choice], rival: [Choice]) -> List<Choice> {
+  own.filter(choice => is_among(choice, rival))
+}
+
+fn have_same_bounds(own: [Choice], rival: [Choice], factor: Int) -> Bool {
+  own.all(choice => choice.factor != factor or is_among(choice, rival))
+    and rival.all(choice => choice.factor != factor or is_among(choice, own))
+}
+
+spec fn is_bookmarked_cut(within: Division, bookmarked: [List<Choice>?]) -> Bool {
+  any slice in bookmarked {
+    slice is some(choices) and any choice in choices {
+      choice.bound is not none and divide_alike(choice.division(), within)
+    }
+  }
+}
+
+// The program cuts there in the slice of the conditions that the two share.
+spec fn is_common_cut(
+  within: Division,
   dataset: Dataset,
   own: [Choice],
   rival: [Choice],
   min_size: MinSize,
 ) -> Bool {
-  every factor in 0..dataset.factors.size {
-    if neither_fixes(own, rival, factor)
-        and needs_warning(
-          slice_of(dataset, own),
-          slice_of(dataset, rival),
-          Division { factor },
-          min_size,
-        ) {
+  in_common(own, rival) returns _
+    and slices.is_usual(within, dataset, in_common(own, rival), min_size)
+}
+
+// The two slices have to be compared within this division.
+spec fn is_due(
+  within: Division,
+  dataset: Dataset,
+  own: [Choice],
+  rival: [Choice],
+  bookmarked: [List<Choice>?],
+  min_size: MinSize,
+) -> Bool {
+  opaque
+  within.factor < dataset.factors.size
+    and neither_fixes(own, rival, within.factor)
+    and if within.cut is not none {
+      dataset.scales.has(within.factor)
+        and have_same_bounds(own, rival, within.factor)
+        and (is_bookmarked_cut(within, bookmarked)
+          or is_common_cut(within, dataset, own, rival, min_size))
+    }
+}
+
+// There's a warning for each division that's due, if the two slices reverse within it.
+spec fn has_all(
+  listed: [Warning],
+  dataset: Dataset,
+  own: [Choice],
+  rival: [Choice],
+  bookmarked: [List<Choice>?],
+  min_size: MinSize,
+) -> Bool {
+  every within: Division {
+    if is_due(within, dataset, own, rival, bookmarked, min_size)
+        and needs_warning(slice_of(dataset, own), slice_of(dataset, rival), within, min_size) {
       any warning in listed {
-        warning.reversal.within == Division { factor }
+        divide_alike(warning.reversal.within, within)
           and is_about(warning, dataset, own, rival, min_size)
       }
     }
@@ -74,7 +133,7 @@ pub spec fn has_all_among(
   min_size: MinSize,
 ) -> Bool {
   every other in bookmarked {
-    if other is some(rival) { has_all(listed, dataset, own, rival, min_size) }
+    if other is some(rival) { has_all(listed, dataset, own, rival, bookmarked, min_size) }
   }
 }
 
@@ -85,30 +144,146 @@ pub spec fn has_firm_first(listed: [Warning]) -> Bool {
   }
 }
 
-// `position` is the rival's place among the bookmarks.
-fn against(edit counted: Survey, own: [Choice], rival: [Choice], position: Size) -> List<Warning> {
+spec fn has_like(divisions: [Division], wanted: Division) -> Bool {
+  any division in divisions { divide_alike(division, wanted) }
+}
+
+// The first spelling of a cut stays.
+fn add_once(edit divisions: List<Division>, division: Division) {
+  claim every wanted: Division {
+    has_like(divisions, wanted)
+      == (has_like(old divisions, wanted) or divide_alike(division, wanted))
+  }
+
+  if not divisions.any(other => other.is_like(division)) { divisions.push(division) }
+}
+
+// The bookmarked slices, and every cut that one of them has as a bound.
+type Bookmarked { slices: List<List<Choice>?>, cuts: List<Division> }
+  claim every within: Division {
+    if is_bookmarked_cut(within, @slices) { has_like(@cuts, within) }
+  }
+
+fn Bookmarked.of(bookmarked: [List<Choice>?]) -> Bookmarked {
+  claim result.slices == bookmarked
+
+  var found = List<Division>()
+  for slice in bookmarked {
+    choices = slice else continue
+    for choice in choices {
+      if choice.bound is not none { add_once(edit found, choice.division()) }
+    }
+  }
+
+  Bookmarked { slices: bookmarked, cuts: found }
+}
+
+// What two slices are compared within, in the file's order.
+fn divisions_between(
+  edit counted: Survey,
+  own: [Choice],
+  rival: [Choice],
+  bookmarked: Bookmarked,
+) -> List<Division> {
   claim identical(counted.dataset, old counted.dataset) and counted.min_size == old counted.min_size
-  claim has_all(result, counted.dataset.value, own, rival, counted.min_size)
+  claim every within: Division {
+    if is_due(within, counted.dataset.value, own, rival, bookmarked.slices, counted.min_size) {
+      has_like(result, within)
+    }
+  }
 
   dataset = counted.dataset
-  own_members = counted.members(own)
-  rival_members = counted.members(rival)
-  var found = List<Warning>()
-  for factor in 0..dataset.factors.size {
-    if not is_free(own, factor) or not is_free(rival, factor) { continue }
-    within = Division { factor }
-    own_side = counted.side(own, within)
-    rival_side = counted.side(rival, within)
-    reversal = reversals.between(
-      own_side.value,
-      own_members.value,
-      rival_side.value,
-      rival_members.value,
-      :group(position),
+  singles = List
+    .filled_by(dataset.factors.size, factor => Division { factor })
+    .filter(single => is_free(own, single.factor) and is_free(rival, single.factor))
+  to_cut = singles.filter(single => {
+    dataset.scales.has(single.factor) and have_same_bounds(own, rival, single.factor)
+  })
+
+  if to_cut.is_empty() { return singles }
+
+  candidates = bookmarked.cuts + counted.divisions(in_common(own, rival))
+  var found = singles
+  for division in candidates {
+    if to_cut.has(Division { factor: division.factor }) { add_once(edit found, division) }
+  }
+
+  found.sorted_by(division => division.factor)
+}
+
+// `position` is the rival's place among the bookmarks.
+fn compare(
+  edit counted: Survey,
+  own: [Choice],
+  rival: [Choice],
+  position: Size,
+  within: Division,
+) -> Warning? {
+  claim identical(counted.dataset, old counted.dataset) and counted.min_size == old counted.min_size
+  claim if result is some(warning) {
+    warning.reversal.within == within
+      and is_about(warning, counted.dataset.value, own, rival, counted.min_size)
+  } else {
+    not needs_warning(
+      slice_of(counted.dataset.value, own),
+      slice_of(counted.dataset.value, rival),
       within,
       counted.min_size,
-    ) else continue
-    found.push(Warning { reversal, sentence: sentence(dataset.value, own, rival, reversal) })
+    )
+  }
+
+  (own_members, rival_members) = (counted.members(own), counted.members(rival))
+  (own_side, rival_side) = (counted.side(own, within), counted.side(rival, within))
+  reversal = try reversals.between(
+    own_side.value,
+    own_members.value,
+    rival_side.value,
+    rival_members.value,
+    :group(position),
+    within,
+    counted.min_size,
+  )
+  Warning { reversal, sentence: sentence(counted.dataset.value, own, rival, reversal) }
+}
+
+fn against(
+  edit counted: Survey,
+  own: [Choice],
+  rival: [Choice],
+  position: Size,
+  bookmarked: Bookmarked,
+) -> List<Warning> {
+  claim identical(counted.dataset, old counted.dataset) and counted.min_size == old counted.min_size
+  claim has_all(result, counted.dataset.value, own, rival, bookmarked.slices, counted.min_size)
+
+  // This saves looking for the slice's own cuts.
+  if own == rival { return [] }
+
+  spec dataset = counted.dataset.value
+  spec min_size = counted.min_size
+  divisions = divisions_between(edit counted, own, rival, bookmarked)
+  var found = List<Warning>()
+  for done, division in divisions {
+    invariant identical(counted.dataset, old counted.dataset) and counted.min_size == min_size
+    invariant every within: Division {
+      if has_like(divisions[..done], within)
+          and needs_warning(slice_of(dataset, own), slice_of(dataset, rival), within, min_size) {
+        any warning in found {
+          divide_alike(warning.reversal.within, within)
+            and is_about(warning, dataset, own, rival, min_size)
+        }
+      }
+    }
+
+    proof paradox.spelling_is_ignored(
+      slice_of(dataset, own),
+      slice_of(dataset, rival),
+      division,
+      min_size,
+    )
+    if compare(edit counted, own, rival, position, division) is some(warning) {
+      found.push(warning)
+    }
   }
 
   found
@@ -116,20 +291,22 @@ fn against(edit counted: Survey, own: [Choice], rival: [Choice], position: Size)
 
 // One slice's warnings about the bookmarked ones, with those that rest on few records last. A
 // bookmark that can't be counted is none, and is passed over.
-fn against_each(edit counted: Survey, own: [Choice], bookmarked: [List<Choice>?]) -> List<Warning> {
+fn against_each(edit counted: Survey, own: [Choice], bookmarked: Bookmarked) -> List<Warning> {
   claim identical(counted.dataset, old counted.dataset) and counted.min_size == old counted.min_size
   claim has_firm_first(result)
-  claim has_all_among(result, counted.dataset.value, own, bookmarked, counted.min_size)
+  claim has_all_among(result, counted.dataset.value, own, bookmarked.slices, counted.min_size)
 
   var found = List<Warning>()
-  for position, other in bookmarked {
-    invariant every earlier in bookmarked[..position] {
+  for position, other in bookmarked.slices {
+    invariant every earlier in bookmarked.slices[..position] {
       if earlier is some(rival) {
-        has_all(found, counted.dataset.value, own, rival, counted.min_size)
+        has_all(found, counted.dataset.value, own, rival, bookmarked.slices, counted.min_size)
       }
     }
 
-    if other is some(rival) { found += against(edit counted, own, rival, position) }
+    if other is some(rival) {
+      found += against(edit counted, own, rival, position, bookmarked)
+    }
   }
 
   found.sorted_by(warning => Int(warning.reversal.extent))
@@ -144,9 +321,10 @@ pub fn find(edit counted: Survey, bookmarked: [List<Choice>?]) -> List<List<Warn
     }
   }
 
+  rivals = Bookmarked.of(bookmarked)
   var found = List<List<Warning>>()
   for slice in bookmarked {
-    found.push(if slice is some(own) { against_each(edit counted, own, bookmarked) } else { [] })
+    found.push(if slice is some(own) { against_each(edit counted, own, rivals) } else { [] })
   }
 
   found

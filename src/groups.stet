@@ -7,6 +7,19 @@ import ./tally { Tally, counts, is_worse }
 // values: the sign of each bound, and the missing one.
 pub data Division { factor: Size, cut: Text? = none }
 
+// They differ at most in how their cut is spelled.
+pub spec fn divide_alike(first: Division, second: Division) -> Bool {
+  (some(cut), some(other)) = (first.cut, second.cut) else return first == second
+  first.factor == second.factor and order.is_equal(cut, other)
+}
+
+pub fn Division.is_like(self, other: Division) -> Bool {
+  claim result == divide_alike(self, other)
+
+  @factor == other.factor
+    and @cut.map(cut => order.Point.of(cut)) == other.cut.map(cut => order.Point.of(cut))
+}
+
 pub data Group { value: Text, records: Records, tally: Tally }
 
 pub spec fn has_value(record: Record, division: Division, value: Str) -> Bool {

@@ -191,6 +191,35 @@ pub proof fn both_sides_are_mixed(
   }
 }
 
+pub proof fn spelling_is_ignored(
+  first: [Frozen<Record>],
+  second: [Frozen<Record>],
+  within: Division,
+  min_size: Int,
+) {
+  claim every other: Division {
+    if groups.divide_alike(within, other) and needs_warning(first, second, other, min_size) {
+      needs_warning(first, second, within, min_size)
+    }
+  } by {
+    have_same_groups(first, within, other)
+    have_same_groups(second, within, other)
+  }
+}
+
+proof fn have_same_groups(records: [Frozen<Record>], one: Division, other: Division) {
+  require groups.divide_alike(one, other)
+  claim every value: Text {
+    identical(with_value(records, one, value), with_value(records, other, value))
+  } by {
+    filter_same(
+      records,
+      record => has_value(record.value, one, value),
+      record => has_value(record.value, other, value),
+    )
+  }
+}
+
 // A group and the rest add up to the whole, overall and in each subgroup.
 pub proof fn rest_adds_up(
   records: [Frozen<Record>],

@@ -406,8 +406,17 @@ pub spec fn are_usual(
   choices: [Choice],
   min_size: MinSize,
 ) -> Bool {
+  if usual_divisions(dataset, choices, min_size) returns usual { usual == divisions }
+}
+
+pub spec fn is_usual(
+  division: Division,
+  dataset: Dataset,
+  choices: [Choice],
+  min_size: MinSize,
+) -> Bool {
   usual_divisions(dataset, choices, min_size) returns _
-    and usual_divisions(dataset, choices, min_size) == divisions
+    and usual_divisions(dataset, choices, min_size).has(division)
 }
 
 pub fn analyze(

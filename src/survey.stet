@@ -22,13 +22,11 @@ spec fn is_right(
   min_size: MinSize,
 ) -> Bool {
   opaque
-  usual_divisions(dataset, choices, min_size) returns _
-    and slices.is_checked_within(
-      breakdown,
-      slice_of(dataset, choices),
-      usual_divisions(dataset, choices, min_size),
-      min_size,
-    )
+  inside = slice_of(dataset, choices)
+  slices.is_breakdown(breakdown, inside, min_size)
+    and if usual_divisions(dataset, choices, min_size) returns divisions {
+      slices.is_checked_within(breakdown, inside, divisions, min_size)
+    }
 }
 
 // The outline is of the slice that the bookmark names, and is right about it and about each step.

@@ -345,7 +345,7 @@ fn Place.lines_against(self, others: [Place]) -> List<Text> {
       found.push(
         (
           Int(reversal.extent),
-          warnings.sentence(@dataset(), @full_name(), other.full_name(), reversal),
+          warnings.sentence(@full_name(), other.full_name(), @dataset().factors[factor], reversal),
         )
       )
     }
@@ -677,7 +677,7 @@ test "two bookmarks are checked within the single values of a factor that they o
 
   expect browser.press("l").has(
     "! press = new and temp < 300 looks worse than press = old and temp < 300, "
-      + "but is better within every temp they share."
+      + "but is better within every temp they share. And 1 more."
   )
 }
 

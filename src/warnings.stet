@@ -120,15 +120,14 @@ pub fn Warning.sentence(self, dataset: Dataset, breakdown: Breakdown) -> Text {
     Text("the rest")
   }
 
-  claim result == sentence(dataset, own_name, rival_name, @reversal)
+  claim result
+    == sentence(own_name, rival_name, rows.division_name(dataset, @reversal.within), @reversal)
 
   (own, rival) = @names(breakdown)
-  sentence(dataset, own, rival, @reversal)
+  sentence(own, rival, rows.division_name(dataset, @reversal.within), @reversal)
 }
 
-pub fn sentence(dataset: Dataset, own_name: Str, rival_name: Str, reversal: Reversal) -> Text {
-  spec within_name = rows.division_name(dataset, reversal.within)
-
+pub fn sentence(own_name: Str, rival_name: Str, within_name: Str, reversal: Reversal) -> Text {
   // It names the two sides and the other factor, and points the way that the reversal does.
   claim result.starts_with(
     if reversal.looks_worse {
@@ -158,12 +157,11 @@ pub fn sentence(dataset: Dataset, own_name: Str, rival_name: Str, reversal: Reve
 
   (overall, inside) = if reversal.looks_worse { ("worse", "better") } else { ("better", "worse") }
 
-  within = rows.division_name(dataset, reversal.within)
   ending = match reversal.extent {
-    :everywhere | :everywhere_thin => "is {inside} within every {within} they share"
-    :where_known | :where_known_thin => "is {inside} within every known {within} they share"
-    :where_large => "isn't within any {within} where both have enough records"
-    :where_large_known => "isn't within any known {within} where both have enough records"
+    :everywhere | :everywhere_thin => "is {inside} within every {within_name} they share"
+    :where_known | :where_known_thin => "is {inside} within every known {within_name} they share"
+    :where_large => "isn't within any {within_name} where both have enough records"
+    :where_large_known => "isn't within any known {within_name} where both have enough records"
   }
 
   "! {own_name} looks {overall} than {rival_name}, but {ending}{caveat(reversal.extent.is_thin())}."
