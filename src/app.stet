@@ -196,12 +196,16 @@ pub fn App.entries(self) -> List<Entry> {
 
   ways = @bookmarks.map(bookmark => @trail.follow(bookmark.respelled(@trail.dataset.value)))
   var counted = Survey.new(@trail)
-  found = comparisons.find(edit counted, ways.map(way => way?.current.choices))
-  List.filled_by(ways.size, at => Entry {
+  bookmarked = ways.map(way => way?.current.choices)
+  found = comparisons.find(edit counted, bookmarked)
+  entries = List.filled_by(ways.size, at => Entry {
     bookmark: @bookmarks[at],
     trail: ways[at],
     warnings: found[at],
   })
+
+  prove identical(entries.map(other => other.trail?.current.choices), bookmarked)
+  entries
 }
 
 fn App.listings(self) -> List<Listing> {
@@ -236,12 +240,16 @@ fn App.listings(self) -> List<Listing> {
     outlines.push(counted.outline(bookmark.respelled(@trail.dataset.value)))
   }
 
-  found = comparisons.find(edit counted, outlines.map(outline => outline?.choices))
-  List.filled_by(outlines.size, at => Listing {
+  bookmarked = outlines.map(outline => outline?.choices)
+  found = comparisons.find(edit counted, bookmarked)
+  listings = List.filled_by(outlines.size, at => Listing {
     bookmark: @bookmarks[at],
     outline: outlines[at],
     warnings: found[at],
   })
+
+  prove identical(listings.map(other => other.outline?.choices), bookmarked)
+  listings
 }
 
 pub fn App.open_bookmarks(edit self) { @page = :bookmarks(@listings()) }

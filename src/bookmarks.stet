@@ -51,6 +51,7 @@ pub fn Bookmark.respelled(self, dataset: Dataset) -> Bookmark {
 
 // A number or a date may be spelled in any way if it's a bound, or if its column is ordered.
 spec fn ask_the_same(dataset: Dataset, first: Condition, second: Condition) -> Bool {
+  opaque
   may_respell = first.bound is not none or records.has_scale(dataset, first.column)
   first.bound == second.bound
     and records.is_same_name(first.column, second.column)

@@ -132,6 +132,7 @@ pub spec fn has_all_among(
   bookmarked: [List<Choice>?],
   min_size: MinSize,
 ) -> Bool {
+  opaque
   every other in bookmarked {
     if other is some(rival) { has_all(listed, dataset, own, rival, bookmarked, min_size) }
   }
@@ -149,13 +150,20 @@ spec fn has_like(divisions: [Division], wanted: Division) -> Bool {
 }
 
 // The first spelling of a cut stays.
-fn add_once(edit divisions: List<Division>, division: Division) {
+fn add_once(edit divisions: List<Division>, more: [Division]) {
   claim every wanted: Division {
-    has_like(divisions, wanted)
-      == (has_like(old divisions, wanted) or divide_alike(division, wanted))
+    if has_like(old divisions, wanted) or has_like(more, wanted) { has_like(divisions, wanted) }
   }
 
-  if not divisions.any(other => other.is_like(division)) { divisions.push(division) }
+  for done, division in more {
+    invariant every wanted: Division {
+      if has_like(old divisions, wanted) or has_like(more[..done], wanted) {
+        has_like(divisions, wanted)
+      }
+    }
+
+    if not divisions.any(other => other.is_like(division)) { divisions.push(division) }
+  }
 }
 
 // The bookmarked slices, and every cut that one of them has as a bound.
@@ -168,11 +176,13 @@ fn Bookmarked.of(bookmarked: [List<Choice>?]) -> Bookmarked {
   claim result.slices == bookmarked
 
   var found = List<Division>()
-  for slice in bookmarked {
-    choices = slice else continue
-    for choice in choices {
-      if choice.bound is not none { add_once(edit found, choice.division()) }
+  for done, slice in bookmarked {
+    invariant every within: Division {
+      if is_bookmarked_cut(within, bookmarked[..done]) { has_like(found, within) }
     }
+
+    bounds = (slice else continue).filter(choice => choice.bound is not none)
+    add_once(edit found, bounds.map(choice => choice.division()))
   }
 
   Bookmarked { slices: bookmarked, cuts: found }
@@ -192,23 +202,65 @@ fn divisions_between(
     }
   }
 
-  dataset = counted.dataset
-  singles = List
-    .filled_by(dataset.factors.size, factor => Division { factor })
-    .filter(single => is_free(own, single.factor) and is_free(rival, single.factor))
-  to_cut = singles.filter(single => {
-    dataset.scales.has(single.factor) and have_same_bounds(own, rival, single.factor)
-  })
+  var found = List<Division>()
+  for factor in 0..counted.dataset.factors.size {
+    invariant identical(counted.dataset, old counted.dataset)
+      and counted.min_size == old counted.min_size
+    invariant every within: Division {
+      if within.factor < factor
+          and is_due(
+            within, counted.dataset.value, own, rival, bookmarked.slices, counted.min_size,
+          ) {
+        has_like(found, within)
+      }
+    }
 
-  if to_cut.is_empty() { return singles }
-
-  candidates = bookmarked.cuts + counted.divisions(in_common(own, rival))
-  var found = singles
-  for division in candidates {
-    if to_cut.has(Division { factor: division.factor }) { add_once(edit found, division) }
+    found += divisions_of(edit counted, factor, own, rival, bookmarked)
   }
 
-  found.sorted_by(division => division.factor)
+  found
+}
+
+// The factor's single values, and then its cuts.
+fn divisions_of(
+  edit counted: Survey,
+  factor: Size,
+  own: [Choice],
+  rival: [Choice],
+  bookmarked: Bookmarked,
+) -> List<Division> {
+  claim identical(counted.dataset, old counted.dataset) and counted.min_size == old counted.min_size
+  claim every within: Division {
+    if within.factor == factor
+        and is_due(within, counted.dataset.value, own, rival, bookmarked.slices, counted.min_size) {
+      has_like(result, within)
+    }
+  }
+
+  if not is_free(own, factor) or not is_free(rival, factor) { return [] }
+
+  var found: List<Division> = [Division { factor }]
+  if counted.dataset.scales.has(factor) and have_same_bounds(own, rival, factor) {
+    candidates = bookmarked.cuts + counted.divisions(in_common(own, rival))
+    cuts = candidates.filter(cut => cut.factor == factor)
+    prove every within: Division {
+      if is_bookmarked_cut(within, bookmarked.slices) { has_like(candidates, within) }
+    }
+
+    prove every within: Division {
+      if is_common_cut(within, counted.dataset.value, own, rival, counted.min_size) {
+        has_like(candidates, within)
+      }
+    }
+
+    prove every within: Division {
+      if within.factor == factor and has_like(candidates, within) { has_like(cuts, within) }
+    }
+
+    add_once(edit found, cuts)
+  }
+
+  found
 }
 
 // `position` is the rival's place among the bookmarks.

@@ -120,6 +120,11 @@ fn is_reading_of(word: Str, cell: Str) -> Bool {
   order.is_same_reading(unicode.trim(word).upper_ascii(), cell)
 }
 
+pub spec fn is_blank_reading_to(layout: Layout, cell: Str) -> Bool {
+  opaque
+  any word in layout.missing_words { is_reading_of(word, cell) }
+}
+
 // The user's words come first. After them, a blank is no result, and so never a pass or a reject.
 spec fn means(layout: Layout, cell: Str, outcome: Outcome) -> Bool {
   is_own_pass = is_among(cell, layout.pass_words)
@@ -140,7 +145,7 @@ pub fn Layout.is_missing(self, cell: Str) -> Bool {
 
 // For the cells of an ordered column.
 pub fn Layout.is_missing_reading(self, cell: Str) -> Bool {
-  claim result == any word in @missing_words { is_reading_of(word, cell) }
+  claim result == is_blank_reading_to(self, cell)
 
   @missing_words.any(word => is_reading_of(word, cell))
 }
@@ -256,10 +261,7 @@ spec fn is_filled(row: [Text]) -> Bool {
 // a missing one is a measurement.
 spec fn is_value_of(value: Str, cell: Str, may_respell: Bool, layout: Layout) -> Bool {
   if is_blank_to(layout, cell) { return value == missing }
-  if may_respell and any word in layout.missing_words { is_reading_of(word, cell) } {
-    return value == missing
-  }
-
+  if may_respell and is_blank_reading_to(layout, cell) { return value == missing }
   value == cell or (may_respell and value != missing and order.is_equal(value, cell))
 }
 
@@ -308,6 +310,16 @@ fn Layout.record(
   })
 
   for factor, edit scale in scales {
+    invariant values.size == columns.factors.size and every at, column in columns.factors {
+      cells.get(column) is some(cell)
+        and is_value_of(
+          values[at],
+          cell,
+          is_ordered(column, columns, self) and not _rest.has(at),
+          self,
+        )
+    }
+
     if values[factor] == missing { continue }
     column = columns.factors[factor]
     if @is_missing_reading(cells[column]) {

@@ -328,6 +328,7 @@ pub spec fn is_checked_within(
   divisions: [Division],
   min_size: Int,
 ) -> Bool {
+  opaque
   is_breakdown(breakdown, inside, min_size) and every within in divisions {
     within.factor == breakdown.factor or warns_within(breakdown, inside, within, min_size)
   }
@@ -437,6 +438,21 @@ pub fn analyze(
   divisions = divisions_of(plans)
   dividers = divisions.map(within => Divider.of(members, within))
   var ranking = plans.map(plan => break_down(members, plan, dividers, min_size))
+  prove every breakdown in ranking {
+    breakdown.factor < dataset.factors.size
+      and is_rightly_cut(
+        breakdown.division(),
+        breakdown.tried,
+        hand_cuts,
+        dataset,
+        members,
+        min_size,
+      )
+      and divisions.has(Division { factor: breakdown.factor })
+      and divisions.has(breakdown.division())
+      and is_checked_within(breakdown, members, divisions, min_size)
+  }
+
   prove every breakdown in ranking { free_factors.has(breakdown.factor) }
   prove every at, factor in free_factors { ranking[at].factor == factor }
   sort_sharpest_first(edit ranking)

@@ -335,6 +335,7 @@ fn Trail.open(edit self, condition: Condition) -> (Size, Size)? {
 
   // The groups are right whether they're the ranking's or pinned.
   proof slices.ranked_is_right(@current.value, @dataset.value, @min_size, factor_row)
+  prove is_checked(@breakdown(factor_row), @current.value, @dataset.value, @min_size)
 
   // So if any record meets the choice, it has a group.
   proof slices.has_group_for(
