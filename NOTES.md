@@ -1,9 +1,9 @@
 # Notes
 
 ## Open questions about the spec
-- **Should a warning within the program's cut outlast a cut by hand?** It doesn't. My cut is then the
-  factor's cut, so "date range" means its rows, and other factors are checked within those and within
-  the single dates. A reversal that's only within the program's cut comes back when that cut does.
+- **Does a needless bound make two bookmarks' bounds differ?** It does, since a slice's name keeps it. So
+  "n >= 2 and n >= 3 and press = new" and "n >= 3 and press = old" are checked within the single values
+  of n, and not within its ranges.
 
 ## Rules that must always hold
 1. Every reject rate is shown with its exact counts, and with a range of uncertainty.
@@ -32,13 +32,15 @@
 
 ## Other rules
 - A comparison is between values of one factor in one slice, or between any two bookmarks. Bookmarks
-  are checked within the single values of each factor that neither of them fixes, and a bound doesn't
-  fix its factor. Rows of different factors, such as the worst cavity and the worst shift, are
-  compared only if both are bookmarked.
+  are checked within the cuts of rule 4, and the single values of each factor that neither of them
+  fixes. A bound doesn't fix its factor. Rows of different factors, such as the worst cavity and the
+  worst shift, are compared only if both are bookmarked.
 - Between two bookmarks, each cut is tried once, however it's spelled, and the sentence names it, as
   "n range (cut at 3)". It's spelled as the file has it, or else as the first bookmark with it does.
 - An ordered factor's rows or values aren't checked within that same factor. With no cut in a slice,
   it has no "range" there.
+- A warning within the program's cut doesn't outlast a cut by hand while I browse. It comes back when
+  that cut does.
 - A subgroup in which only one side has results is passed over, and the warning depends on the rest.
 - The other factor's missing value can bear a reversal out, but it can't hide one, since those records
   are a mix of all the values. If they alone don't reverse, and two or more real values do, the
@@ -47,6 +49,8 @@
   at least two subgroups where both sides reach the minimum size, and holds in no more than one
   subgroup, which is smaller than that. If nothing else gives a warning, that's tried again on the real
   values alone, and the warning then says "within any known" value.
+- Beside a tie or blanks that don't reverse, it takes two real values that do. One alone gives too many
+  chance warnings.
 - The minimum size is 30 records with a result, unless the user chooses another.
 - The records with a missing value count in the ranking as one more group, since rejects that gather
   where nobody wrote the lot down are worth finding.
@@ -59,6 +63,7 @@
   program, since a guess would change the counts.
 - Cells are trimmed. Column names and result words match whatever their case, but values don't, so
   "Night" and "night" are two rows. Without `--ordered`, numbers and dates are values like any other.
+- Values that only look alike stay apart, such as two encodings of ü.
 - An ordered column's first value says whether it has numbers or dates. Numbers are compared exactly,
   however long they are. A time runs from 00:00 to 23:59:59.
 - In an ordered column, a number or date that equals a `--missing` word is missing, however it's
@@ -69,8 +74,10 @@
   `--missing` word. A refusal ends the question, and the selection can't move while it's asked.
 - A cut by hand may leave a small side, or one whose records all lack a result. If the factor is open,
   its first row is then selected.
-- An empty line isn't a record, nor is a row of the right length whose cells are all blank. A column
-  with no name is called "column N".
+- An empty line isn't a record, nor is a row of the right length whose cells are all blank, even with
+  `--pass ""`. A line of only spaces is a row of the wrong length. A column with no name is called
+  "column N".
+- A quoted cell may span lines, so two bare ditto marks join their rows.
 - A result that's a `--missing` word is no result, even if `--pass ""` makes a blank one a pass.
 - The separator may be a comma, a semicolon, a tab or a bar.
 - What chance would reach comes from the chi-squared formula if every large group expects ten rejects
@@ -81,6 +88,7 @@
 - A bookmark holds columns, values and bounds, not counts. If the records no longer have its slice,
   it's kept, and the list says so. If an option hides its column or value, or it needs `--ordered` for
   a column that the file has, the list says that instead.
+- A bookmark doesn't remember options.
 - A slice's name keeps every bound that was chosen, even one that a later bound makes needless.
 - In an ordered column, a bookmark of 9.50 is one of 9.5, even if no record has that value. If one
   does, it's shown as the file spells it. A bookmark of "(missing)" has no cut of its own, so it's shown
@@ -93,4 +101,5 @@
 - `b` goes by the `*` that this window shows, which follows another window's changes after `b`, `d`, `l`
   or `p`.
 - A damaged bookmarks file keeps the program from starting, and is always left as it is.
+- Many columns of measurements may be slow to open, and a 14-by-40 screen may hide a row's figures.
 - The exit code is 1 if a file or the terminal can't be used, 2 for a wrong option and 130 for Ctrl-C.

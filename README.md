@@ -44,6 +44,9 @@ any bookmark that can't be counted, because the records lack its slice, an optio
 left out. `l` still lists them all, with the reason. If none can be counted, the program says so and
 prints nothing, and `--print` exits with 1.
 
+Several windows may be open at once. `l` and `p` use the bookmarks that are saved at that moment, or say
+why they can't be read. A slice has one bookmark, so of n >= 2.5 and n >= 2.50, the first one stays.
+
 ## Your records
 The file is CSV in UTF-8, with a header and a row for each part. The column `result` says pass,
 passed, ok, good, accept or accepted, or else fail, failed, reject, rejected, nok, ng, bad or scrap.
@@ -67,7 +70,8 @@ Missing values apart, an ordered column has to be all numbers or all dates.
 
 Any other cell stops the program with exit code 1, and the message names its line, column and cell. So
 does a column that isn't a factor. Equal values, like 9.5 and 9.50, are one value, spelled as the file
-first has it.
+first has it. A number or date that equals a `--missing` word is missing, so `--missing -999` covers
+-999.0 too. In other columns it doesn't.
 
 In each slice, the factor is cut at one of that slice's values:
 
@@ -85,6 +89,11 @@ A bookmark keeps its bounds, wherever a new export's best cut lies and however s
 paper and on going back, each step shows the bookmark's own cut. Close the factor and open it again to
 see the best one. A bookmark with a bound can only be counted with `--ordered` for its column.
 
+Two bookmarks are also checked within the rows of cuts, for each ordered factor that neither fixes,
+unless their bounds on it differ. The cuts are every bound on that factor in any bookmark that can be
+counted, and the program's cut in the slice of the conditions that the two share. The warning names
+the cut, as in "n range (cut at 3)".
+
 ## Saying where to cut
 With an ordered factor selected or open, `c` asks "Cut date at:". Type a value as that column's cells
 may be written. Backspace corrects it, Enter accepts it and Esc gives up. It needn't be in the records,
@@ -96,7 +105,8 @@ the minimum size doesn't count. In other factors' warnings, "date range" now mea
 
 Each ordered factor may have a cut of yours, which is for this slice alone. It's still there when you
 go deeper and come back. It ends when you go back out of the slice or open a bookmark, and `c` and Enter
-with nothing typed restores the program's choice. It isn't saved, so to print it, bookmark a side.
+with nothing typed restores the program's choice. It isn't saved, so it reaches the list and the paper
+only through a bookmarked side. To print a warning within it, bookmark a side and both of the values.
 
 ## Reading the figures
 - **Rejects** are out of the records that have a result. Those without one are under **No result**.
@@ -118,7 +128,20 @@ Ten thousand records with eight ordinary factors open in under a second. Finding
 every pair of values, so a column with thousands of repeated values is slow: with 5,000 lots in
 100,000 records it takes 15 to 20 seconds. `--ignore` leaves such a column out. In 200,000 records,
 ordering 120 dates and 100,000 different measurements adds two or three seconds. A cut by hand works
-the slice out again, so it takes about as long as opening that slice did.
+the slice out again, so it takes about as long as opening that slice did. Listing 16 bookmarks of two
+steps each, or deleting one, takes less than twice as long as opening the file. More or deeper ones take
+longer. Opening or printing a bookmark ranks each slice on the way to it.
+
+## Limits
+- A warning within the program's cut doesn't outlast a cut by hand while you browse.
+- Beside a tie or blanks that don't reverse, a warning takes two real values that do. One alone would
+  give too many chance warnings.
+- A bookmark doesn't remember options, so other ones may give it other counts.
+- A row of blanks is never a record, even with `--pass ""`. A line of only spaces is a row of the wrong
+  length.
+- A quoted cell may span lines, so two bare ditto marks join their rows.
+- Values that only look alike stay apart, such as two encodings of ü.
+- Many columns of measurements are slow to open, and a 14-by-40 screen may hide a row's figures.
 
 ## What's proved
 The proofs are about the answers that the program gives. They don't rule out a crash. They stop at the
@@ -127,7 +150,8 @@ text that's handed to the terminal library or made for printing. Which key does 
 **Reading the file**
 - If the file is accepted, each row below the header that isn't blank becomes one record, with its own
   cells and result. A blank result is neither a pass nor a reject, unless you say so. Only in a column
-  that you ordered may a value be spelled another way.
+  that you ordered may a value be spelled another way, and there one that equals a `--missing` word is
+  missing.
 - Guessing the separator, the lists of usual words, and which files are accepted are only tested. So
   are which of two numbers or dates is the lower, when they're equal, and which spelling is kept. The
   proofs here take those comparisons as given.
@@ -166,25 +190,28 @@ text that's handed to the terminal library or made for printing. Which key does 
 - A bookmark opens the slice that it names and no other. Each step has the bookmark's own cut.
 - Looking up a bookmark finds its slice whenever a record is in it, unless an option hides its column or
   value, or a bound's column isn't ordered by that kind of value. That the list and the evidence look up
-  every bookmark is only tested. So is finding one whose number or date the file spells another way.
+  every bookmark, and agree on which can be counted, is only tested. So is finding one whose number or
+  date the file spells another way.
 
 **Warnings**
 - If a value's reject rate compares one way with another value's, or with all the rest, and the
   opposite way within every value of another factor where both have results, the reversal is found.
   That's so however small the groups are. The records with no value for that factor can't hide it,
   as long as it reverses within two or more real values.
+- Blanks, ties and one small stray subgroup, even together, never hide a reversal in two large real ones.
 - A cut's rows are compared with each other in the same way, yours and a bookmark's own included.
 - If the other factor is ordered, a reversal is found within its single values and within the rows of
   its cut. While you browse, that's your cut if you made one. The list of bookmarks and the evidence
-  always use the program's cut for this. So a reversal that's only within yours has no warning there,
-  even if you bookmarked its sides.
+  use the program's cut for each step's warnings.
 - A reversal between any two bookmarks is found within the single values of each factor that neither of
-  them fixes. It isn't looked for within the rows of a cut. The list draws the first of a bookmark's
-  warnings, which is on few records only if they all are, and the evidence has them all. That their rows
-  get a `!`, and that two bookmarks are never warned about wrongly, is only tested.
+  them fixes. If it's ordered and their bounds on it are the same, it's also found within each bookmarked
+  bound, and the program's cut in the slice that they share. The list draws the first of a bookmark's
+  warnings, which is on few records only if they all are, and the evidence has them all. Only tested:
+  which conditions two bookmarks share and when their bounds are the same, whatever the steps' order,
+  that each cut is named and tried once, that their rows get a `!`, and that none is warned about wrongly.
 - Every reversal that's found for a value is true of the records, and its sentence has the right two
-  sides, other factor and direction. Finding those that a stray subgroup or a tie would hide (see
-  NOTES.md) is only tested.
+  sides, other factor and direction. Finding one beside a tie or a stray, where the missing value is one
+  of just two large subgroups that reverse, is only tested.
 - A value's row has its own counts, and has a `!` just if it has a reversal. Its line has those counts
   with the rate, the range and the mark. A factor has a warning just if one of its values does.
 - Each item that's drawn in the list of factors, of values or of bookmarks is drawn with its warning,
@@ -196,8 +223,11 @@ text that's handed to the terminal library or made for printing. Which key does 
   factors a count names, that it replaces their sentences, and how the words are laid out on the page.
 
 **Files**
-- Adding or removing a bookmark keeps all the others that the file held at that moment, and one is
-  only removed on `b` or `d`. The proof stops at the list that's encoded, which reads back the same.
+- Adding or removing a bookmark keeps all those of other slices that the file held at that moment, and
+  one is only removed on `b` or `d`. The proof stops at the list that's encoded, which reads back the same.
+- Adding never gives a slice a second bookmark, and removing takes all its spellings. Picking one bookmark
+  for each saved slice loses no slice and repeats none. That it's the first spelling, and that `l` and `p`
+  read the file again and use just those, is only tested.
 - The bookmarks' file is the only one that's ever replaced, and no file is removed.
 - Printing never changes the bookmarks' file. There's evidence to print just if some bookmark can be
   counted. That the others change nothing in it but its last line, so that it never names their
