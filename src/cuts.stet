@@ -1,6 +1,6 @@
 // Finds where to cut an ordered factor in two, and checks a cut that the user asks for.
 import ./groups { Division, has_enough, has_value, is_large, with_value }
-import ./order { Bound, Kind, Scale }
+import ./order { Bound, Kind, Point, Scale }
 import ./paradox { inspected }
 import ./records { Record, Records, missing }
 import ./separation { Sides, deviance }
@@ -105,9 +105,14 @@ proof fn same_results(
 fn in_order(records: [Frozen<Record>], factor: Size) -> Records {
   claim are_in_order(result, records, factor)
 
-  var known = records.filter(record => record.values[factor] != missing)
-  known.sort_with((first, second) => order.is_below(first.values[factor], second.values[factor]))
-  known
+  // Each value is parsed once, and not for every comparison.
+  known = records.filter(record => record.values[factor] != missing)
+  var placed = known.map(record => (Point.of(record.values[factor]), record))
+  spec unsorted = placed
+  prove identical(placed.map(pair => pair.1), known)
+  placed.sort_with((first, second) => first.0.is_below(second.0))
+  prove is_permutation(placed.map(pair => pair.1), unsorted.map(pair => pair.1))
+  placed.map(pair => pair.1)
 }
 
 // Every cut that leaves the minimum size on both sides, lowest first.

@@ -276,6 +276,23 @@ pub fn members_of(dataset: Dataset, choices: [Choice]) -> Records {
   dataset.records.filter(record => is_chosen(record.value, choices))
 }
 
+// The same, from the members of the slice without the last choice.
+pub fn members_among(outer: [Frozen<Record>], dataset: Dataset, choices: [Choice]) -> Records {
+  proved require not choices.is_empty()
+    and identical(outer, slice_of(dataset, choices[..choices.size - 1]))
+  claim identical(result[..], slice_of(dataset, choices))
+
+  spec earlier = choices[..choices.size - 1]
+  last = choices[choices.size - 1..]
+  proof groups.filter_twice(
+    dataset.records,
+    record => has_choices(record.value, earlier),
+    record => has_choices(record.value, last),
+    record => has_choices(record.value, choices),
+  )
+  outer.filter(record => is_chosen(record.value, last))
+}
+
 // One more choice narrows a slice to the records in that choice's group.
 pub proof fn narrows(dataset: Dataset, choices: [Choice], choice: Choice, division: Division) {
   require division.factor == choice.factor,
@@ -484,6 +501,9 @@ pub fn divide(
 ) -> Breakdown {
   claim result.division() == division and is_checked_within(result, members, others, min_size)
 
-  dividers = others.map(within => Divider.of(members, within))
+  // A factor isn't checked within itself.
+  dividers = others
+    .filter(within => within.factor != division.factor)
+    .map(within => Divider.of(members, within))
   break_down(members, Plan { division }, dividers, min_size)
 }

@@ -86,7 +86,15 @@ pub fn Survey.members(edit self, choices: [Choice]) -> Frozen<Records> {
   claim identical(result.value[..], slice_of(@dataset.value, choices))
 
   if @known_members.get(choices) is some(known) { return known }
-  found = Frozen.of(slices.members_of(@dataset.value, choices))
+  found = Frozen.of(
+    if choices.is_empty() {
+      slices.members_of(@dataset.value, choices)
+    } else {
+      outer = @members(choices[..choices.size - 1])
+      slices.members_among(outer.value, @dataset.value, choices)
+    }
+  )
+
   @known_members[choices] = found
   found
 }
