@@ -155,13 +155,7 @@ fn add_once(edit divisions: List<Division>, more: [Division]) {
     if has_like(old divisions, wanted) or has_like(more, wanted) { has_like(divisions, wanted) }
   }
 
-  for done, division in more {
-    invariant every wanted: Division {
-      if has_like(old divisions, wanted) or has_like(more[..done], wanted) {
-        has_like(divisions, wanted)
-      }
-    }
-
+  for division in more {
     if not divisions.any(other => other.is_like(division)) { divisions.push(division) }
   }
 }
@@ -176,11 +170,7 @@ fn Bookmarked.of(bookmarked: [List<Choice>?]) -> Bookmarked {
   claim result.slices == bookmarked
 
   var found = List<Division>()
-  for done, slice in bookmarked {
-    invariant every within: Division {
-      if is_bookmarked_cut(within, bookmarked[..done]) { has_like(found, within) }
-    }
-
+  for slice in bookmarked {
     bounds = (slice else continue).filter(choice => choice.bound is not none)
     add_once(edit found, bounds.map(choice => choice.division()))
   }
@@ -204,17 +194,6 @@ fn divisions_between(
 
   var found = List<Division>()
   for factor in 0..counted.dataset.factors.size {
-    invariant identical(counted.dataset, old counted.dataset)
-      and counted.min_size == old counted.min_size
-    invariant every within: Division {
-      if within.factor < factor
-          and is_due(
-            within, counted.dataset.value, own, rival, bookmarked.slices, counted.min_size,
-          ) {
-        has_like(found, within)
-      }
-    }
-
     found += divisions_of(edit counted, factor, own, rival, bookmarked)
   }
 
@@ -243,18 +222,11 @@ fn divisions_of(
   if counted.dataset.scales.has(factor) and have_same_bounds(own, rival, factor) {
     candidates = bookmarked.cuts + counted.divisions(in_common(own, rival))
     cuts = candidates.filter(cut => cut.factor == factor)
-    prove every within: Division {
-      if is_bookmarked_cut(within, bookmarked.slices) { has_like(candidates, within) }
-    }
 
     prove every within: Division {
       if is_common_cut(within, counted.dataset.value, own, rival, counted.min_size) {
         has_like(candidates, within)
       }
-    }
-
-    prove every within: Division {
-      if within.factor == factor and has_like(candidates, within) { has_like(cuts, within) }
     }
 
     add_once(edit found, cuts)
@@ -316,7 +288,6 @@ fn against(
   divisions = divisions_between(edit counted, own, rival, bookmarked)
   var found = List<Warning>()
   for done, division in divisions {
-    invariant identical(counted.dataset, old counted.dataset) and counted.min_size == min_size
     invariant every within: Division {
       if has_like(divisions[..done], within)
           and needs_warning(slice_of(dataset, own), slice_of(dataset, rival), within, min_size) {

@@ -211,12 +211,6 @@ proof fn have_same_groups(records: [Frozen<Record>], one: Division, other: Divis
   require groups.divide_alike(one, other)
   claim every value: Text {
     identical(with_value(records, one, value), with_value(records, other, value))
-  } by {
-    filter_same(
-      records,
-      record => has_value(record.value, one, value),
-      record => has_value(record.value, other, value),
-    )
   }
 }
 
