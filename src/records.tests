@@ -56,6 +56,16 @@ test "a blank result is a pass only if the user says so" {
   expect outcomes(text, Layout { pass_words: [""] }) == [:pass, :reject]
 }
 
+test "a row of blanks is never a record, and a line of spaces is refused" {
+  expect outcomes("lot,result\n,fail\n,\n", Layout { pass_words: [""] }) == [:reject]
+  expect parse("lot,result\nA,pass\n  \n") fails csv.ParseError { line: 3, kind: :wrong_cell_count }
+}
+
+test "two ditto marks join their rows, and values that only look alike stay apart" {
+  expect outcomes("lot,result\n\",fail\n\",pass\n") == [:pass]
+  expect values("lot,result\n\u{fc},pass\nu\u{308},pass\n") == ["\u{fc}", "u\u{308}"]
+}
+
 test "an ignored column is no factor" {
   layout = Layout { ignored_columns: ["Serial"] }
   expect values("serial,lot,result\n1,A,pass\n", layout) == ["A"]
