@@ -129,8 +129,9 @@ every pair of values, so a column with thousands of repeated values is slow: wit
 100,000 records it takes 15 to 20 seconds. `--ignore` leaves such a column out. In 200,000 records,
 ordering 120 dates and 100,000 different measurements adds two or three seconds. A cut by hand works
 the slice out again, so it takes about as long as opening that slice did. Listing 16 bookmarks of two
-steps each, or deleting one, takes less than twice as long as opening the file. More or deeper ones take
-longer. Opening or printing a bookmark ranks each slice on the way to it.
+steps each takes up to twice as long as opening the file, and more or deeper ones take longer. After
+that, listing them again or deleting one is quick. Opening or printing a bookmark ranks each slice on
+the way to it, which takes about a second for each at that size.
 
 ## Limits
 - A warning within the program's cut doesn't outlast a cut by hand while you browse.

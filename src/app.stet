@@ -35,10 +35,14 @@ pub type App {
   pub bookmark_row: Size = 0,
   // What the last key did, or why it couldn't.
   pub notice: Text = "",
+  // It's kept, so that listing the bookmarks again only counts what's new.
+  survey: Survey,
 }
+  claim identical(@survey.dataset, @trail.dataset) and @survey.min_size == @trail.min_size
 
 pub fn App.new(take source: Source, take dataset: Dataset, min_size: MinSize) -> App {
-  App { source, trail: Trail.new(Frozen.of(dataset), min_size) }
+  start = Trail.new(Frozen.of(dataset), min_size)
+  App { source, survey: Survey.new(start), trail: start }
 }
 
 // The selected factor's groups.
@@ -195,7 +199,7 @@ pub fn App.entries(self) -> List<Entry> {
   claim every entry in result { comparisons.has_firm_first(entry.warnings) }
 
   ways = @bookmarks.map(bookmark => @trail.follow(bookmark.respelled(@trail.dataset.value)))
-  var counted = Survey.new(@trail)
+  var counted = copy @survey
   bookmarked = ways.map(way => way?.current.choices)
   found = comparisons.find(edit counted, bookmarked)
   entries = List.filled_by(ways.size, at => Entry {
@@ -208,7 +212,7 @@ pub fn App.entries(self) -> List<Entry> {
   entries
 }
 
-fn App.listings(self) -> List<Listing> {
+fn App.listings(edit self) -> List<Listing> {
   claim result.size == @bookmarks.size and every at, listing in result {
     listing.bookmark == @bookmarks[at]
       and if listing.outline is some(own) {
@@ -235,13 +239,13 @@ fn App.listings(self) -> List<Listing> {
 
   claim every listing in result { comparisons.has_firm_first(listing.warnings) }
 
-  var counted = Survey.new(@trail), outlines = List<Outline?>()
+  var outlines = List<Outline?>()
   for bookmark in @bookmarks {
-    outlines.push(counted.outline(bookmark.respelled(@trail.dataset.value)))
+    outlines.push(@survey.outline(bookmark.respelled(@trail.dataset.value)))
   }
 
   bookmarked = outlines.map(outline => outline?.choices)
-  found = comparisons.find(edit counted, bookmarked)
+  found = comparisons.find(edit @survey, bookmarked)
   listings = List.filled_by(outlines.size, at => Listing {
     bookmark: @bookmarks[at],
     outline: outlines[at],

@@ -414,7 +414,16 @@ fn plans_of(
 
 // The divisions that the slice's analysis has if nothing is cut by hand.
 pub fn usual_divisions(dataset: Dataset, choices: [Choice], min_size: MinSize) -> List<Division> {
-  members = members_of(dataset, choices)
+  usual_divisions_among(members_of(dataset, choices), dataset, choices, min_size)
+}
+
+// The same, from the slice's members.
+pub fn usual_divisions_among(
+  members: [Frozen<Record>],
+  dataset: Dataset,
+  choices: [Choice],
+  min_size: MinSize,
+) -> List<Division> {
   divisions_of(plans_of(dataset, members, free_factors_of(dataset, choices), min_size, Map()))
 }
 

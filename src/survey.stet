@@ -115,7 +115,8 @@ pub fn Survey.divisions(edit self, choices: [Choice]) -> List<Division> {
 
   if choices.is_empty() { return @top.divisions }
   if @known_divisions.get(choices) is some(known) { return known }
-  found = usual_divisions(@dataset.value, choices, @min_size)
+  members = @members(choices)
+  found = slices.usual_divisions_among(members.value, @dataset.value, choices, @min_size)
   @known_divisions[choices] = found
   found
 }
