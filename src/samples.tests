@@ -1,5 +1,7 @@
 // Records for the tests of several modules.
 import random
+import ./bookmarks { Bookmark, Condition }
+import ./order { Bound }
 import ./records { Dataset, Layout, Record, Records }
 import ./tally { Tally }
 
@@ -11,6 +13,16 @@ pub fn repeated(values: Str, rejects: Size, passes: Size) -> Text {
 pub fn dataset(factors: Str, lines: [Text], ordered: [Text] = []) -> Dataset {
   layout = Layout { ordered_columns: ordered }
   records.parse("{factors},result\n{lines.join("")}", layout) catch e { panic("a bad sample: {e}") }
+}
+
+// The bookmarks with these names, such as "n >= 3 and press = new".
+pub fn bookmarks(names: [Text]) -> List<Bookmark> {
+  names.map(name => Bookmark { conditions: name.split_text(" and ").map(step => condition(step)) })
+}
+
+fn condition(name: Str) -> Condition {
+  [column, sign, value] = name.words().list() else panic("a bad condition: {name}")
+  Condition { column, value, bound: Bound.all.first_where(bound => bound.sign == sign) }
 }
 
 // Cavity 3 is bad, above all with lot B. Cavity 1 is only bad at night.

@@ -24,7 +24,8 @@ fn Browser.new(
   size: (Int, Int) = (80, 24),
   min_size: MinSize = 30,
 ) -> Browser {
-  source = Source { file_name: "parts.csv", sha256: "", layout: Layout {} }
+  layout = Layout { ordered_columns: dataset.scales.map((factor, _) => dataset.factors[factor]) }
+  source = Source { file_name: "parts.csv", sha256: "", layout }
   Browser { app: App.new(source, dataset, min_size), session: ui.Session.new(size) }
 }
 
@@ -1017,4 +1018,135 @@ test "two bookmarks are checked within the program's cut, whichever step came fi
     + "but is better within every n range (cut at 3) they share."
   expect browser.press("lp").has(warning)
   expect samples.squeezed(io.read_text("parts.csv.evidence-1.txt")).contains(warning)
+}
+
+const within_cut = "! press = new looks worse than press = old, but is better within every n range"
+
+test "a cut between bookmarks is tried once, and spelled as the first one that has it" {
+  var browser = uneven_browser()
+  browser.save(samples.bookmarks(["n >= 2.50", "n < 2.5", "press = new", "press = old"]))
+  for (keys, cut) in [("l", "2.50"), ("d", "2.5")] {
+    expect_block(browser.press(keys), [
+      "press = new 84/240 35.0% 29.2-41.3% !",
+      "{within_cut} (cut at {cut}) they share.",
+    ])
+  }
+}
+
+test "a cut between bookmarks is spelled as the file has it, if it does" {
+  var browser = uneven_browser()
+  browser.save(samples.bookmarks(["n >= 3.0", "press = new", "press = old"]))
+  listed = browser.press("l")
+  expect_starts(listed, ["n >= 3 100/240"])
+  expect listed.has("{within_cut} (cut at 3) they share.")
+}
+
+test "a bookmark that can't be counted isn't opened, and its bound isn't tried" {
+  var browser = uneven_browser()
+  saved = samples.bookmarks(["n >= 3 and press = gone", "press = new", "press = old"])
+  browser.save(saved)
+  listed = browser.press("l")
+  expect listed.has("n >= 3 and press = gone: not in these records")
+  expect not listed.any(line => line.contains("!")) and not browser.printed().contains(" looks ")
+  expect browser.press("\r") == listed
+
+  _ = browser.press("d")
+  expect storage.load_bookmarks("parts.csv") == saved[1..]
+}
+
+test "my cut doesn't reach the list unless a side is bookmarked" {
+  var browser = uneven_browser()
+  browser.save(samples.bookmarks(["press = new", "press = old"]))
+  listed = browser.press("l")
+  expect not listed.any(line => line.contains("!"))
+  expect browser.press("\x7fc3\r").has("! A comparison reverses within n range.")
+  expect browser.press("l") == listed
+}
+
+test "a removed bookmark is named as it was reached, unless it was saved with another spelling" {
+  (saved, name) = each(
+    ("press = new and n >= 4", "n >= 4 and press = new"),
+    ("press = new and n >= 4.0", "press = new and n >= 4.0"),
+  )
+  var browser = uneven_browser()
+  browser.save(samples.bookmarks([saved]))
+  expect browser.press("\r\r")[0] == "parts.csv > n >= 4"
+  expect_starts(browser.press("{browser.keys_to(1)}\r"), ["new * 75/100"])
+  expect browser.press("b").has("Removed the bookmark for {name}.")
+  expect storage.load_bookmarks("parts.csv").is_empty()
+}
+
+test "a needless bound makes two bookmarks' bounds differ" {
+  lines = [
+    repeated("1,old", 20, 180),
+    repeated("2,new", 2, 38),
+    repeated("3,old", 20, 20),
+    repeated("4,new", 80, 120),
+  ]
+  needless = each("", "n >= 0 and ")
+  (new_press, old_press) = ("{needless}n >= 1 and press = new", "n >= 1 and press = old")
+  var browser = Browser.new(samples.dataset("n,press", lines, ["n"]), (180, 24))
+  browser.save(samples.bookmarks([new_press, old_press]))
+
+  ending = "within every n range (cut at 3) they share."
+  for text in [browser.press("l").join(" "), browser.printed()] {
+    expect text.contains("press = new 82/240") and text.contains("press = old 40/240")
+    expect text.contains("! {new_press} looks worse than {old_press}, but is better {ending}")
+      == needless.is_empty()
+    expect text.contains("! {old_press} looks better than {new_press}, but is worse {ending}")
+      == needless.is_empty()
+    expect text.contains(
+      "! new looks worse than old, but is better within every n range they share."
+    )
+  }
+}
+
+fn Browser.reading(file: Str, layout: Layout) -> Browser {
+  source = Source { file_name: "parts.csv", sha256: "", layout }
+  Browser {
+    app: App.new(source, records.parse(file, layout), 30),
+    session: ui.Session.new((140, 24)),
+  }
+}
+
+// The words of the evidence for the bookmarks.
+fn Browser.printed(self) -> Text {
+  samples.squeezed(evidence.report(@app)?.text else panic("nothing was printed"))
+}
+
+test "a bookmark of the result's column can't be counted, and the list says why" {
+  var browser =
+    Browser.reading("lot,visual,result\nA,ok,pass\nB,ok,fail\n", Layout { result_column: "visual" })
+  browser.save(samples.bookmarks(["visual = ok"]))
+  expect browser.press("l").has("visual = ok: can't be counted, since visual is read as the result")
+}
+
+test "a slice whose records all lack a result is printed, listed and opened" {
+  layout = Layout { pass_words: [""], missing_words: ["n/a"] }
+  var browser = Browser.reading("lot,result\nA,\nA,fail\nB,n/a\nB,n/a\n", layout)
+  browser.save(samples.bookmarks(["lot = B"]))
+
+  row = "lot = B (small) 0/0 - - 2"
+  printed = browser.printed()
+  expect printed.contains("Slice 1: lot = B") and not printed.contains("left out")
+  expect printed.contains("No result All records 1/2 50.0% 9.4-90.6% 2 {row}")
+  expect browser.press("l").has(row)
+  expect browser.press("\r")[0] == "parts.csv > lot = B *"
+}
+
+test "a column is listed as the file names it, and heads the paper as it was saved" {
+  var browser = uneven_browser()
+  browser.save(samples.bookmarks(["N >= 3.0"]))
+  expect_starts(browser.press("l"), ["n >= 3 100/240"])
+  expect browser.printed().contains("Slice 1: N >= 3 =")
+  expect browser.press("d").has("Removed the bookmark for N >= 3.0.")
+}
+
+test "a cut is refused in a column with no values, and a number in one of dates" {
+  lines: List<Text> = [",2026-03-01,pass\n", ",2026-03-02,fail\n"]
+  var browser = Browser.new(samples.dataset("n,date", lines, ["n", "date"]))
+  expect browser.press("{browser.keys_to(0)}c1\r")
+    .has("Can't cut n at 1, since all its values are missing.")
+  expect browser.press("{browser.keys_to(1)}c17\r")
+    .has("Can't cut date at 17, since that isn't a real date like 2026-10-19.")
 }
