@@ -1,26 +1,23 @@
 // The state of the browser, and what the user can do to it. It knows nothing about the terminal.
 import unicode
 import ./bookmarks { Bookmark, name_choices }
-import ./comparisons
+import ./entries { Entry, are_entries, entries_of }
 import ./order
 import ./records { Dataset, Layout }
 import ./slices { Breakdown, Choice, MinSize, is_reversed }
-import ./survey { Outline, Survey }
+import ./survey { Outline, Survey, is_looked_up, is_outline }
 import ./trail { Trail, arrives, leads_to, stays }
 import ./warnings { Warning }
 
 // Where the records came from, and how they were read. The name has no folder.
 pub data Source { file_name: Text, sha256: Text, layout: Layout }
 
-// A bookmark, the trail to its slice if the records still have it, and the warnings about how it
-// compares with the other bookmarks.
-pub data Entry { bookmark: Bookmark, trail: Trail?, warnings: List<comparisons.Warning> }
-
-// The same for the list of bookmarks, which shows no ranking and so needn't wait for one.
-pub data Listing { bookmark: Bookmark, outline: Outline?, warnings: List<comparisons.Warning> }
-
-// What fills the screen. The warnings are about the selected factor.
-pub type Page = browser | warnings(Frozen<List<Warning>>) | bookmarks(List<Listing>)
+// What fills the screen. The warnings are about the selected factor. Each entry that can be
+// counted has an outline in the same place.
+pub type Page =
+  | browser
+  | warnings(Frozen<List<Warning>>)
+  | bookmarks(entries: List<Entry>, outlines: List<Outline?>)
 
 // `factor_row` is the selected factor. `value_row` is its selected value, or none if it isn't open.
 pub type App {
@@ -160,7 +157,7 @@ pub fn App.selected_slice(self) -> Bookmark {
 // Takes the bookmarks that the file now has. If they're being listed, the list follows.
 pub fn App.use_bookmarks(edit self, saved: [Bookmark]) {
   before = replace(edit @bookmarks, bookmarks.distinct(saved, @trail.dataset.value))
-  if @page is :bookmarks(_) and @bookmarks != before { @open_bookmarks() }
+  if @page is :bookmarks(_, _) and @bookmarks != before { @open_bookmarks() }
 }
 
 // The slice as its bookmark has it, if that spells an ordered factor's values another way.
@@ -177,94 +174,45 @@ pub fn App.is_bookmarked(self, choices: [Choice]) -> Bool {
 }
 
 pub fn App.entries(self) -> List<Entry> {
-  claim result.size == @bookmarks.size and every at, entry in result {
-    entry.bookmark == @bookmarks[at]
-      and if entry.trail is some(way) {
-        arrives(@trail, entry.bookmark.respelled(@trail.dataset.value), way)
-      }
-  }
+  claim are_entries(result, @bookmarks, @trail.dataset.value, @trail.min_size)
 
-  claim every entry in result {
-    if entry.trail is some(own) {
-      comparisons.has_all_among(
-        entry.warnings,
-        @trail.dataset.value,
-        own.current.choices,
-        result.map(other => other.trail?.current.choices),
-        @trail.min_size,
-      )
-    }
-  }
-
-  claim every entry in result { comparisons.has_firm_first(entry.warnings) }
-
-  ways = @bookmarks.map(bookmark => @trail.follow(bookmark.respelled(@trail.dataset.value)))
-  var counted = copy @survey
-  bookmarked = ways.map(way => way?.current.choices)
-  found = comparisons.find(edit counted, bookmarked)
-  entries = List.filled_by(ways.size, at => Entry {
-    bookmark: @bookmarks[at],
-    trail: ways[at],
-    warnings: found[at],
-  })
-
-  prove identical(entries.map(other => other.trail?.current.choices), bookmarked)
-  entries
+  var survey = copy @survey
+  entries_of(edit survey, @bookmarks)
 }
 
-fn App.listings(edit self) -> List<Listing> {
-  claim result.size == @bookmarks.size and every at, listing in result {
-    listing.bookmark == @bookmarks[at]
-      and if listing.outline is some(own) {
-        survey.outlines(
-          own,
-          listing.bookmark.respelled(@trail.dataset.value),
-          @trail.dataset.value,
-          @trail.min_size,
-        )
+pub fn App.open_bookmarks(edit self) {
+  claim @page is :bookmarks(entries, outlines)
+    and are_entries(entries, @bookmarks, @trail.dataset.value, @trail.min_size)
+    and outlines.size == entries.size
+    and every at, entry in entries {
+      match entry.choices {
+        some(choices) => outlines[at] is some(own)
+          and is_outline(own, choices, @trail.dataset.value, @trail.min_size)
+        none => outlines[at] is none
       }
-  }
-
-  claim every listing in result {
-    if listing.outline is some(own) {
-      comparisons.has_all_among(
-        listing.warnings,
-        @trail.dataset.value,
-        own.choices,
-        result.map(other => other.outline?.choices),
-        @trail.min_size,
-      )
     }
-  }
 
-  claim every listing in result { comparisons.has_firm_first(listing.warnings) }
-
+  entries = entries_of(edit @survey, @bookmarks)
   var outlines = List<Outline?>()
-  for bookmark in @bookmarks {
-    outlines.push(@survey.outline(bookmark.respelled(@trail.dataset.value)))
+  for entry in entries {
+    outlines.push(if entry.choices is some(choices) { @survey.outline(choices) } else { none })
   }
 
-  bookmarked = outlines.map(outline => outline?.choices)
-  found = comparisons.find(edit @survey, bookmarked)
-  listings = List.filled_by(outlines.size, at => Listing {
-    bookmark: @bookmarks[at],
-    outline: outlines[at],
-    warnings: found[at],
-  })
-
-  prove identical(listings.map(other => other.outline?.choices), bookmarked)
-  listings
+  @page = :bookmarks(entries, outlines)
 }
 
-pub fn App.open_bookmarks(edit self) { @page = :bookmarks(@listings()) }
-
-// The bookmark has to be one that can be counted.
+// Opens a bookmark's slice, if it can be counted.
 pub fn App.jump_to(edit self, bookmark: Bookmark) {
-  claim arrives(old @trail, bookmark.respelled((old @trail).dataset.value), @trail)
-  claim @value_row is none and @page is :browser
+  claim any found: List<Choice>? {
+    is_looked_up(found, bookmark, @trail.dataset.value) and match found {
+      some(choices) =>
+        arrives(old @trail, choices, @trail) and @value_row is none and @page is :browser
+      none => identical(@trail, old @trail) and identical(@page, old @page)
+    }
+  }
 
-  @trail = @trail.follow(bookmark.respelled(@trail.dataset.value))
-    else panic("a bookmark with an outline can be followed")
+  choices = @survey.look_up(bookmark) else return
+  @trail = @trail.follow(choices)
   (@factor_row, @value_row) = (0, none)
   @page = :browser
 }

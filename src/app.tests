@@ -88,9 +88,10 @@ test "any two bookmarks, listed or printed, have one warning for each cut that t
     }
 
     entries = app.entries()
-    expect app.listings().map(listing => listing.warnings) == entries.map(entry => entry.warnings)
+    app.open_bookmarks()
+    expect app.page is :bookmarks(listed, _) and listed == entries
 
-    countable = List.filled_by(saved.size, at => at).filter(at => entries[at].trail is not none)
+    countable = List.filled_by(saved.size, at => at).filter(at => entries[at].choices is not none)
     for own in countable {
       for rival in countable {
         due = due_by_model(dataset, saved[own], saved[rival], countable.flat_map(at => saved[at]))

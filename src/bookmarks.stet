@@ -35,20 +35,6 @@ pub fn Bookmark.of(dataset: Dataset, choices: [Choice]) -> Bookmark {
   }
 }
 
-// The same bookmark, with each value of an ordered factor spelled as these records have it.
-pub fn Bookmark.respelled(self, dataset: Dataset) -> Bookmark {
-  claim result.conditions.size == @conditions.size and every at, own in @conditions {
-    result.conditions[at] == Condition { ..own, value: dataset.spelling(own.column, own.value) }
-  }
-
-  Bookmark {
-    conditions: @conditions.map(condition => Condition {
-      ..condition,
-      value: dataset.spelling(condition.column, condition.value),
-    }),
-  }
-}
-
 // A number or a date may be spelled in any way if it's a bound, or if its column is ordered.
 spec fn ask_the_same(dataset: Dataset, first: Condition, second: Condition) -> Bool {
   opaque

@@ -180,21 +180,21 @@ fn Bookmarked.of(bookmarked: [List<Choice>?]) -> Bookmarked {
 
 // What two slices are compared within, in the file's order.
 fn divisions_between(
-  edit counted: Survey,
+  edit survey: Survey,
   own: [Choice],
   rival: [Choice],
   bookmarked: Bookmarked,
 ) -> List<Division> {
-  claim identical(counted.dataset, old counted.dataset) and counted.min_size == old counted.min_size
+  claim identical(survey.dataset, old survey.dataset) and survey.min_size == old survey.min_size
   claim every within: Division {
-    if is_due(within, counted.dataset.value, own, rival, bookmarked.slices, counted.min_size) {
+    if is_due(within, survey.dataset.value, own, rival, bookmarked.slices, survey.min_size) {
       has_like(result, within)
     }
   }
 
   var found = List<Division>()
-  for factor in 0..counted.dataset.factors.size {
-    found += divisions_of(edit counted, factor, own, rival, bookmarked)
+  for factor in 0..survey.dataset.factors.size {
+    found += divisions_of(edit survey, factor, own, rival, bookmarked)
   }
 
   found
@@ -202,16 +202,16 @@ fn divisions_between(
 
 // The factor's single values, and then its cuts.
 fn divisions_of(
-  edit counted: Survey,
+  edit survey: Survey,
   factor: Size,
   own: [Choice],
   rival: [Choice],
   bookmarked: Bookmarked,
 ) -> List<Division> {
-  claim identical(counted.dataset, old counted.dataset) and counted.min_size == old counted.min_size
+  claim identical(survey.dataset, old survey.dataset) and survey.min_size == old survey.min_size
   claim every within: Division {
     if within.factor == factor
-        and is_due(within, counted.dataset.value, own, rival, bookmarked.slices, counted.min_size) {
+        and is_due(within, survey.dataset.value, own, rival, bookmarked.slices, survey.min_size) {
       has_like(result, within)
     }
   }
@@ -219,12 +219,12 @@ fn divisions_of(
   if not is_free(own, factor) or not is_free(rival, factor) { return [] }
 
   var found: List<Division> = [Division { factor }]
-  if counted.dataset.scales.has(factor) and have_same_bounds(own, rival, factor) {
-    candidates = bookmarked.cuts + counted.divisions(in_common(own, rival))
+  if survey.dataset.scales.has(factor) and have_same_bounds(own, rival, factor) {
+    candidates = bookmarked.cuts + survey.divisions(in_common(own, rival))
     cuts = candidates.filter(cut => cut.factor == factor)
 
     prove every within: Division {
-      if is_common_cut(within, counted.dataset.value, own, rival, counted.min_size) {
+      if is_common_cut(within, survey.dataset.value, own, rival, survey.min_size) {
         has_like(candidates, within)
       }
     }
@@ -237,27 +237,27 @@ fn divisions_of(
 
 // `position` is the rival's place among the bookmarks.
 fn compare(
-  edit counted: Survey,
+  edit survey: Survey,
   own: [Choice],
   rival: [Choice],
   position: Size,
   within: Division,
 ) -> Warning? {
-  claim identical(counted.dataset, old counted.dataset) and counted.min_size == old counted.min_size
+  claim identical(survey.dataset, old survey.dataset) and survey.min_size == old survey.min_size
   claim if result is some(warning) {
     warning.reversal.within == within
-      and is_about(warning, counted.dataset.value, own, rival, counted.min_size)
+      and is_about(warning, survey.dataset.value, own, rival, survey.min_size)
   } else {
     not needs_warning(
-      slice_of(counted.dataset.value, own),
-      slice_of(counted.dataset.value, rival),
+      slice_of(survey.dataset.value, own),
+      slice_of(survey.dataset.value, rival),
       within,
-      counted.min_size,
+      survey.min_size,
     )
   }
 
-  (own_members, rival_members) = (counted.members(own), counted.members(rival))
-  (own_side, rival_side) = (counted.side(own, within), counted.side(rival, within))
+  (own_members, rival_members) = (survey.members(own), survey.members(rival))
+  (own_side, rival_side) = (survey.side(own, within), survey.side(rival, within))
   reversal = try reversals.between(
     own_side.value,
     own_members.value,
@@ -265,27 +265,27 @@ fn compare(
     rival_members.value,
     :group(position),
     within,
-    counted.min_size,
+    survey.min_size,
   )
-  Warning { reversal, sentence: sentence(counted.dataset.value, own, rival, reversal) }
+  Warning { reversal, sentence: sentence(survey.dataset.value, own, rival, reversal) }
 }
 
 fn against(
-  edit counted: Survey,
+  edit survey: Survey,
   own: [Choice],
   rival: [Choice],
   position: Size,
   bookmarked: Bookmarked,
 ) -> List<Warning> {
-  claim identical(counted.dataset, old counted.dataset) and counted.min_size == old counted.min_size
-  claim has_all(result, counted.dataset.value, own, rival, bookmarked.slices, counted.min_size)
+  claim identical(survey.dataset, old survey.dataset) and survey.min_size == old survey.min_size
+  claim has_all(result, survey.dataset.value, own, rival, bookmarked.slices, survey.min_size)
 
   // This saves looking for the slice's own cuts.
   if own == rival { return [] }
 
-  spec dataset = counted.dataset.value
-  spec min_size = counted.min_size
-  divisions = divisions_between(edit counted, own, rival, bookmarked)
+  spec dataset = survey.dataset.value
+  spec min_size = survey.min_size
+  divisions = divisions_between(edit survey, own, rival, bookmarked)
   var found = List<Warning>()
   for done, division in divisions {
     invariant every within: Division {
@@ -304,9 +304,7 @@ fn against(
       division,
       min_size,
     )
-    if compare(edit counted, own, rival, position, division) is some(warning) {
-      found.push(warning)
-    }
+    if compare(edit survey, own, rival, position, division) is some(warning) { found.push(warning) }
   }
 
   found
@@ -314,21 +312,21 @@ fn against(
 
 // One slice's warnings about the bookmarked ones, with those that rest on few records last. A
 // bookmark that can't be counted is none, and is passed over.
-fn against_each(edit counted: Survey, own: [Choice], bookmarked: Bookmarked) -> List<Warning> {
-  claim identical(counted.dataset, old counted.dataset) and counted.min_size == old counted.min_size
+fn against_each(edit survey: Survey, own: [Choice], bookmarked: Bookmarked) -> List<Warning> {
+  claim identical(survey.dataset, old survey.dataset) and survey.min_size == old survey.min_size
   claim has_firm_first(result)
-  claim has_all_among(result, counted.dataset.value, own, bookmarked.slices, counted.min_size)
+  claim has_all_among(result, survey.dataset.value, own, bookmarked.slices, survey.min_size)
 
   var found = List<Warning>()
   for position, other in bookmarked.slices {
     invariant every earlier in bookmarked.slices[..position] {
       if earlier is some(rival) {
-        has_all(found, counted.dataset.value, own, rival, bookmarked.slices, counted.min_size)
+        has_all(found, survey.dataset.value, own, rival, bookmarked.slices, survey.min_size)
       }
     }
 
     if other is some(rival) {
-      found += against(edit counted, own, rival, position, bookmarked)
+      found += against(edit survey, own, rival, position, bookmarked)
     }
   }
 
@@ -336,18 +334,19 @@ fn against_each(edit counted: Survey, own: [Choice], bookmarked: Bookmarked) -> 
 }
 
 // Returns each slice's warnings about the others.
-pub fn find(edit counted: Survey, bookmarked: [List<Choice>?]) -> List<List<Warning>> {
+pub fn find(edit survey: Survey, bookmarked: [List<Choice>?]) -> List<List<Warning>> {
+  claim identical(survey.dataset, old survey.dataset) and survey.min_size == old survey.min_size
   claim every listed in result { has_firm_first(listed) }
   claim result.size == bookmarked.size and every at, slice in bookmarked {
     if slice is some(own) {
-      has_all_among(result[at], (old counted).dataset.value, own, bookmarked, old counted.min_size)
+      has_all_among(result[at], (old survey).dataset.value, own, bookmarked, old survey.min_size)
     }
   }
 
   rivals = Bookmarked.of(bookmarked)
   var found = List<List<Warning>>()
   for slice in bookmarked {
-    found.push(if slice is some(own) { against_each(edit counted, own, rivals) } else { [] })
+    found.push(if slice is some(own) { against_each(edit survey, own, rivals) } else { [] })
   }
 
   found

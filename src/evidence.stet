@@ -1,12 +1,13 @@
 // The bookmarked slices as a plain-text report, for a supplier who hasn't seen the program.
 import unicode
 import unicode/wrapping
-import ./app { App, Entry, Source }
+import ./app { App, Source }
 import ./bookmarks { Bookmark }
 import ./comparisons
+import ./entries { Entry }
 import ./records { Dataset }
 import ./rows { Columns, Row }
-import ./slices { Breakdown }
+import ./slices { Breakdown, Choice }
 import ./trail { Step, Trail }
 import ./warnings { Warning }
 
@@ -70,9 +71,12 @@ spec fn warns_of_bookmarks(text: Str, listed: [comparisons.Warning]) -> Bool {
   every warning in listed { has_warning(text, warning.sentence) }
 }
 
-spec fn warns_of_entry(text: Str, entry: Entry) -> Bool {
-  if entry.trail is some(way) {
-    warns_of_slice(text, way) and warns_of_bookmarks(text, entry.warnings)
+spec fn warns_of_entry(text: Str, start: Trail, entry: Entry) -> Bool {
+  if entry.choices is some(choices) {
+    slices.can_be_reached(start.dataset.value, choices)
+      and start.follow(choices) returns _
+      and warns_of_slice(text, start.follow(choices))
+      and warns_of_bookmarks(text, entry.warnings)
   }
 }
 
@@ -122,29 +126,28 @@ pub data Evidence { text: Text, slice_count: Size, left_out_count: Size }
 // Files of the same name share their bookmarks, so one that can't be counted may name another
 // supplier's lot, and is left out. Returns none if that leaves nothing to print.
 pub fn report(browser: App) -> Evidence? {
-  claim (result is none) == every entry in browser.entries() { entry.trail is none }
+  claim (result is none) == every entry in browser.entries() { entry.choices is none }
   claim if result is some(printed) {
-    printed.slice_count == browser.entries().count(entry => entry.trail is not none)
+    printed.slice_count == browser.entries().count(entry => entry.choices is not none)
       and printed.slice_count + printed.left_out_count == browser.bookmarks.size
   }
 
   claim if result is some(printed) {
-    every entry in browser.entries() { warns_of_entry(printed.text, entry) }
+    every entry in browser.entries() { warns_of_entry(printed.text, browser.trail, entry) }
   }
 
   var out = Report {}, slice_count = 0
   out.introduce(browser.source, browser.trail.min_size)
   entries = browser.entries()
   for position, entry in entries {
-    invariant slice_count == entries[..position].count(done => done.trail is not none)
-    invariant every done in entries[..position] { warns_of_entry(out.text, done) }
+    invariant slice_count == entries[..position].count(done => done.choices is not none)
+    invariant every done in entries[..position] { warns_of_entry(out.text, browser.trail, done) }
 
-    way = entry.trail else continue
+    choices = entry.choices else continue
     slice_count += 1
     out.line()
-    name = rows.bookmark_name(entry.bookmark.respelled(way.dataset.value))
-    out.heading("Slice {slice_count}: {name}", "=")
-    out.slice(way, entry.warnings)
+    out.heading("Slice {slice_count}: {slice_name(entry.bookmark, choices)}", "=")
+    out.slice(browser.trail.follow(choices), entry.warnings)
   }
 
   if slice_count == 0 { return none }
@@ -156,6 +159,12 @@ pub fn report(browser: App) -> Evidence? {
   }
 
   Evidence { text: out.text, slice_count, left_out_count }
+}
+
+// It has the columns as they were saved, and the values as these records spell them.
+fn slice_name(take bookmark: Bookmark, choices: [Choice]) -> Text {
+  for at, edit condition in bookmark.conditions { condition.value = choices[at].value }
+  rows.bookmark_name(bookmark)
 }
 
 pub table left_out_note(count: Size) -> Text? {

@@ -18,15 +18,11 @@ pub fn Dataset.can_cut(self, factor: Size, value: Str) -> Bool {
   @scales.get(factor) is some(scale) and scale.can_place(value)
 }
 
-// How the records spell a value, which only differs if its column is ordered.
-pub fn Dataset.spelling(self, column: Str, value: Str) -> Text {
-  claim result == value or (order.is_equal(result, value) and has_scale(self, column))
+// How the records spell a value, which only differs if its factor is ordered.
+pub fn Dataset.spelling(self, factor: Size, value: Str) -> Text {
+  claim result == value or (order.is_equal(result, value) and @scales.has(factor))
 
-  for factor, scale in @scales {
-    if scale.spelling(value) is some(found) and same_name(@factors[factor], column) { return found }
-  }
-
-  value
+  @scales.get(factor)?.spelling(value) else value
 }
 
 pub spec fn has_scale(dataset: Dataset, column: Str) -> Bool {

@@ -25,6 +25,13 @@ fn condition(name: Str) -> Condition {
   Condition { column, value, bound: Bound.all.first_where(bound => bound.sign == sign) }
 }
 
+// A model of a condition, for readings that are whole numbers.
+pub fn is_met(condition: Condition, cell: Str) -> Bool {
+  bound = condition.bound else return cell == condition.value
+  (some(reading), some(limit)) = (cell.to_int(), condition.value.to_int()) else return false
+  if bound is :below { reading < limit } else { reading >= limit }
+}
+
 // Cavity 3 is bad, above all with lot B. Cavity 1 is only bad at night.
 pub fn handles() -> Dataset {
   dataset("shift,cavity,lot", [

@@ -26,6 +26,15 @@ pub fn Choice.group_value(self) -> Str {
   if @bound is some(bound) { bound.sign } else { @value }
 }
 
+// The division in which a bookmark shows this choice, in a slice that has these `divisions`. The
+// missing value has a group in any of them, and is shown beside the slice's own cut.
+pub fn Choice.shown_division(self, divisions: [Division]) -> Division {
+  claim result.factor == @factor and (result == @division() or @group_value() == missing)
+
+  if @group_value() != missing { return @division() }
+  Division { factor: @factor, cut: divisions.last_where(own => own.factor == @factor)?.cut }
+}
+
 // How one factor divides a slice. The groups are in the order of `groups.sort_worst_first`, and
 // `reversals` has a list for each of them. `tried` has the cuts that `cut` was the best of.
 pub data Breakdown {
@@ -64,6 +73,14 @@ pub fn Breakdown.choice(self, row: Size) -> Choice {
   }
 }
 
+// The group that a choice opens.
+pub fn Breakdown.row_of(self, choice: Choice) -> Size {
+  proved require any group in @groups { group.value == choice.group_value() }
+  claim @groups.get(result) is some(group) and group.value == choice.group_value()
+
+  @groups.find_where(group => group.value == choice.group_value()) else panic("it has a group")
+}
+
 // Where the user has cut some of one slice's factors, by their positions in the dataset.
 pub type HandCuts = Map<Size, Text>
 
@@ -75,6 +92,14 @@ pub data Analysis {
   total: Tally,
   ranking: List<Breakdown>,
   divisions: List<Division>,
+}
+
+// The position of a free factor in the ranking.
+pub fn Analysis.rank_of(self, factor: Size) -> Size {
+  proved require any breakdown in @ranking { breakdown.factor == factor }
+  claim @ranking.get(result) is some(breakdown) and breakdown.factor == factor
+
+  @ranking.find_where(breakdown => breakdown.factor == factor) else panic("it's ranked")
 }
 
 // A reversal is listed for the group in this row.
@@ -268,6 +293,22 @@ pub spec fn has_choices(record: Record, choices: [Choice]) -> Bool {
 // The records within every chosen bound and value.
 pub spec fn slice_of(dataset: Dataset, choices: [Choice]) -> [Frozen<Record>] {
   dataset.records.filter(record => has_choices(record.value, choices))
+}
+
+// Only a bound's factor is chosen again, and each bound is in an ordered factor of its own kind.
+pub spec fn can_be_chosen(dataset: Dataset, choices: [Choice]) -> Bool {
+  every later, choice in choices {
+    choice.factor < dataset.factors.size
+      and (choice.bound is none or dataset.can_cut(choice.factor, choice.value))
+      and every earlier in 0..later {
+        choices[earlier].factor != choice.factor or choices[earlier].bound is not none
+      }
+  }
+}
+
+pub spec fn can_be_reached(dataset: Dataset, choices: [Choice]) -> Bool {
+  can_be_chosen(dataset, choices)
+    and any record in dataset.records { has_choices(record.value, choices) }
 }
 
 pub fn members_of(dataset: Dataset, choices: [Choice]) -> Records {

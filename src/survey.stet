@@ -1,12 +1,39 @@
-// Counts bookmarked slices without ranking their factors, which is most of the work in opening one.
-// Bookmarks often share their steps, so nothing is worked out twice.
-import ./bookmarks { Bookmark, name_choices }
+// Looks bookmarks up, and counts their slices without ranking the factors, which is most of the
+// work in opening one. Bookmarks often share their steps, so nothing is worked out twice.
+import ./bookmarks { Bookmark, Condition }
 import ./groups { Division }
 import ./records { Dataset, Records }
 import ./reversals { Side, describes }
-import ./slices { Analysis, Breakdown, Choice, MinSize, offers, slice_of, usual_divisions }
+import ./slices {
+  Analysis, Breakdown, Choice, MinSize, can_be_reached, offers, slice_of, usual_divisions,
+}
 import ./tally { Tally }
-import ./trail { Trail, can_be_reached }
+import ./trail { Trail }
+
+// Each choice is the condition in the same place, with its value spelled as the records have it.
+spec fn are_choices_of(choices: [Choice], conditions: [Condition], dataset: Dataset) -> Bool {
+  choices.size == conditions.size and every at, choice in choices {
+    choice.factor < dataset.factors.size
+      and records.is_same_name(dataset.factors[choice.factor], conditions[at].column)
+      and choice.value == dataset.spelling(choice.factor, conditions[at].value)
+      and choice.bound == conditions[at].bound
+  }
+}
+
+// `found` is the slice that the bookmark names, and one that's there is never said to have gone.
+pub spec fn is_looked_up(found: List<Choice>?, bookmark: Bookmark, dataset: Dataset) -> Bool {
+  opaque
+  (if found is some(choices) {
+    are_choices_of(choices, bookmark.conditions, dataset) and can_be_reached(dataset, choices)
+  })
+    and every choices: List<Choice> {
+      if are_choices_of(choices, bookmark.conditions, dataset)
+          and can_be_reached(dataset, choices)
+          and records.are_distinct_names(dataset.factors) {
+        found == choices
+      }
+    }
+}
 
 // The groups among which one of a bookmark's values was chosen, and that value's row.
 pub data Fork { breakdown: Frozen<Breakdown>, value_row: Size }
@@ -29,17 +56,17 @@ spec fn is_right(
     }
 }
 
-// The outline is of the slice that the bookmark names, and is right about it and about each step.
-pub spec fn outlines(
+// The outline is right about the slice of these choices, and about each step.
+pub spec fn is_outline(
   outline: Outline,
-  bookmark: Bookmark,
+  choices: [Choice],
   dataset: Dataset,
   min_size: MinSize,
 ) -> Bool {
-  name_choices(bookmark.conditions, dataset, outline.choices)
-    and tally.counts(outline.total, slice_of(dataset, outline.choices))
-    and are_forks(outline.forks, dataset, outline.choices, min_size)
-    and outline.forks.size == outline.choices.size
+  outline.choices == choices
+    and tally.counts(outline.total, slice_of(dataset, choices))
+    and are_forks(outline.forks, dataset, choices, min_size)
+    and outline.forks.size == choices.size
 }
 
 spec fn are_forks(forks: [Fork], dataset: Dataset, choices: [Choice], min_size: MinSize) -> Bool {
@@ -141,73 +168,75 @@ fn Survey.breakdown(edit self, choices: [Choice], division: Division) -> Frozen<
   found
 }
 
-// Returns none if no record in the slice meets the choice.
-fn Survey.fork(edit self, outer: [Choice], choice: Choice) -> Fork? {
-  claim if result is some(fork) {
-    offers(fork.breakdown.value, fork.value_row, choice)
-      and is_right(fork.breakdown.value, @dataset.value, outer, @min_size)
-  } else {
-    every record in slice_of(@dataset.value, outer) { not slices.meets(record.value, choice) }
-  }
+// The choices that lead to a bookmark's slice. This alone decides whether it can be counted.
+pub fn Survey.look_up(edit self, bookmark: Bookmark) -> List<Choice>? {
+  claim is_looked_up(result, bookmark, @dataset.value)
 
-  // The missing value has a group in any division, and is shown beside the slice's best cut.
-  var division = choice.division()
-  if choice.group_value() == records.missing {
-    division.cut = @divisions(outer).last_where(usual => usual.factor == choice.factor)?.cut
-  }
-
-  breakdown = @breakdown(outer, division)
-  proof slices.has_group_for(breakdown.value, slice_of(@dataset.value, outer), choice)
-  value_row = try breakdown.groups.find_where(group => group.value == choice.group_value())
-  Fork { breakdown, value_row }
+  found = try choices_of(bookmark, @dataset.value)
+  if @members(found).is_empty() { none } else { found }
 }
 
-// It's none just when `Trail.follow` is.
-pub fn Survey.outline(edit self, bookmark: Bookmark) -> Outline? {
-  claim if result is some(found) { outlines(found, bookmark, @dataset.value, @min_size) }
-
-  // A slice that's there is never said to have gone.
-  claim every choices: List<Choice> {
-    if name_choices(bookmark.conditions, @dataset.value, choices)
-        and can_be_reached(@dataset.value, choices) {
-      result is some(found) and found.choices == choices
-    }
-  }
-
-  chosen = try choices_of(bookmark, @dataset.value)
-  var forks = List<Fork>()
-  for depth, choice in chosen {
-    invariant forks.size == depth and are_forks(forks, @dataset.value, chosen, @min_size)
-
-    forks.push(try @fork(chosen[..depth], choice))
-  }
-
-  Outline { choices: chosen, total: Tally.of(@members(chosen).value), forks }
-}
-
-// Returns none if one of the steps couldn't be taken, whatever records there were.
+// Returns none if a step couldn't be taken, whatever records there were: its column isn't a free
+// factor, or its bound isn't in an ordered column of that kind.
 fn choices_of(bookmark: Bookmark, dataset: Dataset) -> List<Choice>? {
-  claim if result is some(chosen) { name_choices(bookmark.conditions, dataset, chosen) }
+  claim if result is some(chosen) {
+    are_choices_of(chosen, bookmark.conditions, dataset) and slices.can_be_chosen(dataset, chosen)
+  }
+
   claim every choices: List<Choice> {
-    if name_choices(bookmark.conditions, dataset, choices) and can_be_reached(dataset, choices) {
+    if are_choices_of(choices, bookmark.conditions, dataset)
+        and slices.can_be_chosen(dataset, choices)
+        and records.are_distinct_names(dataset.factors) {
       result == choices
     }
   }
 
   var found = List<Choice>()
   for depth, condition in bookmark.conditions {
-    invariant name_choices(bookmark.conditions[..depth], dataset, found)
+    invariant are_choices_of(found, bookmark.conditions[..depth], dataset)
+    invariant slices.can_be_chosen(dataset, found)
     invariant every choices: List<Choice> {
-      if name_choices(bookmark.conditions, dataset, choices) and can_be_reached(dataset, choices) {
+      if are_choices_of(choices, bookmark.conditions, dataset)
+          and records.are_distinct_names(dataset.factors) {
         found == choices[..depth]
       }
     }
 
     factor = try dataset.factors.find_where(name => records.same_name(name, condition.column))
+    value = dataset.spelling(factor, condition.value)
     if found.any(earlier => earlier.fixes(factor)) { return none }
-    if condition.bound is not none and not dataset.can_cut(factor, condition.value) { return none }
-    found.push(Choice { factor, value: condition.value, bound: condition.bound })
+    if condition.bound is not none and not dataset.can_cut(factor, value) { return none }
+    found.push(Choice { factor, value, bound: condition.bound })
   }
 
   found
+}
+
+fn Survey.fork(edit self, outer: [Choice], choice: Choice) -> Fork {
+  proved require any record in slice_of(@dataset.value, outer) {
+    slices.meets(record.value, choice)
+  }
+
+  claim offers(result.breakdown.value, result.value_row, choice)
+    and is_right(result.breakdown.value, @dataset.value, outer, @min_size)
+
+  division = choice.shown_division(@divisions(outer))
+  breakdown = @breakdown(outer, division)
+  proof slices.has_group_for(breakdown.value, slice_of(@dataset.value, outer), choice)
+  Fork { breakdown, value_row: breakdown.row_of(choice) }
+}
+
+// The outline of a bookmark's slice, once that has been looked up.
+pub fn Survey.outline(edit self, choices: [Choice]) -> Outline {
+  proved require can_be_reached(@dataset.value, choices)
+  claim is_outline(result, choices, @dataset.value, @min_size)
+
+  var forks = List<Fork>()
+  for depth, choice in choices {
+    invariant forks.size == depth and are_forks(forks, @dataset.value, choices, @min_size)
+
+    forks.push(@fork(choices[..depth], choice))
+  }
+
+  Outline { choices, total: Tally.of(@members(choices).value), forks }
 }

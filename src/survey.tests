@@ -1,5 +1,4 @@
 import random
-import ./bookmarks { Condition }
 import ./order { Bound }
 import ./samples
 
@@ -11,18 +10,33 @@ fn any_condition(edit rng: random.Rng) -> Condition {
   Condition { column, value, bound: bounds[rng.below(4)] }
 }
 
+// Only temp and gap take bounds, a value uses its factor up, and some record has to be left.
+fn can_be_counted(dataset: Dataset, bookmark: Bookmark) -> Bool {
+  var inside = copy dataset.records, fixed = Set<Int>()
+  for condition in bookmark.conditions {
+    factor = dataset.factors.find(condition.column.lower_ascii()) else return false
+    if fixed.has(factor) or (factor == 1 and condition.bound is not none) { return false }
+    if condition.bound is none { fixed.add(factor) }
+    inside.retain(record => samples.is_met(condition, record.values[factor]))
+  }
+
+  not inside.is_empty()
+}
+
 test "an outline has the counts, steps and warnings that opening its bookmark shows" {
   var rng = random.new(25), deep_count = 0, warned_count = 0
   for _ in 0..40 {
     start = Trail.new(Frozen.of(samples.tangled_readings(edit rng)), 3)
-    var counted = Survey.new(start)
+    var survey = Survey.new(start)
     for _ in 0..40 {
       var bookmark = Bookmark { conditions: [] }
       for _ in 0..rng.below(4) { bookmark.conditions.push(any_condition(edit rng)) }
 
-      (outlined, followed) = (counted.outline(bookmark), start.follow(bookmark))
-      expect outlined?.choices == followed?.current.choices
-      (some(outline), some(way)) = (outlined, followed) else continue
+      found = survey.look_up(bookmark)
+      expect (found is not none) == can_be_counted(start.dataset.value, bookmark)
+      choices = found else continue
+      (outline, way) = (survey.outline(choices), start.follow(choices))
+      expect outline.choices == way.current.choices
       expect outline.total == way.current.total
       for depth, step in way.steps {
         fork = outline.forks[depth]

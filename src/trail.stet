@@ -1,10 +1,11 @@
 // The way from all the records down to a slice, with the analysis at each level.
-import ./bookmarks { Bookmark, Condition, name_choices }
 import ./cuts
 import ./groups
 import ./order
 import ./records { Dataset }
-import ./slices { Analysis, Breakdown, Choice, MinSize, is_analysis, is_checked, offers }
+import ./slices {
+  Analysis, Breakdown, Choice, MinSize, can_be_reached, is_analysis, is_checked, offers,
+}
 
 // A bookmark may divide an ordered factor at another cut than the ranking does, or by its single
 // values. Those groups are then pinned, and are shown when that factor is open.
@@ -205,64 +206,30 @@ pub fn Trail.ascend(edit self) -> Step? {
   step
 }
 
-// Only a bound's factor is chosen again, each bound is in an ordered factor of its own kind, and
-// some record meets them all.
-pub spec fn can_be_reached(dataset: Dataset, choices: [Choice]) -> Bool {
-  records.are_distinct_names(dataset.factors)
-    and (every later in 0..choices.size {
-      every earlier in 0..later {
-        choices[earlier].factor != choices[later].factor or choices[earlier].bound is not none
-      }
-    })
-    and (every choice in choices {
-      choice.bound is none or dataset.can_cut(choice.factor, choice.value)
-    })
-    and any record in dataset.records { slices.has_choices(record.value, choices) }
-}
-
 spec fn has_no_hand_cuts(way: Trail) -> Bool {
   way.current.hand_cuts.is_empty() and every step in way.steps { step.parent.hand_cuts.is_empty() }
 }
 
-// `way` leads to the slice that `bookmark` names, in the same records as `start`. It has none of
-// the cuts that were made by hand in `start`.
-pub spec fn arrives(start: Trail, bookmark: Bookmark, way: Trail) -> Bool {
+// `way` leads to the slice of these choices, in the same records as `start`. It has none of the
+// cuts that were made by hand in `start`.
+pub spec fn arrives(start: Trail, choices: [Choice], way: Trail) -> Bool {
   identical(way.dataset, start.dataset)
     and way.min_size == start.min_size
-    and name_choices(bookmark.conditions, way.dataset.value, way.current.choices)
+    and way.current.choices == choices
     and has_no_hand_cuts(way)
 }
 
-// The trail to a bookmark's slice. It's none if the records have changed since the bookmark was
-// made, so that one of its columns isn't a factor, one of its bounds isn't in an ordered column of
-// its kind, or no record meets all of its conditions.
-pub fn Trail.follow(self, bookmark: Bookmark) -> Trail? {
-  claim if result is some(way) { arrives(self, bookmark, way) }
-
-  // A slice that's there is never said to have gone.
-  claim every choices: List<Choice> {
-    if name_choices(bookmark.conditions, @dataset.value, choices)
-        and can_be_reached(@dataset.value, choices) {
-      result is some(way) and way.current.choices == choices
-    }
-  }
+// The trail to a bookmark's slice, once that has been looked up.
+pub fn Trail.follow(self, choices: [Choice]) -> Trail {
+  proved require can_be_reached(@dataset.value, choices)
+  claim arrives(self, choices, result)
 
   var way = Trail { ..self, steps: [], current: @top, pinned: none }
-  for depth, condition in bookmark.conditions {
-    invariant name_choices(bookmark.conditions[..depth], @dataset.value, way.current.choices)
-    invariant has_no_hand_cuts(way)
+  for depth, choice in choices {
+    invariant arrives(self, choices[..depth], way)
 
-    prove every choices: List<Choice> {
-      if name_choices(bookmark.conditions, @dataset.value, choices)
-          and can_be_reached(@dataset.value, choices) {
-        way.current.choices == choices[..depth]
-          and is_offered(way.current.value, @dataset.value, choices[depth])
-      }
-    } by {
-      next_is_offered(way.current.value, @dataset.value, @min_size, choices, depth)
-    }
-
-    (factor_row, value_row) = try way.open(condition)
+    proof next_is_offered(way.current.value, @dataset.value, @min_size, choices, depth)
+    (factor_row, value_row) = way.open(choice)
     way.descend(factor_row, value_row)
   }
 
@@ -286,65 +253,34 @@ proof fn next_is_offered(
   depth: Int,
 ) {
   require is_analysis(analysis, dataset, min_size), can_be_reached(dataset, choices)
-  require 0 <= depth < choices.size,
-    analysis.choices == choices[..depth],
-    choices[depth].factor < dataset.factors.size
+  require 0 <= depth < choices.size, analysis.choices == choices[..depth]
   claim is_offered(analysis, dataset, choices[depth])
 }
 
-// Returns the rows of a condition's column and group in the current slice, if it has them. It pins
-// the groups if they aren't the ranking's.
-fn Trail.open(edit self, condition: Condition) -> (Size, Size)? {
+// Returns the rows of a choice's factor and group in the current slice. It pins the groups if they
+// aren't the ranking's.
+fn Trail.open(edit self, choice: Choice) -> (Size, Size) {
+  proved require is_offered(@current.value, @dataset.value, choice)
   claim stays(old self, self)
-  claim if result is some((factor_row, value_row)) {
-    @current.ranking.get(factor_row) is some(breakdown)
-      and breakdown.factor < @dataset.factors.size
-      and records.is_same_name(@dataset.factors[breakdown.factor], condition.column)
-      and offers(@breakdown(factor_row), value_row, Choice {
-        factor: breakdown.factor,
-        value: condition.value,
-        bound: condition.bound,
-      })
-  }
+  claim result.0 < @current.ranking.size and offers(@breakdown(result.0), result.1, choice)
 
-  claim every wanted: Choice {
-    if records.are_distinct_names(@dataset.factors)
-        and wanted.factor < @dataset.factors.size
-        and records.is_same_name(@dataset.factors[wanted.factor], condition.column)
-        and wanted.value == condition.value
-        and wanted.bound == condition.bound
-        and is_offered(@current.value, @dataset.value, wanted) {
-      result is not none
-    }
-  }
-
-  factor_row = try @current.ranking.find_where(breakdown => {
-    records.same_name(@dataset.factors[breakdown.factor], condition.column)
-  })
-
-  ranked = @current.ranking[factor_row].division()
-  choice = Choice { factor: ranked.factor, value: condition.value, bound: condition.bound }
-  if choice.bound is not none and not @dataset.can_cut(choice.factor, choice.value) { return none }
-
-  // The missing value has a group in any division.
-  @pinned = if choice.division() == ranked or choice.group_value() == records.missing {
+  factor_row = @current.rank_of(choice.factor)
+  division = choice.shown_division(@current.divisions)
+  @pinned = if division == @current.ranking[factor_row].division() {
     none
   } else {
-    Frozen.of(@current.divided_by(@dataset.value, choice.division(), @min_size))
+    Frozen.of(@current.divided_by(@dataset.value, division, @min_size))
   }
 
   // The groups are right whether they're the ranking's or pinned.
   proof slices.ranked_is_right(@current.value, @dataset.value, @min_size, factor_row)
   prove is_checked(@breakdown(factor_row), @current.value, @dataset.value, @min_size)
 
-  // So if any record meets the choice, it has a group.
+  // So the record that meets the choice has a group.
   proof slices.has_group_for(
     @breakdown(factor_row),
     slices.slice_of(@dataset.value, @current.choices),
     choice,
   )
-  (
-    factor_row,
-    try @breakdown(factor_row).groups.find_where(group => group.value == choice.group_value()),
-  )
+  (factor_row, @breakdown(factor_row).row_of(choice))
 }

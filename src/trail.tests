@@ -1,7 +1,15 @@
 import random
+import ./bookmarks { Bookmark, Condition }
 import ./order { Bound }
 import ./samples { Part, Value }
+import ./survey { Survey }
 import ./tally { Tally }
+
+// The counts of the slice that a bookmark opens, if it opens one.
+fn Trail.total_at(self, conditions: [Condition]) -> Tally? {
+  var survey = Survey.new(self)
+  @follow(try survey.look_up(Bookmark { conditions })).current.total
+}
 
 type Position = Int where 0 <= it < 3
 
@@ -24,14 +32,8 @@ test "a bookmark opens the records that have its values, or nothing if there are
   inside = parts.filter(
     part => part.size() > 0 and factors.all(factor => part.values[factor] == values[factor])
   )
-  total = start.follow(Bookmark { conditions })?.current.total
+  total = start.total_at(conditions)
   expect total == if inside.is_empty() { none } else { samples.count(inside) }
-}
-
-fn is_met(condition: Condition, cell: Str) -> Bool {
-  bound = condition.bound else return cell == condition.value
-  (some(reading), some(limit)) = (cell.to_int(), condition.value.to_int()) else return false
-  if bound is :below { reading < limit } else { reading >= limit }
 }
 
 test "a bookmark opens the records within all its bounds, or nothing if there are none" {
@@ -53,10 +55,10 @@ test "a bookmark opens the records within all its bounds, or nothing if there ar
 
     dataset = samples.tangled_readings(edit rng)
     inside = dataset.records.filter(record => conditions.all(condition => {
-      is_met(condition, record.values[if condition.column == "temp" { 0 } else { 2 }])
+      samples.is_met(condition, record.values[if condition.column == "temp" { 0 } else { 2 }])
     }))
 
-    total = Trail.new(Frozen.of(dataset), 10).follow(Bookmark { conditions })?.current.total
+    total = Trail.new(Frozen.of(dataset), 10).total_at(conditions)
     expect total == if inside.is_empty() { none } else { Tally.of(inside) }
     opened_count += Int(total is not none)
   }
@@ -68,7 +70,7 @@ test "a bound can't be counted in a column that isn't ordered, or is of another 
   (value, ordered) = each(("2026-03-13", List<Text>()), ("17", ["date"]), ("", ["date"]))
   start = Trail.new(Frozen.of(samples.dataset("date", samples.march(13), ordered)), 30)
   condition = Condition { column: "date", value, bound: each(Bound.all) }
-  expect start.follow(Bookmark { conditions: [condition] }) is none
+  expect start.total_at([condition]) is none
 }
 
 fn Trail.cut_of(self, factor: Size) -> Text? {

@@ -2,15 +2,17 @@
 import json { Json }
 import extra/term_ui as ui
 import extra/tui { Style }
-import ./app { App, Listing }
+import ./app { App }
 import ./bookmarks { Bookmark }
 import ./chart { Chart }
 import ./cuts { Refusal }
+import ./entries { Entry }
 import ./evidence
 import ./records { Dataset }
 import ./rows { Row }
 import ./slices { Breakdown, is_reversed }
 import ./storage
+import ./survey { Outline }
 import ./trail { Step, Trail }
 import ./warnings { Warning }
 
@@ -76,7 +78,8 @@ pub fn show(edit app: App) {
     ui.with_size((width, _) => match app.page {
       :browser => browser(edit app, width - scrollbar_width)
       :warnings(listed) => warning_list(app, listed.value, width - scrollbar_width)
-      :bookmarks(entries) => bookmark_list(edit app, entries, width - scrollbar_width)
+      :bookmarks(entries, outlines) =>
+        bookmark_list(edit app, entries, outlines, width - scrollbar_width)
     })
 
     if not app.notice.is_empty() { ui.text(app.notice, style: Style { bold: true }) }
@@ -372,25 +375,25 @@ fn warning_list(app: App, listed: [Warning], width: Int) {
   })
 }
 
-fn bookmark_list(edit app: App, entries: [Listing], width: Int) {
+fn bookmark_list(edit app: App, entries: [Entry], outlines: [Outline?], width: Int) {
   section_title("Bookmarks")
   if entries.is_empty() {
     return ui.text("There are none yet. Press b on a slice to bookmark it.")
   }
 
-  slice_rows = entries.map(entry => entry.outline.map(outline => {
+  slice_rows = List.filled_by(entries.size, position => outlines[position].map(outline => {
     rows.of_slice(
       app.trail.dataset.value,
       outline,
       app.trail.min_size,
-      not entry.warnings.is_empty(),
+      not entries[position].warnings.is_empty(),
     )
   }))
 
   chart = Chart.fitting(slice_rows.filter_map(row => row), app.trail.top.total, width)
   chart.show_titles()
   app.bookmark_row = ui.list("bookmarks", entries.size, app.bookmark_row, position => {
-    claim if entries[position].outline is some(outline) {
+    claim if outlines[position] is some(outline) {
       every fork in outline.forks {
         is_warning_drawn(app.trail.dataset.value, fork.breakdown.value, fork.value_row)
       }
@@ -411,7 +414,7 @@ fn bookmark_list(edit app: App, entries: [Listing], width: Int) {
       ui.text("{rows.bookmark_name(entry.bookmark)}: {absence}", style: Style { dim: true })
     }
 
-    if entry.outline is some(outline) {
+    if outlines[position] is some(outline) {
       for fork in outline.forks { group_warning(app, fork.breakdown.value, fork.value_row) }
     }
 
@@ -421,7 +424,7 @@ fn bookmark_list(edit app: App, entries: [Listing], width: Int) {
   })
 
   selected = entries[app.bookmark_row]
-  if selected.outline is not none and ui.is_pressed(:enter, help: "open") {
+  if selected.choices is not none and ui.is_pressed(:enter, help: "open") {
     app.jump_to(selected.bookmark)
   }
 
