@@ -2,52 +2,22 @@
 //
 // A table invites two kinds of comparison: one value with another, and one value with the slice as
 // a whole. The second always points the same way as that value against all the rest.
-import ./groups { Division, Group, has_enough, is_exact, is_large, with_value }
+import ./extents {
+  Extent, counts_show_extent, counts_show_reversal, extent_of, has_extent, sides_have_extent,
+  sides_need_warning,
+}
+import ./groups { Division, Group, is_exact }
 import ./paradox { needs_warning, without_value }
-import ./records { Record, missing }
-import ./tally { Tally, is_worse }
+import ./records { Record }
+import ./sides { Side, describes, describes_beside, matches_part }
+import ./tally { Tally }
 
 // `group` is a position among the same factor's groups.
 pub type Rival = group(Size) | rest
 
-// Only the subgroups in which both sides have results count. A subgroup is large if both sides are.
-pub type Extent =
-  | everywhere         // It reverses in every subgroup, and at least one is large.
-  | where_known        // It reverses in all but the missing one: two or more, and one is large.
-  | where_large        // It reverses in two or more large ones, and holds in one small one at most.
-  | where_large_known  // The same, but only if the missing one is set aside.
-  | everywhere_thin    // It reverses in every subgroup, but they're all small.
-  | where_known_thin   // It reverses in all but the missing one: two or more, but all small.
-
-pub fn Extent.is_thin(self) -> Bool { self is :everywhere_thin | :where_known_thin }
-
 // A group's comparison with `rival` reverses within the values of `within`.
 // `looks_worse` says that the group has the higher rate overall.
 pub data Reversal { rival: Rival, within: Division, looks_worse: Bool, extent: Extent }
-
-// What each extent says about the records on the two sides.
-pub spec fn has_extent(
-  worse: [Frozen<Record>],
-  better: [Frozen<Record>],
-  within: Division,
-  extent: Extent,
-  min_size: Int,
-) -> Bool {
-  opaque
-  has_large = any value: Text { paradox.are_large_at(worse, better, within, value, min_size) }
-  has_large_known = any value: Text {
-    value != missing and paradox.are_large_at(worse, better, within, value, min_size)
-  }
-
-  match extent {
-    :everywhere => paradox.reverses(worse, better, within) and has_large
-    :where_known => paradox.reverses_where_known(worse, better, within) and has_large_known
-    :where_large => paradox.nearly_reverses(worse, better, within, min_size)
-    :where_large_known => paradox.nearly_reverses_where_known(worse, better, within, min_size)
-    :everywhere_thin => paradox.reverses(worse, better, within) and not has_large
-    :where_known_thin => paradox.reverses_where_known(worse, better, within) and not has_large_known
-  }
-}
 
 pub spec fn holds_between(
   found: Reversal,
@@ -93,326 +63,6 @@ pub spec fn are_true(
   }
 }
 
-// One side of a comparison, counted as a whole and by the values of another factor.
-pub data Side { total: Tally, parts: Map<Text, Tally> }
-
-spec fn matches(tally: Tally, records: [Frozen<Record>]) -> Bool {
-  tally.rejects == paradox.rejects(records) and tally.passes == paradox.passes(records)
-}
-
-spec fn matches_part(side: Side, records: [Frozen<Record>], within: Division, value: Str) -> Bool {
-  if side.parts.get(value) is some(tally) {
-    matches(tally, with_value(records, within, value))
-  } else {
-    paradox.inspected(with_value(records, within, value)) == 0
-  }
-}
-
-pub spec fn describes(side: Side, records: [Frozen<Record>], within: Division) -> Bool {
-  matches(side.total, records) and every value: Text { matches_part(side, records, within, value) }
-}
-
-// The same, but only for the subgroups that `own` has.
-spec fn describes_beside(
-  side: Side,
-  records: [Frozen<Record>],
-  within: Division,
-  own: Side,
-) -> Bool {
-  matches(side.total, records) and every value: Text {
-    if own.parts.has(value) { matches_part(side, records, within, value) }
-  }
-}
-
-pub fn Side.of(records: [Frozen<Record>], within: Division) -> Side {
-  claim describes(result, records, within)
-
-  var parts = Map<Text, Tally>()
-  for at, record in records {
-    invariant every value: Text {
-      matches_part(Side { total: Tally {}, parts }, records[..at], within, value)
-    }
-
-    proof paradox.count_one_more(records, at, within)
-    parts.get_or_insert(within.value_of(record.value), Tally {}).add(record.outcome)
-  }
-
-  Side { total: Tally.of(records), parts }
-}
-
-pub fn Side.part(self, value: Str) -> Tally { @parts.get(value) else Tally {} }
-
-// What's left of this side without `own`. It has only the subgroups that `own` has, since the two
-// can't be compared in any other.
-pub fn Side.without(self, own: Side) -> Side {
-  claim result.total == @total.without(own.total)
-  claim every value: Text {
-    if own.parts.get(value) is some(tally) {
-      result.parts.get(value) == @part(value).without(tally)
-    } else {
-      not result.parts.has(value)
-    }
-  }
-
-  var parts = Map<Text, Tally>()
-  for value, tally in own.parts { parts[value] = @part(value).without(tally) }
-  Side { total: @total.without(own.total), parts }
-}
-
-pub fn are_comparable(first: Tally, second: Tally) -> Bool {
-  first.inspected() > 0 and second.inspected() > 0
-}
-
-fn reverses_everywhere(worse: Side, better: Side) -> Bool {
-  worse.parts.all((value, tally) => {
-    other = better.part(value)
-    other.is_worse_than(tally) or not are_comparable(tally, other)
-  }) and worse.parts.any((value, tally) => better.part(value).is_worse_than(tally))
-}
-
-fn reverses_where_known(worse: Side, better: Side) -> Bool {
-  claim if is_worse(worse.total, better.total) {
-    result == sides_reverse_where_known(worse, better)
-  }
-
-  worse.parts.all((value, tally) => {
-    other = better.part(value)
-    value == missing or other.is_worse_than(tally) or not are_comparable(tally, other)
-  })
-    and worse.parts.count(
-      (value, tally) => value != missing and better.part(value).is_worse_than(tally)
-    ) >= 2
-}
-
-// Counts the large subgroups in which the first side has the worse rate.
-fn count_worse_where_large(first: Side, second: Side, min_size: Int, counts_missing: Bool) -> Size {
-  claim if result > 0 {
-    any value: Text {
-      (counts_missing or value != missing) and is_worse_where_large(first, second, value, min_size)
-    }
-  }
-
-  claim (result >= 2)
-    == (has_enough(first.total, min_size) and has_enough(second.total, min_size) and any one: Text {
-      any other: Text {
-        one != other
-          and (counts_missing or (one != missing and other != missing))
-          and is_worse_where_large(first, second, one, min_size)
-          and is_worse_where_large(first, second, other, min_size)
-      }
-    })
-
-  claim if result == 0
-      and has_enough(first.total, min_size)
-      and has_enough(second.total, min_size) {
-    every value: Text {
-      if counts_missing or value != missing {
-        not is_worse_where_large(first, second, value, min_size)
-      }
-    }
-  }
-
-  if not is_large(first.total, min_size) or not is_large(second.total, min_size) { return 0 }
-  first.parts.count((value, tally) => {
-    is_large(tally, min_size)
-      and (counts_missing or value != missing)
-      and is_large(second.part(value), min_size)
-      and tally.is_worse_than(second.part(value))
-  })
-}
-
-// Counts the subgroups of any size in which the first side has the worse rate.
-fn count_worse(first: Side, second: Side, counts_missing: Bool) -> Size {
-  claim (result <= 1) == every one: Text {
-    every other: Text {
-      if (counts_missing or (one != missing and other != missing))
-          and is_worse_at(first, second, one)
-          and is_worse_at(first, second, other) {
-        one == other
-      }
-    }
-  }
-
-  first.parts.count((value, tally) => {
-    (counts_missing or value != missing) and tally.is_worse_than(second.part(value))
-  })
-}
-
-fn extent_of(worse: Side, better: Side, min_size: Int) -> Extent? {
-  proved require is_worse(worse.total, better.total)
-  claim if sides_need_warning(worse, better, min_size) { result is not none }
-  claim if result is some(extent) { sides_have_extent(worse, better, extent, min_size) }
-
-  large_reversed = count_worse_where_large(better, worse, min_size, counts_missing: true)
-  if reverses_everywhere(worse, better) {
-    return if large_reversed > 0 { :everywhere } else { :everywhere_thin }
-  }
-
-  is_reversed = large_reversed >= 2
-    and count_worse_where_large(worse, better, min_size, counts_missing: true) == 0
-    and count_worse(worse, better, counts_missing: true) <= 1
-  if is_reversed { return :where_large }
-
-  // Most pairs have no missing subgroup to set aside, and this saves going through them again.
-  if not worse.parts.has(missing) { return none }
-  if not reverses_where_known(worse, better) {
-    is_reversed_where_known = large_reversed >= 2
-      and count_worse_where_large(worse, better, min_size, counts_missing: false) == 0
-      and count_worse_where_large(better, worse, min_size, counts_missing: false) >= 2
-      and count_worse(worse, better, counts_missing: false) <= 1
-    return if is_reversed_where_known { :where_large_known } else { none }
-  }
-
-  has_large = worse.parts.any((value, tally) => {
-    value != missing and is_large(tally, min_size) and is_large(better.part(value), min_size)
-  })
-
-  if has_large { :where_known } else { :where_known_thin }
-}
-
-spec fn is_worse_at(first: Side, second: Side, value: Str) -> Bool {
-  first.parts.get(value) is some(own)
-    and second.parts.get(value) is some(other)
-    and is_worse(own, other)
-}
-
-spec fn is_worse_where_large(first: Side, second: Side, value: Str, min_size: Int) -> Bool {
-  first.parts.get(value) is some(own)
-    and second.parts.get(value) is some(other)
-    and is_worse(own, other)
-    and has_enough(own, min_size)
-    and has_enough(other, min_size)
-}
-
-// `paradox.reverses`, for records that have been counted.
-spec fn sides_reverse(worse: Side, better: Side) -> Bool {
-  is_worse(worse.total, better.total)
-    and (any value, tally in worse.parts {
-      better.parts.get(value) is some(other) and is_worse(other, tally)
-    })
-    and every value, tally in worse.parts {
-      if better.parts.get(value) is some(other)
-          and tally.rejects + tally.passes > 0
-          and other.rejects + other.passes > 0 {
-        is_worse(other, tally)
-      }
-    }
-}
-
-// `paradox.reverses_where_known`, for records that have been counted.
-spec fn sides_reverse_where_known(worse: Side, better: Side) -> Bool {
-  is_worse(worse.total, better.total)
-    and (any one: Text {
-      any other: Text {
-        one != other
-          and one != missing
-          and other != missing
-          and is_worse_at(better, worse, one)
-          and is_worse_at(better, worse, other)
-      }
-    })
-    and every value, tally in worse.parts {
-      if value != missing
-          and better.parts.get(value) is some(other)
-          and tally.rejects + tally.passes > 0
-          and other.rejects + other.passes > 0 {
-        is_worse(other, tally)
-      }
-    }
-}
-
-// `paradox.nearly_reverses_where_known`, for records that have been counted.
-spec fn sides_nearly_reverse_where_known(worse: Side, better: Side, min_size: Int) -> Bool {
-  is_worse(worse.total, better.total)
-    and has_enough(worse.total, min_size)
-    and has_enough(better.total, min_size)
-    and (any one: Text {
-      any other: Text {
-        one != other
-          and one != missing
-          and other != missing
-          and is_worse_where_large(better, worse, one, min_size)
-          and is_worse_where_large(better, worse, other, min_size)
-      }
-    })
-    and every stray: Text {
-      if stray != missing and is_worse_at(worse, better, stray) {
-        not is_worse_where_large(worse, better, stray, min_size) and every other: Text {
-          other == stray or other == missing or not is_worse_at(worse, better, other)
-        }
-      }
-    }
-}
-
-spec fn sides_need_warning(worse: Side, better: Side, min_size: Int) -> Bool {
-  sides_reverse(worse, better)
-    or sides_reverse_where_known(worse, better)
-    or sides_nearly_reverse_where_known(worse, better, min_size)
-}
-
-proof fn counts_show_reversal(
-  own: Side,
-  own_records: [Frozen<Record>],
-  rival: Side,
-  rival_records: [Frozen<Record>],
-  within: Division,
-  min_size: Int,
-) {
-  require describes(own, own_records, within), describes_beside(rival, rival_records, within, own)
-  claim if needs_warning(own_records, rival_records, within, min_size) {
-    sides_need_warning(own, rival, min_size) or sides_need_warning(rival, own, min_size)
-  }
-
-  prove if paradox.reverses(own_records, rival_records, within) { sides_reverse(own, rival) }
-  prove if paradox.reverses(rival_records, own_records, within) { sides_reverse(rival, own) }
-  prove if paradox.reverses_where_known(own_records, rival_records, within) {
-    sides_reverse_where_known(own, rival)
-  }
-
-  prove if paradox.reverses_where_known(rival_records, own_records, within) {
-    sides_reverse_where_known(rival, own)
-  }
-
-  counts_show_near_reversal(own, own_records, rival, rival_records, within, min_size)
-  counts_show_near_reversal(rival, rival_records, own, own_records, within, min_size)
-}
-
-// `paradox.nearly_reverses`, for records that have been counted.
-spec fn sides_nearly_reverse(worse: Side, better: Side, min_size: Int) -> Bool {
-  is_worse(worse.total, better.total)
-    and (any one: Text {
-      any other: Text {
-        one != other
-          and is_worse_where_large(better, worse, one, min_size)
-          and is_worse_where_large(better, worse, other, min_size)
-      }
-    })
-    and every stray: Text {
-      if is_worse_at(worse, better, stray) {
-        not is_worse_where_large(worse, better, stray, min_size)
-          and every other: Text { other == stray or not is_worse_at(worse, better, other) }
-      }
-    }
-}
-
-// `has_extent`, for records that have been counted.
-spec fn sides_have_extent(worse: Side, better: Side, extent: Extent, min_size: Int) -> Bool {
-  has_large = any value: Text { is_worse_where_large(better, worse, value, min_size) }
-  has_large_known = any value: Text {
-    value != missing and is_worse_where_large(better, worse, value, min_size)
-  }
-
-  are_large = has_enough(worse.total, min_size) and has_enough(better.total, min_size)
-  match extent {
-    :everywhere => sides_reverse(worse, better) and has_large
-    :where_known => sides_reverse_where_known(worse, better) and has_large_known
-    :where_large => sides_nearly_reverse(worse, better, min_size)
-    :where_large_known => sides_nearly_reverse_where_known(worse, better, min_size)
-    :everywhere_thin => sides_reverse(worse, better) and not (has_large and are_large)
-    :where_known_thin => sides_reverse_where_known(worse, better) and not has_large_known
-  }
-}
-
 spec fn sides_show(found: Reversal, own: Side, rival: Side, min_size: Int) -> Bool {
   opaque
   if found.looks_worse {
@@ -420,100 +70,6 @@ spec fn sides_show(found: Reversal, own: Side, rival: Side, min_size: Int) -> Bo
   } else {
     sides_have_extent(rival, own, found.extent, min_size)
   }
-}
-
-// The two sides count these records, at least in each subgroup where both have results.
-spec fn are_counted(
-  first: Side,
-  first_records: [Frozen<Record>],
-  second: Side,
-  second_records: [Frozen<Record>],
-  within: Division,
-) -> Bool {
-  matches(first.total, first_records)
-    and matches(second.total, second_records)
-    and every value: Text {
-      if first.parts.get(value) is some(own) and second.parts.get(value) is some(other) {
-        matches(own, with_value(first_records, within, value))
-          and matches(other, with_value(second_records, within, value))
-      } else {
-        not paradox.meet(first_records, second_records, within, value)
-      }
-    }
-}
-
-// In each subgroup, the counts compare as the records do.
-proof fn counts_compare(
-  worse: Side,
-  worse_records: [Frozen<Record>],
-  better: Side,
-  better_records: [Frozen<Record>],
-  within: Division,
-  min_size: Int,
-) {
-  require are_counted(worse, worse_records, better, better_records, within)
-  claim every value: Text {
-    is_worse_at(worse, better, value)
-        == paradox.is_higher_at(worse_records, better_records, within, value)
-      and is_worse_at(better, worse, value)
-        == paradox.is_higher_at(better_records, worse_records, within, value)
-  }
-
-  claim every value: Text {
-    is_worse_where_large(worse, better, value, min_size)
-        == (is_worse_at(worse, better, value)
-          and paradox.are_large_at(worse_records, better_records, within, value, min_size))
-      and is_worse_where_large(better, worse, value, min_size)
-        == (is_worse_at(better, worse, value)
-          and paradox.are_large_at(worse_records, better_records, within, value, min_size))
-  }
-
-  claim every value: Text {
-    paradox.inspected(with_value(worse_records, within, value)) <= paradox.inspected(worse_records)
-      and paradox.inspected(with_value(better_records, within, value))
-        <= paradox.inspected(better_records)
-  }
-}
-
-proof fn counts_show_near_reversal(
-  worse: Side,
-  worse_records: [Frozen<Record>],
-  better: Side,
-  better_records: [Frozen<Record>],
-  within: Division,
-  min_size: Int,
-) {
-  require are_counted(worse, worse_records, better, better_records, within)
-  claim sides_nearly_reverse_where_known(worse, better, min_size)
-    == paradox.nearly_reverses_where_known(worse_records, better_records, within, min_size)
-
-  counts_compare(worse, worse_records, better, better_records, within, min_size)
-}
-
-proof fn counts_show_extent(
-  worse: Side,
-  worse_records: [Frozen<Record>],
-  better: Side,
-  better_records: [Frozen<Record>],
-  within: Division,
-  extent: Extent,
-  min_size: Int,
-) {
-  require are_counted(worse, worse_records, better, better_records, within)
-  require sides_have_extent(worse, better, extent, min_size)
-  claim has_extent(worse_records, better_records, within, extent, min_size)
-
-  counts_compare(worse, worse_records, better, better_records, within, min_size)
-  prove if sides_reverse(worse, better) { paradox.reverses(worse_records, better_records, within) }
-  prove if sides_reverse_where_known(worse, better) {
-    paradox.reverses_where_known(worse_records, better_records, within)
-  }
-
-  prove if sides_nearly_reverse(worse, better, min_size) {
-    paradox.nearly_reverses(worse_records, better_records, within, min_size)
-  }
-
-  counts_show_near_reversal(worse, worse_records, better, better_records, within, min_size)
 }
 
 proof fn counts_bear_out(

@@ -5,6 +5,7 @@ import ./order { Bound }
 import ./records { Dataset, Record, Records, missing }
 import ./reversals { Divider, Reversal }
 import ./separation { Separation, Sides, is_sharper }
+import ./sides { describes }
 import ./tally { Tally }
 
 pub type MinSize = Int where it >= 1
@@ -250,9 +251,7 @@ fn break_down(
   dividers: [Divider],
   min_size: MinSize,
 ) -> Breakdown {
-  proved require every divider in dividers {
-    reversals.describes(divider.whole, members, divider.within)
-  }
+  proved require every divider in dividers { describes(divider.whole, members, divider.within) }
 
   claim result.division() == plan.division
     and result.tried == plan.tried

@@ -3,7 +3,7 @@
 import ./bookmarks { Bookmark, Condition }
 import ./groups { Division }
 import ./records { Dataset, Records }
-import ./reversals { Side, describes }
+import ./sides { Side, describes }
 import ./slices {
   Analysis, Breakdown, Choice, MinSize, can_be_reached, offers, slice_of, usual_divisions,
 }

@@ -7,8 +7,9 @@ import ./bookmarks { Condition }
 import ./groups { Division }
 import ./order { Bound }
 import ./records { Dataset, Layout }
-import ./reversals { Side }
+import ./reversals
 import ./samples { Part, repeated, row_text, small_min_size }
+import ./sides { Side }
 import ./slices { Analysis, Choice, MinSize }
 
 with Fs, Disk, FileInfo, FileControl = FakeDisk.new()

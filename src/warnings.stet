@@ -4,6 +4,7 @@ import ./paradox { needs_warning }
 import ./records { Dataset, Record }
 import ./reversals { Reversal }
 import ./rows { Row }
+import ./sides
 import ./slices { Analysis, Breakdown }
 import ./tally { Tally }
 
@@ -187,7 +188,7 @@ pub fn Warning.table(self, analysis: Analysis, breakdown: Breakdown, min_size: I
   for value in own_parts.keys().sorted() {
     own_part = own_parts.get(value) else panic("it's one of the keys")
     rival_part = rival_parts.get(value) else continue
-    if not reversals.are_comparable(Tally.of(own_part), Tally.of(rival_part)) { continue }
+    if not sides.are_comparable(Tally.of(own_part), Tally.of(rival_part)) { continue }
     compared.add(value)
     place = "Within {rows.part_name(within.cut, value)}"
     sections.push(Section.of(place, own_part, rival_part, others, min_size))

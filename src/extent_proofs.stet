@@ -1,0 +1,240 @@
+// Only proofs use this. It says what paradox.stet does, but of sides that have been counted, and
+// then shows that the two agree.
+part of extents
+
+spec fn is_worse_at(first: Side, second: Side, value: Str) -> Bool {
+  first.parts.get(value) is some(own)
+    and second.parts.get(value) is some(other)
+    and is_worse(own, other)
+}
+
+spec fn is_worse_where_large(first: Side, second: Side, value: Str, min_size: Int) -> Bool {
+  first.parts.get(value) is some(own)
+    and second.parts.get(value) is some(other)
+    and is_worse(own, other)
+    and has_enough(own, min_size)
+    and has_enough(other, min_size)
+}
+
+// `paradox.reverses`, for records that have been counted.
+spec fn sides_reverse(worse: Side, better: Side) -> Bool {
+  is_worse(worse.total, better.total)
+    and (any value, tally in worse.parts {
+      better.parts.get(value) is some(other) and is_worse(other, tally)
+    })
+    and every value, tally in worse.parts {
+      if better.parts.get(value) is some(other)
+          and tally.rejects + tally.passes > 0
+          and other.rejects + other.passes > 0 {
+        is_worse(other, tally)
+      }
+    }
+}
+
+// `paradox.reverses_where_known`, for records that have been counted.
+spec fn sides_reverse_where_known(worse: Side, better: Side) -> Bool {
+  is_worse(worse.total, better.total)
+    and (any one: Text {
+      any other: Text {
+        one != other
+          and one != missing
+          and other != missing
+          and is_worse_at(better, worse, one)
+          and is_worse_at(better, worse, other)
+      }
+    })
+    and every value, tally in worse.parts {
+      if value != missing
+          and better.parts.get(value) is some(other)
+          and tally.rejects + tally.passes > 0
+          and other.rejects + other.passes > 0 {
+        is_worse(other, tally)
+      }
+    }
+}
+
+// `paradox.nearly_reverses`, for records that have been counted.
+spec fn sides_nearly_reverse(worse: Side, better: Side, min_size: Int) -> Bool {
+  is_worse(worse.total, better.total)
+    and (any one: Text {
+      any other: Text {
+        one != other
+          and is_worse_where_large(better, worse, one, min_size)
+          and is_worse_where_large(better, worse, other, min_size)
+      }
+    })
+    and every stray: Text {
+      if is_worse_at(worse, better, stray) {
+        not is_worse_where_large(worse, better, stray, min_size)
+          and every other: Text { other == stray or not is_worse_at(worse, better, other) }
+      }
+    }
+}
+
+// `paradox.nearly_reverses_where_known`, for records that have been counted.
+spec fn sides_nearly_reverse_where_known(worse: Side, better: Side, min_size: Int) -> Bool {
+  is_worse(worse.total, better.total)
+    and has_enough(worse.total, min_size)
+    and has_enough(better.total, min_size)
+    and (any one: Text {
+      any other: Text {
+        one != other
+          and one != missing
+          and other != missing
+          and is_worse_where_large(better, worse, one, min_size)
+          and is_worse_where_large(better, worse, other, min_size)
+      }
+    })
+    and every stray: Text {
+      if stray != missing and is_worse_at(worse, better, stray) {
+        not is_worse_where_large(worse, better, stray, min_size) and every other: Text {
+          other == stray or other == missing or not is_worse_at(worse, better, other)
+        }
+      }
+    }
+}
+
+pub spec fn sides_need_warning(worse: Side, better: Side, min_size: Int) -> Bool {
+  sides_reverse(worse, better)
+    or sides_reverse_where_known(worse, better)
+    or sides_nearly_reverse_where_known(worse, better, min_size)
+}
+
+// `has_extent`, for records that have been counted.
+pub spec fn sides_have_extent(worse: Side, better: Side, extent: Extent, min_size: Int) -> Bool {
+  has_large = any value: Text { is_worse_where_large(better, worse, value, min_size) }
+  has_large_known = any value: Text {
+    value != missing and is_worse_where_large(better, worse, value, min_size)
+  }
+
+  are_large = has_enough(worse.total, min_size) and has_enough(better.total, min_size)
+  match extent {
+    :everywhere => sides_reverse(worse, better) and has_large
+    :where_known => sides_reverse_where_known(worse, better) and has_large_known
+    :where_large => sides_nearly_reverse(worse, better, min_size)
+    :where_large_known => sides_nearly_reverse_where_known(worse, better, min_size)
+    :everywhere_thin => sides_reverse(worse, better) and not (has_large and are_large)
+    :where_known_thin => sides_reverse_where_known(worse, better) and not has_large_known
+  }
+}
+
+// The two sides count these records, at least in each subgroup where both have results.
+spec fn are_counted(
+  first: Side,
+  first_records: [Frozen<Record>],
+  second: Side,
+  second_records: [Frozen<Record>],
+  within: Division,
+) -> Bool {
+  matches(first.total, first_records)
+    and matches(second.total, second_records)
+    and every value: Text {
+      if first.parts.get(value) is some(own) and second.parts.get(value) is some(other) {
+        matches(own, with_value(first_records, within, value))
+          and matches(other, with_value(second_records, within, value))
+      } else {
+        not paradox.meet(first_records, second_records, within, value)
+      }
+    }
+}
+
+// In each subgroup, the counts compare as the records do.
+proof fn counts_compare(
+  worse: Side,
+  worse_records: [Frozen<Record>],
+  better: Side,
+  better_records: [Frozen<Record>],
+  within: Division,
+  min_size: Int,
+) {
+  require are_counted(worse, worse_records, better, better_records, within)
+  claim every value: Text {
+    is_worse_at(worse, better, value)
+        == paradox.is_higher_at(worse_records, better_records, within, value)
+      and is_worse_at(better, worse, value)
+        == paradox.is_higher_at(better_records, worse_records, within, value)
+  }
+
+  claim every value: Text {
+    is_worse_where_large(worse, better, value, min_size)
+        == (is_worse_at(worse, better, value)
+          and paradox.are_large_at(worse_records, better_records, within, value, min_size))
+      and is_worse_where_large(better, worse, value, min_size)
+        == (is_worse_at(better, worse, value)
+          and paradox.are_large_at(worse_records, better_records, within, value, min_size))
+  }
+
+  claim every value: Text {
+    paradox.inspected(with_value(worse_records, within, value)) <= paradox.inspected(worse_records)
+      and paradox.inspected(with_value(better_records, within, value))
+        <= paradox.inspected(better_records)
+  }
+}
+
+proof fn counts_show_near_reversal(
+  worse: Side,
+  worse_records: [Frozen<Record>],
+  better: Side,
+  better_records: [Frozen<Record>],
+  within: Division,
+  min_size: Int,
+) {
+  require are_counted(worse, worse_records, better, better_records, within)
+  claim sides_nearly_reverse_where_known(worse, better, min_size)
+    == paradox.nearly_reverses_where_known(worse_records, better_records, within, min_size)
+
+  counts_compare(worse, worse_records, better, better_records, within, min_size)
+}
+
+pub proof fn counts_show_extent(
+  worse: Side,
+  worse_records: [Frozen<Record>],
+  better: Side,
+  better_records: [Frozen<Record>],
+  within: Division,
+  extent: Extent,
+  min_size: Int,
+) {
+  require are_counted(worse, worse_records, better, better_records, within)
+  require sides_have_extent(worse, better, extent, min_size)
+  claim has_extent(worse_records, better_records, within, extent, min_size)
+
+  counts_compare(worse, worse_records, better, better_records, within, min_size)
+  prove if sides_reverse(worse, better) { paradox.reverses(worse_records, better_records, within) }
+  prove if sides_reverse_where_known(worse, better) {
+    paradox.reverses_where_known(worse_records, better_records, within)
+  }
+
+  prove if sides_nearly_reverse(worse, better, min_size) {
+    paradox.nearly_reverses(worse_records, better_records, within, min_size)
+  }
+
+  counts_show_near_reversal(worse, worse_records, better, better_records, within, min_size)
+}
+
+pub proof fn counts_show_reversal(
+  own: Side,
+  own_records: [Frozen<Record>],
+  rival: Side,
+  rival_records: [Frozen<Record>],
+  within: Division,
+  min_size: Int,
+) {
+  require describes(own, own_records, within), describes_beside(rival, rival_records, within, own)
+  claim if needs_warning(own_records, rival_records, within, min_size) {
+    sides_need_warning(own, rival, min_size) or sides_need_warning(rival, own, min_size)
+  }
+
+  prove if paradox.reverses(own_records, rival_records, within) { sides_reverse(own, rival) }
+  prove if paradox.reverses(rival_records, own_records, within) { sides_reverse(rival, own) }
+  prove if paradox.reverses_where_known(own_records, rival_records, within) {
+    sides_reverse_where_known(own, rival)
+  }
+
+  prove if paradox.reverses_where_known(rival_records, own_records, within) {
+    sides_reverse_where_known(rival, own)
+  }
+
+  counts_show_near_reversal(own, own_records, rival, rival_records, within, min_size)
+  counts_show_near_reversal(rival, rival_records, own, own_records, within, min_size)
+}
