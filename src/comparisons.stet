@@ -330,7 +330,7 @@ fn against_each(edit survey: Survey, own: [Choice], bookmarked: Bookmarked) -> L
     }
   }
 
-  found.sorted_by(warning => Int(warning.reversal.extent))
+  found.sorted_by(warning => warning.reversal.extent.rank())
 }
 
 // Returns each slice's warnings about the others.

@@ -16,6 +16,15 @@ spec fn is_worse_where_large(first: Side, second: Side, value: Str, min_size: In
     and has_enough(other, min_size)
 }
 
+spec fn is_tied_at(first: Side, second: Side, value: Str) -> Bool {
+  first.parts.get(value) is some(own)
+    and second.parts.get(value) is some(other)
+    and has_enough(own, 1)
+    and has_enough(other, 1)
+    and not is_worse(own, other)
+    and not is_worse(other, own)
+}
+
 // `paradox.reverses`, for records that have been counted.
 spec fn sides_reverse(worse: Side, better: Side) -> Bool {
   is_worse(worse.total, better.total)
@@ -74,8 +83,6 @@ spec fn sides_nearly_reverse(worse: Side, better: Side, min_size: Int) -> Bool {
 // `paradox.nearly_reverses_where_known`, for records that have been counted.
 spec fn sides_nearly_reverse_where_known(worse: Side, better: Side, min_size: Int) -> Bool {
   is_worse(worse.total, better.total)
-    and has_enough(worse.total, min_size)
-    and has_enough(better.total, min_size)
     and (any one: Text {
       any other: Text {
         one != other
@@ -94,10 +101,16 @@ spec fn sides_nearly_reverse_where_known(worse: Side, better: Side, min_size: In
     }
 }
 
+// Sides that count real records are large if any of their subgroups is.
+spec fn are_large_overall(first: Side, second: Side, min_size: Int) -> Bool {
+  has_enough(first.total, min_size) and has_enough(second.total, min_size)
+}
+
 pub spec fn sides_need_warning(worse: Side, better: Side, min_size: Int) -> Bool {
   sides_reverse(worse, better)
     or sides_reverse_where_known(worse, better)
-    or sides_nearly_reverse_where_known(worse, better, min_size)
+    or (sides_nearly_reverse_where_known(worse, better, min_size)
+      and are_large_overall(worse, better, min_size))
 }
 
 // `has_extent`, for records that have been counted.
@@ -107,14 +120,74 @@ pub spec fn sides_have_extent(worse: Side, better: Side, extent: Extent, min_siz
     value != missing and is_worse_where_large(better, worse, value, min_size)
   }
 
-  are_large = has_enough(worse.total, min_size) and has_enough(better.total, min_size)
   match extent {
     :everywhere => sides_reverse(worse, better) and has_large
     :where_known => sides_reverse_where_known(worse, better) and has_large_known
     :where_large => sides_nearly_reverse(worse, better, min_size)
     :where_large_known => sides_nearly_reverse_where_known(worse, better, min_size)
-    :everywhere_thin => sides_reverse(worse, better) and not (has_large and are_large)
+    :everywhere_thin => sides_reverse(worse, better) and not has_large
     :where_known_thin => sides_reverse_where_known(worse, better) and not has_large_known
+  }
+}
+
+// The rules only ask whether a count is none, one or more.
+spec fn counts_to_two(count: Int, is_counted: fn(Str) -> Bool) -> Bool {
+  (count >= 1) == (any one: Text { is_counted(one) })
+    and (count >= 2) == any one: Text {
+      any other: Text { one != other and is_counted(one) and is_counted(other) }
+    }
+}
+
+// `found` counts the subgroups whose values have been seen.
+spec fn counts_seen(
+  found: Subgroups,
+  worse: Side,
+  better: Side,
+  min_size: Int,
+  is_seen: fn(Str) -> Bool,
+) -> Bool {
+  counts_to_two(found.reversed, value => is_seen(value) and is_worse_at(better, worse, value))
+    and counts_to_two(found.tied, value => is_seen(value) and is_tied_at(worse, better, value))
+    and counts_to_two(found.held, value => is_seen(value) and is_worse_at(worse, better, value))
+    and counts_to_two(
+      found.large_reversed,
+      value => is_seen(value) and is_worse_where_large(better, worse, value, min_size),
+    )
+    and counts_to_two(
+      found.large_held,
+      value => is_seen(value) and is_worse_where_large(worse, better, value, min_size),
+    )
+}
+
+spec fn counts_known(found: Subgroups, worse: Side, better: Side, min_size: Int) -> Bool {
+  opaque
+  counts_seen(found, worse, better, min_size, value => value != missing)
+}
+
+spec fn counts_all(found: Subgroups, worse: Side, better: Side, min_size: Int) -> Bool {
+  opaque
+  counts_seen(found, worse, better, min_size, _ => true)
+}
+
+proof fn count_missing_too(count: Size, is_counted: fn(Str) -> Bool) {
+  require counts_to_two(count, value => value != missing and is_counted(value))
+  claim counts_to_two(count + Int(is_counted(missing)), is_counted)
+}
+
+proof fn all_decide(all: Subgroups, worse: Side, better: Side, min_size: Int) {
+  require is_worse(worse.total, better.total), counts_all(all, worse, better, min_size)
+  claim (all.all_reverse() and all.reversed >= 1) == sides_reverse(worse, better)
+  claim all.nearly_all_reverse() == sides_nearly_reverse(worse, better, min_size)
+  claim (all.large_reversed > 0)
+    == any value: Text { is_worse_where_large(better, worse, value, min_size) }
+}
+
+proof fn known_decide(known: Subgroups, worse: Side, better: Side, min_size: Int) {
+  require is_worse(worse.total, better.total), counts_known(known, worse, better, min_size)
+  claim (known.all_reverse() and known.reversed >= 2) == sides_reverse_where_known(worse, better)
+  claim known.nearly_all_reverse() == sides_nearly_reverse_where_known(worse, better, min_size)
+  claim (known.large_reversed > 0) == any value: Text {
+    value != missing and is_worse_where_large(better, worse, value, min_size)
   }
 }
 
@@ -182,6 +255,9 @@ proof fn counts_show_near_reversal(
   require are_counted(worse, worse_records, better, better_records, within)
   claim sides_nearly_reverse_where_known(worse, better, min_size)
     == paradox.nearly_reverses_where_known(worse_records, better_records, within, min_size)
+  claim if sides_nearly_reverse_where_known(worse, better, min_size) {
+    are_large_overall(worse, better, min_size)
+  }
 
   counts_compare(worse, worse_records, better, better_records, within, min_size)
 }

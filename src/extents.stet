@@ -5,9 +5,10 @@ import ./groups { Division, has_enough, is_large, with_value }
 import ./paradox { needs_warning }
 import ./records { Record, missing }
 import ./sides { Side, are_comparable, describes, describes_beside, matches }
-import ./tally { is_worse }
+import ./tally { Tally, is_worse }
 
 // Only the subgroups in which both sides have results count. A subgroup is large if both sides are.
+// Warnings are listed in the order of these cases, and often only the first is drawn.
 pub type Extent =
   | everywhere         // It reverses in every subgroup, and at least one is large.
   | where_known        // It reverses in all but the missing one: two or more, and one is large.
@@ -17,6 +18,15 @@ pub type Extent =
   | where_known_thin   // It reverses in all but the missing one: two or more, but all small.
 
 pub fn Extent.is_thin(self) -> Bool { self is :everywhere_thin | :where_known_thin }
+
+// The key that sorts warnings, so that those on few records come last.
+pub fn Extent.rank(self) -> Int {
+  claim every other: Extent {
+    if @is_thin() and not other.is_thin() { result > Int(other) }
+  }
+
+  Int(self)
+}
 
 // What each extent says about the records on the two sides.
 pub spec fn has_extent(
@@ -42,109 +52,102 @@ pub spec fn has_extent(
   }
 }
 
-fn reverses_everywhere(worse: Side, better: Side) -> Bool {
-  worse.parts.all((value, tally) => {
-    other = better.part(value)
-    other.is_worse_than(tally) or not are_comparable(tally, other)
-  }) and worse.parts.any((value, tally) => better.part(value).is_worse_than(tally))
+// In how many subgroups a comparison reverses, ties and holds, and how many of those are large.
+data Subgroups {
+  reversed: Size = 0,
+  large_reversed: Size = 0,
+  tied: Size = 0,
+  held: Size = 0,
+  large_held: Size = 0,
 }
 
-fn reverses_where_known(worse: Side, better: Side) -> Bool {
-  claim if is_worse(worse.total, better.total) {
-    result == sides_reverse_where_known(worse, better)
+// `worse` is this subgroup's part of the side that's worse overall.
+fn Subgroups.add(edit self, worse: Tally, better: Tally, min_size: Int) {
+  are_large = is_large(worse, min_size) and is_large(better, min_size)
+  if better.is_worse_than(worse) {
+    @reversed += 1
+    if are_large { @large_reversed += 1 }
+  } else if worse.is_worse_than(better) {
+    @held += 1
+    if are_large { @large_held += 1 }
+  } else if are_comparable(worse, better) {
+    @tied += 1
   }
-
-  worse.parts.all((value, tally) => {
-    other = better.part(value)
-    value == missing or other.is_worse_than(tally) or not are_comparable(tally, other)
-  })
-    and worse.parts.count(
-      (value, tally) => value != missing and better.part(value).is_worse_than(tally)
-    ) >= 2
 }
 
-// Counts the large subgroups in which the first side has the worse rate.
-fn count_worse_where_large(first: Side, second: Side, min_size: Int, counts_missing: Bool) -> Size {
-  claim if result > 0 {
-    any value: Text {
-      (counts_missing or value != missing) and is_worse_where_large(first, second, value, min_size)
-    }
+fn Subgroups.all_reverse(self) -> Bool { @tied == 0 and @held == 0 }
+
+// A stray is a small subgroup in which the comparison holds.
+fn Subgroups.has_one_stray_at_most(self) -> Bool { @held <= 1 and @large_held == 0 }
+
+fn Subgroups.nearly_all_reverse(self) -> Bool { @large_reversed >= 2 and @has_one_stray_at_most() }
+
+// Counts every subgroup but the missing one. Most pairs don't reverse, so to keep a factor with
+// thousands of values quick, it returns none as soon as no extent could fit.
+fn known_subgroups(worse: Side, better: Side, min_size: Int) -> Subgroups? {
+  claim if result is some(known) {
+    counts_known(known, worse, better, min_size)
+  } else {
+    not sides_need_warning(worse, better, min_size)
   }
 
-  claim (result >= 2)
-    == (has_enough(first.total, min_size) and has_enough(second.total, min_size) and any one: Text {
-      any other: Text {
-        one != other
-          and (counts_missing or (one != missing and other != missing))
-          and is_worse_where_large(first, second, one, min_size)
-          and is_worse_where_large(first, second, other, min_size)
-      }
-    })
+  are_large = is_large(worse.total, min_size) and is_large(better.total, min_size)
+  var known = Subgroups {}
+  for value, tally in worse.parts {
+    invariant counts_seen(
+      known,
+      worse,
+      better,
+      min_size,
+      seen => seen != missing and not _rest.has(seen),
+    )
 
-  claim if result == 0
-      and has_enough(first.total, min_size)
-      and has_enough(second.total, min_size) {
-    every value: Text {
-      if counts_missing or value != missing {
-        not is_worse_where_large(first, second, value, min_size)
-      }
-    }
+    if value == missing { continue }
+    known.add(tally, better.part(value), min_size)
+    if not known.all_reverse() and not (are_large and known.has_one_stray_at_most()) { return none }
   }
 
-  if not is_large(first.total, min_size) or not is_large(second.total, min_size) { return 0 }
-  first.parts.count((value, tally) => {
-    is_large(tally, min_size)
-      and (counts_missing or value != missing)
-      and is_large(second.part(value), min_size)
-      and tally.is_worse_than(second.part(value))
-  })
+  known
 }
 
-// Counts the subgroups of any size in which the first side has the worse rate.
-fn count_worse(first: Side, second: Side, counts_missing: Bool) -> Size {
-  claim (result <= 1) == every one: Text {
-    every other: Text {
-      if (counts_missing or (one != missing and other != missing))
-          and is_worse_at(first, second, one)
-          and is_worse_at(first, second, other) {
-        one == other
-      }
-    }
+fn Subgroups.with_missing(self, worse: Side, better: Side, min_size: Int) -> Subgroups {
+  proved require counts_known(self, worse, better, min_size)
+  claim counts_all(result, worse, better, min_size) by {
+    count_missing_too(@reversed, value => is_worse_at(better, worse, value))
+    count_missing_too(@tied, value => is_tied_at(worse, better, value))
+    count_missing_too(@held, value => is_worse_at(worse, better, value))
+    count_missing_too(
+      @large_reversed,
+      value => is_worse_where_large(better, worse, value, min_size),
+    )
+    count_missing_too(@large_held, value => is_worse_where_large(worse, better, value, min_size))
   }
 
-  first.parts.count((value, tally) => {
-    (counts_missing or value != missing) and tally.is_worse_than(second.part(value))
-  })
+  var all = self
+  all.add(worse.part(missing), better.part(missing), min_size)
+  all
 }
 
+// The first rule that fits gives the extent.
 pub fn extent_of(worse: Side, better: Side, min_size: Int) -> Extent? {
   proved require is_worse(worse.total, better.total)
   claim if sides_need_warning(worse, better, min_size) { result is not none }
   claim if result is some(extent) { sides_have_extent(worse, better, extent, min_size) }
 
-  large_reversed = count_worse_where_large(better, worse, min_size, counts_missing: true)
-  if reverses_everywhere(worse, better) {
-    return if large_reversed > 0 { :everywhere } else { :everywhere_thin }
+  known = try known_subgroups(worse, better, min_size)
+  all = known.with_missing(worse, better, min_size)
+  proof known_decide(known, worse, better, min_size)
+  proof all_decide(all, worse, better, min_size)
+
+  if all.all_reverse() and all.reversed >= 1 {
+    if all.large_reversed > 0 { :everywhere } else { :everywhere_thin }
+  } else if all.nearly_all_reverse() {
+    :where_large
+  } else if known.all_reverse() and known.reversed >= 2 {
+    if known.large_reversed > 0 { :where_known } else { :where_known_thin }
+  } else if known.nearly_all_reverse() {
+    :where_large_known
+  } else {
+    none
   }
-
-  is_reversed = large_reversed >= 2
-    and count_worse_where_large(worse, better, min_size, counts_missing: true) == 0
-    and count_worse(worse, better, counts_missing: true) <= 1
-  if is_reversed { return :where_large }
-
-  // Most pairs have no missing subgroup to set aside, and this saves going through them again.
-  if not worse.parts.has(missing) { return none }
-  if not reverses_where_known(worse, better) {
-    is_reversed_where_known = large_reversed >= 2
-      and count_worse_where_large(worse, better, min_size, counts_missing: false) == 0
-      and count_worse_where_large(better, worse, min_size, counts_missing: false) >= 2
-      and count_worse(worse, better, counts_missing: false) <= 1
-    return if is_reversed_where_known { :where_large_known } else { none }
-  }
-
-  has_large = worse.parts.any((value, tally) => {
-    value != missing and is_large(tally, min_size) and is_large(better.part(value), min_size)
-  })
-
-  if has_large { :where_known } else { :where_known_thin }
 }

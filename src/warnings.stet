@@ -24,7 +24,7 @@ pub fn of_group(breakdown: Breakdown, row: Size) -> List<Warning> {
 
   breakdown.reversals[row]
     .map(reversal => Warning { row, reversal })
-    .sorted_by(warning => Int(warning.reversal.extent))
+    .sorted_by(warning => warning.reversal.extent.rank())
 }
 
 // Two groups both have the reversal between them, and this lists it once, from the worse one.
@@ -47,7 +47,7 @@ pub fn of_factor(breakdown: Breakdown) -> List<Warning> {
     }
   }
 
-  found.sort_by(warning => Int(warning.reversal.extent))
+  found.sort_by(warning => warning.reversal.extent.rank())
   found
 }
 
