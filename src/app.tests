@@ -1,8 +1,8 @@
 import random
 import ./bookmarks { Condition }
+import ./extents
 import ./groups { Division }
 import ./order { Bound }
-import ./reversals
 import ./samples
 
 // A condition on one of `samples.tangled_readings`' factors.
@@ -57,7 +57,7 @@ fn due_by_model(dataset: Dataset, own: [Ask], rival: [Ask], countable: [Ask]) ->
 
   first = slices.members_of(dataset, choices_for(own))
   second = slices.members_of(dataset, choices_for(rival))
-  tried.filter(within => reversals.is_reversed_within(first, second, within, 3)).map(within => {
+  tried.filter(within => extents.is_reversed_within(first, second, within, 3)).map(within => {
     name = dataset.factors[within.factor]
     if within.cut is some(cut) { Text("{name} range (cut at {cut})") } else { copy name }
   })
@@ -95,7 +95,7 @@ test "any two bookmarks, listed or printed, have one warning for each cut that t
     for own in countable {
       for rival in countable {
         due = due_by_model(dataset, saved[own], saved[rival], countable.flat_map(at => saved[at]))
-        given = entries[own].warnings.filter(warning => warning.reversal.rival == :group(rival))
+        given = entries[own].warnings.filter(warning => warning.rival == rival)
         expect given.map(warning => within_of(warning.sentence)).sorted() == due.sorted()
         range_count += due.count(name => name.contains(" range "))
       }

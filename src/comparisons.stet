@@ -1,10 +1,10 @@
 // Bookmarked slices are listed and printed together, so each invites a comparison with every other.
 // The steps that led to them don't cover that, since they depend on the order of the choices.
 import ./bookmarks { Bookmark }
+import ./extents { Finding, holds_between }
 import ./groups { Division, divide_alike }
 import ./paradox { needs_warning }
 import ./records { Dataset }
-import ./reversals { Reversal, holds_between }
 import ./rows
 import ./slices { Choice, MinSize, slice_of }
 import ./survey { Survey }
@@ -20,13 +20,20 @@ fn name_with_cut(dataset: Dataset, within: Division) -> Text {
   if within.cut is some(cut) { "{name} (cut at {rows.value_name(cut)})" } else { name }
 }
 
-fn sentence(dataset: Dataset, own: [Choice], rival: [Choice], reversal: Reversal) -> Text {
+fn sentence(
+  dataset: Dataset,
+  own: [Choice],
+  rival: [Choice],
+  within: Division,
+  found: Finding,
+) -> Text {
   own_name = rows.bookmark_name(Bookmark.of(dataset, own))
   rival_name = rows.bookmark_name(Bookmark.of(dataset, rival))
-  warnings.sentence(own_name, rival_name, name_with_cut(dataset, reversal.within), reversal)
+  warnings.sentence(own_name, rival_name, name_with_cut(dataset, within), found)
 }
 
-pub data Warning { reversal: Reversal, sentence: Text }
+// `rival` is the other slice's position among the bookmarks.
+pub data Warning { rival: Size, within: Division, finding: Finding, sentence: Text }
 
 // The records bear out the warning's reversal, and its sentence is the one for these two slices.
 spec fn is_about(
@@ -37,9 +44,15 @@ spec fn is_about(
   min_size: Int,
 ) -> Bool {
   opaque
-  holds_between(warning.reversal, slice_of(dataset, own), slice_of(dataset, rival), min_size)
-    and sentence(dataset, own, rival, warning.reversal) returns _
-    and sentence(dataset, own, rival, warning.reversal) == warning.sentence
+  holds_between(
+    warning.finding,
+    slice_of(dataset, own),
+    slice_of(dataset, rival),
+    warning.within,
+    min_size,
+  )
+    and sentence(dataset, own, rival, warning.within, warning.finding) returns _
+    and sentence(dataset, own, rival, warning.within, warning.finding) == warning.sentence
 }
 
 spec fn neither_fixes(own: [Choice], rival: [Choice], factor: Int) -> Bool {
@@ -117,8 +130,7 @@ spec fn has_all(
     if is_due(within, dataset, own, rival, bookmarked, min_size)
         and needs_warning(slice_of(dataset, own), slice_of(dataset, rival), within, min_size) {
       any warning in listed {
-        divide_alike(warning.reversal.within, within)
-          and is_about(warning, dataset, own, rival, min_size)
+        divide_alike(warning.within, within) and is_about(warning, dataset, own, rival, min_size)
       }
     }
   }
@@ -140,8 +152,8 @@ pub spec fn has_all_among(
 
 // The list of bookmarks draws only the first warning, so it's on few records only if they all are.
 pub spec fn has_firm_first(listed: [Warning]) -> Bool {
-  if listed.first() is some(first) and first.reversal.extent.is_thin() {
-    every warning in listed { warning.reversal.extent.is_thin() }
+  if listed.first() is some(first) and first.finding.extent.is_thin() {
+    every warning in listed { warning.finding.extent.is_thin() }
   }
 }
 
@@ -245,7 +257,7 @@ fn compare(
 ) -> Warning? {
   claim identical(survey.dataset, old survey.dataset) and survey.min_size == old survey.min_size
   claim if result is some(warning) {
-    warning.reversal.within == within
+    warning.within == within
       and is_about(warning, survey.dataset.value, own, rival, survey.min_size)
   } else {
     not needs_warning(
@@ -258,16 +270,12 @@ fn compare(
 
   (own_members, rival_members) = (survey.members(own), survey.members(rival))
   (own_side, rival_side) = (survey.side(own, within), survey.side(rival, within))
-  reversal = try reversals.between(
-    own_side.value,
-    own_members.value,
-    rival_side.value,
-    rival_members.value,
-    :group(position),
-    within,
+  finding = try extents.between(
+    own_side.value, own_members.value, rival_side.value, rival_members.value, within,
     survey.min_size,
   )
-  Warning { reversal, sentence: sentence(survey.dataset.value, own, rival, reversal) }
+  words = sentence(survey.dataset.value, own, rival, within, finding)
+  Warning { rival: position, within, finding, sentence: words }
 }
 
 fn against(
@@ -292,8 +300,7 @@ fn against(
       if has_like(divisions[..done], within)
           and needs_warning(slice_of(dataset, own), slice_of(dataset, rival), within, min_size) {
         any warning in found {
-          divide_alike(warning.reversal.within, within)
-            and is_about(warning, dataset, own, rival, min_size)
+          divide_alike(warning.within, within) and is_about(warning, dataset, own, rival, min_size)
         }
       }
     }
@@ -330,7 +337,7 @@ fn against_each(edit survey: Survey, own: [Choice], bookmarked: Bookmarked) -> L
     }
   }
 
-  found.sorted_by(warning => warning.reversal.extent.rank())
+  found.sorted_by(warning => warning.finding.extent.rank())
 }
 
 // Returns each slice's warnings about the others.

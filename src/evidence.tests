@@ -1,8 +1,8 @@
 import random
 import ./bookmarks { Condition }
+import ./extents
 import ./groups { Division }
 import ./records { Dataset, Layout }
-import ./reversals
 import ./samples { Part, row_text, small_min_size, squeezed }
 import ./tally { Tally }
 
@@ -278,7 +278,7 @@ test "any two printed slices have a warning for just the factors within which th
         endings = sections[position + 1].split_text(opening)[1..].map(rest => Text(rest.cut('.').0))
         for within, name in dataset.factors {
           is_due = not (chosen[own] + chosen[rival]).any(choice => choice.factor == within)
-            and reversals.is_reversed_within(
+            and extents.is_reversed_within(
               first,
               second,
               Division { factor: within },

@@ -106,7 +106,7 @@ spec fn are_large_overall(first: Side, second: Side, min_size: Int) -> Bool {
   has_enough(first.total, min_size) and has_enough(second.total, min_size)
 }
 
-pub spec fn sides_need_warning(worse: Side, better: Side, min_size: Int) -> Bool {
+spec fn sides_need_warning(worse: Side, better: Side, min_size: Int) -> Bool {
   sides_reverse(worse, better)
     or sides_reverse_where_known(worse, better)
     or (sides_nearly_reverse_where_known(worse, better, min_size)
@@ -114,7 +114,7 @@ pub spec fn sides_need_warning(worse: Side, better: Side, min_size: Int) -> Bool
 }
 
 // `has_extent`, for records that have been counted.
-pub spec fn sides_have_extent(worse: Side, better: Side, extent: Extent, min_size: Int) -> Bool {
+spec fn sides_have_extent(worse: Side, better: Side, extent: Extent, min_size: Int) -> Bool {
   has_large = any value: Text { is_worse_where_large(better, worse, value, min_size) }
   has_large_known = any value: Text {
     value != missing and is_worse_where_large(better, worse, value, min_size)
@@ -127,6 +127,16 @@ pub spec fn sides_have_extent(worse: Side, better: Side, extent: Extent, min_siz
     :where_large_known => sides_nearly_reverse_where_known(worse, better, min_size)
     :everywhere_thin => sides_reverse(worse, better) and not has_large
     :where_known_thin => sides_reverse_where_known(worse, better) and not has_large_known
+  }
+}
+
+spec fn sides_show(found: Finding?, own: Side, rival: Side, min_size: Int) -> Bool {
+  opaque
+  match found {
+    some(shown) if shown.looks_worse => sides_have_extent(own, rival, shown.extent, min_size)
+    some(shown) => sides_have_extent(rival, own, shown.extent, min_size)
+    none =>
+      not sides_need_warning(own, rival, min_size) and not sides_need_warning(rival, own, min_size)
   }
 }
 
@@ -262,7 +272,7 @@ proof fn counts_show_near_reversal(
   counts_compare(worse, worse_records, better, better_records, within, min_size)
 }
 
-pub proof fn counts_show_extent(
+proof fn counts_show_extent(
   worse: Side,
   worse_records: [Frozen<Record>],
   better: Side,
@@ -288,7 +298,7 @@ pub proof fn counts_show_extent(
   counts_show_near_reversal(worse, worse_records, better, better_records, within, min_size)
 }
 
-pub proof fn counts_show_reversal(
+proof fn counts_show_reversal(
   own: Side,
   own_records: [Frozen<Record>],
   rival: Side,
@@ -313,4 +323,31 @@ pub proof fn counts_show_reversal(
 
   counts_show_near_reversal(own, own_records, rival, rival_records, within, min_size)
   counts_show_near_reversal(rival, rival_records, own, own_records, within, min_size)
+}
+
+// What `compare` says of two sides is true of the records that they count.
+pub proof fn counts_bear_out(
+  found: Finding?,
+  own: Side,
+  own_records: [Frozen<Record>],
+  rival: Side,
+  rival_records: [Frozen<Record>],
+  within: Division,
+  min_size: Int,
+) {
+  require describes(own, own_records, within), describes_beside(rival, rival_records, within, own)
+  require sides_show(found, own, rival, min_size)
+  claim if needs_warning(own_records, rival_records, within, min_size) { found is not none }
+  claim if found is some(shown) {
+    holds_between(shown, own_records, rival_records, within, min_size)
+  }
+
+  counts_show_reversal(own, own_records, rival, rival_records, within, min_size)
+  if found is some(shown) {
+    if shown.looks_worse {
+      counts_show_extent(own, own_records, rival, rival_records, within, shown.extent, min_size)
+    } else {
+      counts_show_extent(rival, rival_records, own, own_records, within, shown.extent, min_size)
+    }
+  }
 }

@@ -28,8 +28,11 @@ pub fn Extent.rank(self) -> Int {
   Int(self)
 }
 
+// How a comparison reverses. `looks_worse` says that its first side has the higher rate overall.
+pub data Finding { looks_worse: Bool, extent: Extent }
+
 // What each extent says about the records on the two sides.
-pub spec fn has_extent(
+spec fn has_extent(
   worse: [Frozen<Record>],
   better: [Frozen<Record>],
   within: Division,
@@ -49,6 +52,20 @@ pub spec fn has_extent(
     :where_large_known => paradox.nearly_reverses_where_known(worse, better, within, min_size)
     :everywhere_thin => paradox.reverses(worse, better, within) and not has_large
     :where_known_thin => paradox.reverses_where_known(worse, better, within) and not has_large_known
+  }
+}
+
+pub spec fn holds_between(
+  found: Finding,
+  own: [Frozen<Record>],
+  rival: [Frozen<Record>],
+  within: Division,
+  min_size: Int,
+) -> Bool {
+  if found.looks_worse {
+    has_extent(own, rival, within, found.extent, min_size)
+  } else {
+    has_extent(rival, own, within, found.extent, min_size)
   }
 }
 
@@ -129,7 +146,7 @@ fn Subgroups.with_missing(self, worse: Side, better: Side, min_size: Int) -> Sub
 }
 
 // The first rule that fits gives the extent.
-pub fn extent_of(worse: Side, better: Side, min_size: Int) -> Extent? {
+fn extent_of(worse: Side, better: Side, min_size: Int) -> Extent? {
   proved require is_worse(worse.total, better.total)
   claim if sides_need_warning(worse, better, min_size) { result is not none }
   claim if result is some(extent) { sides_have_extent(worse, better, extent, min_size) }
@@ -150,4 +167,52 @@ pub fn extent_of(worse: Side, better: Side, min_size: Int) -> Extent? {
   } else {
     none
   }
+}
+
+// Returns none if the comparison doesn't reverse. A tie has no direction to reverse.
+pub fn compare(own: Side, theirs: Side, min_size: Int) -> Finding? {
+  claim sides_show(result, own, theirs, min_size)
+
+  if own.total.is_worse_than(theirs.total) {
+    Finding { looks_worse: true, extent: try extent_of(own, theirs, min_size) }
+  } else if theirs.total.is_worse_than(own.total) {
+    Finding { looks_worse: false, extent: try extent_of(theirs, own, min_size) }
+  } else {
+    none
+  }
+}
+
+// The same, with claims about the records that were counted. Only the claims need those.
+pub fn between(
+  own: Side,
+  own_records: [Frozen<Record>],
+  theirs: Side,
+  their_records: [Frozen<Record>],
+  within: Division,
+  min_size: Int,
+) -> Finding? {
+  proved require describes(own, own_records, within) and describes(theirs, their_records, within)
+  claim if needs_warning(own_records, their_records, within, min_size) { result is not none }
+  claim if result is some(found) {
+    holds_between(found, own_records, their_records, within, min_size)
+  }
+
+  found = compare(own, theirs, min_size)
+  proof counts_bear_out(found, own, own_records, theirs, their_records, within, min_size)
+  found
+}
+
+// Whether the comparison of any two sets of records deserves a warning, on account of one factor.
+pub fn is_reversed_within(
+  own: [Frozen<Record>],
+  rival: [Frozen<Record>],
+  within: Division,
+  min_size: Int,
+) -> Bool {
+  claim if needs_warning(own, rival, within, min_size) { result }
+  claim if result {
+    any found: Finding { holds_between(found, own, rival, within, min_size) }
+  }
+
+  between(Side.of(own, within), own, Side.of(rival, within), rival, within, min_size) is not none
 }

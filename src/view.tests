@@ -4,10 +4,10 @@ import random
 import system { FakeDisk }
 import ./app { Source }
 import ./bookmarks { Condition }
+import ./extents
 import ./groups { Division }
 import ./order { Bound }
 import ./records { Dataset, Layout }
-import ./reversals
 import ./samples { Part, repeated, row_text, small_min_size }
 import ./sides { Side }
 import ./slices { Analysis, Choice, MinSize }
@@ -342,8 +342,8 @@ fn Place.lines_against(self, others: [Place]) -> List<Text> {
       if (@choices + other.choices).any(choice => choice.factor == factor) { continue }
       within = Division { factor }
       (own_side, their_side) = (Side.of(own, within), Side.of(theirs, within))
-      reversal = reversals.between(own_side, own, their_side, theirs, :rest, within, small_min_size)
-        else continue
+      reversal =
+        extents.between(own_side, own, their_side, theirs, within, small_min_size) else continue
       found.push(
         (
           Int(reversal.extent),

@@ -1,4 +1,5 @@
 // Puts a reversal into words, and lists the counts that show it.
+import ./extents { Finding }
 import ./groups { Division }
 import ./paradox { needs_warning }
 import ./records { Dataset, Record }
@@ -121,24 +122,28 @@ pub fn Warning.sentence(self, dataset: Dataset, breakdown: Breakdown) -> Text {
     Text("the rest")
   }
 
-  claim result
-    == sentence(own_name, rival_name, rows.division_name(dataset, @reversal.within), @reversal)
+  claim result == sentence(
+    own_name,
+    rival_name,
+    rows.division_name(dataset, @reversal.within),
+    @reversal.finding(),
+  )
 
   (own, rival) = @names(breakdown)
-  sentence(own, rival, rows.division_name(dataset, @reversal.within), @reversal)
+  sentence(own, rival, rows.division_name(dataset, @reversal.within), @reversal.finding())
 }
 
-pub fn sentence(own_name: Str, rival_name: Str, within_name: Str, reversal: Reversal) -> Text {
+pub fn sentence(own_name: Str, rival_name: Str, within_name: Str, found: Finding) -> Text {
   // It names the two sides and the other factor, and points the way that the reversal does.
   claim result.starts_with(
-    if reversal.looks_worse {
+    if found.looks_worse {
       "! {own_name} looks worse than {rival_name}, but "
     } else {
       "! {own_name} looks better than {rival_name}, but "
     }
   )
 
-  claim result.ends_with(match (reversal.extent, reversal.looks_worse) {
+  claim result.ends_with(match (found.extent, found.looks_worse) {
     (:everywhere, true) => "but is better within every {within_name} they share."
     (:everywhere, false) => "but is worse within every {within_name} they share."
     (:everywhere_thin, true) =>
@@ -156,16 +161,16 @@ pub fn sentence(own_name: Str, rival_name: Str, within_name: Str, reversal: Reve
       "but isn't within any known {within_name} where both have enough records."
   })
 
-  (overall, inside) = if reversal.looks_worse { ("worse", "better") } else { ("better", "worse") }
+  (overall, inside) = if found.looks_worse { ("worse", "better") } else { ("better", "worse") }
 
-  ending = match reversal.extent {
+  ending = match found.extent {
     :everywhere | :everywhere_thin => "is {inside} within every {within_name} they share"
     :where_known | :where_known_thin => "is {inside} within every known {within_name} they share"
     :where_large => "isn't within any {within_name} where both have enough records"
     :where_large_known => "isn't within any known {within_name} where both have enough records"
   }
 
-  "! {own_name} looks {overall} than {rival_name}, but {ending}{caveat(reversal.extent.is_thin())}."
+  "! {own_name} looks {overall} than {rival_name}, but {ending}{caveat(found.extent.is_thin())}."
 }
 
 // Both sides overall, and then in each subgroup where they can be compared. Their other records are
@@ -226,7 +231,7 @@ fn Section.of(
     if needs_warning(own, rival, other, min_size) { result.is_warned }
   }
 
-  is_warned = others.any(other => reversals.is_reversed_within(own, rival, other, min_size))
+  is_warned = others.any(other => extents.is_reversed_within(own, rival, other, min_size))
   Section { place, own: Tally.of(own), rival: Tally.of(rival), is_warned }
 }
 
