@@ -99,6 +99,18 @@ fn Subgroups.has_one_stray_at_most(self) -> Bool { @held <= 1 and @large_held ==
 
 fn Subgroups.nearly_all_reverse(self) -> Bool { @large_reversed >= 2 and @has_one_stray_at_most() }
 
+// A quick test for whether the comparison could reverse in two large subgroups.
+fn has_room_for_two_large(worse: Side, better: Side, min_size: Int) -> Bool {
+  claim if sides_nearly_reverse_where_known(worse, better, min_size)
+      and are_large_overall(worse, better, min_size) {
+    result
+  }
+
+  is_large(worse.total, min_size)
+    and is_large(better.total, min_size)
+    and better.parts.count((_, tally) => is_large(tally, min_size)) >= 2
+}
+
 // Counts every subgroup but the missing one. Most pairs don't reverse, so to keep a factor with
 // thousands of values quick, it returns none as soon as no extent could fit.
 fn known_subgroups(worse: Side, better: Side, min_size: Int) -> Subgroups? {
@@ -108,7 +120,7 @@ fn known_subgroups(worse: Side, better: Side, min_size: Int) -> Subgroups? {
     not sides_need_warning(worse, better, min_size)
   }
 
-  are_large = is_large(worse.total, min_size) and is_large(better.total, min_size)
+  may_stray = has_room_for_two_large(worse, better, min_size)
   var known = Subgroups {}
   for value, tally in worse.parts {
     invariant counts_seen(
@@ -121,7 +133,7 @@ fn known_subgroups(worse: Side, better: Side, min_size: Int) -> Subgroups? {
 
     if value == missing { continue }
     known.add(tally, better.part(value), min_size)
-    if not known.all_reverse() and not (are_large and known.has_one_stray_at_most()) { return none }
+    if not known.all_reverse() and not (may_stray and known.has_one_stray_at_most()) { return none }
   }
 
   known
