@@ -160,15 +160,6 @@ pub fn App.use_bookmarks(edit self, saved: [Bookmark]) {
   if @page is :bookmarks(_, _) and @bookmarks != before { @open_bookmarks() }
 }
 
-// The slice as its bookmark has it, if that spells an ordered factor's values another way.
-pub fn App.as_saved(self, take slice: Bookmark) -> Bookmark {
-  saved = @bookmarks.first_where(other => other.is_same_slice(@trail.dataset.value, slice))
-    else return slice
-  is_spelled_alike =
-    saved.conditions.all(own => slice.conditions.any(other => other.value == own.value))
-  if is_spelled_alike { slice } else { saved }
-}
-
 pub fn App.is_bookmarked(self, choices: [Choice]) -> Bool {
   bookmarks.has(@bookmarks, @trail.dataset.value, Bookmark.of(@trail.dataset.value, choices))
 }

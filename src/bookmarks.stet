@@ -70,25 +70,22 @@ pub spec fn only_sets(
       == was.filter(bookmark => not name_one_slice(dataset, bookmark, slice))
 }
 
-// A column's name matches whatever its case, as it does when the bookmark is followed.
-fn Bookmark.has(self, dataset: Dataset, condition: Condition) -> Bool {
-  claim result == any own in @conditions { ask_the_same(dataset, own, condition) }
+fn Condition.is_same(self, dataset: Dataset, other: Condition) -> Bool {
+  claim result == ask_the_same(dataset, self, other)
 
-  @conditions.any(
-    own => own.bound == condition.bound
-      and (own.value == condition.value
-        or (order.is_same_reading(own.value, condition.value)
-          and (own.bound is not none or dataset.is_ordered(own.column))))
-      and records.same_name(own.column, condition.column)
-  )
+  @bound == other.bound
+    and (@value == other.value
+      or (order.is_same_reading(@value, other.value)
+        and (@bound is not none or dataset.is_ordered(@column))))
+    and records.same_name(@column, other.column)
 }
 
 // The same slice can be reached by choosing its values in any order.
 pub fn Bookmark.is_same_slice(self, dataset: Dataset, other: Bookmark) -> Bool {
   claim result == name_one_slice(dataset, self, other)
 
-  @conditions.all(condition => other.has(dataset, condition))
-    and other.conditions.all(condition => @has(dataset, condition))
+  @conditions.all(own => other.conditions.any(theirs => theirs.is_same(dataset, own)))
+    and other.conditions.all(theirs => @conditions.any(own => own.is_same(dataset, theirs)))
 }
 
 pub fn has(bookmarks: [Bookmark], dataset: Dataset, slice: Bookmark) -> Bool {

@@ -3,6 +3,7 @@
 import ./bookmarks { Bookmark }
 import ./extents { Finding, holds_between }
 import ./groups { Division, divide_alike }
+import ./order
 import ./paradox { needs_warning }
 import ./records { Dataset }
 import ./rows
@@ -61,9 +62,25 @@ spec fn neither_fixes(own: [Choice], rival: [Choice], factor: Int) -> Bool {
 }
 
 // A bound that no record has may be spelled another way in each bookmark.
+fn is_same_cut(first: Division, second: Division) -> Bool {
+  claim result
+    == (divide_alike(first, second) and (first == second or are_of_one_kind(first, second)))
+
+  (some(cut), some(other)) = (first.cut, second.cut) else return first == second
+  first.factor == second.factor and (cut == other or order.is_same_reading(cut, other))
+}
+
+// Any two cuts in one factor are, since it can only be cut at a value of its own kind.
+spec fn are_of_one_kind(first: Division, second: Division) -> Bool {
+  first.cut is some(cut)
+    and second.cut is some(other)
+    and order.kind_of(cut) is some(kind)
+    and order.kind_of(other) == kind
+}
+
 fn is_among(choice: Choice, others: [Choice]) -> Bool {
   others.any(other => {
-    other.group_value() == choice.group_value() and other.division().is_like(choice.division())
+    other.group_value() == choice.group_value() and is_same_cut(other.division(), choice.division())
   })
 }
 
@@ -168,7 +185,7 @@ fn add_once(edit divisions: List<Division>, more: [Division]) {
   }
 
   for division in more {
-    if not divisions.any(other => other.is_like(division)) { divisions.push(division) }
+    if not divisions.any(other => is_same_cut(other, division)) { divisions.push(division) }
   }
 }
 

@@ -13,13 +13,6 @@ pub spec fn divide_alike(first: Division, second: Division) -> Bool {
   first.factor == second.factor and order.is_equal(cut, other)
 }
 
-pub fn Division.is_like(self, other: Division) -> Bool {
-  claim result == divide_alike(self, other)
-
-  @factor == other.factor
-    and @cut.map(cut => order.Point.of(cut)) == other.cut.map(cut => order.Point.of(cut))
-}
-
 pub data Group { value: Text, records: Records, tally: Tally }
 
 pub spec fn has_value(record: Record, division: Division, value: Str) -> Bool {

@@ -1,4 +1,9 @@
 // The values that an ordered factor may have, and which of two is the lower.
+//
+// A number or a date has many spellings, and there are two ways to tell whether two are one value.
+// The records keep one spelling of each, so theirs are compared with `==`, and `Scale.spelling`
+// gives it to text from elsewhere. Texts that needn't be in the records, as bookmarks, cuts and
+// --missing words needn't, are compared with `is_same_reading`.
 import time
 
 pub type Kind = number | date

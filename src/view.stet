@@ -118,7 +118,7 @@ fn browser_keys(edit app: App) {
   }
 
   if ui.is_pressed(:char('b'), help: "bookmark") {
-    slice = app.as_saved(app.selected_slice())
+    slice = app.selected_slice()
     set_bookmark(edit app, slice, not bookmarks.has(app.bookmarks, app.trail.dataset.value, slice))
   }
 
@@ -186,8 +186,18 @@ fn reload_bookmarks(edit app: App) -> Bool {
   true
 }
 
+// What a notice calls a slice. If its bookmark spells a value another way, it's that one's name.
+fn name_in_notice(app: App, slice: Bookmark) -> Text {
+  saved = app.bookmarks.first_where(other => other.is_same_slice(app.trail.dataset.value, slice))
+    else slice
+  is_spelled_alike =
+    saved.conditions.all(own => slice.conditions.any(other => other.value == own.value))
+  rows.bookmark_name(if is_spelled_alike { slice } else { saved })
+}
+
 // A bookmark only appears once it has been saved.
 fn set_bookmark(edit app: App, slice: Bookmark, is_wanted: Bool) {
+  name = name_in_notice(app, slice)
   dataset = app.trail.dataset.value
   saved = storage.set_bookmark(app.source.file_name, dataset, slice, is_wanted) catch e {
     app.notice = "Couldn't save the bookmarks: {e}"
@@ -196,7 +206,7 @@ fn set_bookmark(edit app: App, slice: Bookmark, is_wanted: Bool) {
 
   app.use_bookmarks(saved)
   action = if is_wanted { "Bookmarked" } else { "Removed the bookmark for" }
-  app.notice = "{action} {rows.bookmark_name(slice)}."
+  app.notice = "{action} {name}."
 }
 
 // Returns what to tell the user.
