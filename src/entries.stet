@@ -1,7 +1,9 @@
 // What the records say about each bookmark. The list and the evidence are both made from this.
+import printf
 import ./bookmarks { Bookmark }
 import ./comparisons
-import ./records { Dataset }
+import ./records { Dataset, Layout }
+import ./rows
 import ./slices { Choice, MinSize }
 import ./survey { Survey, is_looked_up }
 
@@ -48,4 +50,40 @@ pub fn entries_of(edit survey: Survey, saved: [Bookmark]) -> List<Entry> {
 
   prove identical(entries.map(entry => entry.choices), bookmarked)
   entries
+}
+
+// Says why a bookmark's slice can't be counted, if that's down to the options and not the records.
+pub fn why_uncounted(bookmark: Bookmark, layout: Layout, dataset: Dataset) -> Text? {
+  var reasons = List<Text>()
+  if why_hidden(bookmark, layout) is some(reason) { reasons.push(reason) }
+
+  // The option would be refused for a column that the file doesn't have.
+  columns = dataset.factors + layout.ignored_columns
+  for condition in bookmark.conditions {
+    if condition.bound is not none
+        and columns.any(column => records.same_name(column, condition.column))
+        and not layout.orders(condition.column) {
+      reasons.push_unique("it needs --ordered {printf.replace_control_chars(condition.column)}")
+    }
+  }
+
+  if reasons.is_empty() { none } else { reasons.join(", and ") }
+}
+
+fn why_hidden(bookmark: Bookmark, layout: Layout) -> Text? {
+  for condition in bookmark.conditions {
+    column = printf.replace_control_chars(condition.column)
+    if records.same_name(condition.column, layout.result_column) {
+      return "{column} is read as the result"
+    }
+
+    if layout.ignores(condition.column) { return "{column} is left out" }
+
+    is_blank = layout.is_missing(condition.value, layout.orders(condition.column))
+    if condition.bound is none and condition.value != records.missing and is_blank {
+      return "{rows.value_name(condition.value)} is read as blank"
+    }
+  }
+
+  none
 }

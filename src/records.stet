@@ -133,17 +133,22 @@ spec fn means(layout: Layout, cell: Str, outcome: Outcome) -> Bool {
   }
 }
 
-pub fn Layout.is_missing(self, cell: Str) -> Bool {
-  claim result == is_blank_to(self, cell)
+// A blank or one of the user's words is missing. In an ordered column, so is any spelling of one.
+pub fn Layout.is_missing(self, cell: Str, is_in_ordered: Bool) -> Bool {
+  claim result == (is_blank_to(self, cell) or (is_in_ordered and is_blank_reading_to(self, cell)))
 
-  cell.is_empty() or @missing_words.any(word => same_name(word, cell))
+  cell.is_empty()
+    or @missing_words.any(
+      word => same_name(word, cell) or (is_in_ordered and is_reading_of(word, cell))
+    )
 }
 
-// For the cells of an ordered column.
-pub fn Layout.is_missing_reading(self, cell: Str) -> Bool {
-  claim result == is_blank_reading_to(self, cell)
+pub fn Layout.ignores(self, column: Str) -> Bool {
+  @ignored_columns.any(name => same_name(name, column))
+}
 
-  @missing_words.any(word => is_reading_of(word, cell))
+pub fn Layout.orders(self, column: Str) -> Bool {
+  @ordered_columns.any(name => same_name(name, column))
 }
 
 // Returns none for a word that it doesn't know, since a guess would change the counts.
@@ -152,7 +157,7 @@ fn Layout.outcome(self, cell: Str) -> Outcome? {
 
   if @pass_words.any(word => same_name(word, cell)) { return :pass }
   if @reject_words.any(word => same_name(word, cell)) { return :reject }
-  if @is_missing(cell) { return :no_result }
+  if @is_missing(cell, is_in_ordered: false) { return :no_result }
 
   key = try key_of(cell)
   if pass_words.has(key) { :pass } else if reject_words.has(key) { :reject } else { none }
@@ -211,9 +216,9 @@ fn Layout.columns(self, header: [Text]) -> Columns {
     if not names.any(name => same_name(name, ignored)) { fail Problem.no_column_to_ignore(ignored) }
   }
 
-  factors = List.filled_by(names.size, column => Size(column)).filter(column => {
-    column != outcome and not @ignored_columns.any(ignored => same_name(ignored, names[column]))
-  })
+  factors = List
+    .filled_by(names.size, column => Size(column))
+    .filter(column => { column != outcome and not @ignores(names[column]) })
 
   Columns { names, outcome, factors }
 }
@@ -241,9 +246,7 @@ fn Layout.scales(self, columns: Columns) -> Map<Size, Scale> {
   }
 
   for factor, column in columns.factors {
-    if @ordered_columns.any(ordered => same_name(ordered, columns.names[column])) {
-      scales[factor] = Scale.new()
-    }
+    if @orders(columns.names[column]) { scales[factor] = Scale.new() }
   }
 
   scales
@@ -301,30 +304,25 @@ fn Layout.record(
 
   outcome =
     @outcome(cells[columns.outcome]) else fail Problem.unknown_result(line, cells[columns.outcome])
-  var values: List<Text> = columns.factors.map(column => {
-    if @is_missing(cells[column]) { copy missing } else { copy cells[column] }
-  })
-
-  for factor, edit scale in scales {
-    invariant values.size == columns.factors.size and every at, column in columns.factors {
-      cells.get(column) is some(cell)
-        and is_value_of(
-          values[at],
-          cell,
-          is_ordered(column, columns, self) and not _rest.has(at),
-          self,
-        )
+  var values = List<Text>()
+  values.reserve(columns.factors.size)
+  for factor, column in columns.factors {
+    invariant are_scales_of(scales, columns, self)
+    invariant values.size == factor and every at, value in values {
+      cells.get(columns.factors[at]) is some(done)
+        and is_value_of(value, done, is_ordered(columns.factors[at], columns, self), self)
     }
 
-    if values[factor] == missing { continue }
-    column = columns.factors[factor]
-    if @is_missing_reading(cells[column]) {
-      values[factor] = missing
-      continue
+    cell = cells[column]
+    if @is_missing(cell, is_in_ordered: scales.has(factor)) {
+      values.push(missing)
+    } else if edit scales.get(factor) is some(scale) {
+      spelling = scale.add(cell)
+        else fail Problem.unordered_cell(line, columns.names[column], cell, scale.kind)
+      values.push(spelling)
+    } else {
+      values.push(cell)
     }
-
-    values[factor] = scale.add(cells[column])
-      else fail Problem.unordered_cell(line, columns.names[column], cells[column], scale.kind)
   }
 
   Record { values, outcome }

@@ -4,7 +4,7 @@ import unicode
 import ./bookmarks { Bookmark }
 import ./groups { Division, has_enough }
 import ./order { Bound }
-import ./records { Dataset, Layout }
+import ./records { Dataset }
 import ./slices { Breakdown, Choice, is_reversed }
 import ./survey { Outline }
 import ./tally { Tally, is_worse }
@@ -108,46 +108,6 @@ pub fn bookmark_name(bookmark: Bookmark) -> Text {
   bookmark.conditions
     .map(condition => condition_name(condition.column, condition.bound, condition.value))
     .join(" and ")
-}
-
-// Says why a bookmark's slice can't be counted, if that's down to the options and not the records.
-pub fn why_uncounted(bookmark: Bookmark, layout: Layout, dataset: Dataset) -> Text? {
-  var reasons = List<Text>()
-  if why_hidden(bookmark, layout) is some(reason) { reasons.push(reason) }
-
-  // The option would be refused for a column that the file doesn't have.
-  columns = dataset.factors + layout.ignored_columns
-  for condition in bookmark.conditions {
-    if condition.bound is not none
-        and columns.any(column => records.same_name(column, condition.column))
-        and not layout.ordered_columns.any(column => records.same_name(column, condition.column)) {
-      reasons.push_unique("it needs --ordered {printf.replace_control_chars(condition.column)}")
-    }
-  }
-
-  if reasons.is_empty() { none } else { reasons.join(", and ") }
-}
-
-fn why_hidden(bookmark: Bookmark, layout: Layout) -> Text? {
-  for condition in bookmark.conditions {
-    column = printf.replace_control_chars(condition.column)
-    if records.same_name(condition.column, layout.result_column) {
-      return "{column} is read as the result"
-    }
-
-    if layout.ignored_columns.any(ignored => records.same_name(ignored, condition.column)) {
-      return "{column} is left out"
-    }
-
-    is_ordered = layout.ordered_columns.any(ordered => records.same_name(ordered, condition.column))
-    is_blank = layout.is_missing(condition.value)
-      or (is_ordered and layout.is_missing_reading(condition.value))
-    if condition.bound is none and condition.value != records.missing and is_blank {
-      return "{value_name(condition.value)} is read as blank"
-    }
-  }
-
-  none
 }
 
 // A bookmark's slice by its whole name. It's marked if any step on the way to it is, or if it

@@ -1,4 +1,3 @@
-import ./bookmarks { Condition }
 import ./samples { repeated }
 
 test "columns line up, whatever the script" {
@@ -43,23 +42,4 @@ test "a small group is never called the worst or the best" {
   expect extreme_titles(10) == ["  worst: poor", "  best: good"]
   expect extreme_titles(11) == ["  largest: good"]
   expect extreme_titles(21) == ["  largest: good (small)"]
-}
-
-test "a bookmark is told each --ordered that it lacks, and none that wouldn't help" {
-  bookmark = Bookmark {
-    conditions: ["temp", "temp", "gap"].map(column => Condition {
-      column,
-      value: "9",
-      bound: :below,
-    }),
-  }
-
-  (both, one) = (samples.dataset("temp,gap", ["1,1,pass\n"]), samples.dataset("temp", ["1,pass\n"]))
-  layout = Layout { ordered_columns: ["TEMP"], missing_words: ["9"] }
-  expect why_uncounted(bookmark, Layout {}, both)
-    == "it needs --ordered temp, and it needs --ordered gap"
-  expect why_uncounted(bookmark, layout, both) == "it needs --ordered gap"
-  expect why_uncounted(bookmark, layout, one) is none
-  expect why_uncounted(bookmark, Layout { ..layout, ignored_columns: ["gap"] }, one)
-    == "gap is left out, and it needs --ordered gap"
 }

@@ -6,7 +6,7 @@ import ./app { App }
 import ./bookmarks { Bookmark }
 import ./chart { Chart }
 import ./cuts { Refusal }
-import ./entries { Entry }
+import ./entries { Entry, why_uncounted }
 import ./evidence
 import ./records { Dataset }
 import ./rows { Row }
@@ -416,7 +416,7 @@ fn bookmark_list(edit app: App, entries: [Entry], outlines: [Outline?], width: I
       chart.show(row)
     } else {
       dataset = app.trail.dataset.value
-      absence: Text = match rows.why_uncounted(entry.bookmark, app.source.layout, dataset) {
+      absence: Text = match why_uncounted(entry.bookmark, app.source.layout, dataset) {
         some(reason) => "can't be counted, since {reason}"
         none => "not in these records"
       }
