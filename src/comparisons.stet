@@ -33,12 +33,12 @@ fn sentence(
   warnings.sentence(own_name, rival_name, name_with_cut(dataset, within), found)
 }
 
-// `rival` is the other slice's position among the bookmarks.
-pub data Warning { rival: Size, within: Division, finding: Finding, sentence: Text }
+// One bookmark reverses against another. `rival` is that one's position among the bookmarks.
+pub data BookmarkWarning { rival: Size, within: Division, finding: Finding, sentence: Text }
 
 // The records bear out the warning's reversal, and its sentence is the one for these two slices.
 spec fn is_about(
-  warning: Warning,
+  warning: BookmarkWarning,
   dataset: Dataset,
   own: [Choice],
   rival: [Choice],
@@ -111,7 +111,7 @@ spec fn is_common_cut(
   min_size: MinSize,
 ) -> Bool {
   in_common(own, rival) returns _
-    and slices.is_usual(within, dataset, in_common(own, rival), min_size)
+    and slices.is_program_division(within, dataset, in_common(own, rival), min_size)
 }
 
 // The two slices have to be compared within this division.
@@ -136,7 +136,7 @@ spec fn is_due(
 
 // There's a warning for each division that's due, if the two slices reverse within it.
 spec fn has_all(
-  listed: [Warning],
+  listed: [BookmarkWarning],
   dataset: Dataset,
   own: [Choice],
   rival: [Choice],
@@ -155,7 +155,7 @@ spec fn has_all(
 
 // The same against each of the bookmarked slices.
 pub spec fn has_all_among(
-  listed: [Warning],
+  listed: [BookmarkWarning],
   dataset: Dataset,
   own: [Choice],
   bookmarked: [List<Choice>?],
@@ -168,7 +168,7 @@ pub spec fn has_all_among(
 }
 
 // The list of bookmarks draws only the first warning, so it's on few records only if they all are.
-pub spec fn has_firm_first(listed: [Warning]) -> Bool {
+pub spec fn has_firm_first(listed: [BookmarkWarning]) -> Bool {
   if listed.first() is some(first) and first.finding.extent.is_thin() {
     every warning in listed { warning.finding.extent.is_thin() }
   }
@@ -223,14 +223,14 @@ fn divisions_between(
 
   var found = List<Division>()
   for factor in 0..survey.dataset.factors.size {
-    found += divisions_of(edit survey, factor, own, rival, bookmarked)
+    found += divisions_in_factor(edit survey, factor, own, rival, bookmarked)
   }
 
   found
 }
 
 // The factor's single values, and then its cuts.
-fn divisions_of(
+fn divisions_in_factor(
   edit survey: Survey,
   factor: Size,
   own: [Choice],
@@ -271,7 +271,7 @@ fn compare(
   rival: [Choice],
   position: Size,
   within: Division,
-) -> Warning? {
+) -> BookmarkWarning? {
   claim identical(survey.dataset, old survey.dataset) and survey.min_size == old survey.min_size
   claim if result is some(warning) {
     warning.within == within
@@ -292,7 +292,7 @@ fn compare(
     survey.min_size,
   )
   words = sentence(survey.dataset.value, own, rival, within, finding)
-  Warning { rival: position, within, finding, sentence: words }
+  BookmarkWarning { rival: position, within, finding, sentence: words }
 }
 
 fn against(
@@ -301,7 +301,7 @@ fn against(
   rival: [Choice],
   position: Size,
   bookmarked: Bookmarked,
-) -> List<Warning> {
+) -> List<BookmarkWarning> {
   claim identical(survey.dataset, old survey.dataset) and survey.min_size == old survey.min_size
   claim has_all(result, survey.dataset.value, own, rival, bookmarked.slices, survey.min_size)
 
@@ -311,7 +311,7 @@ fn against(
   spec dataset = survey.dataset.value
   spec min_size = survey.min_size
   divisions = divisions_between(edit survey, own, rival, bookmarked)
-  var found = List<Warning>()
+  var found = List<BookmarkWarning>()
   for done, division in divisions {
     invariant every within: Division {
       if has_like(divisions[..done], within)
@@ -336,12 +336,16 @@ fn against(
 
 // One slice's warnings about the bookmarked ones, with those that rest on few records last. A
 // bookmark that can't be counted is none, and is passed over.
-fn against_each(edit survey: Survey, own: [Choice], bookmarked: Bookmarked) -> List<Warning> {
+fn against_each(
+  edit survey: Survey,
+  own: [Choice],
+  bookmarked: Bookmarked,
+) -> List<BookmarkWarning> {
   claim identical(survey.dataset, old survey.dataset) and survey.min_size == old survey.min_size
   claim has_firm_first(result)
   claim has_all_among(result, survey.dataset.value, own, bookmarked.slices, survey.min_size)
 
-  var found = List<Warning>()
+  var found = List<BookmarkWarning>()
   for position, other in bookmarked.slices {
     invariant every earlier in bookmarked.slices[..position] {
       if earlier is some(rival) {
@@ -358,7 +362,7 @@ fn against_each(edit survey: Survey, own: [Choice], bookmarked: Bookmarked) -> L
 }
 
 // Returns each slice's warnings about the others.
-pub fn find(edit survey: Survey, bookmarked: [List<Choice>?]) -> List<List<Warning>> {
+pub fn find(edit survey: Survey, bookmarked: [List<Choice>?]) -> List<List<BookmarkWarning>> {
   claim identical(survey.dataset, old survey.dataset) and survey.min_size == old survey.min_size
   claim every listed in result { has_firm_first(listed) }
   claim result.size == bookmarked.size and every at, slice in bookmarked {
@@ -368,7 +372,7 @@ pub fn find(edit survey: Survey, bookmarked: [List<Choice>?]) -> List<List<Warni
   }
 
   rivals = Bookmarked.of(bookmarked)
-  var found = List<List<Warning>>()
+  var found = List<List<BookmarkWarning>>()
   for slice in bookmarked {
     found.push(if slice is some(own) { against_each(edit survey, own, rivals) } else { [] })
   }

@@ -9,7 +9,11 @@ import ./survey { Survey, is_looked_up }
 
 // `choices` is the bookmark's slice, or none if that can't be counted. The warnings are about how
 // it compares with the other bookmarks.
-pub data Entry { bookmark: Bookmark, choices: List<Choice>?, warnings: List<comparisons.Warning> }
+pub data Entry {
+  bookmark: Bookmark,
+  choices: List<Choice>?,
+  warnings: List<comparisons.BookmarkWarning>,
+}
 
 // There's an entry for each bookmark, with its slice and every warning that's due.
 pub spec fn are_entries(

@@ -67,7 +67,7 @@ spec fn warns_of_slice(text: Str, way: Trail) -> Bool {
     }
 }
 
-spec fn warns_of_bookmarks(text: Str, listed: [comparisons.Warning]) -> Bool {
+spec fn warns_of_bookmarks(text: Str, listed: [comparisons.BookmarkWarning]) -> Bool {
   every warning in listed { has_warning(text, warning.sentence) }
 }
 
@@ -205,7 +205,7 @@ fn Report.introduce(edit self, source: Source, min_size: Int) {
   )
 }
 
-fn Report.slice(edit self, way: Trail, against_others: [comparisons.Warning]) {
+fn Report.slice(edit self, way: Trail, against_others: [comparisons.BookmarkWarning]) {
   claim warns_of_slice(@text, way) and warns_of_bookmarks(@text, against_others)
 
   // The last of these rows has the slice's own figures.

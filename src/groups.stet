@@ -52,7 +52,7 @@ pub spec fn is_exact(group: Group, records: [Frozen<Record>], division: Division
 
 // No two groups have one value, none is empty, each counts just its own records, and every record
 // has a group.
-pub spec fn divide(groups: [Group], records: [Frozen<Record>], division: Division) -> Bool {
+pub spec fn is_partition(groups: [Group], records: [Frozen<Record>], division: Division) -> Bool {
   are_distinct(groups)
     and (every group in groups {
       not group.records.is_empty() and is_exact(group, records, division)
@@ -64,7 +64,7 @@ pub spec fn divide(groups: [Group], records: [Frozen<Record>], division: Divisio
 
 // Returns a group for each value that occurs, the missing one included.
 pub fn split(records: [Frozen<Record>], division: Division) -> List<Group> {
-  claim divide(result, records, division)
+  claim is_partition(result, records, division)
 
   by_value = records.group_by(record => division.value_of(record.value))
   var found = List<Group>()

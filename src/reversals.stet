@@ -1,4 +1,5 @@
-// Finds comparisons that reverse inside their subgroups, which is Simpson's paradox.
+// Searches a factor's groups for comparisons that reverse inside their subgroups, which is
+// Simpson's paradox.
 //
 // A table invites two kinds of comparison: one value with another, and one value with the slice as
 // a whole. The second always points the same way as that value against all the rest.

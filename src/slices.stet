@@ -231,7 +231,7 @@ fn Plan.of(
   }
 }
 
-fn divisions_of(plans: [Plan]) -> List<Division> {
+fn planned_divisions(plans: [Plan]) -> List<Division> {
   claim every plan in plans {
     result.has(Division { factor: plan.division.factor }) and result.has(plan.division)
   }
@@ -351,7 +351,7 @@ pub proof fn narrows(dataset: Dataset, choices: [Choice], choice: Choice, divisi
 }
 
 pub proof fn has_group_for(breakdown: Breakdown, inside: [Frozen<Record>], choice: Choice) {
-  require groups.divide(breakdown.groups, inside, breakdown.division()),
+  require groups.is_partition(breakdown.groups, inside, breakdown.division()),
     breakdown.factor == choice.factor
   require breakdown.division() == choice.division() or choice.group_value() == missing
   claim if any record in inside { meets(record.value, choice) } {
@@ -362,7 +362,7 @@ pub proof fn has_group_for(breakdown: Breakdown, inside: [Frozen<Record>], choic
 // All that's claimed of one factor in the ranking of these records, but for the reversals that it
 // mustn't miss.
 pub spec fn is_breakdown(breakdown: Breakdown, inside: [Frozen<Record>], min_size: Int) -> Bool {
-  groups.divide(breakdown.groups, inside, breakdown.division())
+  groups.is_partition(breakdown.groups, inside, breakdown.division())
     and groups.are_worst_first(breakdown.groups, min_size)
     and is_measured(breakdown, min_size)
     and breakdown.reversals.size == breakdown.groups.size
@@ -453,37 +453,37 @@ fn plans_of(
 }
 
 // The divisions that the slice's analysis has if nothing is cut by hand.
-pub fn usual_divisions(dataset: Dataset, choices: [Choice], min_size: MinSize) -> List<Division> {
-  usual_divisions_among(members_of(dataset, choices), dataset, choices, min_size)
+pub fn program_divisions(dataset: Dataset, choices: [Choice], min_size: MinSize) -> List<Division> {
+  program_divisions_among(members_of(dataset, choices), dataset, choices, min_size)
 }
 
 // The same, from the slice's members.
-pub fn usual_divisions_among(
+pub fn program_divisions_among(
   members: [Frozen<Record>],
   dataset: Dataset,
   choices: [Choice],
   min_size: MinSize,
 ) -> List<Division> {
-  divisions_of(plans_of(dataset, members, free_factors_of(dataset, choices), min_size, Map()))
+  planned_divisions(plans_of(dataset, members, free_factors_of(dataset, choices), min_size, Map()))
 }
 
-pub spec fn are_usual(
+pub spec fn are_program_divisions(
   divisions: [Division],
   dataset: Dataset,
   choices: [Choice],
   min_size: MinSize,
 ) -> Bool {
-  if usual_divisions(dataset, choices, min_size) returns usual { usual == divisions }
+  if program_divisions(dataset, choices, min_size) returns usual { usual == divisions }
 }
 
-pub spec fn is_usual(
+pub spec fn is_program_division(
   division: Division,
   dataset: Dataset,
   choices: [Choice],
   min_size: MinSize,
 ) -> Bool {
-  usual_divisions(dataset, choices, min_size) returns _
-    and usual_divisions(dataset, choices, min_size).has(division)
+  program_divisions(dataset, choices, min_size) returns _
+    and program_divisions(dataset, choices, min_size).has(division)
 }
 
 pub fn analyze(
@@ -494,14 +494,16 @@ pub fn analyze(
 ) -> Analysis {
   claim result.choices == choices and is_analysis(result, dataset, min_size)
   claim identical(result.hand_cuts, hand_cuts)
-  claim if hand_cuts.is_empty() { are_usual(result.divisions, dataset, choices, min_size) }
+  claim if hand_cuts.is_empty() {
+    are_program_divisions(result.divisions, dataset, choices, min_size)
+  }
 
   members = members_of(dataset, choices)
   free_factors = free_factors_of(dataset, choices)
   plans = plans_of(dataset, members, free_factors, min_size, hand_cuts)
 
   // A factor that has been fixed has one value here, so nothing can reverse within it.
-  divisions = divisions_of(plans)
+  divisions = planned_divisions(plans)
   dividers = divisions.map(within => Divider.of(members, within))
   var ranking = plans.map(plan => break_down(members, plan, dividers, min_size))
   prove every breakdown in ranking {
@@ -538,11 +540,11 @@ pub fn Analysis.divided_by(
 ) -> Breakdown {
   claim result.division() == division and is_checked(result, self, dataset, min_size)
 
-  divide(members_of(dataset, @choices), division, @divisions, min_size)
+  break_down_by(members_of(dataset, @choices), division, @divisions, min_size)
 }
 
 // The same for any records, whose groups are checked within each of `others`.
-pub fn divide(
+pub fn break_down_by(
   members: [Frozen<Record>],
   division: Division,
   others: [Division],

@@ -5,7 +5,7 @@ import ./groups { Division }
 import ./records { Dataset, Records }
 import ./sides { Side, describes }
 import ./slices {
-  Analysis, Breakdown, Choice, MinSize, can_be_reached, offers, slice_of, usual_divisions,
+  Analysis, Breakdown, Choice, MinSize, can_be_reached, offers, slice_of, program_divisions,
 }
 import ./tally { Tally }
 import ./trail { Trail }
@@ -51,7 +51,7 @@ spec fn is_right(
   opaque
   inside = slice_of(dataset, choices)
   slices.is_breakdown(breakdown, inside, min_size)
-    and if usual_divisions(dataset, choices, min_size) returns divisions {
+    and if program_divisions(dataset, choices, min_size) returns divisions {
       slices.is_checked_within(breakdown, inside, divisions, min_size)
     }
 }
@@ -91,7 +91,7 @@ pub type Survey {
     identical(members.value[..], slice_of(@dataset.value, choices))
   }
   claim every choices, divisions in @known_divisions {
-    slices.are_usual(divisions, @dataset.value, choices, @min_size)
+    slices.are_program_divisions(divisions, @dataset.value, choices, @min_size)
   }
   claim every key, breakdown in @known_breakdowns {
     breakdown.division() == key.1 and is_right(breakdown.value, @dataset.value, key.0, @min_size)
@@ -138,12 +138,12 @@ pub fn Survey.side(edit self, choices: [Choice], within: Division) -> Frozen<Sid
 
 // What comparisons are checked within in this slice, with the program's own cuts.
 pub fn Survey.divisions(edit self, choices: [Choice]) -> List<Division> {
-  claim slices.are_usual(result, @dataset.value, choices, @min_size)
+  claim slices.are_program_divisions(result, @dataset.value, choices, @min_size)
 
   if choices.is_empty() { return @top.divisions }
   if @known_divisions.get(choices) is some(known) { return known }
   members = @members(choices)
-  found = slices.usual_divisions_among(members.value, @dataset.value, choices, @min_size)
+  found = slices.program_divisions_among(members.value, @dataset.value, choices, @min_size)
   @known_divisions[choices] = found
   found
 }
@@ -161,7 +161,7 @@ fn Survey.breakdown(edit self, choices: [Choice], division: Division) -> Frozen<
     proof slices.ranked_is_right(@top.value, @dataset.value, @min_size, at)
     Frozen.of(@top.ranking[at])
   } else {
-    Frozen.of(slices.divide(members.value, division, divisions, @min_size))
+    Frozen.of(slices.break_down_by(members.value, division, divisions, @min_size))
   }
 
   @known_breakdowns[key] = found

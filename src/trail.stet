@@ -41,7 +41,7 @@ pub spec fn is_top(analysis: Analysis, dataset: Dataset, min_size: MinSize) -> B
   analysis.choices.is_empty()
     and analysis.hand_cuts.is_empty()
     and is_analysis(analysis, dataset, min_size)
-    and slices.are_usual(analysis.divisions, dataset, [], min_size)
+    and slices.are_program_divisions(analysis.divisions, dataset, [], min_size)
 }
 
 pub type Trail {

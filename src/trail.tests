@@ -110,8 +110,8 @@ test "each slice keeps its own cuts by hand, whatever is typed and wherever I go
         }
       }
 
-      usual = slices.analyze(dataset, way.current.choices, 10)
-      for breakdown in usual.ranking {
+      by_program = slices.analyze(dataset, way.current.choices, 10)
+      for breakdown in by_program.ranking {
         expected: Text? = levels[levels.size - 1].get(breakdown.factor) else breakdown.cut
         expect way.cut_of(breakdown.factor) == expected
       }
