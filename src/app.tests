@@ -74,7 +74,7 @@ test "any two bookmarks, listed or printed, have one warning for each cut that t
   var rng = random.new(27), range_count = 0
   for _ in 0..60 {
     dataset = samples.tangled_readings(edit rng)
-    var app = App.new(Source { file_name: "parts.csv", sha256: "", layout: Layout {} }, dataset, 3)
+    var app = samples.app(dataset, 3)
     saved = any_asks(edit rng)
     for asks in saved {
       zeros = ["", ".0"][rng.below(2)]

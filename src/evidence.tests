@@ -9,7 +9,7 @@ import ./tally { Tally }
 fn text_of(browser: App) -> Text { report(browser)?.text else panic("nothing was printed") }
 
 fn report_of(take dataset: Dataset, conditions: [Condition], layout: Layout = Layout {}) -> Text {
-  var browser = App.new(Source { file_name: "parts.csv", sha256: "abc", layout }, dataset, 30)
+  var browser = samples.app(dataset, layout: layout)
   browser.bookmarks = [Bookmark { conditions }]
   text_of(browser)
 }
@@ -206,8 +206,7 @@ test "at every step, each value is printed with its own counts and its own warni
     // The smaller sets have more reversals on few records.
     var parts = samples.tangled_parts(edit rng)
     if round < 100 { parts += samples.tangled_parts(edit rng) }
-    source = Source { file_name: "parts.csv", sha256: "abc", layout: Layout {} }
-    var browser = App.new(source, samples.of_parts(parts), small_min_size)
+    var browser = samples.app(samples.of_parts(parts), small_min_size)
     var way = copy browser.trail, inside = parts, tables = List<Text>()
     for depth in 0..3 {
       factor_row = rng.below(3 - depth)
@@ -253,8 +252,7 @@ test "any two printed slices have a warning for just the factors within which th
   var rng = random.new(6), due_count = 0
   for _ in 0..100 {
     dataset = samples.of_parts(samples.tangled_parts(edit rng) + samples.tangled_parts(edit rng))
-    source = Source { file_name: "parts.csv", sha256: "abc", layout: Layout {} }
-    var browser = App.new(source, dataset, small_min_size), chosen = List<List<slices.Choice>>()
+    var browser = samples.app(dataset, small_min_size), chosen = List<List<slices.Choice>>()
     for _ in 0..6 {
       choices = any_choices(edit rng)
       if browser.is_bookmarked(choices) { continue }
@@ -327,8 +325,7 @@ test "bookmarks that can't be counted change nothing in the evidence but its las
     })
 
     dataset = records.parse("lot,shift,visual,result\n{lines.join("")}", layout)
-    var browser =
-      App.new(Source { file_name: "parts.csv", sha256: "abc", layout }, dataset, small_min_size)
+    var browser = samples.app(dataset, small_min_size, layout)
     for _ in 0..rng.below(5) {
       var conditions = List<Condition>()
       for column in rng.sample(columns, rng.below(3)) {

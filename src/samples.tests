@@ -1,8 +1,10 @@
 // Records for the tests of several modules.
 import random
+import ./app { App, Source }
 import ./bookmarks { Bookmark, Condition }
 import ./order { Bound }
 import ./records { Dataset, Layout, Record, Records }
+import ./slices { Analysis, Breakdown, MinSize }
 import ./tally { Tally }
 
 // Lines of CSV for this many rejects and passes, which all have the same values.
@@ -13,6 +15,15 @@ pub fn repeated(values: Str, rejects: Size, passes: Size) -> Text {
 pub fn dataset(factors: Str, lines: [Text], ordered: [Text] = []) -> Dataset {
   layout = Layout { ordered_columns: ordered }
   records.parse("{factors},result\n{lines.join("")}", layout) catch e { panic("a bad sample: {e}") }
+}
+
+// The program as it starts on these records, in a file called parts.csv.
+pub fn app(take parsed: Dataset, min_size: MinSize = 30, layout: Layout = Layout {}) -> App {
+  App.new(Source { file_name: "parts.csv", sha256: "abc", layout }, parsed, min_size)
+}
+
+pub fn breakdown_of(analysis: Analysis, factor: Size) -> read Breakdown {
+  analysis.ranking[analysis.rank_of(factor)]
 }
 
 // The bookmarks with these names, such as "n >= 3 and press = new".

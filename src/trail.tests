@@ -73,10 +73,6 @@ test "a bound can't be counted in a column that isn't ordered, or is of another 
   expect start.total_at([condition]) is none
 }
 
-fn Trail.cut_of(self, factor: Size) -> Text? {
-  @current.ranking.first_where(breakdown => breakdown.factor == factor)?.cut
-}
-
 test "each slice keeps its own cuts by hand, whatever is typed and wherever I go" {
   var rng = random.new(19), made_count = 0, refused_count = 0
   for _ in 0..30 {
@@ -113,7 +109,7 @@ test "each slice keeps its own cuts by hand, whatever is typed and wherever I go
       by_program = slices.analyze(dataset, way.current.choices, 10)
       for breakdown in by_program.ranking {
         expected: Text? = levels[levels.size - 1].get(breakdown.factor) else breakdown.cut
-        expect way.cut_of(breakdown.factor) == expected
+        expect samples.breakdown_of(way.current.value, breakdown.factor).cut == expected
       }
     }
   }

@@ -2,11 +2,9 @@
 import io
 import random
 import system { FakeDisk }
-import ./app { Source }
 import ./bookmarks { Condition }
 import ./extents
 import ./groups { Division }
-import ./order { Bound }
 import ./records { Dataset, Layout }
 import ./samples { Part, repeated, row_text, small_min_size }
 import ./sides { Side }
@@ -26,22 +24,31 @@ fn Browser.new(
   min_size: MinSize = 30,
 ) -> Browser {
   layout = Layout { ordered_columns: dataset.scales.map((factor, _) => dataset.factors[factor]) }
-  source = Source { file_name: "parts.csv", sha256: "", layout }
-  Browser { app: App.new(source, dataset, min_size), session: ui.Session.new(size) }
+  Browser { app: samples.app(dataset, min_size, layout), session: ui.Session.new(size) }
+}
+
+fn Browser.reading(file: Str, layout: Layout) -> Browser {
+  app = samples.app(records.parse(file, layout), layout: layout)
+  Browser { app, session: ui.Session.new((140, 24)) }
 }
 
 // Types the keys, and returns the screen's lines, without their bars and padding.
 fn Browser.press(edit self, keys: Str) -> List<Text> {
   @session.send_keys(keys, uses_alt: false)
   frame = @session.render((edit provider) => with ui.View = edit provider { show(edit @app) })
-  frame.text()
-    .lines()
-    .map(line => {
-      var plain: Text = line
-      for mark in ["─", "●", "┊", "›"] { plain = plain.replace(mark, "") }
-      plain.words().list().join(" ")
-    })
-    .filter(line => not line.is_empty())
+  var plain = frame.text()
+  for mark in ["─", "●", "┊", "›"] { plain = plain.replace(mark, "") }
+  plain.lines().map(line => samples.squeezed(line)).filter(line => not line.is_empty())
+}
+
+// The keys that select a factor.
+fn Browser.keys_to(self, factor: Size) -> Text {
+  home + down.repeat(@app.trail.current.rank_of(factor))
+}
+
+// The words of the evidence for the bookmarks.
+fn Browser.printed(self) -> Text {
+  samples.squeezed(evidence.report(@app)?.text else panic("nothing was printed"))
 }
 
 // As if the program had started with these bookmarks saved.
@@ -155,8 +162,7 @@ test "a reversal that's only inside a slice is found there" {
   var browser = Browser.new(samples.dataset("plant,press,finish", lines))
   expect not browser.press("").has("! A comparison reverses within finish.")
 
-  plant_row = browser.app.trail.current.ranking.find_where(breakdown => breakdown.factor == 0)
-  inside = browser.press("{down.repeat(plant_row else panic("no plant"))}\r{down}\r")
+  inside = browser.press("{browser.keys_to(0)}\r{down}\r")
   expect inside[0] == "parts.csv > plant = A"
     and inside.has("! A comparison reverses within finish.")
 }
@@ -236,18 +242,31 @@ test "p says why it printed nothing" {
   expect browser.press("p").any(line => line.starts_with("Couldn't save the evidence"))
 }
 
-test "whatever is pressed, on a screen of any size, each rate follows its counts" (
-  parts: List<samples.Part>,
-  choices: List<u8>,
-  columns: u8,
-  rows_high: u8,
-) {
-  if parts.sum(part => part.size()) == 0 { return }  // An empty file is refused.
-  var browser = Browser.new(samples.of_parts(parts), (Int(columns), Int(rows_high) % 50))
+fn expect_counts_before_rates(line: Str) {
+  words = line.words().list()
+  for position, word in words {
+    if word.ends_with("%") and word.contains(".") and not word.contains("-") {
+      expect words[position - 1].contains("/") and words[position + 1].contains("-")
+    }
+  }
+}
+
+// A cut at this number, or one of the events that the screen is waiting for.
+type Action = cut(u8) | event(u8)
+
+fn check_rates(take dataset: Dataset, min_size: MinSize, size: (u8, u8), actions: [Action]) {
+  (columns, rows_high) = size
+  var browser = Browser.new(dataset, (Int(columns), Int(rows_high) % 50), min_size)
   _ = browser.press("")
-  for choice in choices.first_items(30) {
-    events = browser.session.active_events()
-    browser.session.send_event(events[choice % events.size])
+  for action in actions.first_items(30) {
+    match action {
+      :cut(number) => browser.session.send_keys("c{number}\r")
+      :event(choice) => {
+        events = browser.session.active_events()
+        browser.session.send_event(events[choice % events.size])
+      }
+    }
+
     lines = browser.press("")
 
     // Below this width, a figure may not fit on one line.
@@ -257,13 +276,27 @@ test "whatever is pressed, on a screen of any size, each rate follows its counts
   }
 }
 
-fn expect_counts_before_rates(line: Str) {
-  words = line.words().list()
-  for position, word in words {
-    if word.ends_with("%") and word.contains(".") and not word.contains("-") {
-      expect words[position - 1].contains("/") and words[position + 1].contains("-")
-    }
-  }
+test "whatever is pressed, on a screen of any size, each rate follows its counts" (
+  parts: List<Part>,
+  choices: List<u8>,
+  size: (u8, u8),
+) {
+  if parts.sum(part => part.size()) == 0 { return }  // An empty file is refused.
+  check_rates(samples.of_parts(parts), 30, size, choices.map(choice => Action.event(choice)))
+}
+
+test "whatever is cut and pressed, on a screen of any size, each rate follows its counts" (
+  choices: List<u8>,
+  size: (u8, u8),
+) {
+  var rng = random.new(choices.size)
+  actions = choices.map(choice => if choice % 3 == 0 {
+    Action.cut(choice % 11)
+  } else {
+    :event(choice / 3)
+  })
+
+  check_rates(samples.tangled_readings(edit rng), 10, size, actions)
 }
 
 // A model of a slice, which is worked out afresh from its choices, and not by the way that led
@@ -447,14 +480,9 @@ test "records with no finish don't hide a reversal within every finish" {
 
 test "two bookmarks are warned about, in whichever order their values were chosen" {
   var browser = Browser.new(samples.two_plants(), (140, 24))
-  browser.save(["new", "old"].map(press => Bookmark {
-    conditions: [
-      Condition { column: "press", value: press },
-      Condition { column: "plant", value: "A" },
-    ],
-  }))
-
   (new_press, old_press) = ("press = new and plant = A", "press = old and plant = A")
+  browser.save(samples.bookmarks([new_press, old_press]))
+
   new_row = "77/350 22.0% 17.9-26.7% !"
   new_warning =
     "! {new_press} looks worse than {old_press}, but is better within every finish they share."
@@ -464,8 +492,7 @@ test "two bookmarks are warned about, in whichever order their values were chose
     "{old_press} 61/350 17.4% 13.8-21.8% !",
     "! {old_press} looks better than {new_press}, but is worse within every finish they share.",
   ]
-  report = evidence.report(browser.app) else panic("nothing was printed")
-  expect samples.squeezed(report.text).contains("and plant = A {new_row} {new_warning}")
+  expect browser.printed().contains("and plant = A {new_row} {new_warning}")
 }
 
 test "however the file is read, no slice that it has is said to be absent" {
@@ -480,12 +507,7 @@ test "however the file is read, no slice that it has is said to be absent" {
   record = whole.records[each(0..3)]
   factors: List<Size> = each([0], [1], [2], [1, 0], [0, 1, 2])
   choices = factors.map(factor => Choice { factor, value: record.values[factor] })
-  source = Source { file_name: "parts.csv", sha256: "", layout }
-  var browser = Browser {
-    app: App.new(source, records.parse(file, layout), 30),
-    session: ui.Session.new((140, 24)),
-  }
-
+  var browser = Browser.reading(file, layout)
   browser.save([Bookmark.of(whole, choices)])
   listed = browser.press("l").join("\n")
   expect listed.contains(rows.bookmark_name(browser.app.bookmarks[0]))
@@ -494,10 +516,7 @@ test "however the file is read, no slice that it has is said to be absent" {
 
 test "a coincidence between bookmarks isn't drawn in place of a real reversal" {
   var browser = Browser.new(samples.dataset("press,finish", samples.three_presses()), (140, 24))
-  browser.save(["new", "trial", "old"].map(press => Bookmark {
-    conditions: [Condition { column: "press", value: press }],
-  }))
-
+  browser.save(samples.bookmarks(["press = new", "press = trial", "press = old"]))
   expect browser.press("l")[3..].first_items(3) == [
     "press = new 21/140 15.0% 10.0-21.9% !",
     "! new looks worse than old, but is better within every finish they share. And 2 more.",
@@ -612,8 +631,7 @@ test "a comparison is still checked within each single value of an ordered facto
   var browser = Browser.new(samples.dataset("press,temp", lines, ["temp"]), (100, 24))
   expect browser.press("").any(line => line.contains("temp (cut at 211)"))
 
-  press_row = browser.app.trail.current.ranking.find_where(breakdown => breakdown.factor == 0)
-  expect browser.press("{down.repeat(press_row else panic("no press"))}\r")[5]
+  expect browser.press("{browser.keys_to(0)}\r")[5]
     == "! new looks worse than old, but is better within every temp they share."
 }
 
@@ -650,9 +668,7 @@ test "a bookmark's own cut has its own warnings, on the screen and on paper" {
   ]
   var browser = Browser.new(samples.dataset("temp,finish", lines, ["temp"]), (100, 24))
   expect browser.press("").any(line => line.contains("temp (cut at 211)"))
-  browser.save([
-    Bookmark { conditions: [Condition { column: "temp", value: "221", bound: :at_least }] },
-  ])
+  browser.save(samples.bookmarks(["temp >= 221"]))
 
   figures = "21/140 15.0% 10.0-21.9% !"
   warning = "! >= 221 looks worse than < 221, but is better within every finish they share."
@@ -663,20 +679,13 @@ test "a bookmark's own cut has its own warnings, on the screen and on paper" {
 
   // The best cut has a warning in the same row, which mustn't get the table that was just shown.
   expect_starts(browser.press("\x7f\x7f\rw"), ["Overall: >= 211 33/180"])
-  report = evidence.report(browser.app) else panic("nothing was printed")
-  expect samples.squeezed(report.text).contains(">= 221 (chosen) {figures} {warning}")
+  expect browser.printed().contains(">= 221 (chosen) {figures} {warning}")
 }
 
 test "two bookmarks are checked within the single values of a factor that they only bound" {
   lines = samples.paradox().map(text => text.replace("chrome", "221").replace("satin", "201"))
   var browser = Browser.new(samples.dataset("press,temp", lines, ["temp"]), (160, 24))
-  browser.save(["new", "old"].map(press => Bookmark {
-    conditions: [
-      Condition { column: "press", value: press },
-      Condition { column: "temp", value: "300", bound: :below },
-    ],
-  }))
-
+  browser.save(samples.bookmarks(["press = new and temp < 300", "press = old and temp < 300"]))
   expect browser.press("l").has(
     "! press = new and temp < 300 looks worse than press = old and temp < 300, "
       + "but is better within every temp they share. And 1 more."
@@ -684,16 +693,9 @@ test "two bookmarks are checked within the single values of a factor that they o
 }
 
 test "a bookmark is still known for its slice when the file spells its number another way" {
-  bound: Bound? = each(none, :at_least)
-  (name, counts) = if bound is none {
-    ("gap = 9.5", "(small) 10/20")
-  } else {
-    ("gap >= 9.5", "20/40")
-  }
-
+  (name, counts) = each(("gap = 9.5", "(small) 10/20"), ("gap >= 9.5", "20/40"))
   var browser = Browser.new(samples.dataset("gap", gaps(), ["gap"]))
-  saved = Bookmark { conditions: [Condition { column: "gap", value: "+9.50", bound }] }
-  browser.save([saved])
+  browser.save(samples.bookmarks([name.replace("9.5", "+9.50")]))
 
   expect evidence.report(browser.app) is some(report) and report.text.contains("Slice 1: {name}\n")
   expect_starts(browser.press("l"), ["{name} {counts}"])
@@ -705,7 +707,7 @@ test "a bookmark is still known for its slice when the file spells its number an
 test "a number in a column that isn't ordered keeps its own spelling" {
   lines = [repeated("9.5,9.5", 1, 1), repeated("9.5,9.50", 0, 3)]
   var browser = Browser.new(samples.dataset("gap,lot", lines, ["gap"]))
-  browser.save([Bookmark { conditions: [Condition { column: "lot", value: "9.50" }] }])
+  browser.save(samples.bookmarks(["lot = 9.50"]))
   expect_starts(browser.press("{down}\r"), ["9.5 (small) 1/2", "9.50 * (small) 0/3"])
   expect_starts(browser.press("l"), ["lot = 9.50 (small) 0/3"])
 }
@@ -855,12 +857,6 @@ test "a bookmark's own cut gives way to mine or the program's, and not to a refu
   expect_starts(browser.press(escape), [heading])
 }
 
-// The keys that select a factor.
-fn Browser.keys_to(self, factor: Size) -> Text {
-  rank = @app.trail.current.ranking.find_where(breakdown => breakdown.factor == factor)
-  home + down.repeat(rank else panic("it isn't ranked"))
-}
-
 test "other factors are checked within the rows of my cut, in place of the program's" {
   lines = samples.hot_presses() + [repeated("trial,300", 40, 0)]
   var browser = Browser.new(samples.dataset("press,temp", lines, ["temp"]), (100, 24))
@@ -900,30 +896,6 @@ test "a side has one bookmark however I spell its cut, though no record has that
   expect_starts(browser.press("c2.50\r"), [">= 2.50 * 50/200", "< 2.50 20/200"])
   expect browser.press("b").has("Removed the bookmark for n >= 2.5.")
   expect storage.load_bookmarks("parts.csv").is_empty()
-}
-
-test "whatever is cut and pressed, on a screen of any size, each rate follows its counts" (
-  choices: List<u8>,
-  columns: u8,
-  rows_high: u8,
-) {
-  var rng = random.new(choices.size)
-  var browser =
-    Browser.new(samples.tangled_readings(edit rng), (Int(columns), Int(rows_high) % 50), 10)
-  _ = browser.press("")
-  for choice in choices.first_items(30) {
-    if choice % 3 == 0 {
-      browser.session.send_keys("c{choice % 11}\r")
-    } else {
-      events = browser.session.active_events()
-      browser.session.send_event(events[choice / 3 % events.size])
-    }
-
-    lines = browser.press("")
-    if columns >= 60 {
-      for line in lines { expect_counts_before_rates(line) }
-    }
-  }
 }
 
 test "blanks don't hide a reversal when one small subgroup ties or strays" {
@@ -1005,15 +977,8 @@ test "two bookmarks are checked within the program's cut, whichever step came fi
     repeated("night,old,5", 40, 60),
   ]
   var browser = Browser.new(samples.dataset("shift,press,n", lines, ["n"]), (160, 24))
-  (is_shift_first, name) =
-    each((false, "press = new and shift = day"), (true, "shift = day and press = new"))
-  browser.save(["new", "old"].map(press => {
-    steps: List<Condition> = [
-      Condition { column: "press", value: press },
-      Condition { column: "shift", value: "day" },
-    ]
-    Bookmark { conditions: if is_shift_first { steps.reversed() } else { steps } }
-  }))
+  name = each("press = new and shift = day", "shift = day and press = new")
+  browser.save(samples.bookmarks([name, name.replace("new", "old")]))
 
   warning = "! {name} looks worse than {name.replace("new", "old")}, "
     + "but is better within every n range (cut at 3) they share."
@@ -1100,19 +1065,6 @@ test "a needless bound makes two bookmarks' bounds differ" {
       "! new looks worse than old, but is better within every n range they share."
     )
   }
-}
-
-fn Browser.reading(file: Str, layout: Layout) -> Browser {
-  source = Source { file_name: "parts.csv", sha256: "", layout }
-  Browser {
-    app: App.new(source, records.parse(file, layout), 30),
-    session: ui.Session.new((140, 24)),
-  }
-}
-
-// The words of the evidence for the bookmarks.
-fn Browser.printed(self) -> Text {
-  samples.squeezed(evidence.report(@app)?.text else panic("nothing was printed"))
 }
 
 test "a bookmark of the result's column can't be counted, and the list says why" {

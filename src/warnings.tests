@@ -1,11 +1,11 @@
 import random
-import ./samples { Part, Value, repeated }
+import ./samples { Part, Value, breakdown_of, repeated }
 
 // The sentences of the first factor's warnings, each followed by its table's names and counts.
 fn explained(lines: [Text]) -> List<Text> {
   dataset = samples.dataset("press,finish", lines)
   analysis = slices.analyze(dataset, [], 30)
-  breakdown = analysis.ranking.first_where(each_one => each_one.factor == 0) else panic("no press")
+  breakdown = breakdown_of(analysis, 0)
   of_factor(breakdown).flat_map(
     warning => [warning.sentence(dataset, breakdown)][..]
       + warning.table(analysis, breakdown, 30).map(row => "{row.title()} {row.tally.figures()[0]}")
@@ -119,7 +119,7 @@ test "a subgroup's comparison is marked if it reverses again within a third fact
     repeated("old,satin,day", 20, 980),
   ])
   analysis = slices.analyze(dataset, [], 30)
-  breakdown = analysis.ranking.first_where(each_one => each_one.factor == 0) else panic("no press")
+  breakdown = breakdown_of(analysis, 0)
   warning = of_factor(breakdown).first_where(found => found.reversal.within.factor == 1)
     else panic("no warning")
   expect warning.table(analysis, breakdown, 30).filter(row => row.is_warned).map(row => row.name)
@@ -135,7 +135,7 @@ fn is_warned_inside(
   rival: Str,
 ) -> Bool {
   inner = slices.analyze(dataset, [subgroup], 3)
-  breakdown = inner.ranking.first_where(found => found.factor == factor) else panic("it's free")
+  breakdown = breakdown_of(inner, factor)
   row = breakdown.groups.find_where(group => group.value == own) else return false
   breakdown.reversals[row].any(
     found => found.rival is :group(other) and breakdown.groups[other].value == rival
@@ -181,7 +181,7 @@ fn written_out(dataset: Dataset, analysis: Analysis, shown: Size) -> Dataset {
   var plain = Dataset { factors: [], records: [] }
   var cells = List.filled(dataset.records.size, List<Text>())
   for factor, name in dataset.factors {
-    cut = analysis.ranking.first_where(breakdown => breakdown.factor == factor)?.cut
+    cut = breakdown_of(analysis, factor).cut
     if cut is none or factor != shown {
       plain.factors.push(name)
       for at, record in dataset.records { cells[at].push(record.values[factor]) }
@@ -206,8 +206,7 @@ fn written_out(dataset: Dataset, analysis: Analysis, shown: Size) -> Dataset {
 
 // Each row of a factor, and then each of its warnings' sentences and tables.
 fn all_about(dataset: Dataset, analysis: Analysis, name: Str) -> List<Text> {
-  breakdown = analysis.ranking.first_where(found => dataset.factors[found.factor] == name)
-    else panic("it's free")
+  breakdown = breakdown_of(analysis, dataset.factors.find(name) else panic("it's a factor"))
   var lines = List<Text>()
   for position, row in rows.of_breakdown(breakdown, 3) {
     lines.push("{row}")
