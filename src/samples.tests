@@ -72,6 +72,17 @@ pub fn march(first_bad: Int) -> List<Text> {
 // The same days, with enough undated parts to count in the ranking: 3 rejects in 30.
 pub fn march_with_undated() -> List<Text> { march(13) + [repeated("", 2, 23)] }
 
+// Numbers that text would put in another order, with two spellings of one.
+pub fn gaps() -> List<Text> {
+  [
+    repeated("10", 10, 10),
+    repeated("9.5", 5, 5),
+    repeated("-2", 0, 20),
+    repeated("9.50", 5, 5),
+    repeated("9", 0, 20),
+  ]
+}
+
 // Generated records use few values, so that their groups overlap.
 pub table Value | text: Str {
   a             | "a"
