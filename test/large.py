@@ -2,48 +2,24 @@
 """Browses 100,000 made-up records in the built program, $PROGRAM, on a pseudo-terminal, and checks
 the evidence that it prints against counts that are made here."""
 import csv
-import fcntl
 import hashlib
-import os
 import pathlib
-import pty
 import re
-import select
-import struct
 import subprocess
 import sys
-import termios
+
+from terminal import END, HOME, LEFT, Terminal
 
 generator = pathlib.Path(__file__).resolve().parent.parent / "examples" / "handles.py"
 contents = subprocess.check_output([sys.executable, generator, "100000"])
 pathlib.Path("handles.csv").write_bytes(contents)
 records = list(csv.DictReader(contents.decode().splitlines()))
 
-keyboard, terminal = pty.openpty()
-fcntl.ioctl(terminal, termios.TIOCSWINSZ, struct.pack("4H", 30, 100, 0, 0))
-
 # With this many records, it takes a higher minimum to keep the trial lot out of the ranking.
-command = [os.environ["PROGRAM"], "handles.csv", "--min-size", "100"]
-program = subprocess.Popen(command, stdin=terminal, stdout=terminal)
-os.close(terminal)
-
-
-def press(keys, expected):
-    os.write(keyboard, keys.encode())
-    output = b""
-    while expected.encode() not in output:
-        assert select.select([keyboard], [], [], 60)[0], f"it didn't show {expected}: {output}"
-        output += os.read(keyboard, 65536)
-
-
-END, HOME, LEFT = "\x1b[F", "\x1b[H", "\x1b[D"
-try:
-    press("", "A comparison reverses within finish")
-    press(END + "\r" + END, "0/0")  # The serial numbers with no result are last.
-    press(LEFT + HOME + "\r\r\r\rbpq", "\x1b[?1049l")  # This leaves the full screen.
-    assert program.wait(60) == 0
-finally:
-    program.kill()
+with Terminal(["handles.csv", "--min-size", "100"]) as terminal:
+    terminal.press("", "A comparison reverses within finish")
+    terminal.press(END + "\r" + END, "0/0")  # The serial numbers with no result are last.
+    terminal.quit(after=LEFT + HOME + "\r\r\r\rbp")
 
 report = pathlib.Path("handles.csv.evidence-1.txt").read_text()
 assert "Slice 1: cavity = 3 and lot = L-2207\n" in report
