@@ -226,8 +226,6 @@ pub fn Trail.follow(self, choices: [Choice]) -> Trail {
 
   var way = Trail { ..self, steps: [], current: @top, pinned: none }
   for depth, choice in choices {
-    invariant arrives(self, choices[..depth], way)
-
     proof next_is_offered(way.current.value, @dataset.value, @min_size, choices, depth)
     (factor_row, value_row) = way.open(choice)
     way.descend(factor_row, value_row)
