@@ -41,6 +41,7 @@ These are the ones that neither SPEC.md nor README.md gives.
 
 **Figures and ranking**
 - A range is rounded outward, and a rate that would round to 0% or 100% is "<0.1%" or ">99.9%".
+- Separation's scale goes by the whole slice, so it has no effect on the factors' order.
 - The records with a missing value count in the ranking as one more group, since rejects that gather
   where nobody wrote the lot down are worth finding.
 - What chance would reach comes from the chi-squared formula if every large group expects ten rejects
@@ -51,8 +52,8 @@ These are the ones that neither SPEC.md nor README.md gives.
 - A cut may be at a value whose records all lack a result, and a cut by hand may leave a whole side
   like that. Two cuts tie if their information differs by no more than rounding could explain.
 - What I type for a cut is trimmed like a cell, so spaces alone are nothing typed. It's never read as a
-  `--missing` word. The selection can't move while it's asked, and a refusal ends the question. If the
-  cut is made while its factor is open, the first row is selected.
+  `--missing` word. The selection can't move while it's asked, and a refusal ends the question. After a
+  cut its factor stays selected, and if it was open it stays open, at its first row.
 - A bookmark's own cut gives way when `c` sets or restores one. An empty side of it gets no row. A
   bookmark of "(missing)" has no cut of its own, so it's shown beside the program's.
 
@@ -70,6 +71,8 @@ These are the ones that neither SPEC.md nor README.md gives.
   2. "within any": it reverses in two or more large ones, and holds in one small one at most.
   3. "within every known": it reverses in every real value, and there are two or more.
   4. "within any known": the second is true of the real values alone.
+- Where a value or a bookmark has several warnings, the screen draws one, which is on few records only
+  if they all are. The last three steps to a slice are drawn with theirs.
 - On paper, a count of warnings on few records comes after the value's other warnings, and names each
   factor once, in the file's order. "Chosen" goes by the table, so a value that another bookmark chose
   may still have a count there.
@@ -88,5 +91,6 @@ These are the ones that neither SPEC.md nor README.md gives.
   or `p`.
 - A damaged bookmarks file keeps the program from starting, and is always left as it is.
 
-**Exit codes**
+**Keys and exit codes**
+- Going back out of a slice selects that slice's row.
 - The exit code is 1 if a file or the terminal can't be used, 2 for a wrong option and 130 for Ctrl-C.

@@ -1,25 +1,54 @@
 # Where the Rejects Cluster
-A full-screen browser for parts inspection records. It ranks factors such as cavity, shift and lot by
-how sharply they divide passes from rejects, and ranks the rest again inside each slice that you
-open. It warns when a comparison reverses inside its subgroups, and prints bookmarked slices as
-evidence for a supplier.
+This terminal program helps a quality engineer find out where rejected parts come from. It reads a
+file of inspection records, and ranks factors such as cavity, shift and lot by how sharply they divide
+passes from rejects. You choose a value, and it ranks the other factors again within that slice of the
+records. It warns when a comparison reverses inside its subgroups, and it prints the slices that you
+bookmark as evidence for a supplier.
+
+## From a file to printed evidence
+Run these commands in this folder. They build the program, make up 6,000 records of door handles, and
+open them.
 
     stet build -o tmp/rejects
     python3 examples/handles.py > tmp/handles.csv
     tmp/rejects tmp/handles.csv
 
-In those made-up records, press Enter four times to reach the worst cavity's worst lot, `b` to
-bookmark it and `p` to print it. Or go down to `press`, and ask why it has a warning with `w`:
+1. Press Enter to open cavity, the sharpest factor, and Enter again to go into the worst one, cavity 3.
+2. Press Enter twice more to go into that cavity's worst lot.
+3. Press `b` to bookmark the slice, `p` to print it and `q` to quit.
 
-    ! new looks worse than old, but is better within every finish they share.
-                          Rejects    Rate    95% range   No result
-    Overall: new         225/3005    7.5%     6.5-8.5% !        12
-    Overall: old         192/2971    6.5%     5.6-7.5% !        12
-    Within chrome: new   211/2422    8.7%    7.6-10.0%          11
-    Within chrome: old     49/278   17.6%   13.5-22.6%           2
-    Within satin: new      14/583    2.4%     1.4-4.0%           1
-    Within satin: old    143/2693    5.3%     4.5-6.3%          10
+The evidence is now in handles.csv.evidence-1.txt. After an introduction, it begins like this:
 
+    Slice 1: cavity = 3 and lot = L-2207
+    ====================================
+                        Rejects    Rate    95% range   No result
+    All records        417/5976    7.0%     6.3-7.7%          24
+    cavity = 3          163/746   21.8%   19.0-25.0%           2
+    and lot = L-2207     53/141   37.6%   30.0-45.9%           1
+
+The bookmark is saved, so this command sends the same evidence to standard output, where you can pipe
+it to a printer:
+
+    tmp/rejects tmp/handles.csv --print
+
+## Your records
+The file is CSV in UTF-8, with a header and a row for each part. The column `result` says pass,
+passed, ok, good, accept or accepted, or else fail, failed, reject, rejected, nok, ng, bad or scrap.
+Every other column is a factor, and a blank cell is a missing value. The example's file begins like this:
+
+    serial,cavity,shift,lot,press,finish,result
+    H000000,2,night,L-2205,old,satin,pass
+
+| Option | What it's for |
+|-|-|
+| `--min-size N` | Groups with fewer results don't count in the ranking. The default is 30 |
+| `--result COLUMN` | Another name for the result's column |
+| `--pass WORD`, `--reject WORD` | More words for a result. Use `--pass ""` if a blank means a pass |
+| `--missing WORD` | A word for a missing value or result, such as n/a |
+| `--ignore COLUMN` | Leaves out a column, such as a defect code that only rejects have |
+| `--ordered COLUMN` | Says that a factor has numbers or dates, to be cut in two. It may be repeated |
+
+## Keys
 | Key | What it does |
 |-|-|
 | Up, Down, Page Up, Page Down, Home, End | Move |
@@ -32,37 +61,37 @@ bookmark it and `p` to print it. Or go down to `press`, and ask why it has a war
 | `p` | Print the bookmarked slices to a new file, such as handles.csv.evidence-1.txt |
 | `q` | Quit |
 
-Bookmarks are saved at once, in a file such as handles.csv.bookmarks.json. That and the evidence go in
-the folder that you run the program from. Once you have a bookmark, this sends the evidence to
-standard output, where you can pipe it to a printer:
+## Reading the figures
+- **Rejects** are out of the records that have a result. Those without one are under **No result**.
+- **The range** is a 95% Wilson interval. On a wide enough screen it's drawn too, with a dotted line
+  at the slice's own rate.
+- **Separation** runs from 0 to 100, where 100 would tell every reject from every pass. It's the
+  information that a factor's large groups give about the result (the G statistic), less what chance
+  would reach one time in twenty. A factor that doesn't get past that "could be chance", and one
+  without two large groups is "not ranked". Factors that tie keep the file's order.
+- **Values** are listed worst first, with the small ones last.
+- **A `!`** marks a value whose comparison with another value, or with all the rest, reverses within
+  every value of another factor. In a warning's table, it also marks a subgroup whose own comparison
+  reverses again. Open that subgroup's slice to see why. In the list of bookmarks and on paper, it
+  also marks a slice whose comparison with another bookmark reverses.
+- **A count,** such as "! 4 reversals within finish (on few records).", is only on paper. It replaces
+  the warnings on few records of a value that wasn't chosen, if there are two or more. On the screen,
+  `w` shows them all.
 
-    tmp/rejects tmp/handles.csv --print
+To see a warning in the example, go down to `press` on the first screen, and ask why with `w`:
 
-Files of the same name share their bookmarks, so that they follow a new export. The evidence leaves out
-any bookmark that can't be counted, because the records lack its slice, an option hides it or it needs
-`--ordered`. It numbers the others from 1, and its last line and the notice after `p` say how many were
-left out. `l` still lists them all, with the reason. If none can be counted, the program says so and
-prints nothing, and `--print` exits with 1.
-
-Several windows may be open at once. `l` and `p` use the bookmarks that are saved at that moment, or say
-why they can't be read. A slice has one bookmark, so of n >= 2.5 and n >= 2.50, the first one stays.
-
-## Your records
-The file is CSV in UTF-8, with a header and a row for each part. The column `result` says pass,
-passed, ok, good, accept or accepted, or else fail, failed, reject, rejected, nok, ng, bad or scrap.
-Every other column is a factor, and a blank cell is a missing value.
-
-| Option | What it's for |
-|-|-|
-| `--min-size N` | Groups with fewer results don't count in the ranking. The default is 30 |
-| `--result COLUMN` | Another name for the result's column |
-| `--pass WORD`, `--reject WORD` | More words for a result. Use `--pass ""` if a blank means a pass |
-| `--missing WORD` | A word for a missing value or result, such as n/a |
-| `--ignore COLUMN` | Leaves out a column, such as a defect code that only rejects have |
-| `--ordered COLUMN` | Says that a factor has numbers or dates, to be cut in two. It may be repeated |
+    ! new looks worse than old, but is better within every finish they share.
+                          Rejects    Rate    95% range   No result
+    Overall: new         225/3005    7.5%     6.5-8.5% !        12
+    Overall: old         192/2971    6.5%     5.6-7.5% !        12
+    Within chrome: new   211/2422    8.7%    7.6-10.0%          11
+    Within chrome: old     49/278   17.6%   13.5-22.6%           2
+    Within satin: new      14/583    2.4%     1.4-4.0%           1
+    Within satin: old    143/2693    5.3%     4.5-6.3%          10
 
 ## Since when, and above what
-Missing values apart, an ordered column has to be all numbers or all dates.
+Numbers and dates are values like any other, unless you name their column with `--ordered`. Missing
+values apart, an ordered column has to be all numbers or all dates.
 - A number is an optional sign, digits, and optionally a point and more digits, such as -2 or 9.50.
   So .5, 1e3 and 1,5 aren't numbers.
 - A date is a real one, such as 2026-10-19, optionally followed by a space or T and 14:05 or 14:05:30.
@@ -85,15 +114,6 @@ a side it's cut afresh, so you can close in on a bad week. Its separation allows
 cut. Other factors' comparisons are checked within its single values, and also within the rows of its
 cut, which a warning calls "date range".
 
-A bookmark keeps its bounds, wherever a new export's best cut lies and however small its sides are. On
-paper and on going back, each step shows the bookmark's own cut. Close the factor and open it again to
-see the best one. A bookmark with a bound can only be counted with `--ordered` for its column.
-
-Two bookmarks are also checked within the rows of cuts, for each ordered factor that neither fixes,
-unless their bounds on it differ. The cuts are every bound on that factor in any bookmark that can be
-counted, and the program's cut in the slice of the conditions that the two share. The warning names
-the cut, as in "n range (cut at 3)".
-
 ## Saying where to cut
 With an ordered factor selected or open, `c` asks "Cut date at:". Type a value as that column's cells
 may be written. Backspace corrects it, Enter accepts it and Esc gives up. It needn't be in the records,
@@ -108,22 +128,30 @@ go deeper and come back. It ends when you go back out of the slice or open a boo
 with nothing typed restores the program's choice. It isn't saved, so it reaches the list and the paper
 only through a bookmarked side. To print a warning within it, bookmark a side and both of the values.
 
-## Reading the figures
-- **Rejects** are out of the records that have a result. Those without one are under **No result**.
-- **The range** is a 95% Wilson interval. On a wide enough screen it's drawn too, with a dotted line
-  at the slice's own rate.
-- **Separation** runs from 0 to 100, where 100 would tell every reject from every pass. It's the
-  information that a factor's large groups give about the result (the G statistic), less what chance
-  would reach one time in twenty. A factor that doesn't get past that "could be chance", and one
-  without two large groups is "not ranked".
-- **A `!`** marks a value whose comparison with another value, or with all the rest, reverses within
-  every value of another factor. In a warning's table, it also marks a subgroup whose own comparison
-  reverses again. Open that subgroup's slice to see why. In the list of bookmarks and on paper, it
-  also marks a slice whose comparison with another bookmark reverses.
-- **A count,** such as "! 4 reversals within finish (on few records).", is only on paper. It replaces
-  the warnings on few records of a value that wasn't chosen, if there are two or more. On the screen,
-  `w` shows them all.
+## Bookmarks
+Bookmarks are saved at once, in a file such as handles.csv.bookmarks.json. That and the evidence go in
+the folder that you run the program from.
 
+Files of the same name share their bookmarks, so that they follow a new export. The evidence leaves out
+any bookmark that can't be counted, because the records lack its slice, an option hides it or it needs
+`--ordered`. It numbers the others from 1, and its last line and the notice after `p` say how many were
+left out. `l` still lists them all, with the reason. If none can be counted, the program says so and
+prints nothing, and `--print` exits with 1.
+
+Several windows may be open at once. `l` and `p` use the bookmarks that are saved at that moment, or say
+why they can't be read. A slice has one bookmark, so of n >= 2.5 and n >= 2.50, the first one stays.
+
+A bookmark keeps its bounds, wherever a new export's best cut lies and however small its sides are. On
+paper and on going back, each step shows the bookmark's own cut. Close the factor and open it again to
+see the best one. A bookmark with a bound can only be counted with `--ordered` for its column.
+
+Any two bookmarks are compared within the single values of each factor that neither fixes. A bound
+doesn't fix its factor. If that factor is ordered, they're also checked within the rows of cuts, unless
+their bounds on it differ. The cuts are every bound on that factor in any bookmark that can be counted,
+and the program's cut in the slice of the conditions that the two share. The warning names the cut, as
+in "n range (cut at 3)".
+
+## Speed
 Ten thousand records with eight ordinary factors open in under a second. Finding reversals compares
 every pair of values, so a column with thousands of repeated values is slow: with 5,000 lots in
 100,000 records it takes 15 to 20 seconds. `--ignore` leaves such a column out. In 200,000 records,
@@ -134,7 +162,8 @@ that, listing them again or deleting one is quick. Opening or printing a bookmar
 the way to it, which takes about a second for each at that size.
 
 ## Limits
-- A warning within the program's cut doesn't outlast a cut by hand while you browse.
+- A warning within the program's cut doesn't outlast a cut by hand while you browse. It comes back
+  when that cut does.
 - Beside a tie or blanks that don't reverse, a warning takes two real values that do. One alone would
   give too many chance warnings.
 - A bookmark doesn't remember options, so other ones may give it other counts.
@@ -145,104 +174,35 @@ the way to it, which takes about a second for each at that size.
 - Many columns of measurements are slow to open, and a 14-by-40 screen may hide a row's figures.
 
 ## What's proved
-The proofs are about the answers that the program gives. They don't rule out a crash. They stop at the
-text that's handed to the terminal library or made for printing. Which key does what is only tested.
-
-**Reading the file**
-- If the file is accepted, each row below the header that isn't blank becomes one record, with its own
-  cells and result. A blank result is neither a pass nor a reject, unless you say so. Only in a column
-  that you ordered may a value be spelled another way, and there one that equals a `--missing` word is
-  missing.
-- Guessing the separator, the lists of usual words, and which files are accepted are only tested. So
-  are which of two numbers or dates is the lower, when they're equal, and which spelling is kept. The
-  proofs here take those comparisons as given.
-
-**A slice and its ranking**
-- The slice counts exactly the records within every chosen bound and value. A missing value is within
-  no bound.
-- Every factor that no chosen value fixes is ranked once, the sharpest first, and ties keep the file's
-  order. Its place is worked out from groups of the minimum size or more, the sizes of any cuts that
-  were tried, and nothing else. The chi-squared formula is only used if each of those groups expects
-  ten rejects and ten passes. The arithmetic is only tested, as are the allowance for trying many cuts
-  and the scale from 0 to 100, which goes by the whole slice.
-- Each value in the slice, the missing one included, has one group, which counts exactly the rejects,
-  the passes and the records with no result that have that value. So it is with a cut's rows: each
-  record is in just one, and a missing value is on neither side.
-- A cut that the program chooses is in an ordered factor, is at one of the slice's values, and leaves
-  the minimum size on both sides. That it finds a cut whenever there is one, and takes the best, is
-  only tested.
-- Values are listed worst first, with the small ones last. "Worst" and "best" are never small groups,
-  and no large group is worse or better than they are.
-
-**A cut by hand**
-- A value is accepted just if it has the column's form and the slice has a record on each side of it.
-  The factor is then cut at exactly that value, with no allowance for other cuts. It stays selected,
-  and stays open if it was. With nothing typed, your cut is dropped.
-- It changes no other slice, and no cut of yours in another factor. A deeper slice starts with none,
-  going back finds the slice above as you left it, and a bookmark is opened and printed with none.
-- A value that's refused or given up changes no slice, cut or bookmark.
-- Only tested: that Enter always tries a cut, with just the text that you typed. So are which text has a
-  column's form, which spelling is shown, the wording of the heading and the notices, and that other
-  keys and the mouse do nothing else while it asks.
-
-**Getting around**
-- Going in adds just the selected value or bound to the slice, which then has the counts that its row
-  had. Going back takes off just the last one, and selects its row.
-- A bookmark opens the slice that it names and no other. Each step has the bookmark's own cut.
-- Looking up a bookmark finds its slice whenever a record is in it, unless an option hides its column or
-  value, or a bound's column isn't ordered by that kind of value. That the list and the evidence look up
-  every bookmark, and agree on which can be counted, is only tested. So is finding one whose number or
-  date the file spells another way.
-
-**Warnings**
-- If a value's reject rate compares one way with another value's, or with all the rest, and the
-  opposite way within every value of another factor where both have results, the reversal is found.
-  That's so however small the groups are. The records with no value for that factor can't hide it,
-  as long as it reverses within two or more real values.
-- Blanks, ties and one small stray subgroup, even together, never hide a reversal in two large real ones.
-- A cut's rows are compared with each other in the same way, yours and a bookmark's own included.
-- If the other factor is ordered, a reversal is found within its single values and within the rows of
-  its cut. While you browse, that's your cut if you made one. The list of bookmarks and the evidence
-  use the program's cut for each step's warnings.
-- A reversal between any two bookmarks is found within the single values of each factor that neither of
-  them fixes. If it's ordered and their bounds on it are the same, it's also found within each bookmarked
-  bound, and the program's cut in the slice that they share. The list draws the first of a bookmark's
-  warnings, which is on few records only if they all are, and the evidence has them all. Only tested:
-  which conditions two bookmarks share and when their bounds are the same, whatever the steps' order,
-  that each cut is named and tried once, that their rows get a `!`, and that none is warned about wrongly.
-- Every reversal that's found for a value is true of the records, and its sentence has the right two
-  sides, other factor and direction. Finding one beside a tie or a stray, where the missing value is one
-  of just two large subgroups that reverse, is only tested.
-- A value's row has its own counts, and has a `!` just if it has a reversal. Its line has those counts
-  with the rate, the range and the mark. A factor has a warning just if one of its values does.
-- Each item that's drawn in the list of factors, of values or of bookmarks is drawn with its warning,
-  as are the last three steps. Where a value has several it draws one, which is on few records only if
-  they all are, and `w` on that value is given them all.
-- For each slice that it prints, the evidence has the sentence for every reversal that was found in each
-  step's factor, and the warning of each remaining factor. But if a value that you didn't choose has two
-  or more reversals on few records, it has a count of those, with the right number. Only tested: which
-  factors a count names, that it replaces their sentences, and how the words are laid out on the page.
-
-**Files**
-- Adding or removing a bookmark keeps all those of other slices that the file held at that moment, and
-  one is only removed on `b` or `d`. The proof stops at the list that's encoded, which reads back the same.
-- Adding never gives a slice a second bookmark, and removing takes all its spellings. Picking one bookmark
-  for each saved slice loses no slice and repeats none. That it's the first spelling, and that `l` and `p`
-  read the file again and use just those, is only tested.
-- The bookmarks' file is the only one that's ever replaced, and no file is removed.
-- Printing never changes the bookmarks' file. There's evidence to print just if some bookmark can be
-  counted. That the others change nothing in it but its last line, so that it never names their
-  values, is only tested.
+`stet prove` shows that the statements below hold for every input. The proofs stop at the text that's
+handed to the terminal or made for printing, and they take the comparison of two numbers or dates as
+given. They don't rule out a crash: an overflowing count, for example, is caught as the program runs.
+- If a file is accepted, each row that isn't blank becomes one record, with its own values and result.
+- A slice counts exactly the records within its values and bounds. A factor's rows count each of those
+  once, and a missing value has its own row. A row's line has its counts beside its rate and range.
+- Factors are ranked sharpest first, by their groups of the minimum size or more and the sizes of any
+  cuts that were tried. A cut that the program chooses leaves the minimum size on both sides.
+- A cut by hand is exactly at the value given, and changes no other slice. A refused one changes no slice.
+- If a value's comparison with another, or with the rest, reverses within every value of another factor
+  or every row of its cut, that's found. Blanks, ties and one small stray subgroup can't hide a reversal
+  in two large real ones. Each reversal that's found for a value is true of the records.
+- In the list of values, one with a reversal has a `!` and a warning, and in the ranking its factor has a
+  warning. For each printed step, every reversal is there in full, or in a count if it's on few records.
+- A reversal between two bookmarks is found within the values and cuts that they're checked in. The
+  evidence has all of those warnings, and the list draws each bookmark's first.
+- A bookmark opens the slice that it names. If a record is in that slice, the list and the evidence count
+  it, unless an option hides it or a bound's column isn't ordered by that kind of value.
+- Adding or removing a bookmark keeps those of other slices in the list that's saved, and printing never
+  changes it. The program replaces no file but the bookmarks', and removes none.
 
 ## What's only tested
-Besides the parts that are named above:
-- The arithmetic of rates and ranges, and that each option has its effect.
-- That the screens and the evidence put the right name, figures and warning together, and which
-  factors a factor's warning names. They're compared with a model on made-up records.
-- The counts and marks in a warning's table, and that `w` on a factor lists each comparison once.
-- Saving bookmarks and evidence from several windows at once and on a full disk, and a power cut while
-  bookmarks are saved.
-
-## What's checked as it runs
-A separation that isn't a number, a count that overflows or a row that doesn't exist would cause a
-panic, and not a wrong figure.
+`stet test --scripts` checks the rest on examples, and often against a slow model on made-up records.
+- Tests check which files are accepted, what each option does, and how numbers and dates are compared
+  and spelled, in bookmarks too.
+- They check the arithmetic of rates, ranges and separations, and that the program finds the best cut.
+- They check which cuts two bookmarks are compared within, and that no bookmark is warned about wrongly.
+- They check what each key does, the tables behind `w`, and that the screen and the paper put the right
+  names, figures and warnings together.
+- They check that the evidence never names a value from a bookmark that it leaves out.
+- They check several windows at once, a full disk, a power cut while bookmarks are saved, and the speed
+  of the list of bookmarks.
