@@ -70,7 +70,7 @@ fn is_same_cut(first: Division, second: Division) -> Bool {
   first.factor == second.factor and (cut == other or order.is_same_reading(cut, other))
 }
 
-// Any two cuts in one factor are, since it can only be cut at a value of its own kind.
+// This is true of any two cuts in one factor, since it's only cut at values of its own kind.
 spec fn are_of_one_kind(first: Division, second: Division) -> Bool {
   first.cut is some(cut)
     and second.cut is some(other)

@@ -184,6 +184,7 @@ proof fn count_missing_too(count: Size, is_counted: fn(Str) -> Bool) {
   claim counts_to_two(count + Int(is_counted(missing)), is_counted)
 }
 
+// The first two rules of `extent_of` are exact.
 proof fn all_decide(all: Subgroups, worse: Side, better: Side, min_size: Int) {
   require is_worse(worse.total, better.total), counts_all(all, worse, better, min_size)
   claim (all.all_reverse() and all.reversed >= 1) == sides_reverse(worse, better)
@@ -192,6 +193,7 @@ proof fn all_decide(all: Subgroups, worse: Side, better: Side, min_size: Int) {
     == any value: Text { is_worse_where_large(better, worse, value, min_size) }
 }
 
+// So are the last two.
 proof fn known_decide(known: Subgroups, worse: Side, better: Side, min_size: Int) {
   require is_worse(worse.total, better.total), counts_known(known, worse, better, min_size)
   claim (known.all_reverse() and known.reversed >= 2) == sides_reverse_where_known(worse, better)
